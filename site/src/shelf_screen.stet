@@ -1,0 +1,64 @@
+// The first screen, which lists the serials.
+import icons { Icon }
+import locale
+import widgets/dialog
+import ../../src/account
+import ../../src/serials { Listing }
+import ./layout { Field, Shell }
+
+view ShelfScreen() at "/" in Shell {
+  live shelf = await Server.serials.shelf()
+  live is_editor = await Server.account.is_staff()
+  var is_starting = false
+
+  <title>"Serials"</title>
+  <header>
+    <hgroup><h1>"Serials"</h1> <p>"Pick a story, and say what happens next."</p></hgroup>
+    if @is_editor {
+      <button class="primary" on.click={@is_starting = true}>
+        <Icon name={icons.plus}/>
+        "New serial"
+      </button>
+    }
+  </header>
+  if @shelf.is_empty() {
+    <p class="empty">
+      if @is_editor {
+        "The shelf is empty. Start a serial, and ask your readers what they think will happen."
+      } else {
+        "No serial has opened yet. It will be here as soon as its editor asks the first questions."
+      }
+    </p>
+  }
+  <ul class="shelf">
+    for serial in @shelf { <SerialCard serial={serial}/> }
+  </ul>
+  if @is_starting { <NewSerialDialog on.close={@is_starting = false}/> }
+}
+
+view SerialCard(serial: Listing) {
+  <li class="card serial-card">
+    <h2>{serial.cover.title}</h2>
+    <p class="blurb">{serial.cover.blurb}</p>
+    <small class="muted">"Edited by {locale.list(serial.editors)}"</small>
+  </li>
+}
+
+view NewSerialDialog(on.close) {
+  <dialog.Dialog aria-label="Start a serial" on.close={on.close()}>
+    <h2>"Start a serial"</h2>
+    <form
+      on.submit={
+        _ = await Server.serials.start(form)
+        await on.close()
+      }
+    >
+      <Field label="Title" name="title" required autofocus/>
+      <label>"What it's about" <textarea name="blurb" rows="3"></textarea></label>
+      <footer>
+        <button type="button" on.click={on.close()}>"Cancel"</button>
+        <button class="primary">"Start the serial"</button>
+      </footer>
+    </form>
+  </dialog.Dialog>
+}

@@ -1,0 +1,31 @@
+// The shelf of serials, and starting a new one.
+import server/backend { Tx, User }
+import ./access
+import ./account
+import ./state { Serial, State }
+
+pub type Cover = state.Cover
+
+pub data Listing { key id: Text, cover: Cover, editors: List<Text>, may_edit: Bool }
+
+// The newest comes first.
+export query shelf(user: User, db: State) -> List<Listing> {
+  db.serials.all().reversed().map(row => listing(user, db, row.key(), row.value()))
+}
+
+fn listing(user: User, db: State, id: Str, serial: Serial) -> Listing {
+  Listing {
+    id,
+    cover: serial.cover,
+    editors: serial.editors.map(editor_id => account.name_of(db, editor_id)),
+    may_edit: access.may_edit(user, serial),
+  }
+}
+
+// Returns the new serial's id.
+export mutation start(user: User, edit db: State, edit tx: Tx, cover: Cover) -> Text {
+  access.check_may_start_serial(user)
+  id = tx.new_id()
+  db.serials.insert(id, Serial { cover, editors: [user.id] })
+  id
+}

@@ -1,0 +1,41 @@
+import test_tabs { css, open_tab }
+import server/scenarios { anonymous }
+import ./account { join_by_form, joined }
+import ./main { play }
+import ./people { invited }
+
+with scenarios
+
+test "an editor starts a serial, which needs a title" with test_tabs {
+  play(() => {
+    tab = invited("eve", :editor).0.open_tab("/")
+    tab.click("New serial")
+    tab.type("Title", " ")
+    tab.click("Start the serial")
+    expect tab.is_visible("Enter a title of up to 80 characters.")
+    tab.type("Title", "The Letter")
+    tab.click("Start the serial")
+    tab.visit("/")
+    expect tab.texts(css(".serial-card h2")) == ["The Letter"]
+  })
+}
+
+test "a reader can't start a serial, and a visitor can't see the shelf" with test_tabs {
+  play(() => {
+    ann = joined("ann")
+    expect not ann.open_tab("/").is_visible("New serial")
+    expect ann.send(Server.serials.start(Cover { title: "Mine", blurb: "" })) fails e
+      and e.message == "Only an editor can start a serial."
+    expect anonymous().send(Server.serials.shelf()) fails e and e.kind is :signed_out
+  })
+}
+
+test "a newcomer joins, finds an empty shelf, and signs out" with test_tabs {
+  play(() => {
+    tab = open_tab("/")
+    join_by_form(tab, "ann")
+    expect tab.has_text(css(".empty"), "No serial has opened yet")
+    tab.click("Sign out")
+    expect tab.is_visible("Sign in")
+  })
+}
