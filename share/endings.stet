@@ -1,0 +1,62 @@
+// The ways in which a story can still end.
+import ./plot { Pick, Plot, Question }
+
+// An answer to each question that hasn't been called off, in the questions' order.
+pub type Ending = List<Pick>
+
+// This is what "possible" means in the proofs: each question gets one of its answers, a settled
+// question gets the one that it was settled with, and no link is broken.
+pub spec fn is_possible(plot: Plot, ending: Ending) -> Bool {
+  answers_each(plot.questions.filter(question => question.outcome is not :called_off), ending)
+    and every link in plot.links {
+      any pick in link.picks { not ending.has(pick) }
+    }
+}
+
+spec fn answers_each(questions: [Question], ending: Ending) -> Bool {
+  ending.size == questions.size and every i in 0..questions.size { fits(questions[i], ending[i]) }
+}
+
+spec fn fits(question: Question, pick: Pick) -> Bool {
+  pick.question == question.id
+    and (any answer in question.wording.answers { answer.id == pick.answer })
+    and (if question.outcome is :settled(truth) { pick.answer == truth })
+}
+
+// No ending has an answer to a question that was called off, so its links no longer rule any out.
+pub fn possible_endings(plot: Plot) -> List<Ending> {
+  claim every ending: Ending { result.has(ending) == is_possible(plot, ending) }
+
+  asked = plot.questions.filter(question => question.outcome is not :called_off)
+  combinations(asked).filter(ending => {
+    not plot.links.any(link => link.picks.all(pick => ending.has(pick)))
+  })
+}
+
+fn combinations(questions: [Question]) -> List<Ending> {
+  claim every ending: Ending { result.has(ending) == answers_each(questions, ending) }
+
+  last = questions.last() else return [[]]
+  extended(combinations(questions[..questions.size - 1]), choices(last))
+}
+
+// Each of the beginnings, followed by each of the picks.
+fn extended(beginnings: [Ending], picks: [Pick]) -> List<Ending> {
+  claim every ending: Ending {
+    result.has(ending)
+      == (ending.last() is some(last)
+        and picks.has(last)
+        and beginnings.has(ending[..ending.size - 1]))
+  }
+
+  beginnings.flat_map(beginning => picks.map(pick => beginning + [pick]))
+}
+
+fn choices(question: Question) -> List<Pick> {
+  claim every pick: Pick { result.has(pick) == fits(question, pick) }
+
+  match question.outcome {
+    :settled(truth) => question.picks().filter(pick => pick.answer == truth)
+    else => question.picks()
+  }
+}

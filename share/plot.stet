@@ -1,0 +1,51 @@
+// A serial's questions, and the links that tie their answers together.
+import unicode
+
+pub const max_answers = 6
+
+// A form shows the message that follows each `where`.
+pub type QuestionText = Text
+  where not it.is_blank() and it.char_count() <= 120, "Ask a question of up to 120 characters."
+
+pub type AnswerText = Text
+  where not it.is_blank() and it.char_count() <= 60, "Enter an answer of up to 60 characters."
+
+pub type Reason = Text where it.char_count() <= 200, "Keep the reason to 200 characters."
+
+pub data Answer { key id: Int, text: AnswerText }
+
+pub type Answers = List<Answer>
+  where 2 <= it.size <= max_answers and are_distinct(it), "Give 2 to 6 answers, all different."
+
+pub fn are_distinct(answers: [Answer]) -> Bool {
+  Set.of(answers.map(answer => answer.id)).size == answers.size
+    and Set.of(answers.map(answer => unicode.name_key(answer.text))).size == answers.size
+}
+
+pub data Wording { text: QuestionText, answers: Answers }
+
+// A question is called off if the story never answers it, or answers it in a way that wasn't
+// offered.
+pub type Outcome = open | settled(answer: Int) | called_off
+
+pub data Question { key id: Int, wording: Wording, outcome: Outcome = :open }
+
+// One answer to one question, by their ids.
+pub data Pick { question: Int, answer: Int }
+
+// Answers that can't all be true.
+pub data Link { key id: Int, picks: List<Pick>, reason: Reason = "" }
+
+pub data Plot { questions: List<Question> = [], links: List<Link> = [] }
+
+pub fn Question.picks(self) -> List<Pick> {
+  @wording.answers.map(answer => Pick { question: @id, answer: answer.id })
+}
+
+pub fn Plot.question(self, id: Int) -> read Question? {
+  @questions.first_where(question => question.id == id)
+}
+
+pub fn Plot.open_questions(self) -> List<Question> {
+  @questions.filter(question => question.outcome is :open)
+}
