@@ -1,0 +1,115 @@
+// Prices every answer from one set of weighted endings.
+//
+// This is Hanson's logarithmic market maker. Each ending is weighted by how much would be paid out
+// if it came true, and an answer's price is its endings' share of all the weight. So backing an
+// answer lifts whatever goes with it, and leaves an unrelated question alone.
+import ./endings { Ending, is_possible, possible_endings }
+import ./plot { Pick, Plot }
+
+// An answer's odds double for each 500 points that are promised to its backers.
+pub const points_to_double = 500.0
+
+// A price is a chance, in millionths.
+pub const certain = 1_000_000
+pub type Price = Int where 0 <= it <= certain
+
+// The points that the backers of each answer will be paid if it's right.
+pub type Promised = Map<Pick, Int>
+
+// No possible ending weighs nothing, however unpopular it is.
+const heaviest = 1 << 40
+type Weight = Int where 1 <= it <= heaviest
+
+data Weighted { ending: Ending, weight: Weight }
+
+pub type Odds { endings: List<Weighted> }
+
+pub fn Odds.new(plot: Plot, promised: Promised) -> Odds {
+  claim result.endings.map(it => it.ending) == possible_endings(plot)
+
+  endings = possible_endings(plot)
+  most = endings.map(ending => cost(ending, promised)).max() else 0
+  Odds {
+    endings: endings.map(ending => Weighted {
+      ending,
+      weight: weigh(most - cost(ending, promised)),
+    }),
+  }
+}
+
+fn cost(ending: Ending, promised: Promised) -> Int { ending.sum(pick => promised.get(pick) else 0) }
+
+// Weights are measured down from the favorite's, so they can't overflow.
+fn weigh(points_behind: Int) -> Weight {
+  (F64(heaviest) * (-F64(points_behind) / points_to_double).exp2()).to_int_clamped(1, heaviest)
+}
+
+pub fn Odds.price(self, pick: Pick) -> Price { share(@weight_of(pick), @total_weight()) }
+
+fn Odds.weight_of(self, pick: Pick) -> Int {
+  @endings.sum(it => if it.ending.has(pick) { it.weight } else { 0 })
+}
+
+fn Odds.total_weight(self) -> Int { @endings.sum(it => it.weight) }
+
+// This rounds up, so that nobody can profit from the rounding. Only what's impossible costs
+// nothing, and only what's certain costs everything.
+fn share(part: Int, whole: Int) -> Price {
+  if part <= 0 { return 0 }
+  if part >= whole { return certain }
+  Int(min((i128(part) * certain + whole - 1) / whole, certain - 1))
+}
+
+// Each answer is rounded by itself. Nudging a question's figures so that they add up to 100 could
+// show an answer as likelier than one that it requires.
+pub fn percent(price: Price) -> Int { (price + 5_000) / 10_000 }
+
+pub fn percent_text(price: Price) -> Text {
+  match percent(price) {
+    0 if price > 0 => "<1%"
+    100 if price < certain => ">99%"
+    else => "{percent(price)}%"
+  }
+}
+
+// ## What's proved
+
+// One answer requires another if the story can't end with the first and without the second.
+spec fn requires(plot: Plot, answer: Pick, required: Pick) -> Bool {
+  every ending: Ending {
+    if is_possible(plot, ending) and ending.has(answer) { ending.has(required) }
+  }
+}
+
+pub proof fn never_likelier_than_what_it_requires(
+  plot: Plot,
+  promised: Promised,
+  answer: Pick,
+  required: Pick,
+) {
+  require requires(plot, answer, required)
+
+  spec odds = Odds(plot, promised)
+  claim odds.price(answer) <= odds.price(required)
+  claim percent(odds.price(answer)) <= percent(odds.price(required))
+
+  // Every ending that adds to the answer's weight adds to the other's too.
+  prove every it in odds.endings { is_possible(plot, it.ending) }
+  prove odds.weight_of(answer) <= odds.weight_of(required)
+  proof share_keeps_order(odds.weight_of(answer), odds.weight_of(required), odds.total_weight())
+}
+
+proof fn share_keeps_order(less: Int, more: Int, whole: Int) {
+  require less <= more
+  claim share(less, whole) <= share(more, whole)
+}
+
+// However the readers bet, a possible answer is never priced as impossible, or a doubtful one as
+// certain.
+pub proof fn only_logic_gives_certainty(plot: Plot, promised: Promised, answer: Pick) {
+  spec price = Odds(plot, promised).price(answer)
+  spec can_be_right = any ending: Ending { is_possible(plot, ending) and ending.has(answer) }
+  spec can_be_wrong = any ending: Ending { is_possible(plot, ending) and not ending.has(answer) }
+  claim (price > 0) == can_be_right
+  claim (price == certain) == (can_be_right and not can_be_wrong)
+}

@@ -1,0 +1,56 @@
+import ./plot { pick, plot_of }
+
+fn percents(plot: Plot, promised: Promised) -> List<List<Int>> {
+  odds = Odds(plot, promised)
+  plot.questions.map(question => question.picks().map(it => percent(odds.price(it))))
+}
+
+fn promising(amounts: [(Pick, Int)]) -> Promised { Map.of(amounts, it => it) }
+
+// The endings are 11, 21 and 22, with either answer to the third question, which isn't linked.
+fn linked() -> Plot { plot_of([2, 2, 2], [[pick(1, 1), pick(2, 2)]]) }
+
+test "before any guess, every possible ending is as likely as the next" {
+  expect percents(linked(), Map()) == [[33, 67], [67, 33], [50, 50]]
+}
+
+test "500 points double an answer's odds, move what's linked, and leave the rest" {
+  // The endings now weigh 2, 1 and 1.
+  expect percents(linked(), promising([(pick(1, 1), 500)])) == [[50, 50], [75, 25], [50, 50]]
+}
+
+test "a settled question's guesses stop counting, however large they were" {
+  var plot = linked()
+  plot.questions[0].outcome = :settled(2)
+  promised = promising([(pick(1, 1), 1_000_000), (pick(2, 2), 1_000)])
+  expect percents(plot, promised) == [[0, 100], [20, 80], [50, 50]]
+}
+
+test "a long shot isn't written as 0%, or a near thing as 100%" {
+  odds = Odds(plot_of([2]), promising([(pick(1, 1), 1_000_000)]))
+  expect percent_text(odds.price(pick(1, 1))) == ">99%"
+  expect percent_text(odds.price(pick(1, 2))) == "<1%"
+  expect [0, 4_999, 5_000, 994_999, 995_000, certain].map(price => percent_text(price))
+    == ["0%", "<1%", "1%", "99%", ">99%", "100%"]
+}
+
+test "the prices match a plain calculation over every ending" (amounts: [u8; 7]) {
+  plot = plot_of([3, 2, 2], [[pick(1, 1), pick(2, 2)], [pick(1, 2), pick(2, 1), pick(3, 1)]])
+  picks = plot.questions.flat_map(question => question.picks())
+  odds = Odds(plot, promising(List.filled_by(7, i => (picks[i], Int(amounts[i]) * 10))))
+  var weights = List.filled(7, 0.0), total = 0.0
+  for a in 0..3 {
+    for b in 3..5 {
+      for c in 5..7 {
+        if (a, b) == (0, 4) or (a, b, c) == (1, 3, 5) { continue }
+        weight = F64(2).pow(F64(Int(amounts[a]) + amounts[b] + amounts[c]) / 50.0)
+        for i in [a, b, c] { weights[i] += weight }
+        total += weight
+      }
+    }
+  }
+
+  for i in 0..7 {
+    expect (F64(odds.price(picks[i])) - weights[i] / total * 1e6).abs() < 1.01
+  }
+}
