@@ -49,3 +49,7 @@ pub fn Plot.question(self, id: Int) -> read Question? {
 pub fn Plot.open_questions(self) -> List<Question> {
   @questions.filter(question => question.outcome is :open)
 }
+
+pub fn Plot.outcome(self, question_id: Int) -> Outcome {
+  @question(question_id)?.outcome else :open
+}

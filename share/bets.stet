@@ -1,0 +1,79 @@
+// What a guess costs, what it pays, and what that leaves a reader with.
+import ./odds { Price, certain, points_to_double }
+import ./plot { Outcome, Pick, Plot }
+
+// Every reader gets the same points in a serial, however late they come to it.
+pub const starting_points = 1_000
+pub const points_per_chapter = 100
+
+pub const min_stake = 10
+pub type Stake = Int where it >= min_stake, "Stake at least 10 points."
+
+// `payout` is all that comes back if the answer is right, including the stake.
+pub data Bet { pick: Pick, stake: Stake, price: Price, payout: Size }
+
+// The price rises as a stake is spent, so a large one is paid at a lower rate than a small one. The
+// page and the server both call this, so what a reader is shown is what they get.
+pub fn payout(price: Price, stake: Stake) -> Size {
+  if price == 0 { return 0 }
+  chance = F64(price) / F64(certain)
+  doubt_left = (1.0 - chance) * (-F64(stake) / points_to_double).exp2()
+  gain = points_to_double * ((1.0 - doubt_left) / chance).log2()
+  (F64(stake) + gain).floor().to_int_clamped(0, 1 << 56)
+}
+
+pub type Fate = waiting | won | lost | refunded
+
+pub fn Bet.fate(self, plot: Plot) -> Fate {
+  match plot.outcome(@pick.question) {
+    :open => :waiting
+    :called_off => :refunded
+    :settled(answer) => if answer == @pick.answer { :won } else { :lost }
+  }
+}
+
+// The points that have come back from this bet. Nothing is paid out when a question is settled:
+// points are always worked out from the bets, so none can be missed or paid twice.
+pub fn Bet.returned(self, plot: Plot) -> Int {
+  spec outcome = plot.outcome(@pick.question)
+  claim if outcome == Outcome.settled(@pick.answer) {
+    result == @payout
+  } else if outcome is :called_off {
+    result == @stake
+  } else {
+    result == 0
+  }
+
+  match @fate(plot) {
+    :won => @payout
+    :refunded => @stake
+    :waiting | :lost => 0
+  }
+}
+
+// The gain or loss, which is nothing until the question is settled.
+pub fn Bet.winnings(self, plot: Plot) -> Int {
+  if @fate(plot) is :waiting { 0 } else { @returned(plot) - @stake }
+}
+
+pub fn points_to_spend(bets: [Bet], plot: Plot, chapter_count: Size) -> Int {
+  starting_points
+    + points_per_chapter * chapter_count
+    + bets.sum(bet => bet.returned(plot) - bet.stake)
+}
+
+// Whatever the editor settles next, it never takes points from a reader, who so can't end up owing.
+pub proof fn a_chapter_never_costs_points(
+  bets: [Bet],
+  before: Plot,
+  after: Plot,
+  chapters: Size,
+  later: Size,
+) {
+  require chapters <= later
+  require every id: Int {
+    before.outcome(id) is :open or after.outcome(id) == before.outcome(id)
+  }
+
+  claim points_to_spend(bets, before, chapters) <= points_to_spend(bets, after, later)
+}
