@@ -14,6 +14,16 @@
 .account-link { display: flex; gap: 0.5rem; align-items: center; color: inherit; text-decoration: none }
 .short-form { max-width: 28rem }
 
+.questions {
+  display: grid;
+  grid-template-columns: repeat(auto-fill, minmax(min(100%, 21rem), 1fr));
+  gap: 1rem;
+}
+.question { overflow-wrap: anywhere }
+.question > header { display: flex; gap: 0.25rem; align-items: center; margin-bottom: 0.6rem }
+.question h3 { flex: 1; font-size: 1.2rem }
+.answers { display: grid; gap: 0.35rem; margin: 0; padding: 0; list-style: none }
+
 .sign-in { width: 100%; max-width: 24rem; margin-inline: auto }
 .signed-out { visibility: hidden }
 .sign-in-again { width: 26rem; border: 0; background: none; box-shadow: none }

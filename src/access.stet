@@ -2,8 +2,9 @@
 // test the user themselves.
 import calls
 import server/backend { User }
+import server/private_rows
 import ./roles { Role }
-import ./state { Serial }
+import ./state { Draft, Serial, State }
 
 // Admins are editors too.
 pub fn has_editor_role(user: User) -> Bool { user.role >= Role.editor.rank() }
@@ -14,4 +15,36 @@ pub fn check_may_start_serial(user: User) {
 
 pub fn may_edit(user: User, saved: Serial) -> Bool {
   has_editor_role(user) and saved.editors.has(user.id)
+}
+
+// Until a serial has a question, it's nobody's business but its editors' and the admins'.
+pub fn may_see(user: User, saved: Serial) -> Bool {
+  not saved.plot.questions.is_empty() or may_edit(user, saved) or user.role >= Role.admin.rank()
+}
+
+pub fn serial(db: State, user: User, id: Str) -> Serial {
+  if db.serials.get(id) is some(saved) and may_see(user, saved) { return saved }
+  fail calls.not_found("There's no such serial.")
+}
+
+pub fn serial_to_edit(db: State, user: User, id: Str) -> Serial {
+  saved = serial(db, user, id)
+  if not may_edit(user, saved) {
+    fail calls.forbidden("Only this serial's editor can do that.")
+  }
+
+  saved
+}
+
+// main.stet lets no other function look inside a saved draft.
+pub fn draft(db: State, user: User, id: Str) -> Draft {
+  claim if succeeds {
+    user.role >= Role.editor.rank()
+      and db.serials.row(id) is some(saved)
+      and saved.editors.has(user.id)
+  }
+
+  _ = serial_to_edit(db, user, id)
+  stored = db.drafts.get(id) else return Draft {}
+  stored.read(private_rows.read_as(id)) else panic("a draft's owner is its serial")
 }

@@ -1,16 +1,27 @@
 // The shelf of serials, and starting a new one.
 import server/backend { Tx, User }
+import ../share/plot { Plot }
 import ./access
 import ./account
 import ./state { Serial, State }
 
 pub type Cover = state.Cover
 
-pub data Listing { key id: Text, cover: Cover, editors: List<Text>, may_edit: Bool }
+pub data Listing { key id: Text, cover: Cover, editors: List<Text>, plot: Plot, may_edit: Bool }
 
 // The newest comes first.
 export query shelf(user: User, db: State) -> List<Listing> {
-  db.serials.all().reversed().map(row => listing(user, db, row.key(), row.value()))
+  var listings = List<Listing>()
+  for row in db.serials.all().reversed() {
+    serial = row.value()
+    if access.may_see(user, serial) { listings.push(listing(user, db, row.key(), serial)) }
+  }
+
+  listings
+}
+
+export query one(user: User, db: State, id: Text) -> Listing {
+  listing(user, db, id, access.serial(db, user, id))
 }
 
 fn listing(user: User, db: State, id: Str, serial: Serial) -> Listing {
@@ -18,6 +29,7 @@ fn listing(user: User, db: State, id: Str, serial: Serial) -> Listing {
     id,
     cover: serial.cover,
     editors: serial.editors.map(editor_id => account.name_of(db, editor_id)),
+    plot: serial.plot,
     may_edit: access.may_edit(user, serial),
   }
 }

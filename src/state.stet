@@ -1,8 +1,10 @@
 // What the server saves, and the rules that it follows. Rows are held in memory, and each change is
 // synced to a log on disk before the reply is sent.
 import server/members
+import server/private_rows { Private }
 import server/saved_state
 import server/store
+import ../share/plot { Plot }
 import ./roles { Role }
 
 // A form shows the message that follows each `where`.
@@ -17,12 +19,23 @@ pub type Blurb = Text where it.char_count() <= 600, "Keep this to 600 characters
 pub data Cover { title: Title, blurb: Blurb }
 
 // `editors` has everyone who has ever edited it.
-pub data Serial { cover: Cover, editors: List<Text> }
+pub data Serial { cover: Cover, editors: List<Text>, plot: Plot = Plot {} }
+
+// The questions and links that haven't been published. Their ids come from `last_id`.
+pub data Draft { plot: Plot = Plot {}, last_id: Int = 0 }
+
+pub fn Draft.take_id(edit self) -> Int {
+  @last_id += 1
+  @last_id
+}
 
 pub type State {
   // By user id. Show these to others, and not email addresses.
   pub names: store.Table<Text, UserName> = store.Table(),
   pub serials: store.Table<Text, Serial> = store.Table(),  // by id
+
+  // A draft would spoil the story, so it's private. Its key and its owner are its serial's id.
+  pub drafts: store.Table<Text, Private<Draft>> = store.Table(),
 }
 
 pub State is store.Tables
@@ -47,7 +60,7 @@ pub State is saved_state.Stored {
   // This runs after every change, whichever mutation, job or sign-up made it. If a rule is broken,
   // nothing is saved. state.tests breaks each one on purpose.
   fn rules(before: State, after: State, edit tx: saved_state.Tx) {
-    State { names, serials } = after
+    State { names, serials, drafts } = after
 
     only_own_name = names.all_changes(before.names, (member_id, _, _) => member_id == tx.user_id)
     tx.guard_rule(
@@ -62,5 +75,13 @@ pub State is saved_state.Stored {
     })
 
     tx.guard_rule("only its editors change a serial", by_editors)
+
+    drafted_by_editors = drafts.all_changes(before.drafts, (id, _, _) => {
+      tx.role >= Role.editor.rank()
+        and serials.get(id) is some(serial)
+        and serial.editors.has(tx.user_id)
+    })
+
+    tx.guard_rule("only a serial's editors change its draft", drafted_by_editors)
   }
 }

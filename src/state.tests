@@ -27,3 +27,10 @@ test "only its editors change a serial" {
   expect not is_allowed("fay", :editor, db => db.serials.put("letter", renamed))
   expect not is_allowed("eve", :editor, db => db.serials.remove("letter"))
 }
+
+test "only a serial's editors change its draft" {
+  blank = Private("letter", Draft {})
+  expect is_allowed("eve", :editor, db => db.drafts.put("letter", blank))
+  expect not is_allowed("eve", :reader, db => db.drafts.put("letter", blank))
+  expect not is_allowed("fay", :editor, db => db.drafts.put("letter", blank))
+}

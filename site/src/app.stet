@@ -2,8 +2,9 @@
 // import that file here.
 import calls { CallError }
 import site
-import ./layout { Layout }
 import ./account_screen
+import ./desk_screen
+import ./layout { Layout }
 import ./people_screen
 import ./reset_screens
 import ./shelf_screen

@@ -18,3 +18,8 @@
 }
 h2 { font-size: 1.5rem }
 .blurb { flex: 1; font-family: var(--font-heading); font-size: 1.05rem }
+
+/* The title's link covers the whole card. */
+h2 a { color: inherit; text-decoration: none }
+h2 a::after { position: absolute; inset: 0; content: "" }
+.serial-card:hover h2 { color: var(--primary-text) }

@@ -1,10 +1,11 @@
 // The first screen, which lists the serials.
 import icons { Icon }
 import locale
+import router
 import widgets/dialog
 import ../../src/account
 import ../../src/serials { Listing }
-import ./layout { Field, Shell }
+import ./layout { Field, FormButtons, Shell }
 
 view ShelfScreen() at "/" in Shell {
   live shelf = await Server.serials.shelf()
@@ -38,7 +39,7 @@ view ShelfScreen() at "/" in Shell {
 
 view SerialCard(serial: Listing) {
   <li class="card serial-card">
-    <h2>{serial.cover.title}</h2>
+    <h2><a href="/serials/{serial.id}/desk">{serial.cover.title}</a></h2>
     <p class="blurb">{serial.cover.blurb}</p>
     <small class="muted">"Edited by {locale.list(serial.editors)}"</small>
   </li>
@@ -49,16 +50,13 @@ view NewSerialDialog(on.close) {
     <h2>"Start a serial"</h2>
     <form
       on.submit={
-        _ = await Server.serials.start(form)
-        await on.close()
+        id = await Server.serials.start(form)
+        router.push("/serials/{id}/desk")
       }
     >
       <Field label="Title" name="title" required autofocus/>
       <label>"What it's about" <textarea name="blurb" rows="3"></textarea></label>
-      <footer>
-        <button type="button" on.click={on.close()}>"Cancel"</button>
-        <button class="primary">"Start the serial"</button>
-      </footer>
+      <FormButtons action="Start the serial" on.cancel={on.close()}/>
     </form>
   </dialog.Dialog>
 }

@@ -1,0 +1,14 @@
+// Where an editor runs their serial.
+import ./draft_panel { DraftPanel }
+import ./layout { Shell }
+import ./serial_header { SerialHeader }
+import ../../src/serials
+import ../../src/drafting
+
+view DeskScreen(id: Text) at "/serials/{id}/desk" in Shell {
+  live serial = await Server.serials.one(id)
+  live drafted = await Server.drafting.draft(id)
+
+  <SerialHeader serial={@serial} current={:desk}/>
+  <DraftPanel serial={@serial} drafted={@drafted}/>
+}

@@ -1,0 +1,26 @@
+// The top of each of a serial's screens.
+import ../../src/serials { Listing }
+
+pub table Section | title: Str {
+  desk            | "Editor's desk"
+}
+
+pub view SerialHeader(serial: Listing, current: Section) {
+  <title>"{current.title} · {serial.cover.title}"</title>
+  <header class="masthead">
+    <hgroup><h1>{serial.cover.title}</h1> <p>{serial.cover.blurb}</p></hgroup>
+  </header>
+  <nav class="sections" aria-label="This serial">
+    for section in Section.all if is_offered(serial, section) {
+      <a href="/serials/{serial.id}/{section.name}" aria-current={if section == current { "page" }}>
+        {section.title}
+      </a>
+    }
+  </nav>
+}
+
+fn is_offered(serial: Listing, section: Section) -> Bool {
+  match section {
+    :desk => serial.may_edit
+  }
+}

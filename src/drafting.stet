@@ -1,0 +1,49 @@
+// An editor's draft of the next questions and links, which readers can't see.
+import calls { Edit, Seen }
+import server/backend { User }
+import server/private_rows { Private }
+import ../share/plot { Plot, Question, Wording }
+import ../share/publishing
+import ./access
+import ./state { Draft, State }
+
+export query draft(user: User, db: State, id: Text) -> Plot { access.draft(db, user, id).plot }
+
+export mutation add_question(user: User, edit db: State, id: Text, wording: Wording) {
+  var edited = access.draft(db, user, id)
+  edited.plot.questions.push(Question { id: edited.take_id(), wording })
+  save(user, edit db, id, edited)
+}
+
+export mutation reword_question(
+  user: User,
+  edit db: State,
+  id: Text,
+  question_id: Int,
+  change: Edit<Wording>,
+) -> Wording {
+  var edited = access.draft(db, user, id)
+  at = position(edited.plot, question_id)
+  wording = change.over(edited.plot.questions[at].wording)
+  edited.plot.questions[at].wording = wording
+  save(user, edit db, id, edited)
+  wording
+}
+
+export mutation remove_question(user: User, edit db: State, id: Text, seen: Seen<Question>) {
+  var edited = access.draft(db, user, id)
+  at = position(edited.plot, seen.value.id)
+  seen.check_unchanged(edited.plot.questions.remove(at))
+  save(user, edit db, id, edited)
+}
+
+fn position(drafted: Plot, question_id: Int) -> Size {
+  drafted.questions.find_where(question => question.id == question_id)
+    else fail calls.invalid("That question has been published or removed.")
+}
+
+fn save(user: User, edit db: State, id: Str, edited: Draft) {
+  whole = publishing.combined(access.serial_to_edit(db, user, id).plot, edited.plot)
+  if publishing.size_problem(whole) is some(problem) { fail calls.invalid(problem) }
+  db.drafts.put(id, Private(id, edited))
+}
