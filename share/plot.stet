@@ -53,3 +53,18 @@ pub fn Plot.open_questions(self) -> List<Question> {
 pub fn Plot.outcome(self, question_id: Int) -> Outcome {
   @question(question_id)?.outcome else :open
 }
+
+pub fn Plot.has(self, pick: Pick) -> Bool {
+  @question(pick.question) is some(question) and question.picks().has(pick)
+}
+
+pub fn Plot.question_text(self, pick: Pick) -> Text {
+  @question(pick.question)?.wording.text else ""
+}
+
+pub fn Plot.answer_text(self, pick: Pick) -> Text {
+  question = @question(pick.question) else return ""
+  question.wording.answers.first_where(answer => answer.id == pick.answer)?.text else ""
+}
+
+pub fn Plot.is_empty(self) -> Bool { @questions.is_empty() and @links.is_empty() }

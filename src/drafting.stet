@@ -2,7 +2,7 @@
 import calls { Edit, Seen }
 import server/backend { User }
 import server/private_rows { Private }
-import ../share/plot { Plot, Question, Wording }
+import ../share/plot { Link, Pick, Plot, Question, Reason, Wording }
 import ../share/publishing
 import ./access
 import ./state { Draft, State }
@@ -42,8 +42,28 @@ fn position(drafted: Plot, question_id: Int) -> Size {
     else fail calls.invalid("That question has been published or removed.")
 }
 
-fn save(user: User, edit db: State, id: Str, edited: Draft) {
+export mutation add_link(user: User, edit db: State, id: Text, picks: List<Pick>, reason: Reason) {
+  var edited = access.draft(db, user, id)
+  whole = publishing.combined(access.serial_to_edit(db, user, id).plot, edited.plot)
+  if publishing.link_problem(whole, picks) is some(problem) { fail calls.invalid(problem) }
+  in_order = picks.sorted_by(pick => pick.question)
+  edited.plot.links.push(Link { id: edited.take_id(), picks: in_order, reason })
+  save(user, edit db, id, edited)
+}
+
+// A link is never edited, so its id is enough to say which one was meant.
+export mutation remove_link(user: User, edit db: State, id: Text, link_id: Int) {
+  var edited = access.draft(db, user, id)
+  at = edited.plot.links.find_where(link => link.id == link_id)
+    else fail calls.invalid("That link has been published or removed.")
+  _ = edited.plot.links.remove(at)
+  save(user, edit db, id, edited)
+}
+
+// A link goes when one of its answers does.
+fn save(user: User, edit db: State, id: Str, take edited: Draft) {
   whole = publishing.combined(access.serial_to_edit(db, user, id).plot, edited.plot)
   if publishing.size_problem(whole) is some(problem) { fail calls.invalid(problem) }
+  edited.plot.links.retain(link => link.picks.all(pick => whole.has(pick)))
   db.drafts.put(id, Private(id, edited))
 }

@@ -81,3 +81,34 @@ test "neither a reader nor another editor can read or change a draft" {
     }
   })
 }
+
+test "a link stays with its answers through a rewording, and goes when one does" with test_tabs {
+  play(() => {
+    (eve, id) = new_serial()
+    tab = eve.open_tab("/serials/{id}/desk")
+    ask_by_form(tab, "Who sent it?", ["Vicar", "Cook", "Niece"])
+    expect tab.is_disabled("Add a link")
+    ask_by_form(tab, "Who inherits?", ["Son", "Ward"])
+    tab.click("Add a link")
+    tab.click("Who inherits? Ward")
+    tab.click("Mark as impossible")
+    expect tab.is_visible("Choose one answer to each of two or more questions.")
+    tab.click("Who sent it? Vicar")
+    tab.click("Who sent it? Cook")
+    tab.click("Mark as impossible")
+    expect tab.texts(css(".links .pick")) == ["Who sent it? Cook", "Who inherits? Ward"]
+
+    tab.click("Edit Who sent it?")
+    tab.type("Answer 2", "Chef")
+    tab.click("Remove answer 1")
+    tab.click("Save")
+    expect tab.texts(css(".links strong")) == ["Chef", "Ward"]
+
+    tab.click("Edit Who sent it?")
+    tab.click("Add an answer")
+    tab.type("Answer 3", "Maid")
+    tab.click("Remove answer 1")
+    tab.click("Save")
+    expect tab.count(css(".links li")) == 0
+  })
+}

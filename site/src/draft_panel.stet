@@ -2,13 +2,18 @@
 import calls
 import icons { Icon }
 import widgets/dialog
-import ../../share/plot { Plot, Question }
+import ../../share/plot { Link, Plot, Question }
+import ../../share/publishing
 import ../../src/serials { Listing }
+import ./link_form { NewLinkDialog }
+import ./plot_views { LinkText }
 import ./question_forms { NewQuestionDialog, RewordDialog }
 import ../../src/drafting
 
 pub view DraftPanel(serial: Listing, drafted: Plot) {
+  live whole = publishing.combined(serial.plot, drafted)
   var is_asking = false
+  var is_linking = false
 
   <section class="stack">
     <header class="row">
@@ -18,14 +23,28 @@ pub view DraftPanel(serial: Listing, drafted: Plot) {
       </hgroup>
       <div class="row end">
         <button on.click={@is_asking = true}><Icon name={icons.plus}/>"Add a question"</button>
+        <button disabled={@whole.open_questions().size < 2} on.click={@is_linking = true}>
+          <Icon name={icons.link}/>
+          "Add a link"
+        </button>
       </div>
     </header>
-    if drafted.questions.is_empty() {
+    if drafted.is_empty() {
       <p class="empty">"What do you want your readers to wonder about?"</p>
     }
     <div class="questions">
       for question in drafted.questions { <DraftQuestion id={serial.id} question={question}/> }
     </div>
+    if not drafted.links.is_empty() {
+      <DraftLinks id={serial.id} whole={@whole} links={drafted.links}/>
+    }
+    if @is_linking {
+      <NewLinkDialog
+        id={serial.id}
+        questions={@whole.open_questions()}
+        on.close={@is_linking = false}
+      />
+    }
     if @is_asking {
       <NewQuestionDialog id={serial.id} on.close={@is_asking = false}/>
     }
@@ -68,4 +87,22 @@ view DraftQuestion(id: Text, question: Question) {
       <RewordDialog id={id} question={question} on.close={@is_rewording = false}/>
     }
   </article>
+}
+
+view DraftLinks(id: Text, whole: Plot, links: List<Link>) {
+  <h3>"Marked as impossible"</h3>
+  <ul class="list links">
+    for i, link in links {
+      <li>
+        <LinkText plot={whole} link={link}/>
+        <button
+          class="ghost icon"
+          aria-label="Remove link {i + 1}"
+          on.click={await Server.drafting.remove_link(id, link.id)}
+        >
+          <Icon name={icons.trash_2}/>
+        </button>
+      </li>
+    }
+  </ul>
 }

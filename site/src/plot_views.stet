@@ -1,0 +1,22 @@
+// Parts of a plot that several screens show.
+import ../../share/plot { Link, Pick, Plot }
+
+// An answer such as "Yes" means nothing without its question.
+pub view PickText(plot: Plot, pick: Pick) {
+  <span class="pick">
+    <small>"{plot.question_text(pick)} "</small>
+    <strong>{plot.answer_text(pick)}</strong>
+  </span>
+}
+
+pub view LinkText(plot: Plot, link: Link) {
+  <div class="link-text">
+    <div class="picks">
+      for i, pick in link.picks key pick.question {
+        if i > 0 { <em>" and "</em> }
+        <PickText plot={plot} pick={pick}/>
+      }
+    </div>
+    if not link.reason.is_blank() { <p>{link.reason}</p> }
+  </div>
+}
