@@ -60,3 +60,6 @@ fn choices(question: Question) -> List<Pick> {
     else => question.picks()
   }
 }
+
+// Whether any of these endings has that answer.
+pub fn allow(endings: [Ending], pick: Pick) -> Bool { endings.any(ending => ending.has(pick)) }

@@ -38,9 +38,8 @@ pub data Link { key id: Int, picks: List<Pick>, reason: Reason = "" }
 
 pub data Plot { questions: List<Question> = [], links: List<Link> = [] }
 
-pub fn Question.picks(self) -> List<Pick> {
-  @wording.answers.map(answer => Pick { question: @id, answer: answer.id })
-}
+pub fn Question.pick(self, answer: Answer) -> Pick { Pick { question: @id, answer: answer.id } }
+pub fn Question.picks(self) -> List<Pick> { @wording.answers.map(answer => @pick(answer)) }
 
 pub fn Plot.question(self, id: Int) -> read Question? {
   @questions.first_where(question => question.id == id)
@@ -68,3 +67,18 @@ pub fn Plot.answer_text(self, pick: Pick) -> Text {
 }
 
 pub fn Plot.is_empty(self) -> Bool { @questions.is_empty() and @links.is_empty() }
+
+pub fn Plot.picks(self) -> List<Pick> { @questions.flat_map(question => question.picks()) }
+
+// Whether `later` has all of this plot's questions and links as they are, apart from the outcomes
+// of those that are open.
+pub fn Plot.is_kept_by(self, later: Plot) -> Bool {
+  @questions.size <= later.questions.size
+    and (every i in 0..@questions.size { @questions[i].is_kept_by(later.questions[i]) })
+    and @links.size <= later.links.size
+    and later.links[..@links.size] == @links
+}
+
+fn Question.is_kept_by(self, later: Question) -> Bool {
+  later.id == @id and later.wording == @wording and (@outcome is :open or later.outcome == @outcome)
+}

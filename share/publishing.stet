@@ -1,4 +1,5 @@
 // A draft is a Plot too. It has the questions and links that will be added to the published ones.
+import ./endings { allow, possible_endings }
 import ./plot { Pick, Plot }
 
 // Pricing goes through every ending, so these keep it quick.
@@ -6,7 +7,7 @@ pub const max_endings = 2_000
 pub const max_questions = 40
 pub const max_links = 80
 
-pub fn combined(published: Plot, draft: Plot) -> Plot {
+pub fn combined(take published: Plot, draft: Plot) -> Plot {
   Plot { questions: published.questions + draft.questions, links: published.links + draft.links }
 }
 
@@ -42,4 +43,34 @@ pub fn link_problem(plot: Plot, picks: [Pick]) -> Text? {
   }
 
   none
+}
+
+// The answers that were possible, and that `now` rules out.
+pub fn lost_answers(was: Plot, now: Plot) -> List<Pick> {
+  (before, after) = (possible_endings(was), possible_endings(now))
+  was.picks().filter(pick => allow(before, pick) and not allow(after, pick))
+}
+
+// Says why this draft can't be published, if it can't.
+pub fn draft_problem(published: Plot, draft: Plot) -> Text? {
+  if draft.is_empty() { return "There's nothing in the draft to publish." }
+  whole = combined(published, draft)
+  endings = possible_endings(whole)
+  if endings.is_empty() {
+    return "These links leave no possible ending. Remove one of them."
+  }
+
+  if lost_answers(published, whole).first() is some(lost) {
+    return "These links would rule out {quoted(whole, lost)}, which readers may have backed. Remove one of them."
+  }
+
+  if draft.picks().first_where(pick => not allow(endings, pick)) is some(hopeless) {
+    return "{quoted(whole, hopeless)} could never be right. Remove that answer, or one of its links."
+  }
+
+  none
+}
+
+fn quoted(plot: Plot, pick: Pick) -> Text {
+  "“{plot.question_text(pick)} {plot.answer_text(pick)}”"
 }

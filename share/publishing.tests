@@ -26,3 +26,24 @@ test "a link joins answers to different open questions, and says something new" 
 
   for picks in refused { expect link_problem(plot, picks) is not none }
 }
+
+// The first question is published, and the second is drafted.
+fn problem_with(links: [List<Pick>]) -> Text {
+  whole = plot_of([2, 2], links)
+  published = Plot { questions: whole.questions[..1] }
+  draft_problem(published, Plot { questions: whole.questions[1..], links: whole.links }) else "none"
+}
+
+test "a draft can't rule out a published answer, or offer a hopeless one" {
+  expect problem_with([[pick(1, 1), pick(2, 1)], [pick(1, 2), pick(2, 2)]]) == "none"
+  expect problem_with([[pick(1, 2), pick(2, 1)], [pick(1, 2), pick(2, 2)]])
+    .contains("would rule out “Question 1? Answer 2”")
+  expect problem_with([[pick(1, 1), pick(2, 2)], [pick(1, 2), pick(2, 2)]])
+    .contains("“Question 2? Answer 2” could never be right")
+}
+
+test "an answer that a settlement has already ruled out doesn't hold up a draft" {
+  var published = plot_of([2, 2], [[pick(1, 1), pick(2, 1)]])
+  published.questions[0].outcome = :settled(1)
+  expect draft_problem(published, Plot { questions: plot_of([2, 2, 2]).questions[2..] }) is none
+}

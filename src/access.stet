@@ -13,9 +13,7 @@ pub fn check_may_start_serial(user: User) {
   if not has_editor_role(user) { fail calls.forbidden("Only an editor can start a serial.") }
 }
 
-pub fn may_edit(user: User, saved: Serial) -> Bool {
-  has_editor_role(user) and saved.editors.has(user.id)
-}
+pub fn may_edit(user: User, saved: Serial) -> Bool { saved.is_edited_by(user.id, user.role) }
 
 // Until a serial has a question, it's nobody's business but its editors' and the admins'.
 pub fn may_see(user: User, saved: Serial) -> Bool {

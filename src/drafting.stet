@@ -60,6 +60,19 @@ export mutation remove_link(user: User, edit db: State, id: Text, link_id: Int) 
   save(user, edit db, id, edited)
 }
 
+export mutation publish(user: User, edit db: State, id: Text, seen: Seen<Plot>) {
+  var serial = access.serial_to_edit(db, user, id)
+  drafted = access.draft(db, user, id)
+  seen.check_unchanged(drafted.plot)
+  if publishing.draft_problem(serial.plot, drafted.plot) is some(problem) {
+    fail calls.invalid(problem)
+  }
+
+  serial.plot = publishing.combined(serial.plot, drafted.plot)
+  db.serials.put(id, serial)
+  db.drafts.put(id, Private(id, Draft { last_id: drafted.last_id }))
+}
+
 // A link goes when one of its answers does.
 fn save(user: User, edit db: State, id: Str, take edited: Draft) {
   whole = publishing.combined(access.serial_to_edit(db, user, id).plot, edited.plot)

@@ -23,6 +23,35 @@ pub fn new_serial() -> (TestClient, Text) {
   (eve, id)
 }
 
+// The ids of the answers in `drafted_serial`.
+pub const vicar = Pick { question: 1, answer: 1 }
+pub const cook = Pick { question: 1, answer: 2 }
+pub const edmund = Pick { question: 1, answer: 3 }
+pub const alive = Pick { question: 2, answer: 1 }
+pub const dead = Pick { question: 2, answer: 2 }
+pub const wedding = Pick { question: 3, answer: 1 }
+
+// Edmund can only have sent it if he's alive, which leaves five endings for the first two
+// questions. The third isn't linked.
+fn drafted_serial() -> (TestClient, Text) {
+  (eve, id) = new_serial()
+  eve.send(Server.drafting.add_question(id, worded("Who sent it?", ["Vicar", "Cook", "Edmund"])))
+  eve.send(Server.drafting.add_question(id, worded("Does he live?", ["Alive", "Dead"])))
+  eve.send(Server.drafting.add_question(id, worded("How does it end?", ["Wedding", "Funeral"])))
+  eve.send(Server.drafting.add_link(id, [edmund, dead], "The dead don't write."))
+  (eve, id)
+}
+
+pub fn published_serial() -> (TestClient, Text) {
+  (eve, id) = drafted_serial()
+  publish_draft(eve, id)
+  (eve, id)
+}
+
+pub fn publish_draft(editor: TestClient, id: Str) {
+  editor.send(Server.drafting.publish(id, Seen.of(editor.send(Server.drafting.draft(id)))))
+}
+
 fn ask_by_form(tab: BrowserTab, text: Str, answers: [Str]) {
   tab.click("Add a question")
   tab.type("Question", text)
@@ -39,13 +68,13 @@ test "an editor drafts a question, rewords it and removes it" with test_tabs {
     (eve, id) = new_serial()
     tab = eve.open_tab("/serials/{id}/desk")
     ask_by_form(tab, "Who sent it?", ["Vicar", "Cook", "Niece"])
-    expect tab.texts(css(".answers li")) == ["Vicar", "Cook", "Niece"]
+    expect tab.texts(css(".answer-text")) == ["Vicar", "Cook", "Niece"]
 
     tab.click("Edit Who sent it?")
     tab.type("Question", "Who wrote it?")
     tab.click("Remove answer 2")
     tab.click("Save")
-    expect tab.texts(css(".answers li")) == ["Vicar", "Niece"]
+    expect tab.texts(css(".answer-text")) == ["Vicar", "Niece"]
 
     tab.click("Remove Who wrote it?")
     tab.click("Remove")
@@ -110,5 +139,49 @@ test "a link stays with its answers through a rewording, and goes when one does"
     tab.click("Remove answer 1")
     tab.click("Save")
     expect tab.count(css(".links li")) == 0
+  })
+}
+
+test "an editor sees the opening odds, and readers find the serial once it's published"
+    with test_tabs {
+  play(() => {
+    ((eve, id), ann) = (drafted_serial(), joined("ann"))
+    tab = eve.open_tab("/serials/{id}/desk")
+    expect tab.texts(css(".chance")) == ["40%", "40%", "20%", "60%", "40%", "50%", "50%"]
+    expect ann.send(Server.serials.shelf()).is_empty()
+    expect ann.send(Server.serials.one(id)) fails e and e.kind is :not_found
+
+    tab.click("Publish the draft")
+    tab.click("Publish")
+    expect tab.count(css(".question")) == 0
+    expect ann.send(Server.serials.one(id)).plot.questions.size == 3
+  })
+}
+
+test "a link that would rule out a published answer holds up the draft" with test_tabs {
+  play(() => {
+    (eve, id) = published_serial()
+    eve.send(Server.drafting.add_link(id, [edmund, alive], ""))
+    tab = eve.open_tab("/serials/{id}/desk")
+    expect tab.has_text(css(".alert"), "would rule out “Who sent it? Edmund”")
+    expect tab.is_disabled("Publish the draft")
+    expect publish_draft(eve, id) fails e and e.message.contains("would rule out")
+    tab.click("Remove link 1")
+    expect eve.send(Server.drafting.draft(id)).is_empty()
+  })
+}
+
+test "a stale screen can't publish a changed draft, or reword what's been published" {
+  play(() => {
+    (eve, id) = drafted_serial()
+    seen = eve.send(Server.drafting.draft(id))
+    eve.send(Server.drafting.add_question(id, worded("A spoiler?", ["Yes", "No"])))
+    expect eve.send(Server.drafting.publish(id, Seen.of(seen))) fails e
+      and e.code == "changed_elsewhere"
+
+    publish_draft(eve, id)
+    change = Edit.of(seen.questions[0].wording, worded("Who?", ["A", "B"]))
+    expect eve.send(Server.drafting.reword_question(id, 1, change)) fails e
+      and e.message == "That question has been published or removed."
   })
 }

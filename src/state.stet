@@ -4,7 +4,9 @@ import server/members
 import server/private_rows { Private }
 import server/saved_state
 import server/store
+import ../share/endings { possible_endings }
 import ../share/plot { Plot }
+import ../share/publishing
 import ./roles { Role }
 
 // A form shows the message that follows each `where`.
@@ -20,6 +22,10 @@ pub data Cover { title: Title, blurb: Blurb }
 
 // `editors` has everyone who has ever edited it.
 pub data Serial { cover: Cover, editors: List<Text>, plot: Plot = Plot {} }
+
+pub fn Serial.is_edited_by(self, user_id: Str, role: Int) -> Bool {
+  role >= Role.editor.rank() and @editors.has(user_id)
+}
 
 // The questions and links that haven't been published. Their ids come from `last_id`.
 pub data Draft { plot: Plot = Plot {}, last_id: Int = 0 }
@@ -69,19 +75,39 @@ pub State is saved_state.Stored {
     )
 
     by_editors = serials.all_changes(before.serials, (_, was, now) => {
-      tx.role >= Role.editor.rank()
-        and now is some(serial)
-        and (was else serial).editors.has(tx.user_id)
+      now is some(serial) and (was else serial).is_edited_by(tx.user_id, tx.role)
     })
 
     tx.guard_rule("only its editors change a serial", by_editors)
 
     drafted_by_editors = drafts.all_changes(before.drafts, (id, _, _) => {
-      tx.role >= Role.editor.rank()
-        and serials.get(id) is some(serial)
-        and serial.editors.has(tx.user_id)
+      serials.get(id) is some(serial) and serial.is_edited_by(tx.user_id, tx.role)
     })
 
     tx.guard_rule("only a serial's editors change its draft", drafted_by_editors)
+
+    only_grows = all_edits(before, after, (was, now) => was.plot.is_kept_by(now.plot))
+    tx.guard_rule("what's published or settled is never changed", only_grows)
+
+    can_end = serials.all_new_values(
+      before.serials,
+      serial => serial.plot,
+      plot => { not possible_endings(plot).is_empty() },
+    )
+    tx.guard_rule("some ending is always possible", can_end)
+
+    spares_answers = all_edits(before, after, (was, now) => {
+      now.plot == was.plot or publishing.lost_answers(was.plot, now.plot).is_empty()
+    })
+
+    tx.guard_rule("publishing never rules out an answer", spares_answers)
   }
+}
+
+// Whether `rule` is true of each serial that was edited, as it was and as it is now.
+fn all_edits(before: State, after: State, rule: fn(Serial, Serial) -> Bool) -> Bool {
+  after.serials.all_changes(before.serials, (_, was, now) => {
+    previous = was else return true
+    now is some(serial) and rule(previous, serial)
+  })
 }

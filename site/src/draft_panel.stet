@@ -2,9 +2,12 @@
 import calls
 import icons { Icon }
 import widgets/dialog
+import widgets/toasts
+import ../../share/odds { Odds }
 import ../../share/plot { Link, Plot, Question }
 import ../../share/publishing
 import ../../src/serials { Listing }
+import ./chance_bar { ChanceBar }
 import ./link_form { NewLinkDialog }
 import ./plot_views { LinkText }
 import ./question_forms { NewQuestionDialog, RewordDialog }
@@ -12,6 +15,7 @@ import ../../src/drafting
 
 pub view DraftPanel(serial: Listing, drafted: Plot) {
   live whole = publishing.combined(serial.plot, drafted)
+  live odds = Odds(@whole, Map())
   var is_asking = false
   var is_linking = false
 
@@ -33,11 +37,14 @@ pub view DraftPanel(serial: Listing, drafted: Plot) {
       <p class="empty">"What do you want your readers to wonder about?"</p>
     }
     <div class="questions">
-      for question in drafted.questions { <DraftQuestion id={serial.id} question={question}/> }
+      for question in drafted.questions {
+        <DraftQuestion id={serial.id} question={question} odds={@odds}/>
+      }
     </div>
     if not drafted.links.is_empty() {
       <DraftLinks id={serial.id} whole={@whole} links={drafted.links}/>
     }
+    if not drafted.is_empty() { <PublishButton serial={serial} drafted={drafted}/> }
     if @is_linking {
       <NewLinkDialog
         id={serial.id}
@@ -51,7 +58,8 @@ pub view DraftPanel(serial: Listing, drafted: Plot) {
   </section>
 }
 
-view DraftQuestion(id: Text, question: Question) {
+// The chances are those that it would open at.
+view DraftQuestion(id: Text, question: Question, odds: Odds) {
   live text = question.wording.text
   live decision = calls.deciding_on(question)
   var is_rewording = false
@@ -81,7 +89,9 @@ view DraftQuestion(id: Text, question: Question) {
       </button>
     </header>
     <ul class="answers">
-      for answer in question.wording.answers { <li>{answer.text}</li> }
+      for answer in question.wording.answers {
+        <li><ChanceBar text={answer.text} price={odds.price(question.pick(answer))}/></li>
+      }
     </ul>
     if @is_rewording {
       <RewordDialog id={id} question={question} on.close={@is_rewording = false}/>
@@ -105,4 +115,26 @@ view DraftLinks(id: Text, whole: Plot, links: List<Link>) {
       </li>
     }
   </ul>
+}
+
+view PublishButton(serial: Listing, drafted: Plot) {
+  live problem = publishing.draft_problem(serial.plot, drafted)
+  live decision = calls.deciding_on(drafted)
+
+  if @problem is some(problem) { <p class="alert warning" role="status">{problem}</p> }
+  <div class="row">
+    <button
+      class="primary"
+      disabled={@problem is not none}
+      on.click={
+        detail = "Readers will see it at once, and it can't be reworded or taken back."
+        if await dialog.confirm("Publish the draft?", detail: detail, accept: "Publish") {
+          await Server.drafting.publish(serial.id, @decision.seen)
+          toasts.show("The draft has been published.", kind: :success)
+        }
+      }
+    >
+      "Publish the draft"
+    </button>
+  </div>
 }

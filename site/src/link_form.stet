@@ -27,7 +27,7 @@ pub view NewLinkDialog(id: Text, questions: List<Question>, on.close) {
         <fieldset>
           <legend>{question.wording.text}</legend>
           for answer in question.wording.answers {
-            pick = Pick { question: question.id, answer: answer.id }
+            pick = question.pick(answer)
             <button
               type="button"
               class="small"
