@@ -4,7 +4,7 @@ import calls
 import server/backend { User }
 import server/private_rows
 import ./roles { Role }
-import ./state { Draft, Serial, State }
+import ./state { Draft, Guess, Serial, State }
 
 // Admins are editors too.
 pub fn has_editor_role(user: User) -> Bool { user.role >= Role.editor.rank() }
@@ -45,4 +45,20 @@ pub fn draft(db: State, user: User, id: Str) -> Draft {
   _ = serial_to_edit(db, user, id)
   stored = db.drafts.get(id) else return Draft {}
   stored.read(private_rows.read_as(id)) else panic("a draft's owner is its serial")
+}
+
+// Someone who has edited a serial may know how it ends, whatever their role is now.
+pub fn may_play(user: User, saved: Serial) -> Bool {
+  not has_editor_role(user) and not saved.editors.has(user.id)
+}
+
+pub fn serial_to_play(db: State, user: User, id: Str) -> Serial {
+  saved = serial(db, user, id)
+  if not may_play(user, saved) { fail calls.forbidden("Editors can't play.") }
+  saved
+}
+
+// By id, with the oldest first.
+pub fn own_guesses(db: State, user: User, serial_id: Str) -> Map<Text, Guess> {
+  db.guesses.all_with_key(it => it.player, (serial_id, user.id)).to_map()
 }

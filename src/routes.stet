@@ -4,6 +4,7 @@ import server/http
 import ./account
 import ./account_mail
 import ./drafting
+import ./guessing
 import ./people
 import ./reset
 import ./serials
@@ -20,6 +21,7 @@ pub fn config() -> http.Config {
 pub fn add(edit router: backend.Router) {
   account.add_routes(edit router)
   drafting.add_routes(edit router)
+  guessing.add_routes(edit router)
   people.add_routes(edit router)
   reset.add_routes(edit router)
   serials.add_routes(edit router)

@@ -8,7 +8,7 @@ pub State is saved_state.Stored {
   staff_role = Role.editor.rank()  // The lowest rank for an export that takes `Staff`.
 
   fn rules(before: State, after: State, edit tx: saved_state.Tx) {
-    State { names, serials, drafts } = after
+    State { names, serials, drafts, guesses, promised: _ } = after
 
     only_own_name = names.all_changes(before.names, (member_id, _, _) => member_id == tx.user_id)
     tx.guard_rule(
@@ -43,6 +43,52 @@ pub State is saved_state.Stored {
     })
 
     tx.guard_rule("publishing never rules out an answer", spares_answers)
+
+    are_final = guesses.all_old_rows(before.guesses, _ => false)
+    tx.guard_rule("a guess is never changed or taken back", are_final)
+
+    are_own = all_guesses(before, after, (guess, _) => guess.reader_id == tx.user_id)
+    tx.guard_rule("nobody guesses in someone else's name", are_own)
+
+    not_by_editors = all_guesses(before, after, (guess, serial) => {
+      tx.role < Role.editor.rank() and not serial.editors.has(guess.reader_id)
+    })
+
+    tx.guard_rule("an editor never plays", not_by_editors)
+
+    are_in_time = all_guesses(before, after, (guess, serial) => {
+      serial.plot.has(guess.bet.pick) and serial.plot.outcome(guess.bet.pick.question) is :open
+    })
+
+    tx.guard_rule("a guess is only taken on an open question", are_in_time)
+
+    // The next two rules judge a guess by what came before it, so two at once could dodge them.
+    tx.guard_rule("guesses are made one at a time", guesses.size() <= before.guesses.size() + 1)
+
+    are_fairly_priced = all_guesses(before, after, (guess, serial) => {
+      guess.bet.price == before.odds(guess.serial_id, serial).price(guess.bet.pick)
+        and guess.bet.payout == bets.payout(guess.bet.price, guess.bet.stake)
+    })
+
+    tx.guard_rule("a guess is made at the going price", are_fairly_priced)
+
+    are_paid_for = all_guesses(before, after, (guess, serial) => {
+      guess.bet.stake <= before.points_to_spend(guess.serial_id, serial, guess.reader_id)
+    })
+
+    tx.guard_rule("nobody spends points that they don't have", are_paid_for)
+  }
+
+  fn invariants(before: State, after: State, edit checks: saved_state.Checks) {
+    adds_up = after.guesses.totals_match(
+      before.guesses,
+      key: guess => guess.answer_key(),
+      amount: guess => guess.bet.payout,
+      totals: after.promised,
+      totals_before: before.promised,
+      total: points => points,
+    )
+    checks.guard_rule("only guesses change what's promised on an answer", adds_up)
   }
 }
 
@@ -51,5 +97,13 @@ fn all_edits(before: State, after: State, rule: fn(Serial, Serial) -> Bool) -> B
   after.serials.all_changes(before.serials, (_, was, now) => {
     previous = was else return true
     now is some(serial) and rule(previous, serial)
+  })
+}
+
+// Whether `rule` is true of each new guess, and of its serial as that was before the change.
+fn all_guesses(before: State, after: State, rule: fn(Guess, Serial) -> Bool) -> Bool {
+  after.guesses.all_changes(before.guesses, (_, _, now) => {
+    guess = now else return true
+    before.serials.get(guess.serial_id) is some(serial) and rule(guess, serial)
   })
 }

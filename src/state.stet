@@ -6,8 +6,10 @@ import server/members
 import server/private_rows { Private }
 import server/saved_state
 import server/store
+import ../share/bets { Bet }
 import ../share/endings { possible_endings }
-import ../share/plot { Plot }
+import ../share/odds { Odds, Promised }
+import ../share/plot { Pick, Plot }
 import ../share/publishing
 import ./roles { Role }
 
@@ -37,6 +39,21 @@ pub fn Draft.take_id(edit self) -> Int {
   @last_id
 }
 
+pub data Guess { serial_id: Text, reader_id: Text, at: Moment, bet: Bet }
+
+// The row of `State.promised` that this guess counts toward.
+fn Guess.answer_key(self) -> (Text, Int, Int) { (@serial_id, @bet.pick.question, @bet.pick.answer) }
+
+// A player is a serial's id and a reader's.
+pub data GuessIndexes { serial: store.Index<Text>, player: store.Index<(Text, Text)> }
+
+pub GuessIndexes is store.Indexes<Text, Guess> {
+  fn add_keys(edit self, _id: Text, guess: Guess) {
+    @serial.add(guess.serial_id)
+    @player.add((guess.serial_id, guess.reader_id))
+  }
+}
+
 pub type State {
   // By user id. Show these to others, and not email addresses.
   pub names: store.Table<Text, UserName> = store.Table(),
@@ -44,6 +61,10 @@ pub type State {
 
   // A draft would spoil the story, so it's private. Its key and its owner are its serial's id.
   pub drafts: store.Table<Text, Private<Draft>> = store.Table(),
+  pub guesses: store.Table<Text, Guess, store.InMemory, GuessIndexes> = store.Table(),  // by id
+
+  // The sum of the payouts on each answer, by the ids of the serial, the question and the answer.
+  promised: store.Table<(Text, Int, Int), Size> = store.Table(),
 }
 
 pub State is store.Tables
@@ -58,4 +79,24 @@ pub const store_options: saved_state.Options = saved_state.Options {
     // So that an admin who leaves can be removed by another.
     top_role: Role.admin.rank(),
   },
+}
+
+pub fn State.promised_in(self, serial_id: Str) -> Promised {
+  rows = @promised.all().under(serial_id).to_list()
+  Map.of(rows, ((key, points)) => (Pick { question: key.1, answer: key.2 }, Int(points)))
+}
+
+pub fn State.odds(self, serial_id: Str, serial: Serial) -> Odds {
+  Odds(serial.plot, @promised_in(serial_id))
+}
+
+pub fn State.points_to_spend(self, serial_id: Str, serial: Serial, reader_id: Str) -> Int {
+  guesses = @guesses.all_with_key(it => it.player, (serial_id, reader_id)).values()
+  bets.points_to_spend(guesses.map(guess => guess.bet), serial.plot, 0)
+}
+
+pub fn State.add_guess(edit self, id: Str, take guess: Guess) {
+  key = guess.answer_key()
+  @promised.put(key, (@promised.get(key) else 0) + guess.bet.payout)
+  @guesses.insert(id, guess)
 }

@@ -10,10 +10,22 @@ fn letter() -> Serial {
   Serial { cover: Cover { title: "The Letter", blurb: "" }, editors: ["eve"], plot }
 }
 
-// Returns the name of the first rule that this edit breaks, or "" if it's allowed.
+fn fair_guess(db: State, reader_id: Str, chosen: Pick, stake: Int) -> Guess {
+  price = db.odds("letter", letter()).price(chosen)
+  bet = Bet { pick: chosen, stake, price, payout: bets.payout(price, stake) }
+  Guess { serial_id: "letter", reader_id, at: Moment.epoch(), bet }
+}
+
+fn guess(edit db: State, reader_id: Str, chosen: Pick, stake: Int) {
+  db.add_guess("{db.guesses.size()}", fair_guess(db, reader_id, chosen, stake))
+}
+
+// Ann has already spent 900 points. Returns the name of the first rule that this edit breaks, or ""
+// if it's allowed.
 fn broken_by(user_id: Str, role: Role, make_edit: fn(edit State)) -> Text {
   var before = State {}
   before.serials.insert("letter", letter())
+  before.add_guess("first", fair_guess(before, "ann", pick(1, 2), 900))
   var after = copy before, tx = saved_state.fake_tx(user_id, Moment.epoch(), role.rank())
   make_edit(edit after)
   saved_state.run_rules(before, after, edit tx)
@@ -73,4 +85,49 @@ test "publishing never rules out an answer" {
   fatal = Link { id: 9, picks: [pick(1, 1), pick(2, 1)] }
   expect broken_by_editing(it => it.plot.links.push(fatal))
     == "publishing never rules out an answer"
+}
+
+test "a guess is never changed or taken back" {
+  expect broken_by("ann", :reader, db => db.guesses.remove("first"))
+    == "a guess is never changed or taken back"
+}
+
+test "only a reader guesses, in their own name, on an open question" {
+  expect broken_by("bo", :reader, db => guess(edit db, "bo", pick(1, 1), 10)) == ""
+  expect broken_by("bo", :reader, db => guess(edit db, "ann", pick(1, 1), 10))
+    == "nobody guesses in someone else's name"
+  expect broken_by("eve", :reader, db => guess(edit db, "eve", pick(1, 1), 10))
+    == "an editor never plays"
+  expect broken_by("fay", :editor, db => guess(edit db, "fay", pick(1, 1), 10))
+    == "an editor never plays"
+  expect broken_by("bo", :reader, db => guess(edit db, "bo", pick(each(3, 4), 1), 10))
+    == "a guess is only taken on an open question"
+}
+
+fn broken_by_altering(alter: fn(edit Bet)) -> Text {
+  broken_by("bo", :reader, db => {
+    var altered = fair_guess(db, "bo", pick(1, 1), 100)
+    alter(edit altered.bet)
+    db.add_guess("altered", altered)
+  })
+}
+
+test "a guess is made at the going price" {
+  rule = "a guess is made at the going price"
+  expect broken_by_altering(bet => bet.payout += 1) == rule
+  expect broken_by_altering(bet => (bet.price, bet.payout) = (1, bets.payout(1, 100))) == rule
+}
+
+test "nobody spends points that they don't have" {
+  expect broken_by("ann", :reader, db => guess(edit db, "ann", pick(1, 1), 100)) == ""
+  expect broken_by("ann", :reader, db => guess(edit db, "ann", pick(1, 1), 101))
+    == "nobody spends points that they don't have"
+  expect broken_by("ann", :reader, db => {
+    for _ in 0..2 { guess(edit db, "ann", pick(1, 1), 100) }
+  }) == "guesses are made one at a time"
+}
+
+test "only guesses change what's promised on an answer" {
+  expect broken_by("eve", :editor, db => db.promised.put(("letter", 1, 1), 500))
+    == "only guesses change what's promised on an answer"
 }

@@ -1,0 +1,75 @@
+// Backing an answer.
+import calls { Seen }
+import server/backend { Now, Tx, User }
+import ../share/bets { Bet, Stake }
+import ../share/odds { Price, Promised, certain }
+import ../share/plot { Pick }
+import ./access
+import ./state { Guess, Serial, State }
+
+// What a reader has in one serial. Their bets are newest first.
+pub data Purse { points: Int, bets: List<Placed> }
+pub data Placed { key id: Text, at: Moment, bet: Bet }
+
+// The page prices the answers from this, with the same code as the server.
+export query promised(user: User, db: State, id: Text) -> Promised {
+  _ = access.serial(db, user, id)
+  db.promised_in(id)
+}
+
+// Gives none to someone who may not play.
+export query purse(user: User, db: State, id: Text) -> Purse? {
+  serial = access.serial(db, user, id)
+  if not access.may_play(user, serial) { return none }
+  placed = access.own_guesses(db, user, id)
+    .map((guess_id, guess) => Placed { id: guess_id, at: guess.at, bet: guess.bet })
+  Purse { points: db.points_to_spend(id, serial, user.id), bets: placed.reversed() }
+}
+
+export mutation place(
+  user: User,
+  edit db: State,
+  edit tx: Tx,
+  id: Text,
+  pick: Pick,
+  seen: Seen<Price>,
+  stake: Stake,
+) -> Bet {
+  // The guess is taken at the price that the reader saw, and only while that's still the price.
+  claim if succeeds {
+    result.price == seen.value
+      and (old db).serials.row(id) is some(saved)
+      and seen.value == (old db).odds(id, saved).price(pick)
+  }
+
+  serial = access.serial_to_play(db, user, id)
+  check_is_open(serial, pick)
+  price = db.odds(id, serial).price(pick)
+  if price == 0 { fail calls.invalid("That answer has been ruled out.") }
+  seen.check_unchanged(
+    price,
+    message: "The price has changed since you looked, so nothing was spent. Check the new one, and try again.",
+  )
+
+  points = db.points_to_spend(id, serial, user.id)
+  if stake > points {
+    fail calls.invalid("You only have {points.with_commas()} points to spend.", field: "stake")
+  }
+
+  bet = Bet { pick, stake, price, payout: bets.payout(price, stake) }
+  if bet.payout <= stake {
+    fail calls.invalid("That answer is so likely that there's nothing to win.")
+  }
+
+  db.add_guess(tx.new_id(), Guess { serial_id: id, reader_id: user.id, at: tx.now, bet })
+  bet
+}
+
+fn check_is_open(serial: Serial, pick: Pick) {
+  if not serial.plot.has(pick) { fail calls.not_found("There's no such answer.") }
+  match serial.plot.outcome(pick.question) {
+    :settled(_) => fail calls.invalid("That question has been settled, so nothing was spent.")
+    :called_off => fail calls.invalid("That question has been called off, so nothing was spent.")
+    :open => {}
+  }
+}

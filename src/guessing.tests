@@ -1,0 +1,114 @@
+import calls { ExportCall }
+import tasks
+import server/scenarios { TestClient, kill, start }
+import ../share/odds { Odds }
+import ./account { joined, signed_in }
+import ./drafting { alive, cook, dead, edmund, published_serial, vicar, wedding }
+import ./main { play }
+import ./people { id_of, invited }
+import ./serials
+
+with scenarios
+
+pub fn price_of(client: TestClient, id: Str, pick: Pick) -> Price {
+  plot = client.send(Server.serials.one(id)).plot
+  Odds(plot, client.send(Server.guessing.promised(id))).price(pick)
+}
+
+// The call that backs an answer at its present price.
+pub fn backing(client: TestClient, id: Str, pick: Pick, stake: Stake) -> ExportCall<Bet> {
+  Server.guessing.place(id, pick, Seen.of(price_of(client, id, pick)), stake)
+}
+
+pub fn back(client: TestClient, id: Str, pick: Pick, stake: Stake) {
+  _ = client.send(backing(client, id, pick, stake))
+}
+
+pub fn points(client: TestClient, id: Str) -> Int? {
+  client.send(Server.guessing.purse(id))?.points
+}
+
+test "a guess costs its stake, and moves the linked answers but not the others" {
+  play(() => {
+    ((_, id), ann) = (published_serial(), joined("ann"))
+    bet = ann.send(backing(ann, id, edmund, 100))
+    expect bet == Bet { pick: edmund, stake: 100, price: 200_000, payout: 400 }
+    expect points(ann, id) == 900
+
+    // Edmund's ending now weighs 2^0.8, which is 1.7411, beside four that weigh 1.
+    expect [edmund, alive, wedding].map(pick => price_of(ann, id, pick))
+      == [303_270, 651_635, 500_000]
+  })
+}
+
+test "a guess is refused if a linked guess has changed its price, but not an unrelated one" {
+  play(() => {
+    ((_, id), ann, bo) = (published_serial(), joined("ann"), joined("bo"))
+    (on_alive, on_wedding) = (backing(ann, id, alive, 50), backing(ann, id, wedding, 50))
+    back(bo, id, edmund, 10)
+    expect ann.send(on_alive) fails e and e.message.contains("The price has changed")
+    expect points(ann, id) == 1_000
+    _ = ann.send(on_wedding)
+  })
+}
+
+test "of five readers who act on one price at once, just one gets it" {
+  play(() => {
+    simulate(only: [], () => {
+      (eve, id) = published_serial()
+      readers = ["ann", "bo", "cy", "di", "flo"].map(name => joined(name))
+      call = backing(eve, id, cook, 100)
+      replies = tasks.map_index(readers.size, i => readers[i].post_call(call))
+      expect replies.count(reply => reply.status() == 200) == 1
+      expect readers.sum(reader => points(reader, id) else 0) == 4_900
+    })
+  })
+}
+
+test "a reader can spend all their points, but not twice from two tabs" {
+  play(() => {
+    simulate(only: [], () => {
+      ((_, id), ann) = (published_serial(), joined("ann"))
+      expect back(ann, id, cook, each(1_001, Int.max_value())) fails _
+      both = [backing(ann, id, vicar, 1_000), backing(ann, id, wedding, 1_000)]
+      replies = tasks.map_index(2, i => ann.post_call(both[i]))
+      expect replies.count(reply => reply.contains("You only have 0 points")) == 1
+      expect points(ann, id) == 0
+    })
+  })
+}
+
+test "no editor can play, and the serial's own can't even once they're a reader" {
+  play(() => {
+    ((eve, id), admin, (fay, _)) = (published_serial(), signed_in("admin"), invited("fay", :editor))
+    for editor in [copy eve, copy admin, fay] {
+      expect back(editor, id, dead, 10) fails e and e.message == "Editors can't play."
+    }
+
+    admin.send(Server.people.set_role(id_of(admin, "eve"), :reader))
+    expect back(eve, id, dead, 10) fails e and e.kind is :forbidden
+    expect points(eve, id) is none
+  })
+}
+
+test "an answer that doesn't exist, or that has nothing left to win, is refused" {
+  play(() => {
+    ((_, id), ann) = (published_serial(), joined("ann"))
+    expect back(ann, id, Pick { question: each(2, 9), answer: 3 }, 10) fails e
+      and e.kind is :not_found
+    for name in ["bo", "cy", "di"] { back(joined(name), id, alive, 1_000) }
+    expect back(ann, id, alive, 10) fails e and e.message.contains("nothing to win")
+  })
+}
+
+test "a guess is saved once, even if the server crashes or its disk fails" {
+  play(() => {
+    ((_, id), ann) = (published_serial(), joined("ann"))
+    (call, retrying) = (backing(ann, id, edmund, 100), ann.with_header("idempotency-key", "k1"))
+    _ = simulate(() => retrying.post_call(call))
+    kill()
+    start([])
+    _ = retrying.send(call)
+    expect points(ann, id) == 900 and price_of(ann, id, edmund) == 303_270
+  })
+}
