@@ -46,6 +46,15 @@ fn weigh(points_behind: Int) -> Weight {
 
 pub fn Odds.price(self, pick: Pick) -> Price { share(@weight_of(pick), @total_weight()) }
 
+pub fn Odds.ending_count(self) -> Size { @endings.size }
+
+// The likeliest ending and its chance, or none if there's a tie.
+pub fn Odds.favorite(self) -> (Ending, Price)? {
+  best = try @endings.max_by(it => it.weight)
+  if @endings.count(it => it.weight == best.weight) > 1 { return none }
+  (best.ending, share(best.weight, @total_weight()))
+}
+
 fn Odds.weight_of(self, pick: Pick) -> Int {
   @endings.sum(it => if it.ending.has(pick) { it.weight } else { 0 })
 }

@@ -1,6 +1,7 @@
 import calls { ExportCall }
 import tasks
-import server/scenarios { TestClient, kill, start }
+import test_tabs { css }
+import server/scenarios { TestClient, becomes_true, kill, start }
 import ../share/odds { Odds }
 import ./account { joined, signed_in }
 import ./drafting { alive, cook, dead, edmund, published_serial, vicar, wedding }
@@ -110,5 +111,31 @@ test "a guess is saved once, even if the server crashes or its disk fails" {
     start([])
     _ = retrying.send(call)
     expect points(ann, id) == 900 and price_of(ann, id, edmund) == 303_270
+  })
+}
+
+// ## Through the page
+
+test "the board shows the odds and the links, and follows other readers' guesses" with test_tabs {
+  play(() => {
+    ((_, id), ann, bo) = (published_serial(), joined("ann"), joined("bo"))
+    tab = ann.open_tab("/")
+    expect tab.texts(css(".badge")) == ["3 open questions"]
+    tab.click("The Letter")
+    expect tab.texts(css(".chance")) == ["40%", "40%", "20%", "60%", "40%", "50%", "50%"]
+    expect tab.texts(css(".links strong")) == ["Edmund", "Dead"]
+    expect tab.is_visible("10 possible endings")
+      and tab.is_visible("There's no clear favorite yet.")
+    expect not tab.is_visible("Editor's desk")
+
+    // These pay 400 and 792, which makes the favorite 30.3% × 75%.
+    back(bo, id, edmund, 100)
+    back(bo, id, wedding, 500)
+    expect becomes_true(
+      15s,
+      () => tab.texts(css(".chance")) == ["35%", "35%", "30%", "65%", "35%", "75%", "25%"],
+    )
+    expect tab.is_visible("The readers' favorite, at 23%:")
+    expect tab.texts(css(".endings strong")) == ["Edmund", "Alive", "Wedding"]
   })
 }

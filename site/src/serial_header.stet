@@ -2,6 +2,7 @@
 import ../../src/serials { Listing }
 
 pub table Section | title: Str {
+  odds            | "Odds"
   desk            | "Editor's desk"
 }
 
@@ -12,7 +13,7 @@ pub view SerialHeader(serial: Listing, current: Section) {
   </header>
   <nav class="sections" aria-label="This serial">
     for section in Section.all if is_offered(serial, section) {
-      <a href="/serials/{serial.id}/{section.name}" aria-current={if section == current { "page" }}>
+      <a href={address(serial.id, section)} aria-current={if section == current { "page" }}>
         {section.title}
       </a>
     }
@@ -22,5 +23,10 @@ pub view SerialHeader(serial: Listing, current: Section) {
 fn is_offered(serial: Listing, section: Section) -> Bool {
   match section {
     :desk => serial.may_edit
+    else => true
   }
+}
+
+fn address(id: Str, section: Section) -> Href {
+  if section is :odds { "/serials/{id}" } else { "/serials/{id}/{section.name}" }
 }

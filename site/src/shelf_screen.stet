@@ -38,10 +38,26 @@ view ShelfScreen() at "/" in Shell {
 }
 
 view SerialCard(serial: Listing) {
+  live is_draft = serial.plot.is_empty()
+  live address: Href = if @is_draft and serial.may_edit {
+    "/serials/{serial.id}/desk"
+  } else {
+    "/serials/{serial.id}"
+  }
+
   <li class="card serial-card">
-    <h2><a href="/serials/{serial.id}/desk">{serial.cover.title}</a></h2>
+    <h2><a href={@address}>{serial.cover.title}</a></h2>
     <p class="blurb">{serial.cover.blurb}</p>
-    <small class="muted">"Edited by {locale.list(serial.editors)}"</small>
+    <div class="row">
+      if @is_draft {
+        <span class="badge">"Not published"</span>
+      } else {
+        <span class="badge primary">
+          {serial.plot.open_questions().size.with_noun("open question", "open questions")}
+        </span>
+      }
+      <small class="muted">"Edited by {locale.list(serial.editors)}"</small>
+    </div>
   </li>
 }
 

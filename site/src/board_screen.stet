@@ -1,0 +1,73 @@
+// A serial's main screen: its open questions, with the odds on every answer.
+import ../../share/odds { Odds, percent_text }
+import ../../share/plot { Plot, Question }
+import ../../src/guessing
+import ../../src/serials
+import ./chance_bar { ChanceBar }
+import ./layout { Shell }
+import ./plot_views { LinkText, PickText }
+import ./serial_header { SerialHeader }
+
+view BoardScreen(id: Text) at "/serials/{id}" in Shell {
+  live serial = await Server.serials.one(id)
+  live promised = await Server.guessing.promised(id)
+  live odds = Odds(@serial.plot, @promised)
+  live questions = @serial.plot.open_questions()
+
+  <SerialHeader serial={@serial} current={:odds}/>
+  <div class="board">
+    <div class="stack">
+      if @questions.is_empty() { <p class="empty">"No questions are open at the moment."</p> }
+      <div class="questions">
+        for question in @questions { <QuestionCard question={question} odds={@odds}/> }
+      </div>
+    </div>
+    <aside>
+      if not @questions.is_empty() { <Endings plot={@serial.plot} odds={@odds}/> }
+      <Links plot={@serial.plot}/>
+    </aside>
+  </div>
+}
+
+view QuestionCard(question: Question, odds: Odds) {
+  <article class="card question">
+    <header><h3>{question.wording.text}</h3></header>
+    <ul class="answers">
+      for answer in question.wording.answers {
+        <li><ChanceBar text={answer.text} price={odds.price(question.pick(answer))}/></li>
+      }
+    </ul>
+  </article>
+}
+
+view Endings(plot: Plot, odds: Odds) {
+  live favorite = odds.favorite()
+
+  <section class="endings">
+    <h2>{odds.ending_count().with_noun("possible ending", "possible endings")}</h2>
+    if @favorite is some((ending, price)) {
+      <p class="muted">"The readers' favorite, at {percent_text(price)}:"</p>
+      <ul>
+        for pick in ending if plot.outcome(pick.question) is :open key pick.question {
+          <li><PickText plot={plot} pick={pick}/></li>
+        }
+      </ul>
+    } else {
+      <p class="muted">"There's no clear favorite yet."</p>
+    }
+  </section>
+}
+
+view Links(plot: Plot) {
+  live links = plot.links.filter(link => plot.still_matters(link))
+
+  if not @links.is_empty() {
+    <section>
+      <h2>"What can't happen"</h2>
+      <p class="muted">"The editor says that no ending has these together."</p>
+      <ul class="list links">
+        for link in @links { <li><LinkText plot={plot} link={link}/></li> }
+      </ul>
+    </section>
+  }
+}
