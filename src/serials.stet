@@ -1,8 +1,10 @@
 // The shelf of serials, and starting a new one.
 import server/backend { Tx, User }
+import server/private_rows { Private }
 import ../share/plot { Plot }
 import ./access
 import ./account
+import ./example
 import ./state { Serial, State }
 
 pub type Cover = state.Cover
@@ -39,5 +41,11 @@ export mutation start(user: User, edit db: State, edit tx: Tx, cover: Cover) -> 
   access.check_may_start_serial(user)
   id = tx.new_id()
   db.serials.insert(id, Serial { cover, editors: [user.id] })
+  id
+}
+
+export mutation start_example(user: User, edit db: State, edit tx: Tx) -> Text {
+  id = start(user, edit db, edit tx, example.cover)
+  db.drafts.put(id, Private(id, example.draft()))
   id
 }

@@ -39,3 +39,17 @@ test "a newcomer joins, finds an empty shelf, and signs out" with test_tabs {
     expect tab.is_visible("Sign in")
   })
 }
+
+test "the example is a draft that's ready to publish" with test_tabs {
+  play(() => {
+    expect joined("ann").send(Server.serials.start_example()) fails e and e.kind is :forbidden
+    tab = invited("eve", :editor).0.open_tab("/")
+    tab.click("Start from an example")
+    tab.click("Publish the draft")
+    tab.click("Publish")
+    tab.click("Odds")
+
+    // The letter and the death make 11 pairs if Edmund lives and 8 if not, each with two heirs.
+    expect tab.is_visible("38 possible endings")
+  })
+}

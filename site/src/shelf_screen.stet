@@ -16,6 +16,14 @@ view ShelfScreen() at "/" in Shell {
   <header>
     <hgroup><h1>"Serials"</h1> <p>"Pick a story, and say what happens next."</p></hgroup>
     if @is_editor {
+      <button
+        on.click={
+          id = await Server.serials.start_example()
+          router.push("/serials/{id}/desk")
+        }
+      >
+        "Start from an example"
+      </button>
       <button class="primary" on.click={@is_starting = true}>
         <Icon name={icons.plus}/>
         "New serial"
