@@ -46,6 +46,11 @@ fn weigh(points_behind: Int) -> Weight {
 
 pub fn Odds.price(self, pick: Pick) -> Price { share(@weight_of(pick), @total_weight()) }
 
+// Whether every ending that has `pick` has `other` too.
+pub fn Odds.forces(self, pick: Pick, other: Pick) -> Bool {
+  @endings.all(it => not it.ending.has(pick) or it.ending.has(other))
+}
+
 pub fn Odds.ending_count(self) -> Size { @endings.size }
 
 // The likeliest ending and its chance, or none if there's a tie.

@@ -2,13 +2,11 @@
 import calls { Seen }
 import server/backend { Now, Tx, User }
 import ../share/bets { Bet, Stake }
-import ../share/odds { Price, Promised, certain }
+import ../share/odds { Price, Promised }
 import ../share/plot { Pick }
 import ./access
 import ./state { Guess, Serial, State }
 
-// What a reader has in one serial. Their bets are newest first.
-pub data Purse { points: Int, bets: List<Placed> }
 pub data Placed { key id: Text, at: Moment, bet: Bet }
 
 // The page prices the answers from this, with the same code as the server.
@@ -17,13 +15,11 @@ export query promised(user: User, db: State, id: Text) -> Promised {
   db.promised_in(id)
 }
 
-// Gives none to someone who may not play.
-export query purse(user: User, db: State, id: Text) -> Purse? {
-  serial = access.serial(db, user, id)
-  if not access.may_play(user, serial) { return none }
-  placed = access.own_guesses(db, user, id)
-    .map((guess_id, guess) => Placed { id: guess_id, at: guess.at, bet: guess.bet })
-  Purse { points: db.points_to_spend(id, serial, user.id), bets: placed.reversed() }
+// The newest comes first.
+export query mine(user: User, db: State, id: Text) -> List<Placed> {
+  _ = access.serial(db, user, id)
+  guesses = access.own_guesses(db, user, id)
+  guesses.map((guess_id, guess) => Placed { id: guess_id, at: guess.at, bet: guess.bet }).reversed()
 }
 
 export mutation place(

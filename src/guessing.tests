@@ -1,7 +1,7 @@
 import calls { ExportCall }
 import tasks
 import test_tabs { css }
-import server/scenarios { TestClient, becomes_true, kill, start }
+import server/scenarios { TestClient, becomes_true, kill, start, wait }
 import ../share/odds { Odds }
 import ./account { joined, signed_in }
 import ./drafting { alive, cook, dead, edmund, published_serial, vicar, wedding }
@@ -25,9 +25,7 @@ pub fn back(client: TestClient, id: Str, pick: Pick, stake: Stake) {
   _ = client.send(backing(client, id, pick, stake))
 }
 
-pub fn points(client: TestClient, id: Str) -> Int? {
-  client.send(Server.guessing.purse(id))?.points
-}
+pub fn points(client: TestClient, id: Str) -> Int? { client.send(Server.serials.one(id)).points }
 
 test "a guess costs its stake, and moves the linked answers but not the others" {
   play(() => {
@@ -137,5 +135,94 @@ test "the board shows the odds and the links, and follows other readers' guesses
     )
     expect tab.is_visible("The readers' favorite, at 23%:")
     expect tab.texts(css(".endings strong")) == ["Edmund", "Alive", "Wedding"]
+  })
+}
+
+pub const back_edmund = "Back Edmund, for “Who sent it?”"
+
+test "the slip says what a guess pays and moves, and that's what happens" with test_tabs {
+  play(() => {
+    (_, id) = published_serial()
+    tab = joined("ann").open_tab("/serials/{id}")
+    tab.click(back_edmund)
+    tab.click("100")
+    expect tab.texts(css(".terms dd")) == ["400", "300"]
+    expect tab.texts(css(".ripples strong")) == ["Edmund", "Alive", "Dead"]
+    expect tab.texts(css(".ripples .move")) == ["20% → 30%", "60% → 65%", "40% → 35%"]
+    expect tab.texts(css(".ripples li:has(.badge) strong")) == ["Alive"]
+
+    tab.click("Back it")
+    expect tab.texts(css(".purse strong")) == ["900"]
+    expect tab.texts(css(".holding")) == ["You staked 100 to get back 400."]
+    expect tab.texts(css(".chance")) == ["35%", "35%", "30%", "65%", "35%", "50%", "50%"]
+  })
+}
+
+test "a stake that's too small or too large is explained" with test_tabs {
+  play(() => {
+    ((_, id), ann) = (published_serial(), joined("ann"))
+    tab = ann.open_tab("/serials/{id}")
+    tab.click(back_edmund)
+    tab.type("Your stake", "9")
+    tab.click("Back it")
+    expect tab.is_visible("Stake at least 10 points.")
+    tab.type("Your stake", "1001")
+    tab.click("Back it")
+    expect tab.is_visible("You only have 1,000 points to spend.")
+    tab.click("All 1,000")
+    tab.click("Back it")
+    tab.click(back_edmund)
+    expect tab.has_text(css(".alert"), "You need 10 points to guess.")
+  })
+}
+
+test "a price that moves while the slip is open stops the guess once" with test_tabs {
+  play(() => {
+    ((_, id), ann, bo) = (published_serial(), joined("ann"), joined("bo"))
+    tab = ann.open_tab("/serials/{id}")
+    tab.click(back_edmund)
+    back(bo, id, edmund, 100)
+    expect becomes_true(15s, () => tab.texts(css(".slip .chance")) == ["30%"])
+    tab.click("Back it")
+    expect tab.has_text(css(".slip"), "changed since") and points(ann, id) == 1_000
+    tab.click("Back it")
+    expect points(ann, id) == 950
+  })
+}
+
+test "a guess that's overtaken on its way to the server is refused" with test_tabs {
+  play(() => {
+    ((_, id), ann, bo) = (published_serial(), joined("ann"), joined("bo"))
+    tab = ann.open_tab("/serials/{id}")
+    tab.click(back_edmund)
+    tab.set_network(:late_request(2s))
+    tab.click("Back it")
+    back(bo, id, dead, 100)
+    expect becomes_true(
+      15s,
+      () => tab.has_text(css(".slip"), "The price has changed since you looked"),
+    )
+    expect points(ann, id) == 1_000
+  })
+}
+
+test "a guess is made once, whatever the network does" with test_tabs {
+  play(() => {
+    ((_, id), ann) = (published_serial(), joined("ann"))
+    tab = ann.open_tab("/serials/{id}")
+    tab.click(back_edmund)
+    tab.set_network(each(:lost_request(1), :lost_reply(1), :repeat(5s)))
+    tab.click("Back it")
+    wait(45s)
+    expect points(ann, id) == 950 and tab.count(css(".slip")) == 0
+  })
+}
+
+test "the editor sees the odds, and nothing to back" with test_tabs {
+  play(() => {
+    (eve, id) = published_serial()
+    tab = eve.open_tab("/serials/{id}")
+    expect tab.count(css(".chance")) == 7
+    expect not tab.is_visible(back_edmund) and tab.count(css(".purse")) == 0
   })
 }

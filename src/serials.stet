@@ -9,7 +9,15 @@ import ./state { Serial, State }
 
 pub type Cover = state.Cover
 
-pub data Listing { key id: Text, cover: Cover, editors: List<Text>, plot: Plot, may_edit: Bool }
+// `points` is what the user has to spend, or none if they may not play.
+pub data Listing {
+  key id: Text,
+  cover: Cover,
+  editors: List<Text>,
+  plot: Plot,
+  may_edit: Bool,
+  points: Int?,
+}
 
 // The newest comes first.
 export query shelf(user: User, db: State) -> List<Listing> {
@@ -33,6 +41,11 @@ fn listing(user: User, db: State, id: Str, serial: Serial) -> Listing {
     editors: serial.editors.map(editor_id => account.name_of(db, editor_id)),
     plot: serial.plot,
     may_edit: access.may_edit(user, serial),
+    points: if access.may_play(user, serial) {
+      db.points_to_spend(id, serial, user.id)
+    } else {
+      none
+    },
   }
 }
 

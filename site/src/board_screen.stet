@@ -1,25 +1,36 @@
 // A serial's main screen: its open questions, with the odds on every answer.
 import ../../share/odds { Odds, percent_text }
-import ../../share/plot { Plot, Question }
+import ../../share/plot { Pick, Plot }
 import ../../src/guessing
 import ../../src/serials
-import ./chance_bar { ChanceBar }
+import ./guess_slip { GuessSlip }
 import ./layout { Shell }
 import ./plot_views { LinkText, PickText }
+import ./question_card { QuestionCard }
 import ./serial_header { SerialHeader }
 
 view BoardScreen(id: Text) at "/serials/{id}" in Shell {
   live serial = await Server.serials.one(id)
   live promised = await Server.guessing.promised(id)
+  live mine = await Server.guessing.mine(id)
   live odds = Odds(@serial.plot, @promised)
   live questions = @serial.plot.open_questions()
+  var backing: Pick? = none
 
   <SerialHeader serial={@serial} current={:odds}/>
   <div class="board">
     <div class="stack">
       if @questions.is_empty() { <p class="empty">"No questions are open at the moment."</p> }
       <div class="questions">
-        for question in @questions { <QuestionCard question={question} odds={@odds}/> }
+        for question in @questions {
+          <QuestionCard
+            question={question}
+            odds={@odds}
+            bets={@mine.map(placed => placed.bet)}
+            may_guess={@serial.points is not none}
+            on.back={@backing = value}
+          />
+        }
       </div>
     </div>
     <aside>
@@ -27,17 +38,16 @@ view BoardScreen(id: Text) at "/serials/{id}" in Shell {
       <Links plot={@serial.plot}/>
     </aside>
   </div>
-}
-
-view QuestionCard(question: Question, odds: Odds) {
-  <article class="card question">
-    <header><h3>{question.wording.text}</h3></header>
-    <ul class="answers">
-      for answer in question.wording.answers {
-        <li><ChanceBar text={answer.text} price={odds.price(question.pick(answer))}/></li>
-      }
-    </ul>
-  </article>
+  if @backing is some(pick) {
+    <GuessSlip
+      key={pick}
+      serial={@serial}
+      promised={@promised}
+      odds={@odds}
+      pick={pick}
+      on.close={@backing = none}
+    />
+  }
 }
 
 view Endings(plot: Plot, odds: Odds) {

@@ -1,6 +1,8 @@
 .masthead { align-items: end; overflow-wrap: anywhere }
 h1 { font-size: clamp(1.8rem, 5vw, 2.5rem); line-height: 1.1 }
 hgroup p { max-width: 44rem; font: italic 1.05rem/1.45 var(--font-heading) }
+.purse { display: grid; color: var(--muted-foreground); font-size: 0.87rem; text-align: end }
+.purse strong { color: var(--primary-text); font: 600 2rem/1.1 var(--font-heading) }
 
 .sections {
   display: flex;
@@ -21,4 +23,6 @@ hgroup p { max-width: 44rem; font: italic 1.05rem/1.45 var(--font-heading) }
 
 @media (max-width: 40rem) {
   .sections { gap: 0 1rem; font-size: 0.9rem }
+  .purse { display: block }
+  .purse strong { font-size: 1.4rem }
 }

@@ -10,6 +10,9 @@ pub view SerialHeader(serial: Listing, current: Section) {
   <title>"{current.title} · {serial.cover.title}"</title>
   <header class="masthead">
     <hgroup><h1>{serial.cover.title}</h1> <p>{serial.cover.blurb}</p></hgroup>
+    if serial.points is some(points) {
+      <p class="purse"><strong>{points.with_commas()}</strong> " points to spend"</p>
+    }
   </header>
   <nav class="sections" aria-label="This serial">
     for section in Section.all if is_offered(serial, section) {

@@ -1,0 +1,121 @@
+// The dialog in which a reader backs an answer.
+import calls
+import widgets/dialog
+import widgets/toasts
+import ../../share/bets { Stake, min_stake }
+import ../../share/odds { Odds, Price, Promised, percent_text }
+import ../../share/plot { Pick, Plot }
+import ../../src/guessing
+import ../../src/serials { Listing }
+import ./chance_bar { ChanceBar }
+import ./plot_views { PickText }
+
+const usual_stakes = [25, 50, 100, 250]
+
+pub view GuessSlip(serial: Listing, promised: Promised, odds: Odds, pick: Pick, on.close) {
+  live price = odds.price(pick)
+
+  <dialog.Dialog class="slip stack" aria-label="Back an answer" on.close={on.close()}>
+    <h2>{serial.plot.question_text(pick)}</h2>
+    <ChanceBar text={serial.plot.answer_text(pick)} price={@price}/>
+    if obstacle(serial, pick, @price) is some(reason) {
+      <p class="alert warning" role="status">{reason}</p>
+      <button on.click={on.close()}>"Back to the odds"</button>
+    } else {
+      <StakeForm serial={serial} promised={promised} odds={odds} pick={pick} on.close={on.close()}/>
+    }
+  </dialog.Dialog>
+}
+
+// A chapter may appear while the slip is open.
+fn obstacle(serial: Listing, pick: Pick, price: Price) -> Text? {
+  if serial.plot.outcome(pick.question) is not :open { return "This question is no longer open." }
+  if price == 0 { return "This answer has been ruled out." }
+  if (serial.points else 0) < min_stake {
+    return "You need {min_stake} points to guess. You'll get {bets.points_per_chapter} more with the next chapter."
+  }
+
+  none
+}
+
+view StakeForm(serial: Listing, promised: Promised, odds: Odds, pick: Pick, on.close) {
+  live points = serial.points else 0
+  live price = odds.price(pick)
+  live decision = calls.deciding_on(@price)
+  var typed = "{min(50, @points)}"
+  live amount = Stake.of(@typed.trim().to_int() else 0)
+
+  action place(stake: Stake) {
+    skip if running
+
+    bet = await Server.guessing.place(serial.id, pick, @decision.seen, stake)
+    toasts.show(
+      "You'll get {bet.payout.with_commas()} points back if you're right.",
+      kind: :success,
+    )
+    await on.close()
+  }
+
+  <form on.submit={place(form)}>
+    <div>
+      <label>
+        "Your stake"
+        <input name="stake" inputmode="numeric" value={edit @typed} data-never-store="" autofocus/>
+      </label>
+    </div>
+    <div class="row stakes">
+      for usual in usual_stakes if usual < @points {
+        <button type="button" class="small" on.click={@typed = "{usual}"}>"{usual}"</button>
+      }
+      <button type="button" class="small" on.click={@typed = "{@points}"}>
+        "All {@points.with_commas()}"
+      </button>
+    </div>
+    if @amount is some(stake) and stake <= @points {
+      payout = bets.payout(@price, stake)
+      <dl class="terms">
+        <div>
+          <dt>"If you're right, you get back"</dt><dd class="payout">{payout.with_commas()}</dd>
+        </div>
+        <div><dt>"That's a gain of"</dt><dd class="gain">{(payout - stake).with_commas()}</dd></div>
+      </dl>
+      <Ripples plot={serial.plot} promised={promised} odds={odds} pick={pick} payout={payout}/>
+    }
+    <footer>
+      <button type="button" on.click={on.close()}>"Cancel"</button>
+      <button class="primary">"Back it"</button>
+    </footer>
+  </form>
+}
+
+// The answers that this guess would make likelier, and then those that it would make less so.
+view Ripples(plot: Plot, promised: Promised, odds: Odds, pick: Pick, payout: Int) {
+  live after = Odds(plot, promising(promised, pick, payout))
+  live moved = plot.picks()
+    .filter(other => other == pick or other.question != pick.question)
+    .filter(other => percent_text(odds.price(other)) != percent_text(@after.price(other)))
+    .sorted_by(other => (other != pick, odds.price(other) - @after.price(other)))
+
+  if not @moved.is_empty() {
+    <h3>"Your guess would move the odds"</h3>
+    <ul class="ripples">
+      for other in @moved key other {
+        (was, now) = (odds.price(other), @after.price(other))
+        <li>
+          <PickText plot={plot} pick={other}/>
+          if other != pick and odds.forces(pick, other) {
+            <span class="badge">"Must be true too"</span>
+          }
+          <span class="move number end" class.success={now > was} class.danger={now < was}>
+            "{percent_text(was)} → {percent_text(now)}"
+          </span>
+        </li>
+      }
+    </ul>
+  }
+}
+
+fn promising(take promised: Promised, pick: Pick, payout: Int) -> Promised {
+  promised.get_or_insert(pick, 0) += payout
+  promised
+}

@@ -1,0 +1,55 @@
+// An open question on the board.
+import ../../share/bets { Bet }
+import ../../share/odds { Odds, certain }
+import ../../share/plot { Pick, Question }
+import ./chance_bar { ChanceBar }
+
+// `bets` are the reader's own.
+pub view QuestionCard(
+  question: Question,
+  odds: Odds,
+  bets: List<Bet>,
+  may_guess: Bool,
+  on.back: Pick,
+) {
+  <article class="card question">
+    <header><h3>{question.wording.text}</h3></header>
+    <ul class="answers">
+      for answer in question.wording.answers {
+        pick = question.pick(answer)
+        price = odds.price(pick)
+        <li>
+          <div class="offer">
+            <ChanceBar text={answer.text} price={price}/>
+            if may_guess {
+              <button
+                class="small"
+                aria-label="Back {answer.text}, for “{question.wording.text}”"
+                disabled={price == 0 or price == certain}
+                on.click={on.back(pick)}
+              >
+                "Back"
+              </button>
+            }
+          </div>
+          <Holding bets={bets.filter(bet => bet.pick == pick)} is_ruled_out={price == 0}/>
+        </li>
+      }
+    </ul>
+  </article>
+}
+
+view Holding(bets: List<Bet>, is_ruled_out: Bool) {
+  live staked = bets.sum(bet => bet.stake).with_commas()
+  live payout = bets.sum(bet => bet.payout).with_commas()
+
+  if not bets.is_empty() {
+    <small class="holding">
+      if is_ruled_out {
+        "You staked {@staked}, but it's been ruled out."
+      } else {
+        "You staked {@staked} to get back {@payout}."
+      }
+    </small>
+  }
+}
