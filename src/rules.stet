@@ -28,7 +28,10 @@ pub State is saved_state.Stored {
 
     tx.guard_rule("only a serial's editors change its draft", drafted_by_editors)
 
-    only_grows = all_edits(before, after, (was, now) => was.plot.is_kept_by(now.plot))
+    only_grows = all_edits(before, after, (was, now) => {
+      was.plot.is_kept_by(now.plot) and begins_with(now.chapters, was.chapters)
+    })
+
     tx.guard_rule("what's published or settled is never changed", only_grows)
 
     can_end = serials.all_new_values(
@@ -39,10 +42,12 @@ pub State is saved_state.Stored {
     tx.guard_rule("some ending is always possible", can_end)
 
     spares_answers = all_edits(before, after, (was, now) => {
-      now.plot == was.plot or publishing.lost_answers(was.plot, now.plot).is_empty()
+      now.plot == was.plot
+        or now.chapters.size > was.chapters.size
+        or publishing.lost_answers(was.plot, now.plot).is_empty()
     })
 
-    tx.guard_rule("publishing never rules out an answer", spares_answers)
+    tx.guard_rule("only a chapter rules out an answer", spares_answers)
 
     are_final = guesses.all_old_rows(before.guesses, _ => false)
     tx.guard_rule("a guess is never changed or taken back", are_final)
@@ -106,4 +111,8 @@ fn all_guesses(before: State, after: State, rule: fn(Guess, Serial) -> Bool) -> 
     guess = now else return true
     before.serials.get(guess.serial_id) is some(serial) and rule(guess, serial)
   })
+}
+
+fn begins_with<T: Equal>(list: [T], start: [T]) -> Bool {
+  start.size <= list.size and list[..start.size] == start
 }

@@ -8,6 +8,7 @@ import ./example
 import ./state { Serial, State }
 
 pub type Cover = state.Cover
+pub type Chapter = state.Chapter
 
 // `points` is what the user has to spend, or none if they may not play.
 pub data Listing {
@@ -15,6 +16,7 @@ pub data Listing {
   cover: Cover,
   editors: List<Text>,
   plot: Plot,
+  chapters: List<Chapter>,
   may_edit: Bool,
   points: Int?,
 }
@@ -40,6 +42,7 @@ fn listing(user: User, db: State, id: Str, serial: Serial) -> Listing {
     cover: serial.cover,
     editors: serial.editors.map(editor_id => account.name_of(db, editor_id)),
     plot: serial.plot,
+    chapters: serial.chapters,
     may_edit: access.may_edit(user, serial),
     points: if access.may_play(user, serial) {
       db.points_to_spend(id, serial, user.id)

@@ -24,8 +24,16 @@ pub type Blurb = Text where it.char_count() <= 600, "Keep this to 600 characters
 
 pub data Cover { title: Title, blurb: Blurb }
 
+// `decided` has the ids of the questions that it settled or called off.
+pub data Chapter { title: Title, recap: Blurb, at: Moment, decided: List<Int> }
+
 // `editors` has everyone who has ever edited it.
-pub data Serial { cover: Cover, editors: List<Text>, plot: Plot = Plot {} }
+pub data Serial {
+  cover: Cover,
+  editors: List<Text>,
+  plot: Plot = Plot {},
+  chapters: List<Chapter> = [],
+}
 
 pub fn Serial.is_edited_by(self, user_id: Str, role: Int) -> Bool {
   role >= Role.editor.rank() and @editors.has(user_id)
@@ -92,7 +100,7 @@ pub fn State.odds(self, serial_id: Str, serial: Serial) -> Odds {
 
 pub fn State.points_to_spend(self, serial_id: Str, serial: Serial, reader_id: Str) -> Int {
   guesses = @guesses.all_with_key(it => it.player, (serial_id, reader_id)).values()
-  bets.points_to_spend(guesses.map(guess => guess.bet), serial.plot, 0)
+  bets.points_to_spend(guesses.map(guess => guess.bet), serial.plot, serial.chapters.size)
 }
 
 pub fn State.add_guess(edit self, id: Str, take guess: Guess) {

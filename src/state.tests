@@ -7,7 +7,13 @@ import ../share/plot { Link, pick, plot_of }
 fn letter() -> Serial {
   var plot = plot_of([2, 2, 2], [[pick(1, 1), pick(2, 2)]])
   plot.questions[2].outcome = :settled(1)
-  Serial { cover: Cover { title: "The Letter", blurb: "" }, editors: ["eve"], plot }
+  chapter = Chapter { title: "One", recap: "", at: Moment.epoch(), decided: [3] }
+  Serial {
+    cover: Cover { title: "The Letter", blurb: "" },
+    editors: ["eve"],
+    plot,
+    chapters: [chapter],
+  }
 }
 
 fn fair_guess(db: State, reader_id: Str, chosen: Pick, stake: Int) -> Guess {
@@ -20,12 +26,12 @@ fn guess(edit db: State, reader_id: Str, chosen: Pick, stake: Int) {
   db.add_guess("{db.guesses.size()}", fair_guess(db, reader_id, chosen, stake))
 }
 
-// Ann has already spent 900 points. Returns the name of the first rule that this edit breaks, or ""
-// if it's allowed.
+// Ann has already spent all but 100 of her points. Returns the name of the first rule that this
+// edit breaks, or "" if it's allowed.
 fn broken_by(user_id: Str, role: Role, make_edit: fn(edit State)) -> Text {
   var before = State {}
   before.serials.insert("letter", letter())
-  before.add_guess("first", fair_guess(before, "ann", pick(1, 2), 900))
+  before.add_guess("first", fair_guess(before, "ann", pick(1, 2), 1_000))
   var after = copy before, tx = saved_state.fake_tx(user_id, Moment.epoch(), role.rank())
   make_edit(edit after)
   saved_state.run_rules(before, after, edit tx)
@@ -70,6 +76,7 @@ test "what's published or settled is never changed" {
   ) == rule
   expect broken_by_editing(it => it.plot.questions.truncate(2)) == rule
   expect broken_by_editing(it => it.plot.links.clear()) == rule
+  expect broken_by_editing(it => it.chapters.clear()) == rule
 }
 
 test "some ending is always possible" {
@@ -79,12 +86,11 @@ test "some ending is always possible" {
   }) == "some ending is always possible"
 }
 
-test "publishing never rules out an answer" {
+test "only a chapter rules out an answer" {
   harmless = Link { id: 9, picks: [pick(1, 2), pick(2, 1)] }
   expect broken_by_editing(it => it.plot.links.push(harmless)) == ""
   fatal = Link { id: 9, picks: [pick(1, 1), pick(2, 1)] }
-  expect broken_by_editing(it => it.plot.links.push(fatal))
-    == "publishing never rules out an answer"
+  expect broken_by_editing(it => it.plot.links.push(fatal)) == "only a chapter rules out an answer"
 }
 
 test "a guess is never changed or taken back" {

@@ -1,0 +1,108 @@
+import calls { ExportCall }
+import tasks
+import server/scenarios { TestClient, kill, start }
+import ../share/plot { Pick }
+import ./account { joined }
+import ./drafting { alive, cook, dead, edmund, published_serial, vicar, wedding }
+import ./guessing { back, backing, points, price_of }
+import ./main { play }
+import ./people { invited }
+import ./serials
+
+with scenarios
+
+pub fn revealing(pick: Pick) -> Verdict {
+  Verdict { question: pick.question, outcome: :settled(pick.answer) }
+}
+
+pub fn calling_off(pick: Pick) -> Verdict {
+  Verdict { question: pick.question, outcome: :called_off }
+}
+
+fn posting(client: TestClient, id: Str, verdicts: List<Verdict>) -> ExportCall<()> {
+  count: Int = client.send(Server.serials.one(id)).chapters.size
+  Server.chapters.post(id, Seen.of(count), verdicts, "Chapter {count + 1}", "")
+}
+
+pub fn post_chapter(editor: TestClient, id: Str, verdicts: List<Verdict>) {
+  editor.send(posting(editor, id, verdicts))
+}
+
+test "a chapter pays those who were right, gives everyone 100, and lasts through a restart" {
+  play(() => {
+    ((eve, id), ann, bo) = (published_serial(), joined("ann"), joined("bo"))
+    back(ann, id, edmund, 100)
+    back(bo, id, vicar, 30)
+    back(bo, id, alive, 50)
+    post_chapter(eve, id, [revealing(edmund)])
+    kill()
+    start([])
+    expect points(ann, id) == 1_000 - 100 + 400 + 100
+
+    // That Edmund is alive now follows, but it's only paid when it's settled.
+    expect points(bo, id) == 1_000 - 30 - 50 + 100
+    expect (price_of(bo, id, alive), price_of(bo, id, dead)) == (1_000_000, 0)
+    expect points(joined("late"), id) == 1_100
+  })
+}
+
+test "no guess is taken on what's settled, called off, ruled out or certain" {
+  play(() => {
+    ((eve, id), ann) = (published_serial(), joined("ann"))
+    stale = backing(ann, id, edmund, 50)
+    post_chapter(eve, id, [revealing(edmund), calling_off(wedding)])
+    expect ann.send(stale) fails e and e.message.contains("has been settled")
+    expect back(ann, id, cook, 50) fails e and e.message.contains("has been settled")
+    expect back(ann, id, wedding, 50) fails e and e.message.contains("has been called off")
+    expect back(ann, id, dead, 50) fails e and e.message.contains("has been ruled out")
+    expect back(ann, id, alive, 50) fails e and e.message.contains("nothing to win")
+    expect points(ann, id) == 1_100
+  })
+}
+
+test "a guess that races a settlement is either paid in full or costs nothing" {
+  play(() => {
+    simulate(only: [], () => {
+      ((eve, id), ann) = (published_serial(), joined("ann"))
+      (guess, chapter) = (backing(ann, id, edmund, 100), posting(eve, id, [revealing(edmund)]))
+      replies =
+        tasks.map_index(2, i => if i == 0 { ann.post_call(guess) } else { eve.post_call(chapter) })
+      expect points(ann, id) == (if replies[0].status() == 200 { 1_400 } else { 1_100 })
+    })
+  })
+}
+
+test "the impossible can't be settled, but calling a question off refunds it and lifts its link" {
+  play(() => {
+    ((eve, id), ann) = (published_serial(), joined("ann"))
+    back(ann, id, alive, 200)
+    expect post_chapter(eve, id, [revealing(edmund), revealing(dead)]) fails e
+      and e.message.contains("marked as impossible")
+    post_chapter(eve, id, [revealing(edmund), calling_off(dead)])
+    expect points(ann, id) == 1_100
+  })
+}
+
+test "a question is settled once, in one way, with one of its own answers" {
+  play(() => {
+    (eve, id) = published_serial()
+    expect post_chapter(eve, id, [revealing(cook), revealing(vicar)]) fails e and e.kind is :invalid
+    expect post_chapter(eve, id, [revealing(Pick { question: each(2, 9), answer: 3 })]) fails e
+      and e.kind is :invalid
+    twice = posting(eve, id, [revealing(cook)])
+    eve.send(twice)
+    expect eve.send(twice) fails e and e.message.contains("Another chapter has just been posted")
+    expect post_chapter(eve, id, [each(revealing(vicar), calling_off(cook))]) fails e
+      and e.kind is :invalid
+  })
+}
+
+test "neither a reader nor another editor can post a chapter" {
+  play(() => {
+    (_, id) = published_serial()
+    for outsider in [joined("ann"), invited("fay", :editor).0] {
+      expect post_chapter(outsider, id, [revealing(cook)]) fails e
+        and e.message == "Only this serial's editor can do that."
+    }
+  })
+}
