@@ -1,10 +1,11 @@
 import calls { ExportCall }
 import tasks
-import server/scenarios { TestClient, kill, start }
+import test_tabs { css }
+import server/scenarios { TestClient, becomes_true, kill, start }
 import ../share/plot { Pick }
 import ./account { joined }
 import ./drafting { alive, cook, dead, edmund, published_serial, vicar, wedding }
-import ./guessing { back, backing, points, price_of }
+import ./guessing { back, back_edmund, backing, points, price_of }
 import ./main { play }
 import ./people { invited }
 import ./serials
@@ -104,5 +105,48 @@ test "neither a reader nor another editor can post a chapter" {
       expect post_chapter(outsider, id, [revealing(cook)]) fails e
         and e.message == "Only this serial's editor can do that."
     }
+  })
+}
+
+// ## Through the page
+
+test "an editor posts a chapter, and a reader's open slip closes" with test_tabs {
+  play(() => {
+    (eve, id) = published_serial()
+    (desk, reader) = (eve.open_tab("/serials/{id}/desk"), joined("ann").open_tab("/serials/{id}"))
+    reader.click(back_edmund)
+    desk.type("Chapter title", "The Postmark")
+    desk.type("What happened", "It came by sea.")
+    desk.type("Who sent it?", "Edmund")
+    desk.type("Does he live?", "Dead")
+    expect desk.has_text(css(".alert"), "marked as impossible")
+      and desk.is_disabled("Post the chapter")
+    desk.type("Does he live?", "Still open")
+    desk.type("How does it end?", "Call it off, and refund the stakes")
+    desk.click("Post the chapter")
+    expect desk.has_text(css("dialog"), "Who sent it? Edmund. How does it end? Called off.")
+    desk.click("Post it")
+    expect desk.value("Chapter title") == ""
+
+    expect becomes_true(15s, () => reader.is_visible("This question is no longer open."))
+    reader.click("Back to the odds")
+    expect reader.texts(css(".chance")) == ["100%", "0%"]
+    expect reader.is_disabled("Back Alive, for “Does he live?”")
+    expect reader.is_disabled("Back Dead, for “Does he live?”")
+    reader.click("The Postmark")
+    expect reader.is_visible("It came by sea.")
+    expect reader.texts(css(".revelation h3")) == ["Edmund", "Called off"]
+  })
+}
+
+test "an editor who declines to confirm posts nothing, and keeps their typing" with test_tabs {
+  play(() => {
+    (eve, id) = published_serial()
+    desk = eve.open_tab("/serials/{id}/desk")
+    desk.type("Chapter title", "The Postmark")
+    desk.click("Post the chapter")
+    desk.click("Cancel")
+    expect desk.value("Chapter title") == "The Postmark"
+    expect eve.send(Server.serials.one(id)).chapters.is_empty()
   })
 }

@@ -4,6 +4,7 @@ import calls { CallError }
 import site
 import ./account_screen
 import ./board_screen
+import ./chapters_screen
 import ./desk_screen
 import ./layout { Layout }
 import ./people_screen

@@ -2,7 +2,7 @@
 import ../../share/odds { Odds, percent_text }
 import ../../share/plot { Pick, Plot }
 import ../../src/guessing
-import ../../src/serials
+import ../../src/serials { Chapter }
 import ./guess_slip { GuessSlip }
 import ./layout { Shell }
 import ./plot_views { LinkText, PickText }
@@ -20,7 +20,10 @@ view BoardScreen(id: Text) at "/serials/{id}" in Shell {
   <SerialHeader serial={@serial} current={:odds}/>
   <div class="board">
     <div class="stack">
-      if @questions.is_empty() { <p class="empty">"No questions are open at the moment."</p> }
+      if @serial.chapters.last() is some(chapter) { <LatestChapter id={id} chapter={chapter}/> }
+      if @questions.is_empty() {
+        <p class="empty">"No questions are open. The editor may ask more as the story goes on."</p>
+      }
       <div class="questions">
         for question in @questions {
           <QuestionCard
@@ -48,6 +51,18 @@ view BoardScreen(id: Text) at "/serials/{id}" in Shell {
       on.close={@backing = none}
     />
   }
+}
+
+view LatestChapter(id: Text, chapter: Chapter) {
+  <p class="latest">
+    <span class="muted">"The story so far: "</span>
+    <a href="/serials/{id}/chapters">{chapter.title}</a>
+    if not chapter.decided.is_empty() {
+      <span class="muted">
+        ", which closed {chapter.decided.size.with_noun("question", "questions")}"
+      </span>
+    }
+  </p>
 }
 
 view Endings(plot: Plot, odds: Odds) {

@@ -1,4 +1,5 @@
 // Where an editor runs their serial.
+import ./chapter_panel { ChapterPanel }
 import ./draft_panel { DraftPanel }
 import ./layout { Shell }
 import ./serial_header { SerialHeader }
@@ -10,5 +11,6 @@ view DeskScreen(id: Text) at "/serials/{id}/desk" in Shell {
   live drafted = await Server.drafting.draft(id)
 
   <SerialHeader serial={@serial} current={:desk}/>
+  if not @serial.plot.is_empty() { <ChapterPanel serial={@serial}/> }
   <DraftPanel serial={@serial} drafted={@drafted}/>
 }

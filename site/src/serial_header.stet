@@ -3,6 +3,7 @@ import ../../src/serials { Listing }
 
 pub table Section | title: Str {
   odds            | "Odds"
+  chapters        | "Chapters"
   desk            | "Editor's desk"
 }
 

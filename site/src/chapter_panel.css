@@ -1,0 +1,7 @@
+.verdicts {
+  display: grid;
+  grid-template-columns: repeat(auto-fill, minmax(min(100%, 15rem), 1fr));
+  gap: 1rem;
+  align-items: end;
+}
+select { width: 100%; min-width: 0 }

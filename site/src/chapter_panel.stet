@@ -1,0 +1,121 @@
+// The form in which an editor posts a chapter and says what it settles.
+import calls
+import widgets/dialog
+import widgets/toasts
+import ../../share/endings { Ending, allow, possible_endings }
+import ../../share/plot { Outcome, Pick, Plot, Question }
+import ../../share/settling { Verdict }
+import ../../src/chapters { Blurb, Title }
+import ../../src/serials { Listing }
+import ./layout { Field }
+import ../../share/bets
+
+pub view ChapterPanel(serial: Listing) {
+  var chosen = Map<Int, Outcome>()
+  live verdicts = verdicts_of(serial.plot, @chosen)
+  live problem = settling.verdict_problem(serial.plot, @verdicts)
+  live endings = possible_endings(serial.plot)
+  live chapter_count: Int = serial.chapters.size
+  live decision = calls.deciding_on(@chapter_count)
+
+  // Returns false if the editor thinks better of it.
+  fn post(title: Title, recap: Blurb) -> Bool {
+    confirmed = @verdicts
+    detail = summary(serial.plot, confirmed)
+    if not await dialog.confirm("Post “{title}”?", detail: detail, accept: "Post it") {
+      return false
+    }
+
+    await Server.chapters.post(serial.id, @decision.seen, confirmed, title, recap)
+    @chosen = Map()
+    toasts.show("The chapter has been posted.", kind: :success)
+    true
+  }
+
+  <section class="stack">
+    <hgroup>
+      <h2>"Post a chapter"</h2>
+      <p>
+        "When a chapter is out, say what it revealed. Every reader gets {bets.points_per_chapter} more points."
+      </p>
+    </hgroup>
+    <form class="card" on.submit={if await post(form) { form.reset() }}>
+      <Field
+        label="Chapter title"
+        name="title"
+        placeholder="Chapter 4: The Reading of the Will"
+        required
+      />
+      <label>
+        "What happened" <textarea name="recap" rows="2" placeholder="Optional"></textarea>
+      </label>
+      <div class="verdicts">
+        for question in serial.plot.open_questions() {
+          <VerdictField
+            question={question}
+            endings={@endings}
+            outcome={@chosen.get(question.id) else :open}
+            on.choose={@chosen[question.id] = value}
+          />
+        }
+      </div>
+      if @problem is some(problem) { <p class="alert warning" role="status">{problem}</p> }
+      <footer>
+        <button class="primary" disabled={@problem is not none}>"Post the chapter"</button>
+      </footer>
+    </form>
+  </section>
+}
+
+// An answer that's ruled out is still offered, since calling off another question may free it.
+view VerdictField(question: Question, endings: List<Ending>, outcome: Outcome, on.choose: Outcome) {
+  <label>
+    {question.wording.text}
+    <select value={option_for(outcome)} on.change={on.choose(outcome_for(value))}>
+      <option value="open">"Still open"</option>
+      for answer in question.wording.answers {
+        <option value={option_for(:settled(answer.id))}>
+          if allow(endings, question.pick(answer)) {
+            {answer.text}
+          } else {
+            "{answer.text} (ruled out)"
+          }
+        </option>
+      }
+      <option value="off">"Call it off, and refund the stakes"</option>
+    </select>
+  </label>
+}
+
+fn option_for(outcome: Outcome) -> Text {
+  match outcome {
+    :open => "open"
+    :called_off => "off"
+    :settled(answer) => "{answer}"
+  }
+}
+
+fn outcome_for(option: Str) -> Outcome {
+  if option.to_int() is some(answer) { return :settled(answer) }
+  if option == "off" { :called_off } else { :open }
+}
+
+fn verdicts_of(plot: Plot, chosen: Map<Int, Outcome>) -> List<Verdict> {
+  plot.open_questions().filter_map(question => {
+    outcome = try chosen.get(question.id)
+    if outcome is :open { none } else { some(Verdict { question: question.id, outcome }) }
+  })
+}
+
+fn summary(plot: Plot, verdicts: [Verdict]) -> Text {
+  if verdicts.is_empty() { return "It settles nothing, and it can't be taken back." }
+  sentences = verdicts.map(verdict => {
+    asked = plot.question(verdict.question)?.wording.text else ""
+    match verdict.outcome {
+      :settled(answer) => "{asked} {plot.answer_text(Pick { question: verdict.question, answer })}."
+      else => "{asked} Called off."
+    }
+  })
+
+  "{sentences.join(" ")} Readers are paid at once, and this can't be undone."
+}

@@ -1,0 +1,47 @@
+// The story so far, and what each chapter settled.
+import widgets/relative_time { RelativeTime }
+import ../../share/plot { Pick, Plot, Question }
+import ../../src/serials { Chapter }
+import ./layout { Shell }
+import ./serial_header { SerialHeader }
+
+view ChaptersScreen(id: Text) at "/serials/{id}/chapters" in Shell {
+  live serial = await Server.serials.one(id)
+
+  <SerialHeader serial={@serial} current={:chapters}/>
+  if @serial.chapters.is_empty() {
+    <p class="empty">
+      "No chapter has been posted yet. Each will be here, with whatever it settles."
+    </p>
+  }
+  <div class="chapters">
+    for i, chapter in reverse @serial.chapters key i {
+      <ChapterEntry plot={@serial.plot} chapter={chapter}/>
+    }
+  </div>
+}
+
+view ChapterEntry(plot: Plot, chapter: Chapter) {
+  <article class="chapter">
+    <hgroup>
+      <h2>{chapter.title}</h2>
+      <p><RelativeTime at={chapter.at} is_past={true}/></p>
+    </hgroup>
+    if not chapter.recap.is_blank() { <p class="recap">{chapter.recap}</p> }
+    for question in plot.questions if chapter.decided.has(question.id) {
+      <Revelation plot={plot} question={question}/>
+    }
+  </article>
+}
+
+view Revelation(plot: Plot, question: Question) {
+  <div class="card revelation">
+    <p class="muted">{question.wording.text}</p>
+    if question.outcome is :settled(answer) {
+      <h3>{plot.answer_text(Pick { question: question.id, answer })}</h3>
+    } else {
+      <h3>"Called off"</h3>
+      <p>"Every stake was given back."</p>
+    }
+  </div>
+}
