@@ -37,5 +37,6 @@ export mutation post(
     decided: verdicts.map(it => it.question),
   })
 
+  serial.closes_at = none
   db.serials.put(id, serial)
 }

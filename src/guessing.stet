@@ -1,6 +1,6 @@
 // Backing an answer.
 import calls { Seen }
-import server/backend { Now, Tx, User }
+import server/backend { Tx, User }
 import ../share/bets { Bet, Stake }
 import ../share/odds { Price, Promised }
 import ../share/plot { Pick }
@@ -39,7 +39,7 @@ export mutation place(
   }
 
   serial = access.serial_to_play(db, user, id)
-  check_is_open(serial, pick)
+  check_is_open(serial, pick, tx.now)
   price = db.odds(id, serial).price(pick)
   if price == 0 { fail calls.invalid("That answer has been ruled out.") }
   seen.check_unchanged(
@@ -61,11 +61,15 @@ export mutation place(
   bet
 }
 
-fn check_is_open(serial: Serial, pick: Pick) {
+fn check_is_open(serial: Serial, pick: Pick, now: Moment) {
   if not serial.plot.has(pick) { fail calls.not_found("There's no such answer.") }
   match serial.plot.outcome(pick.question) {
     :settled(_) => fail calls.invalid("That question has been settled, so nothing was spent.")
     :called_off => fail calls.invalid("That question has been called off, so nothing was spent.")
     :open => {}
+  }
+
+  if serial.is_closed(now) {
+    fail calls.invalid("Guessing has closed until the next chapter is posted.")
   }
 }

@@ -4,6 +4,7 @@ import server/http
 import ./account
 import ./account_mail
 import ./chapters
+import ./closing
 import ./drafting
 import ./guessing
 import ./people
@@ -22,6 +23,7 @@ pub fn config() -> http.Config {
 pub fn add(edit router: backend.Router) {
   account.add_routes(edit router)
   chapters.add_routes(edit router)
+  closing.add_routes(edit router)
   drafting.add_routes(edit router)
   guessing.add_routes(edit router)
   people.add_routes(edit router)

@@ -61,11 +61,14 @@ pub State is saved_state.Stored {
 
     tx.guard_rule("an editor never plays", not_by_editors)
 
-    are_in_time = all_guesses(before, after, (guess, serial) => {
+    are_on_open_questions = all_guesses(before, after, (guess, serial) => {
       serial.plot.has(guess.bet.pick) and serial.plot.outcome(guess.bet.pick.question) is :open
     })
 
-    tx.guard_rule("a guess is only taken on an open question", are_in_time)
+    tx.guard_rule("a guess is only taken on an open question", are_on_open_questions)
+
+    are_before_closing = all_guesses(before, after, (_, serial) => not serial.is_closed(tx.now))
+    tx.guard_rule("no guess is taken once guessing has closed", are_before_closing)
 
     // The next two rules judge a guess by what came before it, so two at once could dodge them.
     tx.guard_rule("guesses are made one at a time", guesses.size() <= before.guesses.size() + 1)

@@ -1,5 +1,5 @@
 // The shelf of serials, and starting a new one.
-import server/backend { Tx, User }
+import server/backend { Now, Tx, User }
 import server/private_rows { Private }
 import ../share/plot { Plot }
 import ./access
@@ -17,32 +17,36 @@ pub data Listing {
   editors: List<Text>,
   plot: Plot,
   chapters: List<Chapter>,
+  closes_at: Moment?,
+  is_closed: Bool,
   may_edit: Bool,
   points: Int?,
 }
 
 // The newest comes first.
-export query shelf(user: User, db: State) -> List<Listing> {
+export query shelf(user: User, now: Now, db: State) -> List<Listing> {
   var listings = List<Listing>()
   for row in db.serials.all().reversed() {
     serial = row.value()
-    if access.may_see(user, serial) { listings.push(listing(user, db, row.key(), serial)) }
+    if access.may_see(user, serial) { listings.push(listing(user, now, db, row.key(), serial)) }
   }
 
   listings
 }
 
-export query one(user: User, db: State, id: Text) -> Listing {
-  listing(user, db, id, access.serial(db, user, id))
+export query one(user: User, now: Now, db: State, id: Text) -> Listing {
+  listing(user, now, db, id, access.serial(db, user, id))
 }
 
-fn listing(user: User, db: State, id: Str, serial: Serial) -> Listing {
+fn listing(user: User, now: Moment, db: State, id: Str, serial: Serial) -> Listing {
   Listing {
     id,
     cover: serial.cover,
     editors: serial.editors.map(editor_id => account.name_of(db, editor_id)),
     plot: serial.plot,
     chapters: serial.chapters,
+    closes_at: serial.closes_at,
+    is_closed: serial.is_closed(now),
     may_edit: access.may_edit(user, serial),
     points: if access.may_play(user, serial) {
       db.points_to_spend(id, serial, user.id)

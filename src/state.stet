@@ -33,7 +33,10 @@ pub data Serial {
   editors: List<Text>,
   plot: Plot = Plot {},
   chapters: List<Chapter> = [],
+  closes_at: Moment? = none,
 }
+
+pub fn Serial.is_closed(self, now: Moment) -> Bool { @closes_at is some(moment) and moment <= now }
 
 pub fn Serial.is_edited_by(self, user_id: Str, role: Int) -> Bool {
   role >= Role.editor.rank() and @editors.has(user_id)

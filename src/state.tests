@@ -3,6 +3,8 @@
 
 import ../share/plot { Link, pick, plot_of }
 
+const closing = Moment.epoch() + 1h
+
 // Eve edits this. Its third question has been settled.
 fn letter() -> Serial {
   var plot = plot_of([2, 2, 2], [[pick(1, 1), pick(2, 2)]])
@@ -13,6 +15,7 @@ fn letter() -> Serial {
     editors: ["eve"],
     plot,
     chapters: [chapter],
+    closes_at: closing,
   }
 }
 
@@ -28,11 +31,16 @@ fn guess(edit db: State, reader_id: Str, chosen: Pick, stake: Int) {
 
 // Ann has already spent all but 100 of her points. Returns the name of the first rule that this
 // edit breaks, or "" if it's allowed.
-fn broken_by(user_id: Str, role: Role, make_edit: fn(edit State)) -> Text {
+fn broken_by(
+  user_id: Str,
+  role: Role,
+  now: Moment = Moment.epoch(),
+  make_edit: fn(edit State),
+) -> Text {
   var before = State {}
   before.serials.insert("letter", letter())
   before.add_guess("first", fair_guess(before, "ann", pick(1, 2), 1_000))
-  var after = copy before, tx = saved_state.fake_tx(user_id, Moment.epoch(), role.rank())
+  var after = copy before, tx = saved_state.fake_tx(user_id, now, role.rank())
   make_edit(edit after)
   saved_state.run_rules(before, after, edit tx)
   if tx.broken_rule is some(rule) { "{rule.text()}" } else { "" }
@@ -136,4 +144,10 @@ test "nobody spends points that they don't have" {
 test "only guesses change what's promised on an answer" {
   expect broken_by("eve", :editor, db => db.promised.put(("letter", 1, 1), 500))
     == "only guesses change what's promised on an answer"
+}
+
+test "no guess is taken once guessing has closed" {
+  expect broken_by("bo", :reader, closing - 1ms, db => guess(edit db, "bo", pick(1, 1), 10)) == ""
+  expect broken_by("bo", :reader, closing, db => guess(edit db, "bo", pick(1, 1), 10))
+    == "no guess is taken once guessing has closed"
 }

@@ -30,7 +30,7 @@ view BoardScreen(id: Text) at "/serials/{id}" in Shell {
             question={question}
             odds={@odds}
             bets={@mine.map(placed => placed.bet)}
-            may_guess={@serial.points is not none}
+            may_guess={@serial.points is not none and not @serial.is_closed}
             on.back={@backing = value}
           />
         }

@@ -1,5 +1,6 @@
 // Where an editor runs their serial.
 import ./chapter_panel { ChapterPanel }
+import ./closing_panel { ClosingPanel }
 import ./draft_panel { DraftPanel }
 import ./layout { Shell }
 import ./serial_header { SerialHeader }
@@ -11,6 +12,8 @@ view DeskScreen(id: Text) at "/serials/{id}/desk" in Shell {
   live drafted = await Server.drafting.draft(id)
 
   <SerialHeader serial={@serial} current={:desk}/>
-  if not @serial.plot.is_empty() { <ChapterPanel serial={@serial}/> }
+  if not @serial.plot.is_empty() {
+    <div class="desk"><ChapterPanel serial={@serial}/> <ClosingPanel serial={@serial}/></div>
+  }
   <DraftPanel serial={@serial} drafted={@drafted}/>
 }

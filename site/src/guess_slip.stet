@@ -30,6 +30,7 @@ pub view GuessSlip(serial: Listing, promised: Promised, odds: Odds, pick: Pick, 
 // A chapter may appear while the slip is open.
 fn obstacle(serial: Listing, pick: Pick, price: Price) -> Text? {
   if serial.plot.outcome(pick.question) is not :open { return "This question is no longer open." }
+  if serial.is_closed { return "Guessing has just closed." }
   if price == 0 { return "This answer has been ruled out." }
   if (serial.points else 0) < min_stake {
     return "You need {min_stake} points to guess. You'll get {bets.points_per_chapter} more with the next chapter."

@@ -1,4 +1,5 @@
 // The top of each of a serial's screens.
+import locale
 import ../../src/serials { Listing }
 
 pub table Section | title: Str {
@@ -22,6 +23,28 @@ pub view SerialHeader(serial: Listing, current: Section) {
       </a>
     }
   </nav>
+  if serial.is_closed {
+    <p class="alert warning" role="status">
+      "Guessing is closed until the next chapter is posted."
+    </p>
+  } else if serial.closes_at is some(moment) {
+    <Deadline key={moment} at={moment}/>
+  }
+}
+
+view Deadline(at: Moment) {
+  // Nothing is saved when the time comes, so the page has to ask. It keeps asking until this view
+  // goes, since the device's clock may be ahead of the server's.
+  task notice_closing {
+    loop {
+      await sleep(max(min(at - Clock.now(), 1h), 3s))
+      Server.refresh()
+    }
+  }
+
+  <p class="alert">
+    "Guessing closes on {locale.date_time(at)}, before the next chapter comes out."
+  </p>
 }
 
 fn is_offered(serial: Listing, section: Section) -> Bool {

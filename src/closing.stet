@@ -1,0 +1,38 @@
+// Closing the guessing before a chapter comes out, so that whoever reads it first can't bet on what
+// they know. Posting the chapter opens it again.
+import calls { Seen }
+import server/backend { Tx, User }
+import ./access
+import ./state { State }
+
+pub type Closing = open | now | at(Moment)
+
+// The count keeps a late request from closing the guessing for the chapter after.
+pub data Schedule { chapter_count: Int, closes_at: Moment? }
+
+export mutation set(
+  user: User,
+  edit db: State,
+  edit tx: Tx,
+  id: Text,
+  seen: Seen<Schedule>,
+  closing: Closing,
+) {
+  var serial = access.serial_to_edit(db, user, id)
+  seen.check_unchanged(Schedule {
+    chapter_count: serial.chapters.size,
+    closes_at: serial.closes_at,
+  })
+
+  match closing {
+    :open => serial.closes_at = none
+    :now => serial.closes_at = tx.now
+    :at(moment) => {
+      if serial.is_closed(tx.now) { fail calls.invalid("Guessing has already closed.") }
+      if moment <= tx.now { fail calls.invalid("That time has already passed.") }
+      serial.closes_at = moment
+    }
+  }
+
+  db.serials.put(id, serial)
+}
