@@ -62,3 +62,15 @@ pub fn serial_to_play(db: State, user: User, id: Str) -> Serial {
 pub fn own_guesses(db: State, user: User, serial_id: Str) -> Map<Text, Guess> {
   db.guesses.all_with_key(it => it.player, (serial_id, user.id)).to_map()
 }
+
+// Anyone who can see a serial can see who backed what, once the question has been settled.
+pub fn settled_guesses(db: State, user: User, serial_id: Str) -> List<Guess> {
+  claim if succeeds {
+    db.serials.row(serial_id) is some(saved)
+      and every guess in result { saved.plot.outcome(guess.bet.pick.question) is :settled(_) }
+  }
+
+  plot = serial(db, user, serial_id).plot
+  guesses = db.guesses.all_with_key(it => it.serial, serial_id).values()
+  guesses.filter(guess => plot.outcome(guess.bet.pick.question) is :settled(_))
+}

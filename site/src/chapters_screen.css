@@ -24,3 +24,4 @@ h2 { font-size: 1.4rem }
 .recap { font: 1.1rem/1.5 var(--font-heading); white-space: pre-line }
 .revelation { display: grid; gap: 0.2rem }
 h3 { color: var(--primary-text); font-size: 1.3rem }
+.winners { display: flex; flex-wrap: wrap; gap: 0.1rem 0.9rem }

@@ -2,11 +2,14 @@
 import widgets/relative_time { RelativeTime }
 import ../../share/plot { Pick, Plot, Question }
 import ../../src/serials { Chapter }
+import ../../src/standings { Winner }
 import ./layout { Shell }
+import ./points { Signed }
 import ./serial_header { SerialHeader }
 
 view ChaptersScreen(id: Text) at "/serials/{id}/chapters" in Shell {
   live serial = await Server.serials.one(id)
+  live winners = await Server.standings.winners(id)
 
   <SerialHeader serial={@serial} current={:chapters}/>
   if @serial.chapters.is_empty() {
@@ -16,12 +19,12 @@ view ChaptersScreen(id: Text) at "/serials/{id}/chapters" in Shell {
   }
   <div class="chapters">
     for i, chapter in reverse @serial.chapters key i {
-      <ChapterEntry plot={@serial.plot} chapter={chapter}/>
+      <ChapterEntry plot={@serial.plot} chapter={chapter} winners={@winners}/>
     }
   </div>
 }
 
-view ChapterEntry(plot: Plot, chapter: Chapter) {
+view ChapterEntry(plot: Plot, chapter: Chapter, winners: List<Winner>) {
   <article class="chapter">
     <hgroup>
       <h2>{chapter.title}</h2>
@@ -29,19 +32,40 @@ view ChapterEntry(plot: Plot, chapter: Chapter) {
     </hgroup>
     if not chapter.recap.is_blank() { <p class="recap">{chapter.recap}</p> }
     for question in plot.questions if chapter.decided.has(question.id) {
-      <Revelation plot={plot} question={question}/>
+      <Revelation
+        plot={plot}
+        question={question}
+        winners={winners.filter(it => it.question == question.id)}
+      />
     }
   </article>
 }
 
-view Revelation(plot: Plot, question: Question) {
+view Revelation(plot: Plot, question: Question, winners: List<Winner>) {
   <div class="card revelation">
     <p class="muted">{question.wording.text}</p>
     if question.outcome is :settled(answer) {
       <h3>{plot.answer_text(Pick { question: question.id, answer })}</h3>
+      <Winners winners={winners}/>
     } else {
       <h3>"Called off"</h3>
       <p>"Every stake was given back."</p>
     }
   </div>
+}
+
+const winners_named = 8
+
+view Winners(winners: List<Winner>) {
+  <p class="winners">
+    <span class="muted">
+      if winners.is_empty() { "Nobody saw it coming." } else { "Seen coming by " }
+    </span>
+    for winner in winners[..min(winners.size, winners_named)] key winner.reader_id {
+      <span>"{winner.name} " <Signed points={winner.gain}/> " "</span>
+    }
+    if winners.size > winners_named {
+      <span class="muted">"and {winners.size - winners_named} more"</span>
+    }
+  </p>
 }

@@ -4,6 +4,7 @@ import ../../src/serials { Listing }
 
 pub table Section | title: Str {
   odds            | "Odds"
+  standings       | "Standings"
   chapters        | "Chapters"
   desk            | "Editor's desk"
 }

@@ -1,0 +1,13 @@
+.standings { max-width: 48rem }
+.reader { display: flex; gap: 0.6rem; align-items: center }
+.name { white-space: normal; overflow-wrap: anywhere }
+
+.place {
+  display: inline-grid;
+  place-items: center;
+  min-width: 1.9rem;
+  height: 1.9rem;
+  border-radius: 1rem;
+  font: 600 1.1rem var(--font-heading);
+}
+.first { background: var(--primary); color: var(--primary-foreground) }
