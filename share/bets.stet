@@ -56,10 +56,12 @@ pub fn Bet.winnings(self, plot: Plot) -> Int {
   if @fate(plot) is :waiting { 0 } else { @returned(plot) - @stake }
 }
 
+pub fn free_points(chapter_count: Size) -> Int {
+  starting_points + points_per_chapter * chapter_count
+}
+
 pub fn points_to_spend(bets: [Bet], plot: Plot, chapter_count: Size) -> Int {
-  starting_points
-    + points_per_chapter * chapter_count
-    + bets.sum(bet => bet.returned(plot) - bet.stake)
+  free_points(chapter_count) + bets.sum(bet => bet.returned(plot) - bet.stake)
 }
 
 // Whatever the editor settles next, it never takes points from a reader, who so can't end up owing.

@@ -66,3 +66,19 @@ test "a chapter names who was right, with the largest gain first" with test_tabs
     expect tab.texts(css(".winners")) == ["Nobody saw it coming.", "Seen coming by bo +85 ann +16"]
   })
 }
+
+test "a reader sees how each guess has fared, and how their points add up" with test_tabs {
+  play(() => {
+    (ann, id) = after_a_chapter()
+    tab = ann.open_tab("/serials/{id}/guesses")
+    expect tab.texts(css("td strong:not(.signed)")) == ["Alive", "Vicar", "Wedding", "Edmund"]
+    expect tab.texts(css("td:last-child")) == ["Open", "−30", "Refunded", "+300"]
+    expect tab.texts(css("tbody tr:last-child td"))
+      == ["Who sent it? Edmund", "Mar 1, 2027", "20%", "100", "400", "+300"]
+    expect tab.texts(css(".stats dd")) == ["1,100", "+270", "20"]
+    expect tab.texts(css(".purse strong")) == ["1,350"]
+    expect joined("flo")
+      .open_tab("/serials/{id}/guesses")
+      .has_text(css(".empty"), "You haven't backed")
+  })
+}

@@ -6,6 +6,7 @@ import ./account_screen
 import ./board_screen
 import ./chapters_screen
 import ./desk_screen
+import ./guesses_screen
 import ./layout { Layout }
 import ./people_screen
 import ./reset_screens

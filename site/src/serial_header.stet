@@ -4,6 +4,7 @@ import ../../src/serials { Listing }
 
 pub table Section | title: Str {
   odds            | "Odds"
+  guesses         | "Your guesses"
   standings       | "Standings"
   chapters        | "Chapters"
   desk            | "Editor's desk"
@@ -51,6 +52,7 @@ view Deadline(at: Moment) {
 fn is_offered(serial: Listing, section: Section) -> Bool {
   match section {
     :desk => serial.may_edit
+    :guesses => serial.points is not none
     else => true
   }
 }
