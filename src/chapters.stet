@@ -4,6 +4,7 @@ import server/backend { Tx, User }
 import ../share/settling { Verdict }
 import ./access
 import ./state { Chapter, State }
+import ./trends
 
 pub type Title = state.Title
 pub type Blurb = state.Blurb
@@ -39,4 +40,5 @@ export mutation post(
 
   serial.closes_at = none
   db.serials.put(id, serial)
+  trends.record(edit db, id)
 }

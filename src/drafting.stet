@@ -6,6 +6,7 @@ import ../share/plot { Link, Pick, Plot, Question, Reason, Wording }
 import ../share/publishing
 import ./access
 import ./state { Draft, State }
+import ./trends
 
 export query draft(user: User, db: State, id: Text) -> Plot { access.draft(db, user, id).plot }
 
@@ -71,6 +72,7 @@ export mutation publish(user: User, edit db: State, id: Text, seen: Seen<Plot>) 
   serial.plot = publishing.combined(serial.plot, drafted.plot)
   db.serials.put(id, serial)
   db.drafts.put(id, Private(id, Draft { last_id: drafted.last_id }))
+  trends.record(edit db, id)
 }
 
 // A link goes when one of its answers does.

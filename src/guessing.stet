@@ -6,6 +6,7 @@ import ../share/odds { Price, Promised }
 import ../share/plot { Pick }
 import ./access
 import ./state { Guess, Serial, State }
+import ./trends
 
 pub data Placed { key id: Text, at: Moment, bet: Bet }
 
@@ -58,6 +59,7 @@ export mutation place(
   }
 
   db.add_guess(tx.new_id(), Guess { serial_id: id, reader_id: user.id, at: tx.now, bet })
+  trends.record(edit db, id)
   bet
 }
 

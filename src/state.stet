@@ -2,13 +2,14 @@
 // the reply is sent.
 part rules
 
+import json { Json }
 import server/members
 import server/private_rows { Private }
 import server/saved_state
 import server/store
 import ../share/bets { Bet }
 import ../share/endings { possible_endings }
-import ../share/odds { Odds, Promised }
+import ../share/odds { Odds, Price, Promised }
 import ../share/plot { Pick, Plot }
 import ../share/publishing
 import ./roles { Role }
@@ -65,6 +66,11 @@ pub GuessIndexes is store.Indexes<Text, Guess> {
   }
 }
 
+// The prices of a question's answers at one time, in order.
+pub data Reading { prices: List<Price>, chapter_count: Int }
+
+pub Reading is Json
+
 pub type State {
   // By user id. Show these to others, and not email addresses.
   pub names: store.Table<Text, UserName> = store.Table(),
@@ -76,6 +82,9 @@ pub type State {
 
   // The sum of the payouts on each answer, by the ids of the serial, the question and the answer.
   promised: store.Table<(Text, Int, Int), Size> = store.Table(),
+
+  // By the ids of the serial and the question, and then counting from 0.
+  pub readings: store.Table<(Text, Int, Int), Reading> = store.Table(),
 }
 
 pub State is store.Tables

@@ -4,6 +4,7 @@ import ../../src/serials { Listing }
 
 pub table Section | title: Str {
   odds            | "Odds"
+  trends          | "Trends"
   guesses         | "Your guesses"
   standings       | "Standings"
   chapters        | "Chapters"

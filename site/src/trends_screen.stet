@@ -1,0 +1,82 @@
+// A chart for each question, of how its odds have moved.
+import ../../share/odds { percent, percent_text }
+import ../../src/serials
+import ../../src/trends { Reading, Trend }
+import ./layout { Shell }
+import ./serial_header { SerialHeader }
+
+view TrendsScreen(id: Text) at "/serials/{id}/trends" in Shell {
+  live serial = await Server.serials.one(id)
+  live charts = await Server.trends.list(id)
+
+  <SerialHeader serial={@serial} current={:trends}/>
+  if @charts.is_empty() {
+    <p class="empty">"There are no questions to chart yet."</p>
+  } else {
+    <p class="muted">"Each step is a move in the odds, and a dotted line marks a new chapter."</p>
+  }
+  <div class="questions trends">
+    for trend in @charts key trend.question.id { <TrendCard trend={trend}/> }
+  </div>
+}
+
+view TrendCard(trend: Trend) {
+  live question = trend.question
+
+  <article class="card question">
+    <header>
+      <h3>{@question.wording.text}</h3>
+      match @question.outcome {
+        :open => {}
+        :settled(_) => <span class="badge">"Settled"</span>
+        :called_off => <span class="badge">"Called off"</span>
+      }
+    </header>
+    <Chart trend={trend}/>
+    <ul class="legend">
+      for i, answer in @question.wording.answers {
+        prices = trend.readings.map(reading => reading.prices[i])
+        <li class="line-{i}">
+          <span>"{answer.text} "</span>
+          if @question.outcome == :settled(answer.id) {
+            <span class="badge success">"Right "</span>
+          }
+          <span class="number">
+            "{percent_text(prices.first() else 0)} → {percent_text(prices.last() else 0)}"
+          </span>
+        </li>
+      }
+    </ul>
+  </article>
+}
+
+// The plot is 300 wide and 100 high, so a percent is one unit, and the labels are to its left.
+const width = 300
+
+view Chart(trend: Trend) {
+  live readings = trend.readings
+  live count = @readings.size
+
+  <svg viewBox="-28 -6 332 112" role="img" aria-label="The odds over time. The figures follow.">
+    for level in [0, 50, 100] {
+      <line class="level" x1="0" x2="{width}" y1="{100 - level}" y2="{100 - level}"/>
+      <text x="-4" y="{103 - level}">"{level}%"</text>
+    }
+    for n in 1..@count if @readings[n].chapter_count != @readings[n - 1].chapter_count {
+      x = (x_of(n - 1, @count) + x_of(n, @count)) / 2
+      <line class="chapter" x1="{x}" x2="{x}" y1="0" y2="100"/>
+    }
+    for i, answer in trend.question.wording.answers {
+      <polyline class="line-{i}" points={line_through(@readings, i)}/>
+    }
+  </svg>
+}
+
+fn x_of(n: Int, count: Int) -> Int { n * width / max(count - 1, 1) }
+
+// Odds that have never moved are drawn as a level line.
+fn line_through(readings: [Reading], answer: Size) -> Text {
+  var heights = readings.map(reading => 100 - percent(reading.prices[answer]))
+  if heights is [only] { heights.push(only) }
+  List.filled_by(heights.size, n => "{x_of(n, heights.size)},{heights[n]}").join(" ")
+}

@@ -1,0 +1,36 @@
+import test_tabs { css }
+import server/scenarios
+import ./account { joined }
+import ./chapters { post_chapter, revealing }
+import ./drafting { cook, edmund, published_serial }
+import ./guessing { back }
+import ./main { play }
+
+test "a long history is thinned evenly, and keeps both of its ends" {
+  expect spread(3, 4) == [0, 1, 2]
+  expect spread(10, 4) == [0, 3, 6, 9]
+}
+
+test "a question's chart follows linked guesses and chapters, and no others"
+    with scenarios, test_tabs {
+  play(() => {
+    ((eve, id), ann) = (published_serial(), joined("ann"))
+    back(ann, id, edmund, 100)
+    post_chapter(eve, id, [revealing(cook)])
+    tab = ann.open_tab("/serials/{id}/trends")
+    expect tab.texts(css(".legend li")) == [
+      "Alive 60% → 50%",
+      "Dead 40% → 50%",
+      "Wedding 50% → 50%",
+      "Funeral 50% → 50%",
+      "Vicar 40% → 35%",
+      "Cook Right 40% → 35%",
+      "Edmund 20% → 30%",
+    ]
+
+    expect tab.attribute(css("article:nth-child(1) polyline.line-0"), "points")
+      == "0,40 150,35 300,50"
+    expect tab.attribute(css("article:nth-child(2) polyline.line-0"), "points") == "0,50 300,50"
+    expect tab.attribute(css("line.chapter"), "x1") == "225"
+  })
+}
