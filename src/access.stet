@@ -34,6 +34,18 @@ pub fn serial_to_edit(db: State, user: User, id: Str) -> Serial {
   saved
 }
 
+pub fn may_take_on(db: State, user: User, id: Str, saved: Serial) -> Bool {
+  user.role >= Role.admin.rank()
+    and not saved.editors.has(user.id)
+    and not db.has_played(id, user.id)
+}
+
+pub fn serial_to_take_on(db: State, user: User, id: Str) -> Serial {
+  saved = serial(db, user, id)
+  if may_take_on(db, user, id, saved) { return saved }
+  fail calls.forbidden("Only an admin who hasn't played or edited this serial can take it on.")
+}
+
 // main.stet lets no other function look inside a saved draft.
 pub fn draft(db: State, user: User, id: Str) -> Draft {
   claim if succeeds {

@@ -16,11 +16,20 @@ pub State is saved_state.Stored {
       only_own_name or tx.role >= Role.editor.rank(),
     )
 
-    by_editors = serials.all_changes(before.serials, (_, was, now) => {
-      now is some(serial) and (was else serial).is_edited_by(tx.user_id, tx.role)
+    by_editors = serials.all_changes(before.serials, (_, _, now) => {
+      now is some(serial) and serial.is_edited_by(tx.user_id, tx.role)
     })
 
     tx.guard_rule("only its editors change a serial", by_editors)
+
+    editors_are_vetted = serials.all_changes(before.serials, (id, was, now) => {
+      (earlier, later) = (was?.editors else [], now?.editors else [])
+      may_join =
+        was is none or (tx.role >= Role.admin.rank() and not after.has_played(id, tx.user_id))
+      later == earlier or (may_join and later == earlier + [tx.user_id])
+    })
+
+    tx.guard_rule("only an admin who hasn't played can join a serial's editors", editors_are_vetted)
 
     drafted_by_editors = drafts.all_changes(before.drafts, (id, _, _) => {
       serials.get(id) is some(serial) and serial.is_edited_by(tx.user_id, tx.role)

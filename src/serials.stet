@@ -1,4 +1,5 @@
-// The shelf of serials, and starting a new one.
+// The shelf of serials, and starting a new one or taking one on.
+import calls { Edit }
 import server/backend { Now, Tx, User }
 import server/private_rows { Private }
 import ../share/plot { Plot }
@@ -20,6 +21,7 @@ pub data Listing {
   closes_at: Moment?,
   is_closed: Bool,
   may_edit: Bool,
+  may_take_on: Bool,
   points: Int?,
 }
 
@@ -48,6 +50,7 @@ fn listing(user: User, now: Moment, db: State, id: Str, serial: Serial) -> Listi
     closes_at: serial.closes_at,
     is_closed: serial.is_closed(now),
     may_edit: access.may_edit(user, serial),
+    may_take_on: access.may_take_on(db, user, id, serial),
     points: if access.may_play(user, serial) {
       db.points_to_spend(id, serial, user.id)
     } else {
@@ -68,4 +71,18 @@ export mutation start_example(user: User, edit db: State, edit tx: Tx) -> Text {
   id = start(user, edit db, edit tx, example.cover)
   db.drafts.put(id, Private(id, example.draft()))
   id
+}
+
+export mutation change_cover(user: User, edit db: State, id: Text, change: Edit<Cover>) -> Cover {
+  var serial = access.serial_to_edit(db, user, id)
+  serial.cover = change.over(serial.cover)
+  db.serials.put(id, serial)
+  serial.cover
+}
+
+// Makes an admin one of a serial's editors, so that it can still be settled if its editor leaves.
+export mutation take_on(user: User, edit db: State, id: Text) {
+  var serial = access.serial_to_take_on(db, user, id)
+  serial.editors.push(user.id)
+  db.serials.put(id, serial)
 }

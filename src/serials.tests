@@ -1,8 +1,11 @@
 import test_tabs { css, open_tab }
 import server/scenarios { anonymous }
-import ./account { join_by_form, joined }
+import ./account { join_by_form, joined, signed_in }
+import ./chapters { post_chapter, revealing }
+import ./drafting { cook, published_serial }
+import ./guessing { back }
 import ./main { play }
-import ./people { invited }
+import ./people { id_of, invited }
 
 with scenarios
 
@@ -51,5 +54,45 @@ test "the example is a draft that's ready to publish" with test_tabs {
 
     // The letter and the death make 11 pairs if Edmund lives and 8 if not, each with two heirs.
     expect tab.is_visible("38 possible endings")
+  })
+}
+
+test "an editor changes the cover, and a reader can't" with test_tabs {
+  play(() => {
+    (eve, id) = published_serial()
+    tab = eve.open_tab("/serials/{id}/desk")
+    tab.click("Edit the cover")
+    tab.type("Title", "The Will")
+    tab.click("Save")
+    expect tab.texts(css("h1")) == ["The Will"]
+    change = Edit.of(Cover { title: "The Will", blurb: "" }, Cover { title: "Mine", blurb: "" })
+    expect joined("ann").send(Server.serials.change_cover(id, change)) fails e
+      and e.kind is :forbidden
+  })
+}
+
+test "an admin takes on a serial whose editor has left" with test_tabs {
+  play(() => {
+    ((eve, id), admin) = (published_serial(), signed_in("admin"))
+    admin.send(Server.people.set_role(id_of(admin, "eve"), :reader))
+    for outsider in [eve, copy admin] {
+      expect post_chapter(outsider, id, []) fails e and e.kind is :forbidden
+    }
+
+    tab = admin.open_tab("/serials/{id}")
+    tab.click("Join as an editor")
+    tab.click("Take it on")
+    expect tab.address() == "/serials/{id}/desk"
+    post_chapter(admin, id, [revealing(cook)])
+  })
+}
+
+test "a reader who is promoted can't settle their own guesses" {
+  play(() => {
+    ((_, id), admin, ann) = (published_serial(), signed_in("admin"), joined("ann"))
+    back(ann, id, cook, 100)
+    admin.send(Server.people.set_role(id_of(admin, "ann"), each(:editor, :admin)))
+    expect ann.send(Server.serials.take_on(id)) fails e and e.kind is :forbidden
+    expect post_chapter(ann, id, [revealing(cook)]) fails e and e.kind is :forbidden
   })
 }

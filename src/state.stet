@@ -115,6 +115,10 @@ pub fn State.points_to_spend(self, serial_id: Str, serial: Serial, reader_id: St
   bets.points_to_spend(guesses.map(guess => guess.bet), serial.plot, serial.chapters.size)
 }
 
+pub fn State.has_played(self, serial_id: Str, user_id: Str) -> Bool {
+  @guesses.count_by(it => it.player, (serial_id, user_id)) > 0
+}
+
 pub fn State.add_guess(edit self, id: Str, take guess: Guess) {
   key = guess.answer_key()
   @promised.put(key, (@promised.get(key) else 0) + guess.bet.payout)

@@ -151,3 +151,16 @@ test "no guess is taken once guessing has closed" {
   expect broken_by("bo", :reader, closing, db => guess(edit db, "bo", pick(1, 1), 10))
     == "no guess is taken once guessing has closed"
 }
+
+test "only an admin who hasn't played can join a serial's editors, and nobody leaves them" {
+  rule = "only an admin who hasn't played can join a serial's editors"
+  expect broken_by("fay", :admin, db => set_editors(edit db, ["eve", "fay"])) == ""
+  expect broken_by("fay", :editor, db => set_editors(edit db, ["eve", "fay"])) == rule
+  expect broken_by("ann", :admin, db => set_editors(edit db, ["eve", "ann"])) == rule
+  expect broken_by("eve", :admin, db => set_editors(edit db, ["eve", "ann"])) == rule
+  expect broken_by("fay", :admin, db => set_editors(edit db, ["fay"])) == rule
+}
+
+fn set_editors(edit db: State, editors: List<Text>) {
+  db.serials.put("letter", Serial { ..letter(), editors })
+}

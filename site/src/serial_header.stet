@@ -1,6 +1,10 @@
 // The top of each of a serial's screens.
+import icons { Icon }
 import locale
+import router
+import widgets/dialog
 import ../../src/serials { Listing }
+import ./cover_form { CoverDialog }
 
 pub table Section | title: Str {
   odds            | "Odds"
@@ -12,13 +16,24 @@ pub table Section | title: Str {
 }
 
 pub view SerialHeader(serial: Listing, current: Section) {
+  var is_editing = false
+
   <title>"{current.title} · {serial.cover.title}"</title>
   <header class="masthead">
     <hgroup><h1>{serial.cover.title}</h1> <p>{serial.cover.blurb}</p></hgroup>
     if serial.points is some(points) {
       <p class="purse"><strong>{points.with_commas()}</strong> " points to spend"</p>
     }
+    if current is :desk {
+      <button class="ghost" on.click={@is_editing = true}>
+        <Icon name={icons.pencil}/>"Edit the cover"
+      </button>
+    }
+    if serial.may_take_on { <TakeOnButton id={serial.id}/> }
   </header>
+  if @is_editing {
+    <CoverDialog serial={serial} on.close={@is_editing = false}/>
+  }
   <nav class="sections" aria-label="This serial">
     for section in Section.all if is_offered(serial, section) {
       <a href={address(serial.id, section)} aria-current={if section == current { "page" }}>
@@ -33,6 +48,25 @@ pub view SerialHeader(serial: Listing, current: Section) {
   } else if serial.closes_at is some(moment) {
     <Deadline key={moment} at={moment}/>
   }
+}
+
+view TakeOnButton(id: Text) {
+  <button
+    on.click={
+      detail =
+        "You'll see its draft and be able to settle its questions. You can never play it afterward."
+      if await dialog.confirm(
+        "Become one of this serial's editors?",
+        detail: detail,
+        accept: "Take it on",
+      ) {
+        await Server.serials.take_on(id)
+        router.push("/serials/{id}/desk")
+      }
+    }
+  >
+    "Join as an editor"
+  </button>
 }
 
 view Deadline(at: Moment) {
