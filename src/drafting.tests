@@ -2,6 +2,7 @@ import test_tabs { BrowserTab, css }
 import server/scenarios { TestClient }
 import ../share/plot { Answer }
 import ./account { joined }
+import ./guessing { back }
 import ./main { play }
 import ./people { invited }
 import ./serials { Cover }
@@ -183,5 +184,19 @@ test "a stale screen can't publish a changed draft, or reword what's been publis
     change = Edit.of(seen.questions[0].wording, worded("Who?", ["A", "B"]))
     expect eve.send(Server.drafting.reword_question(id, 1, change)) fails e
       and e.message == "That question has been published or removed."
+  })
+}
+
+test "a question that's added later opens at odds that follow the guesses so far" with test_tabs {
+  play(() => {
+    ((eve, id), ann) = (published_serial(), joined("ann"))
+    back(ann, id, wedding, 500)
+    eve.send(Server.drafting.add_question(id, worded("Is there cake?", ["Yes", "No"])))
+    eve.send(Server.drafting.add_link(id, [wedding, Pick { question: 5, answer: 2 }], ""))
+
+    // A wedding with cake weighs 3, and a funeral weighs 1 with it and 1 without.
+    expect eve.open_tab("/serials/{id}/desk").texts(css(".chance")) == ["80%", "20%"]
+    publish_draft(eve, id)
+    expect ann.open_tab("/serials/{id}").texts(css(".chance"))[5..] == ["60%", "40%", "80%", "20%"]
   })
 }

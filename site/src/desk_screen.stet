@@ -4,16 +4,18 @@ import ./closing_panel { ClosingPanel }
 import ./draft_panel { DraftPanel }
 import ./layout { Shell }
 import ./serial_header { SerialHeader }
+import ../../src/guessing
 import ../../src/serials
 import ../../src/drafting
 
 view DeskScreen(id: Text) at "/serials/{id}/desk" in Shell {
   live serial = await Server.serials.one(id)
   live drafted = await Server.drafting.draft(id)
+  live promised = await Server.guessing.promised(id)
 
   <SerialHeader serial={@serial} current={:desk}/>
   if not @serial.plot.is_empty() {
     <div class="desk"><ChapterPanel serial={@serial}/> <ClosingPanel serial={@serial}/></div>
   }
-  <DraftPanel serial={@serial} drafted={@drafted}/>
+  <DraftPanel serial={@serial} drafted={@drafted} promised={@promised}/>
 }

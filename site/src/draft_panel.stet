@@ -3,7 +3,7 @@ import calls
 import icons { Icon }
 import widgets/dialog
 import widgets/toasts
-import ../../share/odds { Odds }
+import ../../share/odds { Odds, Promised }
 import ../../share/plot { Link, Plot, Question }
 import ../../share/publishing
 import ../../src/serials { Listing }
@@ -13,9 +13,9 @@ import ./plot_views { LinkText }
 import ./question_forms { NewQuestionDialog, RewordDialog }
 import ../../src/drafting
 
-pub view DraftPanel(serial: Listing, drafted: Plot) {
+pub view DraftPanel(serial: Listing, drafted: Plot, promised: Promised) {
   live whole = publishing.combined(serial.plot, drafted)
-  live odds = Odds(@whole, Map())
+  live odds = Odds(@whole, promised)
   var is_asking = false
   var is_linking = false
 
