@@ -10,6 +10,11 @@
   --background: light-dark(#faf6ee, #171312);
 }
 
+h2, h3 { font-family: var(--font-heading); letter-spacing: 0 }
+h2 { font-size: 1.35rem }
+.alert { max-width: none }
+.empty { max-width: none; border: 1px dashed var(--border); border-radius: var(--radius) }
+
 .brand { font-family: var(--font-heading); font-size: 1.1rem }
 .account-link { display: flex; gap: 0.5rem; align-items: center; color: inherit; text-decoration: none }
 .short-form { max-width: 28rem }
@@ -21,7 +26,7 @@
 }
 .question { overflow-wrap: anywhere }
 .question > header { display: flex; gap: 0.25rem; align-items: center; margin-bottom: 0.6rem }
-.question h3 { flex: 1; font-size: 1.2rem }
+.question h3 { flex: 1; font-size: 1.3rem; text-wrap: wrap }
 .answers { display: grid; gap: 0.35rem; margin: 0; padding: 0; list-style: none }
 
 .sign-in { width: 100%; max-width: 24rem; margin-inline: auto }

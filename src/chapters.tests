@@ -131,8 +131,8 @@ test "an editor posts a chapter, and a reader's open slip closes" with test_tabs
     expect becomes_true(15s, () => reader.is_visible("This question is no longer open."))
     reader.click("Back to the odds")
     expect reader.texts(css(".chance")) == ["100%", "0%"]
-    expect reader.is_disabled("Back Alive, for “Does he live?”")
-    expect reader.is_disabled("Back Dead, for “Does he live?”")
+    expect reader.is_disabled("Guess Alive, for “Does he live?”")
+    expect reader.is_disabled("Guess Dead, for “Does he live?”")
     reader.click("The Postmark")
     expect reader.is_visible("It came by sea.")
     expect reader.texts(css(".revelation h3")) == ["Edmund", "Called off"]

@@ -138,7 +138,7 @@ test "the board shows the odds and the links, and follows other readers' guesses
   })
 }
 
-pub const back_edmund = "Back Edmund, for “Who sent it?”"
+pub const back_edmund = "Guess Edmund, for “Who sent it?”"
 
 test "the slip says what a guess pays and moves, and that's what happens" with test_tabs {
   play(() => {

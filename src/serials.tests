@@ -38,6 +38,8 @@ test "a newcomer joins, finds an empty shelf, and signs out" with test_tabs {
     tab = open_tab("/")
     join_by_form(tab, "ann")
     expect tab.has_text(css(".empty"), "No serial has opened yet")
+    tab.click("How to play")
+    expect tab.has_text(css(".help"), "1,000 points, and 100 more for every chapter")
     tab.click("Sign out")
     expect tab.is_visible("Sign in")
   })

@@ -19,18 +19,19 @@ test "a question's chart follows linked guesses and chapters, and no others"
     post_chapter(eve, id, [revealing(cook)])
     tab = ann.open_tab("/serials/{id}/trends")
     expect tab.texts(css(".legend li")) == [
-      "Alive 60% → 50%",
-      "Dead 40% → 50%",
-      "Wedding 50% → 50%",
-      "Funeral 50% → 50%",
-      "Vicar 40% → 35%",
-      "Cook Right 40% → 35%",
-      "Edmund 20% → 30%",
+      "Alive 50% now",
+      "Dead 50% now",
+      "Wedding 50% now",
+      "Funeral 50% now",
+      "Vicar",
+      "Cook Right",
+      "Edmund",
     ]
 
     expect tab.attribute(css("article:nth-child(1) polyline.line-0"), "points")
       == "0,40 150,35 300,50"
     expect tab.attribute(css("article:nth-child(2) polyline.line-0"), "points") == "0,50 300,50"
+    expect tab.attribute(css("article:nth-child(3) polyline.line-2"), "points") == "0,80 300,70"
     expect tab.attribute(css("line.chapter"), "x1") == "225"
   })
 }

@@ -7,6 +7,7 @@ import ./board_screen
 import ./chapters_screen
 import ./desk_screen
 import ./guesses_screen
+import ./help_screen
 import ./layout { Layout }
 import ./people_screen
 import ./reset_screens

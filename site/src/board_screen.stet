@@ -55,7 +55,7 @@ view BoardScreen(id: Text) at "/serials/{id}" in Shell {
 
 view LatestChapter(id: Text, chapter: Chapter) {
   <p class="latest">
-    <span class="muted">"The story so far: "</span>
+    <span class="muted">"Latest: "</span>
     <a href="/serials/{id}/chapters">{chapter.title}</a>
     if not chapter.decided.is_empty() {
       <span class="muted">

@@ -1,3 +1,4 @@
+form { max-width: none; margin-top: 0 }
 .verdicts {
   display: grid;
   grid-template-columns: repeat(auto-fill, minmax(min(100%, 15rem), 1fr));

@@ -58,7 +58,7 @@ view StakeForm(serial: Listing, promised: Promised, odds: Odds, pick: Pick, on.c
   }
 
   <form on.submit={place(form)}>
-    <div>
+    <div class="stake-field">
       <label>
         "Your stake"
         <input name="stake" inputmode="numeric" value={edit @typed} data-never-store="" autofocus/>
@@ -76,9 +76,11 @@ view StakeForm(serial: Listing, promised: Promised, odds: Odds, pick: Pick, on.c
       payout = bets.payout(@price, stake)
       <dl class="terms">
         <div>
-          <dt>"If you're right, you get back"</dt><dd class="payout">{payout.with_commas()}</dd>
+          <dt>"If you're right, you get back"</dt><dd>{payout.with_commas()}</dd>
         </div>
-        <div><dt>"That's a gain of"</dt><dd class="gain">{(payout - stake).with_commas()}</dd></div>
+        <div>
+          <dt>"That's a gain of"</dt><dd class="success">{(payout - stake).with_commas()}</dd>
+        </div>
       </dl>
       <Ripples plot={serial.plot} promised={promised} odds={odds} pick={pick} payout={payout}/>
     }
@@ -89,18 +91,23 @@ view StakeForm(serial: Listing, promised: Promised, odds: Odds, pick: Pick, on.c
   </form>
 }
 
-// The answers that this guess would make likelier, and then those that it would make less so.
+const ripples_shown = 5
+
+// What this guess would move: its own answer, those that it requires, and then the largest shifts.
 view Ripples(plot: Plot, promised: Promised, odds: Odds, pick: Pick, payout: Int) {
   live after = Odds(plot, promising(promised, pick, payout))
   live moved = plot.picks()
     .filter(other => other == pick or other.question != pick.question)
     .filter(other => percent_text(odds.price(other)) != percent_text(@after.price(other)))
-    .sorted_by(other => (other != pick, odds.price(other) - @after.price(other)))
+    .sorted_by(other => {
+      shift = (@after.price(other) - odds.price(other)).abs()
+      (other != pick, not odds.forces(pick, other), -shift)
+    })
 
   if not @moved.is_empty() {
     <h3>"Your guess would move the odds"</h3>
     <ul class="ripples">
-      for other in @moved key other {
+      for other in @moved[..min(@moved.size, ripples_shown)] key other {
         (was, now) = (odds.price(other), @after.price(other))
         <li>
           <PickText plot={plot} pick={other}/>
@@ -113,6 +120,11 @@ view Ripples(plot: Plot, promised: Promised, odds: Odds, pick: Pick, payout: Int
         </li>
       }
     </ul>
+    if @moved.size > ripples_shown {
+      <small class="muted">
+        "And {(@moved.size - ripples_shown).with_noun("other answer", "other answers")}."
+      </small>
+    }
   }
 }
 

@@ -76,7 +76,7 @@ view GuessTable(rows: List<Row>) {
     data_table.column("at", "Made"),
     data_table.column("price", "Chance then"),
     data_table.column("stake", "Stake"),
-    data_table.column("payout", "Back if right"),
+    data_table.column("payout", "Pays if right"),
     data_table.column("winnings", "Result"),
   ]
   live table = data_table.table(rows, row => row.id, @columns)

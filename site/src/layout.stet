@@ -40,6 +40,10 @@ pub view Shell(children: view()) in Layout {
           <Icon name={icons.library}/>
           "Serials"
         </a>
+        <a href="/help" aria-current={if section() == "help" { "page" }}>
+          <Icon name={icons.book_open}/>
+          "How to play"
+        </a>
         if @is_staff {
           <a href="/people" aria-current={if section() == "people" { "page" }}>
             <Icon name={icons.users}/>

@@ -3,6 +3,7 @@
 .pick strong { font-weight: 600 }
 
 .link-text { flex: 1; min-width: 0 }
-.picks { display: flex; flex-wrap: wrap; gap: 0.2rem 0.75rem; align-items: end }
-em { color: var(--primary-text); font-family: var(--font-heading) }
+.picks { display: flex; flex-wrap: wrap; gap: 0.3rem 1rem }
+.picks > span { display: flex; align-items: last baseline }
+em { flex: none; width: 2.3rem; color: var(--primary-text); font-family: var(--font-heading) }
 p { margin-top: 0.3rem; color: var(--muted-foreground); font-family: var(--font-heading); font-style: italic }

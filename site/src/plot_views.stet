@@ -13,8 +13,12 @@ pub view LinkText(plot: Plot, link: Link) {
   <div class="link-text">
     <div class="picks">
       for i, pick in link.picks key pick.question {
-        if i > 0 { <em>" and "</em> }
-        <PickText plot={plot} pick={pick}/>
+        <span>
+          <em>
+            if i == 0 { "Not " } else { "with " }
+          </em>
+          <PickText plot={plot} pick={pick}/>
+        </span>
       }
     </div>
     if not link.reason.is_blank() { <p>{link.reason}</p> }

@@ -24,11 +24,11 @@ pub view QuestionCard(
             if may_guess {
               <button
                 class="small"
-                aria-label="Back {answer.text}, for “{question.wording.text}”"
+                aria-label="Guess {answer.text}, for “{question.wording.text}”"
                 disabled={price == 0 or price == certain}
                 on.click={on.back(pick)}
               >
-                "Back"
+                "Guess"
               </button>
             }
           </div>

@@ -79,7 +79,8 @@ view Deadline(at: Moment) {
     }
   }
 
-  <p class="alert">
+  <p class="deadline">
+    <Icon name={icons.hourglass}/>
     "Guessing closes on {locale.date_time(at)}, before the next chapter comes out."
   </p>
 }

@@ -35,15 +35,15 @@ view TrendCard(trend: Trend) {
     <Chart trend={trend}/>
     <ul class="legend">
       for i, answer in @question.wording.answers {
-        prices = trend.readings.map(reading => reading.prices[i])
         <li class="line-{i}">
           <span>"{answer.text} "</span>
           if @question.outcome == :settled(answer.id) {
             <span class="badge success">"Right "</span>
           }
-          <span class="number">
-            "{percent_text(prices.first() else 0)} → {percent_text(prices.last() else 0)}"
-          </span>
+          // Only today's figures are given, so that any two on the screen can be compared.
+          if @question.outcome is :open and trend.readings.last() is some(latest) {
+            <span class="number">"{percent_text(latest.prices[i])} now"</span>
+          }
         </li>
       }
     </ul>
@@ -57,7 +57,7 @@ view Chart(trend: Trend) {
   live readings = trend.readings
   live count = @readings.size
 
-  <svg viewBox="-28 -6 332 112" role="img" aria-label="The odds over time. The figures follow.">
+  <svg viewBox="-28 -6 332 112" role="img" aria-label="The odds over time">
     for level in [0, 50, 100] {
       <line class="level" x1="0" x2="{width}" y1="{100 - level}" y2="{100 - level}"/>
       <text x="-4" y="{103 - level}">"{level}%"</text>
