@@ -33,6 +33,8 @@ test "the standings count only settled guesses, and readers who are level share 
     expect tab.texts(css("td .right")) == ["1 of 2", "0 of 1", "0 of 1"]
     expect tab.texts(css("td .signed")) == ["+270", "−40", "−40"]
     expect tab.has_text(css(".summary"), "You're in place 1 of 3.")
+    tab.resize(390, 800)
+    expect tab.bounding_boxes(css("td .signed")).all(box => box.x + box.width <= 390.0)
   })
 }
 

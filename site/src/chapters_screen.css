@@ -20,6 +20,7 @@
   background: var(--primary-text);
   content: "";
 }
+.chapter > *, .revelation > * { margin: 0 }
 h2 { font-size: 1.4rem }
 .recap { font: 1.1rem/1.5 var(--font-heading); white-space: pre-line }
 .revelation { display: grid; gap: 0.2rem }

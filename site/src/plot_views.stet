@@ -15,7 +15,7 @@ pub view LinkText(plot: Plot, link: Link) {
       for i, pick in link.picks key pick.question {
         <span>
           <em>
-            if i == 0 { "Not " } else { "with " }
+            if i > 0 { "with " }
           </em>
           <PickText plot={plot} pick={pick}/>
         </span>

@@ -21,7 +21,7 @@ hgroup p { max-width: 44rem; font: italic 1.05rem/1.45 var(--font-heading) }
 .sections a:hover { color: var(--foreground) }
 .sections a[aria-current] { border-color: var(--primary-text); color: var(--primary-text) }
 
-.deadline { display: flex; gap: 0.5rem; align-items: center; max-width: none; color: var(--primary-text) }
+.deadline { display: flex; margin-bottom: 1.5rem; gap: 0.5rem; align-items: center; max-width: none; color: var(--primary-text) }
 
 @media (max-width: 40rem) {
   .sections { gap: 0 1rem; font-size: 0.9rem }

@@ -11,7 +11,7 @@ view StandingsScreen(id: Text) at "/serials/{id}/standings" in Shell {
   live serial = await Server.serials.one(id)
   live rows = await Server.standings.list(id)
   live columns = [
-    data_table.column("rank", "Place", width: 90),
+    data_table.column("rank", "Place"),
     data_table.column("name", "Reader"),
     data_table.column("right", "Right guesses"),
     data_table.column("winnings", "Winnings"),
@@ -37,7 +37,7 @@ view StandingsScreen(id: Text) at "/serials/{id}/standings" in Shell {
             "rank" => <span class="place" class.first={row.rank == 1}>"{row.rank}"</span>
             "name" => {
               <span class="reader">
-                <Avatar name={row.name}/>
+                <Avatar name={row.name} class="wide-only"/>
                 <span class="name">{row.name}</span>
                 if row.is_me { <span class="badge primary">"You"</span> }
               </span>
