@@ -31,6 +31,6 @@ The brief leaves these open. Each has the answer that the app gives today.
 
 ### Editing
 - Only a serial's editors change it.
-- A published question, link or chapter is never reworded or removed.
+- A published question, link or chapter is never reworded or removed, unless its whole serial is deleted before anyone has guessed.
 - A settled question stays settled, and never in a way that was marked impossible.
 - Publishing more questions or links never rules out an answer that was still possible.

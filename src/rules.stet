@@ -16,26 +16,27 @@ pub State is saved_state.Stored {
       only_own_name or tx.role >= Role.editor.rank(),
     )
 
-    by_editors = serials.all_changes(before.serials, (_, _, now) => {
-      now is some(serial) and serial.is_edited_by(tx.user_id, tx.role)
-    })
-
+    by_editors = serials.all_changes(before.serials, (id, _, _) => is_editor(before, after, id, tx))
     tx.guard_rule("only its editors change a serial", by_editors)
 
+    drafted_by_editors =
+      drafts.all_changes(before.drafts, (id, _, _) => is_editor(before, after, id, tx))
+    tx.guard_rule("only a serial's editors change its draft", drafted_by_editors)
+
     editors_are_vetted = serials.all_changes(before.serials, (id, was, now) => {
-      (earlier, later) = (was?.editors else [], now?.editors else [])
-      may_join =
-        was is none or (tx.role >= Role.admin.rank() and not after.has_played(id, tx.user_id))
+      later = now?.editors else return true
+      earlier = was?.editors else return later == [tx.user_id]
+      may_join = tx.role >= Role.admin.rank() and not before.has_played(id, tx.user_id)
       later == earlier or (may_join and later == earlier + [tx.user_id])
     })
 
     tx.guard_rule("only an admin who hasn't played can join a serial's editors", editors_are_vetted)
 
-    drafted_by_editors = drafts.all_changes(before.drafts, (id, _, _) => {
-      serials.get(id) is some(serial) and serial.is_edited_by(tx.user_id, tx.role)
-    })
-
-    tx.guard_rule("only a serial's editors change its draft", drafted_by_editors)
+    played_ones_stay = serials.all_changes(
+      before.serials,
+      (id, _, now) => now is not none or not after.has_guesses(id),
+    )
+    tx.guard_rule("a serial that has been played is never deleted", played_ones_stay)
 
     only_grows = all_edits(before, after, (was, now) => {
       was.plot.is_kept_by(now.plot) and begins_with(now.chapters, was.chapters)
@@ -109,11 +110,17 @@ pub State is saved_state.Stored {
   }
 }
 
+// Whether the change is made by an editor of this serial, which it may have started or deleted.
+fn is_editor(before: State, after: State, serial_id: Str, tx: saved_state.Tx) -> Bool {
+  serial = (after.serials.get(serial_id) else (before.serials.get(serial_id) else return false))
+  serial.is_edited_by(tx.user_id, tx.role)
+}
+
 // Whether `rule` is true of each serial that was edited, as it was and as it is now.
 fn all_edits(before: State, after: State, rule: fn(Serial, Serial) -> Bool) -> Bool {
   after.serials.all_changes(before.serials, (_, was, now) => {
-    previous = was else return true
-    now is some(serial) and rule(previous, serial)
+    (some(previous), some(serial)) = (was, now) else return true
+    rule(previous, serial)
   })
 }
 

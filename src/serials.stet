@@ -1,4 +1,4 @@
-// The shelf of serials, and starting a new one or taking one on.
+// The shelf of serials, and starting, deleting or taking one on.
 import calls { Edit }
 import server/backend { Now, Tx, User }
 import server/private_rows { Private }
@@ -78,6 +78,18 @@ export mutation change_cover(user: User, edit db: State, id: Text, change: Edit<
   serial.cover = change.over(serial.cover)
   db.serials.put(id, serial)
   serial.cover
+}
+
+// This is for a trial or a false start, so it's refused once anyone has played.
+export mutation delete(user: User, edit db: State, id: Text) {
+  _ = access.serial_to_edit(db, user, id)
+  if db.has_guesses(id) {
+    fail calls.invalid("Readers have guessed in this serial, so it can't be deleted.")
+  }
+
+  db.serials.remove(id)
+  db.drafts.remove(id)
+  _ = db.readings.remove_range(:under(id))
 }
 
 // Makes an admin one of a serial's editors, so that it can still be settled if its editor leaves.

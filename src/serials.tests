@@ -1,5 +1,5 @@
 import test_tabs { css, open_tab }
-import server/scenarios { anonymous }
+import server/scenarios { anonymous, becomes_true }
 import ./account { join_by_form, joined, signed_in }
 import ./chapters { post_chapter, revealing }
 import ./drafting { cook, published_serial }
@@ -96,5 +96,23 @@ test "a reader who is promoted can't settle their own guesses" {
     admin.send(Server.people.set_role(id_of(admin, "ann"), each(:editor, :admin)))
     expect ann.send(Server.serials.take_on(id)) fails e and e.kind is :forbidden
     expect post_chapter(ann, id, [revealing(cook)]) fails e and e.kind is :forbidden
+  })
+}
+
+test "an editor can delete their serial until someone guesses in it" with test_tabs {
+  play(() => {
+    ((eve, id), ann) = (published_serial(), joined("ann"))
+    expect ann.send(Server.serials.delete(id)) fails e and e.kind is :forbidden
+    tab = eve.open_tab("/serials/{id}/desk")
+    tab.click("delete this serial")
+    if each(true, false) {
+      tab.click("Delete")
+      expect tab.address() == "/" and ann.send(Server.serials.shelf()).is_empty()
+    } else {
+      back(ann, id, cook, 10)
+      expect eve.send(Server.serials.delete(id)) fails e
+        and e.message.contains("Readers have guessed")
+      expect becomes_true(15s, () => tab.count(css(".deleting")) == 0)
+    }
   })
 }

@@ -115,6 +115,10 @@ pub fn State.points_to_spend(self, serial_id: Str, serial: Serial, reader_id: St
   bets.points_to_spend(guesses.map(guess => guess.bet), serial.plot, serial.chapters.size)
 }
 
+pub fn State.has_guesses(self, serial_id: Str) -> Bool {
+  @guesses.count_by(it => it.serial, serial_id) > 0
+}
+
 pub fn State.has_played(self, serial_id: Str, user_id: Str) -> Bool {
   @guesses.count_by(it => it.player, (serial_id, user_id)) > 0
 }

@@ -65,7 +65,13 @@ test "only its editors change a serial" {
   expect is_allowed("eve", :editor, db => db.serials.put("letter", renamed))
   expect not is_allowed("eve", :reader, db => db.serials.put("letter", renamed))
   expect not is_allowed("fay", :editor, db => db.serials.put("letter", renamed))
-  expect not is_allowed("eve", :editor, db => db.serials.remove("letter"))
+  expect broken_by("fay", :editor, db => db.serials.remove("letter"))
+    == "only its editors change a serial"
+}
+
+test "a serial that has been played is never deleted" {
+  expect broken_by("eve", :editor, db => db.serials.remove("letter"))
+    == "a serial that has been played is never deleted"
 }
 
 test "only a serial's editors change its draft" {
