@@ -73,9 +73,7 @@ pub proof fn a_chapter_never_costs_points(
   later: Size,
 ) {
   require chapters <= later
-  require every id: Int {
-    before.outcome(id) is :open or after.outcome(id) == before.outcome(id)
-  }
+  require before.is_kept_by(after)
 
   claim points_to_spend(bets, before, chapters) <= points_to_spend(bets, after, later)
 }

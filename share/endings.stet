@@ -35,8 +35,11 @@ pub fn possible_endings(plot: Plot) -> List<Ending> {
 
 fn combinations(questions: [Question]) -> List<Ending> {
   claim every ending: Ending { result.has(ending) == answers_each(questions, ending) }
+  claim terminates
 
   last = questions.last() else return [[]]
+
+  // allow(deep-input): it goes one level for each question, and publishing.stet limits those.
   extended(combinations(questions[..questions.size - 1]), choices(last))
 }
 

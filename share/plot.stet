@@ -50,6 +50,13 @@ pub fn Plot.open_questions(self) -> List<Question> {
 }
 
 pub fn Plot.outcome(self, question_id: Int) -> Outcome {
+  claim if result is :open {
+    (every question in @questions { question.id != question_id })
+      or any question in @questions { question.id == question_id and question.outcome is :open }
+  } else {
+    any question in @questions { question.id == question_id and question.outcome == result }
+  }
+
   @question(question_id)?.outcome else :open
 }
 

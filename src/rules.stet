@@ -1,5 +1,6 @@
-// The rules that every change has to follow, whichever mutation made it. If one is broken, nothing
-// is saved. state.tests breaks each one on purpose.
+// The rules that every change has to follow. Each is checked as a change is saved, and each
+// `proved require` has `stet prove` show that no mutation can break it, including any that's added
+// later. state.tests breaks each one on purpose.
 part of state
 
 pub State is saved_state.Stored {
@@ -8,93 +9,18 @@ pub State is saved_state.Stored {
   staff_role = Role.editor.rank()  // The lowest rank for an export that takes `Staff`.
 
   fn rules(before: State, after: State, edit tx: saved_state.Tx) {
-    State { names, serials, drafts, guesses, promised: _, readings: _ } = after
+    // A new table won't compile until it's listed here, as a reminder to give it a rule.
+    State { names, serials: _, drafts: _, guesses: _, promised: _, readings: _ } = after
 
-    only_own_name = names.all_changes(before.names, (member_id, _, _) => member_id == tx.user_id)
-    tx.guard_rule(
-      "only staff can set someone else's name",
-      only_own_name or tx.role >= Role.editor.rank(),
-    )
+    may_name = tx.role >= Role.editor.rank()
+      or names.all_changes(before.names, (member_id, _, _) => member_id == tx.user_id)
+    kept_names = tx.keeps_rule("only staff can set someone else's name", may_name)
+    proved require kept_names
 
-    by_editors = serials.all_changes(before.serials, (id, _, _) => is_editor(before, after, id, tx))
-    tx.guard_rule("only its editors change a serial", by_editors)
-
-    drafted_by_editors =
-      drafts.all_changes(before.drafts, (id, _, _) => is_editor(before, after, id, tx))
-    tx.guard_rule("only a serial's editors change its draft", drafted_by_editors)
-
-    editors_are_vetted = serials.all_changes(before.serials, (id, was, now) => {
-      later = now?.editors else return true
-      earlier = was?.editors else return later == [tx.user_id]
-      may_join = tx.role >= Role.admin.rank() and not before.has_played(id, tx.user_id)
-      later == earlier or (may_join and later == earlier + [tx.user_id])
-    })
-
-    tx.guard_rule("only an admin who hasn't played can join a serial's editors", editors_are_vetted)
-
-    played_ones_stay = serials.all_changes(
-      before.serials,
-      (id, _, now) => now is not none or not after.has_guesses(id),
-    )
-    tx.guard_rule("a serial that has been played is never deleted", played_ones_stay)
-
-    only_grows = all_edits(before, after, (was, now) => {
-      was.plot.is_kept_by(now.plot) and begins_with(now.chapters, was.chapters)
-    })
-
-    tx.guard_rule("what's published or settled is never changed", only_grows)
-
-    can_end = serials.all_new_values(
-      before.serials,
-      serial => serial.plot,
-      plot => { not possible_endings(plot).is_empty() },
-    )
-    tx.guard_rule("some ending is always possible", can_end)
-
-    spares_answers = all_edits(before, after, (was, now) => {
-      now.plot == was.plot
-        or now.chapters.size > was.chapters.size
-        or publishing.lost_answers(was.plot, now.plot).is_empty()
-    })
-
-    tx.guard_rule("only a chapter rules out an answer", spares_answers)
-
-    are_final = guesses.all_old_rows(before.guesses, _ => false)
-    tx.guard_rule("a guess is never changed or taken back", are_final)
-
-    are_own = all_guesses(before, after, (guess, _) => guess.reader_id == tx.user_id)
-    tx.guard_rule("nobody guesses in someone else's name", are_own)
-
-    not_by_editors = all_guesses(before, after, (guess, serial) => {
-      tx.role < Role.editor.rank() and not serial.editors.has(guess.reader_id)
-    })
-
-    tx.guard_rule("an editor never plays", not_by_editors)
-
-    are_on_open_questions = all_guesses(before, after, (guess, serial) => {
-      serial.plot.has(guess.bet.pick) and serial.plot.outcome(guess.bet.pick.question) is :open
-    })
-
-    tx.guard_rule("a guess is only taken on an open question", are_on_open_questions)
-
-    are_before_closing = all_guesses(before, after, (_, serial) => not serial.is_closed(tx.now))
-    tx.guard_rule("no guess is taken once guessing has closed", are_before_closing)
-
-    // The next two rules judge a guess by what came before it, so two at once could dodge them.
-    tx.guard_rule("guesses are made one at a time", guesses.size() <= before.guesses.size() + 1)
-
-    are_fairly_priced = all_guesses(before, after, (guess, serial) => {
-      guess.bet.price == before.odds(guess.serial_id, serial).price(guess.bet.pick)
-        and guess.bet.payout == bets.payout(guess.bet.price, guess.bet.stake)
-    })
-
-    tx.guard_rule("a guess is made at the going price", are_fairly_priced)
-
-    are_paid_for = all_guesses(before, after, (guess, serial) => {
-      guess.bet.stake <= before.points_to_spend(guess.serial_id, serial, guess.reader_id)
-    })
-
-    tx.guard_rule("nobody spends points that they don't have", are_paid_for)
+    keep_editor_rules(before, after, edit tx)
+    keep_plot_rules(before, after, edit tx)
+    keep_player_rules(before, after, edit tx)
+    keep_betting_rules(before, after, edit tx)
   }
 
   fn invariants(before: State, after: State, edit checks: saved_state.Checks) {
@@ -106,13 +32,72 @@ pub State is saved_state.Stored {
       totals_before: before.promised,
       total: points => points,
     )
-    checks.guard_rule("only guesses change what's promised on an answer", adds_up)
+    kept_totals = checks.keeps_rule("only guesses change what's promised on an answer", adds_up)
+    proved require kept_totals
   }
+}
+
+// ## Serials
+
+fn keep_editor_rules(before: State, after: State, edit tx: saved_state.Tx) {
+  by_editors =
+    after.serials.all_changes(before.serials, (id, _, _) => is_editor(before, after, id, tx))
+  kept_serials = tx.keeps_rule("only its editors change a serial", by_editors)
+  proved require kept_serials
+
+  drafted_by_editors =
+    after.drafts.all_changes(before.drafts, (id, _, _) => is_editor(before, after, id, tx))
+  kept_drafts = tx.keeps_rule("only a serial's editors change its draft", drafted_by_editors)
+  proved require kept_drafts
+
+  are_vetted = after.serials.all_changes(before.serials, (id, was, now) => {
+    later = now?.editors else return true
+    earlier = was?.editors else return later == [tx.user_id]
+    may_join = tx.role >= Role.admin.rank() and not before.has_played(id, tx.user_id)
+    later == earlier or (may_join and later == earlier + [tx.user_id])
+  })
+
+  kept_editors =
+    tx.keeps_rule("only an admin who hasn't played can join a serial's editors", are_vetted)
+  proved require kept_editors
+}
+
+fn keep_plot_rules(before: State, after: State, edit tx: saved_state.Tx) {
+  played_ones_stay = after.serials.all_changes(before.serials, (id, _, now) => {
+    now is not none or not after.has_guesses(id)
+  })
+
+  kept_played = tx.keeps_rule("a serial that has been played is never deleted", played_ones_stay)
+  proved require kept_played
+
+  only_grows = all_edits(before, after, (was, now) => {
+    was.plot.is_kept_by(now.plot) and begins_with(now.chapters, was.chapters)
+  })
+
+  kept_past = tx.keeps_rule("what's published or settled is never changed", only_grows)
+  proved require kept_past
+
+  can_end = after.serials.all_new_values(
+    before.serials,
+    serial => serial.plot,
+    plot => not possible_endings(plot).is_empty(),
+  )
+  kept_ending = tx.keeps_rule("some ending is always possible", can_end)
+  proved require kept_ending
+
+  spares_answers = all_edits(before, after, (was, now) => {
+    now.plot == was.plot
+      or now.chapters.size > was.chapters.size
+      or publishing.lost_answers(was.plot, now.plot).is_empty()
+  })
+
+  kept_answers = tx.keeps_rule("only a chapter rules out an answer", spares_answers)
+  proved require kept_answers
 }
 
 // Whether the change is made by an editor of this serial, which it may have started or deleted.
 fn is_editor(before: State, after: State, serial_id: Str, tx: saved_state.Tx) -> Bool {
-  serial = (after.serials.get(serial_id) else (before.serials.get(serial_id) else return false))
+  serial = after.serials.get(serial_id) else before.serials.get(serial_id) else return false
   serial.is_edited_by(tx.user_id, tx.role)
 }
 
@@ -124,14 +109,69 @@ fn all_edits(before: State, after: State, rule: fn(Serial, Serial) -> Bool) -> B
   })
 }
 
+fn begins_with<T: Equal>(list: [T], start: [T]) -> Bool {
+  start.size <= list.size and list[..start.size] == start
+}
+
+// ## Guesses
+
+fn keep_player_rules(before: State, after: State, edit tx: saved_state.Tx) {
+  are_final = after.guesses.all_old_rows(before.guesses, _ => false)
+  kept_guesses = tx.keeps_rule("a guess is never changed or taken back", are_final)
+  proved require kept_guesses
+
+  are_own = all_guesses(before, after, (guess, _) => guess.reader_id == tx.user_id)
+  kept_own = tx.keeps_rule("nobody guesses in someone else's name", are_own)
+  proved require kept_own
+
+  not_by_editors = all_guesses(before, after, (guess, serial) => {
+    tx.role < Role.editor.rank() and not serial.editors.has(guess.reader_id)
+  })
+
+  kept_editors_out = tx.keeps_rule("an editor never plays", not_by_editors)
+  proved require kept_editors_out
+}
+
+fn keep_betting_rules(before: State, after: State, edit tx: saved_state.Tx) {
+  are_open = all_guesses(before, after, (guess, serial) => {
+    serial.plot.has(guess.bet.pick) and serial.plot.outcome(guess.bet.pick.question) is :open
+  })
+
+  kept_open = tx.keeps_rule("a guess is only taken on an open question", are_open)
+  proved require kept_open
+
+  are_in_time = all_guesses(before, after, (_, serial) => {
+    if serial.closes_at is some(moment) { tx.now < moment } else { true }
+  })
+
+  kept_time = tx.keeps_rule("no guess is taken once guessing has closed", are_in_time)
+  proved require kept_time
+
+  // The next two rules judge a guess by what came before it, so two at once could dodge them.
+  is_alone = after.guesses.size() <= before.guesses.size() + 1
+  kept_alone = tx.keeps_rule("guesses are made one at a time", is_alone)
+  proved require kept_alone
+
+  are_fair = all_guesses(before, after, (guess, serial) => {
+    guess.bet.price == before.odds(guess.serial_id, serial).price(guess.bet.pick)
+      and guess.bet.payout == bets.payout(guess.bet.price, guess.bet.stake)
+  })
+
+  kept_price = tx.keeps_rule("a guess is made at the going price", are_fair)
+  proved require kept_price
+
+  are_paid_for = all_guesses(before, after, (guess, serial) => {
+    guess.bet.stake <= before.points_to_spend(guess.serial_id, serial, guess.reader_id)
+  })
+
+  kept_points = tx.keeps_rule("nobody spends points that they don't have", are_paid_for)
+  proved require kept_points
+}
+
 // Whether `rule` is true of each new guess, and of its serial as that was before the change.
 fn all_guesses(before: State, after: State, rule: fn(Guess, Serial) -> Bool) -> Bool {
   after.guesses.all_changes(before.guesses, (_, _, now) => {
     guess = now else return true
     before.serials.get(guess.serial_id) is some(serial) and rule(guess, serial)
   })
-}
-
-fn begins_with<T: Equal>(list: [T], start: [T]) -> Bool {
-  start.size <= list.size and list[..start.size] == start
 }
