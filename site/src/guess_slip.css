@@ -11,7 +11,3 @@ dt { color: var(--muted-foreground); font-size: 0.87rem }
 dd { margin: 0; font: 600 1.8rem/1.2 var(--font-heading) }
 
 form { gap: 0.75rem }
-h3 { font-size: 1.1rem }
-.ripples { display: grid; gap: 0.45rem; margin: 0; padding: 0 }
-.ripples li { display: flex; gap: 0.6rem; align-items: center }
-.move { margin-inline-start: auto; white-space: nowrap }

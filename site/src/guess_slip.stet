@@ -3,12 +3,12 @@ import calls
 import widgets/dialog
 import widgets/toasts
 import ../../share/bets { Stake, min_stake }
-import ../../share/odds { Odds, Price, Promised, percent_text }
-import ../../share/plot { Pick, Plot }
+import ../../share/odds { Odds, Price, Promised }
+import ../../share/plot { Pick }
 import ../../src/guessing
 import ../../src/serials { Listing }
 import ./chance_bar { ChanceBar }
-import ./plot_views { PickText }
+import ./ripples { Ripples }
 
 const usual_stakes = [25, 50, 100, 250]
 
@@ -89,46 +89,4 @@ view StakeForm(serial: Listing, promised: Promised, odds: Odds, pick: Pick, on.c
       <button class="primary">"Back it"</button>
     </footer>
   </form>
-}
-
-const ripples_shown = 5
-
-// What this guess would move: its own answer, those that it requires, and then the largest shifts.
-view Ripples(plot: Plot, promised: Promised, odds: Odds, pick: Pick, payout: Int) {
-  live after = Odds(plot, promising(promised, pick, payout))
-  live moved = plot.picks()
-    .filter(other => other == pick or other.question != pick.question)
-    .filter(other => percent_text(odds.price(other)) != percent_text(@after.price(other)))
-    .sorted_by(other => {
-      shift = (@after.price(other) - odds.price(other)).abs()
-      (other != pick, not odds.forces(pick, other), -shift)
-    })
-
-  if not @moved.is_empty() {
-    <h3>"Your guess would move the odds"</h3>
-    <ul class="ripples">
-      for other in @moved[..min(@moved.size, ripples_shown)] key other {
-        (was, now) = (odds.price(other), @after.price(other))
-        <li>
-          <PickText plot={plot} pick={other}/>
-          if other != pick and odds.forces(pick, other) {
-            <span class="badge">"Must be true too"</span>
-          }
-          <span class="move number end" class.success={now > was} class.danger={now < was}>
-            "{percent_text(was)} → {percent_text(now)}"
-          </span>
-        </li>
-      }
-    </ul>
-    if @moved.size > ripples_shown {
-      <small class="muted">
-        "And {(@moved.size - ripples_shown).with_noun("other answer", "other answers")}."
-      </small>
-    }
-  }
-}
-
-fn promising(take promised: Promised, pick: Pick, payout: Int) -> Promised {
-  promised.get_or_insert(pick, 0) += payout
-  promised
 }

@@ -1,0 +1,100 @@
+#!/usr/bin/env node
+// Builds the largest serial that's allowed in the built server, and checks that guessing in it is
+// still quick. That's 40 questions and 80 links, with 2,000 combinations of open answers.
+import assert from "node:assert/strict";
+import { spawn } from "node:child_process";
+import { randomUUID } from "node:crypto";
+import { setTimeout as sleep } from "node:timers/promises";
+
+const password = "a-long-password";
+const settings = { ADMIN_EMAIL: "admin@example.com", ADMIN_PASSWORD: password, SMTP: "log" };
+const server = spawn(process.env.PROGRAM, { env: { ...process.env, ...settings } });
+let log = "";
+for (const stream of [server.stdout, server.stderr]) stream.on("data", (text) => (log += text));
+
+// Returns a function that calls the server as one person, and keeps their cookie.
+function client() {
+  let cookie = "";
+  return async (name, args) => {
+    const reply = await fetch(`${process.env.URL}/_calls/${name}`, {
+      method: "POST",
+      headers: { "content-type": "application/json", "idempotency-key": randomUUID(), cookie },
+      body: JSON.stringify(args),
+    });
+    cookie = reply.headers.get("set-cookie")?.split(";")[0] ?? cookie;
+    const text = await reply.text();
+    assert(reply.ok, `${name}: ${text}`);
+    return JSON.parse(text);
+  };
+}
+
+async function eventually(attempt) {
+  for (let tries = 0; tries < 300; tries++) {
+    const result = await attempt();
+    if (result) return result;
+    await sleep(100);
+  }
+  assert.fail(`gave up waiting:\n${log}`);
+}
+
+async function ask(editor, id, size) {
+  const answers = Array.from({ length: size }, (_, i) => ({ id: i + 1, text: `Answer ${i + 1}` }));
+  await editor("drafting/add_question", { id, wording: { text: "Which?", answers } });
+}
+
+async function publish(editor, id) {
+  await editor("drafting/publish", { id, seen: await editor("drafting/draft", { id }) });
+}
+
+async function largestSerial(editor) {
+  const id = await editor("serials/start", { cover: { title: "The Longest", blurb: "" } });
+  for (let question = 1; question <= 35; question++) {
+    await ask(editor, id, 6);
+    await publish(editor, id);
+    const verdicts = [{ question, outcome: { settled: 1 } }];
+    await editor("chapters/post", { id, seen: question - 1, verdicts, title: "Next", recap: "" });
+  }
+
+  for (const size of [5, 5, 5, 4, 4]) await ask(editor, id, size);
+  for (let n = 0; n < 80; n++) {
+    const answers = [n % 5, Math.floor(n / 5) % 4, Math.floor(n / 20), 0, 0];
+    const picks = answers.map((answer, i) => ({ question: 36 + i, answer: answer + 1 }));
+    await editor("drafting/add_link", { id, picks, reason: "" });
+  }
+
+  await publish(editor, id);
+  return id;
+}
+
+async function joined() {
+  const reader = client();
+  const details = { name: "Ann", email: "ann@example.com", password };
+  await reader("account/join", { ...details, code: null });
+  const code = await eventually(() => log.match(/Your code to join"\nmail: +(\S+)/)?.[1]);
+  await reader("account/join", { ...details, code });
+  return reader;
+}
+
+try {
+  await eventually(() => fetch(`${process.env.URL}/healthz`).then((it) => it.ok, () => false));
+  const editor = client();
+  await editor("account/sign_in", { email: settings.ADMIN_EMAIL, password });
+  const id = await largestSerial(editor);
+  const reader = await joined();
+
+  const times = [];
+  for (let n = 0; n < 50; n++) {
+    const { question, readings } = (await reader("trends/list", { id }))[n % 5];
+    const pick = { question: question.id, answer: (n % 4) + 1 };
+    const started = performance.now();
+    await reader("guessing/place", { id, pick, seen: readings.at(-1).prices[n % 4], stake: 20 });
+    times.push(performance.now() - started);
+  }
+
+  assert.equal((await reader("serials/one", { id })).points, 1000 + 35 * 100 - 50 * 20);
+  const median = times.sort((a, b) => a - b)[times.length / 2];
+  console.log(`A guess took ${median.toFixed(0)} ms.`);
+  assert(median < 1000);
+} finally {
+  server.kill();
+}
