@@ -150,3 +150,26 @@ test "an editor who declines to confirm posts nothing, and keeps their typing" w
     expect eve.send(Server.serials.one(id)).chapters.is_empty()
   })
 }
+
+test "after a chapter, the board drops what no longer matters" with test_tabs {
+  play(() => {
+    ((eve, id), ann) = (published_serial(), joined("ann"))
+    back(ann, id, edmund, 100)
+    back(ann, id, edmund, 20)
+    back(ann, id, cook, 300)
+    back(ann, id, wedding, 500)
+    post_chapter(eve, id, [revealing(dead)])
+    tab = ann.open_tab("/serials/{id}")
+    expect tab.texts(css(".latest")) == ["Latest: Chapter 1, which closed 1 question"]
+    expect tab.texts(css(".holding"))[1] == "You staked 120, but it's been ruled out."
+    expect tab.texts(css(".endings strong")) == ["Cook", "Wedding"]
+    expect tab.is_visible("4 possible endings") and tab.count(css(".links li")) == 1
+
+    post_chapter(eve, id, [revealing(cook)])
+    expect becomes_true(15s, () => tab.is_visible("2 possible endings"))
+    expect tab.count(css(".links li")) == 0
+    tab.click("Chapters")
+    expect tab.texts(css(".chapter h2")) == ["Chapter 2", "Chapter 1"]
+    expect tab.texts(css(".revelation h3")) == ["Cook", "Dead"]
+  })
+}

@@ -222,7 +222,7 @@ test "the editor sees the odds, and nothing to back" with test_tabs {
   play(() => {
     (eve, id) = published_serial()
     tab = eve.open_tab("/serials/{id}")
-    expect tab.count(css(".chance")) == 7
+    expect tab.count(css(".chance")) == 7 and tab.has_text(css("main"), "Editors can't play")
     expect not tab.is_visible(back_edmund) and tab.count(css(".purse")) == 0
   })
 }

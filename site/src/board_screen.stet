@@ -35,6 +35,9 @@ view BoardScreen(id: Text) at "/serials/{id}" in Shell {
           />
         }
       </div>
+      if @serial.points is none {
+        <p class="muted">"Editors can't play, so these are just for you to watch."</p>
+      }
     </div>
     <aside>
       if not @questions.is_empty() { <Endings plot={@serial.plot} odds={@odds}/> }
