@@ -171,5 +171,7 @@ test "after a chapter, the board drops what no longer matters" with test_tabs {
     tab.click("Chapters")
     expect tab.texts(css(".chapter h2")) == ["Chapter 2", "Chapter 1"]
     expect tab.texts(css(".revelation h3")) == ["Cook", "Dead"]
+    tab.click("Serials")
+    expect tab.texts(css(".serial-card .badge")) == ["1 open question"]
   })
 }

@@ -121,6 +121,8 @@ test "the board shows the odds and the links, and follows other readers' guesses
     expect tab.texts(css(".badge")) == ["3 open questions"]
     tab.click("The Letter")
     expect tab.texts(css(".chance")) == ["40%", "40%", "20%", "60%", "40%", "50%", "50%"]
+    bar = tab.attribute(css("article:first-child li:last-child .fill"), "style") else ""
+    expect bar.contains("width: 20%")
     expect tab.texts(css(".links strong")) == ["Edmund", "Dead"]
     expect tab.is_visible("10 possible endings")
       and tab.is_visible("There's no clear favorite yet.")
