@@ -15,7 +15,7 @@ The brief leaves these open. Each has the answer that the app gives today.
 - A **reader** sees each published serial's questions, links, odds, chapters and standings. They back answers, and see their own guesses.
 - An **editor** starts serials. In their own, they draft and publish questions and links, close guessing, and post chapters. They can invite and disable readers.
 - An **admin** is an editor who also gives out roles, and can join a serial as one of its editors.
-- Only a serial's editors see its draft, and a serial with nothing published is hidden from readers.
+- Only a serial's editors see its draft, and a serial with nothing published is hidden from everyone but them and the admins.
 - Nobody sees who backed an answer until its question is settled, not even the editor.
 
 ### The odds
@@ -30,7 +30,20 @@ The brief leaves these open. Each has the answer that the app gives today.
 - A guess is never changed or taken back, and a right one pays just what it promised, once.
 
 ### Editing
-- Only a serial's editors change it.
+- Only a serial's editors change it, and only while they have the role.
 - A published question, link or chapter is never reworded or removed, unless its whole serial is deleted before anyone has guessed.
 - A settled question stays settled, and never in a way that was marked impossible.
 - Publishing more questions or links never rules out an answer that was still possible.
+
+## Other rules
+- A reader has 1,000 points in each serial, and 100 more for each chapter that's been posted, however late they come.
+- A stake is at least 10 points. An answer that's ruled out can't be backed, and nor can one so likely that the stake would win nothing.
+- Before any guess, every possible ending is equally likely. An answer's odds double for each 500 points that are promised to its backers, and a payout is rounded down.
+- A price is compared to a millionth, so a guess can be refused although its percentage looks the same.
+- Each percentage is rounded by itself, so a question's may not add up to 100.
+- An answer that has become certain or impossible is only paid or lost when its own question is settled.
+- The standings go by what came back from settled guesses, less their stakes. They list only readers who have a settled guess, and those who are level share a place.
+- Guessing closes for a whole serial, at once or at a set time. Posting a chapter opens it again, and clears that time.
+- A question has 2 to 6 answers. A serial has up to 40 questions and 80 links, and its open and drafted questions make up to 2,000 combinations.
+- A draft can't be published if one of its answers could never be right. Removing a drafted answer removes its links.
+- A chart shows up to 80 of a question's moves, evenly spaced, and stops when the question is settled.
