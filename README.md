@@ -33,7 +33,7 @@ Anyone can join as a reader, unless share/joining.stet says otherwise. Admins ma
 
 ## What's only tested
 - The arithmetic of the weights and payouts, and that no run of guesses wins whatever happens.
-- Adding up a reader's own guesses into their points, and gathering a serial's guesses for its prices. The rules and the mutations share that code.
+- The code that the rules above share with the mutations. It adds up a reader's points, gathers a serial's guesses for its prices, looks up who edits or has played a serial, and finds the answers that a draft would rule out.
 - That fair requests succeed, and that a chapter settles what the editor chose.
 - That no reply gives away a draft, or who made an open guess.
 - Everything that the screens show, including "<1%" and ">99%", the standings and the charts.

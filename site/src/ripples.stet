@@ -17,15 +17,23 @@ pub view Ripples(plot: Plot, promised: Promised, odds: Odds, pick: Pick, payout:
       for ripple in @moved[..min(@moved.size, most_shown)] {
         <li>
           <PickText plot={plot} pick={ripple.pick}/>
-          if ripple.is_required { <span class="badge">"Must be true too"</span> }
-          <span class="move number" class.success={ripple.now > ripple.was} class.danger={ripple.now < ripple.was}>
-            "{percent_text(ripple.was)} → {percent_text(ripple.now)}"
-          </span>
+          <div class="shift">
+            if ripple.is_required { <span class="badge">"Must be true too"</span> }
+            <span
+              class="move number"
+              class.success={ripple.now > ripple.was}
+              class.danger={ripple.now < ripple.was}
+            >
+              "{percent_text(ripple.was)} → {percent_text(ripple.now)}"
+            </span>
+          </div>
         </li>
       }
     </ul>
     if @moved.size > most_shown {
-      <small class="muted">"And {(@moved.size - most_shown).with_noun("other answer", "other answers")}."</small>
+      <small class="muted">
+        "And {(@moved.size - most_shown).with_noun("other answer", "other answers")}."
+      </small>
     }
   }
 }
@@ -37,7 +45,12 @@ fn ripples(plot: Plot, backed: Pick, before: Odds, after: Odds) -> List<Ripple> 
     if pick.question == backed.question and pick != backed { continue }
     (was, now) = (before.price(pick), after.price(pick))
     if percent_text(was) == percent_text(now) { continue }
-    found.push(Ripple { pick, was, now, is_required: pick != backed and before.forces(backed, pick) })
+    found.push(Ripple {
+      pick,
+      was,
+      now,
+      is_required: pick != backed and before.forces(backed, pick),
+    })
   }
 
   found.sorted_by(it => (it.pick != backed, not it.is_required, -(it.now - it.was).abs()))
