@@ -63,9 +63,9 @@ test "no guess is taken on what's settled, called off, ruled out or certain" {
 
 test "a guess that races a settlement is either paid in full or costs nothing" {
   play(() => {
+    ((eve, id), ann) = (published_serial(), joined("ann"))
+    (guess, chapter) = (backing(ann, id, edmund, 100), posting(eve, id, [revealing(edmund)]))
     simulate(only: [], () => {
-      ((eve, id), ann) = (published_serial(), joined("ann"))
-      (guess, chapter) = (backing(ann, id, edmund, 100), posting(eve, id, [revealing(edmund)]))
       replies =
         tasks.map_index(2, i => if i == 0 { ann.post_call(guess) } else { eve.post_call(chapter) })
       expect points(ann, id) == (if replies[0].status() == 200 { 1_400 } else { 1_100 })

@@ -53,10 +53,10 @@ test "a guess is refused if a linked guess has changed its price, but not an unr
 
 test "of five readers who act on one price at once, just one gets it" {
   play(() => {
+    (eve, id) = published_serial()
+    readers = ["ann", "bo", "cy", "di", "flo"].map(name => joined(name))
+    call = backing(eve, id, cook, 100)
     simulate(only: [], () => {
-      (eve, id) = published_serial()
-      readers = ["ann", "bo", "cy", "di", "flo"].map(name => joined(name))
-      call = backing(eve, id, cook, 100)
       replies = tasks.map_index(readers.size, i => readers[i].post_call(call))
       expect replies.count(reply => reply.status() == 200) == 1
       expect readers.sum(reader => points(reader, id) else 0) == 4_900
@@ -66,10 +66,10 @@ test "of five readers who act on one price at once, just one gets it" {
 
 test "a reader can spend all their points, but not twice from two tabs" {
   play(() => {
+    ((_, id), ann) = (published_serial(), joined("ann"))
+    expect back(ann, id, cook, each(1_001, Int.max_value())) fails _
+    both = [backing(ann, id, vicar, 1_000), backing(ann, id, wedding, 1_000)]
     simulate(only: [], () => {
-      ((_, id), ann) = (published_serial(), joined("ann"))
-      expect back(ann, id, cook, each(1_001, Int.max_value())) fails _
-      both = [backing(ann, id, vicar, 1_000), backing(ann, id, wedding, 1_000)]
       replies = tasks.map_index(2, i => ann.post_call(both[i]))
       expect replies.count(reply => reply.contains("You only have 0 points")) == 1
       expect points(ann, id) == 0
