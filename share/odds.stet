@@ -55,6 +55,11 @@ pub fn Odds.ending_count(self) -> Size { @endings.size }
 
 // The likeliest ending and its chance, or none if there's a tie.
 pub fn Odds.favorite(self) -> (Ending, Price)? {
+  // An ending requires each of its answers.
+  claim if result is some((ending, chance)) {
+    every pick in ending { chance <= @price(pick) }
+  }
+
   best = try @endings.max_by(it => it.weight)
   if @endings.count(it => it.weight == best.weight) > 1 { return none }
   (best.ending, share(best.weight, @total_weight()))
@@ -79,6 +84,10 @@ fn share(part: Int, whole: Int) -> Price {
 pub fn percent(price: Price) -> Int { (price + 5_000) / 10_000 }
 
 pub fn percent_text(price: Price) -> Text {
+  claim as_read(result) is some(shown) and (shown - price).abs() <= 5_000
+  claim (as_read(result) == 0) == (price == 0)
+  claim (as_read(result) == certain) == (price == certain)
+
   match percent(price) {
     0 if price > 0 => "<1%"
     100 if price < certain => ">99%"
@@ -87,6 +96,18 @@ pub fn percent_text(price: Price) -> Text {
 }
 
 // ## What's proved
+
+// The chance that a reader takes a figure to mean, in millionths, or none if it isn't a percentage.
+spec fn as_read(figure: [u8]) -> Int? {
+  if figure == "<1%" { return 5_000 }
+  if figure == ">99%" { return 995_000 }
+  if not figure.ends_with("%") { return none }
+  (try parsed_int(figure[..figure.size - 1])) * 10_000
+}
+
+spec fn reads_no_likelier(figure: [u8], other: [u8]) -> Bool {
+  as_read(figure) is some(chance) and as_read(other) is some(limit) and chance <= limit
+}
 
 // One answer requires another if the story can't end with the first and without the second.
 spec fn requires(plot: Plot, answer: Pick, required: Pick) -> Bool {
@@ -106,11 +127,18 @@ pub proof fn never_likelier_than_what_it_requires(
   spec odds = Odds(plot, promised)
   claim odds.price(answer) <= odds.price(required)
   claim percent(odds.price(answer)) <= percent(odds.price(required))
+  claim reads_no_likelier(percent_text(odds.price(answer)), percent_text(odds.price(required)))
 
   // Every ending that adds to the answer's weight adds to the other's too.
   prove every it in odds.endings { is_possible(plot, it.ending) }
   prove odds.weight_of(answer) <= odds.weight_of(required)
   proof share_keeps_order(odds.weight_of(answer), odds.weight_of(required), odds.total_weight())
+  proof figures_keep_order(odds.price(answer), odds.price(required))
+}
+
+proof fn figures_keep_order(less: Price, more: Price) {
+  require less <= more
+  claim reads_no_likelier(percent_text(less), percent_text(more))
 }
 
 proof fn share_keeps_order(less: Int, more: Int, whole: Int) {
