@@ -73,6 +73,13 @@ pub fn Plot.answer_text(self, pick: Pick) -> Text {
   question.wording.answers.first_where(answer => answer.id == pick.answer)?.text else ""
 }
 
+// Guesses, verdicts and charts name a question by its id.
+pub fn Plot.has_distinct_ids(self) -> Bool {
+  every i in 0..@questions.size {
+    every j in 0..i { @questions[i].id != @questions[j].id }
+  }
+}
+
 pub fn Plot.is_empty(self) -> Bool { @questions.is_empty() and @links.is_empty() }
 
 pub fn Plot.picks(self) -> List<Pick> { @questions.flat_map(question => question.picks()) }

@@ -21,6 +21,11 @@ pub State is saved_state.Stored {
     keep_plot_rules(before, after, edit tx)
     keep_player_rules(before, after, edit tx)
     keep_betting_rules(before, after, edit tx)
+
+    // This one is only proved, since to check it would price every ending again.
+    if not tx.skips_proof {
+      proved require keeps_charts_current(before, after)
+    }
   }
 
   fn invariants(before: State, after: State, edit checks: saved_state.Checks) {
@@ -34,6 +39,14 @@ pub State is saved_state.Stored {
     )
     kept_totals = checks.keeps_rule("only guesses change what's promised on an answer", adds_up)
     proved require kept_totals
+
+    // This is only checked. The ids come from the drafts, which a rule can't look inside.
+    has_own_ids = after.serials.all_new_values(
+      before.serials,
+      serial => serial.plot,
+      plot => plot.has_distinct_ids(),
+    )
+    checks.guard_rule("no two questions in a serial have the same id", has_own_ids)
   }
 }
 
@@ -174,4 +187,53 @@ fn all_guesses(before: State, after: State, rule: fn(Guess, Serial) -> Bool) -> 
     guess = now else return true
     before.serials.get(guess.serial_id) is some(serial) and rule(guess, serial)
   })
+}
+
+// ## Charts
+
+// Whether each open question's chart still ends at its prices, which Trends shows as "now".
+spec fn keeps_charts_current(before: State, after: State) -> Bool {
+  every serial_id: Text {
+    is_unmoved(before, after, serial_id) or after.is_charted(serial_id)
+  }
+}
+
+// Whether a serial has the same readings as before, and the same things to price its answers from.
+spec fn is_unmoved(before: State, after: State, serial_id: Text) -> Bool {
+  (after.serials.row(serial_id)?.plot else Plot {})
+      == (before.serials.row(serial_id)?.plot else Plot {})
+    and every question: Int, n: Int {
+      after.promised.row((serial_id, question, n)) == before.promised.row((serial_id, question, n))
+        and after.readings.row((serial_id, question, n))
+          == before.readings.row((serial_id, question, n))
+    }
+}
+
+// `invariants` refuses a serial whose questions share an id, and so a chart.
+pub spec fn State.is_charted(self, serial_id: Str) -> Bool {
+  if @serials.row(serial_id) is some(serial)
+      and serial.plot.has_distinct_ids()
+      and @odds(serial_id, serial) returns odds {
+    every question in serial.plot.questions { @chart_ends_at(serial_id, question, odds) }
+  }
+}
+
+pub spec fn State.chart_ends_at(self, serial_id: Str, question: Question, odds: Odds) -> Bool {
+  if question.outcome is :open {
+    @last_reading(serial_id, question.id) is some(last) and are_prices(last.prices, question, odds)
+  }
+}
+
+pub spec fn State.last_reading(self, serial_id: Str, question_id: Int) -> Reading? {
+  count = @readings.count_in(:under((serial_id, question_id)))
+  if count == 0 or count > Int.max_value() { return none }
+  @readings.row((serial_id, question_id, count - 1))
+}
+
+pub spec fn are_prices(prices: [Price], question: Question, odds: Odds) -> Bool {
+  prices.size == question.wording.answers.size and every i, answer in question.wording.answers {
+    if odds.price(Pick { question: question.id, answer: answer.id }) returns price {
+      prices[i] == price
+    }
+  }
 }

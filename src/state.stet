@@ -10,7 +10,7 @@ import server/store
 import ../share/bets { Bet }
 import ../share/endings { possible_endings }
 import ../share/odds { Odds, Price, Promised }
-import ../share/plot { Pick, Plot }
+import ../share/plot { Pick, Plot, Question }
 import ../share/publishing
 import ./roles { Role }
 

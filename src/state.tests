@@ -170,3 +170,8 @@ test "only an admin who hasn't played can join a serial's editors, and nobody le
 fn set_editors(edit db: State, editors: List<Text>) {
   db.serials.put("letter", Serial { ..letter(), editors })
 }
+
+test "no two questions in a serial have the same id" {
+  expect broken_by_editing(it => it.plot.questions.push(plot_of([2, 2]).questions[1]))
+    == "no two questions in a serial have the same id"
+}

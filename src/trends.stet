@@ -13,29 +13,63 @@ const max_readings = 80
 
 // Open questions come first.
 export query list(user: User, db: State, id: Text) -> List<Trend> {
+  // The rules keep each chart current, and the page shows its last reading as "now".
+  claim if succeeds and db.serials.row(id) is some(serial) {
+    every trend in result {
+      serial.plot.questions.has(trend.question) and ends_as_saved(db, id, trend)
+    }
+  }
+
   questions = access.serial(db, user, id).plot.questions
-  questions.sorted_by(question => question.outcome is not :open).map(question => {
-    count = db.readings.count_under((id, question.id))
-    readings = spread(count, max_readings).filter_map(n => db.readings.get((id, question.id, n)))
-    Trend { question, readings }
-  })
+  questions
+    .sorted_by(question => question.outcome is not :open)
+    .map(question => trend_of(db, id, question))
+}
+
+spec fn ends_as_saved(db: State, id: Str, trend: Trend) -> Bool {
+  if db.last_reading(id, trend.question.id) is some(last) { trend.readings.last() == last }
+}
+
+fn trend_of(db: State, id: Str, question: Question) -> Trend {
+  claim result.question == question and ends_as_saved(db, id, result)
+
+  count = db.readings.count_under((id, question.id))
+  readings = spread(count, max_readings).filter_map(n => db.readings.get((id, question.id, n)))
+  Trend { question, readings }
 }
 
 // Up to `limit` of the numbers below `count`, evenly spaced from the first to the last.
 fn spread(count: Int, limit: Int) -> List<Int> {
+  claim if count > 0 and limit > 1 { result.last() == count - 1 }
+
   if count <= limit { return List.filled_by(count, i => i) }
   List.filled_by(limit, i => i * (count - 1) / (limit - 1))
 }
 
-// Call this after any change that may move a serial's odds.
+// Call this after any change that may move a serial's odds. The rules' proof fails if you forget.
 pub fn record(edit db: State, id: Str) {
+  claim db.is_charted(id)
+  claim every key: (Text, Int, Int) {
+    key.0 == id or db.readings.row(key) == (old db).readings.row(key)
+  }
+
   serial = db.serials.get(id) else panic("the caller has just found it")
   odds = db.odds(id, serial)
-  for question in serial.plot.open_questions() {
+  for done, question in serial.plot.questions {
+    invariant every key: (Text, Int, Int) {
+      key.0 == id or db.readings.row(key) == (old db).readings.row(key)
+    }
+
+    invariant if serial.plot.has_distinct_ids() {
+      every i in 0..done { db.chart_ends_at(id, serial.plot.questions[i], odds) }
+    }
+
+    if question.outcome is not :open { continue }
     prices = question.picks().map(pick => odds.price(pick))
+    prove state.are_prices(prices, question, odds)
     count = db.readings.count_under((id, question.id))
     if db.readings.get((id, question.id, count - 1))?.prices != prices {
-      db.readings.put((id, question.id, count), Reading {
+      db.readings.insert((id, question.id, count), Reading {
         prices,
         chapter_count: serial.chapters.size,
       })

@@ -35,3 +35,18 @@ test "a question's chart follows linked guesses and chapters, and no others"
     expect tab.attribute(css("line.chapter"), "x1") == "225"
   })
 }
+
+test "the figures for now are the board's, even when the history has been thinned"
+    with scenarios, test_tabs {
+  play(() => {
+    ((_, id), ann) = (published_serial(), joined("ann"))
+    for _ in 0..max_readings { back(ann, id, edmund, 10) }
+    back(ann, id, cook, 200)
+    expect ann.send(Server.trends.list(id)).map(it => it.readings.size) == [80, 80, 1]
+
+    tab = ann.open_tab("/serials/{id}")
+    on_the_board = tab.texts(css(".chance"))
+    tab.click("Trends")
+    expect tab.texts(css(".legend .number")) == on_the_board.map(figure => "{figure} now")
+  })
+}
