@@ -61,6 +61,13 @@ pub fn Plot.outcome(self, question_id: Int) -> Outcome {
 }
 
 pub fn Plot.has(self, pick: Pick) -> Bool {
+  claim if @has_distinct_ids() {
+    result == any question in @questions {
+      question.id == pick.question
+        and any answer in question.wording.answers { answer.id == pick.answer }
+    }
+  }
+
   @question(pick.question) is some(question) and question.picks().has(pick)
 }
 

@@ -1,11 +1,24 @@
 // What a chapter decides.
-import ./endings { possible_endings }
+import ./endings { Ending, is_possible, possible_endings }
 import ./plot { Outcome, Pick, Plot, Question }
 
 pub data Verdict { question: Int, outcome: Outcome } where outcome is not :open
 
 pub fn settled(plot: Plot, verdicts: [Verdict]) -> Plot {
   claim plot.is_kept_by(result)
+  claim result.links == plot.links and result.questions.size == plot.questions.size
+
+  // An open question that the verdicts name goes as one of them says, and no other changes.
+  claim every i, question in plot.questions {
+    outcome = result.questions[i].outcome
+    if question.outcome is :open and any verdict in verdicts { verdict.question == question.id } {
+      any verdict in verdicts {
+        verdict.question == question.id and verdict.outcome == outcome
+      }
+    } else {
+      outcome == question.outcome
+    }
+  }
 
   Plot { ..copy plot, questions: plot.questions.map(question => decided(question, verdicts)) }
 }
@@ -19,8 +32,30 @@ fn decided(question: Question, verdicts: [Verdict]) -> Question {
   question
 }
 
+// Each verdict is on a different open question, and calls it off or gives it one of its own
+// answers. The story can still end after them.
+pub spec fn are_fair(plot: Plot, verdicts: [Verdict]) -> Bool {
+  (every i in 0..verdicts.size {
+    every j in 0..i { verdicts[i].question != verdicts[j].question }
+  })
+    and (every verdict in verdicts {
+      any question in plot.questions { can_decide(verdict, question) }
+    })
+    and any ending: Ending { is_possible(settled(plot, verdicts), ending) }
+}
+
+spec fn can_decide(verdict: Verdict, question: Question) -> Bool {
+  question.id == verdict.question
+    and question.outcome is :open
+    and if verdict.outcome is :settled(truth) {
+      any answer in question.wording.answers { answer.id == truth }
+    }
+}
+
 // Says why a chapter can't have these verdicts, if it can't.
 pub fn verdict_problem(plot: Plot, verdicts: [Verdict]) -> Text? {
+  claim if plot.has_distinct_ids() { (result is none) == are_fair(plot, verdicts) }
+
   if Set.of(verdicts.map(it => it.question)).size != verdicts.size {
     return "A question can only be settled one way."
   }
@@ -29,14 +64,20 @@ pub fn verdict_problem(plot: Plot, verdicts: [Verdict]) -> Text? {
     return "One of those questions isn't open, or doesn't have that answer."
   }
 
-  if possible_endings(settled(plot, verdicts)).is_empty() {
+  endings = possible_endings(settled(plot, verdicts))
+  if endings.is_empty() {
     return "That was marked as impossible. If the story has really gone that way, call off one of the linked questions."
   }
 
+  prove is_possible(settled(plot, verdicts), endings[0])
   none
 }
 
 fn is_offered(plot: Plot, verdict: Verdict) -> Bool {
+  claim if plot.has_distinct_ids() {
+    result == any question in plot.questions { can_decide(verdict, question) }
+  }
+
   question = plot.question(verdict.question) else return false
   if question.outcome is not :open { return false }
   match verdict.outcome {

@@ -3,6 +3,7 @@ import calls { Seen }
 import server/backend { Tx, User }
 import ../share/settling { Verdict }
 import ./access
+import ./roles { Role }
 import ./state { Chapter, State }
 import ./trends
 
@@ -20,6 +21,28 @@ export mutation post(
   title: Title,
   recap: Blurb,
 ) {
+  claim if (old db).serials.row(id) is some(was) and was.plot.has_distinct_ids() {
+    succeeds
+      == (user.role >= Role.editor.rank()
+        and was.editors.has(user.id)
+        and seen.value == was.chapters.size
+        and not was.plot.is_empty()
+        and settling.are_fair(was.plot, verdicts))
+  }
+
+  // It settles just what the editor chose, and opens the guessing again.
+  claim if succeeds {
+    (old db).serials.row(id) is some(was)
+      and db.serials.row(id) is some(now)
+      and (every verdict in verdicts { now.plot.outcome(verdict.question) == verdict.outcome })
+      and (every question_id: Int {
+        now.plot.outcome(question_id) == was.plot.outcome(question_id)
+          or any verdict in verdicts { verdict.question == question_id }
+      })
+      and now.chapters.size == was.chapters.size + 1
+      and now.closes_at is none
+  }
+
   var serial = access.serial_to_edit(db, user, id)
   seen.check_unchanged(
     serial.chapters.size,

@@ -106,6 +106,31 @@ fn keep_plot_rules(before: State, after: State, edit tx: saved_state.Tx) {
 
   kept_answers = tx.keeps_rule("only a chapter rules out an answer", spares_answers)
   proved require kept_answers
+
+  // The rule above lets a chapter off, so this says all that one may do to the plot.
+  chapters_only_settle = all_edits(before, after, (was, now) => {
+    now.chapters.size == was.chapters.size
+      or (now.plot.questions.size == was.plot.questions.size and now.plot.links == was.plot.links)
+  })
+
+  kept_chapters = tx.keeps_rule("a chapter publishes no question or link", chapters_only_settle)
+  proved require kept_chapters
+
+  are_announced = all_edits(before, after, (was, now) => {
+    now.plot == was.plot or names_what_it_settles(was, now)
+  })
+
+  kept_announced =
+    tx.keeps_rule("a question is only settled by a chapter that names it", are_announced)
+  proved require kept_announced
+}
+
+fn names_what_it_settles(was: Serial, now: Serial) -> Bool {
+  every i in 0..min(was.plot.questions.size, now.plot.questions.size) {
+    now.plot.questions[i].outcome == was.plot.questions[i].outcome
+      or (now.chapters.size > was.chapters.size
+        and now.chapters[now.chapters.size - 1].decided.has(was.plot.questions[i].id))
+  }
 }
 
 // Whether the change is made by an editor of this serial, which it may have started or deleted.

@@ -107,6 +107,33 @@ test "only a chapter rules out an answer" {
   expect broken_by_editing(it => it.plot.links.push(fatal)) == "only a chapter rules out an answer"
 }
 
+fn add_chapter(edit serial: Serial, decided: List<Int>) {
+  serial.chapters.push(Chapter { title: "Two", recap: "", at: Moment.epoch(), decided })
+}
+
+test "a chapter publishes no question or link" {
+  expect broken_by_editing(it => {
+    add_chapter(edit it, [])
+    if each(true, false) {
+      it.plot.links.push(Link { id: 9, picks: [pick(1, 1), pick(2, 1)] })
+    } else {
+      it.plot.questions.push(plot_of([2, 2, 2, 2]).questions[3])
+    }
+  }) == "a chapter publishes no question or link"
+}
+
+fn broken_by_settling(question: Size, named: List<Int>) -> Text {
+  broken_by_editing(it => {
+    it.plot.questions[question - 1].outcome = :settled(1)
+    add_chapter(edit it, named)
+  })
+}
+
+test "a question is only settled by a chapter that names it" {
+  expect broken_by_settling(1, [1]) == ""
+  expect broken_by_settling(1, [2]) == "a question is only settled by a chapter that names it"
+}
+
 test "a guess is never changed or taken back" {
   expect broken_by("ann", :reader, db => db.guesses.remove("first"))
     == "a guess is never changed or taken back"
