@@ -60,7 +60,22 @@ pub fn free_points(chapter_count: Size) -> Int {
   starting_points + points_per_chapter * chapter_count
 }
 
+// What NOTES.md says that a reader has. It shares no figure or sum with the code that it checks.
+pub spec fn balance(bets: [Bet], plot: Plot, chapter_count: Int) -> Int {
+  1_000 + 100 * chapter_count + bets.sum(bet => owed(bet, plot) - bet.stake)
+}
+
+pub spec fn owed(bet: Bet, plot: Plot) -> Int {
+  match plot.outcome(bet.pick.question) {
+    :settled(answer) if answer == bet.pick.answer => bet.payout
+    :called_off => bet.stake
+    else => 0
+  }
+}
+
 pub fn points_to_spend(bets: [Bet], plot: Plot, chapter_count: Size) -> Int {
+  claim result == balance(bets, plot, chapter_count)
+
   free_points(chapter_count) + bets.sum(bet => bet.returned(plot) - bet.stake)
 }
 

@@ -13,6 +13,10 @@ pub spec fn is_possible(plot: Plot, ending: Ending) -> Bool {
     }
 }
 
+pub spec fn can_be_right(plot: Plot, answer: Pick) -> Bool {
+  any ending: Ending { is_possible(plot, ending) and ending.has(answer) }
+}
+
 spec fn answers_each(questions: [Question], ending: Ending) -> Bool {
   ending.size == questions.size and every i in 0..questions.size { fits(questions[i], ending[i]) }
 }
@@ -66,3 +70,8 @@ fn choices(question: Question) -> List<Pick> {
 
 // Whether any of these endings has that answer.
 pub fn allow(endings: [Ending], pick: Pick) -> Bool { endings.any(ending => ending.has(pick)) }
+
+pub proof fn has_only_offered_answers(plot: Plot, ending: Ending) {
+  require is_possible(plot, ending)
+  claim every pick in ending { plot.offers(pick) }
+}

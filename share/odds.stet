@@ -3,7 +3,7 @@
 // This is Hanson's logarithmic market maker. Each ending is weighted by how much would be paid out
 // if it came true, and an answer's price is its endings' share of all the weight. So backing an
 // answer lifts whatever goes with it, and leaves an unrelated question alone.
-import ./endings { Ending, is_possible, possible_endings }
+import ./endings { Ending, can_be_right, is_possible, possible_endings }
 import ./plot { Pick, Plot }
 
 // An answer's odds double for each 500 points that are promised to its backers.
@@ -150,8 +150,21 @@ proof fn share_keeps_order(less: Int, more: Int, whole: Int) {
 // certain.
 pub proof fn only_logic_gives_certainty(plot: Plot, promised: Promised, answer: Pick) {
   spec price = Odds(plot, promised).price(answer)
-  spec can_be_right = any ending: Ending { is_possible(plot, ending) and ending.has(answer) }
   spec can_be_wrong = any ending: Ending { is_possible(plot, ending) and not ending.has(answer) }
-  claim (price > 0) == can_be_right
-  claim (price == certain) == (can_be_right and not can_be_wrong)
+  claim (price > 0) == can_be_right(plot, answer)
+  claim (price == certain) == (can_be_right(plot, answer) and not can_be_wrong)
+
+  // Every possible ending has some weight, and no other has any.
+  spec odds = Odds(plot, promised)
+  prove every ending: Ending {
+    is_possible(plot, ending) == any it in odds.endings { it.ending == ending }
+  }
+
+  proof weight_is_all_or_nothing(odds, answer)
+}
+
+proof fn weight_is_all_or_nothing(odds: Odds, answer: Pick) {
+  claim (odds.weight_of(answer) > 0) == any it in odds.endings { it.ending.has(answer) }
+  claim (odds.weight_of(answer) >= odds.total_weight())
+    == every it in odds.endings { it.ending.has(answer) }
 }

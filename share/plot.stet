@@ -60,13 +60,15 @@ pub fn Plot.outcome(self, question_id: Int) -> Outcome {
   @question(question_id)?.outcome else :open
 }
 
-pub fn Plot.has(self, pick: Pick) -> Bool {
-  claim if @has_distinct_ids() {
-    result == any question in @questions {
-      question.id == pick.question
-        and any answer in question.wording.answers { answer.id == pick.answer }
-    }
+pub spec fn Plot.offers(self, pick: Pick) -> Bool {
+  any question in @questions {
+    question.id == pick.question
+      and any answer in question.wording.answers { answer.id == pick.answer }
   }
+}
+
+pub fn Plot.has(self, pick: Pick) -> Bool {
+  claim if @has_distinct_ids() { result == @offers(pick) }
 
   @question(pick.question) is some(question) and question.picks().has(pick)
 }
@@ -89,7 +91,11 @@ pub fn Plot.has_distinct_ids(self) -> Bool {
 
 pub fn Plot.is_empty(self) -> Bool { @questions.is_empty() and @links.is_empty() }
 
-pub fn Plot.picks(self) -> List<Pick> { @questions.flat_map(question => question.picks()) }
+pub fn Plot.picks(self) -> List<Pick> {
+  claim every pick: Pick { result.has(pick) == @offers(pick) }
+
+  @questions.flat_map(question => question.picks())
+}
 
 // Whether `later` has all of this plot's questions and links as they are, apart from the outcomes
 // of those that are open.

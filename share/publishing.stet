@@ -1,5 +1,5 @@
 // A draft is a Plot too. It has the questions and links that will be added to the published ones.
-import ./endings { allow, possible_endings }
+import ./endings { allow, can_be_right, possible_endings }
 import ./plot { Pick, Plot }
 
 // Pricing goes through every ending, so these keep it quick.
@@ -47,8 +47,21 @@ pub fn link_problem(plot: Plot, picks: [Pick]) -> Text? {
 
 // The answers that were possible, and that `now` rules out.
 pub fn lost_answers(was: Plot, now: Plot) -> List<Pick> {
+  claim every pick: Pick {
+    result.has(pick) == (can_be_right(was, pick) and not can_be_right(now, pick))
+  }
+
   (before, after) = (possible_endings(was), possible_endings(now))
-  was.picks().filter(pick => allow(before, pick) and not allow(after, pick))
+  prove every pick: Pick { allow(before, pick) == can_be_right(was, pick) }
+  prove every pick: Pick { allow(after, pick) == can_be_right(now, pick) }
+  offered = was.picks()
+  prove every ending in before {
+    every pick in ending { offered.has(pick) }
+  } by {
+    endings.has_only_offered_answers(was, ending)
+  }
+
+  offered.filter(pick => allow(before, pick) and not allow(after, pick))
 }
 
 // Says why this draft can't be published, if it can't.

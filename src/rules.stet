@@ -31,7 +31,7 @@ pub State is saved_state.Stored {
   fn invariants(before: State, after: State, edit checks: saved_state.Checks) {
     adds_up = after.guesses.totals_match(
       before.guesses,
-      key: guess => guess.answer_key(),
+      key: guess => (guess.serial_id, guess.bet.pick.question, guess.bet.pick.answer),
       amount: guess => guess.bet.payout,
       totals: after.promised,
       totals_before: before.promised,

@@ -40,6 +40,8 @@ pub data Serial {
 pub fn Serial.is_closed(self, now: Moment) -> Bool { @closes_at is some(moment) and moment <= now }
 
 pub fn Serial.is_edited_by(self, user_id: Str, role: Int) -> Bool {
+  claim result == (role >= Role.editor.rank() and any editor in @editors { editor == user_id })
+
   role >= Role.editor.rank() and @editors.has(user_id)
 }
 
@@ -52,9 +54,6 @@ pub fn Draft.take_id(edit self) -> Int {
 }
 
 pub data Guess { serial_id: Text, reader_id: Text, at: Moment, bet: Bet }
-
-// The row of `State.promised` that this guess counts toward.
-fn Guess.answer_key(self) -> (Text, Int, Int) { (@serial_id, @bet.pick.question, @bet.pick.answer) }
 
 // A player is a serial's id and a reader's.
 pub data GuessIndexes { serial: store.Index<Text>, player: store.Index<(Text, Text)> }
@@ -101,30 +100,77 @@ pub const store_options: saved_state.Options = saved_state.Options {
   },
 }
 
+// The rules and the mutations both call the functions below, so only their own claims would notice
+// a mistake in one.
+
 pub fn State.promised_in(self, serial_id: Str) -> Promised {
+  claim every pick: Pick {
+    result.get(pick) == @promised.row((serial_id, pick.question, pick.answer))
+  }
+
   rows = @promised.all().under(serial_id).to_list()
   Map.of(rows, ((key, points)) => (Pick { question: key.1, answer: key.2 }, Int(points)))
 }
 
 pub fn State.odds(self, serial_id: Str, serial: Serial) -> Odds {
+  claim identical(result, Odds(serial.plot, @promised_in(serial_id)))
+
   Odds(serial.plot, @promised_in(serial_id))
 }
 
+// One reader's guesses in one serial, under their ids. This goes through the whole table.
+pub spec fn State.guesses_by(self, serial_id: Str, reader_id: Str) -> [(Text, Guess)] {
+  @guesses.entries().filter(row => row.1.serial_id == serial_id and row.1.reader_id == reader_id)
+}
+
+pub spec fn State.balance(self, serial_id: Str, serial: Serial, reader_id: Str) -> Int {
+  bets.balance(
+    @guesses_by(serial_id, reader_id).map(row => row.1.bet),
+    serial.plot,
+    serial.chapters.size,
+  )
+}
+
 pub fn State.points_to_spend(self, serial_id: Str, serial: Serial, reader_id: Str) -> Int {
-  guesses = @guesses.all_with_key(it => it.player, (serial_id, reader_id)).values()
-  bets.points_to_spend(guesses.map(guess => guess.bet), serial.plot, serial.chapters.size)
+  claim result == @balance(serial_id, serial, reader_id)
+
+  rows = @guesses.all_with_key(it => it.player, (serial_id, reader_id)).to_list()
+
+  // The index finds the same rows as the whole table has, and each of them once.
+  spec own = @guesses_by(serial_id, reader_id)
+  prove every row in rows { own.has(row) }
+  prove every row in own { rows.has(row) }
+  prove rows.all_distinct(row => row.0)
+  prove own.all_distinct(row => row.0)
+  proof same_rows(rows, own)
+  bets.points_to_spend(rows.map(row => row.1.bet), serial.plot, serial.chapters.size)
+}
+
+proof fn same_rows(found: [(Text, Guess)], wanted: [(Text, Guess)]) {
+  require found.all_distinct(row => row.0), wanted.all_distinct(row => row.0)
+  require every row in found { wanted.has(row) }
+  require every row in wanted { found.has(row) }
+  claim is_permutation(found, wanted)
 }
 
 pub fn State.has_guesses(self, serial_id: Str) -> Bool {
+  claim result == any id: Text {
+    @guesses.row(id) is some(guess) and guess.serial_id == serial_id
+  }
+
   @guesses.count_by(it => it.serial, serial_id) > 0
 }
 
 pub fn State.has_played(self, serial_id: Str, user_id: Str) -> Bool {
+  claim result == any id: Text {
+    @guesses.row(id) is some(guess) and guess.serial_id == serial_id and guess.reader_id == user_id
+  }
+
   @guesses.count_by(it => it.player, (serial_id, user_id)) > 0
 }
 
 pub fn State.add_guess(edit self, id: Str, take guess: Guess) {
-  key = guess.answer_key()
+  key = (guess.serial_id, guess.bet.pick.question, guess.bet.pick.answer)
   @promised.put(key, (@promised.get(key) else 0) + guess.bet.payout)
   @guesses.insert(id, guess)
 }
