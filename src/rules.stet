@@ -198,12 +198,37 @@ fn keep_betting_rules(before: State, after: State, edit tx: saved_state.Tx) {
   kept_price = tx.keeps_rule("a guess is made at the going price", are_fair)
   proved require kept_price
 
+  can_win = all_guesses(before, after, (guess, _) => {
+    guess.bet.price > 0 and guess.bet.payout > guess.bet.stake
+  })
+
+  kept_prize = tx.keeps_rule("a guess always has something to win", can_win)
+  proved require kept_prize
+
+  // The going price's payout comes from the code that it checks, so this works backward from it.
+  // It's only checked, since the prover can't follow a logarithm.
+  are_bought = all_guesses(before, after, (guess, _) => is_what_the_stake_buys(guess.bet))
+  tx.guard_rule("a payout is the most that its stake can buy", are_bought)
+
   are_paid_for = all_guesses(before, after, (guess, serial) => {
     guess.bet.stake <= before.points_to_spend(guess.serial_id, serial, guess.reader_id)
   })
 
   kept_points = tx.keeps_rule("nobody spends points that they don't have", are_paid_for)
   proved require kept_points
+}
+
+// A millionth of a point is allowed for the rounding of floats.
+fn is_what_the_stake_buys(bet: Bet) -> Bool {
+  cost_over_stake(bet, bet.payout) <= 1e-6 and cost_over_stake(bet, bet.payout + 1) > -1e-6
+}
+
+// At a chance of p, the market maker sells a payout for 500 × log2(1 - p + p × 2^(payout / 500)).
+// That's rearranged here so that the power can't overflow.
+fn cost_over_stake(bet: Bet, payout: Int) -> F64 {
+  chance = F64(bet.price) / 1e6
+  discount = -500.0 * (chance + (1.0 - chance) * (-F64(payout) / 500.0).exp2()).log2()
+  F64(payout - bet.stake) - discount
 }
 
 // Whether `rule` is true of each new guess, and of its serial as that was before the change.

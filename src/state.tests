@@ -35,10 +35,11 @@ fn broken_by(
   user_id: Str,
   role: Role,
   now: Moment = Moment.epoch(),
+  serial: Serial = letter(),
   make_edit: fn(edit State),
 ) -> Text {
   var before = State {}
-  before.serials.insert("letter", letter())
+  before.serials.insert("letter", serial)
   before.add_guess("first", fair_guess(before, "ann", pick(1, 2), 1_000))
   var after = copy before, tx = saved_state.fake_tx(user_id, now, role.rank())
   make_edit(edit after)
@@ -163,6 +164,45 @@ test "a guess is made at the going price" {
   rule = "a guess is made at the going price"
   expect broken_by_altering(bet => bet.payout += 1) == rule
   expect broken_by_altering(bet => (bet.price, bet.payout) = (1, bets.payout(1, 100))) == rule
+}
+
+test "a guess always has something to win" {
+  // The second question is then certain to have its first answer, and can't have its second.
+  var serial = letter()
+  serial.plot.questions[0].outcome = :settled(1)
+  (chosen, price) = each((pick(2, 1), 1_000_000), (pick(2, 2), 0))
+  bet = Bet { pick: chosen, stake: 10, price, payout: bets.payout(price, 10) }
+  hopeless = Guess { serial_id: "letter", reader_id: "bo", at: Moment.epoch(), bet }
+  expect broken_by("bo", :reader, serial: serial, db => db.add_guess("hopeless", hopeless))
+    == "a guess always has something to win"
+}
+
+// No change can break this rule alone until `bets.payout` has a mistake in it.
+test "a payout is the most that its stake can buy" (price: Price, extra: u32) {
+  if price == 0 { return }
+  stake = bets.min_stake + Int(extra)
+  bet = Bet { pick: pick(1, 1), stake, price, payout: bets.payout(price, stake) }
+  expect is_what_the_stake_buys(bet)
+  expect not is_what_the_stake_buys(Bet { ..bet, payout: bet.payout + 2 })
+  expect not is_what_the_stake_buys(Bet { ..bet, payout: bet.payout - 2 })
+}
+
+test "the check on payouts passes a fair one at every price, and is right to the point" {
+  for stake in [bets.min_stake, 500, 1_000_000] {
+    expect every price in 1..=1_000_000 {
+      is_what_the_stake_buys(Bet {
+        pick: pick(1, 1),
+        stake,
+        price,
+        payout: bets.payout(price, stake),
+      })
+    }
+  }
+
+  // 500 × log2(3) is 792.48.
+  bet = Bet { pick: pick(1, 1), stake: 500, price: 500_000, payout: 792 }
+  expect [791, 792, 793].map(payout => is_what_the_stake_buys(Bet { ..bet, payout }))
+    == [false, true, false]
 }
 
 test "nobody spends points that they don't have" {
