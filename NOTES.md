@@ -7,6 +7,7 @@ The brief leaves these open. Each has the answer that the app gives today.
 - **What if the story does something that was marked impossible?** The editor can't settle it that way. They call the question off, which gives its stakes back and lifts the links that mention it.
 - **Can a settlement be undone?** No, since the winnings may have been spent. The editor is asked to confirm it first.
 - **Can an editor play from a second account?** Nothing can tell that two addresses are one person's. If that matters, turn off joining in share/joining.stet, and invite the readers.
+- **Should the odds hold still when links are published, or a question is called off?** They don't, since every answer is priced from the endings as they now are. A reader who has already guessed may then be able to back the other side for a sure profit. It takes no points from anyone else, but it counts in the standings.
 
 ## Rules that must always hold
 

@@ -32,7 +32,8 @@ Anyone can join as a reader, unless share/joining.stet says otherwise. Admins ma
 - Only `access.draft` looks inside a saved draft, and it refuses all but that serial's editors.
 
 ## What's only tested
-- The arithmetic of the weights and payouts, and that no run of guesses wins whatever happens.
+- The arithmetic of the weights and payouts.
+- That a reader who plays alone can't make a sure profit, through any guesses, settlements and new unlinked questions. **That stops when links are published, a linked question is called off, or someone else guesses.** Each can move the odds a reader's way for free, and they can then back the other side. Stake 100 on the first of two answers, for instance. The editor publishes a six-answer question, five of whose answers are impossible with the second, and 30 on the second then brings back 187 or 228 for the 130 staked. share/bets.tests has a case of each.
 - The code that the rules above share with the mutations. It adds up a reader's points, gathers a serial's guesses for its prices, looks up who edits or has played a serial, and finds the answers that a draft would rule out.
 - That fair requests succeed, and that a chapter settles what the editor chose.
 - That no reply gives away a draft, or who made an open guess.

@@ -1,4 +1,4 @@
-import ./endings { possible_endings }
+import ./endings { allow, possible_endings }
 import ./odds { Odds, Promised }
 import ./plot { pick, plot_of }
 
@@ -42,8 +42,12 @@ test "points count what was won, lost, refunded and still staked" {
   expect points_to_spend(bets, plot, 2) == 1_000 + 200 + 80 - 30 - 25
 }
 
+// ## Sure profits
+
 // If it could, the standings would reward arithmetic and not reading.
-test "no run of guesses makes a profit however the story ends" (moves: List<(u8, u8)>) {
+test "in a plot that stays as it is, no run of guesses makes a profit however the story ends" (
+  moves: List<(u8, u8)>,
+) {
   plot = plot_of([3, 2, 2], [[pick(1, 1), pick(2, 2)], [pick(1, 2), pick(2, 1), pick(3, 1)]])
   picks = plot.questions.flat_map(question => question.picks())
   var promised = Promised(), spent = 0
@@ -55,4 +59,96 @@ test "no run of guesses makes a profit however the story ends" (moves: List<(u8,
   }
 
   expect possible_endings(plot).any(ending => ending.sum(it => promised.get(it) else 0) <= spent)
+}
+
+// The guesses of one reader, in a serial that others may be playing too.
+data Game { plot: Plot, promised: Promised = Map(), bets: List<Bet> = [] }
+
+fn Game.offer(self, chosen: Pick, stake: Stake) -> Bet {
+  price = Odds(@plot, @promised).price(chosen)
+  Bet { pick: chosen, stake, price, payout: payout(price, stake) }
+}
+
+fn Game.back(edit self, chosen: Pick, stake: Stake) {
+  bet = @offer(chosen, stake)
+  @promised.get_or_insert(chosen, 0) += bet.payout
+  @bets.push(bet)
+}
+
+// What the reader would gain or lose in all, for each ending that's still possible.
+fn Game.gains(self) -> List<Int> {
+  possible_endings(@plot).map(ending => {
+    var ended = copy @plot
+    for it in ending {
+      ended.questions[it.question - 1].outcome = :settled(it.answer)
+    }
+
+    @bets.sum(bet => bet.winnings(ended))
+  })
+}
+
+type Move = guess(choice: u8, size: u8) | settle(choice: u8) | ask_unlinked
+
+// The reader's gain if each settlement, and then the ending, goes as badly for them as it can.
+fn worst_gain(take game: Game, moves: [Move]) -> Int {
+  for done, move in moves {
+    open = game.plot.open_questions()
+    if open.is_empty() { break }
+    match move {
+      :guess(choice, size) => {
+        picks = open.flat_map(question => question.picks())
+        game.back(picks[choice % picks.size], min_stake + Int(size) * size / 16)
+      }
+      :ask_unlinked => if game.plot.questions.size < 5 {
+        game.plot.questions.push(plot_of([2, 2, 2, 2, 3]).questions[game.plot.questions.size])
+      }
+      :settle(choice) => {
+        endings = possible_endings(game.plot)
+        truths = open[choice % open.size].picks().filter(it => allow(endings, it))
+        gains = truths.map(truth => {
+          var later = copy game
+          later.plot.questions[truth.question - 1].outcome = :settled(truth.answer)
+          worst_gain(later, moves[done + 1..])
+        })
+
+        return gains.min() else panic("some ending is always possible")
+      }
+    }
+  }
+
+  game.gains().min() else panic("some ending is always possible")
+}
+
+test "settling questions, or asking unlinked ones, gives a lone reader no sure profit" (
+  moves: List<Move>,
+) {
+  plot = plot_of([3, 2, 2], [[pick(1, 1), pick(2, 2)], [pick(1, 2), pick(2, 1), pick(3, 1)]])
+  expect worst_gain(Game { plot }, moves) <= 0
+}
+
+// The next three are where that stops, as README.md says. In each, the odds move the reader's way
+// at no cost to them, and they then back the other side.
+test "publishing links can give a reader a sure profit" {
+  var game = Game { plot: plot_of([2]) }
+  game.back(pick(1, 1), 100)
+  game.plot = plot_of([2, 6], List.filled_by(5, i => [pick(1, 2), pick(2, i + 2)]))
+  game.back(pick(1, 2), 30)
+  expect game.gains() == List.filled(6, 187 - 130) + [228 - 130]
+}
+
+test "calling a linked question off can give a reader a sure profit" {
+  var game = Game { plot: plot_of([2, 2], [[pick(1, 1), pick(2, 2)], [pick(1, 2), pick(2, 1)]]) }
+  game.back(pick(1, 1), 500)
+  game.back(pick(2, 2), 50)
+  game.plot.questions[0].outcome = :called_off
+  game.back(pick(2, 1), 50)
+  expect game.gains() == [109 - 100, 181 - 100]
+}
+
+test "another reader's guess can give a reader a sure profit" {
+  var game = Game { plot: plot_of([2]) }
+  game.back(pick(1, 1), 100)
+  game.promised.get_or_insert(pick(1, 1), 0) += game.offer(pick(1, 1), 500).payout
+  game.back(pick(1, 2), 50)
+  expect game.gains() == [187 - 150, 205 - 150]
 }
