@@ -5,6 +5,7 @@ import ../share/bets { Bet, Stake }
 import ../share/odds { Price, Promised }
 import ../share/plot { Pick }
 import ./access
+import ./roles { Role }
 import ./state { Guess, Serial, State }
 import ./trends
 
@@ -37,6 +38,33 @@ export mutation place(
     result.price == seen.value
       and (old db).serials.row(id) is some(saved)
       and seen.value == (old db).odds(id, saved).price(pick)
+  }
+
+  // Every fair guess is accepted, and no other.
+  claim if (old db).serials.row(id) is some(saved) and saved.plot.has_distinct_ids() {
+    succeeds
+      == (user.role < Role.editor.rank()
+        and not saved.editors.has(user.id)
+        and saved.plot.offers(pick)
+        and saved.plot.outcome(pick.question) is :open
+        and (if saved.closes_at is some(moment) { old tx.now < moment })
+        and seen.value == (old db).odds(id, saved).price(pick)
+        and stake <= (old db).balance(id, saved, user.id)
+        and stake < bets.payout(seen.value, stake))
+  }
+
+  // What's saved is what was asked for, and is what the reader is told.
+  claim if succeeds {
+    result.pick == pick and result.stake == stake and any guess_id: Text {
+      (old db).guesses.row(guess_id) is none
+        and db.guesses.row(guess_id)
+          == Guess { serial_id: id, reader_id: user.id, at: tx.now, bet: result }
+    }
+  }
+
+  // It costs the reader their stake, and never leaves them owing.
+  claim if succeeds and db.serials.row(id) is some(saved) {
+    0 <= db.balance(id, saved, user.id) == (old db).balance(id, saved, user.id) - stake
   }
 
   serial = access.serial_to_play(db, user, id)
