@@ -53,6 +53,8 @@ pub fn Bet.returned(self, plot: Plot) -> Int {
 
 // The gain or loss, which is nothing until the question is settled.
 pub fn Bet.winnings(self, plot: Plot) -> Int {
+  claim result == if plot.outcome(@pick.question) is :open { 0 } else { owed(self, plot) - @stake }
+
   if @fate(plot) is :waiting { 0 } else { @returned(plot) - @stake }
 }
 
@@ -77,6 +79,13 @@ pub fn points_to_spend(bets: [Bet], plot: Plot, chapter_count: Size) -> Int {
   claim result == balance(bets, plot, chapter_count)
 
   free_points(chapter_count) + bets.sum(bet => bet.returned(plot) - bet.stake)
+}
+
+// The three totals on a reader's own screen come to the points that they have.
+pub proof fn points_add_up(bets: [Bet], plot: Plot, chapters: Size) {
+  spec staked = bets.sum(bet => if bet.fate(plot) is :waiting { bet.stake } else { 0 })
+  claim points_to_spend(bets, plot, chapters)
+    == free_points(chapters) + bets.sum(bet => bet.winnings(plot)) - staked
 }
 
 // Whatever the editor settles next, it never takes points from a reader, who so can't end up owing.

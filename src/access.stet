@@ -79,10 +79,12 @@ pub fn own_guesses(db: State, user: User, serial_id: Str) -> Map<Text, Guess> {
 pub fn settled_guesses(db: State, user: User, serial_id: Str) -> List<Guess> {
   claim if succeeds {
     db.serials.row(serial_id) is some(saved)
-      and every guess in result { saved.plot.outcome(guess.bet.pick.question) is :settled(_) }
+      and (every guess in result { saved.plot.outcome(guess.bet.pick.question) is :settled(_) })
+      and is_permutation(result, db.settled_in(serial_id, saved.plot))
   }
 
   plot = serial(db, user, serial_id).plot
-  guesses = db.guesses.all_with_key(it => it.serial, serial_id).values()
-  guesses.filter(guess => plot.outcome(guess.bet.pick.question) is :settled(_))
+  rows = db.guesses.all_with_key(it => it.serial, serial_id).to_list()
+  proof state.same_rows(rows, db.guesses.entries().filter(row => row.1.serial_id == serial_id))
+  rows.map(row => row.1).filter(guess => plot.outcome(guess.bet.pick.question) is :settled(_))
 }

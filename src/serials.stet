@@ -37,6 +37,13 @@ export query shelf(user: User, now: Now, db: State) -> List<Listing> {
 }
 
 export query one(user: User, now: Now, db: State, id: Text) -> Listing {
+  // The page prices the answers from this plot, and shows these points in the reader's purse.
+  claim if succeeds {
+    db.serials.row(id) is some(saved)
+      and result.plot == saved.plot
+      and if result.points is some(points) { points == db.balance(id, saved, user.id) }
+  }
+
   listing(user, now, db, id, access.serial(db, user, id))
 }
 

@@ -146,11 +146,18 @@ pub fn State.points_to_spend(self, serial_id: Str, serial: Serial, reader_id: St
   bets.points_to_spend(rows.map(row => row.1.bet), serial.plot, serial.chapters.size)
 }
 
-proof fn same_rows(found: [(Text, Guess)], wanted: [(Text, Guess)]) {
+pub proof fn same_rows(found: [(Text, Guess)], wanted: [(Text, Guess)]) {
   require found.all_distinct(row => row.0), wanted.all_distinct(row => row.0)
   require every row in found { wanted.has(row) }
   require every row in wanted { found.has(row) }
   claim is_permutation(found, wanted)
+}
+
+pub spec fn State.settled_in(self, serial_id: Str, plot: Plot) -> [Guess] {
+  @guesses.entries()
+    .filter(row => row.1.serial_id == serial_id)
+    .map(row => row.1)
+    .filter(guess => plot.outcome(guess.bet.pick.question) is :settled(_))
 }
 
 pub fn State.has_guesses(self, serial_id: Str) -> Bool {

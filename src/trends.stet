@@ -15,9 +15,8 @@ const max_readings = 80
 export query list(user: User, db: State, id: Text) -> List<Trend> {
   // The rules keep each chart current, and the page shows its last reading as "now".
   claim if succeeds and db.serials.row(id) is some(serial) {
-    every trend in result {
-      serial.plot.questions.has(trend.question) and ends_as_saved(db, id, trend)
-    }
+    is_permutation(result.map(trend => trend.question), serial.plot.questions)
+      and every trend in result { ends_as_saved(db, id, trend) }
   }
 
   questions = access.serial(db, user, id).plot.questions
