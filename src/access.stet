@@ -21,7 +21,14 @@ pub fn may_see(user: User, saved: Serial) -> Bool {
 }
 
 pub fn serial(db: State, user: User, id: Str) -> Serial {
-  if db.serials.get(id) is some(saved) and may_see(user, saved) { return saved }
+  claim succeeds
+    == (db.serials.row(id) is some(saved)
+      and (saved.plot.questions.size > 0
+        or user.role >= Role.admin.rank()
+        or (user.role >= Role.editor.rank() and saved.editors.has(user.id))))
+  claim if succeeds { identical(db.serials.row(id), some(result)) }
+
+  if db.serials.get(id) is some(found) and may_see(user, found) { return found }
   fail calls.not_found("There's no such serial.")
 }
 

@@ -61,6 +61,22 @@ test "nobody but its editor can tell what's in a draft" with scenarios {
   })
 }
 
+test "nobody but its editor and the admins can tell that there's an unpublished serial"
+    with scenarios {
+  set_time_limit(5m)
+  two_worlds.run(play, worlds => {
+    ((eve, id), ann, (fay, _)) = (published_serial(), joined("ann"), invited("fay", :editor))
+    _ = worlds.secretly(
+      owner: eve,
+      outsiders: [copy ann, copy fay, anonymous()],
+      () => eve.post_call(Server.serials.start_example()),
+    )
+
+    back(ann, id, alive, 10)
+    for outsider in [ann, fay] { try_drafting(outsider, id) }
+  })
+}
+
 // The odds show that someone has backed the cook, but not who.
 test "nobody can tell who made a guess that's still open, not even the editor" with scenarios {
   set_time_limit(5m)

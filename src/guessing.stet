@@ -19,6 +19,15 @@ export query promised(user: User, db: State, id: Text) -> Promised {
 
 // The newest comes first.
 export query mine(user: User, db: State, id: Text) -> List<Placed> {
+  claim if succeeds {
+    (every placed in result {
+      any row in db.guesses_by(id, user.id) { row.0 == placed.id and row.1.bet == placed.bet }
+    })
+      and every row in db.guesses_by(id, user.id) {
+        any placed in result { placed.id == row.0 }
+      }
+  }
+
   _ = access.serial(db, user, id)
   guesses = access.own_guesses(db, user, id)
   guesses.map((guess_id, guess) => Placed { id: guess_id, at: guess.at, bet: guess.bet }).reversed()
