@@ -4,9 +4,11 @@ import server/scenarios { TestClient, anonymous }
 import server/two_worlds
 import ../share/plot { Pick, Question }
 import ./account { joined, signed_in }
-import ./chapters { post_chapter }
+import ./chapters { calling_off, post_chapter, revealing }
 import ./closing { set_closing }
-import ./drafting { alive, cook, dead, publish_draft, published_serial, vicar, worded }
+import ./drafting {
+  alive, cook, dead, edmund, publish_draft, published_serial, vicar, wedding, worded,
+}
 import ./guessing { back, backing }
 import ./main { play }
 import ./people { invited }
@@ -80,8 +82,14 @@ test "nobody but its editor and the admins can tell that there's an unpublished 
 // The odds show that someone has backed the cook, but not who.
 test "nobody can tell who made a guess that's still open, not even the editor" with scenarios {
   set_time_limit(5m)
+  is_called_off = each(false, true)
   two_worlds.run(play, worlds => {
     ((eve, id), ann, bo, cy) = (published_serial(), joined("ann"), joined("bo"), joined("cy"))
+
+    // This puts both of them in the standings.
+    for reader in [copy ann, copy bo] { back(reader, id, wedding, 10) }
+    post_chapter(eve, id, [revealing(wedding)])
+    stale = backing(cy, id, cook, 10)
     guess = backing(eve, id, cook, 100)
     _ = worlds.secretly_either(
       owner: ann,
@@ -90,6 +98,22 @@ test "nobody can tell who made a guess that's still open, not even the editor" w
       () => bo.post_call(guess),
     )
 
+    // A refusal could name the last guess's reader, so these meet each kind before Cy's own guess.
+    expect cy.send(stale) fails _
+    for (pick, stake) in [(Pick { question: 9, answer: 1 }, 10), (wedding, 10), (cook, 5_000)] {
+      expect back(cy, id, pick, stake) fails _
+    }
+
+    expect back(eve, id, cook, 10) fails _
+    expect eve.send(Server.serials.delete(id)) fails _
+    set_closing(eve, id, :now)
+    expect back(cy, id, cook, 10) fails _
+    post_chapter(eve, id, [revealing(dead)])
+    expect back(cy, id, edmund, 10) fails _
+    back(cy, id, cook, 10)
+
+    // A guess that's called off is never shown either.
+    if is_called_off { post_chapter(eve, id, [calling_off(cook)]) }
     try_drafting(cy, id)
     try_drafting(eve, "none")
   })
