@@ -1,5 +1,5 @@
 // A draft is a Plot too. It has the questions and links that will be added to the published ones.
-import ./endings { allow, can_be_right, possible_endings }
+import ./endings { Ending, allow, can_be_right, is_possible, possible_endings }
 import ./plot { Pick, Plot }
 
 // Pricing goes through every ending, so these keep it quick.
@@ -66,6 +66,14 @@ pub fn lost_answers(was: Plot, now: Plot) -> List<Pick> {
 
 // Says why this draft can't be published, if it can't.
 pub fn draft_problem(published: Plot, draft: Plot) -> Text? {
+  spec joined = combined(published, draft)
+  claim (result is none)
+    == (not draft.is_empty()
+      and (any ending: Ending { is_possible(joined, ending) })
+      and every pick: Pick {
+        if can_be_right(published, pick) or draft.offers(pick) { can_be_right(joined, pick) }
+      })
+
   if draft.is_empty() { return "There's nothing in the draft to publish." }
   whole = combined(published, draft)
   endings = possible_endings(whole)

@@ -9,6 +9,13 @@ test "only the open questions count toward the limit on endings" {
   expect size_problem(plot_of(List.filled(each(40, 41), 6))) is not none
 }
 
+test "a serial can have 40 questions and 80 links, and no more" {
+  (questions, links) = each((40, 80), (41, 80), (40, 81))
+  var plot = plot_of(List.filled(questions, 2), List.filled(links, [pick(1, 1), pick(2, 2)]))
+  for edit question in plot.questions { question.outcome = :settled(1) }
+  expect (size_problem(plot) is none) == ((questions, links) == (40, 80))
+}
+
 test "a link joins answers to different open questions, and says something new" {
   var plot = plot_of([2, 2, 2, 2], [[pick(1, 1), pick(2, 1)]])
   plot.questions[3].outcome = :settled(1)

@@ -18,6 +18,15 @@ export mutation set(
   seen: Seen<Schedule>,
   closing: Closing,
 ) {
+  // The store's rule goes by the saved time, so this says that it's the one that was asked for.
+  claim if succeeds {
+    db.serials.row(id) is some(saved) and match closing {
+      :open => saved.closes_at is none
+      :now => saved.closes_at is some(moment) and moment <= tx.now
+      :at(moment) => saved.closes_at == moment
+    }
+  }
+
   var serial = access.serial_to_edit(db, user, id)
   seen.check_unchanged(Schedule {
     chapter_count: serial.chapters.size,

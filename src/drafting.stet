@@ -62,6 +62,14 @@ export mutation remove_link(user: User, edit db: State, id: Text, link_id: Int) 
 }
 
 export mutation publish(user: User, edit db: State, id: Text, seen: Seen<Plot>) {
+  // Readers get just the draft that the editor saw.
+  claim if succeeds {
+    (old db).serials.row(id) is some(was)
+      and db.serials.row(id) is some(now)
+      and now.plot.questions == was.plot.questions + seen.value.questions
+      and now.plot.links == was.plot.links + seen.value.links
+  }
+
   var serial = access.serial_to_edit(db, user, id)
   drafted = access.draft(db, user, id)
   seen.check_unchanged(drafted.plot)
