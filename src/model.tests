@@ -1,0 +1,286 @@
+// Plays generated games on the real server, beside a slow model that's written from NOTES.md. The
+// model calls nothing in share/, so that a mistake there can't be in both.
+import calls { Seen }
+import server/scenarios { TestClient, kill, start }
+import ../share/plot { Outcome, Pick }
+import ../share/settling { Verdict }
+import ./account { joined }
+import ./chapters { post_chapter }
+import ./closing { set_closing }
+import ./drafting { dead, edmund, publish_draft, published_serial, worded }
+import ./guessing { back, points, price_of }
+import ./main { play }
+import ./serials
+import ./standings
+import ./trends
+
+type Reader = ann | bo | cy
+
+data Asked { id: Int, answers: Int, outcome: Outcome = :open }
+data Made { reader: Reader, pick: Pick, stake: Int, payout: Int }
+
+// This starts as `published_serial` does.
+data Model {
+  questions: List<Asked> = [
+    Asked { id: 1, answers: 3 },
+    Asked { id: 2, answers: 2 },
+    Asked { id: 3, answers: 2 },
+  ],
+  links: List<(Pick, Pick)> = [(edmund, dead)],
+  guesses: List<Made> = [],
+  chapters: Int = 0,
+  is_closed: Bool = false,
+}
+
+fn Asked.picks(self) -> List<Pick> {
+  List.filled_by(@answers, i => Pick { question: @id, answer: i + 1 })
+}
+
+fn Model.pick(self, choice: u8) -> Pick {
+  picks = @questions.flat_map(question => question.picks())
+  picks[choice % picks.size]
+}
+
+fn Model.outcome(self, pick: Pick) -> Outcome {
+  @questions.first_where(it => it.id == pick.question)?.outcome else panic("it was asked")
+}
+
+fn Model.endings(self) -> List<List<Pick>> {
+  var endings: List<List<Pick>> = [[]]
+  for question in @questions {
+    if question.outcome is :called_off { continue }
+    picks = question.picks()
+      .filter(it => question.outcome is :open or question.outcome == :settled(it.answer))
+    endings = endings.flat_map(ending => picks.map(it => ending + [it]))
+  }
+
+  endings.filter(ending => not @links.any(((one, other)) => ending.has(one) and ending.has(other)))
+}
+
+fn Model.chance(self, pick: Pick) -> F64 {
+  var part = 0.0, whole = 0.0
+  for ending in @endings() {
+    weight =
+      F64(2).pow(F64(@guesses.filter(it => ending.has(it.pick)).sum(it => it.payout)) / 500.0)
+    whole += weight
+    if ending.has(pick) { part += weight }
+  }
+
+  part / whole
+}
+
+// The most points that the stake can pay for, found one at a time.
+fn payout_at(price: Int, stake: Int) -> Int {
+  if price == 0 { return 0 }
+  chance = F64(price) / 1e6
+  var payout = stake
+  while 500.0 * (1.0 - chance + chance * F64(2).pow(F64(payout + 1) / 500.0)).log2() <= F64(stake) {
+    payout += 1
+  }
+
+  payout
+}
+
+fn Model.is_right(self, guess: Made) -> Bool { @outcome(guess.pick) == :settled(guess.pick.answer) }
+
+fn Model.gain(self, guess: Made) -> Int {
+  if @outcome(guess.pick) is :called_off { return 0 }
+  if @is_right(guess) { guess.payout - guess.stake } else { -guess.stake }
+}
+
+fn Model.points(self, reader: Reader) -> Int {
+  1_000 + 100 * @chapters + @guesses.filter(it => it.reader == reader).sum(it => @gain(it))
+}
+
+// Each row is a name, the winnings, and how many guesses were right and settled.
+fn Model.standings(self) -> List<(Text, Int, Int, Int)> {
+  var rows = List<(Text, Int, Int, Int)>()
+  for reader in Reader.all {
+    own = @guesses.filter(it => it.reader == reader and @outcome(it.pick) is :settled(_))
+    if own.is_empty() { continue }
+    rows.push((reader.name, own.sum(it => @gain(it)), own.count(it => @is_right(it)), own.size))
+  }
+
+  rows.sorted_by(row => -row.1)
+}
+
+// Each row is a question's id, a name and a gain.
+fn Model.winners(self) -> List<(Int, Text, Int)> {
+  var rows = List<(Int, Text, Int)>()
+  for question in @questions {
+    for reader in Reader.all {
+      won = @guesses.filter(
+        it => it.reader == reader and it.pick.question == question.id and @is_right(it)
+      )
+      if not won.is_empty() {
+        rows.push((question.id, reader.name, won.sum(it => @gain(it))))
+      }
+    }
+  }
+
+  rows
+}
+
+// ## The game
+
+type Step =
+  | guess(reader: Reader, choice: u8, size: u8)
+  | guess_twice(reader: Reader, first: u8, second: u8)
+  | settle(choice: u8)
+  | call_off(choice: u8)
+  | ask(linked_to: u8)
+  | close
+  | play_elsewhere(reader: Reader, choice: u8)
+  | crash
+
+type Steps = List<Step> where it.size <= 12
+
+// `other_id` is a second serial, whose questions have the same ids.
+type Game { editor: TestClient, readers: List<TestClient>, id: Text, other_id: Text, model: Model }
+
+fn Game.take_step(edit self, step: Step) {
+  match step {
+    :guess(reader, choice, size) => {
+      pick = @model.pick(choice)
+      @guess(reader, pick, price_of(@editor, @id, pick), 10 + 4 * Int(size))
+    }
+    :guess_twice(reader, first, second) => {
+      // Both prices are seen before either guess is made.
+      picks = [@model.pick(first), @model.pick(second)]
+      seen = picks.map(pick => price_of(@editor, @id, pick))
+      for i, pick in picks { @guess(reader, pick, seen[i], 100) }
+    }
+    :settle(choice) => @decide(@model.pick(choice), :settled(@model.pick(choice).answer))
+    :call_off(choice) => @decide(@model.pick(choice), :called_off)
+    :ask(linked_to) => @ask(@model.pick(linked_to))
+    :close => {
+      set_closing(@editor, @id, :now)
+      @model.is_closed = true
+    }
+    :play_elsewhere(reader, choice) => {
+      back(@readers[Int(reader)], @other_id, Model {}.pick(choice), 50)
+    }
+    :crash => {
+      kill()
+      start([])
+    }
+  }
+}
+
+fn Game.guess(edit self, reader: Reader, pick: Pick, seen: Int, stake: Int) {
+  payout = payout_at(seen, stake)
+  is_fair = @model.outcome(pick) is :open
+    and not @model.is_closed
+    and seen == price_of(@editor, @id, pick)
+    and stake <= @model.points(reader)
+    and payout > stake
+  call = Server.guessing.place(@id, pick, Seen.of(seen), stake)
+  if is_fair {
+    expect @readers[Int(reader)].send(call).payout == payout
+    @model.guesses.push(Made { reader, pick, stake, payout })
+  } else {
+    expect 400 <= @readers[Int(reader)].post_call(call).status() < 500
+  }
+}
+
+fn Game.decide(edit self, pick: Pick, outcome: Outcome) {
+  var later = Model { ..copy @model, chapters: @model.chapters + 1, is_closed: false }
+  for edit question in later.questions {
+    if question.id == pick.question { question.outcome = outcome }
+  }
+
+  verdict = Verdict { question: pick.question, outcome }
+  if @model.outcome(pick) is :open and not later.endings().is_empty() {
+    post_chapter(@editor, @id, [verdict])
+    @model = later
+  } else {
+    expect post_chapter(@editor, @id, [verdict]) fails e and e.kind is :invalid
+  }
+}
+
+// The new question's second answer is impossible with `linked`, if that's still in doubt.
+fn Game.ask(edit self, linked: Pick) {
+  if @model.questions.size == 6 { return }
+  @editor.send(Server.drafting.add_question(@id, worded("And then?", ["Yes", "No"])))
+  question = Asked { id: @editor.send(Server.drafting.draft(@id)).questions[0].id, answers: 2 }
+  if @model.outcome(linked) is :open and not @model.endings().all(ending => ending.has(linked)) {
+    @editor.send(Server.drafting.add_link(@id, [linked, question.picks()[1]], ""))
+    @model.links.push((linked, question.picks()[1]))
+  }
+
+  publish_draft(@editor, @id)
+  @model.questions.push(question)
+}
+
+fn Game.expect_agreement(self) {
+  expect @readers.map(reader => points(reader, @id))
+    == Reader.all.map(it => some(@model.points(it)))
+
+  // A price is rounded up to a millionth, unless that would make it certain.
+  charts = @editor.send(Server.trends.list(@id))
+  for question in @model.questions {
+    if question.outcome is not :open { continue }
+    prices = question.picks().map(pick => price_of(@editor, @id, pick))
+    for i, pick in question.picks() {
+      over = F64(prices[i]) - @model.chance(pick) * 1e6
+      expect over < 1.01 and (over > -0.01 or prices[i] == 999_999)
+    }
+
+    expect charts.first_where(it => it.question.id == question.id)?.readings.last()?.prices
+      == prices
+  }
+
+  rows = @readers[0].send(Server.standings.list(@id))
+  expect rows.map(row => (row.name, row.winnings, row.right, row.settled)) == @model.standings()
+  expect rows.all(row => row.is_me == (row.name == "ann"))
+
+  winners = @editor.send(Server.standings.winners(@id))
+  expect winners.map(it => (it.question, it.name, it.gain)).sorted() == @model.winners()
+  expect every i in 1..winners.size { winners[i - 1].gain >= winners[i].gain }
+}
+
+fn play_out(steps: [Step]) {
+  play(() => {
+    (editor, id) = published_serial()
+    other_id = editor.send(Server.serials.start_example())
+    publish_draft(editor, other_id)
+    readers = Reader.all.map(reader => joined(reader.name))
+    var game = Game { editor, readers, id, other_id, model: Model {} }
+    for step in steps {
+      game.take_step(step)
+      game.expect_agreement()
+    }
+  })
+}
+
+test "the server agrees with a plain model of the game" (steps: Steps) with scenarios {
+  set_time_limit(5m)
+  play_out(steps)
+}
+
+// Generated games are short, and seldom let one reader win twice or spend what they've won.
+test "the server agrees with the model through a whole serial" with scenarios {
+  set_time_limit(2m)
+  play_out([
+    :guess(:ann, 2, 100),
+    :guess(:bo, 4, 30),
+    :guess_twice(:cy, 2, 3),
+    :guess_twice(:ann, 2, 5),
+    :play_elsewhere(:ann, 2),
+    :ask(3),
+    :guess(:bo, 8, 50),
+    :close,
+    :guess(:bo, 0, 0),
+    :settle(2),
+    :settle(4),
+    :guess(:bo, 4, 0),
+    :guess(:ann, 6, 255),
+    :crash,
+    :guess(:ann, 6, 255),
+    :guess(:cy, 5, 200),
+    :call_off(3),
+    :guess(:bo, 8, 10),
+    :settle(5),
+    :settle(8),
+  ])
+}
