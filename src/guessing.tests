@@ -160,6 +160,20 @@ test "the slip says what a guess pays and moves, and that's what happens" with t
   })
 }
 
+test "the slip adds a guess to those that are already on its answer" with test_tabs {
+  play(() => {
+    (_, id) = published_serial()
+    back(joined("bo"), id, edmund, 100)
+    tab = joined("ann").open_tab("/serials/{id}")
+    tab.click(back_edmund)
+    tab.click("100")
+
+    // Edmund's ending would weigh 2^((400 + 287) / 500), which is 2.592, beside four that weigh 1.
+    expect tab.texts(css(".terms dd")) == ["287", "187"]
+    expect tab.texts(css(".ripples .move")) == ["30% → 39%", "65% → 70%", "35% → 30%"]
+  })
+}
+
 test "a stake that's too small or too large is explained" with test_tabs {
   play(() => {
     ((_, id), ann) = (published_serial(), joined("ann"))
