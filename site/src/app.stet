@@ -2,6 +2,10 @@
 // import that file here.
 import calls { CallError }
 import site
+import widgets/dialog
+import ../../src/chapters
+import ../../src/drafting
+import ../../src/serials
 import ./account_screen
 import ./board_screen
 import ./chapters_screen
@@ -15,6 +19,11 @@ import ./shelf_screen
 import ./standings_screen
 import ./trends_screen
 import ./welcome { Welcome }
+
+// None of these can be undone, so the editor is always asked first.
+claim before Server.chapters.post() { dialog.confirm returned true }
+claim before Server.drafting.publish() { dialog.confirm returned true }
+claim before Server.serials.delete() { dialog.confirm returned true }
 
 // The page's settings, which an ordinary app leaves as they are.
 const config = site.Config {}
