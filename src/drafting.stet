@@ -2,6 +2,7 @@
 import calls { Edit, Seen }
 import server/backend { User }
 import server/private_rows { Private }
+import ../share/endings
 import ../share/plot { Link, Pick, Plot, Question, Reason, Wording }
 import ../share/publishing
 import ./access
@@ -62,12 +63,13 @@ export mutation remove_link(user: User, edit db: State, id: Text, link_id: Int) 
 }
 
 export mutation publish(user: User, edit db: State, id: Text, seen: Seen<Plot>) {
-  // Readers get just the draft that the editor saw.
+  // Readers get just the draft that the editor saw, and each answer in it could be right.
   claim if succeeds {
     (old db).serials.row(id) is some(was)
       and db.serials.row(id) is some(now)
       and now.plot.questions == was.plot.questions + seen.value.questions
       and now.plot.links == was.plot.links + seen.value.links
+      and every pick: Pick { if seen.value.offers(pick) { endings.can_be_right(now.plot, pick) } }
   }
 
   var serial = access.serial_to_edit(db, user, id)

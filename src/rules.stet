@@ -259,7 +259,7 @@ spec fn is_unmoved(before: State, after: State, serial_id: Text) -> Bool {
     }
 }
 
-// `invariants` refuses a serial whose questions share an id, and so a chart.
+// Questions with one id would share a chart, but `invariants` refuses those.
 pub spec fn State.is_charted(self, serial_id: Str) -> Bool {
   if @serials.row(serial_id) is some(serial)
       and serial.plot.has_distinct_ids()

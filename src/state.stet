@@ -100,8 +100,15 @@ pub const store_options: saved_state.Options = saved_state.Options {
   },
 }
 
-// The rules and the mutations both call the functions below, so only their own claims would notice
-// a mistake in one.
+pub fn State.add_guess(edit self, id: Str, take guess: Guess) {
+  key = (guess.serial_id, guess.bet.pick.question, guess.bet.pick.answer)
+  @promised.put(key, (@promised.get(key) else 0) + guess.bet.payout)
+  @guesses.insert(id, guess)
+}
+
+// ## Helpers that the rules and the mutations share
+
+// A mistake in one of these would change both, so only its own claim would notice.
 
 pub fn State.promised_in(self, serial_id: Str) -> Promised {
   claim every pick: Pick {
@@ -118,19 +125,6 @@ pub fn State.odds(self, serial_id: Str, serial: Serial) -> Odds {
   Odds(serial.plot, @promised_in(serial_id))
 }
 
-// One reader's guesses in one serial, under their ids. This goes through the whole table.
-pub spec fn State.guesses_by(self, serial_id: Str, reader_id: Str) -> [(Text, Guess)] {
-  @guesses.entries().filter(row => row.1.serial_id == serial_id and row.1.reader_id == reader_id)
-}
-
-pub spec fn State.balance(self, serial_id: Str, serial: Serial, reader_id: Str) -> Int {
-  bets.balance(
-    @guesses_by(serial_id, reader_id).map(row => row.1.bet),
-    serial.plot,
-    serial.chapters.size,
-  )
-}
-
 pub fn State.points_to_spend(self, serial_id: Str, serial: Serial, reader_id: Str) -> Int {
   claim result == @balance(serial_id, serial, reader_id)
 
@@ -144,20 +138,6 @@ pub fn State.points_to_spend(self, serial_id: Str, serial: Serial, reader_id: St
   prove own.all_distinct(row => row.0)
   proof same_rows(rows, own)
   bets.points_to_spend(rows.map(row => row.1.bet), serial.plot, serial.chapters.size)
-}
-
-pub proof fn same_rows(found: [(Text, Guess)], wanted: [(Text, Guess)]) {
-  require found.all_distinct(row => row.0), wanted.all_distinct(row => row.0)
-  require every row in found { wanted.has(row) }
-  require every row in wanted { found.has(row) }
-  claim is_permutation(found, wanted)
-}
-
-pub spec fn State.settled_in(self, serial_id: Str, plot: Plot) -> [Guess] {
-  @guesses.entries()
-    .filter(row => row.1.serial_id == serial_id)
-    .map(row => row.1)
-    .filter(guess => plot.outcome(guess.bet.pick.question) is :settled(_))
 }
 
 pub fn State.has_guesses(self, serial_id: Str) -> Bool {
@@ -176,8 +156,31 @@ pub fn State.has_played(self, serial_id: Str, user_id: Str) -> Bool {
   @guesses.count_by(it => it.player, (serial_id, user_id)) > 0
 }
 
-pub fn State.add_guess(edit self, id: Str, take guess: Guess) {
-  key = (guess.serial_id, guess.bet.pick.question, guess.bet.pick.answer)
-  @promised.put(key, (@promised.get(key) else 0) + guess.bet.payout)
-  @guesses.insert(id, guess)
+// ## Plain definitions, for the claims
+
+// One reader's guesses in one serial, under their ids.
+pub spec fn State.guesses_by(self, serial_id: Str, reader_id: Str) -> [(Text, Guess)] {
+  @guesses.entries().filter(row => row.1.serial_id == serial_id and row.1.reader_id == reader_id)
+}
+
+pub spec fn State.balance(self, serial_id: Str, serial: Serial, reader_id: Str) -> Int {
+  bets.balance(
+    @guesses_by(serial_id, reader_id).map(row => row.1.bet),
+    serial.plot,
+    serial.chapters.size,
+  )
+}
+
+pub spec fn State.settled_in(self, serial_id: Str, plot: Plot) -> [Guess] {
+  @guesses.entries()
+    .filter(row => row.1.serial_id == serial_id)
+    .map(row => row.1)
+    .filter(guess => plot.outcome(guess.bet.pick.question) is :settled(_))
+}
+
+pub proof fn same_rows(found: [(Text, Guess)], wanted: [(Text, Guess)]) {
+  require found.all_distinct(row => row.0), wanted.all_distinct(row => row.0)
+  require every row in found { wanted.has(row) }
+  require every row in wanted { found.has(row) }
+  claim is_permutation(found, wanted)
 }

@@ -138,6 +138,9 @@ test "a question is only settled by a chapter that names it" {
 test "a guess is never changed or taken back" {
   expect broken_by("ann", :reader, db => db.guesses.remove("first"))
     == "a guess is never changed or taken back"
+  expect broken_by("ann", :reader, db => {
+    _ = db.guesses.update("first", it => it.bet.stake = 10)
+  }) == "a guess is never changed or taken back"
 }
 
 test "only a reader guesses, in their own name, on an open question" {
@@ -149,6 +152,14 @@ test "only a reader guesses, in their own name, on an open question" {
   expect broken_by("fay", :editor, db => guess(edit db, "fay", pick(1, 1), 10))
     == "an editor never plays"
   expect broken_by("bo", :reader, db => guess(edit db, "bo", pick(each(3, 4), 1), 10))
+    == "a guess is only taken on an open question"
+}
+
+test "no guess is taken on a question that's called off, or on an answer that it doesn't have" {
+  var serial = letter()
+  serial.plot.questions[1].outcome = :called_off
+  chosen = each(pick(2, 1), pick(1, 3))
+  expect broken_by("bo", :reader, serial: serial, db => guess(edit db, "bo", chosen, 10))
     == "a guess is only taken on an open question"
 }
 
