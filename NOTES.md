@@ -17,10 +17,11 @@ The brief leaves these open. Each has the answer that the app gives today.
 - An **editor** starts serials. In their own, they draft and publish questions and links, close guessing, and post chapters. They can invite and disable readers.
 - An **admin** is an editor who also gives out roles, and can join a serial as one of its editors.
 - Only a serial's editors see its draft, and a serial with nothing published is hidden from everyone but them and the admins.
-- Nobody sees who backed an answer until its question is settled, not even the editor.
+- Nobody sees who backed an answer until its question is settled, not even the editor. If it's called off, they never do.
 
 ### The odds
 - An answer is never shown as likelier than another that it logically requires.
+- The figures that Trends gives for "now" are today's prices.
 - Every answer is priced from the endings that are still possible, and at least one always is.
 
 ### Guessing
@@ -28,12 +29,14 @@ The brief leaves these open. Each has the answer that the app gives today.
 - A guess is refused if its question is settled or called off, or if guessing has closed.
 - The editor can never play. Whoever has edited a serial can't guess in it, even after losing the role, and whoever has guessed in it can't become its editor.
 - Nobody spends points that they don't have, or spends someone else's.
+- A payout is the most that its stake can buy at its price.
 - A guess is never changed or taken back, and a right one pays just what it promised, once.
 
 ### Editing
 - Only a serial's editors change it, and only while they have the role.
 - A published question, link or chapter is never reworded or removed, unless its whole serial is deleted before anyone has guessed.
-- A settled question stays settled, and never in a way that was marked impossible.
+- A question is only settled by a chapter that names it. It stays settled, and is never settled in a way that was marked impossible.
+- No two questions in a serial have the same id.
 - Publishing more questions or links never rules out an answer that was still possible.
 
 ## Other rules

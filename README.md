@@ -13,31 +13,53 @@ Anyone can join as a reader, unless share/joining.stet says otherwise. Admins ma
 ## Finding your way
 - NOTES.md has the rules, and the choices that were made where SPEC.md is silent.
 - share/ is the game itself, which the page and the server both run. Read plot, endings, odds and bets, in that order. The prices come from a logarithmic market maker.
-- src/ is the server. state.stet has what it saves, rules.stet what no change may do, and access.stet who may see what.
+- src/ is the server. state.stet has what it saves, rules.stet what no change may do, and access.stet who may see what. privacy.stet is only a proof.
 - site/src/ is the page, with a file for each screen. It uses Stet's dialogs, toasts, avatars and data tables. It leaves out widgets/tabs, since a serial's sections are links with their own addresses, and the combobox and menus, since a question has at most six answers to choose from.
 
 ## What's proved
-`stet prove` shows these for every input. It takes the store's own code on trust.
+`stet prove` shows these for every input. It takes the code of the store, of signing in and of the page's runtime on trust, and says nothing of a call that panics. A rule about mutations covers this build's changes, and not rows that were saved before it.
 
+**The odds**
 - The endings that are priced are exactly those that fit the settled questions and break no link.
-- An answer's price, and its rounded percentage, are never above those of an answer that it requires. Only an impossible answer is priced at nothing, and only an inevitable one as certain.
-- A guess only succeeds if the price that the reader sent is still the price.
+- An answer's price, its bar and its figure as a reader sees it, "<1%" and ">99%" included, are never above those of an answer that it requires. Nor is the favorite ending's price above its answers'. This compares prices at one moment, so it doesn't cover the "Chance then" of two guesses, or earlier points on two charts.
+- A figure is within half a point of its price. Only an impossible answer is priced at nothing or shown as 0%, and only an inevitable one as certain or 100%.
+- Any mutation that can move a serial's odds, or touches its readings, leaves each open question's last reading at today's prices. Trends is sent that reading, however long the history, for its "now" figures.
+
+**Guessing and editing**
+- A guess is accepted exactly when it's fair. That's when a reader who has never edited the serial backs an answer to an open question, before guessing closes, at the price that it has now, with points that they have, and with something to win. It's saved as it was asked for, and costs just its stake.
+- A chapter is accepted exactly when one of the serial's editors has seen all the earlier ones, something has been published, and each verdict calls off a different open question or gives it one of its own answers, leaving some ending possible. It settles just what they chose, and opens the guessing again.
+- Publishing adds just the draft that the editor saw, and only if every answer in it could be right. Closing saves the time that was asked for. The page asks before it posts, publishes or deletes a serial.
 - No mutation, including any that's added later, can:
   - take a guess from an editor, in someone else's name, on a question that isn't open, or after guessing has closed;
-  - take a guess at any but the going price, or for more points than the reader has;
+  - take a guess at any but the going price, for more points than the reader has, or with nothing to win;
   - change or remove a guess, or delete a serial that has one;
+  - change what's promised on an answer, except by a guess's payout;
   - change a serial or its draft for anyone but its editors, or add someone who has played it to them;
-  - alter a published question, link or chapter, undo a settlement, leave no ending possible, or rule out an answer without a chapter.
-- A right guess returns its payout, a called-off one its stake, and any other nothing. A chapter never lowers a reader's points.
-- Only `access.draft` looks inside a saved draft, and it refuses all but that serial's editors.
+  - alter a published question, link or chapter, undo a settlement, or leave no ending possible;
+  - rule out an answer without a chapter, settle a question without a chapter that names it, or slip a question or a link in with a chapter.
+- Those rules share helpers with the mutations. The ones that add up a reader's points, gather what's promised, look up who edits or has played a serial, and find the answers that a draft rules out are each proved against a plain definition. The weights and the payouts aren't (see below).
+
+**Points and standings**
+- A reader has 1,000 points and 100 for each chapter, less their stakes, plus what has come back. A right guess returns its payout, a called-off one its stake, and any other nothing. A chapter never lowers a reader's points.
+- The standings list each reader who has a settled guess, once, with the winnings and counts of just those guesses. The most winnings come first, and a place is one more than the number of readers ahead.
+
+**Secrets**
+- A draft makes no difference to any reply or refusal from the eight queries in src/privacy.stet, for anyone but its serial's editors. A new query has to be added there. Only `access.draft` can look inside a saved draft, and it refuses everyone else.
+- `access.serial` gives a serial with no published question only to its editors and the admins. That each route goes through it is only tested. The list of a reader's guesses has all of their own, and nobody else's.
+
+## What's checked at run time
+The store refuses a change that breaks either of these, but neither is proved. The proofs above that a guess or a chapter is accepted stop short of them.
+- A payout is the most that its stake can buy at its price. The check works back from the payout to the stake, and shares no code with `bets.payout`.
+- No two questions in a serial have the same id. The proofs about charts, and about when a guess or a chapter is accepted, rest on that.
 
 ## What's only tested
-- The arithmetic of the weights and payouts.
+- The weights of the endings, and so how far a guess moves a price. src/model.tests plays generated games on the server, beside a model of the prices, payouts, points, standings and winners that shares no code with it.
 - That a reader who plays alone can't make a sure profit, through any guesses, settlements and new unlinked questions. **That stops when links are published, a linked question is called off, or someone else guesses.** Each can move the odds a reader's way for free, and they can then back the other side. Stake 100 on the first of two answers, for instance. The editor publishes a six-answer question, five of whose answers are impossible with the second, and 30 on the second then brings back 187 or 228 for the 130 staked. share/bets.tests has a case of each.
-- The code that the rules above share with the mutations. It adds up a reader's points, gathers a serial's guesses for its prices, looks up who edits or has played a serial, and finds the answers that a draft would rule out.
-- That fair requests succeed, and that a chapter settles what the editor chose.
-- That no reply gives away a draft, or who made an open guess.
-- Everything that the screens show, including "<1%" and ">99%", the standings and the charts.
+- Who is named as a question's winners, the order of readers who are level, and the shelf.
+- Drafting, the limits on a serial's size, and that any fair request other than a guess or a chapter succeeds.
+- That no mutation's reply gives away a draft, and that no reply gives away an unpublished serial, or who made a guess that's open or called off.
+- Accounts, and who may give out roles.
+- That each screen draws the right figure beside the right answer, and that the slip sends the price that it showed.
 - Readers acting at once, stale screens, lost replies, crashes and restarts. test/largest.mjs tries the largest serial on the built server.
 
 ## Putting it online

@@ -69,7 +69,9 @@ export mutation publish(user: User, edit db: State, id: Text, seen: Seen<Plot>) 
       and db.serials.row(id) is some(now)
       and now.plot.questions == was.plot.questions + seen.value.questions
       and now.plot.links == was.plot.links + seen.value.links
-      and every pick: Pick { if seen.value.offers(pick) { endings.can_be_right(now.plot, pick) } }
+      and every pick: Pick {
+        if seen.value.offers(pick) { endings.can_be_right(now.plot, pick) }
+      }
   }
 
   var serial = access.serial_to_edit(db, user, id)

@@ -1,6 +1,6 @@
-// The rules that every change has to follow. Each is checked as a change is saved, and each
-// `proved require` has `stet prove` show that no mutation can break it, including any that's added
-// later. state.tests breaks each one on purpose.
+// The rules that every change has to follow. Each `keeps_rule` and `guard_rule` is checked as a
+// change is saved, and state.tests tries it on a bad one. Each `proved require` has `stet prove`
+// show that no mutation can break its rule, including any that's added later.
 part of state
 
 pub State is saved_state.Stored {
