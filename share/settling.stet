@@ -55,6 +55,10 @@ spec fn can_decide(verdict: Verdict, question: Question) -> Bool {
 // Says why a chapter can't have these verdicts, if it can't.
 pub fn verdict_problem(plot: Plot, verdicts: [Verdict]) -> Text? {
   claim if plot.has_distinct_ids() { (result is none) == are_fair(plot, verdicts) }
+  claim if result is none {
+    (every verdict in verdicts { plot.question(verdict.question)?.outcome == Outcome.open })
+      and verdicts.all_distinct(verdict => verdict.question)
+  }
 
   if Set.of(verdicts.map(it => it.question)).size != verdicts.size {
     return "A question can only be settled one way."
@@ -83,5 +87,13 @@ fn is_offered(plot: Plot, verdict: Verdict) -> Bool {
   match verdict.outcome {
     :settled(answer) => plot.has(Pick { question: question.id, answer })
     else => true
+  }
+}
+
+pub proof fn each_verdict_is_followed(plot: Plot, verdicts: [Verdict]) {
+  require every verdict in verdicts { plot.question(verdict.question)?.outcome == Outcome.open }
+  require verdicts.all_distinct(verdict => verdict.question)
+  claim every verdict in verdicts {
+    settled(plot, verdicts).outcome(verdict.question) == verdict.outcome
   }
 }

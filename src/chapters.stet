@@ -53,6 +53,7 @@ export mutation post(
     fail calls.invalid(problem)
   }
 
+  proof settling.each_verdict_is_followed(serial.plot, verdicts)
   serial.plot = settling.settled(serial.plot, verdicts)
   serial.chapters.push(Chapter {
     title,

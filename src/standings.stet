@@ -42,7 +42,11 @@ export query list(user: User, db: State, id: Text) -> List<Standing> {
     order_is_ignored(row, guesses, db.settled_in(id, plot), plot)
   }
 
-  ranked(rows)
+  prove every guess in db.settled_in(id, plot) { guesses.has(guess) }
+  spec unplaced = rows
+  placed = ranked(rows)
+  proof ranking_keeps_totals(unplaced, placed, db.settled_in(id, plot), plot)
+  placed
 }
 
 fn totals(user: User, db: State, plot: Plot, guesses: [Guess]) -> List<Standing> {
@@ -166,4 +170,21 @@ proof fn order_is_ignored(row: Standing, guesses: [Guess], reordered: [Guess], p
   claim adds_up(row, reordered, plot)
 
   proof permutation_filter(guesses, reordered, guess => guess.reader_id == row.id)
+}
+
+proof fn ranking_keeps_totals(rows: [Standing], placed: [Standing], guesses: [Guess], plot: Plot) {
+  require is_permutation(placed.map(unranked), rows.map(unranked))
+  require rows.all_distinct(row => row.id)
+  require every row in rows { adds_up(row, guesses, plot) }
+  claim placed.all_distinct(row => row.id)
+  claim every row in rows {
+    any other in placed { other.id == row.id }
+  }
+
+  claim every row in placed { adds_up(row, guesses, plot) }
+
+  proof permutation_distinct(placed.map(unranked), rows.map(unranked), row => row.id)
+  prove every row in placed {
+    any other in rows { unranked(other) == unranked(row) }
+  }
 }
