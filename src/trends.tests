@@ -2,7 +2,7 @@ import test_tabs { css }
 import server/scenarios
 import ./account { joined }
 import ./chapters { post_chapter, revealing }
-import ./drafting { cook, edmund, published_serial }
+import ./drafting { alive, cook, edmund, published_serial }
 import ./guessing { back }
 import ./main { play }
 
@@ -48,5 +48,22 @@ test "the figures for now are the board's, even when the history has been thinne
     on_the_board = tab.texts(css(".chance"))
     tab.click("Trends")
     expect tab.texts(css(".legend .number")) == on_the_board.map(figure => "{figure} now")
+  })
+}
+
+test "an answer's line doesn't end above that of a settled one that it requires"
+    with scenarios, test_tabs {
+  play(() => {
+    ((eve, id), ann) = (published_serial(), joined("ann"))
+    post_chapter(eve, id, [revealing(alive)])
+    back(ann, id, edmund, 1_000)
+    tab = ann.open_tab("/serials/{id}/trends")
+
+    // A line's height is measured down from 100%, so Edmund ends at 83%, and Alive at the top.
+    expect tab.attribute(css("article:first-child polyline.line-2"), "points")
+      == "0,80 150,67 300,17"
+    expect tab.attribute(css("article:last-child polyline.line-0"), "points") == "0,40 300,0"
+    expect tab.attribute(css("article:last-child polyline.line-1"), "points") == "0,60 300,100"
+    expect tab.attribute(css("article:last-child line.chapter"), "x1") == "150"
   })
 }
