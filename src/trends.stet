@@ -1,5 +1,7 @@
 // How each question's odds have moved.
 import server/backend { User }
+import ../share/endings { possible_endings }
+import ../share/odds { Odds }
 import ../share/plot { Question }
 import ./access
 import ./state { State }
@@ -13,16 +15,31 @@ const max_readings = 80
 
 // Open questions come first.
 export query list(user: User, db: State, id: Text) -> List<Trend> {
-  // The rules keep each chart current, and the page shows its last reading as "now".
   claim if succeeds and db.serials.row(id) is some(serial) {
     is_permutation(result.map(trend => trend.question), serial.plot.questions)
-      and every trend in result { ends_as_saved(db, id, trend) }
+  }
+
+  // Each chart ends at today's prices, so no answer's line ends above one that it requires. The
+  // store's rules keep these conditions true.
+  claim if succeeds
+      and db.serials.row(id) is some(serial)
+      and db.is_charted(id)
+      and serial.plot.has_distinct_ids()
+      and not possible_endings(serial.plot).is_empty()
+      and db.odds(id, serial) returns odds {
+    every trend in result { ends_at(trend, odds) }
   }
 
   questions = access.serial(db, user, id).plot.questions
   questions
     .sorted_by(question => question.outcome is not :open)
     .map(question => trend_of(db, id, question))
+}
+
+// A question that was called off has no prices.
+spec fn ends_at(trend: Trend, odds: Odds) -> Bool {
+  trend.question.outcome is :called_off
+    or (trend.readings.last() is some(last) and state.are_prices(last.prices, trend.question, odds))
 }
 
 spec fn ends_as_saved(db: State, id: Str, trend: Trend) -> Bool {
