@@ -21,7 +21,7 @@ The brief leaves these open. Each has the answer that the app gives today.
 
 ### The odds
 - An answer is never shown as likelier than another that it logically requires.
-- The figures that Trends gives for "now" are today's prices.
+- The figures that Trends gives for "now" are today's prices, and so is the end of each chart, unless its question was called off.
 - Every answer is priced from the endings that are still possible, and at least one always is.
 
 ### Guessing
@@ -50,4 +50,4 @@ The brief leaves these open. Each has the answer that the app gives today.
 - Guessing closes for a whole serial, at once or at a set time. Posting a chapter opens it again, and clears that time.
 - A question has 2 to 6 answers. A serial has up to 40 questions and 80 links, and its open and drafted questions make up to 2,000 combinations.
 - A draft can't be published if one of its answers could never be right. Removing a drafted answer removes its links.
-- A chart shows up to 80 of a question's moves, evenly spaced, and stops when the question is settled.
+- A chart shows up to 80 of a question's moves, evenly spaced. A settled question's has one more, to 100% or 0%, and a called-off one's just stops.

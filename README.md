@@ -23,7 +23,7 @@ Anyone can join as a reader, unless share/joining.stet says otherwise. Admins ma
 - The endings that are priced are exactly those that fit the settled questions and break no link.
 - An answer's price, its bar and its figure as a reader sees it, "<1%" and ">99%" included, are never above those of an answer that it requires. Nor is the favorite ending's price above its answers'. This compares prices at one moment, so it doesn't cover the "Chance then" of two guesses, or earlier points on two charts.
 - A figure is within half a point of its price. Only an impossible answer is priced at nothing or shown as 0%, and only an inevitable one as certain or 100%.
-- Any mutation that can move a serial's odds, or touches its readings, leaves each open question's last reading at today's prices. Trends is sent that reading, however long the history, for its "now" figures.
+- Any mutation that can move a serial's odds, or touches its readings, leaves each open question's last reading at today's prices. Trends is sent that reading, however long the history, for its "now" figures. A settled question's chart ends at today's prices too, so the ends of any two charts can be compared, unless a question was called off.
 
 **Guessing and editing**
 - A guess is accepted exactly when it's fair. That's when a reader who has never edited the serial backs an answer to an open question, before guessing closes, at the price that it has now, with points that they have, and with something to win. It's saved as it was asked for, and costs just its stake.

@@ -4,7 +4,7 @@
 // if it came true, and an answer's price is its endings' share of all the weight. So backing an
 // answer lifts whatever goes with it, and leaves an unrelated question alone.
 import ./endings { Ending, can_be_right, is_possible, possible_endings }
-import ./plot { Pick, Plot }
+import ./plot { Pick, Plot, Question }
 
 // An answer's odds double for each 500 points that are promised to its backers.
 pub const points_to_double = 500.0
@@ -161,6 +161,29 @@ pub proof fn only_logic_gives_certainty(plot: Plot, promised: Promised, answer: 
   }
 
   proof weight_is_all_or_nothing(odds, answer)
+}
+
+pub proof fn settling_gives_certainty(
+  plot: Plot,
+  promised: Promised,
+  question: Question,
+  truth: Int,
+  answer: Int,
+) {
+  require plot.has_distinct_ids(), not possible_endings(plot).is_empty()
+  require plot.questions.has(question), question.outcome == :settled(truth)
+
+  spec pick = Pick { question: question.id, answer }
+  claim Odds(plot, promised).price(pick) == if answer == truth { certain } else { 0 }
+
+  prove is_possible(plot, possible_endings(plot)[0])
+  prove every ending: Ending {
+    if is_possible(plot, ending) { ending.has(pick) == (answer == truth) }
+  } by {
+    if is_possible(plot, ending) { endings.has_what_was_settled(plot, ending, question, truth) }
+  }
+
+  proof only_logic_gives_certainty(plot, promised, pick)
 }
 
 proof fn weight_is_all_or_nothing(odds: Odds, answer: Pick) {

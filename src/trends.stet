@@ -1,10 +1,10 @@
 // How each question's odds have moved.
 import server/backend { User }
 import ../share/endings { possible_endings }
-import ../share/odds { Odds }
+import ../share/odds { Odds, certain }
 import ../share/plot { Question }
 import ./access
-import ./state { State }
+import ./state { Serial, State }
 
 pub type Reading = state.Reading
 
@@ -30,10 +30,10 @@ export query list(user: User, db: State, id: Text) -> List<Trend> {
     every trend in result { ends_at(trend, odds) }
   }
 
-  questions = access.serial(db, user, id).plot.questions
-  questions
+  serial = access.serial(db, user, id)
+  serial.plot.questions
     .sorted_by(question => question.outcome is not :open)
-    .map(question => trend_of(db, id, question))
+    .map(question => trend_of(db, id, serial, question))
 }
 
 // A question that was called off has no prices.
@@ -42,15 +42,39 @@ spec fn ends_at(trend: Trend, odds: Odds) -> Bool {
     or (trend.readings.last() is some(last) and state.are_prices(last.prices, trend.question, odds))
 }
 
-spec fn ends_as_saved(db: State, id: Str, trend: Trend) -> Bool {
-  if db.last_reading(id, trend.question.id) is some(last) { trend.readings.last() == last }
-}
-
-fn trend_of(db: State, id: Str, question: Question) -> Trend {
-  claim result.question == question and ends_as_saved(db, id, result)
+fn trend_of(db: State, id: Str, serial: Serial, question: Question) -> Trend {
+  claim result.question == question
+  spec is_sound = serial.plot.questions.has(question)
+    and serial.plot.has_distinct_ids()
+    and not possible_endings(serial.plot).is_empty()
+  claim if is_sound and db.odds(id, serial) returns odds and db.chart_ends_at(id, question, odds) {
+    ends_at(result, odds)
+  }
 
   count = db.readings.count_under((id, question.id))
-  readings = spread(count, max_readings).filter_map(n => db.readings.get((id, question.id, n)))
+  var readings = spread(count, max_readings).filter_map(n => db.readings.get((id, question.id, n)))
+
+  // Only an open question's readings are saved, so this adds the move that settled it.
+  if question.outcome is :settled(truth) {
+    chapter = serial.chapters.find_where(it => it.decided.has(question.id))
+      else panic("only a chapter settles a question")
+    readings.push(Reading {
+      prices: question.wording.answers.map(answer => if answer.id == truth { certain } else { 0 }),
+      chapter_count: chapter + 1,
+    })
+
+    prove every answer in question.wording.answers {
+      if is_sound {
+        db.odds(id, serial).price(question.pick(answer))
+          == if answer.id == truth { certain } else { 0 }
+      }
+    } by {
+      if is_sound {
+        odds.settling_gives_certainty(serial.plot, db.promised_in(id), question, truth, answer.id)
+      }
+    }
+  }
+
   Trend { question, readings }
 }
 

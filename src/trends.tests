@@ -31,8 +31,9 @@ test "a question's chart follows linked guesses and chapters, and no others"
     expect tab.attribute(css("article:nth-child(1) polyline.line-0"), "points")
       == "0,40 150,35 300,50"
     expect tab.attribute(css("article:nth-child(2) polyline.line-0"), "points") == "0,50 300,50"
-    expect tab.attribute(css("article:nth-child(3) polyline.line-2"), "points") == "0,80 300,70"
-    expect tab.attribute(css("line.chapter"), "x1") == "225"
+    expect tab.attribute(css("article:nth-child(3) polyline.line-2"), "points")
+      == "0,80 150,70 300,100"
+    expect tab.attribute(css("article:nth-child(1) line.chapter"), "x1") == "225"
   })
 }
 
