@@ -4,6 +4,8 @@ import test_tabs { css }
 import server/scenarios { TestClient, becomes_true, kill, start, wait }
 import ../share/odds { Odds }
 import ./account { joined, signed_in }
+import ./chapters { post_chapter, revealing }
+import ./closing { set_closing }
 import ./drafting { alive, cook, dead, edmund, published_serial, vicar, wedding }
 import ./main { play }
 import ./people { id_of, invited }
@@ -203,6 +205,24 @@ test "a price that moves while the slip is open stops the guess once" with test_
     expect tab.has_text(css(".slip"), "changed since") and points(ann, id) == 1_000
     tab.click("Back it")
     expect points(ann, id) == 950
+  })
+}
+
+test "a slip that's left open while guessing is closed keeps its stake, and minds the new price"
+    with test_tabs {
+  play(() => {
+    ((eve, id), ann) = (published_serial(), joined("ann"))
+    tab = ann.open_tab("/serials/{id}")
+    tab.click(back_edmund)
+    tab.type("Your stake", "20")
+    set_closing(eve, id, :now)
+    expect becomes_true(15s, () => tab.is_visible("Guessing has just closed."))
+    post_chapter(eve, id, [revealing(alive)])
+    expect becomes_true(15s, () => tab.texts(css(".slip .chance")) == ["33%"])
+    tab.click("Back it")
+    expect points(ann, id) == 1_100 and tab.has_text(css(".slip"), "changed since")
+    tab.click("Back it")
+    expect points(ann, id) == 1_080
   })
 }
 
