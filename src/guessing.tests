@@ -262,3 +262,58 @@ test "the editor sees the odds, and nothing to back" with test_tabs {
     expect not tab.is_visible(back_edmund) and tab.count(css(".purse")) == 0
   })
 }
+
+// What may happen while Ann has the slip open on Edmund.
+type Meanwhile =
+  | rival_guess(is_linked: Bool)
+  | close
+  | reopen
+  | chapter(is_linked: Bool)
+  | spend_all_elsewhere
+
+type Wait = List<Meanwhile> where it.size <= 5
+
+test "whatever happens while a slip is open, a press buys what the reader saw, or nothing" (
+  events: Wait,
+) with test_tabs {
+  set_time_limit(5m)
+  play(() => {
+    ((eve, id), ann, bo) = (published_serial(), joined("ann"), joined("bo"))
+    tab = ann.open_tab("/serials/{id}")
+    tab.click(back_edmund)
+    tab.type("Your stake", "20")
+    price_seen = price_of(ann, id, edmund)
+
+    // An event that's refused makes no difference.
+    for event in events {
+      match event {
+        :rival_guess(is_linked) => {
+          _ = bo.post_call(backing(bo, id, if is_linked { alive } else { wedding }, 50))
+        }
+        :close => set_closing(eve, id, :now)
+        :reopen => set_closing(eve, id, :open)
+        :chapter(is_linked) => {
+          is_open = eve.send(Server.serials.one(id)).plot.outcome(alive.question) is :open
+          post_chapter(eve, id, if is_linked and is_open { [revealing(alive)] } else { [] })
+        }
+        :spend_all_elsewhere => {
+          _ = ann.post_call(backing(ann, id, wedding, max(points(ann, id) else 0, 10)))
+        }
+      }
+
+      wait(5s)
+    }
+
+    // This opens the guessing, gives her points to spend, and moves no price.
+    post_chapter(eve, id, [])
+    wait(5s)
+    has_moved = price_of(ann, id, edmund) != price_seen
+    tab.click("Back it")
+    made = ann.send(Server.guessing.mine(id)).map(it => it.bet).filter(bet => bet.pick == edmund)
+    if has_moved {
+      expect made.is_empty()
+    } else {
+      expect made.map(bet => (bet.stake, bet.price)) == [(20, price_seen)]
+    }
+  })
+}
