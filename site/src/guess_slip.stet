@@ -13,7 +13,24 @@ import ./ripples { Ripples }
 const usual_stakes = [25, 50, 100, 250]
 
 pub view GuessSlip(serial: Listing, promised: Promised, odds: Odds, pick: Pick, on.close) {
+  live points = serial.points else 0
   live price = odds.price(pick)
+
+  // These have to outlast the form, which goes while there's an obstacle.
+  live decision = calls.deciding_on(@price)
+  var typed = "{@points.clamp(min_stake, 50)}"
+  live amount = Stake.of(@typed.trim().to_int() else 0)
+
+  action place(stake: Stake) {
+    skip if running
+
+    bet = await Server.guessing.place(serial.id, pick, @decision.seen, stake)
+    toasts.show(
+      "You'll get {bet.payout.with_commas()} points back if you're right.",
+      kind: :success,
+    )
+    await on.close()
+  }
 
   <dialog.Dialog class="slip stack" aria-label="Back an answer" on.close={on.close()}>
     <h2>{serial.plot.question_text(pick)}</h2>
@@ -22,7 +39,24 @@ pub view GuessSlip(serial: Listing, promised: Promised, odds: Odds, pick: Pick, 
       <p class="alert warning" role="status">{reason}</p>
       <button on.click={on.close()}>"Back to the odds"</button>
     } else {
-      <StakeForm serial={serial} promised={promised} odds={odds} pick={pick} on.close={on.close()}/>
+      <form on.submit={place(form)}>
+        <div class="stake-field">
+          <label>
+            "Your stake"
+            <input name="stake" inputmode="numeric" value={edit @typed} data-never-store="" autofocus/>
+          </label>
+        </div>
+        <UsualStakes points={@points} on.choose={@typed = "{value}"}/>
+        if @amount is some(stake) and stake <= @points {
+          payout = bets.payout(@price, stake)
+          <Terms stake={stake} payout={payout}/>
+          <Ripples plot={serial.plot} promised={promised} odds={odds} pick={pick} payout={payout}/>
+        }
+        <footer>
+          <button type="button" on.click={on.close()}>"Cancel"</button>
+          <button class="primary">"Back it"</button>
+        </footer>
+      </form>
     }
   </dialog.Dialog>
 }
@@ -39,54 +73,24 @@ fn obstacle(serial: Listing, pick: Pick, price: Price) -> Text? {
   none
 }
 
-view StakeForm(serial: Listing, promised: Promised, odds: Odds, pick: Pick, on.close) {
-  live points = serial.points else 0
-  live price = odds.price(pick)
-  live decision = calls.deciding_on(@price)
-  var typed = "{min(50, @points)}"
-  live amount = Stake.of(@typed.trim().to_int() else 0)
-
-  action place(stake: Stake) {
-    skip if running
-
-    bet = await Server.guessing.place(serial.id, pick, @decision.seen, stake)
-    toasts.show(
-      "You'll get {bet.payout.with_commas()} points back if you're right.",
-      kind: :success,
-    )
-    await on.close()
-  }
-
-  <form on.submit={place(form)}>
-    <div class="stake-field">
-      <label>
-        "Your stake"
-        <input name="stake" inputmode="numeric" value={edit @typed} data-never-store="" autofocus/>
-      </label>
-    </div>
-    <div class="row stakes">
-      for usual in usual_stakes if usual < @points {
-        <button type="button" class="small" on.click={@typed = "{usual}"}>"{usual}"</button>
-      }
-      <button type="button" class="small" on.click={@typed = "{@points}"}>
-        "All {@points.with_commas()}"
-      </button>
-    </div>
-    if @amount is some(stake) and stake <= @points {
-      payout = bets.payout(@price, stake)
-      <dl class="terms">
-        <div>
-          <dt>"If you're right, you get back"</dt><dd>{payout.with_commas()}</dd>
-        </div>
-        <div>
-          <dt>"That's a gain of"</dt><dd class="success">{(payout - stake).with_commas()}</dd>
-        </div>
-      </dl>
-      <Ripples plot={serial.plot} promised={promised} odds={odds} pick={pick} payout={payout}/>
+view UsualStakes(points: Int, on.choose: Int) {
+  <div class="row stakes">
+    for usual in usual_stakes if usual < points {
+      <button type="button" class="small" on.click={on.choose(usual)}>"{usual}"</button>
     }
-    <footer>
-      <button type="button" on.click={on.close()}>"Cancel"</button>
-      <button class="primary">"Back it"</button>
-    </footer>
-  </form>
+    <button type="button" class="small" on.click={on.choose(points)}>
+      "All {points.with_commas()}"
+    </button>
+  </div>
+}
+
+view Terms(stake: Stake, payout: Int) {
+  <dl class="terms">
+    <div>
+      <dt>"If you're right, you get back"</dt><dd>{payout.with_commas()}</dd>
+    </div>
+    <div>
+      <dt>"That's a gain of"</dt><dd class="success">{(payout - stake).with_commas()}</dd>
+    </div>
+  </dl>
 }
