@@ -176,6 +176,16 @@ test "the slip adds a guess to those that are already on its answer" with test_t
   })
 }
 
+test "the slip says what a stake pays when it's typed with a comma" with test_tabs {
+  play(() => {
+    (_, id) = published_serial()
+    tab = joined("ann").open_tab("/serials/{id}")
+    tab.click(back_edmund)
+    tab.type("Your stake", "1,000")
+    expect tab.texts(css(".terms dd")) == ["2,000", "1,000"]  // 500 × log2(16)
+  })
+}
+
 test "a stake that's too small or too large is explained" with test_tabs {
   play(() => {
     ((_, id), ann) = (published_serial(), joined("ann"))
