@@ -186,6 +186,43 @@ test "the slip says what a stake pays when it's typed with a comma" with test_ta
   })
 }
 
+// Writes a number in the digits that begin at `zero`, with a mark after the thousands.
+fn written(number: Int, zero: Char, mark: Str) -> Text {
+  var text = ""
+  for digit in number.with_commas().bytes {
+    if digit == ',' { text.add(mark) } else { text.push_char(Char(Int(zero) + Int(digit - '0'))) }
+  }
+
+  text
+}
+
+test "however a stake is written, it's taken exactly when the slip shows its terms" with test_tabs {
+  set_time_limit(2m)
+  (stake, mark) = each(
+    (9, ""),
+    (250, ""),
+    (1_001, ","),
+    (1_000, ""),
+    (1_000, ","),
+    (1_000, "."),
+    (1_000, " "),
+    (1_000, "\u{a0}"),
+  )
+  typed = written(stake, each('0', '０', '٠'), mark) + each("", "\u{a0}")
+  play(() => {
+    ((_, id), ann) = (published_serial(), joined("ann"))
+    tab = ann.open_tab("/serials/{id}")
+    tab.click(back_edmund)
+    tab.type("Your stake", typed)
+    shown = tab.texts(css(".terms dd"))
+    tab.click("Back it")
+    made = ann.send(Server.guessing.mine(id)).map(it => it.bet)
+    expect shown
+      == made.flat_map(bet => [bet.payout.with_commas(), (bet.payout - stake).with_commas()])
+    expect made.all(bet => bet.stake == stake)
+  })
+}
+
 test "a stake that's too small or too large is explained" with test_tabs {
   play(() => {
     ((_, id), ann) = (published_serial(), joined("ann"))
