@@ -18,8 +18,7 @@ pub view GuessSlip(serial: Listing, promised: Promised, odds: Odds, pick: Pick, 
 
   // These have to outlast the form, which goes while there's an obstacle.
   live decision = calls.deciding_on(@price)
-  var typed = "{@points.clamp(min_stake, 50)}"
-  live amount = Stake.of(@typed.trim().to_int() else 0)
+  var typed: Int? = @points.clamp(min_stake, 50)
 
   action place(stake: Stake) {
     skip if running
@@ -46,8 +45,8 @@ pub view GuessSlip(serial: Listing, promised: Promised, odds: Odds, pick: Pick, 
             <input name="stake" inputmode="numeric" value={edit @typed} data-never-store="" autofocus/>
           </label>
         </div>
-        <UsualStakes points={@points} on.choose={@typed = "{value}"}/>
-        if @amount is some(stake) and stake <= @points {
+        <UsualStakes points={@points} on.choose={@typed = value}/>
+        if @typed is some(stake) and min_stake <= stake <= @points {
           payout = bets.payout(@price, stake)
           <Terms stake={stake} payout={payout}/>
           <Ripples plot={serial.plot} promised={promised} odds={odds} pick={pick} payout={payout}/>
