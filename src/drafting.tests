@@ -93,6 +93,22 @@ test "two answers that are the same are refused, and the typing stays" with test
   })
 }
 
+test "a click beside the dialog doesn't throw away a question, but Escape still cancels it"
+    with test_tabs {
+  play(() => {
+    (eve, id) = new_serial()
+    tab = eve.open_tab("/serials/{id}/desk")
+    tab.click("Add a question")
+    tab.type("Question", "Who is the ghost?")
+    tab.point_at(css("dialog"), -30.0, 10.0)
+    tab.pointer_down()
+    tab.pointer_up()
+    expect tab.count(css("dialog")) == 1 and tab.value("Question") == "Who is the ghost?"
+    tab.press("escape")
+    expect tab.count(css("dialog")) == 0
+  })
+}
+
 test "a draft can't grow too large to price" {
   play(() => {
     (eve, id) = new_serial()
