@@ -49,5 +49,6 @@ The brief leaves these open. Each has the answer that the app gives today.
 - The standings go by what came back from settled guesses, less their stakes. They list only readers who have a settled guess, and those who are level share a place.
 - Guessing closes for a whole serial, at once or at a set time. Posting a chapter opens it again, and clears that time.
 - A question has 2 to 6 answers. A serial has up to 40 questions and 80 links, and its open and drafted questions make up to 2,000 combinations.
+- A click beside a dialog only closes the slip. An editor's forms stay open until Cancel or Escape.
 - A draft can't be published if one of its answers could never be right. Removing a drafted answer removes its links.
 - A chart shows up to 80 of a question's moves, evenly spaced. A settled question's has one more, to 100% or 0%, and a called-off one's just stops.

@@ -7,7 +7,7 @@ import ./layout { Field, FormButtons }
 pub view CoverDialog(serial: Listing, on.close) {
   var cover = Draft.of(serial.cover)
 
-  <dialog.Dialog aria-label="Edit the cover" on.close={on.close()}>
+  <dialog.AlertDialog aria-label="Edit the cover" on.close={on.close()}>
     <h2>"Edit the cover"</h2>
     <form
       edits={edit @cover}
@@ -21,5 +21,5 @@ pub view CoverDialog(serial: Listing, on.close) {
       <label>"What it's about" <textarea rows="3" value={edit @cover.blurb}></textarea></label>
       <FormButtons action="Save" on.cancel={on.close()}/>
     </form>
-  </dialog.Dialog>
+  </dialog.AlertDialog>
 }

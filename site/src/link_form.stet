@@ -19,7 +19,7 @@ pub view NewLinkDialog(id: Text, questions: List<Question>, on.close) {
     await on.close()
   }
 
-  <dialog.Dialog class="link-dialog" aria-label="New link" on.close={on.close()}>
+  <dialog.AlertDialog class="link-dialog" aria-label="New link" on.close={on.close()}>
     <h2>"What can't happen together?"</h2>
     <p class="muted">"Choose answers to two or more questions. No ending will have all of them."</p>
     <form on.submit={add(form)}>
@@ -43,5 +43,5 @@ pub view NewLinkDialog(id: Text, questions: List<Question>, on.close) {
       <Field label="Why not? Readers will see this." name="reason" placeholder="Optional"/>
       <FormButtons action="Mark as impossible" on.cancel={on.close()}/>
     </form>
-  </dialog.Dialog>
+  </dialog.AlertDialog>
 }

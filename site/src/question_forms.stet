@@ -11,7 +11,7 @@ pub view NewQuestionDialog(id: Text, on.close) {
     for answer_id in 1..=2 { new.answers.add().id.set(answer_id) }
   })
 
-  <dialog.Dialog aria-label="New question" on.close={on.close()}>
+  <dialog.AlertDialog aria-label="New question" on.close={on.close()}>
     <h2>"New question"</h2>
     <form
       edits={edit @wording}
@@ -24,13 +24,13 @@ pub view NewQuestionDialog(id: Text, on.close) {
       <WordingFields wording={edit @wording}/>
       <FormButtons action="Add to the draft" on.cancel={on.close()}/>
     </form>
-  </dialog.Dialog>
+  </dialog.AlertDialog>
 }
 
 pub view RewordDialog(id: Text, question: Question, on.close) {
   var wording = Draft.of(question.wording)
 
-  <dialog.Dialog aria-label="Edit the question" on.close={on.close()}>
+  <dialog.AlertDialog aria-label="Edit the question" on.close={on.close()}>
     <h2>"Edit the question"</h2>
     <form
       edits={edit @wording}
@@ -43,7 +43,7 @@ pub view RewordDialog(id: Text, question: Question, on.close) {
       <WordingFields wording={edit @wording}/>
       <FormButtons action="Save" on.cancel={on.close()}/>
     </form>
-  </dialog.Dialog>
+  </dialog.AlertDialog>
 }
 
 view WordingFields(edit wording: Draft<Wording>) {

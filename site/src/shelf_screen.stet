@@ -70,7 +70,7 @@ view SerialCard(serial: Listing) {
 }
 
 view NewSerialDialog(on.close) {
-  <dialog.Dialog aria-label="Start a serial" on.close={on.close()}>
+  <dialog.AlertDialog aria-label="Start a serial" on.close={on.close()}>
     <h2>"Start a serial"</h2>
     <form
       on.submit={
@@ -82,5 +82,5 @@ view NewSerialDialog(on.close) {
       <label>"What it's about" <textarea name="blurb" rows="3"></textarea></label>
       <FormButtons action="Start the serial" on.cancel={on.close()}/>
     </form>
-  </dialog.Dialog>
+  </dialog.AlertDialog>
 }
