@@ -1,8 +1,14 @@
 // Tries the screens on a phone.
-import test_tabs { css }
+import calls { Seen }
+import test_tabs { BrowserTab, css }
 import server/scenarios
-import ./drafting { new_serial, worded }
+import ./account { signed_in }
+import ./chapters { revealing }
+import ./drafting { cook, dead, edmund, new_serial, publish_draft, wedding, worded }
+import ./guessing { back }
 import ./main { play }
+import ./people { invited }
+import ./serials { Cover }
 
 with scenarios
 
@@ -22,5 +28,72 @@ test "the link form shows the whole of a long answer" with test_tabs {
     tab.resize(390, 800)
     tab.click("Add a link")
     expect not tab.overflows_horizontally(css("dialog"))
+  })
+}
+
+// Text of just that length, which ends in `n`.
+fn filled(word: Str, length: Size, n: Int = 0) -> Text {
+  "{word.repeat(length).first_bytes(length - 1)}{n}"
+}
+
+// Returns the id of a serial with every kind of text at its longest, in which Ann has won a guess.
+fn longest_serial(word: Str) -> Text {
+  (admin, ann) = (signed_in("admin"), invited("ann", shown_as: filled(word, 100)).0)
+  id = admin.send(Server.serials.start(Cover { title: filled(word, 80), blurb: filled(word, 600) }))
+  answers = List.filled_by(3, n => filled(word, 60, n))
+  ask = List.filled_by(4, n => worded(filled(word, 120, n), answers.map(answer => answer[..])))
+  for wording in ask[..3] { admin.send(Server.drafting.add_question(id, wording)) }
+  admin.send(Server.drafting.add_link(id, [edmund, dead], filled(word, 200)))
+  publish_draft(admin, id)
+  admin.send(Server.drafting.add_question(id, ask[3]))
+  admin.send(Server.drafting.add_link(id, [cook, dead], filled(word, 200)))
+  back(ann, id, wedding, 100)
+  (title, recap) = (filled(word, 80), filled(word, 600))
+  admin.send(Server.chapters.post(id, Seen.of(0), [revealing(wedding)], title, recap))
+  id
+}
+
+fn is_too_wide(tab: BrowserTab) -> Bool {
+  tab.overflows_horizontally(css(if tab.count(css("dialog")) > 0 { "dialog" } else { "html" }))
+}
+
+test "every screen and dialog fits, with the longest text that's allowed" with test_tabs {
+  set_time_limit(5m)
+  word = each("Was the letter sent? ", "W")
+  play(() => {
+    id = longest_serial(word)
+    (reader, editor) = (signed_in("ann").open_tab("/"), signed_in("admin").open_tab("/people"))
+    var too_wide = List<Text>()
+    for tab in [copy reader, copy editor] {
+      tab.resize(390, 800)
+      if is_too_wide(tab) { too_wide.push(tab.address()) }
+    }
+
+    for section in ["/trends", "/guesses", "/standings", "/chapters", ""] {
+      reader.visit("/serials/{id}{section}")
+      if is_too_wide(reader) { too_wide.push(reader.address()) }
+    }
+
+    reader.click(css(".question:first-child li:last-child button"))
+    if is_too_wide(reader) { too_wide.push("the slip") }
+
+    editor.visit("/serials/{id}/desk")
+    if is_too_wide(editor) { too_wide.push(editor.address()) }
+    editor.type("Chapter title", filled(word, 80))
+    editor.type(filled(word, 120), filled(word, 60))
+    asked = filled(word, 120, 3)
+    for button in [
+      "Edit the cover",
+      "Post the chapter",
+      "Add a link",
+      "Edit {asked}",
+      "Remove {asked}",
+    ] {
+      editor.click(button)
+      if is_too_wide(editor) { too_wide.push(button) }
+      editor.press("escape")
+    }
+
+    expect too_wide.is_empty()
   })
 }
