@@ -1,4 +1,5 @@
 .board { display: grid; grid-template-columns: minmax(0, 1fr) 19rem; gap: 2rem; align-items: start }
+.latest { overflow-wrap: anywhere }
 aside { display: grid; gap: 1.75rem }
 aside section { display: grid; gap: 0.4rem; margin: 0; padding: 0; border: 0 }
 aside section > * { margin: 0 }

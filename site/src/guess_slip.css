@@ -1,5 +1,5 @@
 /* It hangs from the top, so the stake stays put as the list below it grows and shrinks. */
-.slip { --gap: 0.75rem; width: 31rem; margin-top: 4dvh; overflow-wrap: anywhere }
+.slip { --gap: 0.75rem; width: 31rem; margin-top: 4dvh }
 
 /* A refusal goes on the label's line. If it took up room, the buttons would move from under a click. */
 .stake-field { position: relative }
