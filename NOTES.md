@@ -36,6 +36,7 @@ The brief leaves these open. Each has the answer that the app gives today.
 - Only a serial's editors change it, and only while they have the role.
 - A published question, link or chapter is never reworded or removed, unless its whole serial is deleted before anyone has guessed.
 - A question is only settled by a chapter that names it. It stays settled, and is never settled in a way that was marked impossible.
+- Guessing only opens again when an editor asks for that, or posts a chapter.
 - No two questions in a serial have the same id.
 - Publishing more questions or links never rules out an answer that was still possible.
 

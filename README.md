@@ -35,6 +35,7 @@ Anyone can join as a reader, unless share/joining.stet says otherwise. Admins ma
   - change or remove a guess, or delete a serial that has one;
   - change what's promised on an answer, except by a guess's payout;
   - change a serial or its draft for anyone but its editors, or add someone who has played it to them;
+  - open or close the guessing as part of another edit to the serial, unless that's a chapter;
   - alter a published question, link or chapter, undo a settlement, or leave no ending possible;
   - rule out an answer without a chapter, settle a question without a chapter that names it, or slip a question or a link in with a chapter.
 - Those rules share helpers with the mutations. The ones that add up a reader's points, gather what's promised, look up who edits or has played a serial, and find the answers that a draft rules out are each proved against a plain definition. The weights and the payouts aren't (see below).

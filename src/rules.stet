@@ -73,6 +73,17 @@ fn keep_editor_rules(before: State, after: State, edit tx: saved_state.Tx) {
   kept_editors =
     tx.keeps_rule("only an admin who hasn't played can join a serial's editors", are_vetted)
   proved require kept_editors
+
+  // If another edit opened the guessing, a chapter's first readers could bet on what they know.
+  is_deliberate = all_edits(before, after, (was, now) => {
+    now.closes_at == was.closes_at
+      or now.chapters.size > was.chapters.size
+      or now == Serial { ..copy was, closes_at: now.closes_at }
+  })
+
+  kept_closing =
+    tx.keeps_rule("no edit but a chapter changes the closing time as well", is_deliberate)
+  proved require kept_closing
 }
 
 fn keep_plot_rules(before: State, after: State, edit tx: saved_state.Tx) {

@@ -236,6 +236,19 @@ test "no guess is taken once guessing has closed" {
     == "no guess is taken once guessing has closed"
 }
 
+test "no edit but a chapter changes the closing time as well" {
+  expect broken_by_editing(it => it.closes_at = none) == ""
+  expect broken_by_editing(it => {
+    add_chapter(edit it, [])
+    it.closes_at = none
+  }) == ""
+
+  expect broken_by_editing(it => {
+    it.cover.title = "The Will"
+    it.closes_at = none
+  }) == "no edit but a chapter changes the closing time as well"
+}
+
 test "only an admin who hasn't played can join a serial's editors, and nobody leaves them" {
   rule = "only an admin who hasn't played can join a serial's editors"
   expect broken_by("fay", :admin, db => set_editors(edit db, ["eve", "fay"])) == ""
