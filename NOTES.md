@@ -3,11 +3,14 @@
 ## Open questions
 The brief leaves these open. Each has the answer that the app gives today.
 
+- **Should links outlast a question that's called off?** They don't, and that can break the brief's rule as a reader would see it. Say A requires B, and B requires C. If B's question is called off, A can be shown at 83% and C at 50%, and the editor isn't warned. That's right if the story broke a link, but wrong if it just never answers B. The alternative is a second way to call a question off, which keeps its links.
 - **May an editor play in someone else's serial?** No. Colleagues talk, so "the editor can never play" is read strictly, and covers every editor and admin.
 - **What if the story does something that was marked impossible?** The editor can't settle it that way. They call the question off, which gives its stakes back and lifts the links that mention it.
 - **Can a settlement be undone?** No, since the winnings may have been spent. The editor is asked to confirm it first.
-- **Can an editor play from a second account?** Nothing can tell that two addresses are one person's. If that matters, turn off joining in share/joining.stet, and invite the readers.
+- **Can an editor play from a second account?** Yes, since nothing can tell that two addresses are one person's. Turning off joining in share/joining.stet doesn't stop them, since an editor can invite readers. The alternative is to turn it off, and let only admins invite. A reader can likewise lose points from a second account to improve their own price.
 - **Should the odds hold still when links are published, or a question is called off?** They don't, since every answer is priced from the endings as they now are. A reader who has already guessed may then be able to back the other side for a sure profit. It takes no points from anyone else, but it counts in the standings.
+- **Should the charts share one time axis?** They don't. Each spreads its own question's moves across its width, so only their ends can be compared, and further left an answer's line may be above one that it requires. "Chance then" is likewise from each guess's own moment. A shared axis would need a time on each saved reading.
+- **May whoever runs the server know who guessed?** They can. Its data has every guess, and its log says who made one and when.
 
 ## Rules that must always hold
 
@@ -20,7 +23,7 @@ The brief leaves these open. Each has the answer that the app gives today.
 - Nobody sees who backed an answer until its question is settled, not even the editor. If it's called off, they never do.
 
 ### The odds
-- An answer is never shown as likelier than another that it logically requires.
+- An answer is never shown as likelier than another that it logically requires, by the links that still stand.
 - The figures that Trends gives for "now" are today's prices, and so is the end of each chart, unless its question was called off.
 - Every answer is priced from the endings that are still possible, and at least one always is.
 

@@ -21,12 +21,12 @@ Anyone can join as a reader, unless share/joining.stet says otherwise. Admins ma
 
 **The odds**
 - The endings that are priced are exactly those that fit the settled questions and break no link.
-- An answer's price, its bar and its figure as a reader sees it, "<1%" and ">99%" included, are never above those of an answer that it requires. Nor is the favorite ending's price above its answers'. This compares prices at one moment, so it doesn't cover the "Chance then" of two guesses, or earlier points on two charts.
+- An answer's price, its bar and its figure as a reader sees it, "<1%" and ">99%" included, are never above those of an answer that it requires. Nor is the favorite ending's price above its answers'. **"Requires" goes by the links that still stand, and calling a question off lifts its links,** even those that chained two other answers together. This also compares prices at one moment, so it doesn't cover the "Chance then" of two guesses, or earlier points on two charts.
 - A figure is within half a point of its price. Only an impossible answer is priced at nothing or shown as 0%, and only an inevitable one as certain or 100%.
 - Any mutation that can move a serial's odds, or touches its readings, leaves each open question's last reading at today's prices. Trends is sent that reading, however long the history, for its "now" figures. A settled question's chart ends at today's prices too, so the ends of any two charts can be compared, unless a question was called off.
 
 **Guessing and editing**
-- A guess is accepted exactly when it's fair. That's when a reader who has never edited the serial backs an answer to an open question, before guessing closes, at the price that it has now, with points that they have, and with something to win. It's saved as it was asked for, and costs just its stake.
+- A guess is accepted exactly when it's fair. That's when a reader who has never edited the serial backs an answer to an open question, before guessing closes, at the price that it has now, with points that they have, and with something to win. It's saved as it was asked for, and costs just its stake. That the page sends the price that the reader saw is only tested.
 - A chapter is accepted exactly when one of the serial's editors has seen all the earlier ones, something has been published, and each verdict calls off a different open question or gives it one of its own answers, leaving some ending possible. It settles just what they chose, and opens the guessing again.
 - Publishing adds just the draft that the editor saw, and only if every answer in it could be right. Closing saves the time that was asked for. The page asks before it posts, publishes or deletes a serial.
 - No mutation, including any that's added later, can:
@@ -60,7 +60,7 @@ The store refuses a change that breaks either of these, but neither is proved. T
 - Drafting, the limits on a serial's size, and that any fair request other than a guess or a chapter succeeds.
 - That no mutation's reply gives away a draft, and that no reply gives away an unpublished serial, or who made a guess that's open or called off.
 - Accounts, and who may give out roles.
-- That each screen draws the right figure beside the right answer, and that the slip sends the price that it showed.
+- That each screen draws the right figure beside the right answer, and fits a phone. That the slip shows the terms of any stake that it sends, and stops a press if the price has moved since it opened.
 - Readers acting at once, stale screens, lost replies, crashes and restarts. test/largest.mjs tries the largest serial on the built server.
 
 ## Putting it online

@@ -26,6 +26,16 @@ test "a settled question's guesses stop counting, however large they were" {
   expect percents(plot, promised) == [[0, 100], [20, 80], [50, 50]]
 }
 
+// This is an open question in NOTES.md.
+test "calling a question off breaks a chain of links that ran through it" {
+  // Each question's first answer requires the next one's.
+  var plot = plot_of([2, 2, 2], [[pick(1, 1), pick(2, 2)], [pick(2, 1), pick(3, 2)]])
+  promised = promising([(pick(1, 1), 1_160)])
+  expect percents(plot, promised) == [[62, 38], [75, 25], [87, 13]]
+  plot.questions[1].outcome = :called_off
+  expect percents(plot, promised) == [[83, 17], [0, 0], [50, 50]]
+}
+
 test "a long shot isn't written as 0%, or a near thing as 100%" {
   odds = Odds(plot_of([2]), promising([(pick(1, 1), 1_000_000)]))
   expect percent_text(odds.price(pick(1, 1))) == ">99%"

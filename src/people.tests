@@ -1,6 +1,8 @@
 import test_tabs { open_tab }
 import server/scenarios { TestClient, anonymous, checkpoint }
 import ./account { mailed_code, signed_in }
+import ./drafting { cook, published_serial }
+import ./guessing { back, points }
 import ./main { play }
 import ./people
 import ./reset
@@ -47,6 +49,18 @@ test "editors can't give a role, or change their equals or an admin" with scenar
     for person in ann.send(Server.people.list()) {
       expect ann.send(Server.people.set_disabled(person.id, true)) fails e and e.kind is :forbidden
     }
+  })
+}
+
+// This is an open question in NOTES.md.
+test "an editor can invite a second address of their own, and play from it" with scenarios {
+  play(() => {
+    ((eve, id), since) = (published_serial(), checkpoint())
+    eve.send(Server.people.invite("Evie", "evie@example.com", :reader))
+    anonymous().send(Server.reset.set_password(mailed_code("evie", since), "a-password"))
+    evie = signed_in("evie")
+    back(evie, id, cook, 100)
+    expect points(evie, id) == 900
   })
 }
 
