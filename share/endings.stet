@@ -75,11 +75,3 @@ pub proof fn has_only_offered_answers(plot: Plot, ending: Ending) {
   require is_possible(plot, ending)
   claim every pick in ending { plot.offers(pick) }
 }
-
-pub proof fn has_what_was_settled(plot: Plot, ending: Ending, question: Question, truth: Int) {
-  require plot.has_distinct_ids(), is_possible(plot, ending)
-  require plot.questions.has(question), question.outcome == :settled(truth)
-  claim every answer: Int {
-    ending.has(Pick { question: question.id, answer }) == (answer == truth)
-  }
-}

@@ -179,8 +179,6 @@ pub proof fn settling_gives_certainty(
   prove is_possible(plot, possible_endings(plot)[0])
   prove every ending: Ending {
     if is_possible(plot, ending) { ending.has(pick) == (answer == truth) }
-  } by {
-    if is_possible(plot, ending) { endings.has_what_was_settled(plot, ending, question, truth) }
   }
 
   proof only_logic_gives_certainty(plot, promised, pick)
