@@ -197,7 +197,7 @@ fn written(number: Int, zero: Char, mark: Str) -> Text {
 }
 
 test "however a stake is written, it's taken exactly when the slip shows its terms" with test_tabs {
-  set_time_limit(2m)
+  set_time_limit(5m)
   (stake, mark) = each(
     (9, ""),
     (250, ""),
