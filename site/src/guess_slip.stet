@@ -42,7 +42,13 @@ pub view GuessSlip(serial: Listing, promised: Promised, odds: Odds, pick: Pick, 
         <div class="stake-field">
           <label>
             "Your stake"
-            <input name="stake" inputmode="numeric" value={edit @typed} data-never-store="" autofocus/>
+            <input
+              name="stake"
+              inputmode="numeric"
+              value={edit @typed}
+              data-never-store=""
+              autofocus
+            />
           </label>
         </div>
         <UsualStakes points={@points} on.choose={@typed = value}/>
