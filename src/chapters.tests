@@ -20,6 +20,9 @@ pub fn calling_off(pick: Pick) -> Verdict {
   Verdict { question: pick.question, outcome: :called_off }
 }
 
+// So far, an editor has only one way to call a question off.
+pub fn never_answering(pick: Pick) -> Verdict { calling_off(pick) }
+
 fn posting(client: TestClient, id: Str, verdicts: List<Verdict>) -> ExportCall<()> {
   count: Int = client.send(Server.serials.one(id)).chapters.size
   Server.chapters.post(id, Seen.of(count), verdicts, "Chapter {count + 1}", "")

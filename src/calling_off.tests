@@ -1,0 +1,87 @@
+// The two reasons for calling a question off.
+import test_tabs { css }
+import server/scenarios { TestClient }
+import ../share/plot { Pick }
+import ./account { joined }
+import ./chapters { never_answering, post_chapter, revealing }
+import ./drafting { new_serial, publish_draft, worded }
+import ./guessing { back, backing, points, price_of }
+import ./main { play }
+import ./serials
+import ./standings
+
+with scenarios
+
+const a_yes = Pick { question: 1, answer: 1 }
+const b_yes = Pick { question: 2, answer: 1 }
+const b_no = Pick { question: 2, answer: 2 }
+const c_yes = Pick { question: 3, answer: 1 }
+const c_no = Pick { question: 3, answer: 2 }
+
+// Yes to A requires yes to B, which requires yes to C. Ann has staked 500 on A's yes. Returns the
+// editor, Ann and the serial's id.
+fn chain() -> (TestClient, TestClient, Text) {
+  ((eve, id), ann) = (new_serial(), joined("ann"))
+  for text in ["A?", "B?", "C?"] {
+    eve.send(Server.drafting.add_question(id, worded(text, ["Yes", "No"])))
+  }
+
+  eve.send(Server.drafting.add_link(id, [a_yes, b_no], "A needs B."))
+  eve.send(Server.drafting.add_link(id, [b_yes, c_no], "B needs C."))
+  publish_draft(eve, id)
+  expect ann.send(backing(ann, id, a_yes, 500)).payout == 1_160
+  (eve, ann, id)
+}
+
+// The ids of some answers in the example.
+const edmund_sent_it = Pick { question: 1, answer: 3 }
+const survived = Pick { question: 2, answer: 1 }
+const julian = Pick { question: 3, answer: 2 }
+
+// The example, once Edmund has been settled as the sender.
+fn unmasked() -> (TestClient, Text) {
+  (eve, _) = new_serial()
+  id = eve.send(Server.serials.start_example())
+  publish_draft(eve, id)
+  post_chapter(eve, id, [revealing(edmund_sent_it)])
+  (eve, id)
+}
+
+// The figures on the board, for each open question's answers in turn.
+fn chances(client: TestClient, id: Str) -> List<Text> {
+  client.open_tab("/serials/{id}").texts(css(".chance"))
+}
+
+// ## The story never answers it
+
+test "the other answers keep their prices, and it takes no more guesses" with test_tabs {
+  play(() => {
+    (eve, ann, id) = chain()
+    before = [a_yes, c_yes].map(pick => price_of(ann, id, pick))
+    post_chapter(eve, id, [never_answering(b_yes)])
+    expect chances(ann, id) == ["62%", "38%", "87%", "13%"]
+    expect [a_yes, c_yes].map(pick => price_of(ann, id, pick)) == before
+    expect back(ann, id, b_yes, 50) fails e and e.message.contains("has been called off")
+  })
+}
+
+test "its guesses are refunded and count for nothing, but the prices that they moved stay"
+    with test_tabs {
+  play(() => {
+    ((eve, ann, id), bo) = (chain(), joined("bo"))
+    expect bo.send(backing(bo, id, b_no, 200)).payout == 593
+    expect chances(ann, id) == ["47%", "53%", "57%", "43%", "78%", "22%"]
+    post_chapter(eve, id, [never_answering(b_yes)])
+    expect chances(ann, id) == ["47%", "53%", "78%", "22%"]
+    expect points(bo, id) == 1_100 and bo.send(Server.standings.list(id)).is_empty()
+  })
+}
+
+test "an answer that was ruled out by way of it stays ruled out" with test_tabs {
+  play(() => {
+    ((eve, id), ann) = (unmasked(), joined("ann"))
+    post_chapter(eve, id, [never_answering(survived)])
+    expect chances(ann, id)[..3] == ["50%", "0%", "50%"]
+    expect back(ann, id, julian, 50) fails e and e.message.contains("has been ruled out")
+  })
+}
