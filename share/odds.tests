@@ -1,4 +1,4 @@
-import ./plot { pick, plot_of }
+import ./plot { Sketch, never_answered, pick, plot_of }
 
 fn percents(plot: Plot, promised: Promised) -> List<List<Int>> {
   odds = Odds(plot, promised)
@@ -34,6 +34,22 @@ test "calling a question off breaks a chain of links that ran through it" {
   expect percents(plot, promised) == [[62, 38], [75, 25], [87, 13]]
   plot.questions[1].outcome = :called_off
   expect percents(plot, promised) == [[83, 17], [0, 0], [50, 50]]
+}
+
+test "no other price moves by a millionth when the story never answers a question" (
+  sketch: Sketch,
+) {
+  plot = sketch.plot()
+  before = Odds(plot, sketch.promised())
+  for i, question in plot.questions {
+    if question.outcome is not :open { continue }
+    var later = copy plot
+    later.questions[i].outcome = never_answered
+    after = Odds(later, sketch.promised())
+    for other in plot.picks().filter(it => it.question != question.id) {
+      expect after.price(other) == before.price(other)
+    }
+  }
 }
 
 test "a long shot isn't written as 0%, or a near thing as 100%" {

@@ -17,6 +17,45 @@ pub fn plot_of(sizes: [Int], links: [List<Pick>] = []) -> Plot {
   plot
 }
 
+// So far, there's only one way to call a question off.
+pub const never_answered = Outcome.called_off
+
+// What a generated plot is made from. A link has two or three answers.
+pub type Sketch { questions: [SketchedQuestion; 5], links: List<(u8, u8, u8?)> }
+  where links.size <= 6
+
+data SketchedQuestion { has_third_answer: Bool, turn: Turn, amounts: [u8; 3] }
+type Turn = open | still_open | first | second | never_answered | called_off
+
+pub fn Sketch.plot(self) -> Plot {
+  var plot = plot_of(@questions.map(it => if it.has_third_answer { 3 } else { 2 }))
+  picks = plot.picks()
+  for i, (first, second, third) in @links {
+    chosen = [some(first), some(second), third].filter_map(n => some(picks[(try n) % picks.size]))
+    if Set.of(chosen.map(it => it.question)).size == chosen.size { plot.links.push(Link { id: i + 1, picks: chosen }) }
+  }
+
+  for i, question in @questions {
+    plot.questions[i].outcome = match question.turn {
+      :open | :still_open => :open
+      :first => :settled(1)
+      :second => :settled(2)
+      :never_answered => never_answered
+      :called_off => :called_off
+    }
+  }
+
+  plot
+}
+
+// Many of these are multiples of 500, which put a price where any change in its rounding shows.
+pub fn Sketch.promised(self) -> Map<Pick, Int> {
+  Map.of(@plot().picks(), it => {
+    amount = Int(@questions[it.question - 1].amounts[it.answer - 1])
+    (it, if amount % 4 == 3 { amount * 7 } else { amount % 4 * 500 })
+  })
+}
+
 test "a question has 2 to 6 answers, which differ by more than their case" {
   (vicar, cook) = (Answer { id: 1, text: "The vicar" }, Answer { id: 2, text: "The cook" })
   expect Answers.of([vicar, cook]) is not none
