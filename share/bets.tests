@@ -29,7 +29,7 @@ fn bet_on(chosen: Pick, stake: Stake, promised: Size) -> Bet {
 test "points count what was won, lost, refunded and still staked" {
   var plot = plot_of([2, 2, 2])
   plot.questions[0].outcome = :settled(2)
-  plot.questions[1].outcome = :called_off
+  plot.questions[1].outcome = each(Outcome.called_off, :never_answered)
   bets = [
     bet_on(pick(1, 2), 100, 180),
     bet_on(pick(1, 1), 30, 70),

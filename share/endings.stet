@@ -1,7 +1,8 @@
 // The ways in which a story can still end.
 import ./plot { Pick, Plot, Question }
 
-// An answer to each question that hasn't been called off, in the questions' order.
+// An answer to each question, in the questions' order. One that the story never answers gets an
+// answer too, and only those that are `:called_off` get none.
 pub type Ending = List<Pick>
 
 // This is what "possible" means in the proofs: each question gets one of its answers, a settled
@@ -27,7 +28,7 @@ spec fn fits(question: Question, pick: Pick) -> Bool {
     and (if question.outcome is :settled(truth) { pick.answer == truth })
 }
 
-// No ending has an answer to a question that was called off, so its links no longer rule any out.
+// No ending has an answer to a question that's `:called_off`, so its links no longer rule any out.
 pub fn possible_endings(plot: Plot) -> List<Ending> {
   claim every ending: Ending { result.has(ending) == is_possible(plot, ending) }
 

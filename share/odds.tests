@@ -1,4 +1,4 @@
-import ./plot { Sketch, never_answered, pick, plot_of }
+import ./plot { Sketch, pick, plot_of }
 
 fn percents(plot: Plot, promised: Promised) -> List<List<Int>> {
   odds = Odds(plot, promised)
@@ -26,11 +26,12 @@ test "a settled question's guesses stop counting, however large they were" {
   expect percents(plot, promised) == [[0, 100], [20, 80], [50, 50]]
 }
 
-// This is an open question in NOTES.md.
-test "calling a question off breaks a chain of links that ran through it" {
+test "a chain of links holds through a question that's never answered, but not a broken one" {
   // Each question's first answer requires the next one's.
   var plot = plot_of([2, 2, 2], [[pick(1, 1), pick(2, 2)], [pick(2, 1), pick(3, 2)]])
   promised = promising([(pick(1, 1), 1_160)])
+  expect percents(plot, promised) == [[62, 38], [75, 25], [87, 13]]
+  plot.questions[1].outcome = :never_answered
   expect percents(plot, promised) == [[62, 38], [75, 25], [87, 13]]
   plot.questions[1].outcome = :called_off
   expect percents(plot, promised) == [[83, 17], [0, 0], [50, 50]]
@@ -44,7 +45,7 @@ test "no other price moves by a millionth when the story never answers a questio
   for i, question in plot.questions {
     if question.outcome is not :open { continue }
     var later = copy plot
-    later.questions[i].outcome = never_answered
+    later.questions[i].outcome = :never_answered
     after = Odds(later, sketch.promised())
     for other in plot.picks().filter(it => it.question != question.id) {
       expect after.price(other) == before.price(other)

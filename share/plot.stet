@@ -24,9 +24,19 @@ pub fn are_distinct(answers: [Answer]) -> Bool {
 
 pub data Wording { text: QuestionText, answers: Answers }
 
-// A question is called off if the story never answers it, or answers it in a way that wasn't
-// offered.
-pub type Outcome = open | settled(answer: Int) | called_off
+// The last two are the reasons for calling a question off, and both give its stakes back.
+pub type Outcome =
+  | open
+  | settled(answer: Int)
+  // The story broke one of its links, or gave an answer that wasn't offered. Its links are lifted.
+  | called_off
+  // Its links still hold, so every ending still gives it an answer, though nobody knows which.
+  | never_answered
+
+pub fn Outcome.is_refunded(self) -> Bool { self is :called_off | :never_answered }
+
+// Whether an ending may give the question any of its answers.
+pub fn Outcome.is_undecided(self) -> Bool { self is :open | :never_answered }
 
 pub data Question { key id: Int, wording: Wording, outcome: Outcome = :open }
 

@@ -17,9 +17,6 @@ pub fn plot_of(sizes: [Int], links: [List<Pick>] = []) -> Plot {
   plot
 }
 
-// So far, there's only one way to call a question off.
-pub const never_answered = Outcome.called_off
-
 // What a generated plot is made from. A link has two or three answers.
 pub type Sketch { questions: [SketchedQuestion; 5], links: List<(u8, u8, u8?)> }
   where links.size <= 6
@@ -32,7 +29,9 @@ pub fn Sketch.plot(self) -> Plot {
   picks = plot.picks()
   for i, (first, second, third) in @links {
     chosen = [some(first), some(second), third].filter_map(n => some(picks[(try n) % picks.size]))
-    if Set.of(chosen.map(it => it.question)).size == chosen.size { plot.links.push(Link { id: i + 1, picks: chosen }) }
+    if Set.of(chosen.map(it => it.question)).size == chosen.size {
+      plot.links.push(Link { id: i + 1, picks: chosen })
+    }
   }
 
   for i, question in @questions {
@@ -40,7 +39,7 @@ pub fn Sketch.plot(self) -> Plot {
       :open | :still_open => :open
       :first => :settled(1)
       :second => :settled(2)
-      :never_answered => never_answered
+      :never_answered => :never_answered
       :called_off => :called_off
     }
   }

@@ -20,7 +20,7 @@ pub fn size_problem(plot: Plot) -> Text? {
   if plot.links.size > max_links { return "A serial can have up to {max_links} links." }
 
   var count = 1
-  for question in plot.open_questions() {
+  for question in plot.questions.filter(it => it.outcome.is_undecided()) {
     count = min(count * question.wording.answers.size, max_endings + 1)
   }
 

@@ -70,7 +70,7 @@ pub fn verdict_problem(plot: Plot, verdicts: [Verdict]) -> Text? {
 
   endings = possible_endings(settled(plot, verdicts))
   if endings.is_empty() {
-    return "That was marked as impossible. If the story has really gone that way, call off one of the linked questions."
+    return "That was marked as impossible. If the story has really gone that way, call off one of the linked questions, and say that the story broke a link."
   }
 
   prove is_possible(settled(plot, verdicts), endings[0])

@@ -4,7 +4,7 @@ import server/scenarios { TestClient, anonymous }
 import server/two_worlds
 import ../share/plot { Pick, Question }
 import ./account { joined, signed_in }
-import ./chapters { calling_off, post_chapter, revealing }
+import ./chapters { calling_off, never_answering, post_chapter, revealing }
 import ./closing { set_closing }
 import ./drafting {
   alive, cook, dead, edmund, publish_draft, published_serial, vicar, wedding, worded,
@@ -82,7 +82,7 @@ test "nobody but its editor and the admins can tell that there's an unpublished 
 // The odds show that someone has backed the cook, but not who.
 test "nobody can tell who made a guess that's still open, not even the editor" with scenarios {
   set_time_limit(5m)
-  is_called_off = each(false, true)
+  last_verdict = each(none, some(calling_off(cook)), some(never_answering(cook)))
   two_worlds.run(play, worlds => {
     ((eve, id), ann, bo, cy) = (published_serial(), joined("ann"), joined("bo"), joined("cy"))
 
@@ -113,7 +113,7 @@ test "nobody can tell who made a guess that's still open, not even the editor" w
     back(cy, id, cook, 10)
 
     // A guess that's called off is never shown either.
-    if is_called_off { post_chapter(eve, id, [calling_off(cook)]) }
+    if last_verdict is some(verdict) { post_chapter(eve, id, [verdict]) }
     try_drafting(cy, id)
     try_drafting(eve, "none")
   })

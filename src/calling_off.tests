@@ -1,9 +1,9 @@
 // The two reasons for calling a question off.
 import test_tabs { css }
-import server/scenarios { TestClient }
+import server/scenarios { TestClient, kill, start }
 import ../share/plot { Pick }
 import ./account { joined }
-import ./chapters { never_answering, post_chapter, revealing }
+import ./chapters { calling_off, never_answering, post_chapter, revealing }
 import ./drafting { new_serial, publish_draft, worded }
 import ./guessing { back, backing, points, price_of }
 import ./main { play }
@@ -83,5 +83,62 @@ test "an answer that was ruled out by way of it stays ruled out" with test_tabs 
     post_chapter(eve, id, [never_answering(survived)])
     expect chances(ann, id)[..3] == ["50%", "0%", "50%"]
     expect back(ann, id, julian, 50) fails e and e.message.contains("has been ruled out")
+  })
+}
+
+test "a later chapter has to keep to its links, even after a restart" with test_tabs {
+  play(() => {
+    (eve, ann, id) = chain()
+    post_chapter(eve, id, [never_answering(b_yes)])
+    if each(false, true) {
+      kill()
+      start([])
+    }
+
+    before = ann.send(Server.serials.one(id))
+    expect post_chapter(eve, id, [revealing(a_yes), revealing(c_no)]) fails e
+      and e.message.ends_with("say that the story broke a link.")
+    expect ann.send(Server.serials.one(id)) == before
+    post_chapter(eve, id, [revealing(a_yes)])
+    expect chances(ann, id) == ["100%", "0%"]
+  })
+}
+
+test "so does the chapter that calls it off, and neither reason can be changed later" {
+  play(() => {
+    (eve, _, id) = chain()
+    expect post_chapter(eve, id, [
+      revealing(a_yes),
+      never_answering(b_yes),
+      revealing(c_no),
+    ]) fails e and e.message.contains("marked as impossible")
+    post_chapter(eve, id, [each(never_answering(b_yes), calling_off(b_yes))])
+    for again in [never_answering(b_yes), calling_off(b_yes), revealing(b_yes)] {
+      expect post_chapter(eve, id, [again]) fails e and e.message.contains("isn't open")
+    }
+  })
+}
+
+// ## Both reasons
+
+test "one chapter uses both reasons and settles a question, and readers are told which was which"
+    with test_tabs {
+  play(() => {
+    (eve, ann, id) = chain()
+    desk = eve.open_tab("/serials/{id}/desk")
+    desk.type("Chapter title", "The End")
+    desk.type("A?", "Yes")
+    desk.type("B?", "The story never answers it")
+    desk.type("C?", "The story broke a link, or gave another answer")
+    desk.click("Post the chapter")
+    expect desk.has_text(css("dialog"), "B? Called off as never answered, so its links still hold.")
+    desk.click("Post it")
+
+    tab = ann.open_tab("/serials/{id}/chapters")
+    expect tab.texts(css(".revelation h3")) == ["Yes", "Called off", "Called off"]
+    reasons = tab.texts(css(".revelation h3 + p"))
+    expect reasons[1].starts_with("The story never answers it.")
+    expect reasons[2].starts_with("The story broke one of its links")
+    expect points(ann, id) == 1_000 - 500 + 1_160 + 100
   })
 }

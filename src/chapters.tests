@@ -20,8 +20,9 @@ pub fn calling_off(pick: Pick) -> Verdict {
   Verdict { question: pick.question, outcome: :called_off }
 }
 
-// So far, an editor has only one way to call a question off.
-pub fn never_answering(pick: Pick) -> Verdict { calling_off(pick) }
+pub fn never_answering(pick: Pick) -> Verdict {
+  Verdict { question: pick.question, outcome: :never_answered }
+}
 
 fn posting(client: TestClient, id: Str, verdicts: List<Verdict>) -> ExportCall<()> {
   count: Int = client.send(Server.serials.one(id)).chapters.size
@@ -125,9 +126,9 @@ test "an editor posts a chapter, and a reader's open slip closes" with test_tabs
     expect desk.has_text(css(".alert"), "marked as impossible")
       and desk.is_disabled("Post the chapter")
     desk.type("Does he live?", "Still open")
-    desk.type("How does it end?", "Call it off, and refund the stakes")
+    desk.type("How does it end?", "The story broke a link, or gave another answer")
     desk.click("Post the chapter")
-    expect desk.has_text(css("dialog"), "Who sent it? Edmund. How does it end? Called off.")
+    expect desk.has_text(css("dialog"), "Who sent it? Edmund. How does it end? Called off, and")
     desk.click("Post it")
     expect desk.value("Chapter title") == ""
 

@@ -49,8 +49,9 @@ fn Model.endings(self) -> List<List<Pick>> {
   var endings: List<List<Pick>> = [[]]
   for question in @questions {
     if question.outcome is :called_off { continue }
-    picks = question.picks()
-      .filter(it => question.outcome is :open or question.outcome == :settled(it.answer))
+    picks = question.picks().filter(
+      it => question.outcome is :open | :never_answered or question.outcome == :settled(it.answer)
+    )
     endings = endings.flat_map(ending => picks.map(it => ending + [it]))
   }
 
@@ -84,7 +85,7 @@ fn payout_at(price: Int, stake: Int) -> Int {
 fn Model.is_right(self, guess: Made) -> Bool { @outcome(guess.pick) == :settled(guess.pick.answer) }
 
 fn Model.gain(self, guess: Made) -> Int {
-  if @outcome(guess.pick) is :called_off { return 0 }
+  if @outcome(guess.pick) is :called_off | :never_answered { return 0 }
   if @is_right(guess) { guess.payout - guess.stake } else { -guess.stake }
 }
 
@@ -128,6 +129,7 @@ type Step =
   | guess_twice(reader: Reader, first: u8, second: u8)
   | settle(choice: u8)
   | call_off(choice: u8)
+  | never_answer(choice: u8)
   | ask(linked_to: u8)
   | close
   | play_elsewhere(reader: Reader, choice: u8)
@@ -152,6 +154,7 @@ fn Game.take_step(edit self, step: Step) {
     }
     :settle(choice) => @decide(@model.pick(choice), :settled(@model.pick(choice).answer))
     :call_off(choice) => @decide(@model.pick(choice), :called_off)
+    :never_answer(choice) => @decide(@model.pick(choice), :never_answered)
     :ask(linked_to) => @ask(@model.pick(linked_to))
     :close => {
       set_closing(@editor, @id, :now)
@@ -219,7 +222,7 @@ fn Game.expect_agreement(self) {
   // A price is rounded up to a millionth, unless that would make it certain.
   charts = @editor.send(Server.trends.list(@id))
   for question in @model.questions {
-    if question.outcome is :called_off { continue }
+    if question.outcome is :called_off | :never_answered { continue }
     prices = question.picks().map(pick => price_of(@editor, @id, pick))
     for i, pick in question.picks() {
       over = F64(prices[i]) - @model.chance(pick) * 1e6
@@ -282,5 +285,28 @@ test "the server agrees with the model through a whole serial" with scenarios {
     :guess(:bo, 8, 10),
     :settle(5),
     :settle(8),
+  ])
+}
+
+// The sender, his survival and two later questions are linked in a chain.
+test "the server agrees with the model when the story never answers some questions" with scenarios {
+  set_time_limit(2m)
+  play_out([
+    :ask(3),
+    :ask(7),
+    :guess(:ann, 2, 100),
+    :guess(:bo, 4, 30),
+    :guess(:cy, 7, 60),
+    :never_answer(3),
+    :guess(:bo, 3, 10),
+    :never_answer(7),
+    :ask(7),
+    :settle(3),
+    :settle(10),
+    :crash,
+    :settle(2),
+    :guess(:cy, 9, 10),
+    :never_answer(5),
+    :settle(9),
   ])
 }

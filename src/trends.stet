@@ -36,9 +36,9 @@ export query list(user: User, db: State, id: Text) -> List<Trend> {
     .map(question => trend_of(db, id, serial, question))
 }
 
-// A question that was called off has no prices.
+// The chart of a question that was called off, for either reason, just stops.
 spec fn ends_at(trend: Trend, odds: Odds) -> Bool {
-  trend.question.outcome is :called_off
+  trend.question.outcome.is_refunded()
     or (trend.readings.last() is some(last) and state.are_prices(last.prices, trend.question, odds))
 }
 

@@ -82,7 +82,10 @@ view VerdictField(question: Question, endings: List<Ending>, outcome: Outcome, o
           }
         </option>
       }
-      <option value="off">"Call it off, and refund the stakes"</option>
+      <optgroup label="Call it off, and refund the stakes">
+        <option value="never">"The story never answers it"</option>
+        <option value="off">"The story broke a link, or gave another answer"</option>
+      </optgroup>
     </select>
   </label>
 }
@@ -91,13 +94,18 @@ fn option_for(outcome: Outcome) -> Text {
   match outcome {
     :open => "open"
     :called_off => "off"
+    :never_answered => "never"
     :settled(answer) => "{answer}"
   }
 }
 
 fn outcome_for(option: Str) -> Outcome {
   if option.to_int() is some(answer) { return :settled(answer) }
-  if option == "off" { :called_off } else { :open }
+  match option {
+    "off" => :called_off
+    "never" => :never_answered
+    else => :open
+  }
 }
 
 fn verdicts_of(plot: Plot, chosen: Map<Int, Outcome>) -> List<Verdict> {
@@ -113,7 +121,8 @@ fn summary(plot: Plot, verdicts: [Verdict]) -> Text {
     asked = plot.question(verdict.question)?.wording.text else ""
     match verdict.outcome {
       :settled(answer) => "{asked} {plot.answer_text(Pick { question: verdict.question, answer })}."
-      else => "{asked} Called off."
+      :never_answered => "{asked} Called off as never answered, so its links still hold."
+      else => "{asked} Called off, and any links that mention it are lifted."
     }
   })
 

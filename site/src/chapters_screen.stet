@@ -49,7 +49,13 @@ view Revelation(plot: Plot, question: Question, winners: List<Winner>) {
       <Winners winners={winners}/>
     } else {
       <h3>"Called off"</h3>
-      <p>"Every stake was given back."</p>
+      if question.outcome is :never_answered {
+        <p>"The story never answers it. Its links still hold, and every stake was given back."</p>
+      } else {
+        <p>
+          "The story broke one of its links, or gave an answer that wasn't offered. Its links were lifted, and every stake was given back."
+        </p>
+      }
     }
   </div>
 }

@@ -29,7 +29,7 @@ view TrendCard(trend: Trend) {
       match @question.outcome {
         :open => {}
         :settled(_) => <span class="badge">"Settled"</span>
-        :called_off => <span class="badge">"Called off"</span>
+        :called_off | :never_answered => <span class="badge">"Called off"</span>
       }
     </header>
     <Chart trend={trend}/>
