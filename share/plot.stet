@@ -70,6 +70,15 @@ pub fn Plot.outcome(self, question_id: Int) -> Outcome {
   @question(question_id)?.outcome else :open
 }
 
+pub fn Plot.is_undecided(self, question_id: Int) -> Bool {
+  @questions.any(question => question.id == question_id and question.outcome.is_undecided())
+}
+
+// Whether the story has given this answer.
+pub fn Plot.is_known(self, pick: Pick) -> Bool {
+  @questions.any(it => it.id == pick.question and it.outcome == :settled(pick.answer))
+}
+
 pub spec fn Plot.offers(self, pick: Pick) -> Bool {
   any question in @questions {
     question.id == pick.question

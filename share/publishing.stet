@@ -1,6 +1,7 @@
 // A draft is a Plot too. It has the questions and links that will be added to the published ones.
-import ./endings { Ending, allow, can_be_right, is_possible, possible_endings }
+import ./endings { Ending, can_be_right, is_possible }
 import ./plot { Pick, Plot }
+import ./strands { can_end, possible_answers }
 
 // Pricing goes through every ending, so these keep it quick.
 pub const max_endings = 2_000
@@ -51,17 +52,8 @@ pub fn lost_answers(was: Plot, now: Plot) -> List<Pick> {
     result.has(pick) == (can_be_right(was, pick) and not can_be_right(now, pick))
   }
 
-  (before, after) = (possible_endings(was), possible_endings(now))
-  prove every pick: Pick { allow(before, pick) == can_be_right(was, pick) }
-  prove every pick: Pick { allow(after, pick) == can_be_right(now, pick) }
-  offered = was.picks()
-  prove every ending in before {
-    every pick in ending { offered.has(pick) }
-  } by {
-    endings.has_only_offered_answers(was, ending)
-  }
-
-  offered.filter(pick => allow(before, pick) and not allow(after, pick))
+  left = possible_answers(now)
+  possible_answers(was).filter(pick => not left.has(pick))
 }
 
 // Says why this draft can't be published, if it can't.
@@ -76,8 +68,7 @@ pub fn draft_problem(published: Plot, draft: Plot) -> Text? {
 
   if draft.is_empty() { return "There's nothing in the draft to publish." }
   whole = combined(published, draft)
-  endings = possible_endings(whole)
-  if endings.is_empty() {
+  if not can_end(whole) {
     return "These links leave no possible ending. Remove one of them."
   }
 
@@ -85,7 +76,8 @@ pub fn draft_problem(published: Plot, draft: Plot) -> Text? {
     return "These links would rule out {quoted(whole, lost)}, which readers may have backed. Remove one of them."
   }
 
-  if draft.picks().first_where(pick => not allow(endings, pick)) is some(hopeless) {
+  possible = possible_answers(whole)
+  if draft.picks().first_where(pick => not possible.has(pick)) is some(hopeless) {
     return "{quoted(whole, hopeless)} could never be right. Remove that answer, or one of its links."
   }
 

@@ -1,6 +1,7 @@
 // What a chapter decides.
-import ./endings { Ending, is_possible, possible_endings }
+import ./endings { Ending, is_possible }
 import ./plot { Outcome, Pick, Plot, Question }
+import ./strands { can_end }
 
 pub data Verdict { question: Int, outcome: Outcome } where outcome is not :open
 
@@ -68,12 +69,10 @@ pub fn verdict_problem(plot: Plot, verdicts: [Verdict]) -> Text? {
     return "One of those questions isn't open, or doesn't have that answer."
   }
 
-  endings = possible_endings(settled(plot, verdicts))
-  if endings.is_empty() {
+  if not can_end(settled(plot, verdicts)) {
     return "That was marked as impossible. If the story has really gone that way, call off one of the linked questions, and say that the story broke a link."
   }
 
-  prove is_possible(settled(plot, verdicts), endings[0])
   none
 }
 

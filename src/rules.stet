@@ -101,12 +101,9 @@ fn keep_plot_rules(before: State, after: State, edit tx: saved_state.Tx) {
   kept_past = tx.keeps_rule("what's published or settled is never changed", only_grows)
   proved require kept_past
 
-  can_end = after.serials.all_new_values(
-    before.serials,
-    serial => serial.plot,
-    plot => not possible_endings(plot).is_empty(),
-  )
-  kept_ending = tx.keeps_rule("some ending is always possible", can_end)
+  has_ending =
+    after.serials.all_new_values(before.serials, serial => serial.plot, plot => can_end(plot))
+  kept_ending = tx.keeps_rule("some ending is always possible", has_ending)
   proved require kept_ending
 
   spares_answers = all_edits(before, after, (was, now) => {

@@ -8,10 +8,10 @@ import server/private_rows { Private }
 import server/saved_state
 import server/store
 import ../share/bets { Bet }
-import ../share/endings { possible_endings }
 import ../share/odds { Odds, Price, Promised }
 import ../share/plot { Pick, Plot, Question }
 import ../share/publishing
+import ../share/strands { can_end }
 import ./roles { Role }
 
 // A form shows the message that follows each `where`.

@@ -2,9 +2,9 @@
 import calls
 import widgets/dialog
 import widgets/toasts
-import ../../share/endings { Ending, allow, possible_endings }
 import ../../share/plot { Outcome, Pick, Plot, Question }
 import ../../share/settling { Verdict }
+import ../../share/strands { possible_answers }
 import ../../src/chapters { Blurb, Title }
 import ../../src/serials { Listing }
 import ./layout { Field }
@@ -14,7 +14,7 @@ pub view ChapterPanel(serial: Listing) {
   var chosen = Map<Int, Outcome>()
   live verdicts = verdicts_of(serial.plot, @chosen)
   live problem = settling.verdict_problem(serial.plot, @verdicts)
-  live endings = possible_endings(serial.plot)
+  live possible = possible_answers(serial.plot)
   live chapter_count: Int = serial.chapters.size
   live decision = calls.deciding_on(@chapter_count)
 
@@ -53,7 +53,7 @@ pub view ChapterPanel(serial: Listing) {
         for question in serial.plot.open_questions() {
           <VerdictField
             question={question}
-            endings={@endings}
+            possible={@possible}
             outcome={@chosen.get(question.id) else :open}
             on.choose={@chosen[question.id] = value}
           />
@@ -68,14 +68,14 @@ pub view ChapterPanel(serial: Listing) {
 }
 
 // An answer that's ruled out is still offered, since calling off another question may free it.
-view VerdictField(question: Question, endings: List<Ending>, outcome: Outcome, on.choose: Outcome) {
+view VerdictField(question: Question, possible: List<Pick>, outcome: Outcome, on.choose: Outcome) {
   <label>
     {question.wording.text}
     <select value={option_for(outcome)} on.change={on.choose(outcome_for(value))}>
       <option value="open">"Still open"</option>
       for answer in question.wording.answers {
         <option value={option_for(:settled(answer.id))}>
-          if allow(endings, question.pick(answer)) {
+          if possible.has(question.pick(answer)) {
             {answer.text}
           } else {
             "{answer.text} (ruled out)"

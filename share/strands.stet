@@ -1,0 +1,68 @@
+// Splits a plot into strands, which are the groups of questions that links tie together.
+//
+// Each strand ends in its own way, whatever the others do, so it can be worked out by itself. That
+// keeps the work small when a serial has many questions that the story never answers.
+import ./endings { Ending, allow, can_be_right, is_possible, possible_endings }
+import ./plot { Link, Pick, Plot }
+
+// The ids of a strand's questions.
+pub type Group = List<Int>
+
+// Its endings answer its own questions, and the settled ones.
+pub data Strand { questions: Group, endings: List<Ending> }
+
+pub fn strands_of(plot: Plot) -> List<Strand> {
+  groups(plot)
+    .map(group => Strand { questions: group, endings: possible_endings(part(plot, group)) })
+}
+
+pub fn can_end(plot: Plot) -> Bool {
+  claim result == any ending: Ending { is_possible(plot, ending) }
+
+  all_end(strands_of(plot))
+}
+
+pub fn all_end(strands: [Strand]) -> Bool { strands.all(strand => not strand.endings.is_empty()) }
+
+// The answers that haven't been ruled out, in the questions' order.
+pub fn possible_answers(plot: Plot) -> List<Pick> {
+  claim every pick: Pick { result.has(pick) == can_be_right(plot, pick) }
+
+  strands = strands_of(plot)
+  if not all_end(strands) { return [] }
+  plot.picks().filter(pick => {
+    strands.any(strand => strand.questions.has(pick.question) and allow(strand.endings, pick))
+  })
+}
+
+// A link may mention a settled question, so every part has those.
+fn part(plot: Plot, group: Group) -> Plot {
+  Plot {
+    questions: plot.questions.filter(it => it.outcome is :settled(_) or group.has(it.id)),
+    links: plot.links,
+  }
+}
+
+// The questions that are no longer undecided tie nothing together, and make one group.
+fn groups(plot: Plot) -> List<Group> {
+  ids = plot.questions.map(question => question.id)
+  decided = ids.filter(id => not plot.is_undecided(id))
+  var found: List<Group> = [decided] + ids.filter(id => plot.is_undecided(id)).map(id => [id])
+  for link in plot.links { found = merged(found, tied_by(plot, link)) }
+  found
+}
+
+// The questions whose answers would decide whether this link is broken, or none if it can't be.
+fn tied_by(plot: Plot, link: Link) -> List<Int> {
+  unknown = link.picks.filter(pick => not plot.is_known(pick)).map(pick => pick.question)
+  if unknown.all(id => plot.is_undecided(id)) { unknown } else { [] }
+}
+
+// Makes one group of all those that have any of these questions.
+fn merged(apart: [Group], tied: [Int]) -> List<Group> {
+  touched = apart.filter(group => overlaps(group, tied))
+  if touched.is_empty() { return apart }
+  apart.filter(group => not overlaps(group, tied)) + [touched.flat_map(group => group)]
+}
+
+fn overlaps(group: Group, ids: [Int]) -> Bool { group.any(id => ids.has(id)) }
