@@ -3,8 +3,12 @@
 // This is Hanson's logarithmic market maker. Each ending is weighted by how much would be paid out
 // if it came true, and an answer's price is its endings' share of all the weight. So backing an
 // answer lifts whatever goes with it, and leaves an unrelated question alone.
-import ./endings { Ending, can_be_right, is_possible, possible_endings }
+//
+// Each strand of linked questions is weighed by itself. The shares are the same as over whole
+// endings, and no other strand can move them even by their rounding.
+import ./endings { Ending, can_be_right, is_possible }
 import ./plot { Pick, Plot, Question }
+import ./strands { Group, Strand, all_end, can_end, strands_of }
 
 // An answer's odds double for each 500 points that are promised to its backers.
 pub const points_to_double = 500.0
@@ -22,15 +26,30 @@ type Weight = Int where 1 <= it <= heaviest
 
 data Weighted { ending: Ending, weight: Weight }
 
-pub type Odds { endings: List<Weighted> }
+// One strand's endings, with their weights.
+data Market { questions: Group, endings: List<Weighted> }
 
+// `open` has the ids of the open questions.
+pub type Odds { markets: List<Market>, open: List<Int> }
+
+// A question that the story never answers is weighed just as it was while it was open. Its stakes
+// have been given back, but what was promised on it still counts, or the other prices would move.
 pub fn Odds.new(plot: Plot, promised: Promised) -> Odds {
-  claim result.endings.map(it => it.ending) == possible_endings(plot)
-
-  endings = possible_endings(plot)
-  most = endings.map(ending => cost(ending, promised)).max() else 0
+  strands = strands_of(plot)
   Odds {
-    endings: endings.map(ending => Weighted {
+    markets: if all_end(strands) { strands.map(strand => Market(strand, promised)) } else { [] },
+    open: plot.open_questions().map(question => question.id),
+  }
+}
+
+fn Market.new(strand: Strand, promised: Promised) -> Market {
+  claim result.questions == strand.questions
+  claim result.endings.map(it => it.ending) == strand.endings
+
+  most = strand.endings.map(ending => cost(ending, promised)).max() else 0
+  Market {
+    questions: strand.questions,
+    endings: strand.endings.map(ending => Weighted {
       ending,
       weight: weigh(most - cost(ending, promised)),
     }),
@@ -44,18 +63,58 @@ fn weigh(points_behind: Int) -> Weight {
   (F64(heaviest) * (-F64(points_behind) / points_to_double).exp2()).to_int_clamped(1, heaviest)
 }
 
-pub fn Odds.price(self, pick: Pick) -> Price { share(@weight_of(pick), @total_weight()) }
+fn Odds.market_for(self, pick: Pick) -> read Market? {
+  @markets.first_where(market => market.questions.has(pick.question))
+}
+
+pub fn Odds.price(self, pick: Pick) -> Price {
+  market = @market_for(pick) else return 0
+  market.price(pick)
+}
 
 // Whether every ending that has `pick` has `other` too.
 pub fn Odds.forces(self, pick: Pick, other: Pick) -> Bool {
-  @endings.all(it => not it.ending.has(pick) or it.ending.has(other))
+  market = @market_for(pick) else return true
+  market.endings.all(it => not it.ending.has(pick) or it.ending.has(other))
+    or @price(other) == certain
 }
 
-pub fn Odds.ending_count(self) -> Size { @endings.size }
+fn Odds.is_in_play(self, market: Market) -> Bool { market.questions.any(id => @open.has(id)) }
+
+// This and the favorite leave out a strand once it has no open question.
+pub fn Odds.ending_count(self) -> Int {
+  var count = 1
+  for market in @markets {
+    if @is_in_play(market) { count *= market.endings.size }
+  }
+
+  count
+}
 
 // The likeliest ending and its chance, or none if there's a tie.
 pub fn Odds.favorite(self) -> (Ending, Price)? {
   // An ending requires each of its answers.
+  claim if result is some((ending, chance)) {
+    every pick in ending { chance <= @price(pick) }
+  }
+
+  var picks = Ending(), chance: Price = certain
+  for market in @markets {
+    if not @is_in_play(market) { continue }
+    (best, price) = try market.favorite()
+    picks.extend(best.filter(pick => market.questions.has(pick.question)))
+    chance = chance_of_both(chance, price)
+  }
+
+  (picks, chance)
+}
+
+// This rounds up, as `share` does.
+fn chance_of_both(one: Price, other: Price) -> Price { (one * other + certain - 1) / certain }
+
+fn Market.price(self, pick: Pick) -> Price { share(@weight_of(pick), @total_weight()) }
+
+fn Market.favorite(self) -> (Ending, Price)? {
   claim if result is some((ending, chance)) {
     every pick in ending { chance <= @price(pick) }
   }
@@ -65,11 +124,11 @@ pub fn Odds.favorite(self) -> (Ending, Price)? {
   (best.ending, share(best.weight, @total_weight()))
 }
 
-fn Odds.weight_of(self, pick: Pick) -> Int {
+fn Market.weight_of(self, pick: Pick) -> Int {
   @endings.sum(it => if it.ending.has(pick) { it.weight } else { 0 })
 }
 
-fn Odds.total_weight(self) -> Int { @endings.sum(it => it.weight) }
+fn Market.total_weight(self) -> Int { @endings.sum(it => it.weight) }
 
 // This rounds up, so that nobody can profit from the rounding. Only what's impossible costs
 // nothing, and only what's certain costs everything.
@@ -129,10 +188,6 @@ pub proof fn never_likelier_than_what_it_requires(
   claim percent(odds.price(answer)) <= percent(odds.price(required))
   claim reads_no_likelier(percent_text(odds.price(answer)), percent_text(odds.price(required)))
 
-  // Every ending that adds to the answer's weight adds to the other's too.
-  prove every it in odds.endings { is_possible(plot, it.ending) }
-  prove odds.weight_of(answer) <= odds.weight_of(required)
-  proof share_keeps_order(odds.weight_of(answer), odds.weight_of(required), odds.total_weight())
   proof figures_keep_order(odds.price(answer), odds.price(required))
 }
 
@@ -153,14 +208,6 @@ pub proof fn only_logic_gives_certainty(plot: Plot, promised: Promised, answer: 
   spec can_be_wrong = any ending: Ending { is_possible(plot, ending) and not ending.has(answer) }
   claim (price > 0) == can_be_right(plot, answer)
   claim (price == certain) == (can_be_right(plot, answer) and not can_be_wrong)
-
-  // Every possible ending has some weight, and no other has any.
-  spec odds = Odds(plot, promised)
-  prove every ending: Ending {
-    is_possible(plot, ending) == any it in odds.endings { it.ending == ending }
-  }
-
-  proof weight_is_all_or_nothing(odds, answer)
 }
 
 pub proof fn settling_gives_certainty(
@@ -170,13 +217,12 @@ pub proof fn settling_gives_certainty(
   truth: Int,
   answer: Int,
 ) {
-  require plot.has_distinct_ids(), not possible_endings(plot).is_empty()
+  require plot.has_distinct_ids(), can_end(plot)
   require plot.questions.has(question), question.outcome == :settled(truth)
 
   spec pick = Pick { question: question.id, answer }
   claim Odds(plot, promised).price(pick) == if answer == truth { certain } else { 0 }
 
-  prove is_possible(plot, possible_endings(plot)[0])
   prove every ending: Ending {
     if is_possible(plot, ending) { ending.has(pick) == (answer == truth) }
   }
@@ -184,8 +230,8 @@ pub proof fn settling_gives_certainty(
   proof only_logic_gives_certainty(plot, promised, pick)
 }
 
-proof fn weight_is_all_or_nothing(odds: Odds, answer: Pick) {
-  claim (odds.weight_of(answer) > 0) == any it in odds.endings { it.ending.has(answer) }
-  claim (odds.weight_of(answer) >= odds.total_weight())
-    == every it in odds.endings { it.ending.has(answer) }
+proof fn weight_is_all_or_nothing(market: Market, answer: Pick) {
+  claim (market.weight_of(answer) > 0) == any it in market.endings { it.ending.has(answer) }
+  claim (market.weight_of(answer) >= market.total_weight())
+    == every it in market.endings { it.ending.has(answer) }
 }

@@ -1,3 +1,4 @@
+import ./endings { possible_endings }
 import ./plot { Sketch, pick, plot_of }
 
 fn percents(plot: Plot, promised: Promised) -> List<List<Int>> {
@@ -80,4 +81,44 @@ test "the prices match a plain calculation over every ending" (amounts: [u8; 7])
   for i in 0..7 {
     expect (F64(odds.price(picks[i])) - weights[i] / total * 1e6).abs() < 1.01
   }
+}
+
+fn weight_of_all(endings: [Ending], promised: Promised) -> F64 {
+  endings.sum(ending => F64(2).pow(F64(ending.sum(it => promised.get(it) else 0)) / 500.0))
+}
+
+test "pricing each strand by itself matches weighing the whole plot's endings" (sketch: Sketch) {
+  (plot, promised) = (sketch.plot(), sketch.promised())
+  (odds, endings) = (Odds(plot, promised), possible_endings(plot))
+  for answer in plot.picks() {
+    own = endings.filter(ending => ending.has(answer))
+    if own.is_empty() {
+      expect odds.price(answer) == 0
+      continue
+    }
+
+    chance = weight_of_all(own, promised) / weight_of_all(endings, promised)
+    expect (F64(odds.price(answer)) - chance * 1e6).abs() < 1.01
+    for other in plot.picks() {
+      expect odds.forces(answer, other) == own.all(ending => ending.has(other))
+    }
+  }
+}
+
+test "the favorite and the count of endings span the strands that have an open question" {
+  var plot = linked()
+  promised = promising([(pick(1, 1), 500), (pick(3, 2), 1_000)])
+  expect Odds(plot, promised).ending_count() == 6
+  expect Odds(plot, promised).favorite() is some((ending, 400_000))  // 50% of 80%
+    and ending.sorted_by(it => it.question) == [pick(1, 1), pick(2, 1), pick(3, 2)]
+  expect Odds(plot, promising([(pick(1, 1), 500)])).favorite() is none
+
+  for i in [1, 2] { plot.questions[i].outcome = :never_answered }
+  expect Odds(plot, promised).ending_count() == 3
+  expect Odds(plot, promised).favorite() == some(([pick(1, 1), pick(2, 1)], 500_000))
+}
+
+test "a guess on one strand doesn't move another's price by a millionth" (amount: u16) {
+  promised = promising([(pick(1, 1), 1_000), (pick(2, 1), Int(amount))])
+  expect Odds(plot_of([2, 2]), promised).price(pick(1, 1)) == 800_000
 }

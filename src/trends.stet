@@ -1,8 +1,8 @@
 // How each question's odds have moved.
 import server/backend { User }
-import ../share/endings { possible_endings }
 import ../share/odds { Odds, certain }
 import ../share/plot { Question }
+import ../share/strands { can_end }
 import ./access
 import ./state { Serial, State }
 
@@ -25,7 +25,7 @@ export query list(user: User, db: State, id: Text) -> List<Trend> {
       and db.serials.row(id) is some(serial)
       and db.is_charted(id)
       and serial.plot.has_distinct_ids()
-      and not possible_endings(serial.plot).is_empty()
+      and can_end(serial.plot)
       and db.odds(id, serial) returns odds {
     every trend in result { ends_at(trend, odds) }
   }
@@ -44,9 +44,8 @@ spec fn ends_at(trend: Trend, odds: Odds) -> Bool {
 
 fn trend_of(db: State, id: Str, serial: Serial, question: Question) -> Trend {
   claim result.question == question
-  spec is_sound = serial.plot.questions.has(question)
-    and serial.plot.has_distinct_ids()
-    and not possible_endings(serial.plot).is_empty()
+  spec is_sound =
+    serial.plot.questions.has(question) and serial.plot.has_distinct_ids() and can_end(serial.plot)
   claim if is_sound and db.odds(id, serial) returns odds and db.chart_ends_at(id, question, odds) {
     ends_at(result, odds)
   }

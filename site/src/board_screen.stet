@@ -76,7 +76,7 @@ view Endings(plot: Plot, odds: Odds) {
     if @favorite is some((ending, price)) {
       <p class="muted">"The readers' favorite, at {percent_text(price)}:"</p>
       <ul>
-        for pick in ending if plot.outcome(pick.question) is :open key pick.question {
+        for pick in ending.sorted_by(it => it.question) key pick.question {
           <li><PickText plot={plot} pick={pick}/></li>
         }
       </ul>
