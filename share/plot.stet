@@ -128,10 +128,3 @@ pub fn Plot.is_kept_by(self, later: Plot) -> Bool {
 fn Question.is_kept_by(self, later: Question) -> Bool {
   later.id == @id and later.wording == @wording and (@outcome is :open or later.outcome == @outcome)
 }
-
-// Whether this link could still be broken, going by its own questions' outcomes.
-pub fn Plot.still_matters(self, link: Link) -> Bool {
-  link.picks.all(
-    pick => @outcome(pick.question) is :open or @outcome(pick.question) == :settled(pick.answer)
-  )
-}

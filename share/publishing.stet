@@ -1,9 +1,10 @@
 // A draft is a Plot too. It has the questions and links that will be added to the published ones.
 import ./endings { Ending, can_be_right, is_possible }
 import ./plot { Pick, Plot }
-import ./strands { can_end, possible_answers }
+import ./strands { can_end, possible_answers, questions_in_play }
 
-// Pricing goes through every ending, so these keep it quick.
+// Pricing goes through every ending of each strand, so these keep it quick. A strand that's no
+// longer in play was within the limit while it was, and no link can add to it.
 pub const max_endings = 2_000
 pub const max_questions = 40
 pub const max_links = 80
@@ -21,7 +22,7 @@ pub fn size_problem(plot: Plot) -> Text? {
   if plot.links.size > max_links { return "A serial can have up to {max_links} links." }
 
   var count = 1
-  for question in plot.questions.filter(it => it.outcome.is_undecided()) {
+  for question in questions_in_play(plot) {
     count = min(count * question.wording.answers.size, max_endings + 1)
   }
 

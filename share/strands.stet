@@ -3,7 +3,7 @@
 // Each strand ends in its own way, whatever the others do, so it can be worked out by itself. That
 // keeps the work small when a serial has many questions that the story never answers.
 import ./endings { Ending, allow, can_be_right, is_possible, possible_endings }
-import ./plot { Link, Pick, Plot }
+import ./plot { Link, Pick, Plot, Question }
 
 // The ids of a strand's questions.
 pub type Group = List<Int>
@@ -33,6 +33,20 @@ pub fn possible_answers(plot: Plot) -> List<Pick> {
   plot.picks().filter(pick => {
     strands.any(strand => strand.questions.has(pick.question) and allow(strand.endings, pick))
   })
+}
+
+// The open questions, and those that are never answered but that links tie to an open one, directly
+// or through others like them.
+pub fn questions_in_play(plot: Plot) -> List<Question> {
+  open = plot.open_questions().map(question => question.id)
+  ids = groups(plot).filter(group => overlaps(group, open)).flat_map(group => group)
+  plot.questions.filter(question => ids.has(question.id))
+}
+
+// The links that could still be broken, and that bear on an open question.
+pub fn links_in_play(plot: Plot) -> List<Link> {
+  ids = questions_in_play(plot).map(question => question.id)
+  plot.links.filter(link => overlaps(tied_by(plot, link), ids))
 }
 
 // A link may mention a settled question, so every part has those.

@@ -27,3 +27,36 @@ test "links are kept even when none of their questions is open" {
   plot.questions[2].outcome = :settled(2)
   expect not can_end(plot)
 }
+
+test "a chain of unanswered questions is in play only while it reaches an open one" {
+  var plot = plot_of([2, 2, 2, 2, 2], List.filled_by(3, i => [pick(i + 1, 1), pick(i + 2, 2)]))
+  plot.questions[0].outcome = :settled(1)
+  for i in [1, 2] { plot.questions[i].outcome = :never_answered }
+  expect questions_in_play(plot).map(it => it.id) == [2, 3, 4, 5]
+  expect links_in_play(plot) == plot.links
+  plot.questions[3].outcome = each(:settled(1), :settled(2), :called_off, :never_answered)
+  expect questions_in_play(plot).map(it => it.id) == [5] and links_in_play(plot).is_empty()
+}
+
+test "what's in play matches a plain search from the open questions" (sketch: Sketch) {
+  plot = sketch.plot()
+  standing = plot.links.filter(link => link.picks.all(it => match plot.outcome(it.question) {
+    :open | :never_answered => true
+    :settled(answer) => answer == it.answer
+    :called_off => false
+  }))
+
+  var reached = Set.of(plot.open_questions().map(it => it.id))
+  for _ in plot.questions {
+    for link in standing {
+      if not link.picks.any(it => reached.has(it.question)) { continue }
+      for it in link.picks {
+        if plot.outcome(it.question) is :never_answered { _ = reached.add(it.question) }
+      }
+    }
+  }
+
+  expect questions_in_play(plot) == plot.questions.filter(it => reached.has(it.id))
+  expect links_in_play(plot)
+    == standing.filter(link => link.picks.any(it => reached.has(it.question)))
+}

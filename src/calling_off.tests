@@ -37,6 +37,7 @@ fn chain() -> (TestClient, TestClient, Text) {
 const edmund_sent_it = Pick { question: 1, answer: 3 }
 const survived = Pick { question: 2, answer: 1 }
 const julian = Pick { question: 3, answer: 2 }
+const clara = Pick { question: 3, answer: 3 }
 
 // The example, once Edmund has been settled as the sender.
 fn unmasked() -> (TestClient, Text) {
@@ -116,6 +117,38 @@ test "so does the chapter that calls it off, and neither reason can be changed l
     for again in [never_answering(b_yes), calling_off(b_yes), revealing(b_yes)] {
       expect post_chapter(eve, id, [again]) fails e and e.message.contains("isn't open")
     }
+  })
+}
+
+test "readers see those of its links that bear on an open question" with test_tabs {
+  play(() => {
+    ((eve, id), ann) = (unmasked(), joined("ann"))
+    post_chapter(eve, id, [never_answering(survived)])
+    tab = ann.open_tab("/serials/{id}")
+    expect tab.count(css(".links li")) == 3
+    expect tab.texts(css(".links li:first-child .pick")) == [
+      "Who sent the letter? Edmund",
+      "Did Edmund survive the wreck? (never answered) He drowned",
+    ]
+
+    post_chapter(eve, id, [revealing(clara)])
+    expect ann.open_tab("/serials/{id}").count(css(".links li")) == 0
+  })
+}
+
+test "it counts toward the combinations only while it's tied to an open question" {
+  play(() => {
+    (eve, id) = new_serial()
+    asking = Server.drafting.add_question(id, worded("Which?", ["A", "B", "C", "D"]))
+    for _ in 0..5 { eve.send(asking) }
+    eve.send(Server.drafting.add_link(id, [a_yes, b_no], ""))
+    publish_draft(eve, id)
+    post_chapter(eve, id, [never_answering(a_yes)])
+    expect eve.send(asking) fails e and e.message.contains("over 2,000 combinations")
+
+    post_chapter(eve, id, [revealing(each(b_yes, b_no))])
+    for _ in 0..2 { eve.send(asking) }
+    expect eve.send(asking) fails e and e.message.contains("over 2,000 combinations")
   })
 }
 

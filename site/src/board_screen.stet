@@ -1,6 +1,7 @@
 // A serial's main screen: its open questions, with the odds on every answer.
 import ../../share/odds { Odds, percent_text }
 import ../../share/plot { Pick, Plot }
+import ../../share/strands { links_in_play }
 import ../../src/guessing
 import ../../src/serials { Chapter }
 import ./guess_slip { GuessSlip }
@@ -87,7 +88,7 @@ view Endings(plot: Plot, odds: Odds) {
 }
 
 view Links(plot: Plot) {
-  live links = plot.links.filter(link => plot.still_matters(link))
+  live links = links_in_play(plot)
 
   if not @links.is_empty() {
     <section>

@@ -4,7 +4,10 @@ import ../../share/plot { Link, Pick, Plot }
 // An answer such as "Yes" means nothing without its question.
 pub view PickText(plot: Plot, pick: Pick) {
   <span class="pick">
-    <small>"{plot.question_text(pick)} "</small>
+    <small>
+      "{plot.question_text(pick)} "
+      if plot.outcome(pick.question) is :never_answered { "(never answered) " }
+    </small>
     <strong>{plot.answer_text(pick)}</strong>
   </span>
 }
