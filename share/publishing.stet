@@ -62,12 +62,22 @@ pub fn draft_problem(published: Plot, draft: Plot) -> Text? {
   spec joined = combined(published, draft)
   claim (result is none)
     == (not draft.is_empty()
+      and (every link in draft.links {
+        every pick in link.picks { published.outcome(pick.question) is not :never_answered }
+      })
       and (any ending: Ending { is_possible(joined, ending) })
       and every pick: Pick {
         if can_be_right(published, pick) or draft.offers(pick) { can_be_right(joined, pick) }
       })
 
   if draft.is_empty() { return "There's nothing in the draft to publish." }
+
+  // A link may have been drafted while its question was still open.
+  linked = draft.links.flat_map(link => link.picks)
+  if linked.first_where(pick => published.outcome(pick.question) is :never_answered) is some(late) {
+    return "The story never answers “{published.question_text(late)}”, so no new link can mention it. Remove any that do."
+  }
+
   whole = combined(published, draft)
   if not can_end(whole) {
     return "These links leave no possible ending. Remove one of them."

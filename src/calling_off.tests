@@ -152,6 +152,23 @@ test "it counts toward the combinations only while it's tied to an open question
   })
 }
 
+test "no new link can mention it, even one that was drafted while it was open" with test_tabs {
+  play(() => {
+    (eve, _, id) = chain()
+    eve.send(Server.drafting.add_question(id, worded("D?", ["Yes", "No"])))
+    d_yes = Pick { question: 6, answer: 1 }
+    eve.send(Server.drafting.add_link(id, [b_no, d_yes], ""))
+    post_chapter(eve, id, [never_answering(b_yes)])
+    expect eve.send(Server.drafting.add_link(id, [b_yes, d_yes], "")) fails e and e.kind is :invalid
+    expect publish_draft(eve, id) fails e and e.message.contains("no new link can mention it")
+
+    desk = eve.open_tab("/serials/{id}/desk")
+    expect desk.has_text(css(".alert"), "The story never answers “B?”")
+    desk.click("Remove link 1")
+    publish_draft(eve, id)
+  })
+}
+
 // ## Both reasons
 
 test "one chapter uses both reasons and settles a question, and readers are told which was which"

@@ -124,6 +124,17 @@ fn keep_plot_rules(before: State, after: State, edit tx: saved_state.Tx) {
   kept_chapters = tx.keeps_rule("a chapter publishes no question or link", chapters_only_settle)
   proved require kept_chapters
 
+  // Such a link could tie two strands that no longer count toward the limit on combinations.
+  leaves_unanswered = all_edits(before, after, (was, now) => {
+    every i in was.plot.links.size..now.plot.links.size {
+      now.plot.links[i].picks.all(pick => was.plot.outcome(pick.question) is not :never_answered)
+    }
+  })
+
+  kept_unanswered =
+    tx.keeps_rule("no new link mentions a question that's never answered", leaves_unanswered)
+  proved require kept_unanswered
+
   are_announced = all_edits(before, after, (was, now) => {
     now.plot == was.plot or names_what_it_settles(was, now)
   })

@@ -123,6 +123,15 @@ test "a chapter publishes no question or link" {
   }) == "a chapter publishes no question or link"
 }
 
+test "no new link mentions a question that's never answered" {
+  var serial = letter()
+  serial.plot.questions[1].outcome = :never_answered
+  harmless = Link { id: 9, picks: [pick(1, 2), pick(2, 1)] }
+  expect broken_by("eve", :editor, serial: serial, db => {
+    _ = db.serials.update("letter", it => it.plot.links.push(harmless))
+  }) == "no new link mentions a question that's never answered"
+}
+
 fn broken_by_settling(question: Size, named: List<Int>) -> Text {
   broken_by_editing(it => {
     it.plot.questions[question - 1].outcome = :settled(1)
