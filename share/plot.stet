@@ -79,6 +79,10 @@ pub fn Plot.is_known(self, pick: Pick) -> Bool {
   @questions.any(it => it.id == pick.question and it.outcome == :settled(pick.answer))
 }
 
+pub fn Plot.has_lifted(self, link: Link) -> Bool {
+  link.picks.any(pick => @outcome(pick.question) is :called_off)
+}
+
 pub spec fn Plot.offers(self, pick: Pick) -> Bool {
   any question in @questions {
     question.id == pick.question
@@ -100,6 +104,8 @@ pub fn Plot.answer_text(self, pick: Pick) -> Text {
   question = @question(pick.question) else return ""
   question.wording.answers.first_where(answer => answer.id == pick.answer)?.text else ""
 }
+
+pub fn Plot.quoted(self, pick: Pick) -> Text { "“{@question_text(pick)} {@answer_text(pick)}”" }
 
 // Guesses, verdicts and charts name a question by its id.
 pub fn Plot.has_distinct_ids(self) -> Bool {

@@ -84,17 +84,13 @@ pub fn draft_problem(published: Plot, draft: Plot) -> Text? {
   }
 
   if lost_answers(published, whole).first() is some(lost) {
-    return "These links would rule out {quoted(whole, lost)}, which readers may have backed. Remove one of them."
+    return "These links would rule out {whole.quoted(lost)}, which readers may have backed. Remove one of them."
   }
 
   possible = possible_answers(whole)
   if draft.picks().first_where(pick => not possible.has(pick)) is some(hopeless) {
-    return "{quoted(whole, hopeless)} could never be right. Remove that answer, or one of its links."
+    return "{whole.quoted(hopeless)} could never be right. Remove that answer, or one of its links."
   }
 
   none
-}
-
-fn quoted(plot: Plot, pick: Pick) -> Text {
-  "“{plot.question_text(pick)} {plot.answer_text(pick)}”"
 }

@@ -1,6 +1,7 @@
 // What a chapter decides.
-import ./endings { Ending, is_possible }
-import ./plot { Outcome, Pick, Plot, Question }
+import ./endings { Ending, can_be_right, is_possible }
+import ./plot { Link, Outcome, Pick, Plot, Question }
+import ./publishing
 import ./strands { can_end }
 
 pub data Verdict { question: Int, outcome: Outcome } where outcome is not :open
@@ -31,6 +32,22 @@ fn decided(question: Question, verdicts: [Verdict]) -> Question {
   }
 
   question
+}
+
+// The links that these verdicts would lift, leaving out any that an earlier chapter has.
+pub fn lifted_links(plot: Plot, verdicts: [Verdict]) -> List<Link> {
+  later = settled(plot, verdicts)
+  plot.links.filter(link => later.has_lifted(link) and not plot.has_lifted(link))
+}
+
+// The answers that are ruled out now, and that would be possible again after these verdicts.
+pub fn revived_answers(plot: Plot, verdicts: [Verdict]) -> List<Pick> {
+  claim every pick: Pick {
+    result.has(pick)
+      == (can_be_right(settled(plot, verdicts), pick) and not can_be_right(plot, pick))
+  }
+
+  publishing.lost_answers(settled(plot, verdicts), plot)
 }
 
 // Each verdict is on a different open question, and calls it off or gives it one of its own

@@ -13,6 +13,7 @@
 h2, h3 { font-family: var(--font-heading); letter-spacing: 0 }
 h2 { font-size: 1.35rem }
 dialog { overflow-wrap: anywhere }
+dialog p { white-space: pre-line }  /* A question's detail may have a list in it. */
 .alert { max-width: none }
 .empty { max-width: none; border: 1px dashed var(--border); border-radius: var(--radius) }
 

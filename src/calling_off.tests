@@ -1,6 +1,6 @@
 // The two reasons for calling a question off.
-import test_tabs { css }
-import server/scenarios { TestClient, kill, start }
+import test_tabs { BrowserTab, css }
+import server/scenarios { TestClient, kill, start, wait }
 import ../share/plot { Pick }
 import ./account { joined }
 import ./chapters { calling_off, never_answering, post_chapter, revealing }
@@ -169,6 +169,76 @@ test "no new link can mention it, even one that was drafted while it was open" w
   })
 }
 
+// ## The story broke a link
+
+const broke_a_link = "The story broke a link, or gave another answer"
+
+// Goes as far as the question that the editor has to confirm.
+fn propose(editor: TestClient, id: Str, question: Str, choice: Str) -> BrowserTab {
+  desk = editor.open_tab("/serials/{id}/desk")
+  desk.type("Chapter title", "The Twist")
+  desk.type(question, choice)
+  desk.click("Post the chapter")
+  desk
+}
+
+// The lists that follow the dialog's summary, with an item for each heading and each bullet.
+fn warnings(desk: BrowserTab) -> List<Text> {
+  detail = desk.texts(css("dialog p")).join("").replace("These ", "•These ")
+  detail.split_text("•").list()[1..].map(line => Text(line.trim()))
+}
+
+test "the editor is shown the links that will be lifted, and the odds then move" with test_tabs {
+  play(() => {
+    (eve, ann, id) = chain()
+    desk = propose(eve, id, "B?", broke_a_link)
+    expect warnings(desk)
+      == ["These links will be lifted:", "“A? Yes” with “B? No”", "“B? Yes” with “C? No”"]
+    desk.click("Post it")
+    expect chances(ann, id) == ["83%", "17%", "50%", "50%"]
+
+    // Its link to B has already gone.
+    expect warnings(propose(eve, id, "A?", broke_a_link)).is_empty()
+  })
+}
+
+test "the editor is shown the answers that will be possible again" with test_tabs {
+  play(() => {
+    (eve, id) = unmasked()
+    wreck = "Did Edmund survive the wreck?"
+    desk = propose(eve, id, wreck, broke_a_link)
+    expect warnings(desk) == [
+      "These links will be lifted:",
+      "“Who sent the letter? Edmund” with “{wreck} He drowned”",
+      "“{wreck} He drowned” with “Who inherits Harrow End? Edmund”",
+      "“{wreck} He survived” with “Who inherits Harrow End? Cousin Julian”",
+      "These answers are ruled out, and will be possible again:",
+      "“Who inherits Harrow End? Cousin Julian”",
+    ]
+
+    desk.click("Post it")
+    expect chances(eve, id)[..3] == ["33%", "33%", "33%"]
+  })
+}
+
+test "a link that's published while the editor is deciding isn't lifted unseen" with test_tabs {
+  play(() => {
+    (eve, _, id) = chain()
+    desk = propose(eve, id, "A?", broke_a_link)
+    eve.send(Server.drafting.add_link(id, [a_yes, c_no], ""))
+    publish_draft(eve, id)
+    wait(each(0s, 15s))
+    desk.click("Post it")
+    expect desk.has_text(css("main"), "That would lift a link that you weren't shown.")
+    expect eve.send(Server.serials.one(id)).chapters.is_empty()
+
+    desk.click("Post the chapter")
+    expect warnings(desk)[1..] == ["“A? Yes” with “B? No”", "“A? Yes” with “C? No”"]
+    desk.click("Post it")
+    expect eve.send(Server.serials.one(id)).chapters.size == 1
+  })
+}
+
 // ## Both reasons
 
 test "one chapter uses both reasons and settles a question, and readers are told which was which"
@@ -182,6 +252,7 @@ test "one chapter uses both reasons and settles a question, and readers are told
     desk.type("C?", "The story broke a link, or gave another answer")
     desk.click("Post the chapter")
     expect desk.has_text(css("dialog"), "B? Called off as never answered, so its links still hold.")
+    expect warnings(desk) == ["These links will be lifted:", "“B? Yes” with “C? No”"]
     desk.click("Post it")
 
     tab = ann.open_tab("/serials/{id}/chapters")

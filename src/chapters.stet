@@ -11,6 +11,7 @@ pub type Title = state.Title
 pub type Blurb = state.Blurb
 
 // `seen` is how many chapters there were, so that two editors don't both post the same one.
+// `lifted` has the ids of the links that the editor was told it would lift.
 export mutation post(
   user: User,
   edit db: State,
@@ -20,6 +21,7 @@ export mutation post(
   verdicts: List<Verdict>,
   title: Title,
   recap: Blurb,
+  lifted: List<Int> = [],
 ) {
   claim if (old db).serials.row(id) is some(was) and was.plot.has_distinct_ids() {
     succeeds
@@ -27,7 +29,8 @@ export mutation post(
         and was.editors.has(user.id)
         and seen.value == was.chapters.size
         and not was.plot.is_empty()
-        and settling.are_fair(was.plot, verdicts))
+        and settling.are_fair(was.plot, verdicts)
+        and lifted == settling.lifted_links(was.plot, verdicts).map(link => link.id))
   }
 
   // It settles just what the editor chose, and opens the guessing again.
@@ -51,6 +54,10 @@ export mutation post(
   if serial.plot.is_empty() { fail calls.invalid("Publish some questions first.") }
   if settling.verdict_problem(serial.plot, verdicts) is some(problem) {
     fail calls.invalid(problem)
+  }
+
+  if lifted != settling.lifted_links(serial.plot, verdicts).map(link => link.id) {
+    fail calls.invalid("That would lift a link that you weren't shown. Check it, and try again.")
   }
 
   proof settling.each_verdict_is_followed(serial.plot, verdicts)

@@ -25,8 +25,10 @@ pub fn never_answering(pick: Pick) -> Verdict {
 }
 
 fn posting(client: TestClient, id: Str, verdicts: List<Verdict>) -> ExportCall<()> {
-  count: Int = client.send(Server.serials.one(id)).chapters.size
-  Server.chapters.post(id, Seen.of(count), verdicts, "Chapter {count + 1}", "")
+  serial = client.send(Server.serials.one(id))
+  count: Int = serial.chapters.size
+  lifted = settling.lifted_links(serial.plot, verdicts).map(link => link.id)
+  Server.chapters.post(id, Seen.of(count), verdicts, "Chapter {count + 1}", "", lifted)
 }
 
 pub fn post_chapter(editor: TestClient, id: Str, verdicts: List<Verdict>) {
@@ -128,7 +130,7 @@ test "an editor posts a chapter, and a reader's open slip closes" with test_tabs
     desk.type("Does he live?", "Still open")
     desk.type("How does it end?", "The story broke a link, or gave another answer")
     desk.click("Post the chapter")
-    expect desk.has_text(css("dialog"), "Who sent it? Edmund. How does it end? Called off, and")
+    expect desk.has_text(css("dialog"), "Who sent it? Edmund. How does it end? Called off, as")
     desk.click("Post it")
     expect desk.value("Chapter title") == ""
 

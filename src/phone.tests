@@ -81,6 +81,7 @@ test "every screen and dialog fits, with the longest text that's allowed" with t
     if is_too_wide(editor) { too_wide.push(editor.address()) }
     editor.type("Chapter title", filled(word, 80))
     editor.type(filled(word, 120), filled(word, 60))
+    editor.type(filled(word, 120, 1), "The story broke a link, or gave another answer")
     asked = filled(word, 120, 3)
     for button in [
       "Edit the cover",

@@ -22,11 +22,12 @@ pub view ChapterPanel(serial: Listing) {
   fn post(title: Title, recap: Blurb) -> Bool {
     confirmed = @verdicts
     detail = summary(serial.plot, confirmed)
+    lifted = settling.lifted_links(serial.plot, confirmed).map(link => link.id)
     if not await dialog.confirm("Post “{title}”?", detail: detail, accept: "Post it") {
       return false
     }
 
-    await Server.chapters.post(serial.id, @decision.seen, confirmed, title, recap)
+    await Server.chapters.post(serial.id, @decision.seen, confirmed, title, recap, lifted)
     @chosen = Map()
     toasts.show("The chapter has been posted.", kind: :success)
     true
@@ -122,9 +123,18 @@ fn summary(plot: Plot, verdicts: [Verdict]) -> Text {
     match verdict.outcome {
       :settled(answer) => "{asked} {plot.answer_text(Pick { question: verdict.question, answer })}."
       :never_answered => "{asked} Called off as never answered, so its links still hold."
-      else => "{asked} Called off, and any links that mention it are lifted."
+      else => "{asked} Called off, as the story broke a link or gave another answer."
     }
   })
 
+  links = settling.lifted_links(plot, verdicts)
+    .map(link => link.picks.map(pick => plot.quoted(pick)).join(" with "))
+  answers = settling.revived_answers(plot, verdicts).map(pick => plot.quoted(pick))
   "{sentences.join(" ")} Readers are paid at once, and this can't be undone."
+    + listed("These links will be lifted:", links)
+    + listed("These answers are ruled out, and will be possible again:", answers)
+}
+
+fn listed(heading: Str, items: [Text]) -> Text {
+  if items.is_empty() { "" } else { "\n\n{heading}\n• {items.join("\n• ")}" }
 }
