@@ -2,7 +2,7 @@ import test_tabs { css, open_blank_tab }
 import server/scenarios { TestClient, becomes_true, kill, start, wait }
 import ./account { joined, sign_in_by_form }
 import ./chapters { post_chapter }
-import ./drafting { cook, edmund, published_serial }
+import ./drafting { cook, dead, edmund, published_serial }
 import ./guessing { back, back_edmund, backing, points }
 import ./main { play }
 import ./serials
@@ -29,6 +29,16 @@ test "guessing closes on time, even after a restart, and opens with the next cha
     post_chapter(eve, id, [])
     _ = ann.send(stale)
     expect points(ann, id) == 1_080
+  })
+}
+
+test "removing a drafted link leaves the guessing closed" {
+  play(() => {
+    ((eve, id), ann) = (published_serial(), joined("ann"))
+    eve.send(Server.drafting.add_link(id, [cook, dead], ""))
+    set_closing(eve, id, :now)
+    eve.send(Server.drafting.remove_link(id, eve.send(Server.drafting.draft(id)).links[0].id))
+    expect back(ann, id, cook, 10) fails e and e.message.contains("Guessing has closed")
   })
 }
 
