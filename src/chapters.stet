@@ -69,7 +69,7 @@ export mutation post(
     decided: verdicts.map(it => it.question),
   })
 
-  serial.closes_at = none
+  serial.set_closing_time(none)
   db.serials.put(id, serial)
   trends.record(edit db, id)
 }

@@ -34,12 +34,12 @@ export mutation set(
   })
 
   match closing {
-    :open => serial.closes_at = none
-    :now => serial.closes_at = tx.now
+    :open => serial.set_closing_time(none)
+    :now => serial.set_closing_time(tx.now)
     :at(moment) => {
       if serial.is_closed(tx.now) { fail calls.invalid("Guessing has already closed.") }
       if moment <= tx.now { fail calls.invalid("That time has already passed.") }
-      serial.closes_at = moment
+      serial.set_closing_time(moment)
     }
   }
 

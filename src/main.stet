@@ -13,12 +13,20 @@ import server/http
 import server/private_rows
 import server/saved_state
 import ./access
+import ./chapters
+import ./closing
 import ./people
 import ./privacy
 import ./routes
+import ./serials
 import ./state { database }
 
 claim never uses private_rows.read_as except [access.draft]
+
+// Guessing only opens again when an editor asks for that, or posts a chapter. Otherwise a chapter's
+// first readers could bet on what they know.
+claim never uses state.Serial.set_closing_time except [closing.set, chapters.post]
+claim never uses state.Serial.new except [serials.start]
 
 fn main() {
   system.private_file_modes()  // so that this machine's other users can't read what it saves

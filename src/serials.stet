@@ -70,7 +70,7 @@ fn listing(user: User, now: Moment, db: State, id: Str, serial: Serial) -> Listi
 export mutation start(user: User, edit db: State, edit tx: Tx, cover: Cover) -> Text {
   access.check_may_start_serial(user)
   id = tx.new_id()
-  db.serials.insert(id, Serial { cover, editors: [user.id] })
+  db.serials.insert(id, Serial(cover, user.id))
   id
 }
 

@@ -29,13 +29,20 @@ pub data Cover { title: Title, blurb: Blurb }
 pub data Chapter { title: Title, recap: Blurb, at: Moment, decided: List<Int> }
 
 // `editors` has everyone who has ever edited it.
-pub data Serial {
-  cover: Cover,
-  editors: List<Text>,
-  plot: Plot = Plot {},
-  chapters: List<Chapter> = [],
-  closes_at: Moment? = none,
+pub type Serial {
+  pub cover: Cover,
+  pub editors: List<Text>,
+  pub plot: Plot = Plot {},
+  pub chapters: List<Chapter> = [],
+  pub readonly closes_at: Moment? = none,
 }
+
+pub Serial is store.Row
+
+// These two are the only ways to give a serial its closing time, and main.stet says who may use
+// them.
+pub fn Serial.new(cover: Cover, editor_id: Str) -> Serial { Serial { cover, editors: [editor_id] } }
+pub fn Serial.set_closing_time(edit self, moment: Moment?) { @closes_at = moment }
 
 pub fn Serial.is_closed(self, now: Moment) -> Bool { @closes_at is some(moment) and moment <= now }
 
