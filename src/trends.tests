@@ -1,7 +1,7 @@
 import test_tabs { css }
 import server/scenarios
 import ./account { joined }
-import ./chapters { post_chapter, revealing }
+import ./chapters { never_answering, post_chapter, revealing }
 import ./drafting { alive, cook, edmund, published_serial }
 import ./guessing { back }
 import ./main { play }
@@ -66,5 +66,18 @@ test "an answer's line doesn't end above that of a settled one that it requires"
     expect tab.attribute(css("article:last-child polyline.line-0"), "points") == "0,40 300,0"
     expect tab.attribute(css("article:last-child polyline.line-1"), "points") == "0,60 300,100"
     expect tab.attribute(css("article:last-child line.chapter"), "x1") == "150"
+  })
+}
+
+test "an unanswered question's chart stops, and moves no other" with scenarios, test_tabs {
+  play(() => {
+    ((eve, id), ann) = (published_serial(), joined("ann"))
+    back(ann, id, alive, 100)
+    post_chapter(eve, id, [never_answering(alive)])
+    expect ann.send(Server.trends.list(id)).map(it => it.readings.size) == [2, 1, 2]
+    tab = ann.open_tab("/serials/{id}/trends")
+    expect tab.texts(css("article:last-child .badge")) == ["Called off"]
+    expect tab.texts(css("article:last-child .legend li")) == ["Alive", "Dead"]
+    expect tab.has_text(css("main"), "only the charts' ends can be compared")
   })
 }

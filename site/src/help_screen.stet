@@ -19,7 +19,7 @@ view HelpScreen() at "/help" in Shell {
       "If someone moves your answer's price just before you commit, nothing is spent, and you're shown the new one. Each chance is rounded by itself, so a question's may not add up to exactly 100%."
     </Topic>
     <Topic title="Chapters settle things">
-      "Guessing may close just before a chapter comes out. The editor then says what it revealed, and right guesses are paid at once. If a question is called off, you get your stake back."
+      "Guessing may close just before a chapter comes out. The editor then says what it revealed, and right guesses are paid at once. If a question is called off, you get your stake back. Its links still hold if the story just never answers it, and are lifted if the story broke one, or gave an answer that wasn't offered."
     </Topic>
     <Topic title="Your theories are your own">
       "Nobody is shown who backed what until the question is settled, not even the editor. Editors know too much, so they never play."
