@@ -1,6 +1,6 @@
 #!/usr/bin/env node
-// Builds the largest serial that's allowed in the built server, and checks that guessing in it is
-// still quick. That's 40 questions and 80 links, with 2,000 combinations of open answers.
+// Builds the largest serials that are allowed in the built server, and checks that guessing in them
+// is still quick. Each has 40 questions and 80 links, with 2,000 combinations of open answers.
 import assert from "node:assert/strict";
 import { spawn } from "node:child_process";
 import { randomUUID } from "node:crypto";
@@ -66,6 +66,27 @@ async function largestSerial(editor) {
   return id;
 }
 
+// Eight strands of 2,000 combinations each. The story never answers the first seven.
+async function mostUnanswered(editor) {
+  const id = await editor("serials/start", { cover: { title: "The Vaguest", blurb: "" } });
+  for (let strand = 0; strand < 8; strand++) {
+    for (const size of [5, 5, 5, 4, 4]) await ask(editor, id, size);
+    const questions = (await editor("drafting/draft", { id })).questions.map((it) => it.id);
+    for (let n = 0; n < 10; n++) {
+      const answers = [n % 5, Math.floor(n / 5), 0, 0, 0];
+      const picks = answers.map((answer, i) => ({ question: questions[i], answer: answer + 1 }));
+      await editor("drafting/add_link", { id, picks, reason: "" });
+    }
+
+    await publish(editor, id);
+    if (strand === 7) break;
+    const verdicts = questions.map((question) => ({ question, outcome: "never_answered" }));
+    await editor("chapters/post", { id, seen: strand, verdicts, title: "Next", recap: "" });
+  }
+
+  return id;
+}
+
 async function joined() {
   const reader = client();
   const details = { name: "Ann", email: "ann@example.com", password };
@@ -75,13 +96,7 @@ async function joined() {
   return reader;
 }
 
-try {
-  await eventually(() => fetch(`${process.env.URL}/healthz`).then((it) => it.ok, () => false));
-  const editor = client();
-  await editor("account/sign_in", { email: settings.ADMIN_EMAIL, password });
-  const id = await largestSerial(editor);
-  const reader = await joined();
-
+async function timeGuesses(reader, id, chapters) {
   const times = [];
   for (let n = 0; n < 50; n++) {
     const { question, readings } = (await reader("trends/list", { id }))[n % 5];
@@ -91,10 +106,19 @@ try {
     times.push(performance.now() - started);
   }
 
-  assert.equal((await reader("serials/one", { id })).points, 1000 + 35 * 100 - 50 * 20);
+  assert.equal((await reader("serials/one", { id })).points, 1000 + chapters * 100 - 50 * 20);
   const median = times.sort((a, b) => a - b)[times.length / 2];
   console.log(`A guess took ${median.toFixed(0)} ms.`);
   assert(median < 1000);
+}
+
+try {
+  await eventually(() => fetch(`${process.env.URL}/healthz`).then((it) => it.ok, () => false));
+  const editor = client();
+  await editor("account/sign_in", { email: settings.ADMIN_EMAIL, password });
+  const reader = await joined();
+  await timeGuesses(reader, await largestSerial(editor), 35);
+  await timeGuesses(reader, await mostUnanswered(editor), 7);
 } finally {
   server.kill();
 }
