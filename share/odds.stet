@@ -31,13 +31,19 @@ data Market { questions: Group, endings: List<Weighted> }
 
 // `open` has the ids of the open questions.
 pub type Odds { markets: List<Market>, open: List<Int> }
+  // No question has two markets.
+  claim every market in @markets {
+    every other in @markets {
+      if market.questions.any(id => other.questions.has(id)) { market == other }
+    }
+  }
 
 // A question that the story never answers is weighed just as it was while it was open. Its stakes
 // have been given back, but what was promised on it still counts, or the other prices would move.
 pub fn Odds.new(plot: Plot, promised: Promised) -> Odds {
-  strands = strands_of(plot)
+  found = strands_of(plot)
   Odds {
-    markets: if all_end(strands) { strands.map(strand => Market(strand, promised)) } else { [] },
+    markets: if all_end(found) { found.map(strand => Market(strand, promised)) } else { [] },
     open: plot.open_questions().map(question => question.id),
   }
 }
@@ -100,6 +106,8 @@ pub fn Odds.favorite(self) -> (Ending, Price)? {
 
   var picks = Ending(), chance: Price = certain
   for market in @markets {
+    invariant every pick in picks { chance <= @price(pick) }
+
     if not @is_in_play(market) { continue }
     (best, price) = try market.favorite()
     picks.extend(best.filter(pick => market.questions.has(pick.question)))
@@ -110,7 +118,11 @@ pub fn Odds.favorite(self) -> (Ending, Price)? {
 }
 
 // This rounds up, as `share` does.
-fn chance_of_both(one: Price, other: Price) -> Price { (one * other + certain - 1) / certain }
+fn chance_of_both(one: Price, other: Price) -> Price {
+  claim result <= one and result <= other
+
+  (one * other + certain - 1) / certain
+}
 
 fn Market.price(self, pick: Pick) -> Price { share(@weight_of(pick), @total_weight()) }
 
@@ -188,7 +200,61 @@ pub proof fn never_likelier_than_what_it_requires(
   claim percent(odds.price(answer)) <= percent(odds.price(required))
   claim reads_no_likelier(percent_text(odds.price(answer)), percent_text(odds.price(required)))
 
+  proof prices_keep_order(plot, promised, answer, required)
   proof figures_keep_order(odds.price(answer), odds.price(required))
+}
+
+proof fn prices_keep_order(plot: Plot, promised: Promised, answer: Pick, required: Pick) {
+  require requires(plot, answer, required)
+  claim Odds(plot, promised).price(answer) <= Odds(plot, promised).price(required)
+
+  only_logic_gives_certainty(plot, promised, answer)
+  only_logic_gives_certainty(plot, promised, required)
+  spec found = strands_of(plot)
+  if can_be_right(plot, answer)
+      and found.first_where(it => it.questions.has(answer.question)) is some(strand) {
+    strands.ends_if_each_does(plot, found)
+    strands.decides_its_own_answers(plot, found, strand, answer)
+    strands.requirements_stay_in_a_strand(plot, strand, answer, required)
+    if strand.questions.has(required.question) {
+      priced_by_its_strand(plot, promised, strand, answer)
+      priced_by_its_strand(plot, promised, strand, required)
+      market_keeps_order(Market(strand, promised), answer, required)
+    }
+  }
+}
+
+proof fn market_keeps_order(market: Market, answer: Pick, required: Pick) {
+  require every it in market.endings {
+    if it.ending.has(answer) { it.ending.has(required) }
+  }
+
+  claim market.price(answer) <= market.price(required)
+
+  // Every ending that adds to the answer's weight adds to the other's too.
+  prove market.weight_of(answer) <= market.weight_of(required)
+
+  share_keeps_order(market.weight_of(answer), market.weight_of(required), market.total_weight())
+}
+
+proof fn priced_by_its_strand(plot: Plot, promised: Promised, strand: Strand, answer: Pick) {
+  require all_end(strands_of(plot)),
+    strands_of(plot).has(strand),
+    strand.questions.has(answer.question)
+  claim Odds(plot, promised).price(answer) == Market(strand, promised).price(answer)
+}
+
+// That's so of its own answers too, though nobody is shown those.
+pub proof fn going_unanswered_moves_no_price(
+  plot: Plot,
+  later: Plot,
+  promised: Promised,
+  answer: Pick,
+) {
+  require plot.only_goes_unanswered(later)
+  claim Odds(later, promised).price(answer) == Odds(plot, promised).price(answer)
+
+  strands.unanswered_is_like_open(plot, later)
 }
 
 proof fn figures_keep_order(less: Price, more: Price) {
@@ -208,6 +274,26 @@ pub proof fn only_logic_gives_certainty(plot: Plot, promised: Promised, answer: 
   spec can_be_wrong = any ending: Ending { is_possible(plot, ending) and not ending.has(answer) }
   claim (price > 0) == can_be_right(plot, answer)
   claim (price == certain) == (can_be_right(plot, answer) and not can_be_wrong)
+
+  spec found = strands_of(plot)
+  strands.ends_if_each_does(plot, found)
+  if all_end(found) and found.first_where(it => it.questions.has(answer.question)) is some(strand) {
+    // Every possible ending has some weight, and no other has any.
+    spec market = Market(strand, promised)
+    prove every ending: Ending {
+      strand.endings.has(ending) == any it in market.endings { it.ending == ending }
+    }
+
+    priced_by_its_strand(plot, promised, strand, answer)
+    weight_is_all_or_nothing(market, answer)
+    strands.decides_its_own_answers(plot, found, strand, answer)
+  } else {
+    prove every ending: Ending {
+      if is_possible(plot, ending) { not ending.has(answer) }
+    } by {
+      endings.has_only_offered_answers(plot, ending)
+    }
+  }
 }
 
 pub proof fn settling_gives_certainty(

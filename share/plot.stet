@@ -134,3 +134,16 @@ pub fn Plot.is_kept_by(self, later: Plot) -> Bool {
 fn Question.is_kept_by(self, later: Question) -> Bool {
   later.id == @id and later.wording == @wording and (@outcome is :open or later.outcome == @outcome)
 }
+
+// Whether `later` is this plot, except that the story never answers some of its open questions.
+pub spec fn Plot.only_goes_unanswered(self, later: Plot) -> Bool {
+  later.links == @links and only_go_unanswered(@questions, later.questions)
+}
+
+pub spec fn only_go_unanswered(questions: [Question], later: [Question]) -> Bool {
+  later.size == questions.size and every i, question in questions {
+    later[i] == question
+      or (question.outcome is :open
+        and later[i] == Question { ..question, outcome: :never_answered })
+  }
+}

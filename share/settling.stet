@@ -36,7 +36,27 @@ fn decided(question: Question, verdicts: [Verdict]) -> Question {
 
 // The links that these verdicts would lift, leaving out any that an earlier chapter has.
 pub fn lifted_links(plot: Plot, verdicts: [Verdict]) -> List<Link> {
+  spec are_open = verdicts.all_distinct(verdict => verdict.question)
+    and every verdict in verdicts { plot.question(verdict.question)?.outcome == Outcome.open }
+  claim if are_open {
+    every link: Link {
+      result.has(link)
+        == (plot.links.has(link)
+          and (every pick in link.picks { plot.outcome(pick.question) is not :called_off })
+          and any pick in link.picks {
+            any verdict in verdicts {
+              verdict.question == pick.question and verdict.outcome is :called_off
+            }
+          })
+    }
+  }
+
+  proof if are_open { each_verdict_is_followed(plot, verdicts) }
   later = settled(plot, verdicts)
+  prove every id: Int {
+    later.outcome(id) == plot.outcome(id) or any verdict in verdicts { verdict.question == id }
+  }
+
   plot.links.filter(link => later.has_lifted(link) and not plot.has_lifted(link))
 }
 

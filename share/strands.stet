@@ -2,8 +2,12 @@
 //
 // Each strand ends in its own way, whatever the others do, so it can be worked out by itself. That
 // keeps the work small when a serial has many questions that the story never answers.
-import ./endings { Ending, allow, can_be_right, is_possible, possible_endings }
-import ./plot { Link, Pick, Plot, Question }
+part strand_proofs
+
+import ./endings {
+  Ending, allow, can_be_right, fits, hold_an_ending, is_possible, possible_endings,
+}
+import ./plot { Link, Pick, Plot, Question, only_go_unanswered }
 
 // The ids of a strand's questions.
 pub type Group = List<Int>
@@ -12,6 +16,8 @@ pub type Group = List<Int>
 pub data Strand { questions: Group, endings: List<Ending> }
 
 pub fn strands_of(plot: Plot) -> List<Strand> {
+  claim are_strands(plot, result)
+
   groups(plot)
     .map(group => Strand { questions: group, endings: possible_endings(part(plot, group)) })
 }
@@ -19,7 +25,9 @@ pub fn strands_of(plot: Plot) -> List<Strand> {
 pub fn can_end(plot: Plot) -> Bool {
   claim result == any ending: Ending { is_possible(plot, ending) }
 
-  all_end(strands_of(plot))
+  strands = strands_of(plot)
+  proof ends_if_each_does(plot, strands)
+  all_end(strands)
 }
 
 pub fn all_end(strands: [Strand]) -> Bool { strands.all(strand => not strand.endings.is_empty()) }
@@ -29,7 +37,26 @@ pub fn possible_answers(plot: Plot) -> List<Pick> {
   claim every pick: Pick { result.has(pick) == can_be_right(plot, pick) }
 
   strands = strands_of(plot)
+  proof ends_if_each_does(plot, strands)
   if not all_end(strands) { return [] }
+  prove every strand in strands {
+    every pick: Pick {
+      if strand.questions.has(pick.question) {
+        allow(strand.endings, pick) == can_be_right(plot, pick)
+      }
+    }
+  } by {
+    decides_its_own_answers(plot, strands, strand, pick)
+  }
+
+  prove every ending: Ending {
+    if is_possible(plot, ending) {
+      every pick in ending { plot.offers(pick) }
+    }
+  } by {
+    endings.has_only_offered_answers(plot, ending)
+  }
+
   plot.picks().filter(pick => {
     strands.any(strand => strand.questions.has(pick.question) and allow(strand.endings, pick))
   })
@@ -57,13 +84,20 @@ fn part(plot: Plot, group: Group) -> Plot {
   }
 }
 
-// The questions that are no longer undecided tie nothing together, and make one group.
 fn groups(plot: Plot) -> List<Group> {
+  claim not result.is_empty() and cover(result, plot) and are_apart(result)
+  claim every link in plot.links { keep_whole(result, plot, link) }
+
+  tied_up(untied(plot), plot.links.map(link => tied_by(plot, link)))
+}
+
+// Each undecided question starts in a group of its own. No link ties the rest, which share one.
+fn untied(plot: Plot) -> List<Group> {
+  claim not result.is_empty() and cover(result, plot) and are_apart(result)
+
   ids = plot.questions.map(question => question.id)
   decided = ids.filter(id => not plot.is_undecided(id))
-  var found: List<Group> = [decided] + ids.filter(id => plot.is_undecided(id)).map(id => [id])
-  for link in plot.links { found = merged(found, tied_by(plot, link)) }
-  found
+  [decided] + ids.filter(id => plot.is_undecided(id)).map(id => [id])
 }
 
 // The questions whose answers would decide whether this link is broken, or none if it can't be.
@@ -72,11 +106,37 @@ fn tied_by(plot: Plot, link: Link) -> List<Int> {
   if unknown.all(id => plot.is_undecided(id)) { unknown } else { [] }
 }
 
+fn tied_up(start: [Group], ties: [List<Int>]) -> List<Group> {
+  claim regroups(start, result)
+  claim every tied in ties { keep_together(result, tied) }
+
+  var found: List<Group> = start
+  for done, tied in ties {
+    invariant regroups(start, found) and every i in 0..done { keep_together(found, ties[i]) }
+
+    found = merged(found, tied)
+  }
+
+  found
+}
+
 // Makes one group of all those that have any of these questions.
 fn merged(apart: [Group], tied: [Int]) -> List<Group> {
+  claim regroups(apart, result) and keep_together(result, tied)
+  claim every one: Int, other: Int {
+    if are_together(apart, one, other) { are_together(result, one, other) }
+  }
+
   touched = apart.filter(group => overlaps(group, tied))
   if touched.is_empty() { return apart }
-  apart.filter(group => not overlaps(group, tied)) + [touched.flat_map(group => group)]
+  joined = touched.flat_map(group => group)
+  prove every id: Int {
+    joined.has(id) == any group in apart { overlaps(group, tied) and group.has(id) }
+  }
+
+  rest = apart.filter(group => not overlaps(group, tied))
+  proof merging_regroups(apart, tied, rest, joined)
+  rest + [joined]
 }
 
 fn overlaps(group: Group, ids: [Int]) -> Bool { group.any(id => ids.has(id)) }

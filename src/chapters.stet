@@ -1,6 +1,8 @@
 // Posting a chapter, which settles questions.
 import calls { Seen }
 import server/backend { Tx, User }
+import ../share/odds
+import ../share/plot { Pick }
 import ../share/settling { Verdict }
 import ./access
 import ./roles { Role }
@@ -46,6 +48,13 @@ export mutation post(
       and now.closes_at is none
   }
 
+  // Calling questions off as never answered changes no price.
+  claim if succeeds and (every verdict in verdicts { verdict.outcome is :never_answered }) {
+    (old db).serials.row(id) is some(was) and db.serials.row(id) is some(now) and every pick: Pick {
+      db.odds(id, now).price(pick) == (old db).odds(id, was).price(pick)
+    }
+  }
+
   var serial = access.serial_to_edit(db, user, id)
   seen.check_unchanged(
     serial.chapters.size,
@@ -61,7 +70,9 @@ export mutation post(
   }
 
   proof settling.each_verdict_is_followed(serial.plot, verdicts)
+  spec before = serial.plot
   serial.plot = settling.settled(serial.plot, verdicts)
+  spec after = serial.plot
   serial.chapters.push(Chapter {
     title,
     recap,
@@ -72,4 +83,14 @@ export mutation post(
   serial.set_closing_time(none)
   db.serials.put(id, serial)
   trends.record(edit db, id)
+
+  prove identical(db.promised_in(id), (old db).promised_in(id))
+  prove every pick: Pick {
+    if every verdict in verdicts { verdict.outcome is :never_answered } {
+      odds.Odds(after, db.promised_in(id)).price(pick)
+        == odds.Odds(before, db.promised_in(id)).price(pick)
+    }
+  } by {
+    odds.going_unanswered_moves_no_price(before, after, db.promised_in(id), pick)
+  }
 }

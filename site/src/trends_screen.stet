@@ -14,7 +14,9 @@ view TrendsScreen(id: Text) at "/serials/{id}/trends" in Shell {
     <p class="empty">"There are no questions to chart yet."</p>
   } else {
     <p class="muted">"Each step is a move in the odds, and a dotted line marks a new chapter."</p>
-    <p class="muted">"Each chart has its own time axis, so only the charts' ends can be compared."</p>
+    <p class="muted">
+      "Each chart has its own time axis, so only the charts' ends can be compared."
+    </p>
   }
   <div class="questions trends">
     for trend in @charts key trend.question.id { <TrendCard trend={trend}/> }
