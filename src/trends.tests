@@ -69,15 +69,18 @@ test "an answer's line doesn't end above that of a settled one that it requires"
   })
 }
 
-test "an unanswered question's chart stops, and moves no other" with scenarios, test_tabs {
+test "nor above that of one that the story never answers" with scenarios, test_tabs {
   play(() => {
     ((eve, id), ann) = (published_serial(), joined("ann"))
-    back(ann, id, alive, 100)
     post_chapter(eve, id, [never_answering(alive)])
-    expect ann.send(Server.trends.list(id)).map(it => it.readings.size) == [2, 1, 2]
+    expect ann.send(Server.trends.list(id)).map(it => it.readings.size) == [1, 1, 1]
+    back(ann, id, edmund, 1_000)
     tab = ann.open_tab("/serials/{id}/trends")
+
+    // Edmund ends at 80%, and Alive at 90%.
+    expect tab.attribute(css("article:first-child polyline.line-2"), "points") == "0,80 300,20"
+    expect tab.attribute(css("article:last-child polyline.line-0"), "points") == "0,40 300,10"
     expect tab.texts(css("article:last-child .badge")) == ["Called off"]
-    expect tab.texts(css("article:last-child .legend li")) == ["Alive", "Dead"]
     expect tab.has_text(css("main"), "only the charts' ends can be compared")
   })
 }
