@@ -16,7 +16,7 @@ There are none.
 ### The odds
 - An answer is never shown as likelier than another that it logically requires, by the links that still stand, even by way of a question that the story never answers.
 - Calling a question off as never answered changes no other answer's price, even if it had guesses.
-- The figures that Trends gives for "now" are today's prices, and so is the end of each chart, unless its question was called off.
+- The figures that Trends gives for "now" are today's prices, and so is the end of each chart, unless its question was called off with its links lifted.
 - Every answer is priced from the endings that are still possible, and at least one always is.
 
 ### Guessing
@@ -56,4 +56,4 @@ There are none.
 - A click beside a dialog only closes the slip. An editor's forms stay open until Cancel or Escape.
 - A draft can't be published if one of its answers could never be right. Removing a drafted answer removes its links.
 - Each chart has its own time axis, so only the charts' ends can be compared, and Trends says so.
-- A chart shows up to 80 of a question's moves, evenly spaced. A settled question's has one more, to 100% or 0%, and a called-off one's just stops.
+- A chart shows up to 80 of a question's moves, evenly spaced. A settled question's has one more, to 100% or 0%, and one that's never answered goes on moving with the questions that it's tied to. If it's called off for the other reason, its chart just stops.

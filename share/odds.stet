@@ -244,7 +244,7 @@ proof fn priced_by_its_strand(plot: Plot, promised: Promised, strand: Strand, an
   claim Odds(plot, promised).price(answer) == Market(strand, promised).price(answer)
 }
 
-// That's so of its own answers too, though nobody is shown those.
+// That includes the prices of its own answers, which its chart goes on following.
 pub proof fn going_unanswered_moves_no_price(
   plot: Plot,
   later: Plot,

@@ -33,8 +33,6 @@ pub type Outcome =
   // Its links still hold, so every ending still gives it an answer, though nobody knows which.
   | never_answered
 
-pub fn Outcome.is_refunded(self) -> Bool { self is :called_off | :never_answered }
-
 // Whether an ending may give the question any of its answers.
 pub fn Outcome.is_undecided(self) -> Bool { self is :open | :never_answered }
 

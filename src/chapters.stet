@@ -80,6 +80,11 @@ export mutation post(
     decided: verdicts.map(it => it.question),
   })
 
+  prove every i, question in before.questions {
+    after.questions[i].outcome == question.outcome
+      or serial.chapters[serial.chapters.size - 1].decided.has(question.id)
+  }
+
   serial.set_closing_time(none)
   db.serials.put(id, serial)
   trends.record(edit db, id)

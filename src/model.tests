@@ -222,7 +222,7 @@ fn Game.expect_agreement(self) {
   // A price is rounded up to a millionth, unless that would make it certain.
   charts = @editor.send(Server.trends.list(@id))
   for question in @model.questions {
-    if question.outcome is :called_off | :never_answered { continue }
+    if question.outcome is :called_off { continue }
     prices = question.picks().map(pick => price_of(@editor, @id, pick))
     for i, pick in question.picks() {
       over = F64(prices[i]) - @model.chance(pick) * 1e6

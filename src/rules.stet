@@ -260,7 +260,8 @@ fn all_guesses(before: State, after: State, rule: fn(Guess, Serial) -> Bool) -> 
 
 // ## Charts
 
-// Whether each open question's chart still ends at its prices, which Trends shows as "now".
+// Whether each undecided question's chart still ends at its prices. For an open one, Trends shows
+// those as "now".
 spec fn keeps_charts_current(before: State, after: State) -> Bool {
   every serial_id: Text {
     is_unmoved(before, after, serial_id) or after.is_charted(serial_id)
@@ -288,7 +289,7 @@ pub spec fn State.is_charted(self, serial_id: Str) -> Bool {
 }
 
 pub spec fn State.chart_ends_at(self, serial_id: Str, question: Question, odds: Odds) -> Bool {
-  if question.outcome is :open {
+  if question.outcome is :open | :never_answered {
     @last_reading(serial_id, question.id) is some(last) and are_prices(last.prices, question, odds)
   }
 }

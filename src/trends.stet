@@ -36,9 +36,9 @@ export query list(user: User, db: State, id: Text) -> List<Trend> {
     .map(question => trend_of(db, id, serial, question))
 }
 
-// The chart of a question that was called off, for either reason, just stops.
+// A question whose links were lifted has no prices.
 spec fn ends_at(trend: Trend, odds: Odds) -> Bool {
-  trend.question.outcome.is_refunded()
+  trend.question.outcome is :called_off
     or (trend.readings.last() is some(last) and state.are_prices(last.prices, trend.question, odds))
 }
 
@@ -53,7 +53,7 @@ fn trend_of(db: State, id: Str, serial: Serial, question: Question) -> Trend {
   count = db.readings.count_under((id, question.id))
   var readings = spread(count, max_readings).filter_map(n => db.readings.get((id, question.id, n)))
 
-  // Only an open question's readings are saved, so this adds the move that settled it.
+  // Only an undecided question's readings are saved, so this adds the move that settled it.
   if question.outcome is :settled(truth) {
     chapter = serial.chapters.find_where(it => it.decided.has(question.id))
       else panic("only a chapter settles a question")
@@ -103,7 +103,7 @@ pub fn record(edit db: State, id: Str) {
       every i in 0..done { db.chart_ends_at(id, serial.plot.questions[i], odds) }
     }
 
-    if question.outcome is not :open { continue }
+    if not question.outcome.is_undecided() { continue }
     prices = question.picks().map(pick => odds.price(pick))
     prove state.are_prices(prices, question, odds)
     count = db.readings.count_under((id, question.id))
