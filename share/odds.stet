@@ -41,6 +41,12 @@ pub type Odds { markets: List<Market>, open: List<Int> }
 // A question that the story never answers is weighed just as it was while it was open. Its stakes
 // have been given back, but what was promised on it still counts, or the other prices would move.
 pub fn Odds.new(plot: Plot, promised: Promised) -> Odds {
+  claim if can_end(plot) {
+    result.markets.size == strands_of(plot).size and every i, strand in strands_of(plot) {
+      result.markets[i].endings.map(it => it.ending) == strand.endings
+    }
+  }
+
   found = strands_of(plot)
   Odds {
     markets: if all_end(found) { found.map(strand => Market(strand, promised)) } else { [] },
