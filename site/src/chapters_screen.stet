@@ -50,7 +50,7 @@ view Revelation(plot: Plot, question: Question, winners: List<Winner>) {
     } else {
       <h3>"Called off"</h3>
       if question.outcome is :never_answered {
-        <p>"The story never answers it. Its links still hold, and every stake was given back."</p>
+        <p>"The story never answers it. Its links were kept, and every stake was given back."</p>
       } else {
         <p>
           "The story broke one of its links, or gave an answer that wasn't offered. Its links were lifted, and every stake was given back."
