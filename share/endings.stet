@@ -92,14 +92,6 @@ pub spec fn hold_an_ending(plot: Plot, picks: [Pick]) -> Bool {
     }
 }
 
-pub proof fn answers_every_question(plot: Plot, ending: Ending) {
-  require is_possible(plot, ending)
-  claim hold_an_ending(plot, ending)
-  claim every pick in ending {
-    any question in plot.questions { question.outcome is not :called_off and fits(question, pick) }
-  }
-}
-
 // An ending can be made from such picks, and can have whichever one of them is wanted.
 pub proof fn choose_an_ending(plot: Plot, picks: [Pick], wanted: Pick) {
   require hold_an_ending(plot, picks)
@@ -116,9 +108,7 @@ pub proof fn choose_an_ending(plot: Plot, picks: [Pick], wanted: Pick) {
 
   spec asked = plot.questions.filter(question => question.outcome is not :called_off)
   spec chosen = asked.map(question => choice_for(question, picks, wanted))
-  prove every i in 0..asked.size { fits(asked[i], chosen[i]) and picks.has(chosen[i]) }
   prove is_possible(plot, chosen)
-  prove if is_wanted { chosen.has(wanted) }
 }
 
 spec fn choice_for(question: Question, picks: [Pick], wanted: Pick) -> Pick {

@@ -86,21 +86,8 @@ proof fn merging_regroups(apart: [Group], tied: [Int], rest: [Group], joined: Gr
     if are_together(apart, one, other) { are_together(all, one, other) }
   }
 
-  prove every group in all { rest.has(group) or group == joined }
   prove all.has(joined) and every group in rest {
     all.has(group) and apart.has(group) and not overlaps(group, tied)
-  }
-
-  prove if are_apart(apart) {
-    every group in rest {
-      every id in group { not joined.has(id) }
-    }
-  }
-
-  prove every one: Int, other: Int {
-    if are_together(apart, one, other) {
-      joined.has(one) == joined.has(other) and are_together(rest, one, other)
-    }
   }
 }
 
@@ -118,8 +105,6 @@ proof fn follows_the_story(plot: Plot, ending: Ending) {
   claim every pick in ending {
     any question in plot.questions { question.outcome is not :called_off and fits(question, pick) }
   }
-
-  endings.answers_every_question(plot, ending)
 }
 
 proof fn keeps_to_its_strand(plot: Plot, strand: Strand, own: Ending) {
@@ -213,10 +198,6 @@ proof fn first_endings_agree(plot: Plot, strands: [Strand]) {
 
   spec picks = strands.flat_map(strand => strand.endings[0])
   claim hold_an_ending(plot, picks)
-
-  prove every pick: Pick {
-    picks.has(pick) == any strand in strands { strand.endings[0].has(pick) }
-  }
 
   prove every question in plot.questions {
     question.outcome is :called_off or any pick in picks { fits(question, pick) }

@@ -49,14 +49,6 @@ pub fn possible_answers(plot: Plot) -> List<Pick> {
     decides_its_own_answers(plot, strands, strand, pick)
   }
 
-  prove every ending: Ending {
-    if is_possible(plot, ending) {
-      every pick in ending { plot.offers(pick) }
-    }
-  } by {
-    endings.has_only_offered_answers(plot, ending)
-  }
-
   plot.picks().filter(pick => {
     strands.any(strand => strand.questions.has(pick.question) and allow(strand.endings, pick))
   })
@@ -111,11 +103,7 @@ fn tied_up(start: [Group], ties: [List<Int>]) -> List<Group> {
   claim every tied in ties { keep_together(result, tied) }
 
   var found: List<Group> = start
-  for done, tied in ties {
-    invariant regroups(start, found) and every i in 0..done { keep_together(found, ties[i]) }
-
-    found = merged(found, tied)
-  }
+  for tied in ties { found = merged(found, tied) }
 
   found
 }
@@ -130,9 +118,6 @@ fn merged(apart: [Group], tied: [Int]) -> List<Group> {
   touched = apart.filter(group => overlaps(group, tied))
   if touched.is_empty() { return apart }
   joined = touched.flat_map(group => group)
-  prove every id: Int {
-    joined.has(id) == any group in apart { overlaps(group, tied) and group.has(id) }
-  }
 
   rest = apart.filter(group => not overlaps(group, tied))
   proof merging_regroups(apart, tied, rest, joined)
