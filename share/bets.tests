@@ -80,7 +80,8 @@ fn Game.gains(self) -> List<Int> {
   possible_endings(@plot).map(ending => {
     var ended = copy @plot
     for it in ending {
-      ended.questions[it.question - 1].outcome = :settled(it.answer)
+      edit question = ended.questions[it.question - 1]
+      if question.outcome is :open { question.outcome = :settled(it.answer) }
     }
 
     @bets.sum(bet => bet.winnings(ended))
@@ -126,7 +127,7 @@ test "settling questions, or asking unlinked ones, gives a lone reader no sure p
   expect worst_gain(Game { plot }, moves) <= 0
 }
 
-// The next three are where that stops, as README.md says. In each, the odds move the reader's way
+// The next four are where that stops, as README.md says. In each, the odds move the reader's way
 // at no cost to them, and they then back the other side.
 test "publishing links can give a reader a sure profit" {
   var game = Game { plot: plot_of([2]) }
@@ -143,6 +144,15 @@ test "calling a linked question off can give a reader a sure profit" {
   game.plot.questions[0].outcome = :called_off
   game.back(pick(2, 1), 50)
   expect game.gains() == [109 - 100, 181 - 100]
+}
+
+test "so can the refund of a guess on one that's never answered" {
+  var game = Game { plot: plot_of([2, 2], [[pick(1, 1), pick(2, 2)], [pick(1, 2), pick(2, 1)]]) }
+  game.back(pick(2, 1), 100)
+  game.back(pick(1, 1), 500)
+  game.plot.questions[0].outcome = :never_answered
+  game.back(pick(2, 2), 50)
+  expect game.gains() == [187 - 150, 205 - 150]
 }
 
 test "another reader's guess can give a reader a sure profit" {
