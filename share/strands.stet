@@ -104,7 +104,6 @@ fn tied_up(start: [Group], ties: [List<Int>]) -> List<Group> {
 
   var found: List<Group> = start
   for tied in ties { found = merged(found, tied) }
-
   found
 }
 
@@ -118,7 +117,6 @@ fn merged(apart: [Group], tied: [Int]) -> List<Group> {
   touched = apart.filter(group => overlaps(group, tied))
   if touched.is_empty() { return apart }
   joined = touched.flat_map(group => group)
-
   rest = apart.filter(group => not overlaps(group, tied))
   proof merging_regroups(apart, tied, rest, joined)
   rest + [joined]
