@@ -5,8 +5,8 @@ import ./plot { Pick, Plot, Question, only_go_unanswered }
 // answer too, and only those that are `:called_off` get none.
 pub type Ending = List<Pick>
 
-// This is what "possible" means in the proofs: each question gets one of its answers, a settled
-// question gets the one that it was settled with, and no link is broken.
+// This is what "possible" means in the proofs: each question gets one of its answers that isn't
+// cleared, a settled question gets the one that it was settled with, and no link is broken.
 pub spec fn is_possible(plot: Plot, ending: Ending) -> Bool {
   answers_each(plot.questions.filter(question => question.outcome is not :called_off), ending)
     and every link in plot.links {
@@ -25,10 +25,12 @@ spec fn answers_each(questions: [Question], ending: Ending) -> Bool {
 pub spec fn fits(question: Question, pick: Pick) -> Bool {
   pick.question == question.id
     and (any answer in question.wording.answers { answer.id == pick.answer })
+    and not question.cleared.has(pick.answer)
     and (if question.outcome is :settled(truth) { pick.answer == truth })
 }
 
-// No ending has an answer to a question that's `:called_off`, so its links no longer rule any out.
+// No ending has an answer to a question that's `:called_off`, so its links and clearings no longer
+// rule any out.
 pub fn possible_endings(plot: Plot) -> List<Ending> {
   claim every ending: Ending { result.has(ending) == is_possible(plot, ending) }
 
@@ -68,9 +70,10 @@ fn extended(beginnings: [Ending], picks: [Pick]) -> List<Ending> {
 fn choices(question: Question) -> List<Pick> {
   claim every pick: Pick { result.has(pick) == fits(question, pick) }
 
+  left = question.picks().filter(pick => not question.cleared.has(pick.answer))
   match question.outcome {
-    :settled(truth) => question.picks().filter(pick => pick.answer == truth)
-    else => question.picks()
+    :settled(truth) => left.filter(pick => pick.answer == truth)
+    else => left
   }
 }
 

@@ -36,7 +36,13 @@ pub type Outcome =
 // Whether an ending may give the question any of its answers.
 pub fn Outcome.is_undecided(self) -> Bool { self is :open | :never_answered }
 
-pub data Question { key id: Int, wording: Wording, outcome: Outcome = :open }
+// `cleared` has the ids of the answers that a chapter has cleared, and that none has brought back.
+pub data Question {
+  key id: Int,
+  wording: Wording,
+  outcome: Outcome = :open,
+  cleared: List<Int> = [],
+}
 
 // One answer to one question, by their ids.
 pub data Pick { question: Int, answer: Int }
@@ -77,6 +83,10 @@ pub fn Plot.is_known(self, pick: Pick) -> Bool {
   @questions.any(it => it.id == pick.question and it.outcome == :settled(pick.answer))
 }
 
+pub fn Plot.is_cleared(self, pick: Pick) -> Bool {
+  @questions.any(it => it.id == pick.question and it.cleared.has(pick.answer))
+}
+
 pub fn Plot.has_lifted(self, link: Link) -> Bool {
   link.picks.any(pick => @outcome(pick.question) is :called_off)
 }
@@ -93,6 +103,8 @@ pub fn Plot.has(self, pick: Pick) -> Bool {
 
   @question(pick.question) is some(question) and question.picks().has(pick)
 }
+
+pub fn Plot.has_open(self, pick: Pick) -> Bool { @has(pick) and @outcome(pick.question) is :open }
 
 pub fn Plot.question_text(self, pick: Pick) -> Text {
   @question(pick.question)?.wording.text else ""
@@ -121,7 +133,7 @@ pub fn Plot.picks(self) -> List<Pick> {
 }
 
 // Whether `later` has all of this plot's questions and links as they are, apart from the outcomes
-// of those that are open.
+// and clearings of those that are open.
 pub fn Plot.is_kept_by(self, later: Plot) -> Bool {
   @questions.size <= later.questions.size
     and (every i in 0..@questions.size { @questions[i].is_kept_by(later.questions[i]) })
@@ -130,7 +142,7 @@ pub fn Plot.is_kept_by(self, later: Plot) -> Bool {
 }
 
 fn Question.is_kept_by(self, later: Question) -> Bool {
-  later.id == @id and later.wording == @wording and (@outcome is :open or later.outcome == @outcome)
+  if @outcome is :open { later.id == @id and later.wording == @wording } else { later == self }
 }
 
 // Whether `later` is this plot, except that the story never answers some of its open questions.

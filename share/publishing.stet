@@ -36,7 +36,7 @@ pub fn link_problem(plot: Plot, picks: [Pick]) -> Text? {
     return "Choose one answer to each of two or more questions."
   }
 
-  if not picks.all(pick => plot.has(pick) and plot.outcome(pick.question) is :open) {
+  if not picks.all(pick => plot.has_open(pick)) {
     return "One of those answers has been removed or settled."
   }
 
