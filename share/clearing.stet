@@ -22,9 +22,22 @@ fn updated(question: Question, clearings: Clearings) -> Question {
   Question { ..question, cleared: still + newly }
 }
 
+// Each names a different answer to an open question, which it clears or brings back afresh.
+pub spec fn are_fair(plot: Plot, clearings: Clearings) -> Bool {
+  (clearings.cleared + clearings.brought_back).all_distinct(pick => pick)
+    and (every pick in clearings.cleared { is_open(plot, pick) and not plot.is_cleared(pick) })
+    and every pick in clearings.brought_back { is_open(plot, pick) and plot.is_cleared(pick) }
+}
+
+spec fn is_open(plot: Plot, pick: Pick) -> Bool {
+  plot.offers(pick) and plot.outcome(pick.question) is :open
+}
+
 // Says why a chapter can't have these clearings, if it can't. Whether they leave an ending depends
 // on its verdicts too, so settling.stet asks that.
 pub fn clearing_problem(plot: Plot, clearings: Clearings) -> Text? {
+  claim if plot.has_distinct_ids() { (result is none) == are_fair(plot, clearings) }
+
   if not clearings.picks().all(pick => plot.has_open(pick)) {
     return "Only an open question's answers can be cleared or brought back."
   }

@@ -1,10 +1,22 @@
 // What a chapter decides.
+import ./clearing { Clearings, clearing_problem, with_clearings }
 import ./endings { Ending, can_be_right, is_possible }
 import ./plot { Link, Outcome, Pick, Plot, Question }
 import ./publishing
 import ./strands { can_end }
 
 pub data Verdict { question: Int, outcome: Outcome } where outcome is not :open
+
+// A chapter's clearings come first, so it can bring an answer back and settle a question on it.
+pub fn after_chapter(plot: Plot, verdicts: [Verdict], clearings: Clearings) -> Plot {
+  settled(with_clearings(plot, clearings), verdicts)
+}
+
+// Says why this chapter can't be posted, if it can't.
+pub fn chapter_problem(plot: Plot, verdicts: [Verdict], clearings: Clearings) -> Text? {
+  if clearing_problem(plot, clearings) is some(problem) { return problem }
+  verdict_problem(with_clearings(plot, clearings), verdicts)
+}
 
 pub fn settled(plot: Plot, verdicts: [Verdict]) -> Plot {
   claim plot.is_kept_by(result)
@@ -91,7 +103,7 @@ spec fn can_decide(verdict: Verdict, question: Question) -> Bool {
 }
 
 // Says why a chapter can't have these verdicts, if it can't.
-pub fn verdict_problem(plot: Plot, verdicts: [Verdict]) -> Text? {
+fn verdict_problem(plot: Plot, verdicts: [Verdict]) -> Text? {
   claim if plot.has_distinct_ids() { (result is none) == are_fair(plot, verdicts) }
   claim if result is none {
     (every verdict in verdicts { plot.question(verdict.question)?.outcome == Outcome.open })
@@ -106,11 +118,22 @@ pub fn verdict_problem(plot: Plot, verdicts: [Verdict]) -> Text? {
     return "One of those questions isn't open, or doesn't have that answer."
   }
 
-  if not can_end(settled(plot, verdicts)) {
-    return "That was marked as impossible. If the story has really gone that way, call off one of the linked questions, and say that the story broke a link."
+  later = settled(plot, verdicts)
+  if not can_end(later) { return why_no_ending(later) }
+  none
+}
+
+fn why_no_ending(plot: Plot) -> Text {
+  cleared = plot.picks().filter(pick => plot.is_cleared(pick))
+  if cleared.first_where(pick => plot.is_known(pick)) is some(pick) {
+    return "{plot.quoted(pick)} is cleared, so it can't be the answer unless it's brought back."
   }
 
-  none
+  if cleared.any(pick => plot.is_undecided(pick.question)) {
+    return "That leaves no possible ending, given what's cleared and what's marked as impossible. If the story has really gone that way, leave fewer answers cleared, or call off a question, and say that the story broke a link."
+  }
+
+  "That was marked as impossible. If the story has really gone that way, call off one of the linked questions, and say that the story broke a link."
 }
 
 fn is_offered(plot: Plot, verdict: Verdict) -> Bool {

@@ -1,11 +1,14 @@
 // The two reasons for calling a question off.
-import test_tabs { BrowserTab, css }
+import test_tabs { css }
 import server/scenarios { TestClient, kill, start, wait }
 import ../share/plot { Pick }
 import ./account { joined }
-import ./chapters { calling_off, never_answering, post_chapter, revealing }
+import ./chapters {
+  broke_a_link, calling_off, never_answering, post_chapter, propose, revealing, warnings,
+}
 import ./drafting { new_serial, publish_draft, worded }
-import ./guessing { back, backing, points, price_of }
+import ./example { clara, julian, survived, unmasked }
+import ./guessing { back, backing, chances, points, price_of }
 import ./main { play }
 import ./serials
 import ./standings
@@ -31,26 +34,6 @@ fn chain() -> (TestClient, TestClient, Text) {
   publish_draft(eve, id)
   expect ann.send(backing(ann, id, a_yes, 500)).payout == 1_160
   (eve, ann, id)
-}
-
-// The ids of some answers in the example.
-const edmund_sent_it = Pick { question: 1, answer: 3 }
-const survived = Pick { question: 2, answer: 1 }
-const julian = Pick { question: 3, answer: 2 }
-const clara = Pick { question: 3, answer: 3 }
-
-// The example, once Edmund has been settled as the sender.
-fn unmasked() -> (TestClient, Text) {
-  (eve, _) = new_serial()
-  id = eve.send(Server.serials.start_example())
-  publish_draft(eve, id)
-  post_chapter(eve, id, [revealing(edmund_sent_it)])
-  (eve, id)
-}
-
-// The figures on the board, for each open question's answers in turn.
-fn chances(client: TestClient, id: Str) -> List<Text> {
-  client.open_tab("/serials/{id}").texts(css(".chance"))
 }
 
 // ## The story never answers it
@@ -170,23 +153,6 @@ test "no new link can mention it, even one that was drafted while it was open" w
 }
 
 // ## The story broke a link
-
-const broke_a_link = "The story broke a link, or gave another answer"
-
-// Goes as far as the question that the editor has to confirm.
-fn propose(editor: TestClient, id: Str, question: Str, choice: Str) -> BrowserTab {
-  desk = editor.open_tab("/serials/{id}/desk")
-  desk.type("Chapter title", "The Twist")
-  desk.type(question, choice)
-  desk.click("Post the chapter")
-  desk
-}
-
-// The lists that follow the dialog's summary, with an item for each heading and each bullet.
-fn warnings(desk: BrowserTab) -> List<Text> {
-  detail = desk.texts(css("dialog p")).join("").replace("These ", "•These ")
-  detail.split_text("•").list()[1..].map(line => Text(line.trim()))
-}
 
 test "the editor is shown the links that will be lifted, and the odds then move" with test_tabs {
   play(() => {

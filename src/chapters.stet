@@ -1,6 +1,7 @@
-// Posting a chapter, which settles questions.
+// Posting a chapter, which settles questions, and clears answers or brings them back.
 import calls { Seen }
 import server/backend { Tx, User }
+import ../share/clearing { Clearings }
 import ../share/odds
 import ../share/plot { Pick }
 import ../share/settling { Verdict }
@@ -24,6 +25,7 @@ export mutation post(
   title: Title,
   recap: Blurb,
   lifted: List<Int> = [],
+  clearings: Clearings = Clearings {},
 ) {
   claim if (old db).serials.row(id) is some(was) and was.plot.has_distinct_ids() {
     succeeds
@@ -31,7 +33,8 @@ export mutation post(
         and was.editors.has(user.id)
         and seen.value == was.chapters.size
         and not was.plot.is_empty()
-        and settling.are_fair(was.plot, verdicts)
+        and clearing.are_fair(was.plot, clearings)
+        and settling.are_fair(clearing.with_clearings(was.plot, clearings), verdicts)
         and lifted == settling.lifted_links(was.plot, verdicts).map(link => link.id))
   }
 
@@ -49,7 +52,9 @@ export mutation post(
   }
 
   // Calling questions off as never answered changes no price.
-  claim if succeeds and (every verdict in verdicts { verdict.outcome is :never_answered }) {
+  claim if succeeds
+      and clearings.is_empty()
+      and (every verdict in verdicts { verdict.outcome is :never_answered }) {
     (old db).serials.row(id) is some(was) and db.serials.row(id) is some(now) and every pick: Pick {
       db.odds(id, now).price(pick) == (old db).odds(id, was).price(pick)
     }
@@ -61,7 +66,7 @@ export mutation post(
     message: "Another chapter has just been posted. Check that this one is still needed.",
   )
   if serial.plot.is_empty() { fail calls.invalid("Publish some questions first.") }
-  if settling.verdict_problem(serial.plot, verdicts) is some(problem) {
+  if settling.chapter_problem(serial.plot, verdicts, clearings) is some(problem) {
     fail calls.invalid(problem)
   }
 
@@ -71,13 +76,14 @@ export mutation post(
 
   proof settling.each_verdict_is_followed(serial.plot, verdicts)
   spec before = serial.plot
-  serial.plot = settling.settled(serial.plot, verdicts)
+  serial.plot = settling.after_chapter(serial.plot, verdicts, clearings)
   spec after = serial.plot
   serial.chapters.push(Chapter {
     title,
     recap,
     at: tx.now,
     decided: verdicts.map(it => it.question),
+    clearings,
   })
 
   prove every i, question in before.questions {
@@ -91,7 +97,7 @@ export mutation post(
 
   prove identical(db.promised_in(id), (old db).promised_in(id))
   prove every pick: Pick {
-    if every verdict in verdicts { verdict.outcome is :never_answered } {
+    if clearings.is_empty() and every verdict in verdicts { verdict.outcome is :never_answered } {
       odds.Odds(after, db.promised_in(id)).price(pick)
         == odds.Odds(before, db.promised_in(id)).price(pick)
     }

@@ -29,6 +29,11 @@ pub fn back(client: TestClient, id: Str, pick: Pick, stake: Stake) {
 
 pub fn points(client: TestClient, id: Str) -> Int? { client.send(Server.serials.one(id)).points }
 
+// The figures on the board, for each open question's answers in turn.
+pub fn chances(client: TestClient, id: Str) -> List<Text> {
+  client.open_tab("/serials/{id}").texts(css(".chance"))
+}
+
 test "a guess costs its stake, and moves the linked answers but not the others" {
   play(() => {
     ((_, id), ann) = (published_serial(), joined("ann"))

@@ -142,6 +142,36 @@ fn keep_plot_rules(before: State, after: State, edit tx: saved_state.Tx) {
   kept_announced =
     tx.keeps_rule("a question is only settled by a chapter that names it", are_announced)
   proved require kept_announced
+
+  are_explained = all_edits(before, after, (was, now) => {
+    now.plot == was.plot or names_what_it_clears(was, now)
+  })
+
+  kept_explained = tx.keeps_rule(
+    "an answer is only cleared or brought back by a chapter that names it",
+    are_explained,
+  )
+  proved require kept_explained
+}
+
+fn names_what_it_clears(was: Serial, now: Serial) -> Bool {
+  named = if now.chapters.size > was.chapters.size {
+    now.chapters[now.chapters.size - 1].clearings
+  } else {
+    Clearings {}
+  }
+
+  every i in 0..min(was.plot.questions.size, now.plot.questions.size) {
+    (earlier, later) = (was.plot.questions[i], now.plot.questions[i])
+    later.cleared.all(
+      answer => earlier.cleared.has(answer)
+        or named.cleared.has(Pick { question: earlier.id, answer })
+    )
+      and earlier.cleared.all(
+        answer => later.cleared.has(answer)
+          or named.brought_back.has(Pick { question: earlier.id, answer })
+      )
+  }
 }
 
 fn names_what_it_settles(was: Serial, now: Serial) -> Bool {

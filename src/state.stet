@@ -8,6 +8,7 @@ import server/private_rows { Private }
 import server/saved_state
 import server/store
 import ../share/bets { Bet }
+import ../share/clearing { Clearings }
 import ../share/odds { Odds, Price, Promised }
 import ../share/plot { Pick, Plot, Question }
 import ../share/publishing
@@ -26,7 +27,13 @@ pub type Blurb = Text where it.char_count() <= 600, "Keep this to 600 characters
 pub data Cover { title: Title, blurb: Blurb }
 
 // `decided` has the ids of the questions that it settled or called off.
-pub data Chapter { title: Title, recap: Blurb, at: Moment, decided: List<Int> }
+pub data Chapter {
+  title: Title,
+  recap: Blurb,
+  at: Moment,
+  decided: List<Int>,
+  clearings: Clearings = Clearings {},
+}
 
 // `editors` has everyone who has ever edited it.
 pub type Serial {

@@ -89,6 +89,7 @@ test "what's published or settled is never changed" {
   expect broken_by_editing(
     it => it.plot.questions[2].outcome = each(:open, :settled(2), :called_off, :never_answered)
   ) == rule
+  expect broken_by_editing(it => it.plot.questions[2].cleared.push(2)) == rule
   expect broken_by_editing(it => it.plot.questions.truncate(2)) == rule
   expect broken_by_editing(it => it.plot.links.clear()) == rule
   expect broken_by_editing(it => it.chapters.clear()) == rule
@@ -142,6 +143,35 @@ fn broken_by_settling(question: Size, named: List<Int>) -> Text {
 test "a question is only settled by a chapter that names it" {
   expect broken_by_settling(1, [1]) == ""
   expect broken_by_settling(1, [2]) == "a question is only settled by a chapter that names it"
+}
+
+// The second question's first answer has been cleared. This leaves just these cleared.
+fn broken_by_clearing(cleared: List<Int>, named: Clearings?) -> Text {
+  var serial = letter()
+  serial.plot.questions[1].cleared = [1]
+  broken_by("eve", :editor, serial: serial, db => {
+    _ = db.serials.update("letter", it => {
+      it.plot.questions[1].cleared = cleared
+      if named is some(clearings) {
+        it.chapters.push(Chapter {
+          title: "Two",
+          recap: "",
+          at: Moment.epoch(),
+          decided: [],
+          clearings,
+        })
+      }
+    })
+  })
+}
+
+test "an answer is only cleared or brought back by a chapter that names it" {
+  rule = "an answer is only cleared or brought back by a chapter that names it"
+  expect broken_by_clearing([2], Clearings { cleared: [pick(2, 2)], brought_back: [pick(2, 1)] })
+    == ""
+  expect broken_by_clearing([2], Clearings { cleared: [pick(2, 2)] }) == rule
+  expect broken_by_clearing([2], Clearings { brought_back: [pick(2, 1)] }) == rule
+  expect broken_by_clearing([], none) == rule
 }
 
 test "a guess is never changed or taken back" {

@@ -2,6 +2,7 @@
 import calls
 import widgets/dialog
 import widgets/toasts
+import ../../share/clearing { Clearings }
 import ../../share/plot { Outcome, Pick, Plot, Question }
 import ../../share/settling { Verdict }
 import ../../share/strands { possible_answers }
@@ -13,7 +14,7 @@ import ../../share/bets
 pub view ChapterPanel(serial: Listing) {
   var chosen = Map<Int, Outcome>()
   live verdicts = verdicts_of(serial.plot, @chosen)
-  live problem = settling.verdict_problem(serial.plot, @verdicts)
+  live problem = settling.chapter_problem(serial.plot, @verdicts, Clearings {})
   live possible = possible_answers(serial.plot)
   live chapter_count: Int = serial.chapters.size
   live decision = calls.deciding_on(@chapter_count)
