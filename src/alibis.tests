@@ -1,11 +1,11 @@
 // Clearing an answer, and bringing it back.
 import tasks
-import test_tabs
-import server/scenarios { TestClient, kill, start }
+import test_tabs { css }
+import server/scenarios { TestClient, becomes_true, kill, start }
 import ../share/clearing { Clearings }
 import ../share/odds { Price }
 import ./account { joined }
-import ./chapters { bring_back, clear, never_answering, post_chapter, posting, revealing }
+import ./chapters { bring_back, clear, never_answering, post_chapter, posting, revealing, warnings }
 import ./drafting { publish_draft }
 import ./example { clara, drowned, edmund_inherits, julian, pell, published_example, survived }
 import ./guessing { back, backing, chances, points, price_of }
@@ -130,5 +130,77 @@ test "a guess that races its answer's clearing either waits or costs nothing" {
       expect replies[1].status() == 200 and price_of(ann, id, pell) == 0
       expect points(ann, id) == (if replies[0].status() == 200 { 1_000 } else { 1_100 })
     })
+  })
+}
+
+// ## Through the page
+
+const sender = "Who sent the letter?"
+const wreck = "Did Edmund survive the wreck?"
+
+test "an editor clears one answer and brings another back, and readers are told" with test_tabs {
+  play(() => {
+    (eve, ann, id) = not_drowned()
+    desk = eve.open_tab("/serials/{id}/desk")
+    desk.type("Chapter title", "The Alibi")
+    desk.click("Clear “Dr. Pell”, for “{sender}”")
+    desk.type(wreck, "He drowned (cleared)")
+    expect desk.has_text(css(".alert"), "is cleared") and desk.is_disabled("Post the chapter")
+    desk.type(wreck, "Still open")
+    desk.click("Bring back “He drowned”, for “{wreck}”")
+    desk.click("Post the chapter")
+    expect warnings(desk) == [
+      "These answers will be cleared:",
+      "“{sender} Dr. Pell”",
+      "These answers will be brought back:",
+      "“{wreck} He drowned”",
+    ]
+
+    desk.click("Post it")
+    expect not desk.is_checked("Bring back “Dr. Pell”, for “{sender}”")
+
+    tab = ann.open_tab("/serials/{id}")
+    expect tab.count(css(".cleared")) == 1
+    expect tab.texts(css(".question:first-child li:nth-child(2) .cleared"))
+      == ["Cleared in “The Alibi”"]
+    expect tab.is_disabled("Guess Dr. Pell, for “{sender}”")
+    tab.click("Chapters")
+    expect tab.texts(css(".chapter h2, .clearings h3, .clearings strong")) == [
+      "The Alibi", "Cleared", "Dr. Pell", "Brought back", "He drowned", "Chapter 1", "Cleared",
+      "He drowned",
+    ]
+
+    clear(eve, id, [drowned])
+    expect ann.open_tab("/serials/{id}").texts(css(".cleared"))
+      == ["Cleared in “The Alibi”", "Cleared in “Chapter 3”"]
+  })
+}
+
+test "a backer sees their guess as ruled out until the answer is back" with test_tabs {
+  play(() => {
+    (eve, ann, id) = backed_julian()
+    back(ann, id, pell, 10)
+    cleared = each(drowned, julian)
+    clear(eve, id, [cleared])
+    tab = ann.open_tab("/serials/{id}")
+    expect tab.texts(css(".holding"))[1] == "You staked 100, but it's been ruled out."
+    tab.click("Your guesses")
+    expect tab.texts(css("td .badge")) == ["Open", "Ruled out"]
+    expect tab.texts(css(".stats dd")) == ["1,100", "0", "110"]
+    bring_back(eve, id, [cleared])
+    expect becomes_true(15s, () => tab.texts(css("td .badge")) == ["Open", "Open"])
+  })
+}
+
+test "a tick to clear an answer doesn't bring it back when a colleague clears it first"
+    with test_tabs {
+  play(() => {
+    (eve, id) = published_example()
+    desk = eve.open_tab("/serials/{id}/desk")
+    desk.click("Clear “Dr. Pell”, for “{sender}”")
+    clear(eve, id, [pell])
+    box = "Bring back “Dr. Pell”, for “{sender}”"
+    expect becomes_true(15s, () => desk.is_visible(box))
+    expect not desk.is_checked(box) and not desk.is_disabled("Post the chapter")
   })
 }

@@ -28,10 +28,10 @@ view BoardScreen(id: Text) at "/serials/{id}" in Shell {
       <div class="questions">
         for question in @questions {
           <QuestionCard
+            serial={@serial}
             question={question}
             odds={@odds}
             bets={@mine.map(placed => placed.bet)}
-            may_guess={@serial.points is not none and not @serial.is_closed}
             on.back={@backing = value}
           />
         }

@@ -1,9 +1,9 @@
-// The form in which an editor posts a chapter and says what it settles.
+// The form in which an editor posts a chapter and says what it settles, clears and brings back.
 import calls
 import widgets/dialog
 import widgets/toasts
 import ../../share/clearing { Clearings }
-import ../../share/plot { Outcome, Pick, Plot, Question }
+import ../../share/plot { Answer, Outcome, Pick, Plot, Question }
 import ../../share/settling { Verdict }
 import ../../share/strands { possible_answers }
 import ../../src/chapters { Blurb, Title }
@@ -14,22 +14,25 @@ import ../../share/bets
 pub view ChapterPanel(serial: Listing) {
   var chosen = Map<Int, Outcome>()
   live verdicts = verdicts_of(serial.plot, @chosen)
-  live problem = settling.chapter_problem(serial.plot, @verdicts, Clearings {})
+  var ticked = Clearings {}
+  live clearings = still_offered(serial.plot, @ticked)
+  live problem = settling.chapter_problem(serial.plot, @verdicts, @clearings)
   live possible = possible_answers(serial.plot)
   live chapter_count: Int = serial.chapters.size
   live decision = calls.deciding_on(@chapter_count)
 
   // Returns false if the editor thinks better of it.
   fn post(title: Title, recap: Blurb) -> Bool {
-    confirmed = @verdicts
-    detail = summary(serial.plot, confirmed)
+    (confirmed, named) = (@verdicts, @clearings)
+    detail = summary(serial.plot, confirmed, named)
     lifted = settling.lifted_links(serial.plot, confirmed).map(link => link.id)
     if not await dialog.confirm("Post “{title}”?", detail: detail, accept: "Post it") {
       return false
     }
 
-    await Server.chapters.post(serial.id, @decision.seen, confirmed, title, recap, lifted)
+    await Server.chapters.post(serial.id, @decision.seen, confirmed, title, recap, lifted, named)
     @chosen = Map()
+    @ticked = Clearings {}
     toasts.show("The chapter has been posted.", kind: :success)
     true
   }
@@ -53,12 +56,21 @@ pub view ChapterPanel(serial: Listing) {
       </label>
       <div class="verdicts">
         for question in serial.plot.open_questions() {
-          <VerdictField
-            question={question}
-            possible={@possible}
-            outcome={@chosen.get(question.id) else :open}
-            on.choose={@chosen[question.id] = value}
-          />
+          <div class="verdict">
+            <VerdictField
+              question={question}
+              possible={@possible}
+              outcome={@chosen.get(question.id) else :open}
+              on.choose={@chosen[question.id] = value}
+            />
+            for answer in question.wording.answers {
+              if question.cleared.has(answer.id) {
+                <Tick verb="Bring back" question={question} answer={answer} picks={edit @ticked.brought_back}/>
+              } else {
+                <Tick verb="Clear" question={question} answer={answer} picks={edit @ticked.cleared}/>
+              }
+            }
+          </div>
         }
       </div>
       if @problem is some(problem) { <p class="alert warning" role="status">{problem}</p> }
@@ -69,7 +81,7 @@ pub view ChapterPanel(serial: Listing) {
   </section>
 }
 
-// An answer that's ruled out is still offered, since calling off another question may free it.
+// An answer that's ruled out is still offered, since the same chapter may free it.
 view VerdictField(question: Question, possible: List<Pick>, outcome: Outcome, on.choose: Outcome) {
   <label>
     {question.wording.text}
@@ -79,6 +91,8 @@ view VerdictField(question: Question, possible: List<Pick>, outcome: Outcome, on
         <option value={option_for(:settled(answer.id))}>
           if possible.has(question.pick(answer)) {
             {answer.text}
+          } else if question.cleared.has(answer.id) {
+            "{answer.text} (cleared)"
           } else {
             "{answer.text} (ruled out)"
           }
@@ -90,6 +104,33 @@ view VerdictField(question: Question, possible: List<Pick>, outcome: Outcome, on
       </optgroup>
     </select>
   </label>
+}
+
+view Tick(verb: Str, question: Question, answer: Answer, edit picks: List<Pick>) {
+  live pick = question.pick(answer)
+
+  <label>
+    <input
+      type="checkbox"
+      aria-label="{verb} “{answer.text}”, for “{question.wording.text}”"
+      checked={@picks.has(@pick)}
+      on.change={
+        chosen = @pick
+        @picks.retain(other => other != chosen)
+        if checked { @picks.push(chosen) }
+      }
+    />
+    "{verb} “{answer.text}”"
+  </label>
+}
+
+// A colleague's chapter may have taken away the box that was ticked.
+fn still_offered(plot: Plot, ticked: Clearings) -> Clearings {
+  open = plot.open_questions().flat_map(question => question.picks())
+  Clearings {
+    cleared: open.filter(pick => ticked.cleared.has(pick) and not plot.is_cleared(pick)),
+    brought_back: open.filter(pick => ticked.brought_back.has(pick) and plot.is_cleared(pick)),
+  }
 }
 
 fn option_for(outcome: Outcome) -> Text {
@@ -117,7 +158,18 @@ fn verdicts_of(plot: Plot, chosen: Map<Int, Outcome>) -> List<Verdict> {
   })
 }
 
-fn summary(plot: Plot, verdicts: [Verdict]) -> Text {
+fn summary(plot: Plot, verdicts: [Verdict], clearings: Clearings) -> Text {
+  links = settling.lifted_links(plot, verdicts)
+    .map(link => link.picks.map(pick => plot.quoted(pick)).join(" with "))
+  revived = settling.revived_answers(plot, verdicts)
+  verdict_summary(plot, verdicts)
+    + listed("These answers will be cleared:", quoted(plot, clearings.cleared))
+    + listed("These answers will be brought back:", quoted(plot, clearings.brought_back))
+    + listed("These links will be lifted:", links)
+    + listed("These answers are ruled out, and will be possible again:", quoted(plot, revived))
+}
+
+fn verdict_summary(plot: Plot, verdicts: [Verdict]) -> Text {
   if verdicts.is_empty() { return "It settles nothing, and it can't be taken back." }
   sentences = verdicts.map(verdict => {
     asked = plot.question(verdict.question)?.wording.text else ""
@@ -128,13 +180,10 @@ fn summary(plot: Plot, verdicts: [Verdict]) -> Text {
     }
   })
 
-  links = settling.lifted_links(plot, verdicts)
-    .map(link => link.picks.map(pick => plot.quoted(pick)).join(" with "))
-  answers = settling.revived_answers(plot, verdicts).map(pick => plot.quoted(pick))
   "{sentences.join(" ")} Readers are paid at once, and this can't be undone."
-    + listed("These links will be lifted:", links)
-    + listed("These answers are ruled out, and will be possible again:", answers)
 }
+
+fn quoted(plot: Plot, picks: [Pick]) -> List<Text> { picks.map(pick => plot.quoted(pick)) }
 
 fn listed(heading: Str, items: [Text]) -> Text {
   if items.is_empty() { "" } else { "\n\n{heading}\n• {items.join("\n• ")}" }

@@ -20,9 +20,12 @@
   background: var(--primary-text);
   content: "";
 }
-.chapter > *, .revelation > * { margin: 0 }
+.chapter > *, .revelation > *, .clearings > * { margin: 0 }
 h2 { font-size: 1.4rem }
 .recap { font: 1.1rem/1.5 var(--font-heading); white-space: pre-line }
 .revelation { display: grid; gap: 0.2rem }
 h3 { color: var(--primary-text); font-size: 1.3rem }
+.clearings, .clearings ul { display: grid; gap: 0.5rem }
+.clearings ul { padding: 0; list-style: none }
+.clearings h3 { font-size: 1.1rem }
 .winners { display: flex; flex-wrap: wrap; gap: 0.1rem 0.9rem }

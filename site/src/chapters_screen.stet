@@ -1,9 +1,10 @@
-// The story so far, and what each chapter settled.
+// The story so far, and what each chapter settled, cleared and brought back.
 import widgets/relative_time { RelativeTime }
 import ../../share/plot { Pick, Plot, Question }
 import ../../src/serials { Chapter }
 import ../../src/standings { Winner }
 import ./layout { Shell }
+import ./plot_views { PickText }
 import ./points { Signed }
 import ./serial_header { SerialHeader }
 
@@ -38,7 +39,20 @@ view ChapterEntry(plot: Plot, chapter: Chapter, winners: List<Winner>) {
         winners={winners.filter(it => it.question == question.id)}
       />
     }
+    <Named heading="Cleared" plot={plot} picks={chapter.clearings.cleared}/>
+    <Named heading="Brought back" plot={plot} picks={chapter.clearings.brought_back}/>
   </article>
+}
+
+view Named(heading: Str, plot: Plot, picks: List<Pick>) {
+  if not picks.is_empty() {
+    <div class="card clearings">
+      <h3>{heading}</h3>
+      <ul>
+        for pick in picks key pick { <li><PickText plot={plot} pick={pick}/></li> }
+      </ul>
+    </div>
+  }
 }
 
 view Revelation(plot: Plot, question: Question, winners: List<Winner>) {
@@ -50,14 +64,18 @@ view Revelation(plot: Plot, question: Question, winners: List<Winner>) {
     } else {
       <h3>"Called off"</h3>
       if question.outcome is :never_answered {
-        <p>"The story never answers it. Its links were kept, and every stake was given back."</p>
+        <p>"The story never answers it. Its {what_binds(question)} were kept, and every stake was given back."</p>
       } else {
         <p>
-          "The story broke one of its links, or gave an answer that wasn't offered. Its links were lifted, and every stake was given back."
+          "The story broke one of its links, or gave an answer that wasn't offered. Its {what_binds(question)} were lifted, and every stake was given back."
         </p>
       }
     }
   </div>
+}
+
+fn what_binds(question: Question) -> Str {
+  if question.cleared.is_empty() { "links" } else { "links and clearings" }
 }
 
 const winners_named = 8

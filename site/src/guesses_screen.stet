@@ -4,7 +4,8 @@ import locale
 import extra/data_table
 import ../../share/bets { Fate }
 import ../../share/odds { Price, percent_text }
-import ../../share/plot { Plot }
+import ../../share/plot { Pick, Plot }
+import ../../share/strands { possible_answers }
 import ../../src/guessing { Placed }
 import ../../src/serials
 import ./layout { Shell }
@@ -20,12 +21,13 @@ data Row {
   stake: Int,
   payout: Int,
   fate: Fate,
+  is_possible: Bool,
   winnings: Int,
 }
 
 Row is fields.Fields
 
-fn Row.new(placed: Placed, plot: Plot) -> Row {
+fn Row.new(placed: Placed, plot: Plot, possible: [Pick]) -> Row {
   bet = placed.bet
   Row {
     id: placed.id,
@@ -36,6 +38,7 @@ fn Row.new(placed: Placed, plot: Plot) -> Row {
     stake: bet.stake,
     payout: bet.payout,
     fate: bet.fate(plot),
+    is_possible: possible.has(bet.pick),
     winnings: bet.winnings(plot),
   }
 }
@@ -43,7 +46,8 @@ fn Row.new(placed: Placed, plot: Plot) -> Row {
 view GuessesScreen(id: Text) at "/serials/{id}/guesses" in Shell {
   live serial = await Server.serials.one(id)
   live mine = await Server.guessing.mine(id)
-  live rows = @mine.map(placed => Row(placed, @serial.plot))
+  live possible = possible_answers(@serial.plot)
+  live rows = @mine.map(placed => Row(placed, @serial.plot, @possible))
 
   <SerialHeader serial={@serial} current={:guesses}/>
   if @rows.is_empty() {
@@ -92,7 +96,8 @@ view GuessTable(rows: List<Row>) {
         "stake" => "{row.stake.with_commas()}"
         "payout" => "{row.payout.with_commas()}"
         else => match row.fate {
-          :waiting => <span class="badge">"Open"</span>
+          :waiting if row.is_possible => <span class="badge">"Open"</span>
+          :waiting => <span class="badge warning">"Ruled out"</span>
           :refunded => <span class="badge">"Refunded"</span>
           :won | :lost => <Signed points={row.winnings}/>
         }

@@ -2,14 +2,15 @@
 import ../../share/bets { Bet }
 import ../../share/odds { Odds, certain }
 import ../../share/plot { Pick, Question }
+import ../../src/serials { Listing }
 import ./chance_bar { ChanceBar }
 
 // `bets` are the reader's own.
 pub view QuestionCard(
+  serial: Listing,
   question: Question,
   odds: Odds,
   bets: List<Bet>,
-  may_guess: Bool,
   on.back: Pick,
 ) {
   <article class="card question">
@@ -21,7 +22,7 @@ pub view QuestionCard(
         <li>
           <div class="offer">
             <ChanceBar text={answer.text} price={price}/>
-            if may_guess {
+            if serial.points is not none and not serial.is_closed {
               <button
                 class="small"
                 aria-label="Guess {answer.text}, for “{question.wording.text}”"
@@ -32,6 +33,10 @@ pub view QuestionCard(
               </button>
             }
           </div>
+          if question.cleared.has(answer.id)
+              and serial.chapters.last_where(it => it.clearings.cleared.has(pick)) is some(chapter) {
+            <small class="cleared muted">"Cleared in “{chapter.title}”"</small>
+          }
           <Holding bets={bets.filter(bet => bet.pick == pick)} is_ruled_out={price == 0}/>
         </li>
       }
