@@ -18,6 +18,10 @@ pub spec fn can_be_right(plot: Plot, answer: Pick) -> Bool {
   any ending: Ending { is_possible(plot, ending) and ending.has(answer) }
 }
 
+pub spec fn must_be_right(plot: Plot, answer: Pick) -> Bool {
+  can_be_right(plot, answer) and every ending: Ending { if is_possible(plot, ending) { ending.has(answer) } }
+}
+
 spec fn answers_each(questions: [Question], ending: Ending) -> Bool {
   ending.size == questions.size and every i in 0..questions.size { fits(questions[i], ending[i]) }
 }

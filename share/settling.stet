@@ -1,8 +1,8 @@
 // What a chapter decides.
 import ./clearing { Clearings, clearing_problem, with_clearings }
-import ./endings { Ending, can_be_right, is_possible }
+import ./endings { Ending, can_be_right, is_possible, must_be_right }
+import ./odds { Odds, certain }
 import ./plot { Link, Outcome, Pick, Plot, Question }
-import ./publishing
 import ./strands { can_end }
 
 pub data Verdict { question: Int, outcome: Outcome } where outcome is not :open
@@ -72,14 +72,32 @@ pub fn lifted_links(plot: Plot, verdicts: [Verdict]) -> List<Link> {
   plot.links.filter(link => later.has_lifted(link) and not plot.has_lifted(link))
 }
 
-// The answers that are ruled out now, and that would be possible again after these verdicts.
-pub fn revived_answers(plot: Plot, verdicts: [Verdict]) -> List<Pick> {
+// What a chapter does to the answers that it doesn't clear or bring back itself. The first two only
+// have answers to the questions that it leaves open.
+pub data Effects { ruled_out: List<Pick> = [], made_certain: List<Pick> = [], revived: List<Pick> = [] }
+
+pub fn effects(plot: Plot, verdicts: [Verdict], clearings: Clearings) -> Effects {
+  spec after = after_chapter(plot, verdicts, clearings)
   claim every pick: Pick {
-    result.has(pick)
-      == (can_be_right(settled(plot, verdicts), pick) and not can_be_right(plot, pick))
+    is_other = not clearings.cleared.has(pick) and not clearings.brought_back.has(pick)
+    is_open = is_other and after.offers(pick) and after.outcome(pick.question) is :open
+    result.ruled_out.has(pick) == (is_open and can_be_right(plot, pick) and not can_be_right(after, pick))
+      and result.made_certain.has(pick) == (is_open and must_be_right(after, pick) and not must_be_right(plot, pick))
+      and result.revived.has(pick) == (is_other and can_be_right(after, pick) and not can_be_right(plot, pick))
   }
 
-  publishing.lost_answers(settled(plot, verdicts), plot)
+  later = after_chapter(plot, verdicts, clearings)
+  named = clearings.picks()
+  others = later.picks().filter(pick => not named.has(pick))
+  open = others.filter(pick => later.outcome(pick.question) is :open)
+
+  // No guess can make an answer certain or impossible, so these leave the guesses out.
+  (was, now) = (Odds(plot, Map()), Odds(later, Map()))
+  Effects {
+    ruled_out: open.filter(pick => was.price(pick) > 0 and now.price(pick) == 0),
+    made_certain: open.filter(pick => was.price(pick) < certain and now.price(pick) == certain),
+    revived: others.filter(pick => was.price(pick) == 0 and now.price(pick) > 0),
+  }
 }
 
 // Each verdict is on a different open question, and calls it off or gives it one of its own

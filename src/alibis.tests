@@ -1,11 +1,14 @@
 // Clearing an answer, and bringing it back.
 import tasks
 import test_tabs { css }
-import server/scenarios { TestClient, becomes_true, kill, start }
+import server/scenarios { TestClient, becomes_true, kill, start, wait }
 import ../share/clearing { Clearings }
 import ../share/odds { Price }
 import ./account { joined }
-import ./chapters { bring_back, clear, never_answering, post_chapter, posting, revealing, warnings }
+import ./chapters {
+  bring_back, broke_a_link, clear, never_answering, post_chapter, posting, propose, revealing,
+  warnings,
+}
 import ./drafting { publish_draft }
 import ./example { clara, drowned, edmund_inherits, julian, pell, published_example, survived }
 import ./guessing { back, backing, chances, points, price_of }
@@ -112,7 +115,7 @@ test "a question that's never answered keeps its clearings for good" {
 test "a drafted link may mention a cleared answer, and may rule it out when it's back" {
   play(() => {
     (eve, ann, id) = not_drowned()
-    for heir in [julian, clara] { eve.send(Server.drafting.add_link(id, [drowned, heir], "")) }
+    for other in [julian, clara] { eve.send(Server.drafting.add_link(id, [drowned, other], "")) }
     publish_draft(eve, id)
     bring_back(eve, id, [drowned])
     expect price_of(ann, id, drowned) == 0
@@ -136,6 +139,7 @@ test "a guess that races its answer's clearing either waits or costs nothing" {
 // ## Through the page
 
 const sender = "Who sent the letter?"
+const heir = "Who inherits Harrow End?"
 const wreck = "Did Edmund survive the wreck?"
 
 test "an editor clears one answer and brings another back, and readers are told" with test_tabs {
@@ -154,6 +158,8 @@ test "an editor clears one answer and brings another back, and readers are told"
       "“{sender} Dr. Pell”",
       "These answers will be brought back:",
       "“{wreck} He drowned”",
+      "These answers are ruled out, and will be possible again:",
+      "“{heir} Cousin Julian”",
     ]
 
     desk.click("Post it")
@@ -202,5 +208,72 @@ test "a tick to clear an answer doesn't bring it back when a colleague clears it
     box = "Bring back “Dr. Pell”, for “{sender}”"
     expect becomes_true(15s, () => desk.is_visible(box))
     expect not desk.is_checked(box) and not desk.is_disabled("Post the chapter")
+  })
+}
+
+// ## What the editor is shown
+
+test "the editor is shown what a clearing rules out and makes certain" with test_tabs {
+  play(() => {
+    (eve, _, id) = backed_julian()
+    desk = eve.open_tab("/serials/{id}/desk")
+    desk.type("Chapter title", "The Raft")
+    desk.click("Clear “He drowned”, for “{wreck}”")
+    desk.click("Post the chapter")
+    expect warnings(desk) == [
+      "These answers will be cleared:",
+      "“{wreck} He drowned”",
+      "These answers will be ruled out:",
+      "“{heir} Cousin Julian”",
+      "These answers will be certain:",
+      "“{wreck} He survived”",
+    ]
+  })
+}
+
+test "so they are for a chapter that only settles, leaving out its own question" with test_tabs {
+  play(() => {
+    (eve, id) = published_example()
+    expect warnings(propose(eve, id, sender, "Edmund")) == [
+      "These answers will be ruled out:",
+      "“{wreck} He drowned”",
+      "“{heir} Cousin Julian”",
+      "These answers will be certain:",
+      "“{wreck} He survived”",
+    ]
+  })
+}
+
+test "the other call-off lifts a question's clearings, and the editor is shown what that frees"
+    with test_tabs {
+  play(() => {
+    (eve, ann, id) = not_drowned()
+    desk = propose(eve, id, wreck, broke_a_link)
+    expect warnings(desk)[4..]
+      == ["These answers are ruled out, and will be possible again:", "“{heir} Cousin Julian”"]
+    desk.click("Post it")
+    expect heirs(ann, id) == ["27%", "46%", "27%"]
+    expect bring_back(eve, id, [drowned]) fails e and e.message.contains("Only an open question")
+    expect ann.open_tab("/serials/{id}/chapters")
+      .has_text(css(".revelation"), "Its links and clearings were lifted")
+  })
+}
+
+test "a link that's published while the editor is deciding rules nothing out unseen"
+    with test_tabs {
+  play(() => {
+    (eve, id) = published_example()
+    desk = propose(eve, id, sender, "Dr. Pell")
+    eve.send(Server.drafting.add_link(id, [pell, clara], ""))
+    publish_draft(eve, id)
+    wait(each(0s, 15s))
+    desk.click("Post it")
+    expect desk.has_text(css("main"), "That wouldn't do just what you were shown.")
+    expect eve.send(Server.serials.one(id)).chapters.is_empty()
+
+    desk.click("Post the chapter")
+    expect warnings(desk).has("“{heir} Clara, the ward”")
+    desk.click("Post it")
+    expect eve.send(Server.serials.one(id)).chapters.size == 1
   })
 }

@@ -4,7 +4,7 @@ import server/backend { Tx, User }
 import ../share/clearing { Clearings }
 import ../share/odds
 import ../share/plot { Pick }
-import ../share/settling { Verdict }
+import ../share/settling { Effects, Verdict }
 import ./access
 import ./roles { Role }
 import ./state { Chapter, State }
@@ -14,7 +14,8 @@ pub type Title = state.Title
 pub type Blurb = state.Blurb
 
 // `seen` is how many chapters there were, so that two editors don't both post the same one.
-// `lifted` has the ids of the links that the editor was told it would lift.
+// `lifted` has the ids of the links that the editor was told it would lift, and `shown` has what
+// they were told it would do to other answers.
 export mutation post(
   user: User,
   edit db: State,
@@ -26,6 +27,7 @@ export mutation post(
   recap: Blurb,
   lifted: List<Int> = [],
   clearings: Clearings = Clearings {},
+  shown: Effects = Effects {},
 ) {
   claim if (old db).serials.row(id) is some(was) and was.plot.has_distinct_ids() {
     succeeds
@@ -35,7 +37,8 @@ export mutation post(
         and not was.plot.is_empty()
         and clearing.are_fair(was.plot, clearings)
         and settling.are_fair(clearing.with_clearings(was.plot, clearings), verdicts)
-        and lifted == settling.lifted_links(was.plot, verdicts).map(link => link.id))
+        and lifted == settling.lifted_links(was.plot, verdicts).map(link => link.id)
+        and shown == settling.effects(was.plot, verdicts, clearings))
   }
 
   // It settles just what the editor chose, and opens the guessing again.
@@ -72,6 +75,10 @@ export mutation post(
 
   if lifted != settling.lifted_links(serial.plot, verdicts).map(link => link.id) {
     fail calls.invalid("That would lift a link that you weren't shown. Check it, and try again.")
+  }
+
+  if shown != settling.effects(serial.plot, verdicts, clearings) {
+    fail calls.invalid("That wouldn't do just what you were shown. Check it, and try again.")
   }
 
   proof settling.each_verdict_is_followed(serial.plot, verdicts)

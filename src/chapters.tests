@@ -33,7 +33,17 @@ pub fn posting(
   serial = client.send(Server.serials.one(id))
   count: Int = serial.chapters.size
   lifted = settling.lifted_links(serial.plot, verdicts).map(link => link.id)
-  Server.chapters.post(id, Seen.of(count), verdicts, "Chapter {count + 1}", "", lifted, clearings)
+  shown = settling.effects(serial.plot, verdicts, clearings)
+  Server.chapters.post(
+    id,
+    Seen.of(count),
+    verdicts,
+    "Chapter {count + 1}",
+    "",
+    lifted,
+    clearings,
+    shown,
+  )
 }
 
 pub fn post_chapter(

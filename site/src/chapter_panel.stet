@@ -4,7 +4,7 @@ import widgets/dialog
 import widgets/toasts
 import ../../share/clearing { Clearings }
 import ../../share/plot { Answer, Outcome, Pick, Plot, Question }
-import ../../share/settling { Verdict }
+import ../../share/settling { Effects, Verdict }
 import ../../share/strands { possible_answers }
 import ../../src/chapters { Blurb, Title }
 import ../../src/serials { Listing }
@@ -24,13 +24,14 @@ pub view ChapterPanel(serial: Listing) {
   // Returns false if the editor thinks better of it.
   fn post(title: Title, recap: Blurb) -> Bool {
     (confirmed, named) = (@verdicts, @clearings)
-    detail = summary(serial.plot, confirmed, named)
+    effects = settling.effects(serial.plot, confirmed, named)
+    detail = summary(serial.plot, confirmed, named, effects)
     lifted = settling.lifted_links(serial.plot, confirmed).map(link => link.id)
     if not await dialog.confirm("Post “{title}”?", detail: detail, accept: "Post it") {
       return false
     }
 
-    await Server.chapters.post(serial.id, @decision.seen, confirmed, title, recap, lifted, named)
+    await Server.chapters.post(serial.id, @decision.seen, confirmed, title, recap, lifted, named, effects)
     @chosen = Map()
     @ticked = Clearings {}
     toasts.show("The chapter has been posted.", kind: :success)
@@ -158,15 +159,16 @@ fn verdicts_of(plot: Plot, chosen: Map<Int, Outcome>) -> List<Verdict> {
   })
 }
 
-fn summary(plot: Plot, verdicts: [Verdict], clearings: Clearings) -> Text {
+fn summary(plot: Plot, verdicts: [Verdict], clearings: Clearings, effects: Effects) -> Text {
   links = settling.lifted_links(plot, verdicts)
     .map(link => link.picks.map(pick => plot.quoted(pick)).join(" with "))
-  revived = settling.revived_answers(plot, verdicts)
   verdict_summary(plot, verdicts)
     + listed("These answers will be cleared:", quoted(plot, clearings.cleared))
     + listed("These answers will be brought back:", quoted(plot, clearings.brought_back))
     + listed("These links will be lifted:", links)
-    + listed("These answers are ruled out, and will be possible again:", quoted(plot, revived))
+    + listed("These answers are ruled out, and will be possible again:", quoted(plot, effects.revived))
+    + listed("These answers will be ruled out:", quoted(plot, effects.ruled_out))
+    + listed("These answers will be certain:", quoted(plot, effects.made_certain))
 }
 
 fn verdict_summary(plot: Plot, verdicts: [Verdict]) -> Text {
