@@ -7,7 +7,7 @@
 // Each strand of linked questions is weighed by itself. The shares are the same as over whole
 // endings, and no other strand can move them even by their rounding.
 import ./endings { Ending, can_be_right, is_possible }
-import ./plot { Pick, Plot, Question }
+import ./plot { LateAnswer, Pick, Plot, Question }
 import ./strands { Group, Strand, all_end, can_end, strands_of }
 
 // An answer's odds double for each 500 points that are promised to its backers.
@@ -48,10 +48,44 @@ pub fn Odds.new(plot: Plot, promised: Promised) -> Odds {
   }
 
   found = strands_of(plot)
+  backing = with_head_starts(promised, plot.late_answers)
   Odds {
-    markets: if all_end(found) { found.map(strand => Market(strand, promised)) } else { [] },
+    markets: if all_end(found) { found.map(strand => Market(strand, backing)) } else { [] },
     open: plot.open_questions().map(question => question.id),
   }
+}
+
+fn with_head_starts(take promised: Promised, late_answers: [LateAnswer]) -> Promised {
+  for late in late_answers { promised.get_or_insert(late.pick, 0) += late.head_start }
+  promised
+}
+
+// The head start that would give this answer an even share among its question's possible answers.
+// It's in whole points, which can leave the share out by a fiftieth of a percentage point.
+pub fn even_head_start(plot: Plot, promised: Promised, pick: Pick) -> Int {
+  strand = strands_of(plot).first_where(it => it.questions.has(pick.question))
+    else panic("each question is in a strand")
+  own = strand.endings.filter(ending => ending.has(pick))
+  others = strand.endings.filter(ending => not ending.has(pick))
+
+  // No weight can move the price of what's impossible or certain.
+  if own.is_empty() or others.is_empty() { return 0 }
+
+  rivals = Set.of(others.flat_map(ending => ending.filter(it => it.question == pick.question))).size
+  backing = with_head_starts(promised, plot.late_answers)
+
+  // Each side is weighed from its own favorite, or one that's far behind would be lost in rounding.
+  (own_most, own_weight) = weighed_alone(own, backing)
+  (most, weight) = weighed_alone(others, backing)
+  rest = points_to_double * (F64(weight) / F64(own_weight * rivals)).log2()
+  most - own_most + (rest.round().to_int() else panic("every ending weighs something"))
+}
+
+// What's promised on the favorite of these endings, and their weight as measured from it.
+fn weighed_alone(endings: [Ending], promised: Promised) -> (Int, Int) {
+  costs = endings.map(ending => cost(ending, promised))
+  most = costs.max() else panic("there are some endings")
+  (most, costs.sum(points => weigh(most - points)))
 }
 
 fn Market.new(strand: Strand, promised: Promised) -> Market {
@@ -225,7 +259,7 @@ proof fn prices_keep_order(plot: Plot, promised: Promised, answer: Pick, require
     if strand.questions.has(required.question) {
       priced_by_its_strand(plot, promised, strand, answer)
       priced_by_its_strand(plot, promised, strand, required)
-      market_keeps_order(Market(strand, promised), answer, required)
+      market_keeps_order(market_of(plot, promised, strand), answer, required)
     }
   }
 }
@@ -243,11 +277,15 @@ proof fn market_keeps_order(market: Market, answer: Pick, required: Pick) {
   share_keeps_order(market.weight_of(answer), market.weight_of(required), market.total_weight())
 }
 
+spec fn market_of(plot: Plot, promised: Promised, strand: Strand) -> Market {
+  Market(strand, with_head_starts(promised, plot.late_answers))
+}
+
 proof fn priced_by_its_strand(plot: Plot, promised: Promised, strand: Strand, answer: Pick) {
   require all_end(strands_of(plot)),
     strands_of(plot).has(strand),
     strand.questions.has(answer.question)
-  claim Odds(plot, promised).price(answer) == Market(strand, promised).price(answer)
+  claim Odds(plot, promised).price(answer) == market_of(plot, promised, strand).price(answer)
 }
 
 // That includes the prices of its own answers, which its chart goes on following.
@@ -285,7 +323,7 @@ pub proof fn only_logic_gives_certainty(plot: Plot, promised: Promised, answer: 
   strands.ends_if_each_does(plot, found)
   if all_end(found) and found.first_where(it => it.questions.has(answer.question)) is some(strand) {
     // Every possible ending has some weight, and no other has any.
-    spec market = Market(strand, promised)
+    spec market = market_of(plot, promised, strand)
     prove every ending: Ending {
       strand.endings.has(ending) == any it in market.endings { it.ending == ending }
     }

@@ -122,3 +122,39 @@ test "a guess on one strand doesn't move another's price by a millionth" (amount
   promised = promising([(pick(1, 1), 1_000), (pick(2, 1), Int(amount))])
   expect Odds(plot_of([2, 2]), promised).price(pick(1, 1)) == 800_000
 }
+
+// ## Head starts
+
+fn evened(take plot: Plot, promised: Promised, late: Pick) -> Plot {
+  head_start = even_head_start(plot, promised, late)
+  plot.late_answers.push(LateAnswer { pick: late, head_start, chapter_count: 0 })
+  plot
+}
+
+test "a head start gives an even share, and later guesses move it like any other" {
+  var promised = promising([(pick(1, 1), 999), (pick(1, 2), 1_403)])
+  plot = evened(plot_of([4]), promised, pick(1, 4))
+  expect percents(plot, promised) == [[25, 44, 6, 25]]
+  promised[pick(1, 4)] = 500
+  expect percents(plot, promised) == [[20, 35, 5, 40]]
+}
+
+test "an answer that has most of the endings starts behind" {
+  plot = evened(linked(), Map(), pick(1, 2))
+  expect plot.late_answers[0].head_start == -500
+  expect percents(plot, Map()) == [[50, 50], [75, 25], [50, 50]]
+}
+
+test "the share is even to a fiftieth of a point, however much has been staked" (sketch: Sketch) {
+  scale = each(0, 1, 37, 1_000_000_000_000)
+  promised = Map.of(sketch.promised().keys(), it => (it, sketch.promised()[it] * scale))
+
+  // Each answer in turn is the new one, so each also meets the head starts of those before it.
+  var plot = sketch.plot()
+  possible = strands.possible_answers(plot)
+  for late in possible {
+    plot = evened(plot, promised, late)
+    even = certain / possible.count(it => it.question == late.question)
+    expect (Odds(plot, promised).price(late) - even).abs() <= 200
+  }
+}

@@ -50,7 +50,11 @@ pub data Pick { question: Int, answer: Int }
 // Answers that can't all be true.
 pub data Link { key id: Int, picks: List<Pick>, reason: Reason = "" }
 
-pub data Plot { questions: List<Question> = [], links: List<Link> = [] }
+// An answer that was added to a published question, after `chapter_count` chapters. Its endings are
+// weighed as if `head_start` more points were promised on it, which may be fewer than none.
+pub data LateAnswer { pick: Pick, head_start: Int, chapter_count: Int }
+
+pub data Plot { questions: List<Question> = [], links: List<Link> = [], late_answers: List<LateAnswer> = [] }
 
 pub fn Question.pick(self, answer: Answer) -> Pick { Pick { question: @id, answer: answer.id } }
 pub fn Question.picks(self) -> List<Pick> { @wording.answers.map(answer => @pick(answer)) }
@@ -147,7 +151,7 @@ fn Question.is_kept_by(self, later: Question) -> Bool {
 
 // Whether `later` is this plot, except that the story never answers some of its open questions.
 pub spec fn Plot.only_goes_unanswered(self, later: Plot) -> Bool {
-  later.links == @links and only_go_unanswered(@questions, later.questions)
+  later.links == @links and later.late_answers == @late_answers and only_go_unanswered(@questions, later.questions)
 }
 
 pub spec fn only_go_unanswered(questions: [Question], later: [Question]) -> Bool {
