@@ -19,7 +19,9 @@ pub spec fn can_be_right(plot: Plot, answer: Pick) -> Bool {
 }
 
 pub spec fn must_be_right(plot: Plot, answer: Pick) -> Bool {
-  can_be_right(plot, answer) and every ending: Ending { if is_possible(plot, ending) { ending.has(answer) } }
+  can_be_right(plot, answer) and every ending: Ending {
+    if is_possible(plot, ending) { ending.has(answer) }
+  }
 }
 
 spec fn answers_each(questions: [Question], ending: Ending) -> Bool {

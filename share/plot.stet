@@ -54,7 +54,11 @@ pub data Link { key id: Int, picks: List<Pick>, reason: Reason = "" }
 // weighed as if `head_start` more points were promised on it, which may be fewer than none.
 pub data LateAnswer { pick: Pick, head_start: Int, chapter_count: Int }
 
-pub data Plot { questions: List<Question> = [], links: List<Link> = [], late_answers: List<LateAnswer> = [] }
+pub data Plot {
+  questions: List<Question> = [],
+  links: List<Link> = [],
+  late_answers: List<LateAnswer> = [],
+}
 
 pub fn Question.pick(self, answer: Answer) -> Pick { Pick { question: @id, answer: answer.id } }
 pub fn Question.picks(self) -> List<Pick> { @wording.answers.map(answer => @pick(answer)) }
@@ -136,22 +140,31 @@ pub fn Plot.picks(self) -> List<Pick> {
   @questions.flat_map(question => question.picks())
 }
 
-// Whether `later` has all of this plot's questions and links as they are, apart from the outcomes
-// and clearings of those that are open.
+// Whether `later` has all of this plot's questions and links as they are, except that an open
+// question may gain answers, clear them or close.
 pub fn Plot.is_kept_by(self, later: Plot) -> Bool {
   @questions.size <= later.questions.size
     and (every i in 0..@questions.size { @questions[i].is_kept_by(later.questions[i]) })
     and @links.size <= later.links.size
     and later.links[..@links.size] == @links
+    and @late_answers.size <= later.late_answers.size
+    and later.late_answers[..@late_answers.size] == @late_answers
 }
 
 fn Question.is_kept_by(self, later: Question) -> Bool {
-  if @outcome is :open { later.id == @id and later.wording == @wording } else { later == self }
+  if @outcome is not :open { return later == self }
+  count = @wording.answers.size
+  later.id == @id
+    and later.wording.text == @wording.text
+    and count <= later.wording.answers.size
+    and later.wording.answers[..count] == @wording.answers
 }
 
 // Whether `later` is this plot, except that the story never answers some of its open questions.
 pub spec fn Plot.only_goes_unanswered(self, later: Plot) -> Bool {
-  later.links == @links and later.late_answers == @late_answers and only_go_unanswered(@questions, later.questions)
+  later.links == @links
+    and later.late_answers == @late_answers
+    and only_go_unanswered(@questions, later.questions)
 }
 
 pub spec fn only_go_unanswered(questions: [Question], later: [Question]) -> Bool {

@@ -1,6 +1,7 @@
-// A draft is a Plot too. It has the questions and links that will be added to the published ones.
+// What a draft adds to the published plot, and whether it may.
 import ./endings { Ending, can_be_right, is_possible }
-import ./plot { Pick, Plot }
+import ./odds { Promised }
+import ./plot { Answer, Answers, LateAnswer, Link, Pick, Plot, Question, Wording, max_answers }
 import ./strands { can_end, possible_answers, questions_in_play }
 
 // Pricing goes through every ending of each strand, so these keep it quick. A strand that's no
@@ -9,8 +10,110 @@ pub const max_endings = 2_000
 pub const max_questions = 40
 pub const max_links = 80
 
-pub fn combined(take published: Plot, draft: Plot) -> Plot {
-  Plot { questions: published.questions + draft.questions, links: published.links + draft.links }
+// One more answer to a question that's already published.
+pub data NewAnswer { question: Int, answer: Answer }
+
+pub fn NewAnswer.pick(self) -> Pick { Pick { question: @question, answer: @answer.id } }
+
+// What's in a draft.
+pub data Additions {
+  questions: List<Question> = [],
+  links: List<Link> = [],
+  new_answer: NewAnswer? = none,
+}
+
+pub fn Additions.is_empty(self) -> Bool {
+  @questions.is_empty() and @links.is_empty() and @new_answer is none
+}
+
+pub spec fn Additions.offers(self, pick: Pick) -> Bool {
+  Plot { questions: @questions }.offers(pick) or (@new_answer is some(new) and new.pick() == pick)
+}
+
+fn Additions.picks(self) -> List<Pick> {
+  claim every pick: Pick { result.has(pick) == @offers(pick) }
+
+  var picks = Plot { questions: @questions }.picks()
+  if @new_answer is some(new) { picks.push(new.pick()) }
+  picks
+}
+
+pub fn combined(published: Plot, draft: Additions) -> Plot {
+  Plot {
+    questions: published.questions.map(question => with_answer(question, draft.new_answer))
+      + draft.questions,
+    links: published.links + draft.links,
+    late_answers: published.late_answers,
+  }
+}
+
+// The plot that readers get, if the draft is published now.
+pub fn as_published(
+  published: Plot,
+  draft: Additions,
+  promised: Promised,
+  chapter_count: Int,
+) -> Plot {
+  var whole = combined(published, draft)
+  if draft.new_answer is some(new) {
+    head_start = odds.even_head_start(whole, promised, new.pick())
+    whole.late_answers.push(LateAnswer { pick: new.pick(), head_start, chapter_count })
+  }
+
+  whole
+}
+
+// An answer that doesn't fit is left out, and `answer_problem` says why. One whose question has
+// closed is kept, so that the editor can still see its links.
+fn with_answer(question: Question, new_answer: NewAnswer?) -> Question {
+  if new_answer is some(new)
+      and new.question == question.id
+      and Answers.of(question.wording.answers + [new.answer]) is some(answers) {
+    return Question { ..question, wording: Wording { text: question.wording.text, answers } }
+  }
+
+  question
+}
+
+pub spec fn can_be_added(published: Plot, new: NewAnswer) -> Bool {
+  published.question(new.question) is some(question)
+    and question.outcome is :open
+    and question.wording.answers.size < 6
+    and plot.are_distinct(question.wording.answers + [new.answer])
+}
+
+// Says why this answer can't be added, if it can't.
+pub fn answer_problem(published: Plot, new: NewAnswer) -> Text? {
+  claim (result is none) == can_be_added(published, new)
+
+  question = published.question(new.question) else return "Choose a question that's been published."
+  if question.outcome is not :open {
+    return "“{question.wording.text}” is no longer open, so it can't have a new answer."
+  }
+
+  if question.wording.answers.size == max_answers {
+    return "A question can have up to {max_answers} answers, counting any that are cleared."
+  }
+
+  if Answers.of(question.wording.answers + [new.answer]) is none {
+    return "That question already has this answer."
+  }
+
+  none
+}
+
+// Whether each published question is as it was, but for the new answer at the end of its own.
+pub spec fn adds_just(published: Plot, draft: Additions, later: Plot) -> Bool {
+  every i, was in published.questions {
+    now = later.questions[i]
+    if draft.new_answer is some(new) and new.question == was.id {
+      now.wording.text == was.wording.text
+        and now.wording.answers == was.wording.answers + [new.answer]
+        and now == Question { ..was, wording: now.wording }
+    } else {
+      now == was
+    }
+  }
 }
 
 // Says why this plot is too large to price, if it is.
@@ -58,10 +161,11 @@ pub fn lost_answers(was: Plot, now: Plot) -> List<Pick> {
 }
 
 // Says why this draft can't be published, if it can't.
-pub fn draft_problem(published: Plot, draft: Plot) -> Text? {
+pub fn draft_problem(published: Plot, draft: Additions) -> Text? {
   spec joined = combined(published, draft)
   claim (result is none)
     == (not draft.is_empty()
+      and (if draft.new_answer is some(new) { can_be_added(published, new) })
       and (every link in draft.links {
         every pick in link.picks { published.outcome(pick.question) is not :never_answered }
       })
@@ -71,6 +175,10 @@ pub fn draft_problem(published: Plot, draft: Plot) -> Text? {
       })
 
   if draft.is_empty() { return "There's nothing in the draft to publish." }
+
+  if draft.new_answer is some(new) and answer_problem(published, new) is some(problem) {
+    return "{problem} Remove “{new.answer.text}” from the draft."
+  }
 
   // A link may have been drafted while its question was still open.
   linked = draft.links.flat_map(link => link.picks)

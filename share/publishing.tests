@@ -38,7 +38,8 @@ test "a link joins answers to different open questions, and says something new" 
 fn problem_with(links: [List<Pick>]) -> Text {
   whole = plot_of([2, 2], links)
   published = Plot { questions: whole.questions[..1] }
-  draft_problem(published, Plot { questions: whole.questions[1..], links: whole.links }) else "none"
+  draft_problem(published, Additions { questions: whole.questions[1..], links: whole.links })
+    else "none"
 }
 
 test "a draft can't rule out a published answer, or offer a hopeless one" {
@@ -52,5 +53,6 @@ test "a draft can't rule out a published answer, or offer a hopeless one" {
 test "an answer that a settlement has already ruled out doesn't hold up a draft" {
   var published = plot_of([2, 2], [[pick(1, 1), pick(2, 1)]])
   published.questions[0].outcome = :settled(1)
-  expect draft_problem(published, Plot { questions: plot_of([2, 2, 2]).questions[2..] }) is none
+  expect draft_problem(published, Additions { questions: plot_of([2, 2, 2]).questions[2..] })
+    is none
 }

@@ -74,16 +74,23 @@ pub fn lifted_links(plot: Plot, verdicts: [Verdict]) -> List<Link> {
 
 // What a chapter does to the answers that it doesn't clear or bring back itself. The first two only
 // have answers to the questions that it leaves open.
-pub data Effects { ruled_out: List<Pick> = [], made_certain: List<Pick> = [], revived: List<Pick> = [] }
+pub data Effects {
+  ruled_out: List<Pick> = [],
+  made_certain: List<Pick> = [],
+  revived: List<Pick> = [],
+}
 
 pub fn effects(plot: Plot, verdicts: [Verdict], clearings: Clearings) -> Effects {
   spec after = after_chapter(plot, verdicts, clearings)
   claim every pick: Pick {
     is_other = not clearings.cleared.has(pick) and not clearings.brought_back.has(pick)
     is_open = is_other and after.offers(pick) and after.outcome(pick.question) is :open
-    result.ruled_out.has(pick) == (is_open and can_be_right(plot, pick) and not can_be_right(after, pick))
-      and result.made_certain.has(pick) == (is_open and must_be_right(after, pick) and not must_be_right(plot, pick))
-      and result.revived.has(pick) == (is_other and can_be_right(after, pick) and not can_be_right(plot, pick))
+    result.ruled_out.has(pick)
+        == (is_open and can_be_right(plot, pick) and not can_be_right(after, pick))
+      and result.made_certain.has(pick)
+        == (is_open and must_be_right(after, pick) and not must_be_right(plot, pick))
+      and result.revived.has(pick)
+        == (is_other and can_be_right(after, pick) and not can_be_right(plot, pick))
   }
 
   later = after_chapter(plot, verdicts, clearings)

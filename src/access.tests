@@ -2,12 +2,14 @@ import calls { Edit, Seen }
 import server/access_test { Customer }
 import server/scenarios { TestClient, anonymous }
 import server/two_worlds
-import ../share/plot { Pick, Question }
+import ../share/plot { Answer, AnswerText, Pick, Question }
+import ../share/publishing { NewAnswer }
 import ./account { joined, signed_in }
-import ./chapters { calling_off, never_answering, post_chapter, revealing }
+import ./chapters { calling_off, clear, never_answering, post_chapter, revealing }
 import ./closing { set_closing }
 import ./drafting {
-  alive, cook, dead, edmund, publish_draft, published_serial, vicar, wedding, worded,
+  alive, cook, dead, draft_answer, edmund, publish_draft, published_serial, remove_drafted_answer,
+  vicar, wedding, worded,
 }
 import ./guessing { back, backing }
 import ./main { play }
@@ -54,10 +56,12 @@ test "nobody but its editor can tell what's in a draft" with scenarios {
     ((eve, id), ann, (fay, _)) = (published_serial(), joined("ann"), invited("fay", :editor))
     _ = worlds.secretly(owner: eve, outsiders: [copy ann, copy fay, anonymous()], () => {
       eve.send(Server.drafting.add_question(id, worded("Who is the ghost?", ["Giles", "Pell"])))
+      expect draft_answer(eve, id, 1, "Niece") == Pick { question: 1, answer: 6 }
       eve.post_call(Server.drafting.add_link(id, [alive, Pick { question: 5, answer: 1 }], ""))
     })
 
     expect back(ann, id, Pick { question: 5, answer: 1 }, 10) fails _
+    expect back(ann, id, Pick { question: 1, answer: 6 }, 10) fails _
     back(ann, id, alive, 10)
     for outsider in [ann, fay] { try_drafting(outsider, id) }
   })
@@ -112,6 +116,10 @@ test "nobody can tell who made a guess that's still open, not even the editor" w
     expect back(cy, id, edmund, 10) fails _
     back(cy, id, cook, 10)
 
+    // Clearing the answer doesn't end the secret.
+    clear(eve, id, [cook])
+    expect back(cy, id, cook, 10) fails _
+
     // A guess that's called off is never shown either.
     if last_verdict is some(verdict) { post_chapter(eve, id, [verdict]) }
     try_drafting(cy, id)
@@ -128,6 +136,13 @@ fn try_drafting(outsider: TestClient, id: Str) {
     id: 5,
     wording,
   }))) fails _
+
+  niece = NewAnswer { question: 1, answer: Answer { id: 6, text: "Niece" } }
+  expect outsider.send(Server.drafting.add_answer(id, 1, "Niece")) fails _
+  expect outsider.send(
+    Server.drafting.reword_answer(id, 6, Edit.of(niece.answer.text, "Aunt"))
+  ) fails _
+  expect outsider.send(Server.drafting.remove_answer(id, Seen.of(niece))) fails _
 }
 
 // These list what a lower role may use after `except`, so a route that's added later is refused
@@ -183,5 +198,9 @@ fn run_a_serial(editor: TestClient, name: Str) -> Text {
   publish_draft(editor, id)
   set_closing(editor, id, :open)
   editor.send(Server.drafting.add_question(id, wording))
+  added = draft_answer(editor, id, 1, name)
+  _ = editor.send(Server.drafting.reword_answer(id, added.answer, Edit<AnswerText>.of(name, name)))
+  remove_drafted_answer(editor, id)
+  _ = draft_answer(editor, id, 1, name)
   id
 }

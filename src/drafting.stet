@@ -1,15 +1,15 @@
-// An editor's draft of the next questions and links, which readers can't see.
+// An editor's draft of the next questions, links and answer, which readers can't see.
 import calls { Edit, Seen }
 import server/backend { User }
 import server/private_rows { Private }
 import ../share/endings
-import ../share/plot { Link, Pick, Plot, Question, Reason, Wording }
-import ../share/publishing
+import ../share/plot { Answer, AnswerText, Link, Pick, Question, Reason, Wording }
+import ../share/publishing { Additions, NewAnswer }
 import ./access
 import ./state { Draft, State }
 import ./trends
 
-export query draft(user: User, db: State, id: Text) -> Plot { access.draft(db, user, id).plot }
+export query draft(user: User, db: State, id: Text) -> Additions { access.draft(db, user, id).plot }
 
 export mutation add_question(user: User, edit db: State, id: Text, wording: Wording) {
   var edited = access.draft(db, user, id)
@@ -39,9 +39,63 @@ export mutation remove_question(user: User, edit db: State, id: Text, seen: Seen
   save(user, edit db, id, edited)
 }
 
-fn position(drafted: Plot, question_id: Int) -> Size {
+fn position(drafted: Additions, question_id: Int) -> Size {
   drafted.questions.find_where(question => question.id == question_id)
     else fail calls.invalid("That question has been published or removed.")
+}
+
+export mutation add_answer(
+  user: User,
+  edit db: State,
+  id: Text,
+  question_id: Int,
+  text: AnswerText,
+) {
+  var edited = access.draft(db, user, id)
+  if edited.plot.new_answer is not none {
+    fail calls.invalid("A draft can have one new answer. Publish or remove the other first.")
+  }
+
+  // The question's own answers have whatever ids its form gave them.
+  published = access.serial_to_edit(db, user, id).plot
+  var answer_id = edited.take_id()
+  while published.has(Pick { question: question_id, answer: answer_id }) {
+    answer_id = edited.take_id()
+  }
+
+  new = NewAnswer { question: question_id, answer: Answer { id: answer_id, text } }
+  if publishing.answer_problem(published, new) is some(problem) { fail calls.invalid(problem) }
+  edited.plot.new_answer = new
+  save(user, edit db, id, edited)
+}
+
+export mutation reword_answer(
+  user: User,
+  edit db: State,
+  id: Text,
+  answer_id: Int,
+  change: Edit<AnswerText>,
+) -> AnswerText {
+  var edited = access.draft(db, user, id)
+  var new = new_answer(edited.plot, answer_id)
+  new.answer.text = change.over(new.answer.text)
+  published = access.serial_to_edit(db, user, id).plot
+  if publishing.answer_problem(published, new) is some(problem) { fail calls.invalid(problem) }
+  edited.plot.new_answer = new
+  save(user, edit db, id, edited)
+  new.answer.text
+}
+
+export mutation remove_answer(user: User, edit db: State, id: Text, seen: Seen<NewAnswer>) {
+  var edited = access.draft(db, user, id)
+  seen.check_unchanged(new_answer(edited.plot, seen.value.answer.id))
+  edited.plot.new_answer = none
+  save(user, edit db, id, edited)
+}
+
+fn new_answer(drafted: Additions, answer_id: Int) -> NewAnswer {
+  if drafted.new_answer is some(new) and new.answer.id == answer_id { return new }
+  fail calls.invalid("That answer has been published or removed.")
 }
 
 export mutation add_link(user: User, edit db: State, id: Text, picks: List<Pick>, reason: Reason) {
@@ -62,12 +116,13 @@ export mutation remove_link(user: User, edit db: State, id: Text, link_id: Int) 
   save(user, edit db, id, edited)
 }
 
-export mutation publish(user: User, edit db: State, id: Text, seen: Seen<Plot>) {
+export mutation publish(user: User, edit db: State, id: Text, seen: Seen<Additions>) {
   // Readers get just the draft that the editor saw, and each answer in it could be right.
   claim if succeeds {
     (old db).serials.row(id) is some(was)
       and db.serials.row(id) is some(now)
-      and now.plot.questions == was.plot.questions + seen.value.questions
+      and (if was.plot.has_distinct_ids() { publishing.adds_just(was.plot, seen.value, now.plot) })
+      and now.plot.questions[was.plot.questions.size..] == seen.value.questions
       and now.plot.links == was.plot.links + seen.value.links
       and every pick: Pick {
         if seen.value.offers(pick) { endings.can_be_right(now.plot, pick) }
@@ -81,7 +136,8 @@ export mutation publish(user: User, edit db: State, id: Text, seen: Seen<Plot>) 
     fail calls.invalid(problem)
   }
 
-  serial.plot = publishing.combined(serial.plot, drafted.plot)
+  serial.plot =
+    publishing.as_published(serial.plot, drafted.plot, db.promised_in(id), serial.chapters.size)
   db.serials.put(id, serial)
   db.drafts.put(id, Private(id, Draft { last_id: drafted.last_id }))
   trends.record(edit db, id)

@@ -53,6 +53,23 @@ pub fn publish_draft(editor: TestClient, id: Str) {
   editor.send(Server.drafting.publish(id, Seen.of(editor.send(Server.drafting.draft(id)))))
 }
 
+// Drafts a new answer to a published question.
+pub fn draft_answer(editor: TestClient, id: Str, question_id: Int, text: Str) -> Pick {
+  editor.send(Server.drafting.add_answer(id, question_id, text))
+  editor.send(Server.drafting.draft(id)).new_answer?.pick() else panic("it has just been drafted")
+}
+
+pub fn publish_answer(editor: TestClient, id: Str, question_id: Int, text: Str) -> Pick {
+  added = draft_answer(editor, id, question_id, text)
+  publish_draft(editor, id)
+  added
+}
+
+pub fn remove_drafted_answer(editor: TestClient, id: Str) {
+  new = editor.send(Server.drafting.draft(id)).new_answer else panic("there's one in the draft")
+  editor.send(Server.drafting.remove_answer(id, Seen.of(new)))
+}
+
 fn ask_by_form(tab: BrowserTab, text: Str, answers: [Str]) {
   tab.click("Add a question")
   tab.type("Question", text)

@@ -1,5 +1,6 @@
 // A ready-made draft, for an editor who wants to try the game before writing their own.
-import ../share/plot { Answer, Link, Pick, Plot, Question, Wording }
+import ../share/plot { Answer, Link, Pick, Question, Wording }
+import ../share/publishing { Additions }
 import ./state { Cover, Draft }
 
 pub const cover = Cover {
@@ -27,7 +28,7 @@ pub fn draft() -> Draft {
     link(8, (1, 2), (4, 1), "The doctor would have had nothing to warn them of."),
   ]
 
-  Draft { plot: Plot { questions, links }, last_id: 8 }
+  Draft { plot: Additions { questions, links }, last_id: 8 }
 }
 
 fn ask(id: Int, text: Str, answers: [Str]) -> Question {

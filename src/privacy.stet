@@ -5,7 +5,7 @@ import error
 import server/backend { Now, User }
 import server/private_rows { Private }
 import ../share/odds { Promised }
-import ../share/plot { Plot }
+import ../share/publishing { Additions }
 import ./drafting
 import ./guessing { Placed }
 import ./roles { Role }
@@ -19,7 +19,7 @@ pub type Query = shelf | serial | draft | promised | mine | standings | winners 
 
 type Reply =
   | listings(List<Listing>)
-  | draft(Plot)
+  | draft(Additions)
   | promised(Promised)
   | mine(List<Placed>)
   | standings(List<Standing>)

@@ -118,10 +118,15 @@ fn keep_plot_rules(before: State, after: State, edit tx: saved_state.Tx) {
   // The rule above lets a chapter off, so this says all that one may do to the plot.
   chapters_only_settle = all_edits(before, after, (was, now) => {
     now.chapters.size == was.chapters.size
-      or (now.plot.questions.size == was.plot.questions.size and now.plot.links == was.plot.links)
+      or (now.plot.questions.size == was.plot.questions.size
+        and (every i, question in was.plot.questions {
+          now.plot.questions[i].wording == question.wording
+        })
+        and now.plot.links == was.plot.links)
   })
 
-  kept_chapters = tx.keeps_rule("a chapter publishes no question or link", chapters_only_settle)
+  kept_chapters =
+    tx.keeps_rule("a chapter publishes no question, answer or link", chapters_only_settle)
   proved require kept_chapters
 
   // Such a link could tie two strands that no longer count toward the limit on combinations.
@@ -152,6 +157,29 @@ fn keep_plot_rules(before: State, after: State, edit tx: saved_state.Tx) {
     are_explained,
   )
   proved require kept_explained
+
+  // This is only checked, since the prover can't follow a logarithm.
+  are_even = after.serials.all_changes(before.serials, (id, was, now) => {
+    (some(previous), some(serial)) = (was, now) else return true
+    opens_evenly(after, id, previous.plot, serial)
+  })
+
+  tx.guard_rule("a new answer opens at an even share, and no other gets a head start", are_even)
+}
+
+// This goes by the prices, and not by how the head start was worked out.
+fn opens_evenly(after: State, serial_id: Str, was: Plot, now: Serial) -> Bool {
+  added =
+    now.plot.picks().filter(pick => was.question(pick.question) is not none and not was.has(pick))
+  if now.plot.late_answers.map(it => it.pick) != was.late_answers.map(it => it.pick) + added {
+    return false
+  }
+
+  added.all(new => {
+    odds = after.odds(serial_id, now)
+    possible = now.plot.picks().count(it => it.question == new.question and odds.price(it) > 0)
+    odds.price(new) > 0 and (odds.price(new) * possible - 1_000_000).abs() <= 1_000 * possible
+  })
 }
 
 fn names_what_it_clears(was: Serial, now: Serial) -> Bool {

@@ -11,7 +11,7 @@ import ../share/bets { Bet }
 import ../share/clearing { Clearings }
 import ../share/odds { Odds, Price, Promised }
 import ../share/plot { Pick, Plot, Question }
-import ../share/publishing
+import ../share/publishing { Additions }
 import ../share/strands { can_end }
 import ./roles { Role }
 
@@ -59,8 +59,8 @@ pub fn Serial.is_edited_by(self, user_id: Str, role: Int) -> Bool {
   role >= Role.editor.rank() and @editors.has(user_id)
 }
 
-// The questions and links that haven't been published. Their ids come from `last_id`.
-pub data Draft { plot: Plot = Plot {}, last_id: Int = 0 }
+// The questions, links and answer that haven't been published. Their ids come from `last_id`.
+pub data Draft { plot: Additions = Additions {}, last_id: Int = 0 }
 
 pub fn Draft.take_id(edit self) -> Int {
   @last_id += 1

@@ -1,7 +1,7 @@
 // These tests break each rule in `State.rules` on purpose. The mutations never do, so nothing else
 // would notice if a rule were weakened or removed.
 
-import ../share/plot { Link, pick, plot_of }
+import ../share/plot { Answer, LateAnswer, Link, pick, plot_of }
 
 const closing = Moment.epoch() + 1h
 
@@ -90,6 +90,8 @@ test "what's published or settled is never changed" {
     it => it.plot.questions[2].outcome = each(:open, :settled(2), :called_off, :never_answered)
   ) == rule
   expect broken_by_editing(it => it.plot.questions[2].cleared.push(2)) == rule
+  expect broken_by_editing(it => it.plot.questions[0].wording.answers[1].text = "Nobody") == rule
+  expect broken_by_editing(it => add_answer(edit it, 3, 0)) == rule
   expect broken_by_editing(it => it.plot.questions.truncate(2)) == rule
   expect broken_by_editing(it => it.plot.links.clear()) == rule
   expect broken_by_editing(it => it.chapters.clear()) == rule
@@ -113,15 +115,45 @@ fn add_chapter(edit serial: Serial, decided: List<Int>) {
   serial.chapters.push(Chapter { title: "Two", recap: "", at: Moment.epoch(), decided })
 }
 
-test "a chapter publishes no question or link" {
+test "a chapter publishes no question, answer or link" {
   expect broken_by_editing(it => {
     add_chapter(edit it, [])
-    if each(true, false) {
-      it.plot.links.push(Link { id: 9, picks: [pick(1, 1), pick(2, 1)] })
-    } else {
-      it.plot.questions.push(plot_of([2, 2, 2, 2]).questions[3])
+    match each(0..3) {
+      0 => it.plot.links.push(Link { id: 9, picks: [pick(1, 1), pick(2, 1)] })
+      1 => it.plot.questions.push(plot_of([2, 2, 2, 2]).questions[3])
+      else => add_answer(edit it, 1, 0)
     }
-  }) == "a chapter publishes no question or link"
+  }) == "a chapter publishes no question, answer or link"
+}
+
+fn add_answer(edit serial: Serial, question: Size, head_start: Int) {
+  edit wording = serial.plot.questions[question - 1].wording
+  wording.answers = wording.answers + [Answer { id: 3, text: "A stranger" }]
+  serial.plot.late_answers.push(LateAnswer {
+    pick: pick(question, 3),
+    head_start,
+    chapter_count: 1,
+  })
+}
+
+test "a new answer opens at an even share, and no other gets a head start" {
+  rule = "a new answer opens at an even share, and no other gets a head start"
+
+  // Ann's guess pays 1,229. The first question's old answers then weigh 1 + 2 × 2^(1229 / 500),
+  // which is 11.99, and the new one has two endings. 500 × log2(11.99 / 4) is 792.
+  expect broken_by_editing(it => add_answer(edit it, 1, 792)) == ""
+  expect broken_by_editing(it => add_answer(edit it, 1, each(0, 788, 796))) == rule
+  expect broken_by_editing(it => {
+    it.plot.late_answers.push(LateAnswer { pick: pick(1, 1), head_start: 500, chapter_count: 1 })
+  }) == rule
+}
+
+test "a head start is never changed" {
+  var serial = letter()
+  add_answer(edit serial, 1, 792)
+  expect broken_by("eve", :editor, serial: serial, db => {
+    _ = db.serials.update("letter", it => it.plot.late_answers[0].head_start = 0)
+  }) == "what's published or settled is never changed"
 }
 
 test "no new link mentions a question that's never answered" {

@@ -31,7 +31,9 @@ pub view ChapterPanel(serial: Listing) {
       return false
     }
 
-    await Server.chapters.post(serial.id, @decision.seen, confirmed, title, recap, lifted, named, effects)
+    await Server.chapters.post(
+      serial.id, @decision.seen, confirmed, title, recap, lifted, named, effects,
+    )
     @chosen = Map()
     @ticked = Clearings {}
     toasts.show("The chapter has been posted.", kind: :success)
@@ -66,9 +68,19 @@ pub view ChapterPanel(serial: Listing) {
             />
             for answer in question.wording.answers {
               if question.cleared.has(answer.id) {
-                <Tick verb="Bring back" question={question} answer={answer} picks={edit @ticked.brought_back}/>
+                <Tick
+                  verb="Bring back"
+                  question={question}
+                  answer={answer}
+                  picks={edit @ticked.brought_back}
+                />
               } else {
-                <Tick verb="Clear" question={question} answer={answer} picks={edit @ticked.cleared}/>
+                <Tick
+                  verb="Clear"
+                  question={question}
+                  answer={answer}
+                  picks={edit @ticked.cleared}
+                />
               }
             }
           </div>
@@ -166,7 +178,10 @@ fn summary(plot: Plot, verdicts: [Verdict], clearings: Clearings, effects: Effec
     + listed("These answers will be cleared:", quoted(plot, clearings.cleared))
     + listed("These answers will be brought back:", quoted(plot, clearings.brought_back))
     + listed("These links will be lifted:", links)
-    + listed("These answers are ruled out, and will be possible again:", quoted(plot, effects.revived))
+    + listed(
+      "These answers are ruled out, and will be possible again:",
+      quoted(plot, effects.revived),
+    )
     + listed("These answers will be ruled out:", quoted(plot, effects.ruled_out))
     + listed("These answers will be certain:", quoted(plot, effects.made_certain))
 }

@@ -64,7 +64,9 @@ view Revelation(plot: Plot, question: Question, winners: List<Winner>) {
     } else {
       <h3>"Called off"</h3>
       if question.outcome is :never_answered {
-        <p>"The story never answers it. Its {what_binds(question)} were kept, and every stake was given back."</p>
+        <p>
+          "The story never answers it. Its {what_binds(question)} were kept, and every stake was given back."
+        </p>
       } else {
         <p>
           "The story broke one of its links, or gave an answer that wasn't offered. Its {what_binds(question)} were lifted, and every stake was given back."

@@ -5,7 +5,7 @@ import widgets/dialog
 import widgets/toasts
 import ../../share/odds { Odds, Promised }
 import ../../share/plot { Link, Plot, Question }
-import ../../share/publishing
+import ../../share/publishing { Additions }
 import ../../src/serials { Listing }
 import ./chance_bar { ChanceBar }
 import ./link_form { NewLinkDialog }
@@ -13,7 +13,7 @@ import ./plot_views { LinkText }
 import ./question_forms { NewQuestionDialog, RewordDialog }
 import ../../src/drafting
 
-pub view DraftPanel(serial: Listing, drafted: Plot, promised: Promised) {
+pub view DraftPanel(serial: Listing, drafted: Additions, promised: Promised) {
   live whole = publishing.combined(serial.plot, drafted)
   live odds = Odds(@whole, promised)
   var is_asking = false
@@ -117,7 +117,7 @@ view DraftLinks(id: Text, whole: Plot, links: List<Link>) {
   </ul>
 }
 
-view PublishButton(serial: Listing, drafted: Plot) {
+view PublishButton(serial: Listing, drafted: Additions) {
   live problem = publishing.draft_problem(serial.plot, drafted)
   live decision = calls.deciding_on(drafted)
 

@@ -34,7 +34,8 @@ pub view QuestionCard(
             }
           </div>
           if question.cleared.has(answer.id)
-              and serial.chapters.last_where(it => it.clearings.cleared.has(pick)) is some(chapter) {
+              and serial.chapters.last_where(it => it.clearings.cleared.has(pick))
+                is some(chapter) {
             <small class="cleared muted">"Cleared in “{chapter.title}”"</small>
           }
           <Holding bets={bets.filter(bet => bet.pick == pick)} is_ruled_out={price == 0}/>

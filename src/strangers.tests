@@ -1,0 +1,148 @@
+// A new answer to a question that's already published.
+import calls { Edit }
+import test_tabs
+import server/scenarios { TestClient, kill, start }
+import ../share/plot { AnswerText, Pick }
+import ./account { joined }
+import ./chapters { bring_back, calling_off, clear, never_answering, post_chapter, revealing }
+import ./drafting {
+  alive, cook, dead, draft_answer, new_serial, publish_answer, publish_draft, published_serial,
+  remove_drafted_answer, worded,
+}
+import ./example { julian, survived, unmasked }
+import ./guessing { back, backing, chances, points, price_of }
+import ./main { play }
+import ./standings
+
+with scenarios
+
+const first = Pick { question: 1, answer: 1 }
+const second = Pick { question: 1, answer: 2 }
+
+// Publishes `count` unlinked questions, each with these answers.
+fn asking(count: Int, answers: [Str]) -> (TestClient, Text) {
+  (eve, id) = new_serial()
+  for _ in 0..count {
+    eve.send(Server.drafting.add_question(id, worded("Who?", answers)))
+  }
+
+  publish_draft(eve, id)
+  (eve, id)
+}
+
+// One question, whose answers show 33%, 58% and 8%. Returns the editor, Ann, Bo and its serial's
+// id.
+fn busy_serial() -> (TestClient, TestClient, TestClient, Text) {
+  ((eve, id), ann, bo) = (asking(1, ["A", "B", "C"]), joined("ann"), joined("bo"))
+  expect ann.send(backing(ann, id, first, 500)).payout == 999
+  expect bo.send(backing(bo, id, second, 500)).payout == 1_403
+  (eve, ann, bo, id)
+}
+
+test "a new answer opens at an even share, and the guesses before it lose if it's right"
+    with test_tabs {
+  play(() => {
+    ((eve, ann, bo, id), cy) = (busy_serial(), joined("cy"))
+    (stale, guesses) = (backing(cy, id, first, 100), ann.send(Server.guessing.mine(id)))
+    fourth = draft_answer(eve, id, 1, "D")
+    expect chances(ann, id) == ["33%", "58%", "8%"]
+    publish_draft(eve, id)
+    expect chances(ann, id) == ["25%", "44%", "6%", "25%"]
+    expect points(ann, id) == 500 and ann.send(Server.guessing.mine(id)) == guesses
+    expect cy.send(stale) fails e and e.message.contains("The price has changed")
+    back(cy, id, fourth, 100)
+    expect chances(ann, id)[3] == "35%"
+
+    before = [first, second, fourth].map(pick => price_of(ann, id, pick))
+    kill()
+    start([])
+    expect [first, second, fourth].map(pick => price_of(ann, id, pick)) == before
+    post_chapter(eve, id, [revealing(fourth)])
+    expect bo.send(Server.standings.list(id))[1..].map(row => (row.name, row.winnings))
+      == [("ann", -500), ("bo", -500)]
+  })
+}
+
+test "a cleared answer has no share, but counts toward the six" with test_tabs {
+  play(() => {
+    (eve, id) = asking(1, ["A", "B", "C", "D"])
+    clear(eve, id, [first])
+    _ = publish_answer(eve, id, 1, "E")
+    expect chances(eve, id) == ["0%", "25%", "25%", "25%", "25%"]
+    bring_back(eve, id, [first])
+    expect chances(eve, id) == List.filled(5, "20%")
+    _ = publish_answer(eve, id, 1, "F")
+    if each(false, true) { clear(eve, id, [first, second]) }
+    expect draft_answer(eve, id, 1, "G") fails e and e.message.contains("up to 6 answers")
+  })
+}
+
+test "the share allows for links that are published with it" with test_tabs {
+  play(() => {
+    (eve, id) = unmasked()
+    never_aboard = draft_answer(eve, id, survived.question, "He was never aboard")
+    eve.send(Server.drafting.add_link(id, [never_aboard, julian], ""))
+    publish_draft(eve, id)
+    expect chances(eve, id)[..6] == ["50%", "0%", "50%", "50%", "0%", "50%"]
+  })
+}
+
+test "a draft has one new answer, which counts toward the combinations" {
+  play(() => {
+    (eve, id) = asking(5, ["A", "B", "C", "D"])
+    clear(eve, id, [first])
+    for question_id in 1..=3 {
+      _ = draft_answer(eve, id, question_id, "E")
+      expect draft_answer(eve, id, 5, "E") fails e and e.message.contains("one new answer")
+      publish_draft(eve, id)
+    }
+
+    expect draft_answer(eve, id, 4, "E") fails e and e.message.contains("over 2,000 combinations")
+  })
+}
+
+test "it's for a published, open question, and differs from the other answers" {
+  play(() => {
+    (eve, id) = published_serial()
+    post_chapter(eve, id, [revealing(alive)])
+    clear(eve, id, [cook])
+    eve.send(Server.drafting.add_question(id, worded("Why?", ["Love", "Money"])))
+    expect draft_answer(eve, id, 5, "Spite") fails e and e.message.contains("that's been published")
+    expect draft_answer(eve, id, 2, "Missing") fails e and e.message.contains("no longer open")
+    expect draft_answer(eve, id, 1, " COOK") fails e and e.message.contains("already has")
+    niece = draft_answer(eve, id, 1, "Niece")
+    expect eve.send(
+      Server.drafting.reword_answer(id, niece.answer, Edit<AnswerText>.of("Niece", "vicar"))
+    ) fails e and e.message.contains("already has")
+  })
+}
+
+test "it has to be able to be right, and its links go when it does" {
+  play(() => {
+    (eve, id) = published_serial()
+    niece = draft_answer(eve, id, 1, "Niece")
+    for fate in [alive, dead] { eve.send(Server.drafting.add_link(id, [niece, fate], "")) }
+    expect publish_draft(eve, id) fails e
+      and e.message.contains("“Who sent it? Niece” could never be right")
+    remove_drafted_answer(eve, id)
+    expect eve.send(Server.drafting.draft(id)).is_empty()
+
+    // A stale screen can't reword the next one.
+    _ = draft_answer(eve, id, 1, "Niece")
+    expect eve.send(
+      Server.drafting.reword_answer(id, niece.answer, Edit<AnswerText>.of("Niece", "Aunt"))
+    ) fails e and e.message == "That answer has been published or removed."
+  })
+}
+
+test "it holds up the draft if its question closes first" {
+  play(() => {
+    (eve, id) = published_serial()
+    _ = draft_answer(eve, id, 1, "Niece")
+    post_chapter(eve, id, [each(revealing(cook), calling_off(cook), never_answering(cook))])
+    eve.send(Server.drafting.add_question(id, worded("Why?", ["Love", "Money"])))
+    expect publish_draft(eve, id) fails e and e.message.ends_with("Remove “Niece” from the draft.")
+    remove_drafted_answer(eve, id)
+    publish_draft(eve, id)
+  })
+}
