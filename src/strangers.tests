@@ -1,7 +1,7 @@
 // A new answer to a question that's already published.
 import calls { Edit }
-import test_tabs
-import server/scenarios { TestClient, kill, start }
+import test_tabs { css }
+import server/scenarios { TestClient, becomes_true, kill, start }
 import ../share/plot { AnswerText, Pick }
 import ./account { joined }
 import ./chapters { bring_back, calling_off, clear, never_answering, post_chapter, revealing }
@@ -144,5 +144,52 @@ test "it holds up the draft if its question closes first" {
     expect publish_draft(eve, id) fails e and e.message.ends_with("Remove “Niece” from the draft.")
     remove_drafted_answer(eve, id)
     publish_draft(eve, id)
+  })
+}
+
+// ## Through the page
+
+test "an editor drafts an answer, rewords it, links it and removes it" with test_tabs {
+  play(() => {
+    (eve, id) = published_serial()
+    desk = eve.open_tab("/serials/{id}/desk")
+    desk.click("Add a new answer")
+    desk.type("Question", "Does he live?")
+    desk.type("Answer", "dead")
+    desk.click("Add to the draft")
+    expect desk.has_text(css("dialog"), "That question already has this answer.")
+    desk.type("Answer", "Missing")
+    desk.click("Add to the draft")
+    expect desk.texts(css(".new-answer h3, .new-answer .chance-bar"))
+      == ["Does he live?", "Missing New answer 33%"]
+    expect desk.is_disabled("Add a new answer")
+
+    desk.click("Add a link")
+    desk.click("Does he live? Missing")
+    desk.click("How does it end? Wedding")
+    desk.click("Mark as impossible")
+    desk.click("Edit Missing")
+    desk.type("Answer", "Lost")
+    desk.click("Save")
+    expect desk.texts(css(".links strong")) == ["Lost", "Wedding"]
+
+    post_chapter(eve, id, [revealing(alive)])
+    expect becomes_true(15s, () => desk.is_disabled("Publish the draft"))
+    expect desk.has_text(css(".alert"), "“Does he live?” is no longer open")
+    desk.click("Remove Lost")
+    desk.click("Remove")
+    expect eve.send(Server.drafting.draft(id)).is_empty()
+  })
+}
+
+test "the board marks it as new until the next chapter" with test_tabs {
+  play(() => {
+    (eve, ann, _, id) = busy_serial()
+    post_chapter(eve, id, [])
+    _ = publish_answer(eve, id, 1, "D")
+    tab = ann.open_tab("/serials/{id}")
+    expect tab.texts(css(".chance-bar")) == ["A 25%", "B 44%", "C 6%", "D New 25%"]
+    post_chapter(eve, id, [])
+    expect becomes_true(15s, () => tab.texts(css(".chance-bar"))[3] == "D 25%")
   })
 }

@@ -1,12 +1,13 @@
-// The questions and links that an editor hasn't published yet.
+// The questions, links and answer that an editor hasn't published yet.
 import calls
 import icons { Icon }
 import widgets/dialog
 import widgets/toasts
 import ../../share/odds { Odds, Promised }
 import ../../share/plot { Link, Plot, Question }
-import ../../share/publishing { Additions }
+import ../../share/publishing { Additions, NewAnswer }
 import ../../src/serials { Listing }
+import ./answer_forms { NewAnswerDialog, RewordAnswerDialog }
 import ./chance_bar { ChanceBar }
 import ./link_form { NewLinkDialog }
 import ./plot_views { LinkText }
@@ -14,9 +15,10 @@ import ./question_forms { NewQuestionDialog, RewordDialog }
 import ../../src/drafting
 
 pub view DraftPanel(serial: Listing, drafted: Additions, promised: Promised) {
-  live whole = publishing.combined(serial.plot, drafted)
+  live whole = publishing.as_published(serial.plot, drafted, promised, serial.chapters.size)
   live odds = Odds(@whole, promised)
   var is_asking = false
+  var is_answering = false
   var is_linking = false
 
   <section class="stack">
@@ -27,6 +29,12 @@ pub view DraftPanel(serial: Listing, drafted: Additions, promised: Promised) {
       </hgroup>
       <div class="row end">
         <button on.click={@is_asking = true}><Icon name={icons.plus}/>"Add a question"</button>
+        if not serial.plot.open_questions().is_empty() {
+          <button disabled={drafted.new_answer is not none} on.click={@is_answering = true}>
+            <Icon name={icons.list_plus}/>
+            "Add a new answer"
+          </button>
+        }
         <button disabled={@whole.open_questions().size < 2} on.click={@is_linking = true}>
           <Icon name={icons.link}/>
           "Add a link"
@@ -37,6 +45,9 @@ pub view DraftPanel(serial: Listing, drafted: Additions, promised: Promised) {
       <p class="empty">"What do you want your readers to wonder about?"</p>
     }
     <div class="questions">
+      if drafted.new_answer is some(new) {
+        <DraftAnswer key={new.answer.id} id={serial.id} whole={@whole} new={new} odds={@odds}/>
+      }
       for question in drafted.questions {
         <DraftQuestion id={serial.id} question={question} odds={@odds}/>
       }
@@ -51,6 +62,9 @@ pub view DraftPanel(serial: Listing, drafted: Additions, promised: Promised) {
         questions={@whole.open_questions()}
         on.close={@is_linking = false}
       />
+    }
+    if @is_answering {
+      <NewAnswerDialog id={serial.id} questions={serial.plot.open_questions()} on.close={@is_answering = false}/>
     }
     if @is_asking {
       <NewQuestionDialog id={serial.id} on.close={@is_asking = false}/>
@@ -74,13 +88,7 @@ view DraftQuestion(id: Text, question: Question, odds: Odds) {
         class="ghost icon"
         aria-label="Remove {@text}"
         on.click={
-          detail = "Any links that mention it will go too."
-          if await dialog.confirm(
-            "Remove “{@text}”",
-            detail: detail,
-            accept: "Remove",
-            is_destructive: true,
-          ) {
+          if await confirm_removing(@text) {
             await Server.drafting.remove_question(id, @decision.seen)
           }
         }
@@ -97,6 +105,41 @@ view DraftQuestion(id: Text, question: Question, odds: Odds) {
       <RewordDialog id={id} question={question} on.close={@is_rewording = false}/>
     }
   </article>
+}
+
+view DraftAnswer(id: Text, whole: Plot, new: NewAnswer, odds: Odds) {
+  live text = new.answer.text
+  live decision = calls.deciding_on(new)
+  var is_rewording = false
+
+  <article class="card question new-answer">
+    <header>
+      <h3>{whole.question_text(new.pick())}</h3>
+      <button class="ghost icon" aria-label="Edit {@text}" on.click={@is_rewording = true}>
+        <Icon name={icons.pencil}/>
+      </button>
+      <button
+        class="ghost icon"
+        aria-label="Remove {@text}"
+        on.click={
+          if await confirm_removing(@text) {
+            await Server.drafting.remove_answer(id, @decision.seen)
+          }
+        }
+      >
+        <Icon name={icons.trash_2}/>
+      </button>
+    </header>
+    <ChanceBar text={@text} price={odds.price(new.pick())}><span class="badge primary">"New answer "</span></ChanceBar>
+    if @is_rewording {
+      <RewordAnswerDialog id={id} answer={new.answer} on.close={@is_rewording = false}/>
+    }
+  </article>
+}
+
+fn confirm_removing(text: Text) -> Bool {
+  detail = "Any links that mention it will go too."
+  await dialog.confirm("Remove “{text}”", detail: detail, accept: "Remove", is_destructive: true)
 }
 
 view DraftLinks(id: Text, whole: Plot, links: List<Link>) {

@@ -21,7 +21,9 @@ pub view QuestionCard(
         price = odds.price(pick)
         <li>
           <div class="offer">
-            <ChanceBar text={answer.text} price={price}/>
+            <ChanceBar text={answer.text} price={price}>
+              if is_new(serial, pick) { <span class="badge primary">"New "</span> }
+            </ChanceBar>
             if serial.points is not none and not serial.is_closed {
               <button
                 class="small"
@@ -43,6 +45,10 @@ pub view QuestionCard(
       }
     </ul>
   </article>
+}
+
+fn is_new(serial: Listing, pick: Pick) -> Bool {
+  serial.plot.late_answers.any(it => it.pick == pick and it.chapter_count == serial.chapters.size)
 }
 
 view Holding(bets: List<Bet>, is_ruled_out: Bool) {
