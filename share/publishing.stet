@@ -1,6 +1,6 @@
 // What a draft adds to the published plot, and whether it may.
 import ./endings { Ending, can_be_right, is_possible }
-import ./odds { Promised }
+import ./odds { Odds, Promised, percent_text }
 import ./plot { Answer, Answers, LateAnswer, Link, Pick, Plot, Question, Wording, max_answers }
 import ./strands { can_end, possible_answers, questions_in_play }
 
@@ -61,6 +61,25 @@ pub fn as_published(
   }
 
   whole
+}
+
+// An answer's figure before and after a draft is published.
+pub data Shift { key pick: Pick, was: Text, now: Text }
+
+// The published answers whose figures would change if the plot became `later`.
+pub fn shifts(published: Plot, later: Plot, promised: Promised) -> List<Shift> {
+  claim every shift: Shift {
+    result.has(shift)
+      == (published.offers(shift.pick)
+        and shift.was == percent_text(Odds(published, promised).price(shift.pick))
+        and shift.now == percent_text(Odds(later, promised).price(shift.pick))
+        and shift.was != shift.now)
+  }
+
+  (before, after) = (Odds(published, promised), Odds(later, promised))
+  published.picks()
+    .map(pick => Shift { pick, was: percent_text(before.price(pick)), now: percent_text(after.price(pick)) })
+    .filter(shift => shift.was != shift.now)
 }
 
 // An answer that doesn't fit is left out, and `answer_problem` says why. One whose question has

@@ -4,7 +4,7 @@ import server/backend { User }
 import server/private_rows { Private }
 import ../share/endings
 import ../share/plot { Answer, AnswerText, Link, Pick, Question, Reason, Wording }
-import ../share/publishing { Additions, NewAnswer }
+import ../share/publishing { Additions, NewAnswer, Shift }
 import ./access
 import ./state { Draft, State }
 import ./trends
@@ -116,7 +116,14 @@ export mutation remove_link(user: User, edit db: State, id: Text, link_id: Int) 
   save(user, edit db, id, edited)
 }
 
-export mutation publish(user: User, edit db: State, id: Text, seen: Seen<Additions>) {
+// `shown` has the figures that the editor was told it would change.
+export mutation publish(
+  user: User,
+  edit db: State,
+  id: Text,
+  seen: Seen<Additions>,
+  shown: List<Shift> = [],
+) {
   // Readers get just the draft that the editor saw, and each answer in it could be right.
   claim if succeeds {
     (old db).serials.row(id) is some(was)
@@ -129,6 +136,13 @@ export mutation publish(user: User, edit db: State, id: Text, seen: Seen<Additio
       }
   }
 
+  // The figures that change are just those that they were shown.
+  claim if succeeds {
+    (old db).serials.row(id) is some(was)
+      and db.serials.row(id) is some(now)
+      and shown == publishing.shifts(was.plot, now.plot, (old db).promised_in(id))
+  }
+
   var serial = access.serial_to_edit(db, user, id)
   drafted = access.draft(db, user, id)
   seen.check_unchanged(drafted.plot)
@@ -136,8 +150,15 @@ export mutation publish(user: User, edit db: State, id: Text, seen: Seen<Additio
     fail calls.invalid(problem)
   }
 
-  serial.plot =
-    publishing.as_published(serial.plot, drafted.plot, db.promised_in(id), serial.chapters.size)
+  promised = db.promised_in(id)
+  later = publishing.as_published(serial.plot, drafted.plot, promised, serial.chapters.size)
+  if shown != publishing.shifts(serial.plot, later, promised) {
+    fail calls.invalid(
+      "The odds have moved since you were shown what this would change. Check it, and try again. If they keep moving, close the guessing first."
+    )
+  }
+
+  serial.plot = later
   db.serials.put(id, serial)
   db.drafts.put(id, Private(id, Draft { last_id: drafted.last_id }))
   trends.record(edit db, id)

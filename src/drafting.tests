@@ -1,3 +1,4 @@
+import calls { ExportCall }
 import test_tabs { BrowserTab, css }
 import server/scenarios { TestClient }
 import ../share/plot { Answer }
@@ -49,9 +50,15 @@ pub fn published_serial() -> (TestClient, Text) {
   (eve, id)
 }
 
-pub fn publish_draft(editor: TestClient, id: Str) {
-  editor.send(Server.drafting.publish(id, Seen.of(editor.send(Server.drafting.draft(id)))))
+// The call that publishes the draft as it is now.
+pub fn publishing_draft(editor: TestClient, id: Str) -> ExportCall<()> {
+  (serial, drafted) = (editor.send(Server.serials.one(id)), editor.send(Server.drafting.draft(id)))
+  promised = editor.send(Server.guessing.promised(id))
+  later = publishing.as_published(serial.plot, drafted, promised, serial.chapters.size)
+  Server.drafting.publish(id, Seen.of(drafted), publishing.shifts(serial.plot, later, promised))
 }
+
+pub fn publish_draft(editor: TestClient, id: Str) { editor.send(publishing_draft(editor, id)) }
 
 // Drafts a new answer to a published question.
 pub fn draft_answer(editor: TestClient, id: Str, question_id: Int, text: Str) -> Pick {
@@ -228,7 +235,10 @@ test "a question that's added later opens at odds that follow the guesses so far
     eve.send(Server.drafting.add_link(id, [wedding, Pick { question: 5, answer: 2 }], ""))
 
     // A wedding with cake weighs 3, and a funeral weighs 1 with it and 1 without.
-    expect eve.open_tab("/serials/{id}/desk").texts(css(".chance")) == ["80%", "20%"]
+    desk = eve.open_tab("/serials/{id}/desk")
+    expect desk.texts(css(".chance")) == ["80%", "20%"]
+    expect desk.texts(css(".shifts li"))
+      == ["How does it end? Wedding 75% → 60%", "How does it end? Funeral 25% → 40%"]
     publish_draft(eve, id)
     expect ann.open_tab("/serials/{id}").texts(css(".chance"))[5..] == ["60%", "40%", "80%", "20%"]
   })

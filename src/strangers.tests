@@ -1,13 +1,16 @@
 // A new answer to a question that's already published.
 import calls { Edit }
+import tasks
 import test_tabs { css }
-import server/scenarios { TestClient, becomes_true, kill, start }
+import server/scenarios { TestClient, becomes_true, kill, start, wait }
 import ../share/plot { AnswerText, Pick }
 import ./account { joined }
-import ./chapters { bring_back, calling_off, clear, never_answering, post_chapter, revealing }
+import ./chapters {
+  bring_back, calling_off, clear, never_answering, post_chapter, revealing, warnings,
+}
 import ./drafting {
   alive, cook, dead, draft_answer, new_serial, publish_answer, publish_draft, published_serial,
-  remove_drafted_answer, worded,
+  publishing_draft, remove_drafted_answer, worded,
 }
 import ./example { julian, survived, unmasked }
 import ./guessing { back, backing, chances, points, price_of }
@@ -81,7 +84,13 @@ test "the share allows for links that are published with it" with test_tabs {
   play(() => {
     (eve, id) = unmasked()
     never_aboard = draft_answer(eve, id, survived.question, "He was never aboard")
+    expect eve.open_tab("/serials/{id}/desk").texts(css(".shifts strong, .shifts .number")) == [
+      "He survived", "100% → 50%", "Edmund", "50% → 42%", "Cousin Julian", "0% → 17%",
+      "Clara, the ward", "50% → 42%",
+    ]
+
     eve.send(Server.drafting.add_link(id, [never_aboard, julian], ""))
+    expect eve.open_tab("/serials/{id}/desk").texts(css(".shifts strong")) == ["He survived"]
     publish_draft(eve, id)
     expect chances(eve, id)[..6] == ["50%", "0%", "50%", "50%", "0%", "50%"]
   })
@@ -191,5 +200,48 @@ test "the board marks it as new until the next chapter" with test_tabs {
     expect tab.texts(css(".chance-bar")) == ["A 25%", "B 44%", "C 6%", "D New 25%"]
     post_chapter(eve, id, [])
     expect becomes_true(15s, () => tab.texts(css(".chance-bar"))[3] == "D 25%")
+  })
+}
+
+test "the editor is shown how the odds will move, and is stopped if a guess changes that"
+    with test_tabs {
+  play(() => {
+    (eve, ann, _, id) = busy_serial()
+    _ = draft_answer(eve, id, 1, "D")
+    desk = eve.open_tab("/serials/{id}/desk")
+    expect desk.texts(css(".shifts li"))
+      == ["Who? A 33% → 25%", "Who? B 58% → 44%", "Who? C 8% → 6%"]
+    desk.click("Publish the draft")
+    expect warnings(desk)[1..]
+      == ["“Who? A” from 33% to 25%", "“Who? B” from 58% to 44%", "“Who? C” from 8% to 6%"]
+
+    back(ann, id, first, 500)
+    wait(each(0s, 15s))
+    desk.click("Publish")
+    expect desk.has_text(css("body"), "The odds have moved since you were shown")
+    expect chances(ann, id).size == 3
+
+    desk.click("Publish the draft")
+    expect warnings(desk)[1] == "“Who? A” from 67% to 50%"
+    desk.click("Publish")
+    expect chances(ann, id) == ["50%", "22%", "3%", "25%"]
+  })
+}
+
+test "of a guess and a new answer that race, only the first is taken" {
+  play(() => {
+    (eve, ann, _, id) = busy_serial()
+    _ = draft_answer(eve, id, 1, "D")
+    (guess, publication) = (backing(ann, id, first, 500), publishing_draft(eve, id))
+    simulate(only: [], () => {
+      replies = tasks.map_index(2, i => if i == 0 {
+        ann.post_call(guess)
+      } else {
+        eve.post_call(publication)
+      })
+
+      expect replies.count(reply => reply.status() == 200) == 1
+      expect points(ann, id) == (if replies[0].status() == 200 { 0 } else { 500 })
+    })
   })
 }

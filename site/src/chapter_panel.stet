@@ -8,7 +8,7 @@ import ../../share/settling { Effects, Verdict }
 import ../../share/strands { possible_answers }
 import ../../src/chapters { Blurb, Title }
 import ../../src/serials { Listing }
-import ./layout { Field }
+import ./layout { Field, listed }
 import ../../share/bets
 
 pub view ChapterPanel(serial: Listing) {
@@ -201,7 +201,3 @@ fn verdict_summary(plot: Plot, verdicts: [Verdict]) -> Text {
 }
 
 fn quoted(plot: Plot, picks: [Pick]) -> List<Text> { picks.map(pick => plot.quoted(pick)) }
-
-fn listed(heading: Str, items: [Text]) -> Text {
-  if items.is_empty() { "" } else { "\n\n{heading}\n• {items.join("\n• ")}" }
-}

@@ -5,12 +5,13 @@ import widgets/dialog
 import widgets/toasts
 import ../../share/odds { Odds, Promised }
 import ../../share/plot { Link, Plot, Question }
-import ../../share/publishing { Additions, NewAnswer }
+import ../../share/publishing { Additions, NewAnswer, Shift }
 import ../../src/serials { Listing }
 import ./answer_forms { NewAnswerDialog, RewordAnswerDialog }
 import ./chance_bar { ChanceBar }
+import ./layout { listed }
 import ./link_form { NewLinkDialog }
-import ./plot_views { LinkText }
+import ./plot_views { LinkText, PickText }
 import ./question_forms { NewQuestionDialog, RewordDialog }
 import ../../src/drafting
 
@@ -55,7 +56,7 @@ pub view DraftPanel(serial: Listing, drafted: Additions, promised: Promised) {
     if not drafted.links.is_empty() {
       <DraftLinks id={serial.id} whole={@whole} links={drafted.links}/>
     }
-    if not drafted.is_empty() { <PublishButton serial={serial} drafted={drafted}/> }
+    if not drafted.is_empty() { <PublishButton serial={serial} drafted={drafted} shifts={publishing.shifts(serial.plot, @whole, promised)}/> }
     if @is_linking {
       <NewLinkDialog
         id={serial.id}
@@ -160,19 +161,35 @@ view DraftLinks(id: Text, whole: Plot, links: List<Link>) {
   </ul>
 }
 
-view PublishButton(serial: Listing, drafted: Additions) {
+view Shifts(plot: Plot, shifts: List<Shift>) {
+  <h3>"Publishing will move these odds"</h3>
+  <ul class="list shifts">
+    for shift in shifts {
+      <li><PickText plot={plot} pick={shift.pick}/> <span class="number">" {shift.was} → {shift.now}"</span></li>
+    }
+  </ul>
+}
+
+view PublishButton(serial: Listing, drafted: Additions, shifts: List<Shift>) {
   live problem = publishing.draft_problem(serial.plot, drafted)
   live decision = calls.deciding_on(drafted)
 
-  if @problem is some(problem) { <p class="alert warning" role="status">{problem}</p> }
+  if @problem is some(problem) {
+    <p class="alert warning" role="status">{problem}</p>
+  } else if not shifts.is_empty() {
+    <Shifts plot={serial.plot} shifts={shifts}/>
+  }
   <div class="row">
     <button
       class="primary"
       disabled={@problem is not none}
       on.click={
+        shown = shifts
+        moves = shown.map(it => "{serial.plot.quoted(it.pick)} from {it.was} to {it.now}")
         detail = "Readers will see it at once, and it can't be reworded or taken back."
+          + listed("These odds will move:", moves)
         if await dialog.confirm("Publish the draft?", detail: detail, accept: "Publish") {
-          await Server.drafting.publish(serial.id, @decision.seen)
+          await Server.drafting.publish(serial.id, @decision.seen, shown)
           toasts.show("The draft has been published.", kind: :success)
         }
       }

@@ -76,3 +76,8 @@ pub view FormButtons(action: Str, on.cancel) {
     <button class="primary">{action}</button>
   </footer>
 }
+
+// A list to end the detail of a `dialog.confirm`, or nothing if it has no items.
+pub fn listed(heading: Str, items: [Text]) -> Text {
+  if items.is_empty() { "" } else { "\n\n{heading}\n• {items.join("\n• ")}" }
+}
