@@ -79,7 +79,7 @@ pub GuessIndexes is store.Indexes<Text, Guess> {
   }
 }
 
-// The prices of a question's answers at one time, in order.
+// The prices of a question's answers at one time, in order. It has none for an answer that came later.
 pub data Reading { prices: List<Price>, chapter_count: Int }
 
 pub Reading is Json

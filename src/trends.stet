@@ -51,7 +51,8 @@ fn trend_of(db: State, id: Str, serial: Serial, question: Question) -> Trend {
   }
 
   count = db.readings.count_under((id, question.id))
-  var readings = spread(count, max_readings).filter_map(n => db.readings.get((id, question.id, n)))
+  shown = including(spread(count, max_readings), openings(db, id, serial, question, count))
+  var readings = shown.filter_map(n => db.readings.get((id, question.id, n)))
 
   // Only an undecided question's readings are saved, so this adds the move that settled it.
   if question.outcome is :settled(truth) {
@@ -83,6 +84,37 @@ fn spread(count: Int, limit: Int) -> List<Int> {
 
   if count <= limit { return List.filled_by(count, i => i) }
   List.filled_by(limit, i => i * (count - 1) / (limit - 1))
+}
+
+// The reading in which each late answer first has a price, which is where its line begins.
+fn openings(db: State, id: Str, serial: Serial, question: Question, count: Int) -> List<Int> {
+  var found = List<Int>()
+  for i, pick in question.picks() {
+    if not serial.plot.late_answers.any(late => late.pick == pick) { continue }
+    var low = 0, high = count - 1
+    while low < high {
+      middle = (low + high) / 2
+      reading = db.readings.get((id, question.id, middle)) else panic("readings count from 0")
+      if reading.prices.size > i { high = middle } else { low = middle + 1 }
+    }
+
+    found.push(low)
+  }
+
+  found
+}
+
+// Puts each of `more` in its place among the rising `numbers`, if they've skipped it.
+fn including(take numbers: List<Int>, more: [Int]) -> List<Int> {
+  claim result.last() == (old numbers).last()
+
+  for wanted in more {
+    if numbers.find_where(n => n >= wanted) is some(at) and numbers[at] != wanted {
+      numbers.insert(at, wanted)
+    }
+  }
+
+  numbers
 }
 
 // Call this after any change that may move a serial's odds. The rules' proof fails if you forget.

@@ -2,7 +2,7 @@ import test_tabs { css }
 import server/scenarios
 import ./account { joined }
 import ./chapters { never_answering, post_chapter, revealing }
-import ./drafting { alive, cook, edmund, published_serial }
+import ./drafting { alive, cook, edmund, publish_answer, published_serial, wedding }
 import ./guessing { back }
 import ./main { play }
 
@@ -82,5 +82,48 @@ test "nor above that of one that the story never answers" with scenarios, test_t
     expect tab.attribute(css("article:last-child polyline.line-0"), "points") == "0,40 300,10"
     expect tab.texts(css("article:last-child .badge")) == ["Called off"]
     expect tab.has_text(css("main"), "only the charts' ends can be compared")
+  })
+}
+
+test "a new answer's line begins when it was published" with scenarios, test_tabs {
+  play(() => {
+    ((eve, id), ann) = (published_serial(), joined("ann"))
+    back(ann, id, wedding, 500)
+    duel = publish_answer(eve, id, wedding.question, "Duel")
+    tab = ann.open_tab("/serials/{id}/trends")
+    (line, dot) = (css("article:last-child polyline.line-2"), css("article:last-child circle"))
+    expect tab.attribute(css("article:last-child polyline.line-0"), "points")
+      == "0,50 150,25 300,50"
+    expect tab.attribute(line, "points") == "300,67"
+    expect tab.attribute(dot, "cx") == "300" and tab.attribute(dot, "cy") == "67"
+    expect tab.texts(css(".legend li")).last() == "Duel 33% now"
+
+    post_chapter(eve, id, [revealing(duel)])
+    tab.reload()
+    expect tab.attribute(line, "points") == "200,67 300,0" and tab.attribute(dot, "cx") == "200"
+  })
+}
+
+test "thinning a long history keeps the move at which each new answer opened" with scenarios {
+  set_time_limit(2m)
+  play(() => {
+    ((eve, id), ann) = (published_serial(), joined("ann"))
+
+    // Of 84 readings, the even spacing skips numbers 20, 41, 62 and 82.
+    for n in 1..84 {
+      if n is 20 | 41 {
+        _ = publish_answer(eve, id, wedding.question, "Twist {n}")
+      } else {
+        back(ann, id, wedding, 10)
+      }
+    }
+
+    readings = ann.send(Server.trends.list(id))[2].readings
+    expect readings.size == 82
+      and readings.map(it => it.prices.size).sorted() == readings.map(it => it.prices.size)
+    for (answer, even) in [(2, 333_333), (3, 250_000)] {
+      expect readings.first_where(it => it.prices.size > answer) is some(opening)
+        and (opening.prices[answer] - even).abs() <= 200
+    }
   })
 }

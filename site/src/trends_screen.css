@@ -5,6 +5,7 @@ text { fill: var(--muted-foreground); font-size: 8px; text-anchor: end }
 .level { stroke: var(--border); stroke-width: 0.6 }
 .chapter { stroke: var(--muted-foreground); stroke-width: 0.7; stroke-dasharray: 1 2 }
 polyline { fill: none; stroke: var(--line); stroke-width: 1.6; stroke-linejoin: round }
+circle { fill: var(--line) }
 
 .legend { display: grid; gap: 0.2rem; margin: 0.6rem 0 0; padding: 0 }
 .legend li { display: flex; gap: 0.5rem; align-items: center }

@@ -70,16 +70,24 @@ view Chart(trend: Trend) {
       <line class="chapter" x1="{x}" x2="{x}" y1="0" y2="100"/>
     }
     for i, answer in trend.question.wording.answers {
-      <polyline class="line-{i}" points={line_through(@readings, i)}/>
+      first = @readings.find_where(reading => reading.prices.size > i) else continue
+      <polyline class="line-{i}" points={line_through(@readings, first, i)}/>
+
+      // A new answer's line has no length until the odds move.
+      if first > 0 {
+        <circle class="line-{i}" cx="{x_of(first, @count)}" cy="{y_of(@readings[first], i)}" r="2.5"/>
+      }
     }
   </svg>
 }
 
 fn x_of(n: Int, count: Int) -> Int { n * width / max(count - 1, 1) }
 
+fn y_of(reading: Reading, answer: Size) -> Int { 100 - percent(reading.prices[answer]) }
+
 // Odds that have never moved are drawn as a level line.
-fn line_through(readings: [Reading], answer: Size) -> Text {
-  var heights = readings.map(reading => 100 - percent(reading.prices[answer]))
-  if heights is [only] { heights.push(only) }
-  List.filled_by(heights.size, n => "{x_of(n, heights.size)},{heights[n]}").join(" ")
+fn line_through(readings: [Reading], first: Size, answer: Size) -> Text {
+  heights = readings[first..].map(reading => y_of(reading, answer))
+  if readings.size == 1 { return "0,{heights[0]} {width},{heights[0]}" }
+  List.filled_by(heights.size, n => "{x_of(first + n, readings.size)},{heights[n]}").join(" ")
 }
