@@ -19,7 +19,16 @@ view HelpScreen() at "/help" in Shell {
       "If someone moves your answer's price just before you commit, nothing is spent, and you're shown the new one. Each chance is rounded by itself, so a question's may not add up to exactly 100%."
     </Topic>
     <Topic title="Chapters settle things">
-      "Guessing may close just before a chapter comes out. The editor then says what it revealed, and right guesses are paid at once. If a question is called off, you get your stake back. Its links still hold if the story just never answers it, and are lifted if the story broke one, or gave an answer that wasn't offered."
+      "Guessing may close just before a chapter comes out. The editor then says what it revealed, and right guesses are paid at once. If a question is called off, you get your stake back. Its links and clearings still hold if the story just never answers it, and are lifted if the story broke one, or gave an answer that wasn't offered."
+    </Topic>
+    <Topic title="A suspect can be cleared">
+      "A chapter may clear an answer, as with an alibi. It then shows 0% and can't be backed, and nor can any answer that depends on it. Its question stays open, even with one answer left. If you backed it, your guess is shown as ruled out, and waits in secret until the question is settled or called off."
+    </Topic>
+    <Topic title="And brought back">
+      "Alibis get broken. While its question is open, a later chapter may bring a cleared answer back. It's priced as if it had never been cleared, so a link may still rule it out. Old guesses on it pay just what they promised."
+    </Topic>
+    <Topic title="A stranger may turn up">
+      "The editor may add a new answer to an open question, and it's marked as new until the next chapter. It opens at an even share, such as 25% if it's one of four that are possible, and guesses then move it like any other. Guesses that were already made stand, and lose if the new answer is right."
     </Topic>
     <Topic title="Your theories are your own">
       "Nobody is shown who backed what until the question is settled, not even the editor. Editors know too much, so they never play."
