@@ -2,12 +2,13 @@
 // model calls nothing in share/, so that a mistake there can't be in both.
 import calls { Seen }
 import server/scenarios { TestClient, kill, start }
+import ../share/clearing { Clearings }
 import ../share/plot { Outcome, Pick }
 import ../share/settling { Verdict }
 import ./account { joined }
 import ./chapters { post_chapter }
 import ./closing { set_closing }
-import ./drafting { dead, edmund, publish_draft, published_serial, worded }
+import ./drafting { dead, draft_answer, edmund, publish_draft, published_serial, worded }
 import ./guessing { back, points, price_of }
 import ./main { play }
 import ./serials
@@ -16,25 +17,25 @@ import ./trends
 
 type Reader = ann | bo | cy
 
-data Asked { id: Int, answers: Int, outcome: Outcome = :open }
+data Asked { id: Int, answers: List<Int>, outcome: Outcome = :open }
 data Made { reader: Reader, pick: Pick, stake: Int, payout: Int }
 
 // This starts as `published_serial` does.
 data Model {
   questions: List<Asked> = [
-    Asked { id: 1, answers: 3 },
-    Asked { id: 2, answers: 2 },
-    Asked { id: 3, answers: 2 },
+    Asked { id: 1, answers: [1, 2, 3] },
+    Asked { id: 2, answers: [1, 2] },
+    Asked { id: 3, answers: [1, 2] },
   ],
   links: List<(Pick, Pick)> = [(edmund, dead)],
+  cleared: List<Pick> = [],
+  factors: List<(Pick, F64)> = [],
   guesses: List<Made> = [],
   chapters: Int = 0,
   is_closed: Bool = false,
 }
 
-fn Asked.picks(self) -> List<Pick> {
-  List.filled_by(@answers, i => Pick { question: @id, answer: i + 1 })
-}
+fn Asked.picks(self) -> List<Pick> { @answers.map(answer => Pick { question: @id, answer }) }
 
 fn Model.pick(self, choice: u8) -> Pick {
   picks = @questions.flat_map(question => question.picks())
@@ -55,14 +56,20 @@ fn Model.endings(self) -> List<List<Pick>> {
     endings = endings.flat_map(ending => picks.map(it => ending + [it]))
   }
 
-  endings.filter(ending => not @links.any(((one, other)) => ending.has(one) and ending.has(other)))
+  endings
+    .filter(ending => not @links.any(((one, other)) => ending.has(one) and ending.has(other)))
+    .filter(ending => not @cleared.any(it => ending.has(it)))
 }
 
 fn Model.chance(self, pick: Pick) -> F64 {
   var part = 0.0, whole = 0.0
   for ending in @endings() {
-    weight =
+    var weight =
       F64(2).pow(F64(@guesses.filter(it => ending.has(it.pick)).sum(it => it.payout)) / 500.0)
+    for (late, factor) in @factors {
+      if ending.has(late) { weight *= factor }
+    }
+
     whole += weight
     if ending.has(pick) { part += weight }
   }
@@ -130,7 +137,10 @@ type Step =
   | settle(choice: u8)
   | call_off(choice: u8)
   | never_answer(choice: u8)
+  | clear(choice: u8)
+  | bring_back(choice: u8)
   | ask(linked_to: u8)
+  | add_answer(choice: u8, linked_to: u8?)
   | close
   | play_elsewhere(reader: Reader, choice: u8)
   | crash
@@ -155,6 +165,13 @@ fn Game.take_step(edit self, step: Step) {
     :settle(choice) => @decide(@model.pick(choice), :settled(@model.pick(choice).answer))
     :call_off(choice) => @decide(@model.pick(choice), :called_off)
     :never_answer(choice) => @decide(@model.pick(choice), :never_answered)
+    :clear(choice) => @clear(@model.pick(choice))
+    :bring_back(choice) => {
+      // This is mostly one that's cleared, and sometimes any answer.
+      @bring_back(@model.cleared.get(choice % (@model.cleared.size + 1)) else @model.pick(choice))
+    }
+    :add_answer(choice, linked_to) =>
+      @add_answer(@model.pick(choice), linked_to.map(it => @model.pick(it)))
     :ask(linked_to) => @ask(@model.pick(linked_to))
     :close => {
       set_closing(@editor, @id, :now)
@@ -187,25 +204,82 @@ fn Game.guess(edit self, reader: Reader, pick: Pick, seen: Int, stake: Int) {
 }
 
 fn Game.decide(edit self, pick: Pick, outcome: Outcome) {
-  var later = Model { ..copy @model, chapters: @model.chapters + 1, is_closed: false }
+  var later = copy @model
   for edit question in later.questions {
     if question.id == pick.question { question.outcome = outcome }
   }
 
-  verdict = Verdict { question: pick.question, outcome }
-  if @model.outcome(pick) is :open and not later.endings().is_empty() {
-    post_chapter(@editor, @id, [verdict])
-    @model = later
+  @post(
+    later,
+    @model.outcome(pick) is :open,
+    [Verdict { question: pick.question, outcome }],
+    Clearings {},
+  )
+}
+
+fn Game.clear(edit self, pick: Pick) {
+  later = Model { ..copy @model, cleared: @model.cleared + [pick] }
+  is_allowed = @model.outcome(pick) is :open and not @model.cleared.has(pick)
+  @post(later, is_allowed, [], Clearings { cleared: [pick] })
+}
+
+fn Game.bring_back(edit self, pick: Pick) {
+  later = Model { ..copy @model, cleared: @model.cleared.filter(it => it != pick) }
+  is_allowed = @model.outcome(pick) is :open and @model.cleared.has(pick)
+  @post(later, is_allowed, [], Clearings { brought_back: [pick] })
+}
+
+fn Game.post(
+  edit self,
+  later: Model,
+  is_allowed: Bool,
+  verdicts: List<Verdict>,
+  clearings: Clearings,
+) {
+  if is_allowed and not later.endings().is_empty() {
+    post_chapter(@editor, @id, verdicts, clearings)
+    @model = Model { ..copy later, chapters: later.chapters + 1, is_closed: false }
   } else {
-    expect post_chapter(@editor, @id, [verdict]) fails e and e.kind is :invalid
+    expect post_chapter(@editor, @id, verdicts, clearings) fails e and e.kind is :invalid
   }
+}
+
+// Adds an answer to `rival`'s question. It's impossible with `linked`, if that's another question's
+// answer and is still in doubt.
+fn Game.add_answer(edit self, rival: Pick, linked: Pick?) {
+  at = @model.questions.find_where(it => it.id == rival.question) else panic("it was asked")
+  text = "Stranger {@model.factors.size}"
+  if @model.outcome(rival) is not :open or @model.questions[at].answers.size == 6 {
+    expect draft_answer(@editor, @id, rival.question, text) fails e and e.kind is :invalid
+    return
+  }
+
+  // This keeps clear of the limit on combinations, which other tests try.
+  if @model.factors.size == 4 { return }
+  added = draft_answer(@editor, @id, rival.question, text)
+  @model.questions[at].answers.push(added.answer)
+  if linked is some(other)
+      and other.question != added.question
+      and @model.outcome(other) is :open
+      and @model.endings().any(ending => ending.has(added) and not ending.has(other)) {
+    @editor.send(Server.drafting.add_link(@id, [added, other], ""))
+    @model.links.push((added, other))
+  }
+
+  publish_draft(@editor, @id)
+
+  // The factor is worth a whole number of points.
+  rivals = @model.questions[at].picks().filter(it => it != added and @model.chance(it) > 0.0)
+  exact = rivals.sum(it => @model.chance(it)) / F64(rivals.size) / @model.chance(added)
+  @model.factors.push((added, F64(2).pow((exact.log2() * 500.0).round() / 500.0)))
+  expect (@model.chance(added) - 1.0 / F64(rivals.size + 1)).abs() < 0.001
 }
 
 // The new question's second answer is impossible with `linked`, if that's still in doubt.
 fn Game.ask(edit self, linked: Pick) {
   if @model.questions.size == 6 { return }
   @editor.send(Server.drafting.add_question(@id, worded("And then?", ["Yes", "No"])))
-  question = Asked { id: @editor.send(Server.drafting.draft(@id)).questions[0].id, answers: 2 }
+  question = Asked { id: @editor.send(Server.drafting.draft(@id)).questions[0].id, answers: [1, 2] }
   if @model.outcome(linked) is :open and not @model.endings().all(ending => ending.has(linked)) {
     @editor.send(Server.drafting.add_link(@id, [linked, question.picks()[1]], ""))
     @model.links.push((linked, question.picks()[1]))
@@ -308,5 +382,36 @@ test "the server agrees with the model when the story never answers some questio
     :guess(:cy, 9, 10),
     :never_answer(5),
     :settle(9),
+  ])
+}
+
+// The first new answer is number 3, which moves the later questions' answers along by one.
+test "the server agrees with the model as suspects come and go" with scenarios {
+  set_time_limit(2m)
+  play_out([
+    :guess(:ann, 2, 200),
+    :guess(:bo, 0, 100),
+    :clear(3),
+    :clear(4),
+    :guess(:cy, 2, 10),
+    :add_answer(0, 3),
+    :guess(:cy, 3, 50),
+    :bring_back(0),
+    :add_answer(4, 0),
+    :clear(3),
+    :clear(3),
+    :crash,
+    :settle(3),
+    :guess(:bo, 6, 20),
+    :clear(5),
+    :never_answer(4),
+    :bring_back(1),
+    :add_answer(4, none),
+    :add_answer(0, 7),
+    :bring_back(0),
+    :clear(0),
+    :settle(3),
+    :clear(8),
+    :call_off(8),
   ])
 }
