@@ -127,12 +127,21 @@ test "settling questions, or asking unlinked ones, gives a lone reader no sure p
   expect worst_gain(Game { plot }, moves) <= 0
 }
 
-// The next four are where that stops, as README.md says. In each, the odds move the reader's way
+// The next five are where that stops, as README.md says. In each, the odds move the reader's way
 // at no cost to them, and they then back the other side.
 test "publishing links can give a reader a sure profit" {
   var game = Game { plot: plot_of([2]) }
   game.back(pick(1, 1), 100)
   game.plot = plot_of([2, 6], List.filled_by(5, i => [pick(1, 2), pick(2, i + 2)]))
+  game.back(pick(1, 2), 30)
+  expect game.gains() == List.filled(6, 187 - 130) + [228 - 130]
+}
+
+test "so can bringing back answers that links tie to another question" {
+  var game = Game { plot: plot_of([2, 6], List.filled_by(5, i => [pick(1, 2), pick(2, i + 2)])) }
+  game.plot.questions[1].cleared = [2, 3, 4, 5, 6]
+  game.back(pick(1, 1), 100)
+  game.plot.questions[1].cleared = []
   game.back(pick(1, 2), 30)
   expect game.gains() == List.filled(6, 187 - 130) + [228 - 130]
 }

@@ -2,9 +2,13 @@
 import calls { Seen }
 import test_tabs { BrowserTab, css }
 import server/scenarios
+import ../share/clearing { Clearings }
 import ./account { signed_in }
 import ./chapters { revealing }
-import ./drafting { cook, dead, edmund, new_serial, publish_draft, wedding, worded }
+import ./drafting {
+  cook, dead, draft_answer, edmund, new_serial, publish_answer, publish_draft, vicar, wedding,
+  worded,
+}
 import ./guessing { back }
 import ./main { play }
 import ./people { invited }
@@ -45,11 +49,16 @@ fn longest_serial(word: Str) -> Text {
   for wording in ask[..3] { admin.send(Server.drafting.add_question(id, wording)) }
   admin.send(Server.drafting.add_link(id, [edmund, dead], filled(word, 200)))
   publish_draft(admin, id)
-  admin.send(Server.drafting.add_question(id, ask[3]))
-  admin.send(Server.drafting.add_link(id, [cook, dead], filled(word, 200)))
   back(ann, id, wedding, 100)
   (title, recap) = (filled(word, 80), filled(word, 600))
-  admin.send(Server.chapters.post(id, Seen.of(0), [revealing(wedding)], title, recap))
+  clearings = Clearings { cleared: [vicar] }
+  admin.send(
+    Server.chapters.post(id, Seen.of(0), [revealing(wedding)], title, recap, [], clearings)
+  )
+  _ = publish_answer(admin, id, 1, filled(word, 60, 3))
+  _ = draft_answer(admin, id, 1, filled(word, 60, 4))
+  admin.send(Server.drafting.add_question(id, ask[3]))
+  admin.send(Server.drafting.add_link(id, [cook, dead], filled(word, 200)))
   id
 }
 
@@ -80,7 +89,8 @@ test "every screen and dialog fits, with the longest text that's allowed" with t
     editor.visit("/serials/{id}/desk")
     if is_too_wide(editor) { too_wide.push(editor.address()) }
     editor.type("Chapter title", filled(word, 80))
-    editor.type(filled(word, 120), filled(word, 60))
+    editor.type(filled(word, 120), filled(word, 60, 1))
+    editor.click("Bring back “{filled(word, 60)}”, for “{filled(word, 120)}”")
     editor.type(filled(word, 120, 1), "The story broke a link, or gave another answer")
     asked = filled(word, 120, 3)
     for button in [
@@ -89,12 +99,18 @@ test "every screen and dialog fits, with the longest text that's allowed" with t
       "Add a link",
       "Edit {asked}",
       "Remove {asked}",
+      "Edit {filled(word, 60, 4)}",
+      "Publish the draft",
     ] {
       editor.click(button)
       if is_too_wide(editor) { too_wide.push(button) }
       editor.press("escape")
     }
 
+    editor.click("Remove {filled(word, 60, 4)}")
+    editor.click("Remove")
+    editor.click("Add a new answer")
+    if is_too_wide(editor) { too_wide.push("the new answer") }
     expect too_wide.is_empty()
   })
 }

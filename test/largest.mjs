@@ -42,8 +42,16 @@ async function ask(editor, id, size) {
   await editor("drafting/add_question", { id, wording: { text: "Which?", answers } });
 }
 
-async function publish(editor, id) {
-  await editor("drafting/publish", { id, seen: await editor("drafting/draft", { id }) });
+async function publish(editor, id, shown = []) {
+  await editor("drafting/publish", { id, seen: await editor("drafting/draft", { id }), shown });
+}
+
+async function timed(what, work) {
+  const started = performance.now();
+  await work();
+  const time = performance.now() - started;
+  console.log(`${what} took ${time.toFixed(0)} ms.`);
+  assert(time < 5000);
 }
 
 async function largestSerial(editor) {
@@ -66,11 +74,12 @@ async function largestSerial(editor) {
   return id;
 }
 
-// Eight strands of 2,000 combinations each. The story never answers the first seven.
+// Eight strands of 2,000 combinations each. The story never answers the first seven, and the last
+// gets there by a new answer.
 async function mostUnanswered(editor) {
   const id = await editor("serials/start", { cover: { title: "The Vaguest", blurb: "" } });
   for (let strand = 0; strand < 8; strand++) {
-    for (const size of [5, 5, 5, 4, 4]) await ask(editor, id, size);
+    for (const size of [5, 5, strand === 7 ? 4 : 5, 4, 4]) await ask(editor, id, size);
     const questions = (await editor("drafting/draft", { id })).questions.map((it) => it.id);
     for (let n = 0; n < 10; n++) {
       const answers = [n % 5, Math.floor(n / 5), 0, 0, 0];
@@ -79,12 +88,40 @@ async function mostUnanswered(editor) {
     }
 
     await publish(editor, id);
-    if (strand === 7) break;
+    if (strand === 7) {
+      await addFifthAnswer(editor, id, questions[2]);
+      break;
+    }
+
     const verdicts = questions.map((question) => ({ question, outcome: "never_answered" }));
     await editor("chapters/post", { id, seen: strand, verdicts, title: "Next", recap: "" });
   }
 
   return id;
+}
+
+// The links take too few endings to change any other question's figures.
+async function addFifthAnswer(editor, id, question) {
+  await editor("drafting/add_answer", { id, question_id: question, text: "A stranger" });
+  const shown = [1, 2, 3, 4].map((answer) => ({ pick: { question, answer }, was: "25%", now: "20%" }));
+  await timed("Publishing a new answer", () => publish(editor, id, shown));
+}
+
+// Clears all but two answers of each open question, and brings them back.
+async function clearAndBringBack(editor, id, chapters) {
+  const prices = async () => (await editor("trends/list", { id })).map((it) => it.readings.at(-1).prices);
+  const before = await prices();
+  const open = (await editor("serials/one", { id })).plot.questions.slice(-5);
+  const picks = open.flatMap((question) =>
+    question.wording.answers.slice(2).map((answer) => ({ question: question.id, answer: answer.id })),
+  );
+
+  const post = (seen, clearings) =>
+    editor("chapters/post", { id, seen, verdicts: [], title: "Next", recap: "", clearings });
+  await timed("Clearing", () => post(chapters, { cleared: picks }));
+  assert.notDeepEqual(await prices(), before);
+  await timed("Bringing back", () => post(chapters + 1, { brought_back: picks }));
+  assert.deepEqual(await prices(), before);
 }
 
 async function joined() {
@@ -118,7 +155,9 @@ try {
   await editor("account/sign_in", { email: settings.ADMIN_EMAIL, password });
   const reader = await joined();
   await timeGuesses(reader, await largestSerial(editor), 35);
-  await timeGuesses(reader, await mostUnanswered(editor), 7);
+  const vaguest = await mostUnanswered(editor);
+  await timeGuesses(reader, vaguest, 7);
+  await clearAndBringBack(editor, vaguest, 7);
 } finally {
   server.kill();
 }
