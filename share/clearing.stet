@@ -8,6 +8,24 @@ pub fn Clearings.picks(self) -> List<Pick> { @cleared + @brought_back }
 pub fn Clearings.is_empty(self) -> Bool { @cleared.is_empty() and @brought_back.is_empty() }
 
 pub fn with_clearings(plot: Plot, clearings: Clearings) -> Plot {
+  claim result.links == plot.links and result.late_answers == plot.late_answers
+  claim result.questions.size == plot.questions.size
+  claim every i, question in plot.questions {
+    later = result.questions[i]
+    if question.outcome is :open {
+      later == Question { ..question, cleared: later.cleared } and every answer: Int {
+        pick = Pick { question: question.id, answer }
+        later.cleared.has(answer)
+          == (clearings.cleared.has(pick)
+            or (question.cleared.has(answer) and not clearings.brought_back.has(pick)))
+      }
+    } else {
+      later == question
+    }
+  }
+
+  claim if clearings.is_empty() { result == plot }
+
   Plot { ..copy plot, questions: plot.questions.map(question => updated(question, clearings)) }
 }
 
@@ -55,4 +73,50 @@ pub fn clearing_problem(plot: Plot, clearings: Clearings) -> Text? {
   }
 
   none
+}
+
+// ## What's proved
+
+pub proof fn changes_no_outcome(plot: Plot, clearings: Clearings, id: Int) {
+  claim with_clearings(plot, clearings).question(id)?.outcome == plot.question(id)?.outcome
+}
+
+pub proof fn clears_just_those(plot: Plot, clearings: Clearings, pick: Pick) {
+  require plot.has_distinct_ids(), are_fair(plot, clearings)
+  claim with_clearings(plot, clearings).is_cleared(pick)
+    == (clearings.cleared.has(pick)
+      or (plot.is_cleared(pick) and not clearings.brought_back.has(pick)))
+}
+
+pub proof fn bringing_back_undoes_clearing(plot: Plot, picks: List<Pick>) {
+  require every pick in picks { not plot.is_cleared(pick) }
+
+  spec cleared = with_clearings(plot, Clearings { cleared: picks })
+  claim with_clearings(cleared, Clearings { brought_back: picks }) == plot
+
+  prove every question in plot.questions {
+    updated(updated(question, Clearings { cleared: picks }), Clearings { brought_back: picks })
+      == question
+  } by {
+    question_is_restored(question, picks)
+  }
+}
+
+proof fn question_is_restored(question: Question, picks: List<Pick>) {
+  require every answer in question.cleared { not picks.has(Pick { question: question.id, answer }) }
+
+  spec cleared = updated(question, Clearings { cleared: picks })
+  claim updated(cleared, Clearings { brought_back: picks }) == question
+
+  if question.outcome is :open {
+    spec newly = picks.filter(pick => pick.question == question.id).map(pick => pick.answer)
+    prove identical(cleared.cleared, question.cleared + newly)
+    filter_join(question.cleared, newly, answer => not picks.has(Pick {
+      question: question.id,
+      answer,
+    }))
+
+    filter_all(question.cleared, answer => not picks.has(Pick { question: question.id, answer }))
+    filter_none(newly, answer => not picks.has(Pick { question: question.id, answer }))
+  }
 }

@@ -360,6 +360,14 @@ pub proof fn settling_gives_certainty(
   proof only_logic_gives_certainty(plot, promised, pick)
 }
 
+// `guessing.place` takes no guess at that price.
+pub proof fn a_cleared_answer_is_priced_at_nothing(plot: Plot, promised: Promised, answer: Pick) {
+  require plot.has_distinct_ids(), plot.is_cleared(answer)
+  claim Odds(plot, promised).price(answer) == 0
+
+  only_logic_gives_certainty(plot, promised, answer)
+}
+
 proof fn weight_is_all_or_nothing(market: Market, answer: Pick) {
   claim (market.weight_of(answer) > 0) == any it in market.endings { it.ending.has(answer) }
   claim (market.weight_of(answer) >= market.total_weight())

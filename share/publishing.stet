@@ -1,7 +1,7 @@
 // What a draft adds to the published plot, and whether it may.
 import ./endings { Ending, can_be_right, is_possible }
 import ./odds { Odds, Promised, percent_text }
-import ./plot { Answer, Answers, LateAnswer, Link, Pick, Plot, Question, Wording, max_answers }
+import ./plot { Answer, Answers, LateAnswer, Link, Pick, Plot, Question, max_answers }
 import ./strands { can_end, possible_answers, questions_in_play }
 
 // Pricing goes through every ending of each strand, so these keep it quick. A strand that's no
@@ -40,11 +40,22 @@ fn Additions.picks(self) -> List<Pick> {
 
 pub fn combined(published: Plot, draft: Additions) -> Plot {
   Plot {
-    questions: published.questions.map(question => with_answer(question, draft.new_answer))
-      + draft.questions,
+    questions: with_answer(published.questions, draft.new_answer) + draft.questions,
     links: published.links + draft.links,
     late_answers: published.late_answers,
   }
+}
+
+// An answer that doesn't fit is left out, and `answer_problem` says why. One whose question has
+// closed is kept, so that the editor can still see its links.
+fn with_answer(take questions: List<Question>, new_answer: NewAnswer?) -> List<Question> {
+  if new_answer is some(new)
+      and questions.find_where(question => question.id == new.question) is some(at)
+      and Answers.of(questions[at].wording.answers + [new.answer]) is some(answers) {
+    questions[at].wording.answers = answers
+  }
+
+  questions
 }
 
 // The plot that readers get, if the draft is published now.
@@ -54,6 +65,21 @@ pub fn as_published(
   promised: Promised,
   chapter_count: Int,
 ) -> Plot {
+  spec joined = combined(published, draft)
+  claim result.questions == joined.questions and result.links == joined.links
+  claim result.questions.size == published.questions.size + draft.questions.size
+  claim result.questions[published.questions.size..] == draft.questions
+  claim every i, question in published.questions {
+    later = result.questions[i]
+    later.id == question.id
+      and later.outcome == question.outcome
+      and later.cleared == question.cleared
+  }
+
+  spec fits = if draft.new_answer is some(new) { can_be_added(published, new) } else { true }
+  claim if fits { published.is_kept_by(result) }
+  claim if fits and published.has_distinct_ids() { adds_just(published, draft, result) }
+
   var whole = combined(published, draft)
   if draft.new_answer is some(new) {
     head_start = odds.even_head_start(whole, promised, new.pick())
@@ -68,30 +94,27 @@ pub data Shift { key pick: Pick, was: Text, now: Text }
 
 // The published answers whose figures would change if the plot became `later`.
 pub fn shifts(published: Plot, later: Plot, promised: Promised) -> List<Shift> {
-  claim every shift: Shift {
-    result.has(shift)
-      == (published.offers(shift.pick)
-        and shift.was == percent_text(Odds(published, promised).price(shift.pick))
-        and shift.now == percent_text(Odds(later, promised).price(shift.pick))
-        and shift.was != shift.now)
+  claim every shift in result {
+    published.offers(shift.pick)
+      and shift.was == percent_text(Odds(published, promised).price(shift.pick))
+      and shift.now == percent_text(Odds(later, promised).price(shift.pick))
+      and shift.was != shift.now
+  }
+
+  claim every pick in published.picks() {
+    percent_text(Odds(published, promised).price(pick))
+        == percent_text(Odds(later, promised).price(pick))
+      or any shift in result { shift.pick == pick }
   }
 
   (before, after) = (Odds(published, promised), Odds(later, promised))
   published.picks()
-    .map(pick => Shift { pick, was: percent_text(before.price(pick)), now: percent_text(after.price(pick)) })
+    .map(pick => Shift {
+      pick,
+      was: percent_text(before.price(pick)),
+      now: percent_text(after.price(pick)),
+    })
     .filter(shift => shift.was != shift.now)
-}
-
-// An answer that doesn't fit is left out, and `answer_problem` says why. One whose question has
-// closed is kept, so that the editor can still see its links.
-fn with_answer(question: Question, new_answer: NewAnswer?) -> Question {
-  if new_answer is some(new)
-      and new.question == question.id
-      and Answers.of(question.wording.answers + [new.answer]) is some(answers) {
-    return Question { ..question, wording: Wording { text: question.wording.text, answers } }
-  }
-
-  question
 }
 
 pub spec fn can_be_added(published: Plot, new: NewAnswer) -> Bool {

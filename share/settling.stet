@@ -1,19 +1,46 @@
 // What a chapter decides.
 import ./clearing { Clearings, clearing_problem, with_clearings }
 import ./endings { Ending, can_be_right, is_possible, must_be_right }
-import ./odds { Odds, certain }
+import ./odds { Odds, Promised }
 import ./plot { Link, Outcome, Pick, Plot, Question }
-import ./strands { can_end }
+import ./strands { can_end, certain_answers, possible_answers }
 
 pub data Verdict { question: Int, outcome: Outcome } where outcome is not :open
 
 // A chapter's clearings come first, so it can bring an answer back and settle a question on it.
 pub fn after_chapter(plot: Plot, verdicts: [Verdict], clearings: Clearings) -> Plot {
+  claim plot.is_kept_by(result)
+  claim result.links == plot.links and result.late_answers == plot.late_answers
+  claim result.questions.size == plot.questions.size
+  claim every i, question in plot.questions {
+    later = result.questions[i]
+    later.id == question.id
+      and later.wording == question.wording
+      and (later.outcome == question.outcome
+        or any verdict in verdicts { verdict.question == question.id })
+      and (every answer in later.cleared {
+        question.cleared.has(answer)
+          or clearings.cleared.has(Pick { question: question.id, answer })
+      })
+      and every answer in question.cleared {
+        later.cleared.has(answer)
+          or clearings.brought_back.has(Pick { question: question.id, answer })
+      }
+  }
+
   settled(with_clearings(plot, clearings), verdicts)
+}
+
+pub spec fn is_fair(plot: Plot, verdicts: [Verdict], clearings: Clearings) -> Bool {
+  opaque
+  clearing.are_fair(plot, clearings) and are_fair(with_clearings(plot, clearings), verdicts)
 }
 
 // Says why this chapter can't be posted, if it can't.
 pub fn chapter_problem(plot: Plot, verdicts: [Verdict], clearings: Clearings) -> Text? {
+  claim if plot.has_distinct_ids() { (result is none) == is_fair(plot, verdicts, clearings) }
+  claim if result is none { can_end(after_chapter(plot, verdicts, clearings)) }
+
   if clearing_problem(plot, clearings) is some(problem) { return problem }
   verdict_problem(with_clearings(plot, clearings), verdicts)
 }
@@ -83,28 +110,53 @@ pub data Effects {
 pub fn effects(plot: Plot, verdicts: [Verdict], clearings: Clearings) -> Effects {
   spec after = after_chapter(plot, verdicts, clearings)
   claim every pick: Pick {
-    is_other = not clearings.cleared.has(pick) and not clearings.brought_back.has(pick)
-    is_open = is_other and after.offers(pick) and after.outcome(pick.question) is :open
     result.ruled_out.has(pick)
-        == (is_open and can_be_right(plot, pick) and not can_be_right(after, pick))
-      and result.made_certain.has(pick)
-        == (is_open and must_be_right(after, pick) and not must_be_right(plot, pick))
-      and result.revived.has(pick)
-        == (is_other and can_be_right(after, pick) and not can_be_right(plot, pick))
+      == (not clearings.picks().has(pick)
+        and after.outcome(pick.question) is :open
+        and can_be_right(plot, pick)
+        and not can_be_right(after, pick))
   }
 
-  later = after_chapter(plot, verdicts, clearings)
-  named = clearings.picks()
-  others = later.picks().filter(pick => not named.has(pick))
-  open = others.filter(pick => later.outcome(pick.question) is :open)
+  claim every pick: Pick {
+    result.made_certain.has(pick)
+      == (not clearings.picks().has(pick)
+        and after.outcome(pick.question) is :open
+        and must_be_right(after, pick)
+        and not must_be_right(plot, pick))
+  }
 
-  // No guess can make an answer certain or impossible, so these leave the guesses out.
-  (was, now) = (Odds(plot, Map()), Odds(later, Map()))
+  claim every pick: Pick {
+    result.revived.has(pick)
+      == (not clearings.picks().has(pick)
+        and can_be_right(after, pick)
+        and not can_be_right(plot, pick))
+  }
+
+  (later, named) = (after_chapter(plot, verdicts, clearings), clearings.picks())
+  (was_possible, possible) = (possible_answers(plot), possible_answers(later))
+  lost = without(was_possible, possible)
+  decided = without(certain_answers(later), certain_answers(plot))
   Effects {
-    ruled_out: open.filter(pick => was.price(pick) > 0 and now.price(pick) == 0),
-    made_certain: open.filter(pick => was.price(pick) < certain and now.price(pick) == certain),
-    revived: others.filter(pick => was.price(pick) == 0 and now.price(pick) > 0),
+    ruled_out: still_open(later, without(lost, named)),
+    made_certain: still_open(later, without(decided, named)),
+    revived: without(without(possible, was_possible), named),
   }
+}
+
+fn without(picks: [Pick], unwanted: [Pick]) -> List<Pick> {
+  claim every pick: Pick {
+    result.has(pick) == (picks.has(pick) and not unwanted.has(pick))
+  }
+
+  picks.filter(pick => not unwanted.has(pick))
+}
+
+fn still_open(plot: Plot, picks: [Pick]) -> List<Pick> {
+  claim every pick: Pick {
+    result.has(pick) == (picks.has(pick) and plot.outcome(pick.question) is :open)
+  }
+
+  picks.filter(pick => plot.outcome(pick.question) is :open)
 }
 
 // Each verdict is on a different open question, and calls it off or gives it one of its own
@@ -180,4 +232,63 @@ pub proof fn each_verdict_is_followed(plot: Plot, verdicts: [Verdict]) {
   claim every verdict in verdicts {
     settled(plot, verdicts).outcome(verdict.question) == verdict.outcome
   }
+}
+
+// What a chapter that's accepted has done.
+pub proof fn does_as_it_says(plot: Plot, verdicts: [Verdict], clearings: Clearings) {
+  require chapter_problem(plot, verdicts, clearings) is none
+
+  spec later = after_chapter(plot, verdicts, clearings)
+  claim every verdict in verdicts { later.outcome(verdict.question) == verdict.outcome }
+  claim every id: Int {
+    later.outcome(id) == plot.outcome(id) or any verdict in verdicts { verdict.question == id }
+  }
+
+  claim if plot.has_distinct_ids() {
+    every pick: Pick {
+      later.is_cleared(pick)
+        == (clearings.cleared.has(pick)
+          or (plot.is_cleared(pick) and not clearings.brought_back.has(pick)))
+    }
+  }
+
+  claim if clearings.is_empty()
+      and (every verdict in verdicts { verdict.outcome is :never_answered }) {
+    plot.only_goes_unanswered(later)
+  }
+
+  spec between = with_clearings(plot, clearings)
+  each_verdict_is_followed(between, verdicts)
+  prove every id: Int { between.outcome(id) == plot.outcome(id) } by {
+    clearing.changes_no_outcome(plot, clearings, id)
+  }
+
+  prove every pick: Pick { later.is_cleared(pick) == between.is_cleared(pick) }
+  if plot.has_distinct_ids() {
+    prove every pick: Pick {
+      between.is_cleared(pick)
+        == (clearings.cleared.has(pick)
+          or (plot.is_cleared(pick) and not clearings.brought_back.has(pick)))
+    } by {
+      clearing.clears_just_those(plot, clearings, pick)
+    }
+  }
+}
+
+// One chapter clears some answers, and the next brings them back.
+pub proof fn bringing_back_restores_every_price(
+  plot: Plot,
+  picks: List<Pick>,
+  promised: Promised,
+  answer: Pick,
+) {
+  require every pick in picks { not plot.is_cleared(pick) }
+
+  spec cleared = after_chapter(plot, [], Clearings { cleared: picks })
+  spec restored = after_chapter(cleared, [], Clearings { brought_back: picks })
+  claim Odds(restored, promised).price(answer) == Odds(plot, promised).price(answer)
+
+  clearing.bringing_back_undoes_clearing(plot, picks)
+  prove identical(cleared, with_clearings(plot, Clearings { cleared: picks }))
+  prove identical(restored, plot)
 }

@@ -5,7 +5,7 @@
 part strand_proofs
 
 import ./endings {
-  Ending, allow, can_be_right, fits, hold_an_ending, is_possible, possible_endings,
+  Ending, allow, can_be_right, fits, hold_an_ending, is_possible, must_be_right, possible_endings,
 }
 import ./plot { Link, Pick, Plot, Question, only_go_unanswered }
 
@@ -51,6 +51,31 @@ pub fn possible_answers(plot: Plot) -> List<Pick> {
 
   plot.picks().filter(pick => {
     strands.any(strand => strand.questions.has(pick.question) and allow(strand.endings, pick))
+  })
+}
+
+// The answers that every ending has, in the questions' order.
+pub fn certain_answers(plot: Plot) -> List<Pick> {
+  claim every pick: Pick { result.has(pick) == must_be_right(plot, pick) }
+
+  strands = strands_of(plot)
+  proof ends_if_each_does(plot, strands)
+  if not all_end(strands) { return [] }
+  prove every strand in strands {
+    every pick: Pick {
+      if strand.questions.has(pick.question) {
+        strand.endings.all(ending => ending.has(pick)) == must_be_right(plot, pick)
+      }
+    }
+  } by {
+    decides_its_own_answers(plot, strands, strand, pick)
+  }
+
+  plot.picks().filter(pick => {
+    strands.any(
+      strand => strand.questions.has(pick.question)
+        and strand.endings.all(ending => ending.has(pick))
+    )
   })
 }
 

@@ -35,8 +35,7 @@ export mutation post(
         and was.editors.has(user.id)
         and seen.value == was.chapters.size
         and not was.plot.is_empty()
-        and clearing.are_fair(was.plot, clearings)
-        and settling.are_fair(clearing.with_clearings(was.plot, clearings), verdicts)
+        and settling.is_fair(was.plot, verdicts, clearings)
         and lifted == settling.lifted_links(was.plot, verdicts).map(link => link.id)
         and shown == settling.effects(was.plot, verdicts, clearings))
   }
@@ -52,6 +51,27 @@ export mutation post(
       })
       and now.chapters.size == was.chapters.size + 1
       and now.closes_at is none
+  }
+
+  // It clears and brings back just what they chose, and the list of chapters says so.
+  claim if succeeds and (old db).serials.row(id) is some(was) and was.plot.has_distinct_ids() {
+    db.serials.row(id) is some(now)
+      and now.chapters.last()?.clearings == clearings
+      and every pick: Pick {
+        now.plot.is_cleared(pick)
+          == (clearings.cleared.has(pick)
+            or (was.plot.is_cleared(pick) and not clearings.brought_back.has(pick)))
+      }
+  }
+
+  // It changes nobody's guesses. If it closes no question, it only gives each reader 100 points.
+  claim identical(db.guesses, (old db).guesses)
+  claim if succeeds and verdicts.is_empty() {
+    (old db).serials.row(id) is some(was)
+      and db.serials.row(id) is some(now)
+      and every reader_id: Text {
+        db.balance(id, now, reader_id) == (old db).balance(id, was, reader_id) + 100
+      }
   }
 
   // Calling questions off as never answered changes no price.
@@ -81,7 +101,8 @@ export mutation post(
     fail calls.invalid("That wouldn't do just what you were shown. Check it, and try again.")
   }
 
-  proof settling.each_verdict_is_followed(serial.plot, verdicts)
+  proof settling.does_as_it_says(serial.plot, verdicts, clearings)
+  spec was_saved = serial
   spec before = serial.plot
   serial.plot = settling.after_chapter(serial.plot, verdicts, clearings)
   spec after = serial.plot
@@ -99,8 +120,17 @@ export mutation post(
   }
 
   serial.set_closing_time(none)
+  spec now_saved = serial
   db.serials.put(id, serial)
   trends.record(edit db, id)
+
+  prove every reader_id: Text {
+    if verdicts.is_empty() {
+      db.balance(id, now_saved, reader_id) == (old db).balance(id, was_saved, reader_id) + 100
+    }
+  } by {
+    state.points_follow_outcomes(old db, db, id, was_saved, now_saved, reader_id)
+  }
 
   prove identical(db.promised_in(id), (old db).promised_in(id))
   prove every pick: Pick {

@@ -143,6 +143,19 @@ export mutation publish(
       and shown == publishing.shifts(was.plot, now.plot, (old db).promised_in(id))
   }
 
+  // It changes nobody's guesses or points. A drafted question is always open.
+  claim identical(db.guesses, (old db).guesses)
+  claim if succeeds and (every question in seen.value.questions { question.outcome is :open }) {
+    (old db).serials.row(id) is some(was)
+      and db.serials.row(id) is some(now)
+      and (every question_id: Int {
+        now.plot.outcome(question_id) == was.plot.outcome(question_id)
+      })
+      and every reader_id: Text {
+        db.balance(id, now, reader_id) == (old db).balance(id, was, reader_id)
+      }
+  }
+
   var serial = access.serial_to_edit(db, user, id)
   drafted = access.draft(db, user, id)
   seen.check_unchanged(drafted.plot)
@@ -158,10 +171,27 @@ export mutation publish(
     )
   }
 
+  spec was_saved = serial
   serial.plot = later
+  spec now_saved = serial
   db.serials.put(id, serial)
   db.drafts.put(id, Private(id, Draft { last_id: drafted.last_id }))
   trends.record(edit db, id)
+
+  spec are_open = every question in drafted.plot.questions { question.outcome is :open }
+  prove every question_id: Int {
+    if are_open {
+      now_saved.plot.outcome(question_id) == was_saved.plot.outcome(question_id)
+    }
+  }
+
+  prove every reader_id: Text {
+    if are_open {
+      db.balance(id, now_saved, reader_id) == (old db).balance(id, was_saved, reader_id)
+    }
+  } by {
+    state.points_follow_outcomes(old db, db, id, was_saved, now_saved, reader_id)
+  }
 }
 
 // A link goes when one of its answers does.

@@ -183,23 +183,24 @@ fn opens_evenly(after: State, serial_id: Str, was: Plot, now: Serial) -> Bool {
 }
 
 fn names_what_it_clears(was: Serial, now: Serial) -> Bool {
-  named = if now.chapters.size > was.chapters.size {
-    now.chapters[now.chapters.size - 1].clearings
-  } else {
-    Clearings {}
-  }
-
   every i in 0..min(was.plot.questions.size, now.plot.questions.size) {
-    (earlier, later) = (was.plot.questions[i], now.plot.questions[i])
-    later.cleared.all(
-      answer => earlier.cleared.has(answer)
-        or named.cleared.has(Pick { question: earlier.id, answer })
-    )
-      and earlier.cleared.all(
-        answer => later.cleared.has(answer)
-          or named.brought_back.has(Pick { question: earlier.id, answer })
-      )
+    now.plot.questions[i].cleared == was.plot.questions[i].cleared
+      or (now.chapters.size > was.chapters.size
+        and are_named(
+          was.plot.questions[i],
+          now.plot.questions[i],
+          now.chapters[now.chapters.size - 1].clearings,
+        ))
   }
+}
+
+fn are_named(was: Question, now: Question, named: Clearings) -> Bool {
+  now.cleared.all(
+    answer => was.cleared.has(answer) or named.cleared.has(Pick { question: was.id, answer })
+  )
+    and was.cleared.all(
+      answer => now.cleared.has(answer) or named.brought_back.has(Pick { question: was.id, answer })
+    )
 }
 
 fn names_what_it_settles(was: Serial, now: Serial) -> Bool {

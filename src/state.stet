@@ -79,7 +79,8 @@ pub GuessIndexes is store.Indexes<Text, Guess> {
   }
 }
 
-// The prices of a question's answers at one time, in order. It has none for an answer that came later.
+// The prices of a question's answers at one time, in order. It has none for an answer that came
+// later.
 pub data Reading { prices: List<Price>, chapter_count: Int }
 
 pub Reading is Json
@@ -182,6 +183,28 @@ pub spec fn State.balance(self, serial_id: Str, serial: Serial, reader_id: Str) 
     @guesses_by(serial_id, reader_id).map(row => row.1.bet),
     serial.plot,
     serial.chapters.size,
+  )
+}
+
+// With the same guesses and outcomes, only the chapters can make a difference to a reader's points.
+pub proof fn points_follow_outcomes(
+  before: State,
+  after: State,
+  serial_id: Str,
+  was: Serial,
+  now: Serial,
+  reader_id: Str,
+) {
+  require identical(after.guesses, before.guesses)
+  require every id: Int { now.plot.outcome(id) == was.plot.outcome(id) }
+  claim after.balance(serial_id, now, reader_id)
+    == before.balance(serial_id, was, reader_id) + 100 * (now.chapters.size - was.chapters.size)
+
+  spec own = before.guesses_by(serial_id, reader_id).map(row => row.1.bet)
+  sum_same(
+    own,
+    bet => bets.owed(bet, now.plot) - bet.stake,
+    bet => bets.owed(bet, was.plot) - bet.stake,
   )
 }
 

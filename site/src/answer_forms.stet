@@ -8,7 +8,9 @@ import ./layout { Field, FormButtons }
 pub view NewAnswerDialog(id: Text, questions: List<Question>, on.close) {
   <dialog.AlertDialog aria-label="New answer" on.close={on.close()}>
     <h2>"New answer"</h2>
-    <p class="muted">"It will open at an even share. Guesses that have been made will lose if it's right."</p>
+    <p class="muted">
+      "It will open at an even share. Guesses that have been made will lose if it's right."
+    </p>
     <form
       on.submit={
         await Server.drafting.add_answer(id, form)
@@ -20,7 +22,9 @@ pub view NewAnswerDialog(id: Text, questions: List<Question>, on.close) {
         "Question"
         <select name="question_id" required>
           <option value="">"Choose one"</option>
-          for question in questions { <option value="{question.id}">{question.wording.text}</option> }
+          for question in questions {
+            <option value="{question.id}">{question.wording.text}</option>
+          }
         </select>
       </label>
       <Field label="Answer" name="text" placeholder="The stranger at the inn" required/>

@@ -56,7 +56,13 @@ pub view DraftPanel(serial: Listing, drafted: Additions, promised: Promised) {
     if not drafted.links.is_empty() {
       <DraftLinks id={serial.id} whole={@whole} links={drafted.links}/>
     }
-    if not drafted.is_empty() { <PublishButton serial={serial} drafted={drafted} shifts={publishing.shifts(serial.plot, @whole, promised)}/> }
+    if not drafted.is_empty() {
+      <PublishButton
+        serial={serial}
+        drafted={drafted}
+        shifts={publishing.shifts(serial.plot, @whole, promised)}
+      />
+    }
     if @is_linking {
       <NewLinkDialog
         id={serial.id}
@@ -65,7 +71,11 @@ pub view DraftPanel(serial: Listing, drafted: Additions, promised: Promised) {
       />
     }
     if @is_answering {
-      <NewAnswerDialog id={serial.id} questions={serial.plot.open_questions()} on.close={@is_answering = false}/>
+      <NewAnswerDialog
+        id={serial.id}
+        questions={serial.plot.open_questions()}
+        on.close={@is_answering = false}
+      />
     }
     if @is_asking {
       <NewQuestionDialog id={serial.id} on.close={@is_asking = false}/>
@@ -131,7 +141,9 @@ view DraftAnswer(id: Text, whole: Plot, new: NewAnswer, odds: Odds) {
         <Icon name={icons.trash_2}/>
       </button>
     </header>
-    <ChanceBar text={@text} price={odds.price(new.pick())}><span class="badge primary">"New answer "</span></ChanceBar>
+    <ChanceBar text={@text} price={odds.price(new.pick())}>
+      <span class="badge primary">"New answer "</span>
+    </ChanceBar>
     if @is_rewording {
       <RewordAnswerDialog id={id} answer={new.answer} on.close={@is_rewording = false}/>
     }
@@ -165,7 +177,11 @@ view Shifts(plot: Plot, shifts: List<Shift>) {
   <h3>"Publishing will move these odds"</h3>
   <ul class="list shifts">
     for shift in shifts {
-      <li><PickText plot={plot} pick={shift.pick}/> <span class="number">" {shift.was} → {shift.now}"</span></li>
+      <li>
+        <PickText plot={plot} pick={shift.pick}/> <span class="number">
+          " {shift.was} → {shift.now}"
+        </span>
+      </li>
     }
   </ul>
 }

@@ -75,7 +75,12 @@ view Chart(trend: Trend) {
 
       // A new answer's line has no length until the odds move.
       if first > 0 {
-        <circle class="line-{i}" cx="{x_of(first, @count)}" cy="{y_of(@readings[first], i)}" r="2.5"/>
+        <circle
+          class="line-{i}"
+          cx="{x_of(first, @count)}"
+          cy="{y_of(@readings[first], i)}"
+          r="2.5"
+        />
       }
     }
   </svg>
