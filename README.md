@@ -1,6 +1,6 @@
 # Guess the Next Chapter
 
-A prediction game for the readers of a serial story. Its editor asks a few questions, and marks the combinations of answers that can't happen. Readers back answers with free points. Every answer is priced from the endings that are still possible, so backing one theory moves the related ones. As chapters come out, the editor settles questions, and the standings show who saw it coming.
+A prediction game for the readers of a serial story. Its editor asks a few questions, and marks the combinations of answers that can't happen. Readers back answers with free points. Every answer is priced from the endings that are still possible, so backing one theory moves the related ones. As chapters come out, the editor clears suspects, brings them back, adds new ones and settles questions, and the standings show who saw it coming.
 
 ## Starting it
 
@@ -11,7 +11,7 @@ Open http://127.0.0.1:8081, sign in with those, and press "Start from an example
 Anyone can join as a reader, unless share/joining.stet says otherwise. Admins make editors on the People screen, and can demote or disable each other. No editor or admin can play, but editors may invite readers, and **a second account can't be detected**. Whoever runs the server can tell who guessed, from its data and its log. `stet test` and `stet run --watch` need Node 22.15 or later.
 
 ## Finding your way
-- NOTES.md has the rules, including the two reasons for calling a question off.
+- NOTES.md has the rules, including the two reasons for calling a question off, clearing an answer, and a new answer's head start.
 - share/ is the game itself, which the page and the server both run. Read plot, endings, strands, odds and bets, in that order. The prices come from a logarithmic market maker, which weighs each strand of linked questions by itself. strand_proofs.stet is only a proof.
 - src/ is the server. state.stet has what it saves, rules.stet what no change may do, and access.stet who may see what. privacy.stet is only a proof.
 - site/src/ is the page, with a file for each screen. It uses Stet's dialogs, toasts, avatars and data tables. It leaves out widgets/tabs, since a serial's sections are links with their own addresses, and the combobox and menus, since a question has at most six answers to choose from.
@@ -20,17 +20,18 @@ Anyone can join as a reader, unless share/joining.stet says otherwise. Admins ma
 `stet prove` shows these for every input. It takes the code of the store, of signing in and of the page's runtime on trust, and says nothing of a call that panics. A rule about mutations covers this build's changes, and not rows that were saved before it.
 
 **The odds**
-- The endings that are priced are exactly those that fit the settled questions and break no link. Each gives an answer to any question that the story never answers. Working them out a strand at a time allows just the same answers as the whole plot does.
-- An answer's price, its bar and its figure as a reader sees it, "<1%" and ">99%" included, are never above those of an answer that it requires. Nor is the favorite ending's price above its answers'. "Requires" goes by the links that haven't been lifted, and runs through questions that the story never answers. This compares prices at one moment, so it doesn't cover the "Chance then" of two guesses, or earlier points on two charts.
+- The endings that are priced are exactly those that fit the settled questions, have no cleared answer and break no link. Each gives an answer to any question that the story never answers. Working them out a strand at a time allows just the same answers as the whole plot does.
+- An answer's price, its bar and its figure as a reader sees it, "<1%" and ">99%" included, are never above those of an answer that it requires. Nor is the favorite ending's price above its answers'. "Requires" goes by the links and clearings that haven't been lifted, and runs through questions that the story never answers. This compares prices at one moment, so it doesn't cover the "Chance then" of two guesses, or earlier points on two charts.
 - A chapter that only calls questions off as never answered changes no price, even by a millionth. In one that does more, the prices are what they'd be if those questions had stayed open.
+- A cleared answer is priced at nothing. Clearing answers in one chapter and bringing them back in the next, with nothing between, restores every price exactly.
 - A figure is within half a point of its price. Only an impossible answer is priced at nothing or shown as 0%, and only an inevitable one as certain or 100%.
 - Any mutation that can move a serial's odds, or touches its readings, leaves the last reading of each open or never answered question at today's prices. Trends is sent that reading, however long the history, for its "now" figures. A settled question's chart ends at today's prices too, so the ends of any two charts can be compared, unless a question was called off with its links lifted.
 
 **Guessing and editing**
 - A guess is accepted exactly when it's fair. That's when a reader who has never edited the serial backs an answer to an open question, before guessing closes, at the price that it has now, with points that they have, and with something to win. It's saved as it was asked for, and costs just its stake. That the page sends the price that the reader saw is only tested.
-- A chapter is accepted exactly when one of the serial's editors has seen all the earlier ones, something has been published, and each verdict calls off a different open question or gives it one of its own answers, leaving some ending possible. The request also has to name just the links that it lifts. It settles just what they chose, and opens the guessing again.
-- The lists for the editor's warning have just the links that a chapter would lift, and just the ruled-out answers that it would make possible again. That the page shows them is only tested.
-- Publishing adds just the draft that the editor saw, and only if every answer in it could be right. Closing saves the time that was asked for. The page asks before it posts, publishes or deletes a serial.
+- A chapter is accepted exactly when one of the serial's editors has seen all the earlier ones, something has been published, each answer that it clears or brings back is a different one of an open question's that isn't that way already, and each verdict calls off a different open question or gives it one of its own answers, leaving some ending possible. The request also has to name just the links that it lifts, and what it does to other answers. It settles, clears and brings back just what they chose, and opens the guessing again.
+- The lists for the editor's warning have just the links that a chapter would lift, just the other answers that it would make possible again, and just the other answers to questions still open that it would rule out or make certain. The list for a draft has just the published answers whose figures would change, with both. That the page shows them is only tested.
+- Publishing adds just the draft that the editor saw, and only if every answer in it could be right, and the request names just the figures that change. A new answer has to differ from the others of an open question that has room for it. Closing saves the time that was asked for. The page asks before it posts, publishes or deletes a serial.
 - No mutation, including any that's added later, can:
   - take a guess from an editor, in someone else's name, on a question that isn't open, or after guessing has closed;
   - take a guess at any but the going price, for more points than the reader has, or with nothing to win;
@@ -39,12 +40,13 @@ Anyone can join as a reader, unless share/joining.stet says otherwise. Admins ma
   - change a serial or its draft for anyone but its editors, or add someone who has played it to them;
   - open or close the guessing, except through `closing.set` or `chapters.post`;
   - publish a link that mentions a question that the story never answers;
-  - alter a published question, link or chapter, undo a settlement, or leave no ending possible;
-  - rule out an answer without a chapter, settle a question without a chapter that names it, or slip a question or a link in with a chapter.
+  - reword or remove a published question, answer, link or chapter, change a head start, alter a question that's no longer open, or leave no ending possible;
+  - rule out an answer without a chapter, settle a question or clear or bring back an answer without a chapter that names it, or slip a question, an answer or a link in with a chapter.
 - Those rules share helpers with the mutations. The ones that add up a reader's points, gather what's promised, look up who edits or has played a serial, and find the answers that a draft rules out are each proved against a plain definition. The weights and the payouts aren't (see below).
 
 **Points and standings**
 - A reader has 1,000 points and 100 for each chapter, less their stakes, plus what has come back. A right guess returns its payout, one that's called off for either reason its stake, and any other nothing. A chapter never lowers a reader's points.
+- Neither a chapter nor publishing changes a guess. A chapter that closes no question changes no outcome, which is all else that the standings go by, and gives each reader just 100 points. Publishing changes no outcome and nobody's points, given that drafted questions are open, which is only tested.
 - The standings list each reader who has a settled guess, once, with the winnings and counts of just those guesses. The most winnings come first, and a place is one more than the number of readers ahead.
 
 **Secrets**
@@ -52,17 +54,18 @@ Anyone can join as a reader, unless share/joining.stet says otherwise. Admins ma
 - `access.serial` gives a serial with no published question only to its editors and the admins. That each route goes through it is only tested. The list of a reader's guesses has all of their own, and nobody else's.
 
 ## What's checked at run time
-The store refuses a change that breaks either of these, but neither is proved. The proofs above that a guess or a chapter is accepted stop short of them.
+The store refuses a change that breaks any of these, but none is proved. The proofs above that a guess or a chapter is accepted stop short of them.
 - A payout is the most that its stake can buy at its price. The check works back from the payout to the stake, and shares no code with `bets.payout`.
-- No two questions in a serial have the same id. The proofs about charts, and about when a guess or a chapter is accepted, rest on that.
+- A new answer opens within a tenth of a percentage point of its even share, and no other answer is given a head start. The check goes by the prices, and not by how the head start was found. That a fair draft always passes it is only tested, with up to a thousand trillion points promised on an answer.
+- No two questions in a serial have the same id. The proofs about charts, about what's cleared or added, and about when a guess or a chapter is accepted, rest on that.
 
 ## What's only tested
-- The weights of the endings, and so how far a guess moves a price, and that weighing each strand by itself gives the same prices as weighing whole endings. src/model.tests plays generated games on the server, beside a model of the prices, payouts, points, standings and winners that shares no code with it.
-- That a reader who plays alone can't make a sure profit, through any guesses, settlements and new unlinked questions. **That stops when links are published, a linked question is called off, or someone else guesses.** Each can move the odds a reader's way for free, and they can then back the other side. A question that's never answered moves no price, but its guesses are refunded while the moves that they made stay. Stake 100 on the first of two answers, for instance. The editor publishes a six-answer question, five of whose answers are impossible with the second, and 30 on the second then brings back 187 or 228 for the 130 staked. share/bets.tests has a case of each.
+- The weights of the endings, head starts included, and so how far a guess or a clearing moves a price, and that weighing each strand by itself gives the same prices as weighing whole endings. src/model.tests plays generated games on the server, beside a model of the prices, payouts, points, standings and winners that shares no code with it.
+- That a reader who plays alone can't make a sure profit, through any guesses, settlements and new unlinked questions. **That stops when links are published, an answer is brought back, a linked question is called off, or someone else guesses.** Each can move the odds a reader's way for free, and they can then back the other side. A clearing or a new answer moves the odds for free too, and isn't covered. A question that's never answered moves no price, but its guesses are refunded while the moves that they made stay. Stake 100 on the first of two answers, for instance. The editor publishes a six-answer question, five of whose answers are impossible with the second, and 30 on the second then brings back 187 or 228 for the 130 staked. share/bets.tests has a case of each.
 - Who is named as a question's winners, the order of readers who are level, and the shelf.
-- Which links the board shows, its count of endings, and which ending is the favorite.
+- Which links the board shows, its count of endings, and which ending is the favorite. Which answer it marks as new, which chapter it names beside a cleared one, and where a new answer's line begins in Trends.
 - Drafting, the limits on a serial's size, including which unanswered questions count toward them, and that any fair request other than a guess or a chapter succeeds.
-- That no mutation's reply gives away a draft, and that no reply gives away an unpublished serial, or who made a guess that's open or called off.
+- That no mutation's reply gives away a draft, and that no reply gives away an unpublished serial, or who made a guess that's open, cleared or called off.
 - Accounts, and who may give out roles.
 - That each screen draws the right figure beside the right answer, and fits a phone. That the slip shows the terms of any stake that it sends, and stops a press if the price has moved since it opened.
 - Readers acting at once, stale screens, lost replies, crashes and restarts. test/largest.mjs tries the largest serials on the built server.
