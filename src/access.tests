@@ -8,8 +8,8 @@ import ./account { joined, signed_in }
 import ./chapters { calling_off, clear, never_answering, post_chapter, revealing }
 import ./closing { set_closing }
 import ./drafting {
-  alive, cook, dead, draft_answer, edmund, publish_draft, published_serial, remove_drafted_answer,
-  vicar, wedding, worded,
+  alive, cook, dead, draft_answer, edmund, publish_answer, publish_draft, published_serial,
+  remove_drafted_answer, vicar, wedding, worded,
 }
 import ./guessing { back, backing }
 import ./main { play }
@@ -196,6 +196,7 @@ fn run_a_serial(editor: TestClient, name: Str) -> Text {
   editor.send(Server.drafting.remove_question(id, Seen.of(drafted.questions[5])))
   editor.send(Server.drafting.remove_link(id, drafted.links[4].id))
   publish_draft(editor, id)
+  _ = publish_answer(editor, id, 3, name)
   set_closing(editor, id, :open)
   editor.send(Server.drafting.add_question(id, wording))
   added = draft_answer(editor, id, 1, name)
