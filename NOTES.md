@@ -1,7 +1,7 @@
 # Notes
 
 ## Open questions
-There are none.
+- Should a reader's guess be able to stop a draft from being published? The editor has to be shown each figure that would change, so for now it's refused if a guess changes one while they're confirming. The other way is to publish anyway, with figures that they didn't see.
 
 ## Rules that must always hold
 
