@@ -1,7 +1,7 @@
 # Notes
 
 ## Open questions
-- Should a reader's guess be able to stop a draft from being published? The editor has to be shown each figure that would change, so for now it's refused if a guess changes one while they're confirming. The other way is to publish anyway, with figures that they didn't see.
+- May a question that already adds up to 100 be moved, so that a linked one can add up too? Say that three suspects are even, and each requires the 33% answer to a question that shows 33% and 67%. Whichever got 34% would be shown as likelier than what it requires, so for now they show 33% each. The other way is to show one of those questions as 34% and 66%, which would make such boards rarer still.
 
 ## Rules that must always hold
 
@@ -15,8 +15,11 @@
 
 ### The odds
 - An answer is never shown as likelier than another that it logically requires, by the links and clearings that still stand, even by way of a question that the story never answers.
+- A figure is less than one point from its price. Only an impossible answer shows 0%, and only a certain one 100%.
+- At any one moment, an answer has the same figure on the board, in the slip and in Trends.
+- How the figures are rounded changes no price, payout or standing, or which guesses are accepted.
 - Calling a question off as never answered changes no other answer's price, even if it had guesses.
-- The figures that Trends gives for "now" are today's prices, and so is the end of each chart, unless its question was called off with its links lifted.
+- Each chart in Trends ends at today's prices, unless its question was called off with its links lifted.
 - Every answer is priced from the endings that are still possible, and at least one always is.
 - No ending has a cleared answer, so it shows 0% and can't be backed.
 - Clearing an answer and bringing it back, with nothing between, restores every price exactly.
@@ -65,7 +68,12 @@
 - A stake is at least 10 points. An answer that's ruled out can't be backed, and nor can one so likely that the stake would win nothing.
 - Before any guess or new answer, every possible ending is equally likely. An answer's odds double for each 500 points that are promised to its backers, and a payout is rounded down.
 - A price is compared to a millionth, so a guess can be refused although its percentage looks the same.
-- Each percentage is rounded by itself, so a question's may not add up to 100.
+- A question's figures add up to 100, with "<1%" counting as 0 and ">99%" as 100. That goes for the board and its bars, the slip and the moves that it foretells, "now" in Trends, the draft, and the changes shown before publishing. A chart's lines and "Chance then" round each price by itself.
+  - If the nearest whole percents add up, they stay. Otherwise as few as it takes are rounded the other way, starting with the price that was nearest to that. Between equals, the one that's listed first gets the higher figure.
+  - No move may show an answer as likelier than one that it requires. Another answer is moved instead, or answers to several questions move together. Where no such moves would do, the question doesn't add up.
+  - Linked questions are rounded together. As many add up as can, then with the fewest moves, then with the figures nearest to their prices in all, and then with the higher figure for whichever is listed first.
+  - A question that's never answered has figures only in the changes shown before publishing. It's rounded like an open one, but gives way if it would keep an open one from adding up.
+  - The favorite ending's figure is never above one of its answers'. If it's just as likely as one of them, as when only one question is open, it has the lowest of their figures.
 - An answer that has become certain or impossible is only paid or lost when its own question is settled.
 - The standings go by what came back from settled guesses, less their stakes. They list only readers who have a settled guess, and those who are level share a place.
 - Guessing closes for a whole serial, at once or at a set time. Posting a chapter opens it again, and clears that time.
