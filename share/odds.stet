@@ -121,8 +121,17 @@ pub fn Odds.price(self, pick: Pick) -> Price {
 // Whether every ending that has `pick` has `other` too.
 pub fn Odds.forces(self, pick: Pick, other: Pick) -> Bool {
   market = @market_for(pick) else return true
-  market.endings.all(it => not it.ending.has(pick) or it.ending.has(other))
-    or @price(other) == certain
+  market.forces(pick, other) or @price(other) == certain
+}
+
+// The ids of each strand's questions.
+pub fn Odds.groups(self) -> List<Group> { @markets.map(market => market.questions) }
+
+// The answers in its own strand that a possible answer requires, including itself.
+pub fn Odds.required_by(self, pick: Pick) -> List<Pick> {
+  market = @market_for(pick) else return []
+  first = market.endings.first_where(it => it.ending.has(pick)) else return []
+  first.ending.filter(other => market.questions.has(other.question) and market.forces(pick, other))
 }
 
 fn Odds.is_in_play(self, market: Market) -> Bool { market.questions.any(id => @open.has(id)) }
@@ -166,6 +175,10 @@ fn chance_of_both(one: Price, other: Price) -> Price {
 
 fn Market.price(self, pick: Pick) -> Price { share(@weight_of(pick), @total_weight()) }
 
+fn Market.forces(self, pick: Pick, other: Pick) -> Bool {
+  @endings.all(it => not it.ending.has(pick) or it.ending.has(other))
+}
+
 fn Market.favorite(self) -> (Ending, Price)? {
   claim if result is some((ending, chance)) {
     every pick in ending { chance <= @price(pick) }
@@ -190,19 +203,24 @@ fn share(part: Int, whole: Int) -> Price {
   Int(min((i128(part) * certain + whole - 1) / whole, certain - 1))
 }
 
-// Each answer is rounded by itself. Nudging a question's figures so that they add up to 100 could
-// show an answer as likelier than one that it requires.
+// The nearest whole percent. An answer's figure may differ, and comes from figures.stet.
 pub fn percent(price: Price) -> Int { (price + 5_000) / 10_000 }
 
+// A price by itself, as in a record of what a guess cost.
 pub fn percent_text(price: Price) -> Text {
   claim as_read(result) is some(shown) and (shown - price).abs() <= 5_000
   claim (as_read(result) == 0) == (price == 0)
   claim (as_read(result) == certain) == (price == certain)
 
-  match percent(price) {
+  written(price, percent(price))
+}
+
+// How a price is written, once it's been rounded to `whole` percent.
+pub fn written(price: Price, whole: Int) -> Text {
+  match whole {
     0 if price > 0 => "<1%"
     100 if price < certain => ">99%"
-    else => "{percent(price)}%"
+    else => "{whole}%"
   }
 }
 
