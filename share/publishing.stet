@@ -1,6 +1,7 @@
 // What a draft adds to the published plot, and whether it may.
 import ./endings { Ending, can_be_right, is_possible }
-import ./odds { Odds, Promised, percent_text }
+import ./figures { Figures }
+import ./odds { Odds, Promised }
 import ./plot { Answer, Answers, LateAnswer, Link, Pick, Plot, Question, max_answers }
 import ./strands { can_end, possible_answers, questions_in_play }
 
@@ -94,26 +95,23 @@ pub data Shift { key pick: Pick, was: Text, now: Text }
 
 // The published answers whose figures would change if the plot became `later`.
 pub fn shifts(published: Plot, later: Plot, promised: Promised) -> List<Shift> {
+  spec was = Figures(published, Odds(published, promised))
+  spec now = Figures(later, Odds(later, promised))
   claim every shift in result {
     published.offers(shift.pick)
-      and shift.was == percent_text(Odds(published, promised).price(shift.pick))
-      and shift.now == percent_text(Odds(later, promised).price(shift.pick))
+      and shift.was == was.of(shift.pick).text()
+      and shift.now == now.of(shift.pick).text()
       and shift.was != shift.now
   }
 
   claim every pick in published.picks() {
-    percent_text(Odds(published, promised).price(pick))
-        == percent_text(Odds(later, promised).price(pick))
-      or any shift in result { shift.pick == pick }
+    was.of(pick).text() == now.of(pick).text() or any shift in result { shift.pick == pick }
   }
 
-  (before, after) = (Odds(published, promised), Odds(later, promised))
+  before = Figures(published, Odds(published, promised))
+  after = Figures(later, Odds(later, promised))
   published.picks()
-    .map(pick => Shift {
-      pick,
-      was: percent_text(before.price(pick)),
-      now: percent_text(after.price(pick)),
-    })
+    .map(pick => Shift { pick, was: before.of(pick).text(), now: after.of(pick).text() })
     .filter(shift => shift.was != shift.now)
 }
 

@@ -48,7 +48,7 @@ test "a cleared answer is in no ending, and can't be backed" with test_tabs {
     clear(eve, id, [pell])
     expect ann.open_tab("/serials/{id}").is_visible("30 possible endings")
     expect chances(ann, id)[..6] == ["40%", "0%", "20%", "40%", "60%", "40%"]
-    expect chances(ann, id)[9..] == ["33%", "33%", "33%"]
+    expect chances(ann, id)[9..] == ["34%", "33%", "33%"]
     expect ann.send(stale) fails e and e.message.contains("has been ruled out")
     expect back(ann, id, pell, 50) fails e and e.message.contains("has been ruled out")
   })

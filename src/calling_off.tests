@@ -183,7 +183,7 @@ test "the editor is shown the answers that will be possible again" with test_tab
     ]
 
     desk.click("Post it")
-    expect chances(eve, id)[..3] == ["33%", "33%", "33%"]
+    expect chances(eve, id)[..3] == ["34%", "33%", "33%"]
   })
 }
 

@@ -33,7 +33,7 @@ fn asking(count: Int, answers: [Str]) -> (TestClient, Text) {
   (eve, id)
 }
 
-// One question, whose answers show 33%, 58% and 8%. Returns the editor, Ann, Bo and its serial's
+// One question, whose answers show 33%, 58% and 9%. Returns the editor, Ann, Bo and its serial's
 // id.
 fn busy_serial() -> (TestClient, TestClient, TestClient, Text) {
   ((eve, id), ann, bo) = (asking(1, ["A", "B", "C"]), joined("ann"), joined("bo"))
@@ -48,7 +48,7 @@ test "a new answer opens at an even share, and the guesses before it lose if it'
     ((eve, ann, bo, id), cy) = (busy_serial(), joined("cy"))
     (stale, guesses) = (backing(cy, id, first, 100), ann.send(Server.guessing.mine(id)))
     fourth = draft_answer(eve, id, 1, "D")
-    expect chances(ann, id) == ["33%", "58%", "8%"]
+    expect chances(ann, id) == ["33%", "58%", "9%"]
     publish_draft(eve, id)
     expect chances(ann, id) == ["25%", "44%", "6%", "25%"]
     expect points(ann, id) == 500 and ann.send(Server.guessing.mine(id)) == guesses
@@ -86,7 +86,7 @@ test "the share allows for links that are published with it" with test_tabs {
     never_aboard = draft_answer(eve, id, survived.question, "He was never aboard")
     expect eve.open_tab("/serials/{id}/desk").texts(css(".shifts strong, .shifts .number")) == [
       "He survived", "100% → 50%", "Edmund", "50% → 42%", "Cousin Julian", "0% → 17%",
-      "Clara, the ward", "50% → 42%",
+      "Clara, the ward", "50% → 41%",
     ]
 
     eve.send(Server.drafting.add_link(id, [never_aboard, julian], ""))
@@ -210,10 +210,10 @@ test "the editor is shown how the odds will move, and is stopped if a guess chan
     _ = draft_answer(eve, id, 1, "D")
     desk = eve.open_tab("/serials/{id}/desk")
     expect desk.texts(css(".shifts li"))
-      == ["Who? A 33% → 25%", "Who? B 58% → 44%", "Who? C 8% → 6%"]
+      == ["Who? A 33% → 25%", "Who? B 58% → 44%", "Who? C 9% → 6%"]
     desk.click("Publish the draft")
     expect warnings(desk)[1..]
-      == ["“Who? A” from 33% to 25%", "“Who? B” from 58% to 44%", "“Who? C” from 8% to 6%"]
+      == ["“Who? A” from 33% to 25%", "“Who? B” from 58% to 44%", "“Who? C” from 9% to 6%"]
 
     back(ann, id, first, 500)
     wait(each(0s, 15s))

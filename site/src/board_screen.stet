@@ -1,4 +1,5 @@
 // A serial's main screen: its open questions, with the odds on every answer.
+import ../../share/figures { Figures }
 import ../../share/odds { Odds, percent_text }
 import ../../share/plot { Pick, Plot }
 import ../../share/strands { links_in_play }
@@ -15,6 +16,7 @@ view BoardScreen(id: Text) at "/serials/{id}" in Shell {
   live promised = await Server.guessing.promised(id)
   live mine = await Server.guessing.mine(id)
   live odds = Odds(@serial.plot, @promised)
+  live figures = Figures(@serial.plot, @odds)
   live questions = @serial.plot.open_questions()
   var backing: Pick? = none
 
@@ -30,7 +32,7 @@ view BoardScreen(id: Text) at "/serials/{id}" in Shell {
           <QuestionCard
             serial={@serial}
             question={question}
-            odds={@odds}
+            figures={@figures}
             bets={@mine.map(placed => placed.bet)}
             on.back={@backing = value}
           />
@@ -51,6 +53,7 @@ view BoardScreen(id: Text) at "/serials/{id}" in Shell {
       serial={@serial}
       promised={@promised}
       odds={@odds}
+      figures={@figures}
       pick={pick}
       on.close={@backing = none}
     />

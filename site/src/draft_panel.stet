@@ -3,6 +3,7 @@ import calls
 import icons { Icon }
 import widgets/dialog
 import widgets/toasts
+import ../../share/figures { Figures }
 import ../../share/odds { Odds, Promised }
 import ../../share/plot { Link, Plot, Question }
 import ../../share/publishing { Additions, NewAnswer, Shift }
@@ -17,7 +18,7 @@ import ../../src/drafting
 
 pub view DraftPanel(serial: Listing, drafted: Additions, promised: Promised) {
   live whole = publishing.as_published(serial.plot, drafted, promised, serial.chapters.size)
-  live odds = Odds(@whole, promised)
+  live figures = Figures(@whole, Odds(@whole, promised))
   var is_asking = false
   var is_answering = false
   var is_linking = false
@@ -47,10 +48,16 @@ pub view DraftPanel(serial: Listing, drafted: Additions, promised: Promised) {
     }
     <div class="questions">
       if drafted.new_answer is some(new) {
-        <DraftAnswer key={new.answer.id} id={serial.id} whole={@whole} new={new} odds={@odds}/>
+        <DraftAnswer
+          key={new.answer.id}
+          id={serial.id}
+          whole={@whole}
+          new={new}
+          figures={@figures}
+        />
       }
       for question in drafted.questions {
-        <DraftQuestion id={serial.id} question={question} odds={@odds}/>
+        <DraftQuestion id={serial.id} question={question} figures={@figures}/>
       }
     </div>
     if not drafted.links.is_empty() {
@@ -84,7 +91,7 @@ pub view DraftPanel(serial: Listing, drafted: Additions, promised: Promised) {
 }
 
 // The chances are those that it would open at.
-view DraftQuestion(id: Text, question: Question, odds: Odds) {
+view DraftQuestion(id: Text, question: Question, figures: Figures) {
   live text = question.wording.text
   live decision = calls.deciding_on(question)
   var is_rewording = false
@@ -109,7 +116,7 @@ view DraftQuestion(id: Text, question: Question, odds: Odds) {
     </header>
     <ul class="answers">
       for answer in question.wording.answers {
-        <li><ChanceBar text={answer.text} price={odds.price(question.pick(answer))}/></li>
+        <li><ChanceBar text={answer.text} figure={figures.of(question.pick(answer))}/></li>
       }
     </ul>
     if @is_rewording {
@@ -118,7 +125,7 @@ view DraftQuestion(id: Text, question: Question, odds: Odds) {
   </article>
 }
 
-view DraftAnswer(id: Text, whole: Plot, new: NewAnswer, odds: Odds) {
+view DraftAnswer(id: Text, whole: Plot, new: NewAnswer, figures: Figures) {
   live text = new.answer.text
   live decision = calls.deciding_on(new)
   var is_rewording = false
@@ -141,7 +148,7 @@ view DraftAnswer(id: Text, whole: Plot, new: NewAnswer, odds: Odds) {
         <Icon name={icons.trash_2}/>
       </button>
     </header>
-    <ChanceBar text={@text} price={odds.price(new.pick())}>
+    <ChanceBar text={@text} figure={figures.of(new.pick())}>
       <span class="badge primary">"New answer "</span>
     </ChanceBar>
     if @is_rewording {

@@ -3,6 +3,7 @@ import calls
 import widgets/dialog
 import widgets/toasts
 import ../../share/bets { Stake, min_stake }
+import ../../share/figures { Figures }
 import ../../share/odds { Odds, Price, Promised }
 import ../../share/plot { Pick }
 import ../../src/guessing
@@ -12,7 +13,14 @@ import ./ripples { Ripples }
 
 const usual_stakes = [25, 50, 100, 250]
 
-pub view GuessSlip(serial: Listing, promised: Promised, odds: Odds, pick: Pick, on.close) {
+pub view GuessSlip(
+  serial: Listing,
+  promised: Promised,
+  odds: Odds,
+  figures: Figures,
+  pick: Pick,
+  on.close,
+) {
   live points = serial.points else 0
   live price = odds.price(pick)
 
@@ -33,7 +41,7 @@ pub view GuessSlip(serial: Listing, promised: Promised, odds: Odds, pick: Pick, 
 
   <dialog.Dialog class="slip stack" aria-label="Back an answer" on.close={on.close()}>
     <h2>{serial.plot.question_text(pick)}</h2>
-    <ChanceBar text={serial.plot.answer_text(pick)} price={@price}/>
+    <ChanceBar text={serial.plot.answer_text(pick)} figure={figures.of(pick)}/>
     if obstacle(serial, pick, @price) is some(reason) {
       <p class="alert warning" role="status">{reason}</p>
       <button on.click={on.close()}>"Back to the odds"</button>
@@ -55,7 +63,14 @@ pub view GuessSlip(serial: Listing, promised: Promised, odds: Odds, pick: Pick, 
         if @typed is some(stake) and min_stake <= stake <= @points {
           payout = bets.payout(@price, stake)
           <Terms stake={stake} payout={payout}/>
-          <Ripples plot={serial.plot} promised={promised} odds={odds} pick={pick} payout={payout}/>
+          <Ripples
+            plot={serial.plot}
+            promised={promised}
+            odds={odds}
+            figures={figures}
+            pick={pick}
+            payout={payout}
+          />
         }
         <footer>
           <button type="button" on.click={on.close()}>"Cancel"</button>

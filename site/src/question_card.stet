@@ -1,6 +1,7 @@
 // An open question on the board.
 import ../../share/bets { Bet }
-import ../../share/odds { Odds, certain }
+import ../../share/figures { Figures }
+import ../../share/odds { certain }
 import ../../share/plot { Pick, Question }
 import ../../src/serials { Listing }
 import ./chance_bar { ChanceBar }
@@ -9,7 +10,7 @@ import ./chance_bar { ChanceBar }
 pub view QuestionCard(
   serial: Listing,
   question: Question,
-  odds: Odds,
+  figures: Figures,
   bets: List<Bet>,
   on.back: Pick,
 ) {
@@ -18,10 +19,11 @@ pub view QuestionCard(
     <ul class="answers">
       for answer in question.wording.answers {
         pick = question.pick(answer)
-        price = odds.price(pick)
+        figure = figures.of(pick)
+        price = figure.price
         <li>
           <div class="offer">
-            <ChanceBar text={answer.text} price={price}>
+            <ChanceBar text={answer.text} figure={figure}>
               if is_new(serial, pick) { <span class="badge primary">"New "</span> }
             </ChanceBar>
             if serial.points is not none and not serial.is_closed {

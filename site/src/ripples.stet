@@ -1,15 +1,24 @@
 // How a guess would move the odds on the other questions.
-import ../../share/odds { Odds, Price, Promised, percent_text }
+import ../../share/figures { Figure, Figures }
+import ../../share/odds { Odds, Promised }
 import ../../share/plot { Pick, Plot }
 import ./plot_views { PickText }
 
 const most_shown = 5
 
 // `is_required` says that the guess can't be right unless this answer is too.
-data Ripple { key pick: Pick, was: Price, now: Price, is_required: Bool }
+data Ripple { key pick: Pick, was: Figure, now: Figure, is_required: Bool }
 
-pub view Ripples(plot: Plot, promised: Promised, odds: Odds, pick: Pick, payout: Int) {
-  live moved = ripples(plot, pick, odds, Odds(plot, promising(promised, pick, payout)))
+pub view Ripples(
+  plot: Plot,
+  promised: Promised,
+  odds: Odds,
+  figures: Figures,
+  pick: Pick,
+  payout: Int,
+) {
+  live after = Figures(plot, Odds(plot, promising(promised, pick, payout)))
+  live moved = ripples(plot, pick, odds, figures, @after)
 
   if not @moved.is_empty() {
     <h3>"Your guess would move the odds"</h3>
@@ -21,10 +30,10 @@ pub view Ripples(plot: Plot, promised: Promised, odds: Odds, pick: Pick, payout:
             if ripple.is_required { <span class="badge">"Must be true too"</span> }
             <span
               class="move number"
-              class.success={ripple.now > ripple.was}
-              class.danger={ripple.now < ripple.was}
+              class.success={ripple.now.percent() > ripple.was.percent()}
+              class.danger={ripple.now.percent() < ripple.was.percent()}
             >
-              "{percent_text(ripple.was)} → {percent_text(ripple.now)}"
+              "{ripple.was.text()} → {ripple.now.text()}"
             </span>
           </div>
         </li>
@@ -39,21 +48,18 @@ pub view Ripples(plot: Plot, promised: Promised, odds: Odds, pick: Pick, payout:
 }
 
 // The guess's own answer comes first, then those that it requires, and then the largest shifts.
-fn ripples(plot: Plot, backed: Pick, before: Odds, after: Odds) -> List<Ripple> {
+fn ripples(plot: Plot, backed: Pick, odds: Odds, before: Figures, after: Figures) -> List<Ripple> {
   var found = List<Ripple>()
   for pick in plot.open_questions().flat_map(question => question.picks()) {
     if pick.question == backed.question and pick != backed { continue }
-    (was, now) = (before.price(pick), after.price(pick))
-    if percent_text(was) == percent_text(now) { continue }
-    found.push(Ripple {
-      pick,
-      was,
-      now,
-      is_required: pick != backed and before.forces(backed, pick),
-    })
+    (was, now) = (before.of(pick), after.of(pick))
+    if was.text() == now.text() { continue }
+    found.push(Ripple { pick, was, now, is_required: pick != backed and odds.forces(backed, pick) })
   }
 
-  found.sorted_by(it => (it.pick != backed, not it.is_required, -(it.now - it.was).abs()))
+  found.sorted_by(
+    it => (it.pick != backed, not it.is_required, -(it.now.price - it.was.price).abs())
+  )
 }
 
 fn promising(take promised: Promised, pick: Pick, payout: Int) -> Promised {

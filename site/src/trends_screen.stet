@@ -1,5 +1,7 @@
 // A chart for each question, of how its odds have moved.
-import ../../share/odds { percent, percent_text }
+import ../../share/figures { Figures }
+import ../../share/odds { Odds, percent }
+import ../../src/guessing
 import ../../src/serials
 import ../../src/trends { Reading, Trend }
 import ./layout { Shell }
@@ -8,6 +10,8 @@ import ./serial_header { SerialHeader }
 view TrendsScreen(id: Text) at "/serials/{id}/trends" in Shell {
   live serial = await Server.serials.one(id)
   live charts = await Server.trends.list(id)
+  live promised = await Server.guessing.promised(id)
+  live figures = Figures(@serial.plot, Odds(@serial.plot, @promised))
 
   <SerialHeader serial={@serial} current={:trends}/>
   if @charts.is_empty() {
@@ -19,11 +23,11 @@ view TrendsScreen(id: Text) at "/serials/{id}/trends" in Shell {
     </p>
   }
   <div class="questions trends">
-    for trend in @charts key trend.question.id { <TrendCard trend={trend}/> }
+    for trend in @charts key trend.question.id { <TrendCard trend={trend} figures={@figures}/> }
   </div>
 }
 
-view TrendCard(trend: Trend) {
+view TrendCard(trend: Trend, figures: Figures) {
   live question = trend.question
 
   <article class="card question">
@@ -44,8 +48,8 @@ view TrendCard(trend: Trend) {
             <span class="badge success">"Right "</span>
           }
           // Only today's figures are given, so that any two on the screen can be compared.
-          if @question.outcome is :open and trend.readings.last() is some(latest) {
-            <span class="number">"{percent_text(latest.prices[i])} now"</span>
+          if @question.outcome is :open {
+            <span class="number">"{figures.of(@question.pick(answer)).text()} now"</span>
           }
         </li>
       }
