@@ -1,4 +1,5 @@
 // The whole percentages that the screens show for today's prices. Nothing is priced from them.
+import ./endings { Ending }
 import ./odds { Odds, Price }
 import ./plot { Pick, Plot, Question }
 import ./rounding { Priced, PricedQuestion, Requirement, rounded }
@@ -45,3 +46,12 @@ fn requirements_among(answers: [Priced], odds: Odds) -> List<Requirement> {
 
 // An answer that the plot doesn't offer is impossible.
 pub fn Figures.of(self, pick: Pick) -> Figure { @by_pick.get(pick) else Figure { price: 0 } }
+
+// An ending requires each of its answers, so it isn't shown above any of them. One that's as likely
+// as one of its answers is the same outcome, so it's raised with them too.
+pub fn Figures.of_ending(self, ending: Ending, chance: Price) -> Figure {
+  (answers, nearest) = (ending.map(pick => @of(pick)), odds.percent(chance))
+  is_lowered = answers.any(it => it.percent() < nearest)
+  is_raised = answers.any(it => it.price == chance) and answers.all(it => it.percent() > nearest)
+  Figure { price: chance, is_moved: is_lowered or is_raised }
+}

@@ -43,6 +43,20 @@ test "a requirement holds through a question that's never answered" {
   expect texts(plot)[0] == ["34%", "33%", "33%"]
 }
 
+test "an ending is lowered with any of its answers, but only raised if it's as likely as one" {
+  // The first answer is at 34.69% and shows 34%. The second question's first is at 99.9%.
+  promised = Map.of([(pick(1, 4), 336), (pick(2, 1), 5_000)], it => it)
+  plot = plot_of([4, 2, 3])
+  (odds, ending) = (Odds(plot, promised), [pick(1, 4), pick(2, 1)])
+  figures = Figures(plot, odds)
+  expect [346_500, 334_000].map(chance => figures.of_ending(ending, chance).text())
+    == ["34%", "33%"]
+
+  // This one is at 33.33%, and shows 34%.
+  expect [333_334, 333_000].map(chance => figures.of_ending([pick(3, 1)], chance).text())
+    == ["34%", "33%"]
+}
+
 // ## A plain model
 
 // Tries every rounding of the whole plot, as NOTES.md describes it. It shares only the prices and

@@ -166,3 +166,14 @@ test "the editor is shown a figure that a draft would change without moving its 
     expect desk.texts(css(".shifts li")) == ["Q1? A 34% → 33%", "Q1? B 33% → 34%"]
   })
 }
+
+test "the favorite is lowered or raised with its answer" {
+  play(() => {
+    // It goes to 34.69% beside three at 21.77%, or to 19.496% beside five at 16.1%.
+    (size, stake, figure) = each((4, 100, "34%"), (6, 25, "20%"))
+    ((_, id), ann) = (asking([size]), joined("ann"))
+    back(ann, id, pick(1, 4), stake)
+    expect chances(ann, id)[3] == figure
+    expect ann.open_tab("/serials/{id}").is_visible("The readers' favorite, at {figure}:")
+  })
+}

@@ -1,6 +1,6 @@
 // A serial's main screen: its open questions, with the odds on every answer.
 import ../../share/figures { Figures }
-import ../../share/odds { Odds, percent_text }
+import ../../share/odds { Odds }
 import ../../share/plot { Pick, Plot }
 import ../../share/strands { links_in_play }
 import ../../src/guessing
@@ -43,7 +43,7 @@ view BoardScreen(id: Text) at "/serials/{id}" in Shell {
       }
     </div>
     <aside>
-      if not @questions.is_empty() { <Endings plot={@serial.plot} odds={@odds}/> }
+      if not @questions.is_empty() { <Endings plot={@serial.plot} odds={@odds} figures={@figures}/> }
       <Links plot={@serial.plot}/>
     </aside>
   </div>
@@ -72,13 +72,13 @@ view LatestChapter(id: Text, chapter: Chapter) {
   </p>
 }
 
-view Endings(plot: Plot, odds: Odds) {
+view Endings(plot: Plot, odds: Odds, figures: Figures) {
   live favorite = odds.favorite()
 
   <section class="endings">
     <h2>{odds.ending_count().with_noun("possible ending", "possible endings")}</h2>
     if @favorite is some((ending, price)) {
-      <p class="muted">"The readers' favorite, at {percent_text(price)}:"</p>
+      <p class="muted">"The readers' favorite, at {figures.of_ending(ending, price).text()}:"</p>
       <ul>
         for pick in ending.sorted_by(it => it.question) key pick.question {
           <li><PickText plot={plot} pick={pick}/></li>
