@@ -5,6 +5,7 @@ import ../share/plot { Pick, pick }
 import ./account { joined }
 import ./chapters { clear }
 import ./drafting { draft_answer, new_serial, publish_draft, worded }
+import ./example { published_example }
 import ./guessing { back, chances }
 import ./main { play }
 import ./serials
@@ -175,5 +176,19 @@ test "the favorite is lowered or raised with its answer" {
     back(ann, id, pick(1, 4), stake)
     expect chances(ann, id)[3] == figure
     expect ann.open_tab("/serials/{id}").is_visible("The readers' favorite, at {figure}:")
+  })
+}
+
+test "a move in the slip is colored by its figures, even if the price goes the other way" {
+  play(() => {
+    ((_, id), ann) = (published_example(), joined("ann"))
+    back(ann, id, pick(1, 1), 100)
+    tab = ann.open_tab("/serials/{id}")
+    tab.click("Guess In his sleep, for “How did Sir Giles die?”")
+    tab.click("25")
+
+    // Lady Harrow's price would rise from 27.5% to 27.7%, but Miss Vane's figure takes the point.
+    expect tab.texts(css(".ripples .success")) == ["27% → 30%", "40% → 41%"]
+    expect tab.texts(css(".ripples .danger")) == ["28% → 27%"]
   })
 }
