@@ -40,7 +40,8 @@ test "a newcomer joins, finds an empty shelf, and signs out" with test_tabs {
     expect tab.has_text(css(".empty"), "No serial has opened yet")
     tab.click("How to play")
     expect tab.has_text(css(".help"), "1,000 points, and 100 more for every chapter")
-    expect tab.texts(css(".help h2"))[5..8]
+    expect tab.has_text(css(".help"), "add up, with <1% counting as 0 and >99% as 100")
+    expect tab.texts(css(".help h2"))[6..9]
       == ["A suspect can be cleared", "And brought back", "A stranger may turn up"]
     tab.click("Sign out")
     expect tab.is_visible("Sign in")

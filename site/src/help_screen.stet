@@ -15,8 +15,11 @@ view HelpScreen() at "/help" in Shell {
     <Topic title="The questions are linked">
       "The editor marks what can't happen together, and every chance is worked out from the endings that are left. If the heir can only have sent the letter by being alive, then backing him as its sender makes his survival likelier too."
     </Topic>
+    <Topic title="The chances add up to 100%">
+      "Each is rounded up or down to make them add up, with <1% counting as 0 and >99% as 100. So two answers at the same price may show a point apart, and still pay the same. Rarely, a question's can't add up without showing an answer as likelier than one that it requires, and then they don't. The charts' lines and “Chance then” round each price by itself."
+    </Topic>
     <Topic title="You get the price that you saw">
-      "If someone moves your answer's price just before you commit, nothing is spent, and you're shown the new one. Each chance is rounded by itself, so a question's may not add up to exactly 100%."
+      "If someone moves your answer's price just before you commit, nothing is spent, and you're shown the new one."
     </Topic>
     <Topic title="Chapters settle things">
       "Guessing may close just before a chapter comes out. The editor then says what it revealed, and right guesses are paid at once. If a question is called off, you get your stake back. Its links and clearings still hold if the story just never answers it, and are lifted if the story broke one, or gave an answer that wasn't offered."
