@@ -130,8 +130,7 @@ pub fn Odds.groups(self) -> List<Group> { @markets.map(market => market.question
 // The answers in its own strand that a possible answer requires, including itself.
 pub fn Odds.required_by(self, pick: Pick) -> List<Pick> {
   market = @market_for(pick) else return []
-  first = market.endings.first_where(it => it.ending.has(pick)) else return []
-  first.ending.filter(other => market.questions.has(other.question) and market.forces(pick, other))
+  market.required_by(pick)
 }
 
 fn Odds.is_in_play(self, market: Market) -> Bool { market.questions.any(id => @open.has(id)) }
@@ -177,6 +176,20 @@ fn Market.price(self, pick: Pick) -> Price { share(@weight_of(pick), @total_weig
 
 fn Market.forces(self, pick: Pick, other: Pick) -> Bool {
   @endings.all(it => not it.ending.has(pick) or it.ending.has(other))
+}
+
+fn Market.required_by(self, pick: Pick) -> List<Pick> {
+  claim every other: Pick {
+    result.has(other)
+      == (@questions.has(other.question)
+        and (any it in @endings { it.ending.has(pick) })
+        and every it in @endings {
+          if it.ending.has(pick) { it.ending.has(other) }
+        })
+  }
+
+  first = @endings.first_where(it => it.ending.has(pick)) else return []
+  first.ending.filter(other => @questions.has(other.question) and @forces(pick, other))
 }
 
 fn Market.favorite(self) -> (Ending, Price)? {
@@ -227,24 +240,21 @@ pub fn written(price: Price, whole: Int) -> Text {
 // ## What's proved
 
 // The chance that a reader takes a figure to mean, in millionths, or none if it isn't a percentage.
-spec fn as_read(figure: [u8]) -> Int? {
+pub spec fn as_read(figure: [u8]) -> Int? {
   if figure == "<1%" { return 5_000 }
   if figure == ">99%" { return 995_000 }
   if not figure.ends_with("%") { return none }
   (try parsed_int(figure[..figure.size - 1])) * 10_000
 }
 
-spec fn reads_no_likelier(figure: [u8], other: [u8]) -> Bool {
-  as_read(figure) is some(chance) and as_read(other) is some(limit) and chance <= limit
-}
-
 // One answer requires another if the story can't end with the first and without the second.
-spec fn requires(plot: Plot, answer: Pick, required: Pick) -> Bool {
+pub spec fn requires(plot: Plot, answer: Pick, required: Pick) -> Bool {
   every ending: Ending {
     if is_possible(plot, ending) and ending.has(answer) { ending.has(required) }
   }
 }
 
+// That covers the charts' lines. figures.stet proves it of the figures.
 pub proof fn never_likelier_than_what_it_requires(
   plot: Plot,
   promised: Promised,
@@ -256,10 +266,8 @@ pub proof fn never_likelier_than_what_it_requires(
   spec odds = Odds(plot, promised)
   claim odds.price(answer) <= odds.price(required)
   claim percent(odds.price(answer)) <= percent(odds.price(required))
-  claim reads_no_likelier(percent_text(odds.price(answer)), percent_text(odds.price(required)))
 
   proof prices_keep_order(plot, promised, answer, required)
-  proof figures_keep_order(odds.price(answer), odds.price(required))
 }
 
 proof fn prices_keep_order(plot: Plot, promised: Promised, answer: Pick, required: Pick) {
@@ -278,6 +286,38 @@ proof fn prices_keep_order(plot: Plot, promised: Promised, answer: Pick, require
       priced_by_its_strand(plot, promised, strand, answer)
       priced_by_its_strand(plot, promised, strand, required)
       market_keeps_order(market_of(plot, promised, strand), answer, required)
+    }
+  }
+}
+
+// `required_by` misses no requirement that rounding could break.
+pub proof fn requirements_are_found(plot: Plot, promised: Promised, answer: Pick, required: Pick) {
+  require requires(plot, answer, required)
+
+  spec odds = Odds(plot, promised)
+  claim if odds.price(answer) > 0 and odds.price(required) < certain {
+    odds.required_by(answer).has(required) and every group in odds.groups() {
+      group.has(answer.question) == group.has(required.question)
+    }
+  }
+
+  only_logic_gives_certainty(plot, promised, answer)
+  only_logic_gives_certainty(plot, promised, required)
+  spec found = strands_of(plot)
+  if can_be_right(plot, answer)
+      and found.first_where(it => it.questions.has(answer.question)) is some(strand) {
+    strands.ends_if_each_does(plot, found)
+    strands.decides_its_own_answers(plot, found, strand, answer)
+    strands.requirements_stay_in_a_strand(plot, strand, answer, required)
+    spec market = market_of(plot, promised, strand)
+    prove odds.market_for(answer) == market
+    prove every ending: Ending {
+      strand.endings.has(ending) == any it in market.endings { it.ending == ending }
+    }
+
+    if strand.questions.has(required.question) {
+      prove any it in market.endings { it.ending.has(answer) }
+      prove market.required_by(answer).has(required)
     }
   }
 }
@@ -317,11 +357,6 @@ pub proof fn going_unanswered_moves_no_price(
   claim Odds(later, promised).price(answer) == Odds(plot, promised).price(answer)
 
   strands.unanswered_is_like_open(plot, later)
-}
-
-proof fn figures_keep_order(less: Price, more: Price) {
-  require less <= more
-  claim reads_no_likelier(percent_text(less), percent_text(more))
 }
 
 proof fn share_keeps_order(less: Int, more: Int, whole: Int) {

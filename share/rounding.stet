@@ -19,6 +19,8 @@ pub type Moved = List<Pick>
 
 // A price that's a whole percent stays as it is either way.
 pub fn rounded(price: Price, is_moved: Bool) -> Int {
+  claim (result * 10_000 - price).abs() < 10_000
+
   (down, up) = (price / point, (price + point - 1) / point)
   if not is_moved { percent(price) } else if percent(price) == down { up } else { down }
 }
@@ -77,6 +79,12 @@ data Pin { pick: Pick, is_moved: Bool }
 // Each question takes its best way. If that breaks a requirement, then one of its two answers has
 // to be rounded differently, and both are tried. It falls back on moving nothing, which is safe.
 pub fn best_moves(questions: [PricedQuestion], requirements: [Requirement]) -> Moved {
+  claim every it in requirements {
+    if it.answer.price <= it.required.price {
+      it.answer.figure(result) <= it.required.figure(result)
+    }
+  }
+
   ways = questions.map(question => question.ways())
   var best = Moved(), branches: List<List<Pin>> = [[]]
   while branches.pop() is some(pins) {

@@ -43,7 +43,9 @@ view BoardScreen(id: Text) at "/serials/{id}" in Shell {
       }
     </div>
     <aside>
-      if not @questions.is_empty() { <Endings plot={@serial.plot} odds={@odds} figures={@figures}/> }
+      if not @questions.is_empty() {
+        <Endings plot={@serial.plot} odds={@odds} figures={@figures}/>
+      }
       <Links plot={@serial.plot}/>
     </aside>
   </div>
