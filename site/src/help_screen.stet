@@ -16,7 +16,7 @@ view HelpScreen() at "/help" in Shell {
       "The editor marks what can't happen together, and every chance is worked out from the endings that are left. If the heir can only have sent the letter by being alive, then backing him as its sender makes his survival likelier too."
     </Topic>
     <Topic title="The chances add up to 100%">
-      "Each is rounded up or down to make them add up, with <1% counting as 0 and >99% as 100. So two answers at the same price may show a point apart, and still pay the same. Rarely, a question's can't add up without showing an answer as likelier than one that it requires, and then they don't. The charts' lines and “Chance then” round each price by itself."
+      "Each is rounded up or down to make them add up, with <1% counting as 0 and >99% as 100. So two answers at the same price may show a point apart, and still pay the same. The rare exception is a question that could only add up by showing an answer as likelier than one that it requires. The charts' lines and “Chance then” round each price by itself."
     </Topic>
     <Topic title="You get the price that you saw">
       "If someone moves your answer's price just before you commit, nothing is spent, and you're shown the new one."
