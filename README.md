@@ -12,7 +12,7 @@ Anyone can join as a reader, unless share/joining.stet says otherwise. Admins ma
 
 ## Finding your way
 - NOTES.md has the rules, including the two reasons for calling a question off, clearing an answer, and a new answer's head start.
-- share/ is the game itself, which the page and the server both run. Read plot, endings, strands, odds and bets, in that order. The prices come from a logarithmic market maker, which weighs each strand of linked questions by itself. strand_proofs.stet is only a proof.
+- share/ is the game itself, which the page and the server both run. Read plot, endings, strands, odds, bets, rounding and figures, in that order. The prices come from a logarithmic market maker, which weighs each strand of linked questions by itself. The percentages on the screens come from figures.stet, and nothing is priced from them. strand_proofs.stet is only a proof.
 - src/ is the server. state.stet has what it saves, rules.stet what no change may do, and access.stet who may see what. privacy.stet is only a proof.
 - site/src/ is the page, with a file for each screen. It uses Stet's dialogs, toasts, avatars and data tables. It leaves out widgets/tabs, since a serial's sections are links with their own addresses, and the combobox and menus, since a question has at most six answers to choose from.
 
@@ -21,11 +21,11 @@ Anyone can join as a reader, unless share/joining.stet says otherwise. Admins ma
 
 **The odds**
 - The endings that are priced are exactly those that fit the settled questions, have no cleared answer and break no link. Each gives an answer to any question that the story never answers. Working them out a strand at a time allows just the same answers as the whole plot does.
-- An answer's price, its bar and its figure as a reader sees it, "<1%" and ">99%" included, are never above those of an answer that it requires. Nor is the favorite ending's price above its answers'. "Requires" goes by the links and clearings that haven't been lifted, and runs through questions that the story never answers. This compares prices at one moment, so it doesn't cover the "Chance then" of two guesses, or earlier points on two charts.
+- An answer's price, its bar and its figure as a reader sees it, "<1%" and ">99%" included, are never above those of an answer that it requires. That holds whichever figures are moved to make a question add up. Nor is the favorite ending's price or figure above its answers'. "Requires" goes by the links and clearings that haven't been lifted, and runs through questions that the story never answers. This compares prices at one moment, so it doesn't cover the "Chance then" of two guesses, or earlier points on two charts.
 - A chapter that only calls questions off as never answered changes no price, even by a millionth. In one that does more, the prices are what they'd be if those questions had stayed open.
 - A cleared answer is priced at nothing. Clearing answers in one chapter and bringing them back in the next, with nothing between, restores every price exactly.
-- A figure is within half a point of its price. Only an impossible answer is priced at nothing or shown as 0%, and only an inevitable one as certain or 100%.
-- Any mutation that can move a serial's odds, or touches its readings, leaves the last reading of each open or never answered question at today's prices. Trends is sent that reading, however long the history, for its "now" figures. A settled question's chart ends at today's prices too, so the ends of any two charts can be compared, unless a question was called off with its links lifted.
+- An answer's figure is less than one point from its price, and "Chance then" is within half a point. Only an impossible answer is priced at nothing or shown as 0%, and only an inevitable one as certain or 100%.
+- Any mutation that can move a serial's odds, or touches its readings, leaves the last reading of each open or never answered question at today's prices. Trends is sent that reading, however long the history, as the end of the chart. A settled question's chart ends at today's prices too, so the ends of any two charts can be compared, unless a question was called off with its links lifted.
 
 **Guessing and editing**
 - A guess is accepted exactly when it's fair. That's when a reader who has never edited the serial backs an answer to an open question, before guessing closes, at the price that it has now, with points that they have, and with something to win. It's saved as it was asked for, and costs just its stake. That the page sends the price that the reader saw is only tested.
@@ -61,13 +61,14 @@ The store refuses a change that breaks any of these, but none is proved. The pro
 
 ## What's only tested
 - The weights of the endings, head starts included, and so how far a guess or a clearing moves a price, and that weighing each strand by itself gives the same prices as weighing whole endings. src/model.tests plays generated games on the server, beside a model of the prices, payouts, points, standings and winners that shares no code with it.
+- That a question's figures add up to 100, and which of them move. **They don't add up if every way of moving them would show an answer above one that it requires,** and NOTES.md has an example. share/figures.tests compares them with a model that tries every rounding.
 - That a reader who plays alone can't make a sure profit, through any guesses, settlements and new unlinked questions. **That stops when links are published, an answer is brought back, a linked question is called off, or someone else guesses.** Each can move the odds a reader's way for free, and they can then back the other side. A clearing or a new answer moves the odds for free too, and isn't covered. A question that's never answered moves no price, but its guesses are refunded while the moves that they made stay. Stake 100 on the first of two answers, for instance. The editor publishes a six-answer question, five of whose answers are impossible with the second, and 30 on the second then brings back 187 or 228 for the 130 staked. share/bets.tests has a case of each.
 - Who is named as a question's winners, the order of readers who are level, and the shelf.
 - Which links the board shows, its count of endings, and which ending is the favorite. Which answer it marks as new, which chapter it names beside a cleared one, and where a new answer's line begins in Trends.
 - Drafting, the limits on a serial's size, including which unanswered questions count toward them, and that any fair request other than a guess or a chapter succeeds.
 - That no mutation's reply gives away a draft, and that no reply gives away an unpublished serial, or who made a guess that's open, cleared or called off.
 - Accounts, and who may give out roles.
-- That each screen draws the right figure beside the right answer, and fits a phone. That the slip shows the terms of any stake that it sends, and stops a press if the price has moved since it opened.
+- That each screen draws the right figure beside the right answer, and so that the board, the slip and Trends agree. That each fits a phone. That the slip shows the terms of any stake that it sends, and stops a press if the price has moved since it opened.
 - Readers acting at once, stale screens, lost replies, crashes and restarts. test/largest.mjs tries the largest serials on the built server.
 
 ## Putting it online
