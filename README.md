@@ -17,41 +17,59 @@ Anyone can join as a reader, unless share/joining.stet says otherwise. Admins ma
 - site/src/ is the page, with a file for each screen. It uses Stet's dialogs, toasts, avatars and data tables. It leaves out widgets/tabs, since a serial's sections are links with their own addresses, and the combobox and menus, since a question has at most six answers to choose from.
 
 ## What's proved
-`stet prove` shows these for every input. It takes the code of the store, of signing in and of the page's runtime on trust, and says nothing of a call that panics. A rule about mutations covers this build's changes, and not rows that were saved before it.
+`stet prove` shows these for every input. Here an answer's *price* is its chance, to a millionth, and its *figure* is the whole percentage that readers see.
+
+The proofs share these limits:
+- How far a guess moves the prices, and what it pays, aren't proved. The next two sections cover those.
+- That the page shows these figures and warnings, and sends back the price, draft or warning that was on the screen, is only tested.
+- They take the code of the store, of signing in and of the page's runtime on trust, and say nothing of a call that panics or never ends. A rule about changes covers those that this build makes, and not rows that were saved before it.
 
 **The odds**
-- The endings that are priced are exactly those that fit the settled questions, have no cleared answer and break no link. Each gives an answer to any question that the story never answers. Working them out a strand at a time allows just the same answers as the whole plot does.
-- An answer's price, its bar and its figure as a reader sees it, "<1%" and ">99%" included, are never above those of an answer that it requires. That holds whichever figures are moved to make a question add up. Nor is the favorite ending's price or figure above its answers'. "Requires" goes by the links and clearings that haven't been lifted, and runs through questions that the story never answers. This compares prices at one moment, so it doesn't cover the "Chance then" of two guesses, or earlier points on two charts.
-- A chapter that only calls questions off as never answered changes no price, even by a millionth. In one that does more, the prices are what they'd be if those questions had stayed open.
+- The endings that are priced are exactly those that fit the settled questions, have no cleared answer and break no link. Each gives an answer to any question that the story never answers.
+- An answer's price, bar and figure are never above those of an answer that it requires, however the figures are rounded to add up. Nor is the favorite ending's price or figure above its answers'. "Requires" goes by the links and clearings that haven't been lifted, even through a question that the story never answers. This is about one moment, so it doesn't cover the "Chance then" of two guesses, or earlier points on two charts.
+- A figure is less than one point from its price, and "Chance then" is within half a point. Only an impossible answer is priced at nothing or shown as 0%, and only an inevitable one as certain or 100%. That the figures add up to 100 is only tested.
+- Calling a question off as never answered leaves every price just as if it had stayed open. A figure may still be rounded the other way.
 - A cleared answer is priced at nothing. Clearing answers in one chapter and bringing them back in the next, with nothing between, restores every price exactly.
-- An answer's figure is less than one point from its price, and "Chance then" is within half a point. Only an impossible answer is priced at nothing or shown as 0%, and only an inevitable one as certain or 100%.
-- Any mutation that can move a serial's odds, or touches its readings, leaves the last reading of each open or never answered question at today's prices. Trends is sent that reading, however long the history, as the end of the chart. A settled question's chart ends at today's prices too, so the ends of any two charts can be compared, unless a question was called off with its links lifted.
+- Every chart in Trends ends at today's prices, however long its history, unless its question was called off with its links lifted. A line rounds its price by itself, so it may end a point away from the figure for "now".
 
 **Guessing and editing**
-- A guess is accepted exactly when it's fair. That's when a reader who has never edited the serial backs an answer to an open question, before guessing closes, at the price that it has now, with points that they have, and with something to win. It's saved as it was asked for, and costs just its stake. That the page sends the price that the reader saw is only tested.
-- A chapter is accepted exactly when one of the serial's editors has seen all the earlier ones, something has been published, each answer that it clears or brings back is a different one of an open question's that isn't that way already, and each verdict calls off a different open question or gives it one of its own answers, leaving some ending possible. The request also has to name just the links that it lifts, and what it does to other answers. It settles, clears and brings back just what they chose, and opens the guessing again.
-- The lists for the editor's warning have just the links that a chapter would lift, just the other answers that it would make possible again, and just the other answers to questions still open that it would rule out or make certain. The list for a draft has just the published answers whose figures would change, with both. That the page shows them is only tested.
-- Publishing adds just the draft that the editor saw, and only if every answer in it could be right, and the request names just the figures that change. A new answer has to differ from the others of an open question that has room for it. Closing saves the time that was asked for. The page asks before it posts, publishes or deletes a serial.
+- A guess is accepted exactly when all of these hold. It's then saved as it was asked for, and costs just its stake.
+  - It comes from a reader who has never edited the serial.
+  - It backs an answer to an open question, before guessing closes, at the price that the answer has now.
+  - It stakes at least 10 points, which the reader has, and would win something.
+- A chapter is accepted exactly when all of these hold. It then settles, clears and brings back just what the editor chose, and opens the guessing again.
+  - It comes from one of the serial's editors, who has seen all the earlier chapters, and something has been published.
+  - It only clears answers that aren't cleared, and only brings back ones that are. Each belongs to an open question, and is named once.
+  - It only settles or calls off open questions, each once, and only settles a question on one of its own answers.
+  - It leaves some ending possible, and does just what the editor's warning says.
+- The warning before a chapter lists exactly the links that it would lift, and the other answers that it would make possible again. For questions that stay open, it also lists exactly the other answers that it would rule out or make certain.
+- The warning before publishing lists exactly the published answers whose figures would change, with the old and the new.
+- Publishing adds just the draft that the editor saw, and only if every answer in it could be right and the warning still holds. A new answer has to differ from the others of an open question that has room for it.
+- Closing the guessing saves the time that was asked for.
+- The page asks before it posts a chapter, publishes a draft or deletes a serial.
 - No mutation, including any that's added later, can:
   - take a guess from an editor, in someone else's name, on a question that isn't open, or after guessing has closed;
   - take a guess at any but the going price, for more points than the reader has, or with nothing to win;
   - change or remove a guess, or delete a serial that has one;
   - change what's promised on an answer, except by a guess's payout;
-  - change a serial or its draft for anyone but its editors, or add someone who has played it to them;
-  - open or close the guessing, except through `closing.set` or `chapters.post`;
+  - change a serial or its draft for anyone but its editors, except that an admin who hasn't played it can make themselves one;
+  - open or close the guessing, except by an editor's asking (`closing.set`) or by a chapter (`chapters.post`);
   - publish a link that mentions a question that the story never answers;
-  - reword or remove a published question, answer, link or chapter, change a head start, alter a question that's no longer open, or leave no ending possible;
-  - rule out an answer without a chapter, settle a question or clear or bring back an answer without a chapter that names it, or slip a question, an answer or a link in with a chapter.
-- Those rules share helpers with the mutations. The ones that add up a reader's points, gather what's promised, look up who edits or has played a serial, and find the answers that a draft rules out are each proved against a plain definition. The weights and the payouts aren't (see below).
+  - reword or remove a published question, answer, link or chapter, short of deleting a serial that nobody has played;
+  - change a new answer's head start, alter a question that's no longer open, or leave no ending possible;
+  - rule out an answer without a chapter, or slip a question, an answer or a link in with one;
+  - settle a question, or clear or bring back an answer, without a chapter that names it.
+- Those rules rely on adding up a reader's points, gathering what's promised, looking up who edits or has played a serial, and finding the answers that a draft rules out. Each of those is proved too.
 
 **Points and standings**
 - A reader has 1,000 points and 100 for each chapter, less their stakes, plus what has come back. A right guess returns its payout, one that's called off for either reason its stake, and any other nothing. A chapter never lowers a reader's points.
-- Neither a chapter nor publishing changes a guess. A chapter that closes no question changes no outcome, which is all else that the standings go by, and gives each reader just 100 points. Publishing changes no outcome and nobody's points, given that drafted questions are open, which is only tested.
+- A chapter that closes no question gives each reader just 100 points, and publishing changes nobody's points. Neither changes a guess or anyone's winnings. For publishing, that rests on drafted questions being open, which is only tested.
 - The standings list each reader who has a settled guess, once, with the winnings and counts of just those guesses. The most winnings come first, and a place is one more than the number of readers ahead.
 
 **Secrets**
-- A draft makes no difference to any reply or refusal from the eight queries in src/privacy.stet, for anyone but its serial's editors. A new query has to be added there. Only `access.draft` can look inside a saved draft, and it refuses everyone else.
-- `access.serial` gives a serial with no published question only to its editors and the admins. That each route goes through it is only tested. The list of a reader's guesses has all of their own, and nobody else's.
+- Only a serial's editors can read its draft, and any admin who hasn't played it can become one. For everyone else, a draft makes no difference to any reply or refusal from the eight queries in src/privacy.stet. A new query has to be added there.
+- A serial with no published question is refused to all but its editors and the admins. That every route makes this check (`access.serial`) is only tested.
+- "Your guesses" is sent all of a reader's own guesses, and nobody else's. That no other reply gives away who made an open guess is only tested.
 
 ## What's checked at run time
 The store refuses a change that breaks any of these, but none is proved. The proofs above that a guess or a chapter is accepted stop short of them.
