@@ -19,3 +19,26 @@ I saw each of these. README.md or NOTES.md already names all but the last, and t
 4. **Whoever runs the server can see who guessed.** Its log has the account behind each guess, as it's made. That matters if the same person is the editor.
 5. **A question can still add up to 99.** The case at the top of NOTES.md shows 33%, 33% and 33%. It's rare: in my copy of the rounding, one of about 300,000 random small boards with links didn't add up.
 6. **"The readers' favorite" can come from a head start alone.** Publish two questions with answers A and B. Then add C to the first, and mark it as impossible with the second's B. Nobody has guessed, but the board says "The readers' favorite, at 33%", and names C with A. Readers may take that for other readers' opinion, or for a hint.
+
+## 2027-01-09, at 0e9e5d9
+**I found two small bugs.** In each, calling a question off lifts something that the editor isn't shown, though NOTES.md says that they are. Neither gives a wrong price or costs anyone points. I saw both in Chromium, on the built server.
+
+### Bugs
+1. **A drafted link is lifted without a word, and still publishes as if it held.**
+   - *Input:* Publish three yes-or-no questions, A, B and C. Draft two links, "A's yes with B's no" and "B's yes with C's no", so that A requires C. Post a chapter that calls off B with "The story broke a link, or gave another answer". Then publish the draft.
+   - *Right answer:* The editor is told that those links won't hold, before the chapter or before publishing. NOTES.md's rule is "No link is lifted unless the editor was shown it first". If B is called off as never answered, the same links hold up the draft.
+   - *What it did:* The chapter's warning named no link. The draft went on listing both under "Marked as impossible", and publishing said "Readers will see it at once" and succeeded. Both links were saved for good, but readers see neither, and the board has all four endings of A and C.
+2. **The editor isn't shown the clearings that a call-off lifts.**
+   - *Input:* In the example, a chapter clears "By poison". The next calls off "How did Sir Giles die?" with "The story broke a link, or gave another answer".
+   - *Right answer:* The warning names that clearing. NOTES.md says "Its links and clearings are lifted. The editor is first shown each of those". The ticket that added clearings didn't ask for this, so the owner may prefer to change that sentence.
+   - *What it did:* The warning listed the one link, and said nothing of any clearing. Readers were then told that "Its links and clearings were lifted".
+
+### What else I tried
+- **In Chromium:** a held Enter, a double click and a double tap on Guess, with "Back it" opening under the pointer. Two editors rewording one question, removing answers in the form, and Back and a reload over unsaved forms. An editor demoted while confirming a chapter, a serial deleted under an open slip, and a guess sent while the server was down. Trends during publishing, sorting 70 guesses, the longest text on a 320-pixel phone, and about 1,000 random steps on the desk and the board.
+- **Races,** 60 times each: a guess against deleting the serial, against settling its question, and against its reader becoming the serial's editor.
+- **Accounts:** joining with an invited address, an editor re-inviting or withdrawing an invited admin, and restarts with another ADMIN_EMAIL.
+- **Data:** 3,000 chapters with the longest recaps, then a kill. A second server on the same folder, and a log cut short, each of which is refused at startup.
+- **Not tried:** `stet deploy docker`, out/backup and the verifying step of `stet release --verify`, whose tools weren't installed. The release itself passed.
+
+### For the owner to decide
+7. **An answer that's brought back can hand its first backer a fortune.** One question has three answers, and a chapter clears the first. Eight readers stake 500 each, on the second and the third by turns. Once the first is brought back it shows "<1%", although nobody could have backed it meanwhile. The first 10 points on it pay 1,512, and the next 10 pay 459. The editor's warning gives no figure. That's the pricing that the ticket asked for, but it's the same windfall that a new answer's even share is there to prevent.
