@@ -21,14 +21,19 @@ const b_no = Pick { question: 2, answer: 2 }
 const c_yes = Pick { question: 3, answer: 1 }
 const c_no = Pick { question: 3, answer: 2 }
 
-// Yes to A requires yes to B, which requires yes to C. Ann has staked 500 on A's yes. Returns the
-// editor, Ann and the serial's id.
-fn chain() -> (TestClient, TestClient, Text) {
-  ((eve, id), ann) = (new_serial(), joined("ann"))
+fn drafted_abc() -> (TestClient, Text) {
+  (eve, id) = new_serial()
   for text in ["A?", "B?", "C?"] {
     eve.send(Server.drafting.add_question(id, worded(text, ["Yes", "No"])))
   }
 
+  (eve, id)
+}
+
+// Yes to A requires yes to B, which requires yes to C. Ann has staked 500 on A's yes. Returns the
+// editor, Ann and the serial's id.
+fn chain() -> (TestClient, TestClient, Text) {
+  ((eve, id), ann) = (drafted_abc(), joined("ann"))
   eve.send(Server.drafting.add_link(id, [a_yes, b_no], "A needs B."))
   eve.send(Server.drafting.add_link(id, [b_yes, c_no], "B needs C."))
   publish_draft(eve, id)
@@ -202,6 +207,39 @@ test "a link that's published while the editor is deciding isn't lifted unseen" 
     expect warnings(desk)[1..] == ["“A? Yes” with “B? No”", "“A? Yes” with “C? No”"]
     desk.click("Post it")
     expect eve.send(Server.serials.one(id)).chapters.size == 1
+  })
+}
+
+test "links that were drafted to it hold up the draft until they're all removed" with test_tabs {
+  play(() => {
+    (eve, id) = drafted_abc()
+    publish_draft(eve, id)
+    eve.send(Server.drafting.add_link(id, [a_yes, b_no], ""))
+    eve.send(Server.drafting.add_link(id, [b_yes, c_no], ""))
+    post_chapter(eve, id, [calling_off(b_yes)])
+    desk = eve.open_tab("/serials/{id}/desk")
+    for button in [each("Remove link 1", "Remove link 2"), "Remove link 1"] {
+      expect publish_draft(eve, id) fails e and e.message.contains("“B?” has been called off")
+      expect desk.has_text(css(".alert"), "“B?” has been called off")
+      expect desk.is_disabled("Publish the draft")
+      desk.click(button)
+    }
+
+    eve.send(Server.drafting.add_link(id, [a_yes, c_no], ""))
+    publish_draft(eve, id)
+    expect eve.open_tab("/serials/{id}").is_visible("3 possible endings")
+    expect chances(eve, id) == ["33%", "67%", "67%", "33%"]
+  })
+}
+
+test "a link that was drafted to a question that's then settled still publishes" with test_tabs {
+  play(() => {
+    (eve, id) = drafted_abc()
+    publish_draft(eve, id)
+    eve.send(Server.drafting.add_link(id, [a_yes, b_no], ""))
+    post_chapter(eve, id, [revealing(b_yes)])
+    publish_draft(eve, id)
+    expect chances(eve, id) == ["50%", "50%", "50%", "50%"]
   })
 }
 
