@@ -141,9 +141,12 @@ type Step =
   | bring_back(choice: u8)
   | ask(linked_to: u8)
   | add_answer(choice: u8, linked_to: u8?)
+  | link_and_decide(first: u8, second: u8, fate: Fate)
   | close
   | play_elsewhere(reader: Reader, choice: u8)
   | crash
+
+type Fate = settled | called_off | never_answered
 
 type Steps = List<Step> where it.size <= 12
 
@@ -173,6 +176,8 @@ fn Game.take_step(edit self, step: Step) {
     :add_answer(choice, linked_to) =>
       @add_answer(@model.pick(choice), linked_to.map(it => @model.pick(it)))
     :ask(linked_to) => @ask(@model.pick(linked_to))
+    :link_and_decide(first, second, fate) =>
+      @link_and_decide(@model.pick(first), @model.pick(second), fate)
     :close => {
       set_closing(@editor, @id, :now)
       @model.is_closed = true
@@ -287,6 +292,35 @@ fn Game.ask(edit self, linked: Pick) {
 
   publish_draft(@editor, @id)
   @model.questions.push(question)
+}
+
+// Drafts a link, and tries to publish it after a chapter that closes `second`'s question.
+fn Game.link_and_decide(edit self, first: Pick, second: Pick, fate: Fate) {
+  if first.question == second.question
+      or [first, second].any(pick => @model.outcome(pick) is not :open)
+      or @model.links.any(link => link == (first, second) or link == (second, first)) {
+    return
+  }
+
+  @editor.send(Server.drafting.add_link(@id, [first, second], ""))
+  rival = Pick { ..second, answer: if second.answer == 1 { 2 } else { 1 } }
+  @decide(second, match fate {
+    :settled => :settled(rival.answer)
+    :called_off => :called_off
+    :never_answered => :never_answered
+  })
+
+  later = Model { ..copy @model, links: @model.links + [(first, second)] }
+  spares_answers =
+    @model.endings().all(was => was.all(it => later.endings().any(now => now.has(it))))
+  if @model.outcome(second) is :open | :settled(_) and spares_answers {
+    publish_draft(@editor, @id)
+    @model = later
+  } else {
+    expect publish_draft(@editor, @id) fails e and e.kind is :invalid
+    link_id = @editor.send(Server.drafting.draft(@id)).links[0].id
+    @editor.send(Server.drafting.remove_link(@id, link_id))
+  }
 }
 
 fn Game.expect_agreement(self) {
@@ -414,4 +448,11 @@ test "the server agrees with the model as suspects come and go" with scenarios {
     :clear(8),
     :call_off(8),
   ])
+}
+
+// The links are from the vicar to the wedding, and then to Edmund's death.
+test "the server agrees with the model when a chapter comes before a drafted link" with scenarios {
+  set_time_limit(2m)
+  fate = each(Fate.settled, :called_off, :never_answered)
+  play_out([:guess(:ann, 0, 50), :link_and_decide(0, 5, fate), :link_and_decide(0, 4, fate)])
 }

@@ -140,6 +140,16 @@ fn keep_plot_rules(before: State, after: State, edit tx: saved_state.Tx) {
     tx.keeps_rule("no new link mentions a question that's never answered", leaves_unanswered)
   proved require kept_unanswered
 
+  // Only a chapter warns of the links that it lifts, and it knows nothing of drafted ones.
+  links_hold = all_edits(before, after, (was, now) => {
+    every i in was.plot.links.size..now.plot.links.size {
+      not now.plot.has_lifted(now.plot.links[i])
+    }
+  })
+
+  kept_links = tx.keeps_rule("a link holds when it's published", links_hold)
+  proved require kept_links
+
   are_announced = all_edits(before, after, (was, now) => {
     now.plot == was.plot or names_what_it_settles(was, now)
   })

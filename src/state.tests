@@ -1,7 +1,7 @@
 // These tests break each rule in `State.rules` on purpose. The mutations never do, so nothing else
 // would notice if a rule were weakened or removed.
 
-import ../share/plot { Answer, LateAnswer, Link, pick, plot_of }
+import ../share/plot { Answer, LateAnswer, Link, Outcome, pick, plot_of }
 
 const closing = Moment.epoch() + 1h
 
@@ -156,13 +156,24 @@ test "a head start is never changed" {
   }) == "what's published or settled is never changed"
 }
 
-test "no new link mentions a question that's never answered" {
+// The link is a harmless one, to the second question.
+fn broken_by_linking_to(outcome: Outcome) -> Text {
   var serial = letter()
-  serial.plot.questions[1].outcome = :never_answered
+  serial.plot.questions[1].outcome = outcome
   harmless = Link { id: 9, picks: [pick(1, 2), pick(2, 1)] }
-  expect broken_by("eve", :editor, serial: serial, db => {
+  broken_by("eve", :editor, serial: serial, db => {
     _ = db.serials.update("letter", it => it.plot.links.push(harmless))
-  }) == "no new link mentions a question that's never answered"
+  })
+}
+
+test "no new link mentions a question that's never answered" {
+  expect broken_by_linking_to(:never_answered)
+    == "no new link mentions a question that's never answered"
+}
+
+test "a link holds when it's published" {
+  expect broken_by_linking_to(each(Outcome.open, :settled(2))) == ""
+  expect broken_by_linking_to(:called_off) == "a link holds when it's published"
 }
 
 fn broken_by_settling(question: Size, named: List<Int>) -> Text {
