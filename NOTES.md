@@ -41,7 +41,7 @@
 - An answer is only cleared or brought back by a chapter that names it, and only if its question was open until then.
 - No question is settled on an answer that's still cleared.
 - No chapter leaves the story without a possible ending, counting the links and clearings of questions that it never answers.
-- No new link mentions a question that the story never answers.
+- Every link holds at the moment that it's published, and no new link mentions a question that's been called off, for either reason.
 - No link is lifted unless the editor was shown it first.
 - Guessing only opens again when an editor asks for that, or posts a chapter.
 - No two questions in a serial have the same id.
@@ -49,7 +49,7 @@
 
 ## Other rules
 - A question is called off for one of two reasons, and the list of chapters says which. Both give its stakes back, and count for nothing in the standings. One chapter may use both, and settle other questions too.
-  - **The story never answers it.** Its links and clearings hold for good, and every ending still gives it an answer. While it's tied to an open question, the board shows the links that tie it, and includes it in the count of endings and in the favorite. A link to it that was already drafted holds up the draft until it's removed.
+  - **The story never answers it.** Its links and clearings hold for good, and every ending still gives it an answer. While it's tied to an open question, the board shows the links that tie it, and includes it in the count of endings and in the favorite.
   - **The story broke one of its links, or gave an answer that wasn't offered.** Its links and clearings are lifted. The editor is first shown each of those, and each ruled-out answer that will be possible again. This is what to do if the story does the impossible, and it's the reason for any call-off that was saved without one.
 - A chapter may clear any answers of open questions, and bring back any that earlier chapters cleared. It's refused if it clears one that's already cleared, brings back one that isn't, or names one twice. It may settle or call off the same question too, and its clearings then come first.
   - The endings that are left keep their weights. An answer that's brought back is priced as if it had never been cleared, so links may still rule it out.
@@ -61,7 +61,7 @@
   - Guesses that were already made stand, and lose if it's right.
   - The board marks it as new until the next chapter.
 - Before a draft is published, the editor is shown each published answer whose percentage would change, with both figures. That includes those of a question that's never answered, since its chart moves. Publishing is refused if that list has changed since, so in a very busy serial the editor may have to close the guessing first.
-- Drafted links may mention the new answer, or a cleared one.
+- Drafted links may mention the new answer, or a cleared one. If a chapter then calls off one of a link's questions, for either reason, the link holds up the draft until it's removed, and the message names that question. Settling the question doesn't by itself hold it up.
 - Odds may move when links are published or lifted, and when answers are cleared, brought back or added.
 - Editors may invite readers.
 - A reader has 1,000 points in each serial, and 100 more for each chapter that's been posted, however late they come.

@@ -209,6 +209,7 @@ pub fn draft_problem(published: Plot, draft: Additions) -> Text? {
       and (every link in draft.links {
         every pick in link.picks { published.outcome(pick.question) is not :never_answered }
       })
+      and (every link in draft.links { not joined.has_lifted(link) })
       and (any ending: Ending { is_possible(joined, ending) })
       and every pick: Pick {
         if can_be_right(published, pick) or draft.offers(pick) { can_be_right(joined, pick) }
@@ -227,6 +228,11 @@ pub fn draft_problem(published: Plot, draft: Additions) -> Text? {
   }
 
   whole = combined(published, draft)
+  if linked.first_where(pick => whole.outcome(pick.question) is :called_off) is some(late) {
+    return "“{whole.question_text(late)}” has been called off, so no new link can mention it. Remove any that do."
+  }
+
+  prove every link in draft.links { not whole.has_lifted(link) }
   if not can_end(whole) {
     return "These links leave no possible ending. Remove one of them."
   }

@@ -171,6 +171,7 @@ export mutation publish(
     )
   }
 
+  prove every i in serial.plot.links.size..later.links.size { not later.has_lifted(later.links[i]) }
   spec was_saved = serial
   serial.plot = later
   spec now_saved = serial
