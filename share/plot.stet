@@ -22,6 +22,14 @@ pub fn are_distinct(answers: [Answer]) -> Bool {
     and Set.of(answers.map(answer => unicode.name_key(answer.text))).size == answers.size
 }
 
+// Twins differ only in case or spacing, where any run of white space counts as one space. A saved
+// question may have some, so `Answers` can't rule them out, and each new answer is tested instead.
+pub fn Answer.has_twin(self, others: [Answer]) -> Bool {
+  others.any(other => twin_key(other.text) == twin_key(@text))
+}
+
+fn twin_key(text: Str) -> Text { unicode.words(unicode.name_key(text)).join(" ") }
+
 pub data Wording { text: QuestionText, answers: Answers }
 
 // The last two are the reasons for calling a question off, and both give its stakes back.
@@ -158,6 +166,15 @@ fn Question.is_kept_by(self, later: Question) -> Bool {
     and later.wording.text == @wording.text
     and count <= later.wording.answers.size
     and later.wording.answers[..count] == @wording.answers
+}
+
+// Whether none of the answers that `later` adds to this plot is a twin of one that's before it.
+pub fn Plot.gains_no_twin(self, later: Plot) -> Bool {
+  every i in 0..later.questions.size {
+    answers = later.questions[i].wording.answers
+    count = if i < @questions.size { @questions[i].wording.answers.size } else { 0 }
+    every j in count..answers.size { not answers[j].has_twin(answers[..j]) }
+  }
 }
 
 // Whether `later` is this plot, except that the story never answers some of its open questions.

@@ -1,4 +1,4 @@
-import ./plot { Outcome, pick, plot_of }
+import ./plot { Outcome, Wording, pick, plot_of }
 
 test "an unlinked question only counts toward the limit on endings while it's open" {
   expect size_problem(plot_of([5, 5, 5, 4, 4])) is none
@@ -55,4 +55,60 @@ test "an answer that a settlement has already ruled out doesn't hold up a draft"
   published.questions[0].outcome = :settled(1)
   expect draft_problem(published, Additions { questions: plot_of([2, 2, 2]).questions[2..] })
     is none
+}
+
+// ## Twins
+
+// The last is the first two run together, which is a different answer from them.
+table Word | small: Str | capital: Str {
+  mc       | "mc"       | "MC"
+  coy      | "çoy"      | "Çoy"
+  mccoy    | "mcçoy"    | "McÇoy"
+}
+
+table Space   | text: Str {
+  plain       | " "
+  tab         | "\t"
+  line_feed   | "\n"
+  no_break    | "\u{a0}"
+  narrow      | "\u{202f}"
+  em          | "\u{2003}"
+  ideographic | "\u{3000}"
+}
+
+// One way of typing up to three words. Each gap has a space, and the ends have only the extra ones.
+data Typing { is_capital: [Bool; 3], gaps: [Space; 3], extra: [[Space?; 2]; 4] }
+type Words = List<Word> where 1 <= it.size <= 3
+
+fn Typing.answer(self, id: Int, words: Words) -> Answer {
+  extra = @extra.map(spaces => spaces.map(space => space?.text else "").join(""))
+  var text = copy extra[0]
+  for i, word in words {
+    if i > 0 { text.add(@gaps[i].text) }
+    text.add(if @is_capital[i] { word.capital } else { word.small })
+    text.add(extra[i + 1])
+  }
+
+  Answer { id, text }
+}
+
+test "two answers can be published together just if their words differ, however they're typed" (
+  words: Words,
+  other_words: Words,
+  typing: Typing,
+  other_typing: Typing,
+) {
+  compared = each(words, other_words)
+  (first, second) = (typing.answer(1, words), other_typing.answer(3, compared))
+  var published = plot_of([2])
+  published.questions[0].wording.answers[0] = first
+  added = Additions { new_answer: NewAnswer { question: 1, answer: second } }
+  expect (draft_problem(published, added) is none) == (compared != words)
+
+  is_accepted = Answers.of([first, second]) is some(answers)
+    and draft_problem(
+      Plot {},
+      Additions { questions: [Question { id: 1, wording: Wording { text: "Who?", answers } }] },
+    ) is none
+  expect is_accepted == (compared != words)
 }

@@ -150,6 +150,11 @@ fn keep_plot_rules(before: State, after: State, edit tx: saved_state.Tx) {
   kept_links = tx.keeps_rule("a link holds when it's published", links_hold)
   proved require kept_links
 
+  has_no_twins = all_edits(before, after, (was, now) => was.plot.gains_no_twin(now.plot))
+  kept_twins_out =
+    tx.keeps_rule("no new answer differs from another only in case or spacing", has_no_twins)
+  proved require kept_twins_out
+
   are_announced = all_edits(before, after, (was, now) => {
     now.plot == was.plot or names_what_it_settles(was, now)
   })

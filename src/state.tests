@@ -176,6 +176,18 @@ test "a link holds when it's published" {
   expect broken_by_linking_to(:called_off) == "a link holds when it's published"
 }
 
+test "no new answer differs from another only in case or spacing" {
+  rule = "no new answer differs from another only in case or spacing"
+  expect broken_by_editing(it => {
+    add_answer(edit it, 1, 792)
+    it.plot.questions[0].wording.answers[2].text = "answer  1"
+  }) == rule
+
+  var twinned = plot_of([2, 2, 2, 2]).questions[3]
+  twinned.wording.answers[1].text = "Answer\t1"
+  expect broken_by_editing(it => it.plot.questions.push(twinned)) == rule
+}
+
 fn broken_by_settling(question: Size, named: List<Int>) -> Text {
   broken_by_editing(it => {
     it.plot.questions[question - 1].outcome = :settled(1)
