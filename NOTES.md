@@ -45,6 +45,7 @@
 - No link is lifted unless the editor was shown it first.
 - Guessing only opens again when an editor asks for that, or posts a chapter.
 - No two questions in a serial have the same id.
+- No question is published with, or gains, an answer that differs from another of its own only in case or spacing.
 - Publishing more questions, links or answers never rules out an answer that was still possible.
 
 ## Other rules
@@ -56,6 +57,8 @@
   - A cleared answer's question stays open, even with one answer left, and guesses on it wait. The board and "Your guesses" show a waiting guess as ruled out while its answer is at 0%, for whatever reason.
   - The list of chapters says what each cleared and brought back. Beside a cleared answer, the board names the last chapter that cleared it.
 - Before a chapter is posted, the editor is shown what it clears and brings back, every other answer that it makes possible again, and every other answer to a question still open that it rules out or makes certain. It's refused if those have changed since, as when a colleague has just published a link.
+- When a question's answers are compared, case and any white space at the ends don't count, and any run of white space counts as one space, including tabs and non-breaking spaces. That goes for drafting a question, for adding a new answer, and for rewording either. An answer is saved as it was typed.
+  - A saved question that was published with two such answers plays like any other, and can still gain a different one. In a saved draft, such a pair holds up the draft until one is reworded or removed.
 - A draft may hold one new answer, to a published, open question. It has to differ from the question's other answers, cleared or not. If its question is settled or called off first, it holds up the draft until it's removed.
   - On publishing, it gets the head start that opens it at its even share. That's a whole number of points, perhaps below zero, which weighs its endings as if they'd been promised on it. It never changes, and nobody is paid it.
   - Guesses that were already made stand, and lose if it's right.

@@ -10,6 +10,8 @@ Open http://127.0.0.1:8081, sign in with those, and press "Start from an example
 
 Anyone can join as a reader, unless share/joining.stet says otherwise. Admins make editors on the People screen, and can demote or disable each other. No editor or admin can play, but editors may invite readers, and **a second account can't be detected**. Whoever runs the server can tell who guessed, from its data and its log. `stet test` and `stet run --watch` need Node 22.15 or later.
 
+A question can't be given two answers that differ only in case or spacing, but **answers can still look alike in other ways,** as with a Cyrillic "о" for a Latin "o", an invisible character, or two names for one person. A published answer can't be removed, so read a draft with care.
+
 ## Finding your way
 - NOTES.md has the rules, including the two reasons for calling a question off, clearing an answer, and a new answer's head start.
 - share/ is the game itself, which the page and the server both run. Read plot, endings, strands, odds, bets, rounding and figures, in that order. The prices come from a logarithmic market maker, which weighs each strand of linked questions by itself. The percentages on the screens come from figures.stet, and nothing is priced from them. strand_proofs.stet is only a proof.
@@ -55,6 +57,7 @@ The proofs share these limits:
   - change a serial or its draft for anyone but its editors, except that an admin who hasn't played it can make themselves one;
   - open or close the guessing, except by an editor's asking (`closing.set`) or by a chapter (`chapters.post`);
   - publish a link that mentions a question that's been called off, for either reason;
+  - publish an answer that's a *twin* of another to the same question. That twins are just the answers that differ only in case or spacing is only tested;
   - reword or remove a published question, answer, link or chapter, short of deleting a serial that nobody has played;
   - change a new answer's head start, alter a question that's no longer open, or leave no ending possible;
   - rule out an answer without a chapter, or slip a question, an answer or a link in with one;

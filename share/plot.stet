@@ -23,9 +23,11 @@ pub fn are_distinct(answers: [Answer]) -> Bool {
 }
 
 // Twins differ only in case or spacing, where any run of white space counts as one space. A saved
-// question may have some, so `Answers` can't rule them out, and each new answer is tested instead.
-pub fn Answer.has_twin(self, others: [Answer]) -> Bool {
-  others.any(other => twin_key(other.text) == twin_key(@text))
+// question may have some, so `Answers` can't rule them out. This lets off the first `old_count`.
+pub fn has_twins(answers: [Answer], old_count: Size = 0) -> Bool {
+  any i in old_count..answers.size {
+    any j in 0..i { twin_key(answers[i].text) == twin_key(answers[j].text) }
+  }
 }
 
 fn twin_key(text: Str) -> Text { unicode.words(unicode.name_key(text)).join(" ") }
@@ -168,12 +170,11 @@ fn Question.is_kept_by(self, later: Question) -> Bool {
     and later.wording.answers[..count] == @wording.answers
 }
 
-// Whether none of the answers that `later` adds to this plot is a twin of one that's before it.
+// Whether none of the answers that `later` adds to this plot is a twin of another.
 pub fn Plot.gains_no_twin(self, later: Plot) -> Bool {
   every i in 0..later.questions.size {
-    answers = later.questions[i].wording.answers
-    count = if i < @questions.size { @questions[i].wording.answers.size } else { 0 }
-    every j in count..answers.size { not answers[j].has_twin(answers[..j]) }
+    old_count = if i < @questions.size { @questions[i].wording.answers.size } else { 0 }
+    not has_twins(later.questions[i].wording.answers, old_count: old_count)
   }
 }
 

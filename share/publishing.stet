@@ -2,7 +2,7 @@
 import ./endings { Ending, can_be_right, is_possible }
 import ./figures { Figures }
 import ./odds { Odds, Promised }
-import ./plot { Answer, Answers, LateAnswer, Link, Pick, Plot, Question, max_answers }
+import ./plot { Answer, Answers, LateAnswer, Link, Pick, Plot, Question, has_twins, max_answers }
 import ./strands { can_end, possible_answers, questions_in_play }
 
 // Pricing goes through every ending of each strand, so these keep it quick. A strand that's no
@@ -120,6 +120,18 @@ pub spec fn can_be_added(published: Plot, new: NewAnswer) -> Bool {
     and question.outcome is :open
     and question.wording.answers.size < 6
     and plot.are_distinct(question.wording.answers + [new.answer])
+    and is_no_twin(new.answer, question.wording.answers)
+}
+
+// These two are opaque, or the proofs about publishing would lose their way in Unicode.
+spec fn is_no_twin(new: Answer, answers: List<Answer>) -> Bool {
+  opaque
+  not has_twins(answers + [new], old_count: answers.size)
+}
+
+spec fn have_no_twins(questions: [Question]) -> Bool {
+  opaque
+  every question in questions { not has_twins(question.wording.answers) }
 }
 
 // Says why this answer can't be added, if it can't.
@@ -135,7 +147,8 @@ pub fn answer_problem(published: Plot, new: NewAnswer) -> Text? {
     return "A question can have up to {max_answers} answers, counting any that are cleared."
   }
 
-  if Answers.of(question.wording.answers + [new.answer]) is none {
+  answers = question.wording.answers + [new.answer]
+  if Answers.of(answers) is none or has_twins(answers, old_count: question.wording.answers.size) {
     return "That question already has this answer."
   }
 
@@ -206,6 +219,7 @@ pub fn draft_problem(published: Plot, draft: Additions) -> Text? {
   claim (result is none)
     == (not draft.is_empty()
       and (if draft.new_answer is some(new) { can_be_added(published, new) })
+      and have_no_twins(draft.questions)
       and (every link in draft.links {
         every pick in link.picks { published.outcome(pick.question) is not :never_answered }
       })
@@ -219,6 +233,11 @@ pub fn draft_problem(published: Plot, draft: Additions) -> Text? {
 
   if draft.new_answer is some(new) and answer_problem(published, new) is some(problem) {
     return "{problem} Remove “{new.answer.text}” from the draft."
+  }
+
+  // A saved draft may have twins, although no more can be drafted.
+  if draft.questions.first_where(it => has_twins(it.wording.answers)) is some(twinned) {
+    return "“{twinned.wording.text}” has the same answer twice. Reword or remove one of them."
   }
 
   // A link may have been drafted while its question was still open.
@@ -247,4 +266,20 @@ pub fn draft_problem(published: Plot, draft: Additions) -> Text? {
   }
 
   none
+}
+
+// `later` is the plot as published.
+pub proof fn adds_no_twin(published: Plot, draft: Additions, later: Plot) {
+  require if draft.new_answer is some(new) { can_be_added(published, new) }
+  require have_no_twins(draft.questions)
+  require later.questions == combined(published, draft).questions
+  claim published.gains_no_twin(later)
+
+  prove every i in published.questions.size..later.questions.size {
+    not has_twins(later.questions[i].wording.answers)
+  }
+
+  prove every i, was in published.questions {
+    not has_twins(later.questions[i].wording.answers, old_count: was.wording.answers.size)
+  }
 }

@@ -3,7 +3,7 @@ import calls { Edit, Seen }
 import server/backend { User }
 import server/private_rows { Private }
 import ../share/endings
-import ../share/plot { Answer, AnswerText, Link, Pick, Question, Reason, Wording }
+import ../share/plot { Answer, AnswerText, Link, Pick, Question, Reason, Wording, has_twins }
 import ../share/publishing { Additions, NewAnswer, Shift }
 import ./access
 import ./state { Draft, State }
@@ -13,6 +13,7 @@ export query draft(user: User, db: State, id: Text) -> Additions { access.draft(
 
 export mutation add_question(user: User, edit db: State, id: Text, wording: Wording) {
   var edited = access.draft(db, user, id)
+  check_no_twins(wording)
   edited.plot.questions.push(Question { id: edited.take_id(), wording })
   save(user, edit db, id, edited)
 }
@@ -27,9 +28,17 @@ export mutation reword_question(
   var edited = access.draft(db, user, id)
   at = position(edited.plot, question_id)
   wording = change.over(edited.plot.questions[at].wording)
+  check_no_twins(wording)
   edited.plot.questions[at].wording = wording
   save(user, edit db, id, edited)
   wording
+}
+
+// This reads just as the form's own refusal of `Answers` does.
+fn check_no_twins(wording: Wording) {
+  if has_twins(wording.answers) {
+    fail calls.invalid("Give 2 to 6 answers, all different.", field: "answers")
+  }
 }
 
 export mutation remove_question(user: User, edit db: State, id: Text, seen: Seen<Question>) {
@@ -171,6 +180,7 @@ export mutation publish(
     )
   }
 
+  proof publishing.adds_no_twin(serial.plot, drafted.plot, later)
   prove every i in serial.plot.links.size..later.links.size { not later.has_lifted(later.links[i]) }
   spec was_saved = serial
   serial.plot = later
