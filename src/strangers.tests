@@ -203,6 +203,26 @@ test "the board marks it as new until the next chapter" with test_tabs {
   })
 }
 
+test "the board doesn't credit readers with the ending that a head start makes likeliest"
+    with test_tabs {
+  play(() => {
+    ((eve, id), ann) = (new_serial(), joined("ann"))
+    eve.send(Server.drafting.add_question(id, worded("Who?", ["A", "B"])))
+    eve.send(Server.drafting.add_question(id, worded("Why?", ["X", "Y"])))
+    publish_draft(eve, id)
+    (x, y) = (Pick { question: 2, answer: 1 }, Pick { question: 2, answer: 2 })
+    eve.send(Server.drafting.add_link(id, [draft_answer(eve, id, 1, "C"), y], ""))
+    publish_draft(eve, id)
+    shown = css(".endings h2, .endings p, .endings strong")
+    expect ann.open_tab("/serials/{id}").texts(shown)
+      == ["5 possible endings", "The likeliest ending, at 33%:", "C", "X"]
+
+    expect ann.send(backing(ann, id, x, 100)).payout == 145
+    expect ann.open_tab("/serials/{id}").texts(shown)
+      == ["5 possible endings", "The likeliest ending, at 36%:", "C", "X"]
+  })
+}
+
 test "the editor is shown how the odds will move, and is stopped if a guess changes that"
     with test_tabs {
   play(() => {
