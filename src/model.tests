@@ -1,6 +1,7 @@
 // Plays generated games on the real server, beside a slow model that's written from NOTES.md. The
 // model calls nothing in share/, so that a mistake there can't be in both.
 import calls { Seen }
+import test_tabs { css }
 import server/scenarios { TestClient, kill, start }
 import ../share/clearing { Clearings }
 import ../share/plot { Outcome, Pick }
@@ -61,15 +62,20 @@ fn Model.endings(self) -> List<List<Pick>> {
     .filter(ending => not @cleared.any(it => ending.has(it)))
 }
 
+fn Model.weight(self, ending: [Pick]) -> F64 {
+  var weight =
+    F64(2).pow(F64(@guesses.filter(it => ending.has(it.pick)).sum(it => it.payout)) / 500.0)
+  for (late, factor) in @factors {
+    if ending.has(late) { weight *= factor }
+  }
+
+  weight
+}
+
 fn Model.chance(self, pick: Pick) -> F64 {
   var part = 0.0, whole = 0.0
   for ending in @endings() {
-    var weight =
-      F64(2).pow(F64(@guesses.filter(it => ending.has(it.pick)).sum(it => it.payout)) / 500.0)
-    for (late, factor) in @factors {
-      if ending.has(late) { weight *= factor }
-    }
-
+    weight = @weight(ending)
     whole += weight
     if ending.has(pick) { part += weight }
   }
@@ -283,7 +289,8 @@ fn Game.add_answer(edit self, rival: Pick, linked: Pick?) {
 // The new question's second answer is impossible with `linked`, if that's still in doubt.
 fn Game.ask(edit self, linked: Pick) {
   if @model.questions.size == 6 { return }
-  @editor.send(Server.drafting.add_question(@id, worded("And then?", ["Yes", "No"])))
+  n = @model.questions.size
+  @editor.send(Server.drafting.add_question(@id, worded("And then?", ["Yes {n}", "No {n}"])))
   question = Asked { id: @editor.send(Server.drafting.draft(@id)).questions[0].id, answers: [1, 2] }
   if @model.outcome(linked) is :open and not @model.endings().all(ending => ending.has(linked)) {
     @editor.send(Server.drafting.add_link(@id, [linked, question.picks()[1]], ""))
@@ -350,6 +357,25 @@ fn Game.expect_agreement(self) {
   expect every i in 1..winners.size { winners[i - 1].gain >= winners[i].gain }
 }
 
+// If the board names an ending, it says only that it's the likeliest, whatever made it so, and it
+// is. No two answers in a game have the same text.
+fn Game.expect_likeliest_ending(self) {
+  board = @readers[0].open_tab("/serials/{@id}")
+  texts = board.texts(css(".endings strong"))
+  if texts.is_empty() { return }
+  expect board.texts(css(".endings p")) is [caption]
+    and caption.starts_with("The likeliest ending, at ")
+
+  named = @editor.send(Server.serials.one(@id)).plot.questions.flat_map(question => {
+    question.wording.answers
+      .filter(answer => texts.has(answer.text))
+      .map(answer => Pick { question: question.id, answer: answer.id })
+  })
+
+  likeliest = @model.endings().max_by(ending => @model.weight(ending)) else panic("one is possible")
+  expect named.size == texts.size and named.all(pick => likeliest.has(pick))
+}
+
 fn play_out(steps: [Step]) {
   play(() => {
     (editor, id) = published_serial()
@@ -361,16 +387,18 @@ fn play_out(steps: [Step]) {
       game.take_step(step)
       game.expect_agreement()
     }
+
+    game.expect_likeliest_ending()
   })
 }
 
-test "the server agrees with a plain model of the game" (steps: Steps) with scenarios {
+test "the server agrees with a plain model of the game" (steps: Steps) with scenarios, test_tabs {
   set_time_limit(5m)
   play_out(steps)
 }
 
 // Generated games are short, and seldom let one reader win twice or spend what they've won.
-test "the server agrees with the model through a whole serial" with scenarios {
+test "the server agrees with the model through a whole serial" with scenarios, test_tabs {
   set_time_limit(2m)
   play_out([
     :guess(:ann, 2, 100),
@@ -397,7 +425,8 @@ test "the server agrees with the model through a whole serial" with scenarios {
 }
 
 // The sender, his survival and two later questions are linked in a chain.
-test "the server agrees with the model when the story never answers some questions" with scenarios {
+test "the server agrees with the model when the story never answers some questions"
+    with scenarios, test_tabs {
   set_time_limit(2m)
   play_out([
     :ask(3),
@@ -420,7 +449,7 @@ test "the server agrees with the model when the story never answers some questio
 }
 
 // The first new answer is number 3, which moves the later questions' answers along by one.
-test "the server agrees with the model as suspects come and go" with scenarios {
+test "the server agrees with the model as suspects come and go" with scenarios, test_tabs {
   set_time_limit(2m)
   play_out([
     :guess(:ann, 2, 200),
@@ -451,7 +480,8 @@ test "the server agrees with the model as suspects come and go" with scenarios {
 }
 
 // The links are from the vicar to the wedding, and then to Edmund's death.
-test "the server agrees with the model when a chapter comes before a drafted link" with scenarios {
+test "the server agrees with the model when a chapter comes before a drafted link"
+    with scenarios, test_tabs {
   set_time_limit(2m)
   fate = each(Fate.settled, :called_off, :never_answered)
   play_out([:guess(:ann, 0, 50), :link_and_decide(0, 5, fate), :link_and_decide(0, 4, fate)])
