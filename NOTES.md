@@ -77,6 +77,7 @@
   - Linked questions are rounded together. As many add up as can, then with the fewest moves, then with the figures nearest to their prices in all, and then with the higher figure for whichever is listed first.
   - A question that's never answered has figures only in the changes shown before publishing. It's rounded like an open one, but gives way if it would keep an open one from adding up.
   - The favorite ending's figure is never above one of its answers'. If it's just as likely as one of them, as when only one question is open, it has the lowest of their figures.
+- The board calls the favorite "The likeliest ending", whether or not anyone has guessed, since a head start alone can put an ending ahead. It names none while there's a tie.
 - An answer that has become certain or impossible is only paid or lost when its own question is settled.
 - The standings go by what came back from settled guesses, less their stakes. They list only readers who have a settled guess, and those who are level share a place.
 - Guessing closes for a whole serial, at once or at a set time. Posting a chapter opens it again, and clears that time.

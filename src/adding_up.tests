@@ -175,7 +175,7 @@ test "the favorite is lowered or raised with its answer" {
     ((_, id), ann) = (asking([size]), joined("ann"))
     back(ann, id, pick(1, 4), stake)
     expect chances(ann, id)[3] == figure
-    expect ann.open_tab("/serials/{id}").is_visible("The readers' favorite, at {figure}:")
+    expect ann.open_tab("/serials/{id}").is_visible("The likeliest ending, at {figure}:")
   })
 }
 

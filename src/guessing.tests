@@ -142,7 +142,7 @@ test "the board shows the odds and the links, and follows other readers' guesses
       15s,
       () => tab.texts(css(".chance")) == ["35%", "35%", "30%", "65%", "35%", "75%", "25%"],
     )
-    expect tab.is_visible("The readers' favorite, at 23%:")
+    expect tab.is_visible("The likeliest ending, at 23%:")
     expect tab.texts(css(".endings strong")) == ["Edmund", "Alive", "Wedding"]
   })
 }

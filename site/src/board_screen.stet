@@ -80,7 +80,7 @@ view Endings(plot: Plot, odds: Odds, figures: Figures) {
   <section class="endings">
     <h2>{odds.ending_count().with_noun("possible ending", "possible endings")}</h2>
     if @favorite is some((ending, price)) {
-      <p class="muted">"The readers' favorite, at {figures.of_ending(ending, price).text()}:"</p>
+      <p class="muted">"The likeliest ending, at {figures.of_ending(ending, price).text()}:"</p>
       <ul>
         for pick in ending.sorted_by(it => it.question) key pick.question {
           <li><PickText plot={plot} pick={pick}/></li>
