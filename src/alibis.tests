@@ -10,7 +10,9 @@ import ./chapters {
   warnings,
 }
 import ./drafting { publish_draft }
-import ./example { clara, drowned, edmund_inherits, julian, pell, published_example, survived }
+import ./example {
+  clara, drowned, edmund_inherits, julian, pell, poison, published_example, survived,
+}
 import ./guessing { back, backing, chances, points, price_of }
 import ./main { play }
 import ./serials
@@ -141,6 +143,7 @@ test "a guess that races its answer's clearing either waits or costs nothing" {
 const sender = "Who sent the letter?"
 const heir = "Who inherits Harrow End?"
 const wreck = "Did Edmund survive the wreck?"
+const death = "How did Sir Giles die?"
 
 test "an editor clears one answer and brings another back, and readers are told" with test_tabs {
   play(() => {
@@ -249,13 +252,50 @@ test "the other call-off lifts a question's clearings, and the editor is shown w
   play(() => {
     (eve, ann, id) = not_drowned()
     desk = propose(eve, id, wreck, broke_a_link)
-    expect warnings(desk)[4..]
-      == ["These answers are ruled out, and will be possible again:", "“{heir} Cousin Julian”"]
+    expect warnings(desk)[4..] == [
+      "These clearings will be lifted:",
+      "“{wreck} He drowned”",
+      "These answers are ruled out, and will be possible again:",
+      "“{heir} Cousin Julian”",
+    ]
+
     desk.click("Post it")
     expect heirs(ann, id) == ["27%", "46%", "27%"]
     expect bring_back(eve, id, [drowned]) fails e and e.message.contains("Only an open question")
     expect ann.open_tab("/serials/{id}/chapters")
       .has_text(css(".revelation"), "Its links and clearings were lifted")
+  })
+}
+
+test "a call-off's warning lists the clearings that it lifts, and one never answered lifts none"
+    with test_tabs {
+  play(() => {
+    (eve, id) = published_example()
+    clear(eve, id, [poison])
+    expect warnings(propose(eve, id, death, broke_a_link)) == [
+      "These links will be lifted:",
+      "“{sender} Dr. Pell” with “{death} In his sleep”",
+      "These clearings will be lifted:",
+      "“{death} By poison”",
+    ]
+
+    expect warnings(propose(eve, id, death, "The story never answers it")).is_empty()
+  })
+}
+
+test "it goes by the chapter's own clearings, which come first" with test_tabs {
+  play(() => {
+    (eve, id) = published_example()
+    clear(eve, id, [poison])
+    desk = eve.open_tab("/serials/{id}/desk")
+    desk.click("Bring back “By poison”, for “{death}”")
+    desk.click("Clear “By his own hand”, for “{death}”")
+    desk.type("Chapter title", "The Twist")
+    desk.type(death, broke_a_link)
+    desk.click("Post the chapter")
+    expect warnings(desk)[6..] == ["These clearings will be lifted:", "“{death} By his own hand”"]
+    desk.click("Post it")
+    expect eve.send(Server.serials.one(id)).chapters.size == 2
   })
 }
 

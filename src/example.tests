@@ -12,6 +12,7 @@ pub const drowned = Pick { question: 2, answer: 2 }
 pub const edmund_inherits = Pick { question: 3, answer: 1 }
 pub const julian = Pick { question: 3, answer: 2 }
 pub const clara = Pick { question: 3, answer: 3 }
+pub const poison = Pick { question: 4, answer: 2 }
 
 pub fn published_example() -> (TestClient, Text) {
   (eve, _) = new_serial()
