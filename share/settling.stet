@@ -99,12 +99,13 @@ pub fn lifted_links(plot: Plot, verdicts: [Verdict]) -> List<Link> {
   plot.links.filter(link => later.has_lifted(link) and not plot.has_lifted(link))
 }
 
-// What a chapter does to the answers that it doesn't clear or bring back itself. The first two only
-// have answers to the questions that it leaves open.
+// What follows from a chapter. The first three lists leave out the answers that it clears or brings
+// back itself, and the first two only have answers to the questions that it leaves open.
 pub data Effects {
   ruled_out: List<Pick> = [],
   made_certain: List<Pick> = [],
   revived: List<Pick> = [],
+  lifted_clearings: List<Pick> = [],
 }
 
 pub fn effects(plot: Plot, verdicts: [Verdict], clearings: Clearings) -> Effects {

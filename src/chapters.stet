@@ -15,7 +15,7 @@ pub type Blurb = state.Blurb
 
 // `seen` is how many chapters there were, so that two editors don't both post the same one.
 // `lifted` has the ids of the links that the editor was told it would lift, and `shown` has what
-// they were told it would do to other answers.
+// they were told it would do to answers and their clearings.
 export mutation post(
   user: User,
   edit db: State,
@@ -62,6 +62,17 @@ export mutation post(
           == (clearings.cleared.has(pick)
             or (was.plot.is_cleared(pick) and not clearings.brought_back.has(pick)))
       }
+  }
+
+  // The editor was shown just the clearings that it lifts, which may include its own.
+  claim if succeeds {
+    (old db).serials.row(id) is some(was) and db.serials.row(id) is some(now) and every pick: Pick {
+      shown.lifted_clearings.has(pick)
+        == (now.plot.offers(pick)
+          and now.plot.is_cleared(pick)
+          and now.plot.outcome(pick.question) is :called_off
+          and was.plot.outcome(pick.question) is not :called_off)
+    }
   }
 
   // It changes nobody's guesses. If it closes no question, it only gives each reader 100 points.
