@@ -42,7 +42,7 @@
 - No question is settled on an answer that's still cleared.
 - No chapter leaves the story without a possible ending, counting the links and clearings of questions that it never answers.
 - Every link holds at the moment that it's published, and no new link mentions a question that's been called off, for either reason.
-- No link is lifted unless the editor was shown it first.
+- No link or clearing is lifted unless the editor was shown it first.
 - Guessing only opens again when an editor asks for that, or posts a chapter.
 - No two questions in a serial have the same id.
 - No question is published with, or gains, an answer that differs from another of its own only in case or spacing.
@@ -51,7 +51,7 @@
 ## Other rules
 - A question is called off for one of two reasons, and the list of chapters says which. Both give its stakes back, and count for nothing in the standings. One chapter may use both, and settle other questions too.
   - **The story never answers it.** Its links and clearings hold for good, and every ending still gives it an answer. While it's tied to an open question, the board shows the links that tie it, and includes it in the count of endings and in the favorite.
-  - **The story broke one of its links, or gave an answer that wasn't offered.** Its links and clearings are lifted. The editor is first shown each of those, and each ruled-out answer that will be possible again. This is what to do if the story does the impossible, and it's the reason for any call-off that was saved without one.
+  - **The story broke one of its links, or gave an answer that wasn't offered.** Its links and clearings are lifted. The editor is first shown each of those, and each ruled-out answer that will be possible again. The chapter's own clearings come first, so the list has an answer that it clears, and not one that it brings back. This is what to do if the story does the impossible, and it's the reason for any call-off that was saved without one.
 - A chapter may clear any answers of open questions, and bring back any that earlier chapters cleared. It's refused if it clears one that's already cleared, brings back one that isn't, or names one twice. It may settle or call off the same question too, and its clearings then come first.
   - The endings that are left keep their weights. An answer that's brought back is priced as if it had never been cleared, so links may still rule it out.
   - A cleared answer's question stays open, even with one answer left, and guesses on it wait. The board and "Your guesses" show a waiting guess as ruled out while its answer is at 0%, for whatever reason.

@@ -44,7 +44,7 @@ The proofs share these limits:
   - It only clears answers that aren't cleared, and only brings back ones that are. Each belongs to an open question, and is named once.
   - It only settles or calls off open questions, each once, and only settles a question on one of its own answers.
   - It leaves some ending possible, and does just what the editor's warning says.
-- The warning before a chapter lists exactly the links that it would lift, and the other answers that it would make possible again. For questions that stay open, it also lists exactly the other answers that it would rule out or make certain.
+- The warning before a chapter lists exactly the links and clearings that it would lift, and the other answers that it would make possible again. For questions that stay open, it also lists exactly the other answers that it would rule out or make certain.
 - The warning before publishing lists exactly the published answers whose figures would change, with the old and the new.
 - Publishing adds just the draft that the editor saw, and only if every answer in it could be right and the warning still holds. A new answer has to differ from the others of an open question that has room for it.
 - Closing the guessing saves the time that was asked for.

@@ -133,6 +133,14 @@ pub fn effects(plot: Plot, verdicts: [Verdict], clearings: Clearings) -> Effects
         and not can_be_right(plot, pick))
   }
 
+  claim every pick: Pick {
+    result.lifted_clearings.has(pick)
+      == (after.offers(pick)
+        and after.is_cleared(pick)
+        and after.outcome(pick.question) is :called_off
+        and plot.outcome(pick.question) is not :called_off)
+  }
+
   (later, named) = (after_chapter(plot, verdicts, clearings), clearings.picks())
   (was_possible, possible) = (possible_answers(plot), possible_answers(later))
   lost = without(was_possible, possible)
@@ -141,7 +149,15 @@ pub fn effects(plot: Plot, verdicts: [Verdict], clearings: Clearings) -> Effects
     ruled_out: still_open(later, without(lost, named)),
     made_certain: still_open(later, without(decided, named)),
     revived: without(without(possible, was_possible), named),
+    lifted_clearings: lifted_clearings(plot, later),
   }
+}
+
+// A question that's called off keeps its list of cleared answers, though they no longer count.
+fn lifted_clearings(plot: Plot, later: Plot) -> List<Pick> {
+  later.picks()
+    .filter(pick => later.outcome(pick.question) is :called_off and later.is_cleared(pick))
+    .filter(pick => plot.outcome(pick.question) is not :called_off)
 }
 
 fn without(picks: [Pick], unwanted: [Pick]) -> List<Pick> {

@@ -1,4 +1,5 @@
 // Clearing an answer, and bringing it back.
+import calls { Seen }
 import tasks
 import test_tabs { css }
 import server/scenarios { TestClient, becomes_true, kill, start, wait }
@@ -6,8 +7,8 @@ import ../share/clearing { Clearings }
 import ../share/odds { Price }
 import ./account { joined }
 import ./chapters {
-  bring_back, broke_a_link, clear, never_answering, post_chapter, posting, propose, revealing,
-  warnings,
+  bring_back, broke_a_link, calling_off, clear, never_answering, post_chapter, posting, propose,
+  revealing, warnings,
 }
 import ./drafting { publish_draft }
 import ./example {
@@ -296,6 +297,19 @@ test "it goes by the chapter's own clearings, which come first" with test_tabs {
     expect warnings(desk)[6..] == ["These clearings will be lifted:", "“{death} By his own hand”"]
     desk.click("Post it")
     expect eve.send(Server.serials.one(id)).chapters.size == 2
+  })
+}
+
+test "a clearing isn't lifted unseen, and is only listed by the chapter that lifts it"
+    with test_tabs {
+  play(() => {
+    (eve, id) = published_example()
+    clear(eve, id, [poison, pell])
+    unwarned = Server.chapters.post(id, Seen.of(1), [calling_off(poison)], "The Twist", "", [8])
+    expect eve.send(unwarned) fails e and e.message.contains("just what you were shown")
+    post_chapter(eve, id, [calling_off(poison)])
+    expect warnings(propose(eve, id, sender, broke_a_link))[2..]
+      == ["These clearings will be lifted:", "“{sender} Dr. Pell”"]
   })
 }
 

@@ -178,6 +178,7 @@ fn summary(plot: Plot, verdicts: [Verdict], clearings: Clearings, effects: Effec
     + listed("These answers will be cleared:", quoted(plot, clearings.cleared))
     + listed("These answers will be brought back:", quoted(plot, clearings.brought_back))
     + listed("These links will be lifted:", links)
+    + listed("These clearings will be lifted:", quoted(plot, effects.lifted_clearings))
     + listed(
       "These answers are ruled out, and will be possible again:",
       quoted(plot, effects.revived),
