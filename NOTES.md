@@ -1,7 +1,7 @@
 # Notes
 
 ## Open questions
-- May a question that already adds up to 100 be moved, so that a linked one can add up too? Say that three suspects are even, and each requires the 33% answer to a question that shows 33% and 67%. Whichever got 34% would be shown as likelier than what it requires, so for now they show 33% each. The other way is to show one of those questions as 34% and 66%, which would make such boards rarer still.
+None.
 
 ## Rules that must always hold
 
@@ -74,6 +74,7 @@
 - A question's figures add up to 100, with "<1%" counting as 0 and ">99%" as 100. That goes for the board and its bars, the slip and the moves that it foretells, "now" in Trends, the draft, and the changes shown before publishing. A chart's lines and "Chance then" round each price by itself.
   - If the nearest whole percents add up, they stay. Otherwise as few as it takes are rounded the other way, starting with the price that was nearest to that. Between equals, the one that's listed first gets the higher figure.
   - No move may show an answer as likelier than one that it requires. Another answer is moved instead, or answers to several questions move together. Where no such moves would do, the question doesn't add up.
+  - A question whose nearest percents add up is never moved for another's sake, so a linked one may show 99 or 101. Say that three suspects are even, and each requires the 33% answer to a question that shows 33% and 67%. Whichever got 34% would be shown as likelier than what it requires, so they show 33% each.
   - Linked questions are rounded together. As many add up as can, then with the fewest moves, then with the figures nearest to their prices in all, and then with the higher figure for whichever is listed first.
   - A question that's never answered has figures only in the changes shown before publishing. It's rounded like an open one, but gives way if it would keep an open one from adding up.
   - The favorite ending's figure is never above one of its answers'. If it's just as likely as one of them, as when only one question is open, it has the lowest of their figures.

@@ -12,6 +12,8 @@ Anyone can join as a reader, unless share/joining.stet says otherwise. Admins ma
 
 A question can't be given two answers that differ only in case or spacing, but **answers can still look alike in other ways,** as with a Cyrillic "о" for a Latin "o", an invisible character, or two names for one person. A published answer can't be removed, so read a draft with care.
 
+An answer that's brought back is priced as if it had never been cleared. **After busy play on its rivals it can return near nothing, and pay its first backer very well.** After eight stakes of 500 on the other two answers of three, for instance, the first 10 points on it pay 1,512.
+
 ## Finding your way
 - NOTES.md has the rules, including the two reasons for calling a question off, clearing an answer, and a new answer's head start.
 - share/ is the game itself, which the page and the server both run. Read plot, endings, strands, odds, bets, rounding and figures, in that order. The prices come from a logarithmic market maker, which weighs each strand of linked questions by itself. The percentages on the screens come from figures.stet, and nothing is priced from them. strand_proofs.stet is only a proof.
@@ -85,7 +87,8 @@ The store refuses a change that breaks any of these, but none is proved. The pro
 - That a question's figures add up to 100, and which of them move. **They don't add up if every way of moving them would show an answer above one that it requires,** and NOTES.md has an example. share/figures.tests compares them with a model that tries every rounding.
 - That a reader who plays alone can't make a sure profit, through any guesses, settlements and new unlinked questions. **That stops when links are published, an answer is brought back, a linked question is called off, or someone else guesses.** Each can move the odds a reader's way for free, and they can then back the other side. A clearing or a new answer moves the odds for free too, and isn't covered. A question that's never answered moves no price, but its guesses are refunded while the moves that they made stay. Stake 100 on the first of two answers, for instance. The editor publishes a six-answer question, five of whose answers are impossible with the second, and 30 on the second then brings back 187 or 228 for the 130 staked. share/bets.tests has a case of each.
 - Who is named as a question's winners, the order of readers who are level, and the shelf.
-- Which links the board shows, its count of endings, and which ending is the favorite. Which answer it marks as new, which chapter it names beside a cleared one, and where a new answer's line begins in Trends.
+- Which links the board shows, its count of endings, and which ending is the favorite, which it calls the likeliest. Which answer it marks as new, which chapter it names beside a cleared one, and where a new answer's line begins in Trends.
+- That a serial or a draft that was saved with twin answers still opens, and that the serial plays as before. src/earlier_data.tests opens data that an earlier build saved.
 - Drafting, the limits on a serial's size, including which unanswered questions count toward them, and that any fair request other than a guess or a chapter succeeds.
 - That no mutation's reply gives away a draft, and that no reply gives away an unpublished serial, or who made a guess that's open, cleared or called off.
 - Accounts, and who may give out roles.

@@ -42,3 +42,6 @@ I saw each of these. README.md or NOTES.md already names all but the last, and t
 
 ### For the owner to decide
 7. **An answer that's brought back can hand its first backer a fortune.** One question has three answers, and a chapter clears the first. Eight readers stake 500 each, on the second and the third by turns. Once the first is brought back it shows "<1%", although nobody could have backed it meanwhile. The first 10 points on it pay 1,512, and the next 10 pay 459. The editor's warning gives no figure. That's the pricing that the ticket asked for, but it's the same windfall that a new answer's even share is there to prevent.
+
+## 2027-01-09, the owner's answers
+Points 1 to 5 are accepted limits, and so is 7, which README.md now gives. Point 6 and the two bugs have been fixed.
