@@ -124,6 +124,22 @@ async function clearAndBringBack(editor, id, chapters) {
   assert.deepEqual(await prices(), before);
 }
 
+// One chapter clears all but one answer of each open question, and calls them all off.
+async function callOff(editor, id, seen) {
+  const { questions, links } = (await editor("serials/one", { id })).plot;
+  const open = questions.slice(-5);
+  const verdicts = open.map((question) => ({ question: question.id, outcome: "called_off" }));
+  const cleared = open.flatMap((question) =>
+    question.wording.answers.slice(1).map((answer) => ({ question: question.id, answer: answer.id })),
+  );
+
+  const lifted = links.slice(-10).map((link) => link.id);
+  const warned = { lifted, clearings: { cleared }, shown: { lifted_clearings: cleared } };
+  await timed("Calling off", () =>
+    editor("chapters/post", { id, seen, verdicts, title: "Last", recap: "", ...warned }),
+  );
+}
+
 async function joined() {
   const reader = client();
   const details = { name: "Ann", email: "ann@example.com", password };
@@ -158,6 +174,7 @@ try {
   const vaguest = await mostUnanswered(editor);
   await timeGuesses(reader, vaguest, 7);
   await clearAndBringBack(editor, vaguest, 7);
+  await callOff(editor, vaguest, 9);
 } finally {
   server.kill();
 }
