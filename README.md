@@ -58,8 +58,8 @@ The proofs share these limits:
   - change what's promised on an answer, except by a guess's payout;
   - change a serial or its draft for anyone but its editors, except that an admin who hasn't played it can make themselves one;
   - open or close the guessing, except by an editor's asking (`closing.set`) or by a chapter (`chapters.post`);
-  - publish a link that mentions a question that's been called off, for either reason;
-  - publish an answer that's a *twin* of another to the same question. That twins are just the answers that differ only in case or spacing is only tested;
+  - add to an existing serial a link that mentions a question that's been called off, for either reason;
+  - add to an existing serial an answer that's a *twin* of another to the same question, though it's only tested that twins are just the answers that differ only in case or spacing;
   - reword or remove a published question, answer, link or chapter, short of deleting a serial that nobody has played;
   - change a new answer's head start, alter a question that's no longer open, or leave no ending possible;
   - rule out an answer without a chapter, or slip a question, an answer or a link in with one;
