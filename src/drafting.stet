@@ -145,6 +145,16 @@ export mutation publish(
       }
   }
 
+  // Each of its links holds, and none of its answers is a twin.
+  claim if succeeds {
+    (old db).serials.row(id) is some(was)
+      and db.serials.row(id) is some(now)
+      and (if was.plot.gains_no_twin(now.plot) returns has_none { has_none })
+      and every i in was.plot.links.size..now.plot.links.size {
+        not now.plot.has_lifted(now.plot.links[i])
+      }
+  }
+
   // The figures that change are just those that they were shown.
   claim if succeeds {
     (old db).serials.row(id) is some(was)
