@@ -9,7 +9,7 @@ import ./chapters { post_chapter, revealing }
 import ./drafting { draft_answer, publish_answer, publish_draft, remove_drafted_answer, worded }
 import ./example { drowned, julian, survived }
 import ./guessing { back, backing, chances, points, price_of }
-import ./main { play }
+import ./main { play_with_files }
 import ./serials
 import ./standings
 
@@ -19,7 +19,7 @@ const saved = embed "../test/earlier_data/"
 
 fn play_on_earlier_data(scene: fn()) {
   paths = saved.map(((name, _)) => Text("data/{name}"))
-  play(files: List.filled_by(saved.size, i => (paths[i][..], saved[i].1)), () => {
+  play_with_files(List.filled_by(saved.size, i => (paths[i][..], saved[i].1)), () => {
     // Every scene gives its calls the same keys, so the server has to forget those that it saved.
     wait(day * 2)
     scene()

@@ -2,9 +2,12 @@
 import server/scenarios
 import ./account { joined }  // so that stet eval has it
 
-// Starts the server and runs a scene. Put any settings that the server needs here, as in "LIMIT=5".
-// `files` are those that its disk starts with.
-pub fn play(files: [(Str, [u8])] = [], scene: fn()) {
+// Starts the server and runs a scene. `stet eval` only finds this if the scene is all that it takes.
+pub fn play(scene: fn()) { play_with_files([], scene) }
+
+// `files` are those that the server's disk starts with. Put any settings that it needs here, as in
+// "LIMIT=5".
+pub fn play_with_files(files: [(Str, [u8])], scene: fn()) {
   settings: [Str] = [
     "ADMIN_EMAIL=admin@example.com",
     "ADMIN_PASSWORD=a-password",
