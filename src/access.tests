@@ -4,16 +4,15 @@ import server/scenarios { TestClient, anonymous }
 import server/two_worlds
 import ../share/plot { Answer, AnswerText, Pick, Question }
 import ../share/publishing { NewAnswer }
-import ./account { joined, signed_in }
-import ./chapters { calling_off, clear, never_answering, post_chapter, revealing }
-import ./closing { set_closing }
-import ./drafting {
-  alive, cook, dead, draft_answer, edmund, publish_answer, publish_draft, published_serial,
-  remove_drafted_answer, vicar, wedding, worded,
+import ./drafting
+import ./guessing
+import ./helpers {
+  alive, back, backing, calling_off, clear, cook, dead, draft_answer, edmund, invited, joined,
+  never_answering, post_chapter, publish_answer, publish_draft, published_serial,
+  remove_drafted_answer, revealing, set_closing, signed_in, vicar, wedding, worded,
 }
-import ./guessing { back, backing }
 import ./main { play }
-import ./people { invited }
+import ./people
 import ./serials
 
 // This fails if a user can see or change what's another's, or use what isn't for their role. It

@@ -2,11 +2,10 @@
 import test_tabs { BrowserTab, css }
 import server/scenarios { TestClient }
 import ../share/plot { Pick, pick }
-import ./account { joined }
-import ./chapters { clear }
-import ./drafting { draft_answer, new_serial, publish_draft, worded }
-import ./example { published_example }
-import ./guessing { back, chances }
+import ./drafting
+import ./helpers {
+  back, chances, clear, draft_answer, joined, new_serial, publish_draft, published_example, worded,
+}
 import ./main { play }
 import ./serials
 

@@ -5,16 +5,14 @@ import test_tabs { css }
 import server/scenarios { TestClient, becomes_true, kill, start, wait }
 import ../share/clearing { Clearings }
 import ../share/odds { Price }
-import ./account { joined }
-import ./chapters {
-  bring_back, broke_a_link, calling_off, clear, never_answering, post_chapter, posting, propose,
-  revealing, warnings,
+import ./chapters
+import ./drafting
+import ./guessing
+import ./helpers {
+  back, backing, bring_back, broke_a_link, calling_off, chances, clara, clear, drowned,
+  edmund_inherits, joined, julian, never_answering, pell, points, poison, post_chapter, posting,
+  price_of, propose, publish_draft, published_example, revealing, survived, warnings,
 }
-import ./drafting { publish_draft }
-import ./example {
-  clara, drowned, edmund_inherits, julian, pell, poison, published_example, survived,
-}
-import ./guessing { back, backing, chances, points, price_of }
 import ./main { play }
 import ./serials
 import ./standings

@@ -2,13 +2,12 @@
 import test_tabs { css }
 import server/scenarios { TestClient, kill, start, wait }
 import ../share/plot { Pick }
-import ./account { joined }
-import ./chapters {
-  broke_a_link, calling_off, never_answering, post_chapter, propose, revealing, warnings,
+import ./drafting
+import ./helpers {
+  back, backing, broke_a_link, calling_off, chances, clara, joined, julian, never_answering,
+  new_serial, points, post_chapter, price_of, propose, publish_draft, revealing, survived, unmasked,
+  warnings, worded,
 }
-import ./drafting { new_serial, publish_draft, worded }
-import ./example { clara, julian, survived, unmasked }
-import ./guessing { back, backing, chances, points, price_of }
 import ./main { play }
 import ./serials
 import ./standings

@@ -1,67 +1,15 @@
-import calls { ExportCall }
 import tasks
-import test_tabs { BrowserTab, css }
-import server/scenarios { TestClient, becomes_true, kill, start }
+import test_tabs { css }
+import server/scenarios { becomes_true, kill, start }
 import ../share/plot { Pick }
-import ./account { joined }
-import ./drafting { alive, cook, dead, edmund, published_serial, vicar, wedding }
-import ./guessing { back, back_edmund, backing, points, price_of }
+import ./helpers {
+  alive, back, back_edmund, backing, calling_off, cook, dead, edmund, invited, joined, points,
+  post_chapter, posting, price_of, published_serial, revealing, vicar, wedding,
+}
 import ./main { play }
-import ./people { invited }
 import ./serials
 
 with scenarios
-
-pub fn revealing(pick: Pick) -> Verdict {
-  Verdict { question: pick.question, outcome: :settled(pick.answer) }
-}
-
-pub fn calling_off(pick: Pick) -> Verdict {
-  Verdict { question: pick.question, outcome: :called_off }
-}
-
-pub fn never_answering(pick: Pick) -> Verdict {
-  Verdict { question: pick.question, outcome: :never_answered }
-}
-
-pub fn posting(
-  client: TestClient,
-  id: Str,
-  verdicts: List<Verdict>,
-  clearings: Clearings = Clearings {},
-) -> ExportCall<()> {
-  serial = client.send(Server.serials.one(id))
-  count: Int = serial.chapters.size
-  lifted = settling.lifted_links(serial.plot, verdicts).map(link => link.id)
-  shown = settling.effects(serial.plot, verdicts, clearings)
-  Server.chapters.post(
-    id,
-    Seen.of(count),
-    verdicts,
-    "Chapter {count + 1}",
-    "",
-    lifted,
-    clearings,
-    shown,
-  )
-}
-
-pub fn post_chapter(
-  editor: TestClient,
-  id: Str,
-  verdicts: List<Verdict>,
-  clearings: Clearings = Clearings {},
-) {
-  editor.send(posting(editor, id, verdicts, clearings))
-}
-
-pub fn clear(editor: TestClient, id: Str, picks: List<Pick>) {
-  post_chapter(editor, id, [], Clearings { cleared: picks })
-}
-
-pub fn bring_back(editor: TestClient, id: Str, picks: List<Pick>) {
-  post_chapter(editor, id, [], Clearings { brought_back: picks })
-}
 
 test "a chapter pays those who were right, gives everyone 100, and lasts through a restart" {
   play(() => {
@@ -143,23 +91,6 @@ test "neither a reader nor another editor can post a chapter" {
 }
 
 // ## Through the page
-
-pub const broke_a_link = "The story broke a link, or gave another answer"
-
-// Goes as far as the question that the editor has to confirm.
-pub fn propose(editor: TestClient, id: Str, question: Str, choice: Str) -> BrowserTab {
-  desk = editor.open_tab("/serials/{id}/desk")
-  desk.type("Chapter title", "The Twist")
-  desk.type(question, choice)
-  desk.click("Post the chapter")
-  desk
-}
-
-// The lists that follow the dialog's summary, with an item for each heading and each bullet.
-pub fn warnings(desk: BrowserTab) -> List<Text> {
-  detail = desk.texts(css("dialog p")).join("").replace("These ", "•These ")
-  detail.split_text("•").list()[1..].map(line => Text(line.trim()))
-}
 
 test "an editor posts a chapter, and a reader's open slip closes" with test_tabs {
   play(() => {

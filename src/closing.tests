@@ -1,19 +1,13 @@
 import test_tabs { css, open_blank_tab }
-import server/scenarios { TestClient, becomes_true, kill, start, wait }
-import ./account { joined, sign_in_by_form }
-import ./chapters { post_chapter }
-import ./drafting { cook, dead, edmund, published_serial }
-import ./guessing { back, back_edmund, backing, points }
+import server/scenarios { becomes_true, kill, start, wait }
+import ./drafting
+import ./helpers {
+  back, back_edmund, backing, cook, dead, edmund, joined, points, post_chapter, published_serial,
+  set_closing, sign_in_by_form,
+}
 import ./main { play }
-import ./serials
 
 with scenarios
-
-pub fn set_closing(editor: TestClient, id: Str, closing: Closing) {
-  serial = editor.send(Server.serials.one(id))
-  schedule = Schedule { chapter_count: serial.chapters.size, closes_at: serial.closes_at }
-  editor.send(Server.closing.set(id, Seen.of(schedule), closing))
-}
 
 test "guessing closes on time, even after a restart, and opens with the next chapter" {
   play(() => {

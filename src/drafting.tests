@@ -1,81 +1,13 @@
-import calls { ExportCall }
 import test_tabs { BrowserTab, css }
-import server/scenarios { TestClient }
-import ../share/plot { Answer }
-import ./account { joined }
-import ./guessing { back }
+import server/scenarios
+import ./helpers {
+  alive, back, drafted_serial, edmund, invited, joined, new_serial, publish_draft, published_serial,
+  vicar, wedding, worded,
+}
 import ./main { play }
-import ./people { invited }
-import ./serials { Cover }
+import ./serials
 
 with scenarios
-
-// The answers' ids count from 1.
-pub fn worded(text: Str, answers: [Str]) -> Wording {
-  Wording {
-    text,
-    answers: List.filled_by(answers.size, i => Answer { id: i + 1, text: answers[i] }),
-  }
-}
-
-// Returns Eve, and the id of a serial that she has just started.
-pub fn new_serial() -> (TestClient, Text) {
-  (eve, _) = invited("eve", :editor)
-  id = eve.send(Server.serials.start(Cover { title: "The Letter", blurb: "" }))
-  (eve, id)
-}
-
-// The ids of the answers in `drafted_serial`.
-pub const vicar = Pick { question: 1, answer: 1 }
-pub const cook = Pick { question: 1, answer: 2 }
-pub const edmund = Pick { question: 1, answer: 3 }
-pub const alive = Pick { question: 2, answer: 1 }
-pub const dead = Pick { question: 2, answer: 2 }
-pub const wedding = Pick { question: 3, answer: 1 }
-
-// Edmund can only have sent it if he's alive, which leaves five endings for the first two
-// questions. The third isn't linked.
-fn drafted_serial() -> (TestClient, Text) {
-  (eve, id) = new_serial()
-  eve.send(Server.drafting.add_question(id, worded("Who sent it?", ["Vicar", "Cook", "Edmund"])))
-  eve.send(Server.drafting.add_question(id, worded("Does he live?", ["Alive", "Dead"])))
-  eve.send(Server.drafting.add_question(id, worded("How does it end?", ["Wedding", "Funeral"])))
-  eve.send(Server.drafting.add_link(id, [edmund, dead], "The dead don't write."))
-  (eve, id)
-}
-
-pub fn published_serial() -> (TestClient, Text) {
-  (eve, id) = drafted_serial()
-  publish_draft(eve, id)
-  (eve, id)
-}
-
-// The call that publishes the draft as it is now.
-pub fn publishing_draft(editor: TestClient, id: Str) -> ExportCall<()> {
-  (serial, drafted) = (editor.send(Server.serials.one(id)), editor.send(Server.drafting.draft(id)))
-  promised = editor.send(Server.guessing.promised(id))
-  later = publishing.as_published(serial.plot, drafted, promised, serial.chapters.size)
-  Server.drafting.publish(id, Seen.of(drafted), publishing.shifts(serial.plot, later, promised))
-}
-
-pub fn publish_draft(editor: TestClient, id: Str) { editor.send(publishing_draft(editor, id)) }
-
-// Drafts a new answer to a published question.
-pub fn draft_answer(editor: TestClient, id: Str, question_id: Int, text: Str) -> Pick {
-  editor.send(Server.drafting.add_answer(id, question_id, text))
-  editor.send(Server.drafting.draft(id)).new_answer?.pick() else panic("it has just been drafted")
-}
-
-pub fn publish_answer(editor: TestClient, id: Str, question_id: Int, text: Str) -> Pick {
-  added = draft_answer(editor, id, question_id, text)
-  publish_draft(editor, id)
-  added
-}
-
-pub fn remove_drafted_answer(editor: TestClient, id: Str) {
-  new = editor.send(Server.drafting.draft(id)).new_answer else panic("there's one in the draft")
-  editor.send(Server.drafting.remove_answer(id, Seen.of(new)))
-}
 
 fn ask_by_form(tab: BrowserTab, text: Str, answers: [Str]) {
   tab.click("Add a question")

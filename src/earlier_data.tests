@@ -1,14 +1,14 @@
 // Opens test/earlier_data, which a scene saved on a build that accepted twin answers, and links to
 // a question that had been called off. It has two serials, which Eve started from the example.
-import calls { Edit, Seen }
+import calls { Edit }
 import test_tabs { css }
 import server/scenarios { day, wait }
 import ../share/plot { Pick }
-import ./account { signed_in }
-import ./chapters { post_chapter, revealing }
-import ./drafting { draft_answer, publish_answer, publish_draft, remove_drafted_answer, worded }
-import ./example { drowned, julian, survived }
-import ./guessing { back, backing, chances, points, price_of }
+import ./guessing
+import ./helpers {
+  back, backing, chances, draft_answer, drowned, points, post_chapter, price_of, publish_answer,
+  publish_draft, remove_drafted_answer, revealing, signed_in, survived,
+}
 import ./main { play_with_files }
 import ./serials
 import ./standings

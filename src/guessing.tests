@@ -1,38 +1,15 @@
-import calls { ExportCall }
 import tasks
 import test_tabs { css }
-import server/scenarios { TestClient, becomes_true, kill, start, wait }
-import ../share/odds { Odds }
-import ./account { joined, signed_in }
-import ./chapters { post_chapter, revealing }
-import ./closing { set_closing }
-import ./drafting { alive, cook, dead, edmund, published_serial, vicar, wedding }
+import server/scenarios { becomes_true, kill, start, wait }
+import ./helpers {
+  alive, back, back_edmund, backing, cook, dead, edmund, id_of, invited, joined, points,
+  post_chapter, price_of, published_serial, revealing, set_closing, signed_in, vicar, wedding,
+}
 import ./main { play }
-import ./people { id_of, invited }
+import ./people
 import ./serials
 
 with scenarios
-
-pub fn price_of(client: TestClient, id: Str, pick: Pick) -> Price {
-  plot = client.send(Server.serials.one(id)).plot
-  Odds(plot, client.send(Server.guessing.promised(id))).price(pick)
-}
-
-// The call that backs an answer at its present price.
-pub fn backing(client: TestClient, id: Str, pick: Pick, stake: Stake) -> ExportCall<Bet> {
-  Server.guessing.place(id, pick, Seen.of(price_of(client, id, pick)), stake)
-}
-
-pub fn back(client: TestClient, id: Str, pick: Pick, stake: Stake) {
-  _ = client.send(backing(client, id, pick, stake))
-}
-
-pub fn points(client: TestClient, id: Str) -> Int? { client.send(Server.serials.one(id)).points }
-
-// The figures on the board, for each open question's answers in turn.
-pub fn chances(client: TestClient, id: Str) -> List<Text> {
-  client.open_tab("/serials/{id}").texts(css(".chance"))
-}
 
 test "a guess costs its stake, and moves the linked answers but not the others" {
   play(() => {
@@ -146,8 +123,6 @@ test "the board shows the odds and the links, and follows other readers' guesses
     expect tab.texts(css(".endings strong")) == ["Edmund", "Alive", "Wedding"]
   })
 }
-
-pub const back_edmund = "Guess Edmund, for “Who sent it?”"
 
 test "the slip says what a guess pays and moves, and that's what happens" with test_tabs {
   play(() => {

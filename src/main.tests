@@ -1,8 +1,9 @@
 // Scenes run the real main on a simulated network, disk and clock.
 import server/scenarios
-import ./account { joined }  // so that stet eval has it
+import ./helpers { joined }  // so that stet eval has it
 
-// Starts the server and runs a scene. `stet eval` only finds this if the scene is all that it takes.
+// Starts the server and runs a scene. `stet eval` only finds this if the scene is all that it
+// takes.
 pub fn play(scene: fn()) { play_with_files([], scene) }
 
 // `files` are those that the server's disk starts with. Put any settings that it needs here, as in

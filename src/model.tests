@@ -6,11 +6,12 @@ import server/scenarios { TestClient, kill, start }
 import ../share/clearing { Clearings }
 import ../share/plot { Outcome, Pick }
 import ../share/settling { Verdict }
-import ./account { joined }
-import ./chapters { post_chapter }
-import ./closing { set_closing }
-import ./drafting { dead, draft_answer, edmund, publish_draft, published_serial, worded }
-import ./guessing { back, points, price_of }
+import ./drafting
+import ./guessing
+import ./helpers {
+  back, dead, draft_answer, edmund, joined, points, post_chapter, price_of, publish_draft,
+  published_serial, set_closing, worded,
+}
 import ./main { play }
 import ./serials
 import ./standings

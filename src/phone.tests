@@ -3,15 +3,13 @@ import calls { Seen }
 import test_tabs { BrowserTab, css }
 import server/scenarios
 import ../share/clearing { Clearings }
-import ./account { signed_in }
-import ./chapters { revealing }
-import ./drafting {
-  cook, dead, draft_answer, edmund, new_serial, publish_answer, publish_draft, vicar, wedding,
-  worded,
+import ./chapters
+import ./drafting
+import ./helpers {
+  back, cook, dead, draft_answer, edmund, invited, new_serial, publish_answer, publish_draft,
+  revealing, signed_in, vicar, wedding, worded,
 }
-import ./guessing { back }
 import ./main { play }
-import ./people { invited }
 import ./serials { Cover }
 
 with scenarios

@@ -1,11 +1,11 @@
 import test_tabs { css, open_tab }
 import server/scenarios { anonymous, becomes_true }
-import ./account { join_by_form, joined, signed_in }
-import ./chapters { post_chapter, revealing }
-import ./drafting { cook, published_serial }
-import ./guessing { back }
+import ./helpers {
+  back, cook, id_of, invited, join_by_form, joined, post_chapter, published_serial, revealing,
+  signed_in,
+}
 import ./main { play }
-import ./people { id_of, invited }
+import ./people
 
 with scenarios
 

@@ -1,16 +1,16 @@
 import test_tabs { css }
 import server/scenarios { TestClient }
-import ./account { joined }
-import ./chapters { calling_off, post_chapter, revealing }
-import ./drafting { alive, cook, edmund, published_serial, vicar, wedding }
-import ./guessing { back }
+import ./helpers {
+  alive, back, calling_off, cook, edmund, joined, post_chapter, published_serial, revealing, vicar,
+  wedding,
+}
 import ./main { play }
 
 with scenarios
 
 // Ann is right once and wrong once, and has a guess that's open and one that's refunded. Bo and Cy
 // lose the same, and Di has only an open guess. Returns Ann and the serial's id.
-pub fn after_a_chapter() -> (TestClient, Text) {
+fn after_a_chapter() -> (TestClient, Text) {
   ((eve, id), ann) = (published_serial(), joined("ann"))
   back(ann, id, edmund, 100)
   back(ann, id, wedding, 500)

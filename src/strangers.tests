@@ -4,16 +4,14 @@ import tasks
 import test_tabs { css }
 import server/scenarios { TestClient, becomes_true, kill, start, wait }
 import ../share/plot { AnswerText, Pick }
-import ./account { joined }
-import ./chapters {
-  bring_back, calling_off, clear, never_answering, post_chapter, revealing, warnings,
+import ./drafting
+import ./guessing
+import ./helpers {
+  alive, back, backing, bring_back, calling_off, chances, clear, cook, dead, draft_answer, joined,
+  julian, never_answering, new_serial, points, post_chapter, price_of, publish_answer,
+  publish_draft, published_serial, publishing_draft, remove_drafted_answer, revealing, survived,
+  unmasked, warnings, worded,
 }
-import ./drafting {
-  alive, cook, dead, draft_answer, new_serial, publish_answer, publish_draft, published_serial,
-  publishing_draft, remove_drafted_answer, worded,
-}
-import ./example { julian, survived, unmasked }
-import ./guessing { back, backing, chances, points, price_of }
 import ./main { play }
 import ./standings
 

@@ -1,9 +1,9 @@
 import test_tabs { css }
 import server/scenarios
-import ./account { joined }
-import ./chapters { never_answering, post_chapter, revealing }
-import ./drafting { alive, cook, edmund, publish_answer, published_serial, wedding }
-import ./guessing { back }
+import ./helpers {
+  alive, back, cook, edmund, joined, never_answering, post_chapter, publish_answer,
+  published_serial, revealing, wedding,
+}
 import ./main { play }
 
 test "a long history is thinned evenly, and keeps both of its ends" {

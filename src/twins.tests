@@ -3,8 +3,8 @@ import calls { Edit }
 import test_tabs { css }
 import server/scenarios
 import ../share/plot { AnswerText }
-import ./drafting { draft_answer, new_serial, publish_draft, worded }
-import ./example { published_example, survived }
+import ./drafting
+import ./helpers { draft_answer, new_serial, publish_draft, published_example, survived, worded }
 import ./main { play }
 
 with scenarios
