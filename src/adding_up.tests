@@ -1,27 +1,21 @@
 // The figures that each screen shows, which add up to 100.
 import test_tabs { BrowserTab, css }
 import server/scenarios { TestClient }
-import ../share/plot { Pick, pick }
+import ../share/plot { Pick, Wording, pick }
 import ./drafting
 import ./helpers {
-  back, chances, clear, draft_answer, joined, new_serial, publish_draft, published_example, worded,
+  back, chances, clear, draft_answer, joined, new_serial, publish_draft, published_example,
+  published_with, worded,
 }
 import ./main { play }
 import ./serials
 
 with scenarios, test_tabs
 
-// Publishes a question of each size, with the answers A, B and so on.
-fn asking(sizes: [Size], links: [List<Pick>] = []) -> (TestClient, Text) {
-  (eve, id) = new_serial()
+// A question of each size, with the answers A, B and so on.
+fn lettered(sizes: [Size]) -> List<Wording> {
   letters: [Str] = ["A", "B", "C", "D", "E", "F"]
-  for i, size in sizes {
-    eve.send(Server.drafting.add_question(id, worded("Q{i + 1}?", letters[..size])))
-  }
-
-  for picks in links { eve.send(Server.drafting.add_link(id, picks, "")) }
-  publish_draft(eve, id)
-  (eve, id)
+  List.filled_by(sizes.size, i => worded("Q{i + 1}?", letters[..sizes[i]]))
 }
 
 // The board and Trends both show just these.
@@ -60,7 +54,7 @@ test "the example's senders add up, and the chart's line stays where it was" {
 
 test "the first of three even answers shows 34%, but pays the same, and is recorded at 33%" {
   play(() => {
-    ((_, id), ann) = (asking([3]), joined("ann"))
+    ((_, id), ann) = (published_with(lettered([3])), joined("ann"))
     expect_figures(ann, id, ["34%", "33%", "33%"])
     for (letter, figure) in [("C", "33%"), ("B", "33%"), ("A", "34%")] {
       tab = slip_for(ann, id, letter)
@@ -78,14 +72,14 @@ test "the first of three even answers shows 34%, but pays the same, and is recor
 
 test "the last two of six even answers are lowered" {
   play(() => {
-    (eve, id) = asking([6])
+    (eve, id) = published_with(lettered([6]))
     expect_figures(eve, id, ["17%", "17%", "17%", "17%", "16%", "16%"])
   })
 }
 
 test "a cleared answer isn't raised, though it's listed first" {
   play(() => {
-    (eve, id) = asking([4])
+    (eve, id) = published_with(lettered([4]))
     clear(eve, id, [pick(1, 1)])
     expect_figures(eve, id, ["0%", "34%", "33%", "33%"])
   })
@@ -93,7 +87,7 @@ test "a cleared answer isn't raised, though it's listed first" {
 
 test "the slip foretells the figure that the board then shows" {
   play(() => {
-    ((_, id), ann) = (asking([4]), joined("ann"))
+    ((_, id), ann) = (published_with(lettered([4])), joined("ann"))
     tab = slip_for(ann, id, "D")
     expect tab.texts(css(".terms dd"))[0] == "336"
     expect tab.texts(css(".ripples .move")) == ["25% → 34%"]
@@ -104,7 +98,7 @@ test "the slip foretells the figure that the board then shows" {
 
 test "the editor is shown the figures that publishing then gives" {
   play(() => {
-    (eve, id) = asking([2])
+    (eve, id) = published_with(lettered([2]))
     _ = draft_answer(eve, id, 1, "C")
     desk = eve.open_tab("/serials/{id}/desk")
     expect desk.texts(css(".chance")) == ["33%"]
@@ -117,7 +111,7 @@ test "the editor is shown the figures that publishing then gives" {
 
 test "long shots count as 0, and a near thing as 100" {
   play(() => {
-    (eve, id) = asking([3])
+    (eve, id) = published_with(lettered([3]))
     turns: List<(Text, List<Text>)> = [
       ("ann", ["83%", "9%", "8%"]),
       ("bo", ["96%", "2%", "2%"]),
@@ -139,7 +133,7 @@ fn mirroring(answer: Int, question: Int) -> List<List<Pick>> {
 
 test "no screen raises an answer above one that it requires" {
   play(() => {
-    ((_, id), ann) = (asking([3, 2], mirroring(1, 2)), joined("ann"))
+    ((_, id), ann) = (published_with(lettered([3, 2]), mirroring(1, 2)), joined("ann"))
     expect_figures(ann, id, ["33%", "34%", "33%", "33%", "67%"])
     expect slip_for(ann, id, "B").texts(css(".slip .chance")) == ["34%"]
 
@@ -151,14 +145,14 @@ test "no screen raises an answer above one that it requires" {
 
 test "a question is left at 99 if each of its answers is held down by one that it requires" {
   play(() => {
-    (eve, id) = asking([3, 2, 2, 2], [1, 2, 3].flat_map(n => mirroring(n, n + 1)))
+    (eve, id) = published_with(lettered([3, 2, 2, 2]), [1, 2, 3].flat_map(n => mirroring(n, n + 1)))
     expect_figures(eve, id, ["33%", "33%", "33%", "33%", "67%", "33%", "67%", "33%", "67%"])
   })
 }
 
 test "the editor is shown a figure that a draft would change without moving its price" {
   play(() => {
-    (eve, id) = asking([3])
+    (eve, id) = published_with(lettered([3]))
     eve.send(Server.drafting.add_question(id, worded("Q2?", ["A", "B"])))
     for picks in mirroring(1, 2) { eve.send(Server.drafting.add_link(id, picks, "")) }
     desk = eve.open_tab("/serials/{id}/desk")
@@ -171,7 +165,7 @@ test "the favorite is lowered or raised with its answer" {
   play(() => {
     // It goes to 34.69% beside three at 21.77%, or to 19.496% beside five at 16.1%.
     (size, stake, figure) = each((4, 100, "34%"), (6, 25, "20%"))
-    ((_, id), ann) = (asking([size]), joined("ann"))
+    ((_, id), ann) = (published_with(lettered([size])), joined("ann"))
     back(ann, id, pick(1, 4), stake)
     expect chances(ann, id)[3] == figure
     expect ann.open_tab("/serials/{id}").is_visible("The likeliest ending, at {figure}:")

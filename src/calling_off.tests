@@ -1,12 +1,12 @@
 // The two reasons for calling a question off.
 import test_tabs { css }
 import server/scenarios { TestClient, kill, start, wait }
-import ../share/plot { Pick }
+import ../share/plot { Pick, Wording }
 import ./drafting
 import ./helpers {
-  back, backing, broke_a_link, calling_off, chances, clara, joined, julian, never_answering,
-  new_serial, points, post_chapter, price_of, propose, publish_draft, revealing, survived, unmasked,
-  warnings, worded,
+  back, backing, broke_a_link, calling_off, chances, clara, drafted_with, joined, julian,
+  never_answering, new_serial, points, post_chapter, price_of, propose, publish_draft,
+  published_with, revealing, survived, unmasked, warnings, worded,
 }
 import ./main { play }
 import ./serials
@@ -20,19 +20,12 @@ const b_no = Pick { question: 2, answer: 2 }
 const c_yes = Pick { question: 3, answer: 1 }
 const c_no = Pick { question: 3, answer: 2 }
 
-fn drafted_abc() -> (TestClient, Text) {
-  (eve, id) = new_serial()
-  for text in ["A?", "B?", "C?"] {
-    eve.send(Server.drafting.add_question(id, worded(text, ["Yes", "No"])))
-  }
-
-  (eve, id)
-}
+fn abc() -> List<Wording> { ["A?", "B?", "C?"].map(text => worded(text, ["Yes", "No"])) }
 
 // Yes to A requires yes to B, which requires yes to C. Ann has staked 500 on A's yes. Returns the
 // editor, Ann and the serial's id.
 fn chain() -> (TestClient, TestClient, Text) {
-  ((eve, id), ann) = (drafted_abc(), joined("ann"))
+  ((eve, id), ann) = (drafted_with(abc()), joined("ann"))
   eve.send(Server.drafting.add_link(id, [a_yes, b_no], "A needs B."))
   eve.send(Server.drafting.add_link(id, [b_yes, c_no], "B needs C."))
   publish_draft(eve, id)
@@ -211,8 +204,7 @@ test "a link that's published while the editor is deciding isn't lifted unseen" 
 
 test "links that were drafted to it hold up the draft until they're all removed" with test_tabs {
   play(() => {
-    (eve, id) = drafted_abc()
-    publish_draft(eve, id)
+    (eve, id) = published_with(abc())
     eve.send(Server.drafting.add_link(id, [a_yes, b_no], ""))
     eve.send(Server.drafting.add_link(id, [b_yes, c_no], ""))
     post_chapter(eve, id, [calling_off(b_yes)])
@@ -233,8 +225,7 @@ test "links that were drafted to it hold up the draft until they're all removed"
 
 test "a link that was drafted to a question that's then settled still publishes" with test_tabs {
   play(() => {
-    (eve, id) = drafted_abc()
-    publish_draft(eve, id)
+    (eve, id) = published_with(abc())
     eve.send(Server.drafting.add_link(id, [a_yes, b_no], ""))
     post_chapter(eve, id, [revealing(b_yes)])
     publish_draft(eve, id)

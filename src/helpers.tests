@@ -1,5 +1,5 @@
-// The helpers that the scenes share. A scene starts with `play`, which is in main.tests, and no
-// other file of tests has anything to import.
+// The helpers that the scenes share. Only `play`, which starts a scene, is in main.tests. A helper
+// for just one file of tests is private to that file.
 import calls { ExportCall, Seen }
 import test_tabs { BrowserTab, css }
 import server/scenarios {
@@ -104,6 +104,20 @@ pub fn new_serial() -> (TestClient, Text) {
   (eve, id)
 }
 
+// The same, with these in its draft. The questions' ids count from 1.
+pub fn drafted_with(questions: [Wording], links: [List<Pick>] = []) -> (TestClient, Text) {
+  (eve, id) = new_serial()
+  for wording in questions { eve.send(Server.drafting.add_question(id, wording)) }
+  for picks in links { eve.send(Server.drafting.add_link(id, picks, "")) }
+  (eve, id)
+}
+
+pub fn published_with(questions: [Wording], links: [List<Pick>] = []) -> (TestClient, Text) {
+  (eve, id) = drafted_with(questions, links)
+  publish_draft(eve, id)
+  (eve, id)
+}
+
 // ## A small serial
 
 // The ids of the answers in `drafted_serial`.
@@ -120,10 +134,12 @@ pub const back_edmund = "Guess Edmund, for “Who sent it?”"
 // Edmund can only have sent it if he's alive, which leaves five endings for the first two
 // questions. The third isn't linked.
 pub fn drafted_serial() -> (TestClient, Text) {
-  (eve, id) = new_serial()
-  eve.send(Server.drafting.add_question(id, worded("Who sent it?", ["Vicar", "Cook", "Edmund"])))
-  eve.send(Server.drafting.add_question(id, worded("Does he live?", ["Alive", "Dead"])))
-  eve.send(Server.drafting.add_question(id, worded("How does it end?", ["Wedding", "Funeral"])))
+  (eve, id) = drafted_with([
+    worded("Who sent it?", ["Vicar", "Cook", "Edmund"]),
+    worded("Does he live?", ["Alive", "Dead"]),
+    worded("How does it end?", ["Wedding", "Funeral"]),
+  ])
+
   eve.send(Server.drafting.add_link(id, [edmund, dead], "The dead don't write."))
   (eve, id)
 }

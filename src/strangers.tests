@@ -8,8 +8,8 @@ import ./drafting
 import ./guessing
 import ./helpers {
   alive, back, backing, bring_back, calling_off, chances, clear, cook, dead, draft_answer, joined,
-  julian, never_answering, new_serial, points, post_chapter, price_of, publish_answer,
-  publish_draft, published_serial, publishing_draft, remove_drafted_answer, revealing, survived,
+  julian, never_answering, points, post_chapter, price_of, publish_answer, publish_draft,
+  published_serial, published_with, publishing_draft, remove_drafted_answer, revealing, survived,
   unmasked, warnings, worded,
 }
 import ./main { play }
@@ -20,21 +20,11 @@ with scenarios
 const first = Pick { question: 1, answer: 1 }
 const second = Pick { question: 1, answer: 2 }
 
-// Publishes `count` unlinked questions, each with these answers.
-fn asking(count: Int, answers: [Str]) -> (TestClient, Text) {
-  (eve, id) = new_serial()
-  for _ in 0..count {
-    eve.send(Server.drafting.add_question(id, worded("Who?", answers)))
-  }
-
-  publish_draft(eve, id)
-  (eve, id)
-}
-
 // One question, whose answers show 33%, 58% and 9%. Returns the editor, Ann, Bo and its serial's
 // id.
 fn busy_serial() -> (TestClient, TestClient, TestClient, Text) {
-  ((eve, id), ann, bo) = (asking(1, ["A", "B", "C"]), joined("ann"), joined("bo"))
+  ((eve, id), ann, bo) =
+    (published_with([worded("Who?", ["A", "B", "C"])]), joined("ann"), joined("bo"))
   expect ann.send(backing(ann, id, first, 500)).payout == 999
   expect bo.send(backing(bo, id, second, 500)).payout == 1_403
   (eve, ann, bo, id)
@@ -66,7 +56,7 @@ test "a new answer opens at an even share, and the guesses before it lose if it'
 
 test "a cleared answer has no share, but counts toward the six" with test_tabs {
   play(() => {
-    (eve, id) = asking(1, ["A", "B", "C", "D"])
+    (eve, id) = published_with([worded("Who?", ["A", "B", "C", "D"])])
     clear(eve, id, [first])
     _ = publish_answer(eve, id, 1, "E")
     expect chances(eve, id) == ["0%", "25%", "25%", "25%", "25%"]
@@ -96,7 +86,7 @@ test "the share allows for links that are published with it" with test_tabs {
 
 test "a draft has one new answer, which counts toward the combinations" {
   play(() => {
-    (eve, id) = asking(5, ["A", "B", "C", "D"])
+    (eve, id) = published_with(List.filled(5, worded("Who?", ["A", "B", "C", "D"])))
     clear(eve, id, [first])
     for question_id in 1..=3 {
       _ = draft_answer(eve, id, question_id, "E")
@@ -204,10 +194,8 @@ test "the board marks it as new until the next chapter" with test_tabs {
 test "the board doesn't credit readers with the ending that a head start makes likeliest"
     with test_tabs {
   play(() => {
-    ((eve, id), ann) = (new_serial(), joined("ann"))
-    eve.send(Server.drafting.add_question(id, worded("Who?", ["A", "B"])))
-    eve.send(Server.drafting.add_question(id, worded("Why?", ["X", "Y"])))
-    publish_draft(eve, id)
+    (eve, id) = published_with([worded("Who?", ["A", "B"]), worded("Why?", ["X", "Y"])])
+    ann = joined("ann")
     (x, y) = (Pick { question: 2, answer: 1 }, Pick { question: 2, answer: 2 })
     eve.send(Server.drafting.add_link(id, [draft_answer(eve, id, 1, "C"), y], ""))
     publish_draft(eve, id)
