@@ -9,9 +9,10 @@ import ./chapters
 import ./drafting
 import ./guessing
 import ./helpers {
-  back, backing, bring_back, broke_a_link, calling_off, chances, clara, clear, drowned,
-  edmund_inherits, joined, julian, never_answering, pell, points, poison, post_chapter, posting,
-  price_of, propose, publish_draft, published_example, revealing, survived, warnings,
+  back, backing, bring_back, broke_a_link, calling_off, chances, clara, clear, death, drowned,
+  edmund_inherits, heir, joined, julian, lady_harrow, never_answering, pell, points, poison,
+  post_chapter, posting, price_of, propose, publish_draft, published_example, revealing, sender,
+  survived, vane, warnings, wreck,
 }
 import ./main { play }
 import ./serials
@@ -138,11 +139,6 @@ test "a guess that races its answer's clearing either waits or costs nothing" {
 }
 
 // ## Through the page
-
-const sender = "Who sent the letter?"
-const heir = "Who inherits Harrow End?"
-const wreck = "Did Edmund survive the wreck?"
-const death = "How did Sir Giles die?"
 
 test "an editor clears one answer and brings another back, and readers are told" with test_tabs {
   play(() => {
@@ -327,5 +323,30 @@ test "a link that's published while the editor is deciding rules nothing out uns
     expect warnings(desk).has("“{heir} Clara, the ward”")
     desk.click("Post it")
     expect eve.send(Server.serials.one(id)).chapters.size == 1
+  })
+}
+
+test "a warning that's out of date is refused, and a link that it missed is named first"
+    with test_tabs {
+  (lifts_more, refusal) = each(
+    (false, "That wouldn't do just what you were shown."),
+    (true, "That would lift a link that you weren't shown."),
+  )
+  play(() => {
+    (eve, id) = published_example()
+    desk = eve.open_tab("/serials/{id}/desk")
+    desk.type("Chapter title", "The Twist")
+    desk.click("Clear “He survived”, for “{wreck}”")
+    desk.type(death, broke_a_link)
+    desk.click("Post the chapter")
+    eve.send(Server.drafting.add_link(id, [vane, drowned], ""))
+    if lifts_more {
+      eve.send(Server.drafting.add_link(id, [lady_harrow, poison], ""))
+    }
+
+    publish_draft(eve, id)
+    desk.click("Post it")
+    expect desk.is_visible("{refusal} Check it, and try again.")
+    expect eve.send(Server.serials.one(id)).chapters.is_empty()
   })
 }

@@ -4,9 +4,10 @@ import server/scenarios { TestClient, kill, start, wait }
 import ../share/plot { Pick, Wording }
 import ./drafting
 import ./helpers {
-  back, backing, broke_a_link, calling_off, chances, clara, drafted_with, joined, julian,
-  never_answering, new_serial, points, post_chapter, price_of, propose, publish_draft,
-  published_with, revealing, survived, unmasked, warnings, worded,
+  back, backing, broke_a_link, calling_off, chances, clara, death, drafted_with, in_his_sleep,
+  joined, julian, lady_harrow, never_answering, new_serial, points, post_chapter, price_of, propose,
+  publish_draft, published_example, published_with, revealing, survived, unmasked, vane, warnings,
+  worded, wreck,
 }
 import ./main { play }
 import ./serials
@@ -168,7 +169,6 @@ test "the editor is shown the links that will be lifted, and the odds then move"
 test "the editor is shown the answers that will be possible again" with test_tabs {
   play(() => {
     (eve, id) = unmasked()
-    wreck = "Did Edmund survive the wreck?"
     desk = propose(eve, id, wreck, broke_a_link)
     expect warnings(desk) == [
       "These links will be lifted:",
@@ -255,5 +255,19 @@ test "one chapter uses both reasons and settles a question, and readers are told
     expect reasons[1].starts_with("The story never answers it.")
     expect reasons[2].starts_with("The story broke one of its links")
     expect points(ann, id) == 1_000 - 500 + 1_160 + 100
+  })
+}
+
+test "of two questions that hold up a draft, one that's never answered is named first" {
+  play(() => {
+    (eve, id) = published_example()
+    eve.send(Server.drafting.add_link(id, [vane, in_his_sleep], ""))
+    eve.send(Server.drafting.add_link(id, [lady_harrow, survived], ""))
+    post_chapter(eve, id, [calling_off(in_his_sleep), never_answering(survived)])
+    advice = "so no new link can mention it. Remove any that do."
+    expect publish_draft(eve, id) fails e
+      and e.message == "The story never answers “{wreck}”, {advice}"
+    eve.send(Server.drafting.remove_link(id, eve.send(Server.drafting.draft(id)).links[1].id))
+    expect publish_draft(eve, id) fails e and e.message == "“{death}” has been called off, {advice}"
   })
 }

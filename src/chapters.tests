@@ -3,8 +3,9 @@ import test_tabs { css }
 import server/scenarios { becomes_true, kill, start }
 import ../share/plot { Pick }
 import ./helpers {
-  alive, back, back_edmund, backing, calling_off, cook, dead, edmund, invited, joined, points,
-  post_chapter, posting, price_of, published_serial, revealing, vicar, wedding,
+  alive, back, back_edmund, backing, calling_off, cook, dead, edmund, edmund_inherits,
+  edmund_sent_it, invited, joined, never_answering, new_serial, points, poison, post_chapter,
+  posting, price_of, published_example, published_serial, revealing, survived, vicar, wedding,
 }
 import ./main { play }
 import ./serials
@@ -90,7 +91,42 @@ test "neither a reader nor another editor can post a chapter" {
   })
 }
 
+test "a serial that's still a draft can't have a chapter" {
+  play(() => {
+    (eve, _) = new_serial()
+    id = eve.send(Server.serials.start_example())
+    expect post_chapter(eve, id, []) fails e and e.message == "Publish some questions first."
+  })
+}
+
 // ## Through the page
+
+test "a chapter may have just a title, and then warns of nothing" with test_tabs {
+  play(() => {
+    (eve, id) = published_example()
+    desk = eve.open_tab("/serials/{id}/desk")
+    desk.type("Chapter title", "A Quiet Night")
+    desk.click("Post the chapter")
+    expect desk.texts(css("dialog p")) == ["It settles nothing, and it can't be taken back."]
+    desk.click("Post it")
+    expect points(joined("ann"), id) == 1_100
+  })
+}
+
+test "a recap can have 600 characters, however many bytes they take" with test_tabs {
+  play(() => {
+    (eve, id) = published_example()
+    desk = eve.open_tab("/serials/{id}/desk")
+    desk.type("Chapter title", "The Café")
+    desk.type("What happened", "é".repeat(601))
+    desk.click("Post the chapter")
+    expect desk.is_visible("Keep this to 600 characters.")
+    desk.type("What happened", "é".repeat(600))
+    desk.click("Post the chapter")
+    desk.click("Post it")
+    expect eve.send(Server.serials.one(id)).chapters.map(it => it.recap) == ["é".repeat(600)]
+  })
+}
 
 test "an editor posts a chapter, and a reader's open slip closes" with test_tabs {
   play(() => {
@@ -155,5 +191,18 @@ test "after a chapter, the board drops what no longer matters" with test_tabs {
     expect tab.texts(css(".revelation h3")) == ["Cook", "Dead"]
     tab.click("Serials")
     expect tab.texts(css(".serial-card .badge")) == ["1 open question"]
+  })
+}
+
+test "once every question is closed, the board has no endings and no links" with test_tabs {
+  play(() => {
+    (eve, id) = published_example()
+    settled = [edmund_sent_it, edmund_inherits, survived].map(pick => revealing(pick))
+    post_chapter(eve, id, settled + [never_answering(poison)])
+    tab = joined("ann").open_tab("/serials/{id}")
+    expect tab.is_visible("No questions are open. The editor may ask more as the story goes on.")
+    expect tab.count(css(".endings, .links")) == 0
+    tab.click("Serials")
+    expect tab.texts(css(".serial-card .badge")) == ["0 open questions"]
   })
 }

@@ -2,8 +2,8 @@ import test_tabs { css, open_blank_tab }
 import server/scenarios { becomes_true, kill, start, wait }
 import ./drafting
 import ./helpers {
-  back, back_edmund, backing, cook, dead, edmund, joined, points, post_chapter, published_serial,
-  set_closing, sign_in_by_form,
+  back, back_edmund, backing, cook, dead, edmund, joined, pell, points, post_chapter,
+  published_example, published_serial, set_closing, sign_in_by_form,
 }
 import ./main { play }
 
@@ -46,6 +46,16 @@ test "a time that has passed is refused, and so are a reader and a late request"
     late = Server.closing.set(id, Seen.of(Schedule { chapter_count: 0, closes_at: none }), :now)
     post_chapter(eve, id, [])
     expect eve.send(late) fails e and e.code == "changed_elsewhere"
+  })
+}
+
+test "guessing that has closed can't be given a later time, which would open it" {
+  play(() => {
+    ((eve, id), ann) = (published_example(), joined("ann"))
+    set_closing(eve, id, :now)
+    expect set_closing(eve, id, :at(Clock.now() + 1h)) fails e
+      and e.message == "Guessing has already closed."
+    expect back(ann, id, pell, 10) fails e and e.message.contains("Guessing has closed")
   })
 }
 

@@ -1,8 +1,8 @@
 import test_tabs { BrowserTab, css }
 import server/scenarios
 import ./helpers {
-  alive, back, drafted_serial, edmund, invited, joined, new_serial, publish_draft, published_serial,
-  vicar, wedding, worded,
+  alive, back, drafted_serial, edmund, invited, joined, new_serial, publish_draft,
+  published_example, published_serial, sender, vicar, wedding, worded, wreck,
 }
 import ./main { play }
 import ./serials
@@ -112,6 +112,22 @@ test "a link stays with its answers through a rewording, and goes when one does"
     tab.click("Remove answer 1")
     tab.click("Save")
     expect tab.count(css(".links li")) == 0
+  })
+}
+
+test "a link's reason can have 200 characters, however many bytes they take" with test_tabs {
+  play(() => {
+    (eve, id) = published_example()
+    tab = eve.open_tab("/serials/{id}/desk")
+    tab.click("Add a link")
+    tab.click("{sender} Dr. Pell")
+    tab.click("{wreck} He drowned")
+    tab.type("Why not? Readers will see this.", "é".repeat(201))
+    tab.click("Mark as impossible")
+    expect tab.is_visible("Keep the reason to 200 characters.")
+    tab.type("Why not? Readers will see this.", "é".repeat(200))
+    tab.click("Mark as impossible")
+    expect eve.send(Server.drafting.draft(id)).links.map(it => it.reason) == ["é".repeat(200)]
   })
 }
 

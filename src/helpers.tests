@@ -152,14 +152,24 @@ pub fn published_serial() -> (TestClient, Text) {
 
 // ## The example
 
-// The ids of some answers in the example.
+// The example's questions, and the ids of some of its answers.
+pub const sender = "Who sent the letter?"
+pub const vane = Pick { question: 1, answer: 1 }
 pub const pell = Pick { question: 1, answer: 2 }
-const edmund_sent_it = Pick { question: 1, answer: 3 }
+pub const edmund_sent_it = Pick { question: 1, answer: 3 }
+pub const lady_harrow = Pick { question: 1, answer: 4 }
+
+pub const wreck = "Did Edmund survive the wreck?"
 pub const survived = Pick { question: 2, answer: 1 }
 pub const drowned = Pick { question: 2, answer: 2 }
+
+pub const heir = "Who inherits Harrow End?"
 pub const edmund_inherits = Pick { question: 3, answer: 1 }
 pub const julian = Pick { question: 3, answer: 2 }
 pub const clara = Pick { question: 3, answer: 3 }
+
+pub const death = "How did Sir Giles die?"
+pub const in_his_sleep = Pick { question: 4, answer: 1 }
 pub const poison = Pick { question: 4, answer: 2 }
 
 pub fn published_example() -> (TestClient, Text) {
