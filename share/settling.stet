@@ -1,9 +1,9 @@
 // What a chapter decides.
 import ./clearing { Clearings, clearing_problem, with_clearings }
-import ./endings { Ending, can_be_right, is_possible, must_be_right }
+import ./endings { Ending, is_possible }
 import ./odds { Odds, Promised }
-import ./plot { Link, Outcome, Pick, Plot, Question }
-import ./strands { can_end, certain_answers, possible_answers }
+import ./plot { Outcome, Pick, Plot, Question }
+import ./strands { can_end }
 
 pub data Verdict { question: Int, outcome: Outcome } where outcome is not :open
 
@@ -73,109 +73,6 @@ fn decided(question: Question, verdicts: [Verdict]) -> Question {
   question
 }
 
-// The links that these verdicts would lift, leaving out any that an earlier chapter has.
-pub fn lifted_links(plot: Plot, verdicts: [Verdict]) -> List<Link> {
-  spec are_open = verdicts.all_distinct(verdict => verdict.question)
-    and every verdict in verdicts { plot.question(verdict.question)?.outcome == Outcome.open }
-  claim if are_open {
-    every link: Link {
-      result.has(link)
-        == (plot.links.has(link)
-          and (every pick in link.picks { plot.outcome(pick.question) is not :called_off })
-          and any pick in link.picks {
-            any verdict in verdicts {
-              verdict.question == pick.question and verdict.outcome is :called_off
-            }
-          })
-    }
-  }
-
-  proof if are_open { each_verdict_is_followed(plot, verdicts) }
-  later = settled(plot, verdicts)
-  prove every id: Int {
-    later.outcome(id) == plot.outcome(id) or any verdict in verdicts { verdict.question == id }
-  }
-
-  plot.links.filter(link => later.has_lifted(link) and not plot.has_lifted(link))
-}
-
-// What follows from a chapter. The first three lists leave out the answers that it clears or brings
-// back itself, and the first two only have answers to the questions that it leaves open.
-pub data Effects {
-  ruled_out: List<Pick> = [],
-  made_certain: List<Pick> = [],
-  revived: List<Pick> = [],
-  lifted_clearings: List<Pick> = [],
-}
-
-pub fn effects(plot: Plot, verdicts: [Verdict], clearings: Clearings) -> Effects {
-  spec after = after_chapter(plot, verdicts, clearings)
-  claim every pick: Pick {
-    result.ruled_out.has(pick)
-      == (not clearings.picks().has(pick)
-        and after.outcome(pick.question) is :open
-        and can_be_right(plot, pick)
-        and not can_be_right(after, pick))
-  }
-
-  claim every pick: Pick {
-    result.made_certain.has(pick)
-      == (not clearings.picks().has(pick)
-        and after.outcome(pick.question) is :open
-        and must_be_right(after, pick)
-        and not must_be_right(plot, pick))
-  }
-
-  claim every pick: Pick {
-    result.revived.has(pick)
-      == (not clearings.picks().has(pick)
-        and can_be_right(after, pick)
-        and not can_be_right(plot, pick))
-  }
-
-  claim every pick: Pick {
-    result.lifted_clearings.has(pick)
-      == (after.offers(pick)
-        and after.is_cleared(pick)
-        and after.outcome(pick.question) is :called_off
-        and plot.outcome(pick.question) is not :called_off)
-  }
-
-  (later, named) = (after_chapter(plot, verdicts, clearings), clearings.picks())
-  (was_possible, possible) = (possible_answers(plot), possible_answers(later))
-  lost = without(was_possible, possible)
-  decided = without(certain_answers(later), certain_answers(plot))
-  Effects {
-    ruled_out: still_open(later, without(lost, named)),
-    made_certain: still_open(later, without(decided, named)),
-    revived: without(without(possible, was_possible), named),
-    lifted_clearings: lifted_clearings(plot, later),
-  }
-}
-
-// A question that's called off keeps its list of cleared answers, though they no longer count.
-fn lifted_clearings(plot: Plot, later: Plot) -> List<Pick> {
-  later.picks()
-    .filter(pick => later.outcome(pick.question) is :called_off and later.is_cleared(pick))
-    .filter(pick => plot.outcome(pick.question) is not :called_off)
-}
-
-fn without(picks: [Pick], unwanted: [Pick]) -> List<Pick> {
-  claim every pick: Pick {
-    result.has(pick) == (picks.has(pick) and not unwanted.has(pick))
-  }
-
-  picks.filter(pick => not unwanted.has(pick))
-}
-
-fn still_open(plot: Plot, picks: [Pick]) -> List<Pick> {
-  claim every pick: Pick {
-    result.has(pick) == (picks.has(pick) and plot.outcome(pick.question) is :open)
-  }
-
-  picks.filter(pick => plot.outcome(pick.question) is :open)
-}
-
 // Each verdict is on a different open question, and calls it off or gives it one of its own
 // answers. The story can still end after them.
 pub spec fn are_fair(plot: Plot, verdicts: [Verdict]) -> Bool {
@@ -243,12 +140,33 @@ fn is_offered(plot: Plot, verdict: Verdict) -> Bool {
   }
 }
 
-pub proof fn each_verdict_is_followed(plot: Plot, verdicts: [Verdict]) {
+// ## What's proved
+
+proof fn each_verdict_is_followed(plot: Plot, verdicts: [Verdict]) {
   require every verdict in verdicts { plot.question(verdict.question)?.outcome == Outcome.open }
   require verdicts.all_distinct(verdict => verdict.question)
   claim every verdict in verdicts {
     settled(plot, verdicts).outcome(verdict.question) == verdict.outcome
   }
+}
+
+// A chapter gives each question that it names its verdict, and changes no other's outcome.
+pub proof fn follows_its_verdicts(plot: Plot, verdicts: [Verdict], clearings: Clearings) {
+  require every verdict in verdicts { plot.question(verdict.question)?.outcome == Outcome.open }
+  require verdicts.all_distinct(verdict => verdict.question)
+
+  spec later = after_chapter(plot, verdicts, clearings)
+  claim every verdict in verdicts { later.outcome(verdict.question) == verdict.outcome }
+  claim every id: Int {
+    later.outcome(id) == plot.outcome(id) or any verdict in verdicts { verdict.question == id }
+  }
+
+  spec between = with_clearings(plot, clearings)
+  prove every id: Int { between.question(id)?.outcome == plot.question(id)?.outcome } by {
+    clearing.changes_no_outcome(plot, clearings, id)
+  }
+
+  each_verdict_is_followed(between, verdicts)
 }
 
 // What a chapter that's accepted has done.

@@ -5,6 +5,7 @@ import test_tabs { css }
 import server/scenarios { TestClient, becomes_true, kill, start, wait }
 import ../share/clearing { Clearings }
 import ../share/odds { Price }
+import ../share/warning { Warning }
 import ./chapters
 import ./drafting
 import ./guessing
@@ -299,7 +300,9 @@ test "a clearing isn't lifted unseen, and is only listed by the chapter that lif
   play(() => {
     (eve, id) = published_example()
     clear(eve, id, [poison, pell])
-    unwarned = Server.chapters.post(id, Seen.of(1), [calling_off(poison)], "The Twist", "", [8])
+    shown = Warning { lifted_links: eve.send(Server.serials.one(id)).plot.links[3..] }
+    unwarned =
+      Server.chapters.post(id, Seen.of(1), [calling_off(poison)], "The Twist", "", shown: shown)
     expect eve.send(unwarned) fails e and e.message.contains("just what you were shown")
     post_chapter(eve, id, [calling_off(poison)])
     expect warnings(propose(eve, id, sender, broke_a_link))[2..]

@@ -4,7 +4,8 @@ import server/backend { Tx, User }
 import ../share/clearing { Clearings }
 import ../share/odds
 import ../share/plot { Pick }
-import ../share/settling { Effects, Verdict }
+import ../share/settling { Verdict }
+import ../share/warning { Warning }
 import ./access
 import ./roles { Role }
 import ./state { Chapter, State }
@@ -14,8 +15,7 @@ pub type Title = state.Title
 pub type Blurb = state.Blurb
 
 // `seen` is how many chapters there were, so that two editors don't both post the same one.
-// `lifted` has the ids of the links that the editor was told it would lift, and `shown` has what
-// they were told it would do to answers and their clearings.
+// `shown` is the warning that the editor confirmed.
 export mutation post(
   user: User,
   edit db: State,
@@ -25,9 +25,8 @@ export mutation post(
   verdicts: List<Verdict>,
   title: Title,
   recap: Blurb,
-  lifted: List<Int> = [],
   clearings: Clearings = Clearings {},
-  shown: Effects = Effects {},
+  shown: Warning = Warning {},
 ) {
   claim if (old db).serials.row(id) is some(was) and was.plot.has_distinct_ids() {
     succeeds
@@ -36,8 +35,7 @@ export mutation post(
         and seen.value == was.chapters.size
         and not was.plot.is_empty()
         and settling.is_fair(was.plot, verdicts, clearings)
-        and lifted == settling.lifted_links(was.plot, verdicts).map(link => link.id)
-        and shown == settling.effects(was.plot, verdicts, clearings))
+        and shown == Warning(was.plot, verdicts, clearings))
   }
 
   // It settles just what the editor chose, and opens the guessing again.
@@ -104,13 +102,7 @@ export mutation post(
     fail calls.invalid(problem)
   }
 
-  if lifted != settling.lifted_links(serial.plot, verdicts).map(link => link.id) {
-    fail calls.invalid("That would lift a link that you weren't shown. Check it, and try again.")
-  }
-
-  if shown != settling.effects(serial.plot, verdicts, clearings) {
-    fail calls.invalid("That wouldn't do just what you were shown. Check it, and try again.")
-  }
+  check_was_shown(Warning(serial.plot, verdicts, clearings), shown)
 
   proof settling.does_as_it_says(serial.plot, verdicts, clearings)
   spec was_saved = serial
@@ -152,4 +144,15 @@ export mutation post(
   } by {
     odds.going_unanswered_moves_no_price(before, after, db.promised_in(id), pick)
   }
+}
+
+fn check_was_shown(due: Warning, shown: Warning) {
+  if shown == due { return }
+  problem = if shown.lifted_links != due.lifted_links {
+    "That would lift a link that you weren't shown."
+  } else {
+    "That wouldn't do just what you were shown."
+  }
+
+  fail calls.invalid("{problem} Check it, and try again.")
 }

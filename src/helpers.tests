@@ -12,6 +12,7 @@ import ../share/odds { Odds, Price }
 import ../share/plot { Answer, Pick, Wording }
 import ../share/publishing
 import ../share/settling { Verdict }
+import ../share/warning { Warning }
 import ./account
 import ./chapters
 import ./closing { Closing, Schedule }
@@ -266,18 +267,8 @@ pub fn posting(
 ) -> ExportCall<()> {
   serial = client.send(Server.serials.one(id))
   count: Int = serial.chapters.size
-  lifted = settling.lifted_links(serial.plot, verdicts).map(link => link.id)
-  shown = settling.effects(serial.plot, verdicts, clearings)
-  Server.chapters.post(
-    id,
-    Seen.of(count),
-    verdicts,
-    "Chapter {count + 1}",
-    "",
-    lifted,
-    clearings,
-    shown,
-  )
+  shown = Warning(serial.plot, verdicts, clearings)
+  Server.chapters.post(id, Seen.of(count), verdicts, "Chapter {count + 1}", "", clearings, shown)
 }
 
 pub fn post_chapter(

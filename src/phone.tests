@@ -50,9 +50,7 @@ fn longest_serial(word: Str) -> Text {
   back(ann, id, wedding, 100)
   (title, recap) = (filled(word, 80), filled(word, 600))
   clearings = Clearings { cleared: [vicar] }
-  admin.send(
-    Server.chapters.post(id, Seen.of(0), [revealing(wedding)], title, recap, [], clearings)
-  )
+  admin.send(Server.chapters.post(id, Seen.of(0), [revealing(wedding)], title, recap, clearings))
   _ = publish_answer(admin, id, 1, filled(word, 60, 3))
   _ = draft_answer(admin, id, 1, filled(word, 60, 4))
   admin.send(Server.drafting.add_question(id, ask[3]))

@@ -133,10 +133,9 @@ async function callOff(editor, id, seen) {
     question.wording.answers.slice(1).map((answer) => ({ question: question.id, answer: answer.id })),
   );
 
-  const lifted = links.slice(-10).map((link) => link.id);
-  const warned = { lifted, clearings: { cleared }, shown: { lifted_clearings: cleared } };
+  const shown = { lifted_links: links.slice(-10), lifted_clearings: cleared };
   await timed("Calling off", () =>
-    editor("chapters/post", { id, seen, verdicts, title: "Last", recap: "", ...warned }),
+    editor("chapters/post", { id, seen, verdicts, title: "Last", recap: "", clearings: { cleared }, shown }),
   );
 }
 

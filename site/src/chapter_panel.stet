@@ -2,14 +2,15 @@
 import calls
 import widgets/dialog
 import widgets/toasts
+import ../../share/bets
 import ../../share/clearing { Clearings }
 import ../../share/plot { Answer, Outcome, Pick, Plot, Question }
-import ../../share/settling { Effects, Verdict }
+import ../../share/settling { Verdict }
 import ../../share/strands { possible_answers }
+import ../../share/warning { Warning }
 import ../../src/chapters { Blurb, Title }
 import ../../src/serials { Listing }
 import ./layout { Field, listed }
-import ../../share/bets
 
 pub view ChapterPanel(serial: Listing) {
   var chosen = Map<Int, Outcome>()
@@ -24,16 +25,13 @@ pub view ChapterPanel(serial: Listing) {
   // Returns false if the editor thinks better of it.
   fn post(title: Title, recap: Blurb) -> Bool {
     (confirmed, named) = (@verdicts, @clearings)
-    effects = settling.effects(serial.plot, confirmed, named)
-    detail = summary(serial.plot, confirmed, named, effects)
-    lifted = settling.lifted_links(serial.plot, confirmed).map(link => link.id)
+    shown = Warning(serial.plot, confirmed, named)
+    detail = summary(serial.plot, confirmed, named, shown)
     if not await dialog.confirm("Post “{title}”?", detail: detail, accept: "Post it") {
       return false
     }
 
-    await Server.chapters.post(
-      serial.id, @decision.seen, confirmed, title, recap, lifted, named, effects,
-    )
+    await Server.chapters.post(serial.id, @decision.seen, confirmed, title, recap, named, shown)
     @chosen = Map()
     @ticked = Clearings {}
     toasts.show("The chapter has been posted.", kind: :success)
@@ -171,20 +169,19 @@ fn verdicts_of(plot: Plot, chosen: Map<Int, Outcome>) -> List<Verdict> {
   })
 }
 
-fn summary(plot: Plot, verdicts: [Verdict], clearings: Clearings, effects: Effects) -> Text {
-  links = settling.lifted_links(plot, verdicts)
-    .map(link => link.picks.map(pick => plot.quoted(pick)).join(" with "))
+fn summary(plot: Plot, verdicts: [Verdict], clearings: Clearings, shown: Warning) -> Text {
+  links = shown.lifted_links.map(link => link.picks.map(pick => plot.quoted(pick)).join(" with "))
   verdict_summary(plot, verdicts)
     + listed("These answers will be cleared:", quoted(plot, clearings.cleared))
     + listed("These answers will be brought back:", quoted(plot, clearings.brought_back))
     + listed("These links will be lifted:", links)
-    + listed("These clearings will be lifted:", quoted(plot, effects.lifted_clearings))
+    + listed("These clearings will be lifted:", quoted(plot, shown.lifted_clearings))
     + listed(
       "These answers are ruled out, and will be possible again:",
-      quoted(plot, effects.revived),
+      quoted(plot, shown.revived),
     )
-    + listed("These answers will be ruled out:", quoted(plot, effects.ruled_out))
-    + listed("These answers will be certain:", quoted(plot, effects.made_certain))
+    + listed("These answers will be ruled out:", quoted(plot, shown.ruled_out))
+    + listed("These answers will be certain:", quoted(plot, shown.made_certain))
 }
 
 fn verdict_summary(plot: Plot, verdicts: [Verdict]) -> Text {
