@@ -27,7 +27,7 @@ pub type Fate = waiting | won | lost | refunded
 pub fn Bet.fate(self, plot: Plot) -> Fate {
   match plot.outcome(@pick.question) {
     :open => :waiting
-    :called_off | :never_answered => :refunded
+    :contradicted | :never_answered => :refunded
     :settled(answer) => if answer == @pick.answer { :won } else { :lost }
   }
 }
@@ -38,7 +38,7 @@ pub fn Bet.returned(self, plot: Plot) -> Int {
   spec outcome = plot.outcome(@pick.question)
   claim if outcome == Outcome.settled(@pick.answer) {
     result == @payout
-  } else if outcome is :called_off | :never_answered {
+  } else if outcome is :contradicted | :never_answered {
     result == @stake
   } else {
     result == 0
@@ -70,7 +70,7 @@ pub spec fn balance(bets: [Bet], plot: Plot, chapter_count: Int) -> Int {
 pub spec fn owed(bet: Bet, plot: Plot) -> Int {
   match plot.outcome(bet.pick.question) {
     :settled(answer) if answer == bet.pick.answer => bet.payout
-    :called_off | :never_answered => bet.stake
+    :contradicted | :never_answered => bet.stake
     else => 0
   }
 }

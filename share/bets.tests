@@ -29,7 +29,7 @@ fn bet_on(chosen: Pick, stake: Stake, promised: Size) -> Bet {
 test "points count what was won, lost, refunded and still staked" {
   var plot = plot_of([2, 2, 2])
   plot.questions[0].outcome = :settled(2)
-  plot.questions[1].outcome = each(Outcome.called_off, :never_answered)
+  plot.questions[1].outcome = each(Outcome.contradicted, :never_answered)
   bets = [
     bet_on(pick(1, 2), 100, 180),
     bet_on(pick(1, 1), 30, 70),
@@ -150,7 +150,7 @@ test "calling a linked question off can give a reader a sure profit" {
   var game = Game { plot: plot_of([2, 2], [[pick(1, 1), pick(2, 2)], [pick(1, 2), pick(2, 1)]]) }
   game.back(pick(1, 1), 500)
   game.back(pick(2, 2), 50)
-  game.plot.questions[0].outcome = :called_off
+  game.plot.questions[0].outcome = :contradicted
   game.back(pick(2, 1), 50)
   expect game.gains() == [109 - 100, 181 - 100]
 }

@@ -14,12 +14,12 @@ test "the endings that are left keep their weights" {
   expect percents(clearing(plot_of([3]), [pick(1, 2)]), promised) == [67, 0, 33]
 }
 
-test "links carry a clearing, until its question is called off and they're lifted" {
+test "links carry a clearing, until its question is contradicted and they're lifted" {
   var plot = clearing(plot_of([2, 2], [[pick(1, 1), pick(2, 2)]]), [pick(1, 2)])
   expect percents(plot) == [100, 0, 100, 0]
   plot.questions[0].outcome = :never_answered
   expect percents(plot) == [100, 0, 100, 0]
-  plot.questions[0].outcome = :called_off
+  plot.questions[0].outcome = :contradicted
   expect percents(plot)[2..] == [50, 50]
 }
 
@@ -36,7 +36,7 @@ test "clearing an answer and bringing it back restores every price" (sketch: Ske
 
 test "a chapter names open questions' answers, once each, and only to change them" {
   var plot = clearing(plot_of([3, 2]), [pick(1, 1), pick(2, 1)])
-  plot.questions[1].outcome = each(Outcome.settled(2), :called_off, :never_answered)
+  plot.questions[1].outcome = each(Outcome.settled(2), :contradicted, :never_answered)
   expect clearing_problem(plot, Clearings { cleared: [pick(1, 2)], brought_back: [pick(1, 1)] })
     is none
   refused = [

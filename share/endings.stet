@@ -2,13 +2,13 @@
 import ./plot { Pick, Plot, Question, only_go_unanswered }
 
 // An answer to each question, in the questions' order. One that the story never answers gets an
-// answer too, and only those that are `:called_off` get none.
+// answer too, and only those that are `:contradicted` get none.
 pub type Ending = List<Pick>
 
 // This is what "possible" means in the proofs: each question gets one of its answers that isn't
 // cleared, a settled question gets the one that it was settled with, and no link is broken.
 pub spec fn is_possible(plot: Plot, ending: Ending) -> Bool {
-  answers_each(plot.questions.filter(question => question.outcome is not :called_off), ending)
+  answers_each(plot.questions.filter(question => question.outcome is not :contradicted), ending)
     and every link in plot.links {
       any pick in link.picks { not ending.has(pick) }
     }
@@ -35,12 +35,12 @@ pub spec fn fits(question: Question, pick: Pick) -> Bool {
     and (if question.outcome is :settled(truth) { pick.answer == truth })
 }
 
-// No ending has an answer to a question that's `:called_off`, so its links and clearings no longer
-// rule any out.
+// No ending has an answer to a question that's `:contradicted`, so its links and clearings no
+// longer rule any out.
 pub fn possible_endings(plot: Plot) -> List<Ending> {
   claim every ending: Ending { result.has(ending) == is_possible(plot, ending) }
 
-  asked = plot.questions.filter(question => question.outcome is not :called_off)
+  asked = plot.questions.filter(question => question.outcome is not :contradicted)
   combinations(asked.map(choices)).filter(ending => {
     not plot.links.any(link => link.picks.all(pick => ending.has(pick)))
   })
@@ -94,7 +94,7 @@ pub proof fn has_only_offered_answers(plot: Plot, ending: Ending) {
 // Whether these picks answer every question, perhaps more than once, without breaking a link.
 pub spec fn hold_an_ending(plot: Plot, picks: [Pick]) -> Bool {
   (every question in plot.questions {
-    question.outcome is :called_off or any pick in picks { fits(question, pick) }
+    question.outcome is :contradicted or any pick in picks { fits(question, pick) }
   })
     and every link in plot.links {
       any pick in link.picks { not picks.has(pick) }
@@ -106,7 +106,7 @@ pub proof fn choose_an_ending(plot: Plot, picks: [Pick], wanted: Pick) {
   require hold_an_ending(plot, picks)
 
   spec is_wanted = picks.has(wanted) and any question in plot.questions {
-    question.outcome is not :called_off and fits(question, wanted)
+    question.outcome is not :contradicted and fits(question, wanted)
   }
 
   claim any ending: Ending {
@@ -115,7 +115,7 @@ pub proof fn choose_an_ending(plot: Plot, picks: [Pick], wanted: Pick) {
       and if is_wanted { ending.has(wanted) }
   }
 
-  spec asked = plot.questions.filter(question => question.outcome is not :called_off)
+  spec asked = plot.questions.filter(question => question.outcome is not :contradicted)
   spec chosen = asked.map(question => choice_for(question, picks, wanted))
   prove is_possible(plot, chosen)
 }
@@ -135,8 +135,8 @@ pub proof fn unanswered_is_like_open(plot: Plot, later: Plot) {
 proof fn same_choices(questions: [Question], later: [Question]) {
   require only_go_unanswered(questions, later)
   claim identical(
-    later.filter(question => question.outcome is not :called_off).map(choices),
-    questions.filter(question => question.outcome is not :called_off).map(choices),
+    later.filter(question => question.outcome is not :contradicted).map(choices),
+    questions.filter(question => question.outcome is not :contradicted).map(choices),
   )
 
   if questions.size > 0 {

@@ -15,10 +15,10 @@ test "a link rules out just the endings that have all of its answers" {
     == ["111", "112", "121", "122", "211", "221", "222"]
 }
 
-test "settling a question leaves the endings that agree, and calling it off lifts its links" {
+test "settling a question leaves the endings that agree, and contradicting it lifts its links" {
   var plot = plot_of([2, 2], [[pick(1, 1), pick(2, 2)]])
   plot.questions[0].outcome = :settled(1)
   expect written(plot) == ["11"]
-  plot.questions[0].outcome = :called_off
+  plot.questions[0].outcome = :contradicted
   expect written(plot) == ["1", "2"]
 }

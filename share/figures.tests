@@ -14,10 +14,10 @@ test "a figure that's moved to 0 or 100 isn't written as impossible or certain" 
   ) == ["0%", "<1%", "1%", ">99%", "99%", "100%"]
 }
 
-test "a settled question, one that's called off and a plot with no ending have nothing to move" {
+test "a settled question, a contradicted one and a plot with no ending have nothing to move" {
   var plot = plot_of([3, 3, 3])
   plot.questions[0].outcome = :settled(2)
-  plot.questions[1].outcome = :called_off
+  plot.questions[1].outcome = :contradicted
   expect texts(plot) == [["0%", "100%", "0%"], ["0%", "0%", "0%"], ["34%", "33%", "33%"]]
   plot.questions[2].cleared = [1, 2, 3]
   expect texts(plot) == List.filled(3, List.filled(3, "0%"))
@@ -39,7 +39,7 @@ test "a requirement holds through a question that's never answered" {
   var plot = plot_of(sizes, [1, 2].flat_map(n => equating(sizes, pick(n, 1), pick(n + 1, 1))))
   plot.questions[1].outcome = each(plot.questions[1].outcome, :never_answered)
   expect texts(plot) == [["33%", "34%", "33%"], ["33%", "67%"], ["33%", "67%"]]
-  plot.questions[1].outcome = :called_off
+  plot.questions[1].outcome = :contradicted
   expect texts(plot)[0] == ["34%", "33%", "33%"]
 }
 

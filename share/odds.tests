@@ -34,7 +34,7 @@ test "a chain of links holds through a question that's never answered, but not a
   expect percents(plot, promised) == [[62, 38], [75, 25], [87, 13]]
   plot.questions[1].outcome = :never_answered
   expect percents(plot, promised) == [[62, 38], [75, 25], [87, 13]]
-  plot.questions[1].outcome = :called_off
+  plot.questions[1].outcome = :contradicted
   expect percents(plot, promised) == [[83, 17], [0, 0], [50, 50]]
 }
 

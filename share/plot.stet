@@ -1,4 +1,6 @@
 // A serial's questions, and the links that tie their answers together.
+import bytes { Bytes }
+import json { Json }
 import unicode
 
 pub const max_answers = 6
@@ -34,14 +36,17 @@ fn twin_key(text: Str) -> Text { unicode.words(unicode.name_key(text)).join(" ")
 
 pub data Wording { text: QuestionText, answers: Answers }
 
-// The last two are the reasons for calling a question off, and both give its stakes back.
+// A question is "called off" if it has either of the last two, and both give its stakes back.
 pub type Outcome =
   | open
   | settled(answer: Int)
   // The story broke one of its links, or gave an answer that wasn't offered. Its links are lifted.
-  | called_off
+  | contradicted
   // Its links still hold, so every ending still gives it an answer, though nobody knows which.
   | never_answered
+
+// The old name has to stay here, since saved serials have it.
+pub Outcome is Bytes, Json { contradicted as "called_off" }
 
 // Whether an ending may give the question any of its answers.
 pub fn Outcome.is_undecided(self) -> Bool { self is :open | :never_answered }
@@ -106,7 +111,7 @@ pub fn Plot.is_cleared(self, pick: Pick) -> Bool {
 }
 
 pub fn Plot.has_lifted(self, link: Link) -> Bool {
-  link.picks.any(pick => @outcome(pick.question) is :called_off)
+  link.picks.any(pick => @outcome(pick.question) is :contradicted)
 }
 
 pub spec fn Plot.offers(self, pick: Pick) -> Bool {

@@ -23,7 +23,7 @@ pub type Sketch { questions: [SketchedQuestion; 5], links: List<(u8, u8, u8?)> }
 
 data SketchedQuestion { has_third_answer: Bool, turn: Turn, alibi: Alibi, amounts: [u8; 3] }
 type Alibi = nobody | still_nobody | first | third
-type Turn = open | still_open | first | second | never_answered | called_off
+type Turn = open | still_open | first | second | never_answered | contradicted
 
 pub fn Sketch.plot(self) -> Plot {
   var plot = plot_of(@questions.map(it => if it.has_third_answer { 3 } else { 2 }))
@@ -41,7 +41,7 @@ pub fn Sketch.plot(self) -> Plot {
       :first => :settled(1)
       :second => :settled(2)
       :never_answered => :never_answered
-      :called_off => :called_off
+      :contradicted => :contradicted
     }
 
     if question.alibi is :first { plot.questions[i].cleared = [1] }

@@ -247,7 +247,7 @@ pub fn draft_problem(published: Plot, draft: Additions) -> Text? {
   }
 
   whole = combined(published, draft)
-  if linked.first_where(pick => whole.outcome(pick.question) is :called_off) is some(late) {
+  if linked.first_where(pick => whole.outcome(pick.question) is :contradicted) is some(late) {
     return "“{whole.question_text(late)}” has been called off, so no new link can mention it. Remove any that do."
   }
 

@@ -103,7 +103,9 @@ proof fn follows_the_story(plot: Plot, ending: Ending) {
 
   claim every pick in ending { plot.is_known(pick) or plot.is_undecided(pick.question) }
   claim every pick in ending {
-    any question in plot.questions { question.outcome is not :called_off and fits(question, pick) }
+    any question in plot.questions {
+      question.outcome is not :contradicted and fits(question, pick)
+    }
   }
 }
 
@@ -119,11 +121,13 @@ proof fn keeps_to_its_strand(plot: Plot, strand: Strand, own: Ending) {
   }
 
   claim every pick in own {
-    any question in plot.questions { question.outcome is not :called_off and fits(question, pick) }
+    any question in plot.questions {
+      question.outcome is not :contradicted and fits(question, pick)
+    }
   }
 
   claim every question in plot.questions {
-    if strand.questions.has(question.id) and question.outcome is not :called_off {
+    if strand.questions.has(question.id) and question.outcome is not :contradicted {
       any pick in own { fits(question, pick) }
     }
   }
@@ -200,7 +204,7 @@ proof fn first_endings_agree(plot: Plot, strands: [Strand]) {
   claim hold_an_ending(plot, picks)
 
   prove every question in plot.questions {
-    question.outcome is :called_off or any pick in picks { fits(question, pick) }
+    question.outcome is :contradicted or any pick in picks { fits(question, pick) }
   } by {
     if strands.first_where(it => it.questions.has(question.id)) is some(strand) {
       keeps_to_its_strand(plot, strand, strand.endings[0])

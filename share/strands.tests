@@ -9,7 +9,7 @@ test "links tie questions together through one that's never answered, but no oth
   expect sorted_groups(plot) == [[1, 2, 3], [4]]
   plot.questions[1].outcome = :never_answered
   expect sorted_groups(plot) == [[1, 2, 3], [4]]
-  plot.questions[1].outcome = each(:settled(1), :settled(2), :called_off)
+  plot.questions[1].outcome = each(:settled(1), :settled(2), :contradicted)
   expect sorted_groups(plot) == [[1], [2], [3], [4]]
 }
 
@@ -34,7 +34,7 @@ test "a chain of unanswered questions is in play only while it reaches an open o
   for i in [1, 2] { plot.questions[i].outcome = :never_answered }
   expect questions_in_play(plot).map(it => it.id) == [2, 3, 4, 5]
   expect links_in_play(plot) == plot.links
-  plot.questions[3].outcome = each(:settled(1), :settled(2), :called_off, :never_answered)
+  plot.questions[3].outcome = each(:settled(1), :settled(2), :contradicted, :never_answered)
   expect questions_in_play(plot).map(it => it.id) == [5] and links_in_play(plot).is_empty()
 }
 
@@ -43,7 +43,7 @@ test "what's in play matches a plain search from the open questions" (sketch: Sk
   standing = plot.links.filter(link => link.picks.all(it => match plot.outcome(it.question) {
     :open | :never_answered => true
     :settled(answer) => answer == it.answer
-    :called_off => false
+    :contradicted => false
   }))
 
   var reached = Set.of(plot.open_questions().map(it => it.id))

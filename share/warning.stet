@@ -1,5 +1,5 @@
-// What an editor is shown before they post a chapter. The page sends it back with the chapter, which
-// the server refuses if it's no longer right.
+// What an editor is shown before they post a chapter. The page sends it back with the chapter,
+// which the server refuses if it's no longer right.
 import ./clearing { Clearings }
 import ./endings { can_be_right, must_be_right }
 import ./plot { Link, Outcome, Pick, Plot }
@@ -26,10 +26,10 @@ pub fn Warning.new(plot: Plot, verdicts: [Verdict], clearings: Clearings) -> War
     every link: Link {
       result.lifted_links.has(link)
         == (plot.links.has(link)
-          and (every pick in link.picks { plot.outcome(pick.question) is not :called_off })
+          and (every pick in link.picks { plot.outcome(pick.question) is not :contradicted })
           and any pick in link.picks {
             any verdict in verdicts {
-              verdict.question == pick.question and verdict.outcome is :called_off
+              verdict.question == pick.question and verdict.outcome is :contradicted
             }
           })
     }
@@ -39,8 +39,8 @@ pub fn Warning.new(plot: Plot, verdicts: [Verdict], clearings: Clearings) -> War
     result.lifted_clearings.has(pick)
       == (after.offers(pick)
         and after.is_cleared(pick)
-        and after.outcome(pick.question) is :called_off
-        and plot.outcome(pick.question) is not :called_off)
+        and after.outcome(pick.question) is :contradicted
+        and plot.outcome(pick.question) is not :contradicted)
   }
 
   claim every pick: Pick {
@@ -84,11 +84,11 @@ fn lifted_links(plot: Plot, later: Plot) -> List<Link> {
   plot.links.filter(link => later.has_lifted(link) and not plot.has_lifted(link))
 }
 
-// A question that's called off keeps its list of cleared answers, though they no longer count.
+// A contradicted question keeps its list of cleared answers, though they no longer count.
 fn lifted_clearings(plot: Plot, later: Plot) -> List<Pick> {
   later.picks()
-    .filter(pick => later.outcome(pick.question) is :called_off and later.is_cleared(pick))
-    .filter(pick => plot.outcome(pick.question) is not :called_off)
+    .filter(pick => later.outcome(pick.question) is :contradicted and later.is_cleared(pick))
+    .filter(pick => plot.outcome(pick.question) is not :contradicted)
 }
 
 fn without(picks: [Pick], unwanted: [Pick]) -> List<Pick> {

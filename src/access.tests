@@ -7,7 +7,7 @@ import ../share/publishing { NewAnswer }
 import ./drafting
 import ./guessing
 import ./helpers {
-  alive, back, backing, calling_off, clear, cook, dead, draft_answer, edmund, invited, joined,
+  alive, back, backing, contradicting, clear, cook, dead, draft_answer, edmund, invited, joined,
   never_answering, post_chapter, publish_answer, publish_draft, published_serial,
   remove_drafted_answer, revealing, set_closing, signed_in, vicar, wedding, worded,
 }
@@ -85,7 +85,7 @@ test "nobody but its editor and the admins can tell that there's an unpublished 
 // The odds show that someone has backed the cook, but not who.
 test "nobody can tell who made a guess that's still open, not even the editor" with scenarios {
   set_time_limit(5m)
-  last_verdict = each(none, some(calling_off(cook)), some(never_answering(cook)))
+  last_verdict = each(none, some(contradicting(cook)), some(never_answering(cook)))
   two_worlds.run(play, worlds => {
     ((eve, id), ann, bo, cy) = (published_serial(), joined("ann"), joined("bo"), joined("cy"))
 

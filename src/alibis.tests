@@ -10,7 +10,7 @@ import ./chapters
 import ./drafting
 import ./guessing
 import ./helpers {
-  back, backing, bring_back, broke_a_link, calling_off, chances, clara, clear, death, drowned,
+  back, backing, bring_back, broke_a_link, contradicting, chances, clara, clear, death, drowned,
   edmund_inherits, heir, joined, julian, lady_harrow, never_answering, pell, points, poison,
   post_chapter, posting, price_of, propose, publish_draft, published_example, revealing, sender,
   survived, vane, warnings, wreck,
@@ -243,7 +243,7 @@ test "so they are for a chapter that only settles, leaving out its own question"
   })
 }
 
-test "the other call-off lifts a question's clearings, and the editor is shown what that frees"
+test "contradicting a question lifts its clearings, and the editor is shown what that frees"
     with test_tabs {
   play(() => {
     (eve, ann, id) = not_drowned()
@@ -263,7 +263,7 @@ test "the other call-off lifts a question's clearings, and the editor is shown w
   })
 }
 
-test "a call-off's warning lists the clearings that it lifts, and one never answered lifts none"
+test "the warning lists a contradicted question's clearings, but not those of one never answered"
     with test_tabs {
   play(() => {
     (eve, id) = published_example()
@@ -302,9 +302,9 @@ test "a clearing isn't lifted unseen, and is only listed by the chapter that lif
     clear(eve, id, [poison, pell])
     shown = Warning { lifted_links: eve.send(Server.serials.one(id)).plot.links[3..] }
     unwarned =
-      Server.chapters.post(id, Seen.of(1), [calling_off(poison)], "The Twist", "", shown: shown)
+      Server.chapters.post(id, Seen.of(1), [contradicting(poison)], "The Twist", "", shown: shown)
     expect eve.send(unwarned) fails e and e.message.contains("just what you were shown")
-    post_chapter(eve, id, [calling_off(poison)])
+    post_chapter(eve, id, [contradicting(poison)])
     expect warnings(propose(eve, id, sender, broke_a_link))[2..]
       == ["These clearings will be lifted:", "“{sender} Dr. Pell”"]
   })

@@ -4,7 +4,7 @@ import server/scenarios { TestClient, kill, start, wait }
 import ../share/plot { Pick, Wording }
 import ./drafting
 import ./helpers {
-  back, backing, broke_a_link, calling_off, chances, clara, death, drafted_with, in_his_sleep,
+  back, backing, broke_a_link, contradicting, chances, clara, death, drafted_with, in_his_sleep,
   joined, julian, lady_harrow, never_answering, new_serial, points, post_chapter, price_of, propose,
   publish_draft, published_example, published_with, revealing, survived, unmasked, vane, warnings,
   worded, wreck,
@@ -94,8 +94,8 @@ test "so does the chapter that calls it off, and neither reason can be changed l
       never_answering(b_yes),
       revealing(c_no),
     ]) fails e and e.message.contains("marked as impossible")
-    post_chapter(eve, id, [each(never_answering(b_yes), calling_off(b_yes))])
-    for again in [never_answering(b_yes), calling_off(b_yes), revealing(b_yes)] {
+    post_chapter(eve, id, [each(never_answering(b_yes), contradicting(b_yes))])
+    for again in [never_answering(b_yes), contradicting(b_yes), revealing(b_yes)] {
       expect post_chapter(eve, id, [again]) fails e and e.message.contains("isn't open")
     }
   })
@@ -150,7 +150,7 @@ test "no new link can mention it, even one that was drafted while it was open" w
   })
 }
 
-// ## The story broke a link
+// ## The story contradicts it
 
 test "the editor is shown the links that will be lifted, and the odds then move" with test_tabs {
   play(() => {
@@ -207,7 +207,7 @@ test "links that were drafted to it hold up the draft until they're all removed"
     (eve, id) = published_with(abc())
     eve.send(Server.drafting.add_link(id, [a_yes, b_no], ""))
     eve.send(Server.drafting.add_link(id, [b_yes, c_no], ""))
-    post_chapter(eve, id, [calling_off(b_yes)])
+    post_chapter(eve, id, [contradicting(b_yes)])
     desk = eve.open_tab("/serials/{id}/desk")
     for button in [each("Remove link 1", "Remove link 2"), "Remove link 1"] {
       expect publish_draft(eve, id) fails e and e.message.contains("“B?” has been called off")
@@ -263,7 +263,7 @@ test "of two questions that hold up a draft, one that's never answered is named 
     (eve, id) = published_example()
     eve.send(Server.drafting.add_link(id, [vane, in_his_sleep], ""))
     eve.send(Server.drafting.add_link(id, [lady_harrow, survived], ""))
-    post_chapter(eve, id, [calling_off(in_his_sleep), never_answering(survived)])
+    post_chapter(eve, id, [contradicting(in_his_sleep), never_answering(survived)])
     advice = "so no new link can mention it. Remove any that do."
     expect publish_draft(eve, id) fails e
       and e.message == "The story never answers “{wreck}”, {advice}"

@@ -68,8 +68,8 @@ export mutation post(
       shown.lifted_clearings.has(pick)
         == (now.plot.offers(pick)
           and now.plot.is_cleared(pick)
-          and now.plot.outcome(pick.question) is :called_off
-          and was.plot.outcome(pick.question) is not :called_off)
+          and now.plot.outcome(pick.question) is :contradicted
+          and was.plot.outcome(pick.question) is not :contradicted)
     }
   }
 

@@ -3,7 +3,7 @@ import test_tabs { css }
 import server/scenarios { becomes_true, kill, start }
 import ../share/plot { Pick }
 import ./helpers {
-  alive, back, back_edmund, backing, calling_off, cook, dead, edmund, edmund_inherits,
+  alive, back, back_edmund, backing, contradicting, cook, dead, edmund, edmund_inherits,
   edmund_sent_it, invited, joined, never_answering, new_serial, points, poison, post_chapter,
   posting, price_of, published_example, published_serial, revealing, survived, vicar, wedding,
 }
@@ -34,7 +34,7 @@ test "no guess is taken on what's settled, called off, ruled out or certain" {
   play(() => {
     ((eve, id), ann) = (published_serial(), joined("ann"))
     stale = backing(ann, id, edmund, 50)
-    post_chapter(eve, id, [revealing(edmund), calling_off(wedding)])
+    post_chapter(eve, id, [revealing(edmund), contradicting(wedding)])
     expect ann.send(stale) fails e and e.message.contains("has been settled")
     expect back(ann, id, cook, 50) fails e and e.message.contains("has been settled")
     expect back(ann, id, wedding, 50) fails e and e.message.contains("has been called off")
@@ -56,13 +56,13 @@ test "a guess that races a settlement is either paid in full or costs nothing" {
   })
 }
 
-test "the impossible can't be settled, but calling a question off refunds it and lifts its link" {
+test "the impossible can't be settled, but contradicting a question refunds it and lifts its link" {
   play(() => {
     ((eve, id), ann) = (published_serial(), joined("ann"))
     back(ann, id, alive, 200)
     expect post_chapter(eve, id, [revealing(edmund), revealing(dead)]) fails e
       and e.message.contains("marked as impossible")
-    post_chapter(eve, id, [revealing(edmund), calling_off(dead)])
+    post_chapter(eve, id, [revealing(edmund), contradicting(dead)])
     expect points(ann, id) == 1_100
   })
 }
@@ -76,7 +76,7 @@ test "a question is settled once, in one way, with one of its own answers" {
     twice = posting(eve, id, [revealing(cook)])
     eve.send(twice)
     expect eve.send(twice) fails e and e.message.contains("Another chapter has just been posted")
-    expect post_chapter(eve, id, [each(revealing(vicar), calling_off(cook))]) fails e
+    expect post_chapter(eve, id, [each(revealing(vicar), contradicting(cook))]) fails e
       and e.kind is :invalid
   })
 }

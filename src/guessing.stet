@@ -104,7 +104,7 @@ fn check_is_open(serial: Serial, pick: Pick, now: Moment) {
   if not serial.plot.has(pick) { fail calls.not_found("There's no such answer.") }
   match serial.plot.outcome(pick.question) {
     :settled(_) => fail calls.invalid("That question has been settled, so nothing was spent.")
-    :called_off | :never_answered =>
+    :contradicted | :never_answered =>
       fail calls.invalid("That question has been called off, so nothing was spent.")
     :open => {}
   }

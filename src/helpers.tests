@@ -251,8 +251,8 @@ pub fn revealing(pick: Pick) -> Verdict {
   Verdict { question: pick.question, outcome: :settled(pick.answer) }
 }
 
-pub fn calling_off(pick: Pick) -> Verdict {
-  Verdict { question: pick.question, outcome: :called_off }
+pub fn contradicting(pick: Pick) -> Verdict {
+  Verdict { question: pick.question, outcome: :contradicted }
 }
 
 pub fn never_answering(pick: Pick) -> Verdict {

@@ -51,7 +51,7 @@ fn Model.outcome(self, pick: Pick) -> Outcome {
 fn Model.endings(self) -> List<List<Pick>> {
   var endings: List<List<Pick>> = [[]]
   for question in @questions {
-    if question.outcome is :called_off { continue }
+    if question.outcome is :contradicted { continue }
     picks = question.picks().filter(
       it => question.outcome is :open | :never_answered or question.outcome == :settled(it.answer)
     )
@@ -99,7 +99,7 @@ fn payout_at(price: Int, stake: Int) -> Int {
 fn Model.is_right(self, guess: Made) -> Bool { @outcome(guess.pick) == :settled(guess.pick.answer) }
 
 fn Model.gain(self, guess: Made) -> Int {
-  if @outcome(guess.pick) is :called_off | :never_answered { return 0 }
+  if @outcome(guess.pick) is :contradicted | :never_answered { return 0 }
   if @is_right(guess) { guess.payout - guess.stake } else { -guess.stake }
 }
 
@@ -142,7 +142,7 @@ type Step =
   | guess(reader: Reader, choice: u8, size: u8)
   | guess_twice(reader: Reader, first: u8, second: u8)
   | settle(choice: u8)
-  | call_off(choice: u8)
+  | contradict(choice: u8)
   | never_answer(choice: u8)
   | clear(choice: u8)
   | bring_back(choice: u8)
@@ -153,7 +153,7 @@ type Step =
   | play_elsewhere(reader: Reader, choice: u8)
   | crash
 
-type Fate = settled | called_off | never_answered
+type Fate = settled | contradicted | never_answered
 
 type Steps = List<Step> where it.size <= 12
 
@@ -173,7 +173,7 @@ fn Game.take_step(edit self, step: Step) {
       for i, pick in picks { @guess(reader, pick, seen[i], 100) }
     }
     :settle(choice) => @decide(@model.pick(choice), :settled(@model.pick(choice).answer))
-    :call_off(choice) => @decide(@model.pick(choice), :called_off)
+    :contradict(choice) => @decide(@model.pick(choice), :contradicted)
     :never_answer(choice) => @decide(@model.pick(choice), :never_answered)
     :clear(choice) => @clear(@model.pick(choice))
     :bring_back(choice) => {
@@ -314,7 +314,7 @@ fn Game.link_and_decide(edit self, first: Pick, second: Pick, fate: Fate) {
   rival = Pick { ..second, answer: if second.answer == 1 { 2 } else { 1 } }
   @decide(second, match fate {
     :settled => :settled(rival.answer)
-    :called_off => :called_off
+    :contradicted => :contradicted
     :never_answered => :never_answered
   })
 
@@ -338,7 +338,7 @@ fn Game.expect_agreement(self) {
   // A price is rounded up to a millionth, unless that would make it certain.
   charts = @editor.send(Server.trends.list(@id))
   for question in @model.questions {
-    if question.outcome is :called_off { continue }
+    if question.outcome is :contradicted { continue }
     prices = question.picks().map(pick => price_of(@editor, @id, pick))
     for i, pick in question.picks() {
       over = F64(prices[i]) - @model.chance(pick) * 1e6
@@ -418,7 +418,7 @@ test "the server agrees with the model through a whole serial" with scenarios, t
     :crash,
     :guess(:ann, 6, 255),
     :guess(:cy, 5, 200),
-    :call_off(3),
+    :contradict(3),
     :guess(:bo, 8, 10),
     :settle(5),
     :settle(8),
@@ -476,7 +476,7 @@ test "the server agrees with the model as suspects come and go" with scenarios, 
     :clear(0),
     :settle(3),
     :clear(8),
-    :call_off(8),
+    :contradict(8),
   ])
 }
 
@@ -484,6 +484,6 @@ test "the server agrees with the model as suspects come and go" with scenarios, 
 test "the server agrees with the model when a chapter comes before a drafted link"
     with scenarios, test_tabs {
   set_time_limit(2m)
-  fate = each(Fate.settled, :called_off, :never_answered)
+  fate = each(Fate.settled, :contradicted, :never_answered)
   play_out([:guess(:ann, 0, 50), :link_and_decide(0, 5, fate), :link_and_decide(0, 4, fate)])
 }

@@ -1,8 +1,8 @@
 import test_tabs { css }
 import server/scenarios { TestClient }
 import ./helpers {
-  alive, back, calling_off, cook, edmund, joined, post_chapter, published_serial, revealing, vicar,
-  wedding,
+  alive, back, contradicting, cook, edmund, joined, post_chapter, published_serial, revealing,
+  vicar, wedding,
 }
 import ./main { play }
 
@@ -19,7 +19,7 @@ fn after_a_chapter() -> (TestClient, Text) {
   back(joined("bo"), id, vicar, 40)
   back(joined("di"), id, alive, 10)
   back(ann, id, alive, 20)
-  post_chapter(eve, id, [revealing(edmund), calling_off(wedding)])
+  post_chapter(eve, id, [revealing(edmund), contradicting(wedding)])
   (ann, id)
 }
 

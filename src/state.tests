@@ -87,7 +87,7 @@ test "what's published or settled is never changed" {
   expect broken_by_editing(it => it.plot.questions.push(plot_of([2, 2, 2, 2]).questions[3])) == ""
   expect broken_by_editing(it => it.plot.questions[0].wording.text = "Why?") == rule
   expect broken_by_editing(
-    it => it.plot.questions[2].outcome = each(:open, :settled(2), :called_off, :never_answered)
+    it => it.plot.questions[2].outcome = each(:open, :settled(2), :contradicted, :never_answered)
   ) == rule
   expect broken_by_editing(it => it.plot.questions[2].cleared.push(2)) == rule
   expect broken_by_editing(it => it.plot.questions[0].wording.answers[1].text = "Nobody") == rule
@@ -173,7 +173,7 @@ test "no new link mentions a question that's never answered" {
 
 test "a link holds when it's published" {
   expect broken_by_linking_to(each(Outcome.open, :settled(2))) == ""
-  expect broken_by_linking_to(:called_off) == "a link holds when it's published"
+  expect broken_by_linking_to(:contradicted) == "a link holds when it's published"
 }
 
 test "no new answer differs from another only in case or spacing" {
@@ -251,7 +251,7 @@ test "only a reader guesses, in their own name, on an open question" {
 
 test "no guess is taken on a question that's called off, or on an answer that it doesn't have" {
   var serial = letter()
-  serial.plot.questions[1].outcome = each(:called_off, :never_answered)
+  serial.plot.questions[1].outcome = each(:contradicted, :never_answered)
   chosen = each(pick(2, 1), pick(1, 3))
   expect broken_by("bo", :reader, serial: serial, db => guess(edit db, "bo", chosen, 10))
     == "a guess is only taken on an open question"

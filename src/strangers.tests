@@ -7,7 +7,7 @@ import ../share/plot { AnswerText, Pick }
 import ./drafting
 import ./guessing
 import ./helpers {
-  alive, back, backing, bring_back, calling_off, chances, clear, cook, dead, draft_answer, joined,
+  alive, back, backing, bring_back, contradicting, chances, clear, cook, dead, draft_answer, joined,
   julian, never_answering, points, post_chapter, price_of, publish_answer, publish_draft,
   published_serial, published_with, publishing_draft, remove_drafted_answer, revealing, survived,
   unmasked, warnings, worded,
@@ -136,7 +136,7 @@ test "it holds up the draft if its question closes first" {
   play(() => {
     (eve, id) = published_serial()
     _ = draft_answer(eve, id, 1, "Niece")
-    post_chapter(eve, id, [each(revealing(cook), calling_off(cook), never_answering(cook))])
+    post_chapter(eve, id, [each(revealing(cook), contradicting(cook), never_answering(cook))])
     eve.send(Server.drafting.add_question(id, worded("Why?", ["Love", "Money"])))
     expect publish_draft(eve, id) fails e and e.message.ends_with("Remove “Niece” from the draft.")
     remove_drafted_answer(eve, id)

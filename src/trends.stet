@@ -36,9 +36,9 @@ export query list(user: User, db: State, id: Text) -> List<Trend> {
     .map(question => trend_of(db, id, serial, question))
 }
 
-// A question whose links were lifted has no prices.
+// A contradicted question has no prices.
 spec fn ends_at(trend: Trend, odds: Odds) -> Bool {
-  trend.question.outcome is :called_off
+  trend.question.outcome is :contradicted
     or (trend.readings.last() is some(last) and state.are_prices(last.prices, trend.question, odds))
 }
 

@@ -111,7 +111,7 @@ view VerdictField(question: Question, possible: List<Pick>, outcome: Outcome, on
       }
       <optgroup label="Call it off, and refund the stakes">
         <option value="never">"The story never answers it"</option>
-        <option value="off">"The story broke a link, or gave another answer"</option>
+        <option value="contradicted">"The story broke a link, or gave another answer"</option>
       </optgroup>
     </select>
   </label>
@@ -147,7 +147,7 @@ fn still_offered(plot: Plot, ticked: Clearings) -> Clearings {
 fn option_for(outcome: Outcome) -> Text {
   match outcome {
     :open => "open"
-    :called_off => "off"
+    :contradicted => "contradicted"
     :never_answered => "never"
     :settled(answer) => "{answer}"
   }
@@ -156,7 +156,7 @@ fn option_for(outcome: Outcome) -> Text {
 fn outcome_for(option: Str) -> Outcome {
   if option.to_int() is some(answer) { return :settled(answer) }
   match option {
-    "off" => :called_off
+    "contradicted" => :contradicted
     "never" => :never_answered
     else => :open
   }
@@ -191,7 +191,8 @@ fn verdict_summary(plot: Plot, verdicts: [Verdict]) -> Text {
     match verdict.outcome {
       :settled(answer) => "{asked} {plot.answer_text(Pick { question: verdict.question, answer })}."
       :never_answered => "{asked} Called off as never answered, so its links still hold."
-      else => "{asked} Called off, as the story broke a link or gave another answer."
+      :contradicted => "{asked} Called off, as the story broke a link or gave another answer."
+      :open => panic("a verdict closes its question")
     }
   })
 

@@ -67,7 +67,7 @@ view Revelation(plot: Plot, question: Question, winners: List<Winner>) {
         <p>
           "The story never answers it. Its {what_binds(question)} were kept, and every stake was given back."
         </p>
-      } else {
+      } else if question.outcome is :contradicted {
         <p>
           "The story broke one of its links, or gave an answer that wasn't offered. Its {what_binds(question)} were lifted, and every stake was given back."
         </p>

@@ -36,7 +36,7 @@ view TrendCard(trend: Trend, figures: Figures) {
       match @question.outcome {
         :open => {}
         :settled(_) => <span class="badge">"Settled"</span>
-        :called_off | :never_answered => <span class="badge">"Called off"</span>
+        :contradicted | :never_answered => <span class="badge">"Called off"</span>
       }
     </header>
     <Chart trend={trend}/>
