@@ -48,6 +48,8 @@ pub type Outcome =
 // The old name has to stay here, since saved serials have it.
 pub Outcome is Bytes, Json { contradicted as "called_off" }
 
+pub fn Outcome.is_called_off(self) -> Bool { self is :contradicted | :never_answered }
+
 // Whether an ending may give the question any of its answers.
 pub fn Outcome.is_undecided(self) -> Bool { self is :open | :never_answered }
 

@@ -220,10 +220,7 @@ pub fn draft_problem(published: Plot, draft: Additions) -> Text? {
     == (not draft.is_empty()
       and (if draft.new_answer is some(new) { can_be_added(published, new) })
       and have_no_twins(draft.questions)
-      and (every link in draft.links {
-        every pick in link.picks { published.outcome(pick.question) is not :never_answered }
-      })
-      and (every link in draft.links { not joined.has_lifted(link) })
+      and avoid_called_off(joined, draft.links)
       and (any ending: Ending { is_possible(joined, ending) })
       and every pick: Pick {
         if can_be_right(published, pick) or draft.offers(pick) { can_be_right(joined, pick) }
@@ -240,18 +237,8 @@ pub fn draft_problem(published: Plot, draft: Additions) -> Text? {
     return "“{twinned.wording.text}” has the same answer twice. Reword or remove one of them."
   }
 
-  // A link may have been drafted while its question was still open.
-  linked = draft.links.flat_map(link => link.picks)
-  if linked.first_where(pick => published.outcome(pick.question) is :never_answered) is some(late) {
-    return "The story never answers “{published.question_text(late)}”, so no new link can mention it. Remove any that do."
-  }
-
   whole = combined(published, draft)
-  if linked.first_where(pick => whole.outcome(pick.question) is :contradicted) is some(late) {
-    return "“{whole.question_text(late)}” has been called off, so no new link can mention it. Remove any that do."
-  }
-
-  prove every link in draft.links { not whole.has_lifted(link) }
+  if called_off_problem(whole, draft.links) is some(problem) { return problem }
   if not can_end(whole) {
     return "These links leave no possible ending. Remove one of them."
   }
@@ -266,6 +253,28 @@ pub fn draft_problem(published: Plot, draft: Additions) -> Text? {
   }
 
   none
+}
+
+pub spec fn avoid_called_off(plot: Plot, links: [Link]) -> Bool {
+  every link in links {
+    every pick in link.picks { plot.outcome(pick.question) is :open | :settled(_) }
+  }
+}
+
+// No new link may mention a question that's been called off, for either reason. One may have been
+// drafted while its question was still open.
+fn called_off_problem(plot: Plot, links: [Link]) -> Text? {
+  claim (result is none) == avoid_called_off(plot, links)
+
+  barred =
+    links.flat_map(link => link.picks).filter(pick => plot.outcome(pick.question).is_called_off())
+  first = try barred.first()
+  advice = "so no new link can mention it. Remove any that do."
+  if barred.first_where(pick => plot.outcome(pick.question) is :never_answered) is some(pick) {
+    return "The story never answers “{plot.question_text(pick)}”, {advice}"
+  }
+
+  "“{plot.question_text(first)}” has been called off, {advice}"
 }
 
 // `later` is the plot as published.

@@ -145,13 +145,15 @@ export mutation publish(
       }
   }
 
-  // Each of its links holds, and none of its answers is a twin.
+  // None of its links mentions a called-off question, and none of its answers is a twin.
   claim if succeeds {
     (old db).serials.row(id) is some(was)
       and db.serials.row(id) is some(now)
       and (if was.plot.gains_no_twin(now.plot) returns has_none { has_none })
       and every i in was.plot.links.size..now.plot.links.size {
-        not now.plot.has_lifted(now.plot.links[i])
+        every pick in now.plot.links[i].picks {
+          now.plot.outcome(pick.question) is :open | :settled(_)
+        }
       }
   }
 
@@ -191,7 +193,10 @@ export mutation publish(
   }
 
   proof publishing.adds_no_twin(serial.plot, drafted.plot, later)
-  prove every i in serial.plot.links.size..later.links.size { not later.has_lifted(later.links[i]) }
+  prove every i in serial.plot.links.size..later.links.size {
+    every pick in later.links[i].picks { later.outcome(pick.question) is :open | :settled(_) }
+  }
+
   spec was_saved = serial
   serial.plot = later
   spec now_saved = serial

@@ -129,26 +129,18 @@ fn keep_plot_rules(before: State, after: State, edit tx: saved_state.Tx) {
     tx.keeps_rule("a chapter publishes no question, answer or link", chapters_only_settle)
   proved require kept_chapters
 
-  // Such a link could tie two strands that no longer count toward the limit on combinations.
-  leaves_unanswered = all_edits(before, after, (was, now) => {
+  // A link to a contradicted question would be lifted at once, with no warning. One to a question
+  // that's never answered could tie two strands that no longer count toward the limit on
+  // combinations.
+  links_avoid_called_off = all_edits(before, after, (was, now) => {
     every i in was.plot.links.size..now.plot.links.size {
-      now.plot.links[i].picks.all(pick => was.plot.outcome(pick.question) is not :never_answered)
+      now.plot.links[i].picks.all(pick => now.plot.outcome(pick.question) is :open | :settled(_))
     }
   })
 
-  kept_unanswered =
-    tx.keeps_rule("no new link mentions a question that's never answered", leaves_unanswered)
-  proved require kept_unanswered
-
-  // Only a chapter warns of the links that it lifts, and it knows nothing of drafted ones.
-  links_hold = all_edits(before, after, (was, now) => {
-    every i in was.plot.links.size..now.plot.links.size {
-      not now.plot.has_lifted(now.plot.links[i])
-    }
-  })
-
-  kept_links = tx.keeps_rule("a link holds when it's published", links_hold)
-  proved require kept_links
+  kept_links_avoid_called_off =
+    tx.keeps_rule("no new link mentions a question that's been called off", links_avoid_called_off)
+  proved require kept_links_avoid_called_off
 
   has_no_twins = all_edits(before, after, (was, now) => was.plot.gains_no_twin(now.plot))
   kept_twins_out =

@@ -166,14 +166,10 @@ fn broken_by_linking_to(outcome: Outcome) -> Text {
   })
 }
 
-test "no new link mentions a question that's never answered" {
-  expect broken_by_linking_to(:never_answered)
-    == "no new link mentions a question that's never answered"
-}
-
-test "a link holds when it's published" {
+test "no new link mentions a question that's been called off" {
   expect broken_by_linking_to(each(Outcome.open, :settled(2))) == ""
-  expect broken_by_linking_to(:contradicted) == "a link holds when it's published"
+  expect broken_by_linking_to(each(Outcome.contradicted, :never_answered))
+    == "no new link mentions a question that's been called off"
 }
 
 test "no new answer differs from another only in case or spacing" {
