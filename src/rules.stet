@@ -18,7 +18,9 @@ pub State is saved_state.Stored {
     proved require kept_names
 
     keep_editor_rules(before, after, edit tx)
-    keep_plot_rules(before, after, edit tx)
+    keep_story_rules(before, after, edit tx)
+    keep_chapter_rules(before, after, edit tx)
+    keep_publishing_rules(before, after, edit tx)
     keep_player_rules(before, after, edit tx)
     keep_betting_rules(before, after, edit tx)
 
@@ -86,7 +88,8 @@ fn keep_editor_rules(before: State, after: State, edit tx: saved_state.Tx) {
   proved require kept_closing
 }
 
-fn keep_plot_rules(before: State, after: State, edit tx: saved_state.Tx) {
+// These hold whether a change is a chapter, publishes a draft or does anything else.
+fn keep_story_rules(before: State, after: State, edit tx: saved_state.Tx) {
   played_ones_stay = after.serials.all_changes(before.serials, (id, _, now) => {
     now is not none or not after.has_guesses(id)
   })
@@ -105,18 +108,31 @@ fn keep_plot_rules(before: State, after: State, edit tx: saved_state.Tx) {
     after.serials.all_new_values(before.serials, serial => serial.plot, plot => can_end(plot))
   kept_ending = tx.keeps_rule("some ending is always possible", has_ending)
   proved require kept_ending
+}
 
-  spares_answers = all_edits(before, after, (was, now) => {
-    now.plot == was.plot
-      or now.chapters.size > was.chapters.size
-      or publishing.lost_answers(was.plot, now.plot).is_empty()
+// Whether the change is made by an editor of this serial, which it may have started or deleted.
+fn is_editor(before: State, after: State, serial_id: Str, tx: saved_state.Tx) -> Bool {
+  serial = after.serials.get(serial_id) else before.serials.get(serial_id) else return false
+  serial.is_edited_by(tx.user_id, tx.role)
+}
+
+// Whether `rule` is true of each serial that was edited, as it was and as it is now.
+fn all_edits(before: State, after: State, rule: fn(Serial, Serial) -> Bool) -> Bool {
+  after.serials.all_changes(before.serials, (_, was, now) => {
+    (some(previous), some(serial)) = (was, now) else return true
+    rule(previous, serial)
   })
+}
 
-  kept_answers = tx.keeps_rule("only a chapter rules out an answer", spares_answers)
-  proved require kept_answers
+fn begins_with<T: Equal>(list: [T], start: [T]) -> Bool {
+  start.size <= list.size and list[..start.size] == start
+}
 
-  // The rule above lets a chapter off, so this says all that one may do to the plot.
-  chapters_only_settle = all_edits(before, after, (was, now) => {
+// ## Chapters
+
+fn keep_chapter_rules(before: State, after: State, edit tx: saved_state.Tx) {
+  // A chapter may rule out answers, which publishing may not, so it mustn't publish as well.
+  chapters_add_nothing = all_edits(before, after, (was, now) => {
     now.chapters.size == was.chapters.size
       or (now.plot.questions.size == was.plot.questions.size
         and (every i, question in was.plot.questions {
@@ -125,71 +141,37 @@ fn keep_plot_rules(before: State, after: State, edit tx: saved_state.Tx) {
         and now.plot.links == was.plot.links)
   })
 
-  kept_chapters =
-    tx.keeps_rule("a chapter publishes no question, answer or link", chapters_only_settle)
-  proved require kept_chapters
+  kept_chapters_add_nothing =
+    tx.keeps_rule("a chapter publishes no question, answer or link", chapters_add_nothing)
+  proved require kept_chapters_add_nothing
 
-  // A link to a contradicted question would be lifted at once, with no warning. One to a question
-  // that's never answered could tie two strands that no longer count toward the limit on
-  // combinations.
-  links_avoid_called_off = all_edits(before, after, (was, now) => {
-    every i in was.plot.links.size..now.plot.links.size {
-      now.plot.links[i].picks.all(pick => now.plot.outcome(pick.question) is :open | :settled(_))
-    }
+  verdicts_named =
+    all_edits(before, after, (was, now) => { now.plot == was.plot or names_its_verdicts(was, now) })
+
+  kept_verdicts_named =
+    tx.keeps_rule("a question is only settled by a chapter that names it", verdicts_named)
+  proved require kept_verdicts_named
+
+  clearings_named = all_edits(before, after, (was, now) => {
+    now.plot == was.plot or names_its_clearings(was, now)
   })
 
-  kept_links_avoid_called_off =
-    tx.keeps_rule("no new link mentions a question that's been called off", links_avoid_called_off)
-  proved require kept_links_avoid_called_off
-
-  has_no_twins = all_edits(before, after, (was, now) => was.plot.gains_no_twin(now.plot))
-  kept_twins_out =
-    tx.keeps_rule("no new answer differs from another only in case or spacing", has_no_twins)
-  proved require kept_twins_out
-
-  are_announced = all_edits(before, after, (was, now) => {
-    now.plot == was.plot or names_what_it_settles(was, now)
-  })
-
-  kept_announced =
-    tx.keeps_rule("a question is only settled by a chapter that names it", are_announced)
-  proved require kept_announced
-
-  are_explained = all_edits(before, after, (was, now) => {
-    now.plot == was.plot or names_what_it_clears(was, now)
-  })
-
-  kept_explained = tx.keeps_rule(
+  kept_clearings_named = tx.keeps_rule(
     "an answer is only cleared or brought back by a chapter that names it",
-    are_explained,
+    clearings_named,
   )
-  proved require kept_explained
-
-  // This is only checked, since the prover can't follow a logarithm.
-  are_even = after.serials.all_changes(before.serials, (id, was, now) => {
-    (some(previous), some(serial)) = (was, now) else return true
-    opens_evenly(after, id, previous.plot, serial)
-  })
-
-  tx.guard_rule("a new answer opens at an even share, and no other gets a head start", are_even)
+  proved require kept_clearings_named
 }
 
-// This goes by the prices, and not by how the head start was worked out.
-fn opens_evenly(after: State, serial_id: Str, was: Plot, now: Serial) -> Bool {
-  added =
-    now.plot.picks().filter(pick => was.question(pick.question) is not none and not was.has(pick))
-  if now.plot.late_answers.map(it => it.pick) != was.late_answers.map(it => it.pick) + added {
-    return false
+fn names_its_verdicts(was: Serial, now: Serial) -> Bool {
+  every i in 0..min(was.plot.questions.size, now.plot.questions.size) {
+    now.plot.questions[i].outcome == was.plot.questions[i].outcome
+      or (now.chapters.size > was.chapters.size
+        and now.chapters[now.chapters.size - 1].decided.has(was.plot.questions[i].id))
   }
-
-  added.all(new => {
-    odds = after.odds(serial_id, now)
-    possible = now.plot.picks().count(it => it.question == new.question and odds.price(it) > 0)
-    odds.price(new) > 0 and (odds.price(new) * possible - 1_000_000).abs() <= 1_000 * possible
-  })
 }
 
-fn names_what_it_clears(was: Serial, now: Serial) -> Bool {
+fn names_its_clearings(was: Serial, now: Serial) -> Bool {
   every i in 0..min(was.plot.questions.size, now.plot.questions.size) {
     now.plot.questions[i].cleared == was.plot.questions[i].cleared
       or (now.chapters.size > was.chapters.size
@@ -210,30 +192,62 @@ fn are_named(was: Question, now: Question, named: Clearings) -> Bool {
     )
 }
 
-fn names_what_it_settles(was: Serial, now: Serial) -> Bool {
-  every i in 0..min(was.plot.questions.size, now.plot.questions.size) {
-    now.plot.questions[i].outcome == was.plot.questions[i].outcome
-      or (now.chapters.size > was.chapters.size
-        and now.chapters[now.chapters.size - 1].decided.has(was.plot.questions[i].id))
-  }
-}
+// ## Publishing
 
-// Whether the change is made by an editor of this serial, which it may have started or deleted.
-fn is_editor(before: State, after: State, serial_id: Str, tx: saved_state.Tx) -> Bool {
-  serial = after.serials.get(serial_id) else before.serials.get(serial_id) else return false
-  serial.is_edited_by(tx.user_id, tx.role)
-}
-
-// Whether `rule` is true of each serial that was edited, as it was and as it is now.
-fn all_edits(before: State, after: State, rule: fn(Serial, Serial) -> Bool) -> Bool {
-  after.serials.all_changes(before.serials, (_, was, now) => {
-    (some(previous), some(serial)) = (was, now) else return true
-    rule(previous, serial)
+fn keep_publishing_rules(before: State, after: State, edit tx: saved_state.Tx) {
+  answers_still_possible = all_edits(before, after, (was, now) => {
+    now.plot == was.plot
+      or now.chapters.size > was.chapters.size
+      or publishing.lost_answers(was.plot, now.plot).is_empty()
   })
+
+  kept_answers_still_possible =
+    tx.keeps_rule("only a chapter rules out an answer", answers_still_possible)
+  proved require kept_answers_still_possible
+
+  // A link to a contradicted question would be lifted at once, with no warning. One to a question
+  // that's never answered could tie two strands that no longer count toward the limit on
+  // combinations.
+  links_avoid_called_off = all_edits(before, after, (was, now) => {
+    every i in was.plot.links.size..now.plot.links.size {
+      now.plot.links[i].picks.all(pick => now.plot.outcome(pick.question) is :open | :settled(_))
+    }
+  })
+
+  kept_links_avoid_called_off =
+    tx.keeps_rule("no new link mentions a question that's been called off", links_avoid_called_off)
+  proved require kept_links_avoid_called_off
+
+  no_new_twins = all_edits(before, after, (was, now) => was.plot.gains_no_twin(now.plot))
+  kept_no_new_twins =
+    tx.keeps_rule("no new answer differs from another only in case or spacing", no_new_twins)
+  proved require kept_no_new_twins
+
+  // This is only checked, since the prover can't follow a logarithm.
+  new_answers_even = after.serials.all_changes(before.serials, (id, was, now) => {
+    (some(previous), some(serial)) = (was, now) else return true
+    opens_evenly(after, id, previous.plot, serial)
+  })
+
+  tx.guard_rule(
+    "a new answer opens at an even share, and no other gets a head start",
+    new_answers_even,
+  )
 }
 
-fn begins_with<T: Equal>(list: [T], start: [T]) -> Bool {
-  start.size <= list.size and list[..start.size] == start
+// This goes by the prices, and not by how the head start was worked out.
+fn opens_evenly(after: State, serial_id: Str, was: Plot, now: Serial) -> Bool {
+  added =
+    now.plot.picks().filter(pick => was.question(pick.question) is not none and not was.has(pick))
+  if now.plot.late_answers.map(it => it.pick) != was.late_answers.map(it => it.pick) + added {
+    return false
+  }
+
+  added.all(new => {
+    odds = after.odds(serial_id, now)
+    possible = now.plot.picks().count(it => it.question == new.question and odds.price(it) > 0)
+    odds.price(new) > 0 and (odds.price(new) * possible - 1_000_000).abs() <= 1_000 * possible
+  })
 }
 
 // ## Guesses
