@@ -1,4 +1,5 @@
-import ./odds { Odds, percent }
+import ./odds { Odds }
+import ./percentage { percent }
 import ./plot { Outcome, Sketch, pick, plot_of }
 
 fn clearing(plot: Plot, picks: List<Pick>) -> Plot {

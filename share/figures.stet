@@ -1,22 +1,11 @@
-// The whole percentages that the screens show for today's prices. Nothing is priced from them.
+// Gives every answer in a plot its figure, with rounding.stet to make them add up. Nothing is
+// priced from these.
 import ./endings { Ending }
-import ./odds { Odds, Price, Promised, as_read, certain, requires }
+import ./odds { Odds, Price, Promised, requires }
+import ./percentage { Figure, as_read, percent, point }
 import ./plot { Pick, Plot, Question }
-import ./rounding { Moved, Priced, PricedQuestion, Requirement, rounded }
+import ./rounding { Moved, Priced, PricedQuestion, Requirement }
 import ./strands { Group }
-
-// `is_moved` says that the price is rounded away from its nearest whole percent.
-pub data Figure { price: Price, is_moved: Bool = false }
-
-pub fn Figure.percent(self) -> Int { rounded(@price, @is_moved) }
-
-pub fn Figure.text(self) -> Text {
-  claim as_read(result) is some(shown) and (shown - @price).abs() < 10_000
-  claim (as_read(result) == 0) == (@price == 0)
-  claim (as_read(result) == certain) == (@price == certain)
-
-  odds.written(@price, @percent())
-}
 
 // One strand's answers, and which of them have moved.
 data Rounded { questions: Group, answers: List<Priced>, moved: Moved }
@@ -42,7 +31,7 @@ fn Rounded.new(plot: Plot, odds: Odds, group: Group) -> Rounded {
   claim every answer in result.answers {
     every other in result.answers {
       if odds.required_by(answer.pick).has(other.pick) and answer.price <= other.price {
-        answer.figure(result.moved) <= other.figure(result.moved)
+        answer.percent(result.moved) <= other.percent(result.moved)
       }
     }
   }
@@ -83,7 +72,7 @@ fn Figures.strand_for(self, pick: Pick) -> read Rounded? {
 pub fn Figures.of(self, pick: Pick) -> Figure {
   if @strand_for(pick) is some(strand)
       and strand.answers.first_where(it => it.pick == pick) is some(answer) {
-    return Figure { price: answer.price, is_moved: strand.moved.has(pick) }
+    return answer.figure(strand.moved)
   }
 
   Figure { price: 0 }
@@ -97,8 +86,8 @@ pub fn Figures.of_ending(self, ending: Ending, chance: Price) -> Figure {
     if chance <= @of(pick).price { result.percent() <= @of(pick).percent() }
   }
 
-  (answers, nearest) = (ending.map(pick => @of(pick)), odds.percent(chance))
-  is_moved = if nearest * rounding.point > chance {
+  (answers, nearest) = (ending.map(pick => @of(pick)), percent(chance))
+  is_moved = if nearest * point > chance {
     answers.any(it => it.percent() < nearest)
   } else {
     answers.any(it => it.price == chance) and answers.all(it => it.percent() > nearest)
@@ -114,6 +103,22 @@ spec fn is_shown_no_likelier(figure: Figure, other: Figure) -> Bool {
     and as_read(figure.text()) is some(chance)
     and as_read(other.text()) is some(limit)
     and chance <= limit
+}
+
+// That covers the charts' lines, which round each price by itself.
+pub proof fn never_likelier_than_what_it_requires(
+  plot: Plot,
+  promised: Promised,
+  answer: Pick,
+  required: Pick,
+) {
+  require requires(plot, answer, required)
+
+  spec prices = Odds(plot, promised)
+  claim prices.price(answer) <= prices.price(required)
+  claim percent(prices.price(answer)) <= percent(prices.price(required))
+
+  odds.prices_keep_order(plot, promised, answer, required)
 }
 
 // So `Figure.text` is within a point of the answer's own price, whichever answers have moved.
@@ -143,7 +148,7 @@ pub proof fn never_shown_above_what_it_requires(
   spec (less, more) = (figures.of(answer), figures.of(required))
   claim prices.price(answer) <= prices.price(required) and is_shown_no_likelier(less, more)
 
-  odds.never_likelier_than_what_it_requires(plot, promised, answer, required)
+  odds.prices_keep_order(plot, promised, answer, required)
   odds.requirements_are_found(plot, promised, answer, required)
   each_figure_has_its_price(plot, promised, answer)
   each_figure_has_its_price(plot, promised, required)

@@ -1,17 +1,11 @@
 import random
 import ./endings { possible_endings }
-import ./odds { Promised, certain }
+import ./odds { Promised }
 import ./plot { Sketch, pick, plot_of }
 
 fn texts(plot: Plot, promised: Promised = Map()) -> List<List<Text>> {
   figures = Figures(plot, Odds(plot, promised))
   plot.questions.map(question => question.picks().map(it => figures.of(it).text()))
-}
-
-test "a figure that's moved to 0 or 100 isn't written as impossible or certain" {
-  expect [0, 6_000, 4_000, 994_000, 996_000, certain].map(
-    price => Figure { price, is_moved: true }.text()
-  ) == ["0%", "<1%", "1%", ">99%", "99%", "100%"]
 }
 
 test "a settled question, a contradicted one and a plot with no ending have nothing to move" {

@@ -216,36 +216,7 @@ fn share(part: Int, whole: Int) -> Price {
   Int(min((i128(part) * certain + whole - 1) / whole, certain - 1))
 }
 
-// The nearest whole percent. An answer's figure may differ, and comes from figures.stet.
-pub fn percent(price: Price) -> Int { (price + 5_000) / 10_000 }
-
-// A price by itself, as in a record of what a guess cost.
-pub fn percent_text(price: Price) -> Text {
-  claim as_read(result) is some(shown) and (shown - price).abs() <= 5_000
-  claim (as_read(result) == 0) == (price == 0)
-  claim (as_read(result) == certain) == (price == certain)
-
-  written(price, percent(price))
-}
-
-// How a price is written, once it's been rounded to `whole` percent.
-pub fn written(price: Price, whole: Int) -> Text {
-  match whole {
-    0 if price > 0 => "<1%"
-    100 if price < certain => ">99%"
-    else => "{whole}%"
-  }
-}
-
 // ## What's proved
-
-// The chance that a reader takes a figure to mean, in millionths, or none if it isn't a percentage.
-pub spec fn as_read(figure: [u8]) -> Int? {
-  if figure == "<1%" { return 5_000 }
-  if figure == ">99%" { return 995_000 }
-  if not figure.ends_with("%") { return none }
-  (try parsed_int(figure[..figure.size - 1])) * 10_000
-}
 
 // One answer requires another if the story can't end with the first and without the second.
 pub spec fn requires(plot: Plot, answer: Pick, required: Pick) -> Bool {
@@ -254,23 +225,8 @@ pub spec fn requires(plot: Plot, answer: Pick, required: Pick) -> Bool {
   }
 }
 
-// That covers the charts' lines. figures.stet proves it of the figures.
-pub proof fn never_likelier_than_what_it_requires(
-  plot: Plot,
-  promised: Promised,
-  answer: Pick,
-  required: Pick,
-) {
-  require requires(plot, answer, required)
-
-  spec odds = Odds(plot, promised)
-  claim odds.price(answer) <= odds.price(required)
-  claim percent(odds.price(answer)) <= percent(odds.price(required))
-
-  proof prices_keep_order(plot, promised, answer, required)
-}
-
-proof fn prices_keep_order(plot: Plot, promised: Promised, answer: Pick, required: Pick) {
+// figures.stet proves the same of what's shown.
+pub proof fn prices_keep_order(plot: Plot, promised: Promised, answer: Pick, required: Pick) {
   require requires(plot, answer, required)
   claim Odds(plot, promised).price(answer) <= Odds(plot, promised).price(required)
 

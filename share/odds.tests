@@ -1,4 +1,5 @@
 import ./endings { possible_endings }
+import ./percentage { percent }
 import ./plot { Sketch, pick, plot_of }
 
 fn percents(plot: Plot, promised: Promised) -> List<List<Int>> {
@@ -52,14 +53,6 @@ test "no other price moves by a millionth when the story never answers a questio
       expect after.price(other) == before.price(other)
     }
   }
-}
-
-test "a long shot isn't written as 0%, or a near thing as 100%" {
-  odds = Odds(plot_of([2]), promising([(pick(1, 1), 1_000_000)]))
-  expect percent_text(odds.price(pick(1, 1))) == ">99%"
-  expect percent_text(odds.price(pick(1, 2))) == "<1%"
-  expect [0, 4_999, 5_000, 994_999, 995_000, certain].map(price => percent_text(price))
-    == ["0%", "<1%", "1%", "99%", ">99%", "100%"]
 }
 
 test "the prices match a plain calculation over every ending" (amounts: [u8; 7]) {

@@ -2,11 +2,9 @@
 //
 // The questions of a strand can't be rounded one at a time. That could show an answer as likelier
 // than one that it requires, and two answers that require each other can only move together.
-import ./odds { Price, percent }
+import ./odds { Price }
+import ./percentage { Figure, point }
 import ./plot { Pick }
-
-// A percentage point, in a price's millionths.
-pub const point = 10_000
 
 pub data Priced { pick: Pick, price: Price }
 pub data PricedQuestion { answers: List<Priced>, is_open: Bool }
@@ -17,22 +15,18 @@ pub data Requirement { answer: Priced, required: Priced }
 // The answers that are rounded away from their nearest whole percent.
 pub type Moved = List<Pick>
 
-// A price that's a whole percent stays as it is either way.
-pub fn rounded(price: Price, is_moved: Bool) -> Int {
-  claim (result * 10_000 - price).abs() < 10_000
-
-  (down, up) = (price / point, (price + point - 1) / point)
-  if not is_moved { percent(price) } else if percent(price) == down { up } else { down }
+pub fn Priced.figure(self, moved: [Pick]) -> Figure {
+  Figure { price: @price, is_moved: moved.has(@pick) }
 }
 
-pub fn Priced.figure(self, moved: [Pick]) -> Int { rounded(@price, moved.has(@pick)) }
+pub fn Priced.percent(self, moved: [Pick]) -> Int { @figure(moved).percent() }
 
 pub fn Requirement.is_broken(self, moved: [Pick]) -> Bool {
-  @answer.figure(moved) > @required.figure(moved)
+  @answer.percent(moved) > @required.percent(moved)
 }
 
 fn PricedQuestion.adds_up(self, moved: [Pick]) -> Bool {
-  @answers.sum(answer => answer.figure(moved)) == 100
+  @answers.sum(answer => answer.percent(moved)) == 100
 }
 
 // The rounding with the least of these is the best, and the first field counts most. Each is added
@@ -53,8 +47,8 @@ fn faults(questions: [PricedQuestion], moved: [Pick]) -> Faults {
     open_not_adding_up: questions.count(it => it.is_open and not it.adds_up(moved)),
     others_not_adding_up: questions.count(it => not it.is_open and not it.adds_up(moved)),
     moves: moved.size,
-    distance_from_prices: answers.sum(it => (it.figure(moved) * point - it.price).abs()),
-    figures_negated: answers.map(it => -it.figure(moved)),
+    distance_from_prices: answers.sum(it => (it.percent(moved) * point - it.price).abs()),
+    figures_negated: answers.map(it => -it.percent(moved)),
   }
 }
 
@@ -81,7 +75,7 @@ data Pin { pick: Pick, is_moved: Bool }
 pub fn best_moves(questions: [PricedQuestion], requirements: [Requirement]) -> Moved {
   claim every it in requirements {
     if it.answer.price <= it.required.price {
-      it.answer.figure(result) <= it.required.figure(result)
+      it.answer.percent(result) <= it.required.percent(result)
     }
   }
 

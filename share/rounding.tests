@@ -17,7 +17,7 @@ fn figures(questions: [PricedQuestion], needs: [(Pick, Pick)] = []) -> List<List
     required: questions[required.question - 1].answers[required.answer - 1],
   }))
 
-  questions.map(question => question.answers.map(answer => answer.figure(moved)))
+  questions.map(question => question.answers.map(answer => answer.percent(moved)))
 }
 
 fn alone(prices: List<Price>) -> List<Int> { figures(priced([prices]))[0] }

@@ -1,5 +1,5 @@
 // An answer with its chance, as a figure and as a bar behind it.
-import ../../share/figures { Figure }
+import ../../share/percentage { Figure }
 
 pub view ChanceBar(text: Str, figure: Figure, children: view()) {
   <span class="chance-bar" class.out={figure.price == 0}>

@@ -3,7 +3,8 @@ import fields
 import locale
 import extra/data_table
 import ../../share/bets { Fate }
-import ../../share/odds { Price, percent_text }
+import ../../share/odds { Price }
+import ../../share/percentage { percent_text }
 import ../../share/plot { Pick, Plot }
 import ../../share/strands { possible_answers }
 import ../../src/guessing { Placed }

@@ -1,6 +1,7 @@
 // How a guess would move the odds on the other questions.
-import ../../share/figures { Figure, Figures }
+import ../../share/figures { Figures }
 import ../../share/odds { Odds, Promised }
+import ../../share/percentage { Figure }
 import ../../share/plot { Pick, Plot }
 import ./plot_views { PickText }
 

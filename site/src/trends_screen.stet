@@ -1,6 +1,7 @@
 // A chart for each question, of how its odds have moved.
 import ../../share/figures { Figures }
-import ../../share/odds { Odds, percent }
+import ../../share/odds { Odds }
+import ../../share/percentage { percent }
 import ../../src/guessing
 import ../../src/serials
 import ../../src/trends { Reading, Trend }
