@@ -172,19 +172,19 @@ proof fn a_strand_keeps_order(plot: Plot, prices: Odds, answer: Pick, required: 
   }
 }
 
-pub proof fn the_favorite_is_never_shown_above_its_answers(
+pub proof fn the_likeliest_ending_is_never_shown_above_its_answers(
   plot: Plot,
   promised: Promised,
   answer: Pick,
 ) {
   spec prices = Odds(plot, promised)
   spec figures = Figures(plot, prices)
-  claim if prices.favorite() is some((ending, chance)) and ending.has(answer) {
+  claim if prices.likeliest_ending() is some((ending, chance)) and ending.has(answer) {
     chance <= prices.price(answer)
       and is_shown_no_likelier(figures.of_ending(ending, chance), figures.of(answer))
   }
 
-  if prices.favorite() is some((ending, chance)) and ending.has(answer) {
+  if prices.likeliest_ending() is some((ending, chance)) and ending.has(answer) {
     each_figure_has_its_price(plot, promised, answer)
     words_keep_order(figures.of_ending(ending, chance), figures.of(answer))
   }

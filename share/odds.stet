@@ -80,7 +80,7 @@ fn Market.new(strand: Strand, promised: Promised) -> Market {
 
 fn cost(ending: Ending, promised: Promised) -> Int { ending.sum(pick => promised.get(pick) else 0) }
 
-// Weights are measured down from the favorite's, so they can't overflow.
+// Weights are measured down from the likeliest ending's, so they can't overflow.
 fn weigh(points_behind: Int) -> Weight {
   (F64(heaviest) * (-F64(points_behind) / points_to_double).exp2()).to_int_clamped(1, heaviest)
 }
@@ -128,14 +128,15 @@ pub fn even_head_start(plot: Plot, promised: Promised, pick: Pick) -> Int {
   rivals = Set.of(others.flat_map(ending => ending.filter(it => it.question == pick.question))).size
   backing = with_head_starts(promised, plot.late_answers)
 
-  // Each side is weighed from its own favorite, or one that's far behind would be lost in rounding.
+  // Each side is weighed from its own likeliest ending, or one that's far behind would be lost in
+  // rounding.
   (own_most, own_weight) = weighed_alone(own, backing)
   (most, weight) = weighed_alone(others, backing)
   rest = points_to_double * (F64(weight) / F64(own_weight * rivals)).log2()
   most - own_most + (rest.round().to_int() else panic("every ending weighs something"))
 }
 
-// What's promised on the favorite of these endings, and their weight as measured from it.
+// What's promised on the likeliest of these endings, and their weight as measured from it.
 fn weighed_alone(endings: [Ending], promised: Promised) -> (Int, Int) {
   costs = endings.map(ending => cost(ending, promised))
   most = costs.max() else panic("there are some endings")
@@ -181,7 +182,7 @@ fn Market.required_by(self, pick: Pick) -> List<Pick> {
 
 fn Odds.is_in_play(self, market: Market) -> Bool { market.questions.any(id => @open.has(id)) }
 
-// This and the favorite leave out a strand once it has no open question.
+// This and `likeliest_ending` leave out a strand once it has no open question.
 pub fn Odds.ending_count(self) -> Int {
   var count = 1
   for market in @markets {
@@ -192,7 +193,7 @@ pub fn Odds.ending_count(self) -> Int {
 }
 
 // The likeliest ending and its chance, or none if there's a tie.
-pub fn Odds.favorite(self) -> (Ending, Price)? {
+pub fn Odds.likeliest_ending(self) -> (Ending, Price)? {
   // An ending requires each of its answers.
   claim if result is some((ending, chance)) {
     every pick in ending { chance <= @price(pick) }
@@ -203,7 +204,7 @@ pub fn Odds.favorite(self) -> (Ending, Price)? {
     invariant every pick in picks { chance <= @price(pick) }
 
     if not @is_in_play(market) { continue }
-    (best, price) = try market.favorite()
+    (best, price) = try market.likeliest_ending()
     picks.extend(best.filter(pick => market.questions.has(pick.question)))
     chance = chance_of_both(chance, price)
   }
@@ -218,7 +219,7 @@ fn chance_of_both(one: Price, other: Price) -> Price {
   (one * other + certain - 1) / certain
 }
 
-fn Market.favorite(self) -> (Ending, Price)? {
+fn Market.likeliest_ending(self) -> (Ending, Price)? {
   claim if result is some((ending, chance)) {
     every pick in ending { chance <= @price(pick) }
   }

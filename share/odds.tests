@@ -98,17 +98,17 @@ test "pricing each strand by itself matches weighing the whole plot's endings" (
   }
 }
 
-test "the favorite and the count of endings span the strands that have an open question" {
+test "the likeliest ending and the count of endings span the strands that have an open question" {
   var plot = linked()
   promised = promising([(pick(1, 1), 500), (pick(3, 2), 1_000)])
   expect Odds(plot, promised).ending_count() == 6
-  expect Odds(plot, promised).favorite() is some((ending, 400_000))  // 50% of 80%
+  expect Odds(plot, promised).likeliest_ending() is some((ending, 400_000))  // 50% of 80%
     and ending.sorted_by(it => it.question) == [pick(1, 1), pick(2, 1), pick(3, 2)]
-  expect Odds(plot, promising([(pick(1, 1), 500)])).favorite() is none
+  expect Odds(plot, promising([(pick(1, 1), 500)])).likeliest_ending() is none
 
   for i in [1, 2] { plot.questions[i].outcome = :never_answered }
   expect Odds(plot, promised).ending_count() == 3
-  expect Odds(plot, promised).favorite() == some(([pick(1, 1), pick(2, 1)], 500_000))
+  expect Odds(plot, promised).likeliest_ending() == some(([pick(1, 1), pick(2, 1)], 500_000))
 }
 
 test "a guess on one strand doesn't move another's price by a millionth" (amount: u16) {

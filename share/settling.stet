@@ -28,7 +28,7 @@ pub fn after_chapter(plot: Plot, verdicts: [Verdict], clearings: Clearings) -> P
       }
   }
 
-  settled(with_clearings(plot, clearings), verdicts)
+  with_verdicts(with_clearings(plot, clearings), verdicts)
 }
 
 pub spec fn is_fair(plot: Plot, verdicts: [Verdict], clearings: Clearings) -> Bool {
@@ -45,7 +45,7 @@ pub fn chapter_problem(plot: Plot, verdicts: [Verdict], clearings: Clearings) ->
   verdict_problem(with_clearings(plot, clearings), verdicts)
 }
 
-pub fn settled(plot: Plot, verdicts: [Verdict]) -> Plot {
+fn with_verdicts(plot: Plot, verdicts: [Verdict]) -> Plot {
   claim plot.is_kept_by(result)
   claim result.links == plot.links and result.questions.size == plot.questions.size
 
@@ -75,14 +75,14 @@ fn decided(question: Question, verdicts: [Verdict]) -> Question {
 
 // Each verdict is on a different open question, and calls it off or gives it one of its own
 // answers. The story can still end after them.
-pub spec fn are_fair(plot: Plot, verdicts: [Verdict]) -> Bool {
+spec fn are_fair(plot: Plot, verdicts: [Verdict]) -> Bool {
   (every i in 0..verdicts.size {
     every j in 0..i { verdicts[i].question != verdicts[j].question }
   })
     and (every verdict in verdicts {
       any question in plot.questions { can_decide(verdict, question) }
     })
-    and any ending: Ending { is_possible(settled(plot, verdicts), ending) }
+    and any ending: Ending { is_possible(with_verdicts(plot, verdicts), ending) }
 }
 
 spec fn can_decide(verdict: Verdict, question: Question) -> Bool {
@@ -109,7 +109,7 @@ fn verdict_problem(plot: Plot, verdicts: [Verdict]) -> Text? {
     return "One of those questions isn't open, or doesn't have that answer."
   }
 
-  later = settled(plot, verdicts)
+  later = with_verdicts(plot, verdicts)
   if not can_end(later) { return why_no_ending(later) }
   none
 }
@@ -146,7 +146,7 @@ proof fn each_verdict_is_followed(plot: Plot, verdicts: [Verdict]) {
   require every verdict in verdicts { plot.question(verdict.question)?.outcome == Outcome.open }
   require verdicts.all_distinct(verdict => verdict.question)
   claim every verdict in verdicts {
-    settled(plot, verdicts).outcome(verdict.question) == verdict.outcome
+    with_verdicts(plot, verdicts).outcome(verdict.question) == verdict.outcome
   }
 }
 

@@ -161,7 +161,7 @@ test "the editor is shown a figure that a draft would change without moving its 
   })
 }
 
-test "the favorite is lowered or raised with its answer" {
+test "the likeliest ending is lowered or raised with its answer" {
   play(() => {
     // It goes to 34.69% beside three at 21.77%, or to 19.496% beside five at 16.1%.
     (size, stake, figure) = each((4, 100, "34%"), (6, 25, "20%"))

@@ -112,7 +112,7 @@ test "the board shows the odds and the links, and follows other readers' guesses
       and tab.is_visible("There's no clear favorite yet.")
     expect not tab.is_visible("Editor's desk")
 
-    // These pay 400 and 792, which makes the favorite 30.3% × 75%.
+    // These pay 400 and 792, which makes the likeliest ending 30.3% × 75%.
     back(bo, id, edmund, 100)
     back(bo, id, wedding, 500)
     expect becomes_true(

@@ -75,11 +75,11 @@ view LatestChapter(id: Text, chapter: Chapter) {
 }
 
 view Endings(plot: Plot, odds: Odds, figures: Figures) {
-  live favorite = odds.favorite()
+  live likeliest = odds.likeliest_ending()
 
   <section class="endings">
     <h2>{odds.ending_count().with_noun("possible ending", "possible endings")}</h2>
-    if @favorite is some((ending, price)) {
+    if @likeliest is some((ending, price)) {
       <p class="muted">"The likeliest ending, at {figures.of_ending(ending, price).text()}:"</p>
       <ul>
         for pick in ending.sorted_by(it => it.question) key pick.question {
