@@ -1,4 +1,5 @@
 // Clearing an answer, as with an alibi, and bringing one back. Its question stays open.
+// src/clearings.tests has the scenes.
 import ./plot { Pick, Plot, Question }
 
 // What one chapter does.
@@ -8,7 +9,7 @@ pub fn Clearings.picks(self) -> List<Pick> { @cleared + @brought_back }
 pub fn Clearings.is_empty(self) -> Bool { @cleared.is_empty() and @brought_back.is_empty() }
 
 pub fn with_clearings(plot: Plot, clearings: Clearings) -> Plot {
-  claim result.links == plot.links and result.late_answers == plot.late_answers
+  claim result.links == plot.links and result.new_answers == plot.new_answers
   claim result.questions.size == plot.questions.size
   claim every i, question in plot.questions {
     later = result.questions[i]

@@ -9,7 +9,7 @@
 part odds_proofs
 
 import ./endings { Ending, can_be_right, is_possible }
-import ./plot { LateAnswer, Pick, Plot, Question }
+import ./plot { PublishedNewAnswer, Pick, Plot, Question }
 import ./strands { Group, Strand, all_end, can_end, strands_of }
 
 // An answer's odds double for each 500 points that are promised to its backers.
@@ -52,15 +52,15 @@ pub fn Odds.new(plot: Plot, promised: Promised) -> Odds {
   }
 
   found = strands_of(plot)
-  backing = with_head_starts(promised, plot.late_answers)
+  backing = with_head_starts(promised, plot.new_answers)
   Odds {
     markets: if all_end(found) { found.map(strand => Market(strand, backing)) } else { [] },
     open: plot.open_questions().map(question => question.id),
   }
 }
 
-fn with_head_starts(take promised: Promised, late_answers: [LateAnswer]) -> Promised {
-  for late in late_answers { promised.get_or_insert(late.pick, 0) += late.head_start }
+fn with_head_starts(take promised: Promised, new_answers: [PublishedNewAnswer]) -> Promised {
+  for new in new_answers { promised.get_or_insert(new.pick, 0) += new.head_start }
   promised
 }
 
@@ -126,7 +126,7 @@ pub fn even_head_start(plot: Plot, promised: Promised, pick: Pick) -> Int {
   if own.is_empty() or others.is_empty() { return 0 }
 
   rivals = Set.of(others.flat_map(ending => ending.filter(it => it.question == pick.question))).size
-  backing = with_head_starts(promised, plot.late_answers)
+  backing = with_head_starts(promised, plot.new_answers)
 
   // Each side is weighed from its own likeliest ending, or one that's far behind would be lost in
   // rounding.

@@ -118,9 +118,9 @@ test "a guess on one strand doesn't move another's price by a millionth" (amount
 
 // ## Head starts
 
-fn evened(take plot: Plot, promised: Promised, late: Pick) -> Plot {
-  head_start = even_head_start(plot, promised, late)
-  plot.late_answers.push(LateAnswer { pick: late, head_start, chapter_count: 0 })
+fn evened(take plot: Plot, promised: Promised, new: Pick) -> Plot {
+  head_start = even_head_start(plot, promised, new)
+  plot.new_answers.push(PublishedNewAnswer { pick: new, head_start, chapter_count: 0 })
   plot
 }
 
@@ -134,7 +134,7 @@ test "a head start gives an even share, and later guesses move it like any other
 
 test "an answer that has most of the endings starts behind" {
   plot = evened(linked(), Map(), pick(1, 2))
-  expect plot.late_answers[0].head_start == -500
+  expect plot.new_answers[0].head_start == -500
   expect percents(plot, Map()) == [[50, 50], [75, 25], [50, 50]]
 }
 
@@ -145,9 +145,9 @@ test "the share is even to a fiftieth of a point, however much has been staked" 
   // Each answer in turn is the new one, so each also meets the head starts of those before it.
   var plot = sketch.plot()
   possible = strands.possible_answers(plot)
-  for late in possible {
-    plot = evened(plot, promised, late)
-    even = certain / possible.count(it => it.question == late.question)
-    expect (Odds(plot, promised).price(late) - even).abs() <= 200
+  for new in possible {
+    plot = evened(plot, promised, new)
+    even = certain / possible.count(it => it.question == new.question)
+    expect (Odds(plot, promised).price(new) - even).abs() <= 200
   }
 }

@@ -75,7 +75,7 @@ proof fn market_keeps_order(market: Market, answer: Pick, required: Pick) {
 }
 
 spec fn market_of(plot: Plot, promised: Promised, strand: Strand) -> Market {
-  Market(strand, with_head_starts(promised, plot.late_answers))
+  Market(strand, with_head_starts(promised, plot.new_answers))
 }
 
 proof fn priced_by_its_strand(plot: Plot, promised: Promised, strand: Strand, answer: Pick) {

@@ -46,7 +46,7 @@ pub type Outcome =
   | never_answered
 
 // The old name has to stay here, since saved serials have it.
-pub Outcome is Bytes, Json { contradicted as "called_off" }
+pub Outcome is Bytes<bytes.InStore>, Json { contradicted as "called_off" }
 
 pub fn Outcome.is_called_off(self) -> Bool { self is :contradicted | :never_answered }
 
@@ -67,15 +67,19 @@ pub data Pick { question: Int, answer: Int }
 // Answers that can't all be true.
 pub data Link { key id: Int, picks: List<Pick>, reason: Reason = "" }
 
-// An answer that was added to a published question, after `chapter_count` chapters. Its endings are
-// weighed as if `head_start` more points were promised on it, which may be fewer than none.
-pub data LateAnswer { pick: Pick, head_start: Int, chapter_count: Int }
+// What's kept of a `publishing.NewAnswer` once it's been published, after `chapter_count` chapters.
+// Its endings are weighed as if `head_start` more points were promised on it, which may be fewer
+// than none.
+pub data PublishedNewAnswer { pick: Pick, head_start: Int, chapter_count: Int }
 
 pub data Plot {
   questions: List<Question> = [],
   links: List<Link> = [],
-  late_answers: List<LateAnswer> = [],
+  new_answers: List<PublishedNewAnswer> = [],
 }
+
+// The old name has to stay here, since saved serials have it.
+pub Plot is Bytes<bytes.InStore>, Json { new_answers as "late_answers" }
 
 pub fn Question.pick(self, answer: Answer) -> Pick { Pick { question: @id, answer: answer.id } }
 pub fn Question.picks(self) -> List<Pick> { @wording.answers.map(answer => @pick(answer)) }
@@ -164,8 +168,8 @@ pub fn Plot.is_kept_by(self, later: Plot) -> Bool {
     and (every i in 0..@questions.size { @questions[i].is_kept_by(later.questions[i]) })
     and @links.size <= later.links.size
     and later.links[..@links.size] == @links
-    and @late_answers.size <= later.late_answers.size
-    and later.late_answers[..@late_answers.size] == @late_answers
+    and @new_answers.size <= later.new_answers.size
+    and later.new_answers[..@new_answers.size] == @new_answers
 }
 
 fn Question.is_kept_by(self, later: Question) -> Bool {
@@ -188,7 +192,7 @@ pub fn Plot.gains_no_twin(self, later: Plot) -> Bool {
 // Whether `later` is this plot, except that the story never answers some of its open questions.
 pub spec fn Plot.only_goes_unanswered(self, later: Plot) -> Bool {
   later.links == @links
-    and later.late_answers == @late_answers
+    and later.new_answers == @new_answers
     and only_go_unanswered(@questions, later.questions)
 }
 

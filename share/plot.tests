@@ -21,8 +21,8 @@ pub fn plot_of(sizes: [Int], links: [List<Pick>] = []) -> Plot {
 pub type Sketch { questions: [SketchedQuestion; 5], links: List<(u8, u8, u8?)> }
   where links.size <= 6
 
-data SketchedQuestion { has_third_answer: Bool, turn: Turn, alibi: Alibi, amounts: [u8; 3] }
-type Alibi = nobody | still_nobody | first | third
+data SketchedQuestion { has_third_answer: Bool, turn: Turn, cleared: Cleared, amounts: [u8; 3] }
+type Cleared = nobody | still_nobody | first | third
 type Turn = open | still_open | first | second | never_answered | contradicted
 
 pub fn Sketch.plot(self) -> Plot {
@@ -44,8 +44,8 @@ pub fn Sketch.plot(self) -> Plot {
       :contradicted => :contradicted
     }
 
-    if question.alibi is :first { plot.questions[i].cleared = [1] }
-    if question.alibi is :third and question.has_third_answer { plot.questions[i].cleared = [3] }
+    if question.cleared is :first { plot.questions[i].cleared = [1] }
+    if question.cleared is :third and question.has_third_answer { plot.questions[i].cleared = [3] }
   }
 
   plot

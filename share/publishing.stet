@@ -2,7 +2,9 @@
 import ./endings { Ending, can_be_right, is_possible }
 import ./figures { Figures }
 import ./odds { Odds, Promised }
-import ./plot { Answer, Answers, LateAnswer, Link, Pick, Plot, Question, has_twins, max_answers }
+import ./plot {
+  Answer, Answers, PublishedNewAnswer, Link, Pick, Plot, Question, has_twins, max_answers,
+}
 import ./strands { can_end, possible_answers, questions_in_play }
 
 // Pricing goes through every ending of each strand, so these keep it quick. A strand that's no
@@ -11,7 +13,8 @@ pub const max_endings = 2_000
 pub const max_questions = 40
 pub const max_links = 80
 
-// One more answer to a question that's already published.
+// One more answer to a question that's already published, while it's in the draft. It then becomes
+// a `PublishedNewAnswer`. src/new_answers.tests has its scenes.
 pub data NewAnswer { question: Int, answer: Answer }
 
 pub fn NewAnswer.pick(self) -> Pick { Pick { question: @question, answer: @answer.id } }
@@ -43,7 +46,7 @@ pub fn combined(published: Plot, draft: Additions) -> Plot {
   Plot {
     questions: with_answer(published.questions, draft.new_answer) + draft.questions,
     links: published.links + draft.links,
-    late_answers: published.late_answers,
+    new_answers: published.new_answers,
   }
 }
 
@@ -84,7 +87,7 @@ pub fn as_published(
   var whole = combined(published, draft)
   if draft.new_answer is some(new) {
     head_start = odds.even_head_start(whole, promised, new.pick())
-    whole.late_answers.push(LateAnswer { pick: new.pick(), head_start, chapter_count })
+    whole.new_answers.push(PublishedNewAnswer { pick: new.pick(), head_start, chapter_count })
   }
 
   whole

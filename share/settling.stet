@@ -10,7 +10,7 @@ pub data Verdict { question: Int, outcome: Outcome } where outcome is not :open
 // A chapter's clearings come first, so it can bring an answer back and settle a question on it.
 pub fn after_chapter(plot: Plot, verdicts: [Verdict], clearings: Clearings) -> Plot {
   claim plot.is_kept_by(result)
-  claim result.links == plot.links and result.late_answers == plot.late_answers
+  claim result.links == plot.links and result.new_answers == plot.new_answers
   claim result.questions.size == plot.questions.size
   claim every i, question in plot.questions {
     later = result.questions[i]

@@ -9,12 +9,14 @@ import ./access
 import ./state { Draft, State }
 import ./trends
 
-export query draft(user: User, db: State, id: Text) -> Additions { access.draft(db, user, id).plot }
+export query draft(user: User, db: State, id: Text) -> Additions {
+  access.draft(db, user, id).additions
+}
 
 export mutation add_question(user: User, edit db: State, id: Text, wording: Wording) {
   var edited = access.draft(db, user, id)
   check_no_twins(wording)
-  edited.plot.questions.push(Question { id: edited.take_id(), wording })
+  edited.additions.questions.push(Question { id: edited.take_id(), wording })
   save(user, edit db, id, edited)
 }
 
@@ -26,10 +28,10 @@ export mutation reword_question(
   change: Edit<Wording>,
 ) -> Wording {
   var edited = access.draft(db, user, id)
-  at = position(edited.plot, question_id)
-  wording = change.over(edited.plot.questions[at].wording)
+  at = position(edited.additions, question_id)
+  wording = change.over(edited.additions.questions[at].wording)
   check_no_twins(wording)
-  edited.plot.questions[at].wording = wording
+  edited.additions.questions[at].wording = wording
   save(user, edit db, id, edited)
   wording
 }
@@ -43,8 +45,8 @@ fn check_no_twins(wording: Wording) {
 
 export mutation remove_question(user: User, edit db: State, id: Text, seen: Seen<Question>) {
   var edited = access.draft(db, user, id)
-  at = position(edited.plot, seen.value.id)
-  seen.check_unchanged(edited.plot.questions.remove(at))
+  at = position(edited.additions, seen.value.id)
+  seen.check_unchanged(edited.additions.questions.remove(at))
   save(user, edit db, id, edited)
 }
 
@@ -61,7 +63,7 @@ export mutation add_answer(
   text: AnswerText,
 ) {
   var edited = access.draft(db, user, id)
-  if edited.plot.new_answer is not none {
+  if edited.additions.new_answer is not none {
     fail calls.invalid("A draft can have one new answer. Publish or remove the other first.")
   }
 
@@ -74,7 +76,7 @@ export mutation add_answer(
 
   new = NewAnswer { question: question_id, answer: Answer { id: answer_id, text } }
   if publishing.answer_problem(published, new) is some(problem) { fail calls.invalid(problem) }
-  edited.plot.new_answer = new
+  edited.additions.new_answer = new
   save(user, edit db, id, edited)
 }
 
@@ -86,19 +88,19 @@ export mutation reword_answer(
   change: Edit<AnswerText>,
 ) -> AnswerText {
   var edited = access.draft(db, user, id)
-  var new = new_answer(edited.plot, answer_id)
+  var new = new_answer(edited.additions, answer_id)
   new.answer.text = change.over(new.answer.text)
   published = access.serial_to_edit(db, user, id).plot
   if publishing.answer_problem(published, new) is some(problem) { fail calls.invalid(problem) }
-  edited.plot.new_answer = new
+  edited.additions.new_answer = new
   save(user, edit db, id, edited)
   new.answer.text
 }
 
 export mutation remove_answer(user: User, edit db: State, id: Text, seen: Seen<NewAnswer>) {
   var edited = access.draft(db, user, id)
-  seen.check_unchanged(new_answer(edited.plot, seen.value.answer.id))
-  edited.plot.new_answer = none
+  seen.check_unchanged(new_answer(edited.additions, seen.value.answer.id))
+  edited.additions.new_answer = none
   save(user, edit db, id, edited)
 }
 
@@ -109,19 +111,19 @@ fn new_answer(drafted: Additions, answer_id: Int) -> NewAnswer {
 
 export mutation add_link(user: User, edit db: State, id: Text, picks: List<Pick>, reason: Reason) {
   var edited = access.draft(db, user, id)
-  whole = publishing.combined(access.serial_to_edit(db, user, id).plot, edited.plot)
+  whole = publishing.combined(access.serial_to_edit(db, user, id).plot, edited.additions)
   if publishing.link_problem(whole, picks) is some(problem) { fail calls.invalid(problem) }
   in_order = picks.sorted_by(pick => pick.question)
-  edited.plot.links.push(Link { id: edited.take_id(), picks: in_order, reason })
+  edited.additions.links.push(Link { id: edited.take_id(), picks: in_order, reason })
   save(user, edit db, id, edited)
 }
 
 // A link is never edited, so its id is enough to say which one was meant.
 export mutation remove_link(user: User, edit db: State, id: Text, link_id: Int) {
   var edited = access.draft(db, user, id)
-  at = edited.plot.links.find_where(link => link.id == link_id)
+  at = edited.additions.links.find_where(link => link.id == link_id)
     else fail calls.invalid("That link has been published or removed.")
-  _ = edited.plot.links.remove(at)
+  _ = edited.additions.links.remove(at)
   save(user, edit db, id, edited)
 }
 
@@ -179,20 +181,20 @@ export mutation publish(
 
   var serial = access.serial_to_edit(db, user, id)
   drafted = access.draft(db, user, id)
-  seen.check_unchanged(drafted.plot)
-  if publishing.draft_problem(serial.plot, drafted.plot) is some(problem) {
+  seen.check_unchanged(drafted.additions)
+  if publishing.draft_problem(serial.plot, drafted.additions) is some(problem) {
     fail calls.invalid(problem)
   }
 
   promised = db.promised_in(id)
-  later = publishing.as_published(serial.plot, drafted.plot, promised, serial.chapters.size)
+  later = publishing.as_published(serial.plot, drafted.additions, promised, serial.chapters.size)
   if shown != publishing.shifts(serial.plot, later, promised) {
     fail calls.invalid(
       "The odds have moved since you were shown what this would change. Check it, and try again. If they keep moving, close the guessing first."
     )
   }
 
-  proof publishing.adds_no_twin(serial.plot, drafted.plot, later)
+  proof publishing.adds_no_twin(serial.plot, drafted.additions, later)
   prove every i in serial.plot.links.size..later.links.size {
     every pick in later.links[i].picks { later.outcome(pick.question) is :open | :settled(_) }
   }
@@ -204,7 +206,7 @@ export mutation publish(
   db.drafts.put(id, Private(id, Draft { last_id: drafted.last_id }))
   trends.record(edit db, id)
 
-  spec are_open = every question in drafted.plot.questions { question.outcome is :open }
+  spec are_open = every question in drafted.additions.questions { question.outcome is :open }
   prove every question_id: Int {
     if are_open {
       now_saved.plot.outcome(question_id) == was_saved.plot.outcome(question_id)
@@ -222,8 +224,8 @@ export mutation publish(
 
 // A link goes when one of its answers does.
 fn save(user: User, edit db: State, id: Str, take edited: Draft) {
-  whole = publishing.combined(access.serial_to_edit(db, user, id).plot, edited.plot)
+  whole = publishing.combined(access.serial_to_edit(db, user, id).plot, edited.additions)
   if publishing.size_problem(whole) is some(problem) { fail calls.invalid(problem) }
-  edited.plot.links.retain(link => link.picks.all(pick => whole.has(pick)))
+  edited.additions.links.retain(link => link.picks.all(pick => whole.has(pick)))
   db.drafts.put(id, Private(id, edited))
 }

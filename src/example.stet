@@ -28,7 +28,7 @@ pub fn draft() -> Draft {
     link(8, (1, 2), (4, 1), "The doctor would have had nothing to warn them of."),
   ]
 
-  Draft { plot: Additions { questions, links }, last_id: 8 }
+  Draft { additions: Additions { questions, links }, last_id: 8 }
 }
 
 fn ask(id: Int, text: Str, answers: [Str]) -> Question {

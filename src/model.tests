@@ -66,8 +66,8 @@ fn Model.endings(self) -> List<List<Pick>> {
 fn Model.weight(self, ending: [Pick]) -> F64 {
   var weight =
     F64(2).pow(F64(@guesses.filter(it => ending.has(it.pick)).sum(it => it.payout)) / 500.0)
-  for (late, factor) in @factors {
-    if ending.has(late) { weight *= factor }
+  for (new, factor) in @factors {
+    if ending.has(new) { weight *= factor }
   }
 
   weight

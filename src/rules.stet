@@ -239,7 +239,7 @@ fn keep_publishing_rules(before: State, after: State, edit tx: saved_state.Tx) {
 fn opens_evenly(after: State, serial_id: Str, was: Plot, now: Serial) -> Bool {
   added =
     now.plot.picks().filter(pick => was.question(pick.question) is not none and not was.has(pick))
-  if now.plot.late_answers.map(it => it.pick) != was.late_answers.map(it => it.pick) + added {
+  if now.plot.new_answers.map(it => it.pick) != was.new_answers.map(it => it.pick) + added {
     return false
   }
 

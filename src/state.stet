@@ -60,7 +60,10 @@ pub fn Serial.is_edited_by(self, user_id: Str, role: Int) -> Bool {
 }
 
 // The questions, links and answer that haven't been published. Their ids come from `last_id`.
-pub data Draft { plot: Additions = Additions {}, last_id: Int = 0 }
+pub data Draft { additions: Additions = Additions {}, last_id: Int = 0 }
+
+// The old name has to stay here, since saved drafts have it.
+pub Draft is store.Row { additions as "plot" }
 
 pub fn Draft.take_id(edit self) -> Int {
   @last_id += 1

@@ -1,7 +1,7 @@
 // These tests break each rule in `State.rules` on purpose. The mutations never do, so nothing else
 // would notice if a rule were weakened or removed.
 
-import ../share/plot { Answer, LateAnswer, Link, Outcome, pick, plot_of }
+import ../share/plot { Answer, PublishedNewAnswer, Link, Outcome, pick, plot_of }
 
 const closing = Moment.epoch() + 1h
 
@@ -129,7 +129,7 @@ test "a chapter publishes no question, answer or link" {
 fn add_answer(edit serial: Serial, question: Size, head_start: Int) {
   edit wording = serial.plot.questions[question - 1].wording
   wording.answers = wording.answers + [Answer { id: 3, text: "A stranger" }]
-  serial.plot.late_answers.push(LateAnswer {
+  serial.plot.new_answers.push(PublishedNewAnswer {
     pick: pick(question, 3),
     head_start,
     chapter_count: 1,
@@ -144,7 +144,11 @@ test "a new answer opens at an even share, and no other gets a head start" {
   expect broken_by_editing(it => add_answer(edit it, 1, 792)) == ""
   expect broken_by_editing(it => add_answer(edit it, 1, each(0, 788, 796))) == rule
   expect broken_by_editing(it => {
-    it.plot.late_answers.push(LateAnswer { pick: pick(1, 1), head_start: 500, chapter_count: 1 })
+    it.plot.new_answers.push(PublishedNewAnswer {
+      pick: pick(1, 1),
+      head_start: 500,
+      chapter_count: 1,
+    })
   }) == rule
 }
 
@@ -152,7 +156,7 @@ test "a head start is never changed" {
   var serial = letter()
   add_answer(edit serial, 1, 792)
   expect broken_by("eve", :editor, serial: serial, db => {
-    _ = db.serials.update("letter", it => it.plot.late_answers[0].head_start = 0)
+    _ = db.serials.update("letter", it => it.plot.new_answers[0].head_start = 0)
   }) == "what's published or settled is never changed"
 }
 

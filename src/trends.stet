@@ -86,11 +86,11 @@ fn spread(count: Int, limit: Int) -> List<Int> {
   List.filled_by(limit, i => i * (count - 1) / (limit - 1))
 }
 
-// The reading in which each late answer first has a price, which is where its line begins.
+// The reading in which each new answer first has a price, which is where its line begins.
 fn openings(db: State, id: Str, serial: Serial, question: Question, count: Int) -> List<Int> {
   var found = List<Int>()
   for i, pick in question.picks() {
-    if not serial.plot.late_answers.any(late => late.pick == pick) { continue }
+    if not serial.plot.new_answers.any(new => new.pick == pick) { continue }
     var low = 0, high = count - 1
     while low < high {
       middle = (low + high) / 2

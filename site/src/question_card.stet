@@ -50,7 +50,7 @@ pub view QuestionCard(
 }
 
 fn is_new(serial: Listing, pick: Pick) -> Bool {
-  serial.plot.late_answers.any(it => it.pick == pick and it.chapter_count == serial.chapters.size)
+  serial.plot.new_answers.any(it => it.pick == pick and it.chapter_count == serial.chapters.size)
 }
 
 view Holding(bets: List<Bet>, is_ruled_out: Bool) {

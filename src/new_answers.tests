@@ -1,4 +1,5 @@
-// A new answer to a question that's already published.
+// A new answer to a published question: a `NewAnswer` in the draft, and then a
+// `PublishedNewAnswer`.
 import calls { Edit }
 import tasks
 import test_tabs { css }
