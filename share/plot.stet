@@ -189,6 +189,13 @@ pub fn Plot.gains_no_twin(self, later: Plot) -> Bool {
   }
 }
 
+// Whether none of the links that `later` adds to this plot mentions a question that's called off.
+pub fn Plot.gains_no_called_off_link(self, later: Plot) -> Bool {
+  every i in @links.size..later.links.size {
+    later.links[i].picks.all(pick => later.outcome(pick.question) is :open | :settled(_))
+  }
+}
+
 // Whether `later` is this plot, except that the story never answers some of its open questions.
 pub spec fn Plot.only_goes_unanswered(self, later: Plot) -> Bool {
   later.links == @links

@@ -258,7 +258,7 @@ pub fn draft_problem(published: Plot, draft: Additions) -> Text? {
   none
 }
 
-pub spec fn avoid_called_off(plot: Plot, links: [Link]) -> Bool {
+spec fn avoid_called_off(plot: Plot, links: [Link]) -> Bool {
   every link in links {
     every pick in link.picks { plot.outcome(pick.question) is :open | :settled(_) }
   }

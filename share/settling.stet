@@ -161,12 +161,7 @@ pub proof fn follows_its_verdicts(plot: Plot, verdicts: [Verdict], clearings: Cl
     later.outcome(id) == plot.outcome(id) or any verdict in verdicts { verdict.question == id }
   }
 
-  spec between = with_clearings(plot, clearings)
-  prove every id: Int { between.question(id)?.outcome == plot.question(id)?.outcome } by {
-    clearing.changes_no_outcome(plot, clearings, id)
-  }
-
-  each_verdict_is_followed(between, verdicts)
+  each_verdict_is_followed(with_clearings(plot, clearings), verdicts)
 }
 
 // What a chapter that's accepted has done.
@@ -193,11 +188,11 @@ pub proof fn does_as_it_says(plot: Plot, verdicts: [Verdict], clearings: Clearin
   }
 
   spec between = with_clearings(plot, clearings)
-  each_verdict_is_followed(between, verdicts)
-  prove every id: Int { between.outcome(id) == plot.outcome(id) } by {
+  prove every id: Int { between.question(id)?.outcome == plot.question(id)?.outcome } by {
     clearing.changes_no_outcome(plot, clearings, id)
   }
 
+  follows_its_verdicts(plot, verdicts, clearings)
   prove every pick: Pick { later.is_cleared(pick) == between.is_cleared(pick) }
   if plot.has_distinct_ids() {
     prove every pick: Pick {

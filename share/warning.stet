@@ -86,6 +86,14 @@ fn lifted_links(plot: Plot, later: Plot) -> List<Link> {
 
 // A contradicted question keeps its list of cleared answers, though they no longer count.
 fn lifted_clearings(plot: Plot, later: Plot) -> List<Pick> {
+  claim every pick: Pick {
+    result.has(pick)
+      == (later.offers(pick)
+        and later.is_cleared(pick)
+        and later.outcome(pick.question) is :contradicted
+        and plot.outcome(pick.question) is not :contradicted)
+  }
+
   later.picks()
     .filter(pick => later.outcome(pick.question) is :contradicted and later.is_cleared(pick))
     .filter(pick => plot.outcome(pick.question) is not :contradicted)

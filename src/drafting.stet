@@ -152,11 +152,7 @@ export mutation publish(
     (old db).serials.row(id) is some(was)
       and db.serials.row(id) is some(now)
       and (if was.plot.gains_no_twin(now.plot) returns has_none { has_none })
-      and every i in was.plot.links.size..now.plot.links.size {
-        every pick in now.plot.links[i].picks {
-          now.plot.outcome(pick.question) is :open | :settled(_)
-        }
-      }
+      and was.plot.gains_no_called_off_link(now.plot)
   }
 
   // The figures that change are just those that they were shown.
@@ -195,10 +191,7 @@ export mutation publish(
   }
 
   proof publishing.adds_no_twin(serial.plot, drafted.additions, later)
-  prove every i in serial.plot.links.size..later.links.size {
-    every pick in later.links[i].picks { later.outcome(pick.question) is :open | :settled(_) }
-  }
-
+  prove serial.plot.gains_no_called_off_link(later)
   spec was_saved = serial
   serial.plot = later
   spec now_saved = serial

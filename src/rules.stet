@@ -208,12 +208,8 @@ fn keep_publishing_rules(before: State, after: State, edit tx: saved_state.Tx) {
   // A link to a contradicted question would be lifted at once, with no warning. One to a question
   // that's never answered could tie two strands that no longer count toward the limit on
   // combinations.
-  links_avoid_called_off = all_edits(before, after, (was, now) => {
-    every i in was.plot.links.size..now.plot.links.size {
-      now.plot.links[i].picks.all(pick => now.plot.outcome(pick.question) is :open | :settled(_))
-    }
-  })
-
+  links_avoid_called_off =
+    all_edits(before, after, (was, now) => was.plot.gains_no_called_off_link(now.plot))
   kept_links_avoid_called_off =
     tx.keeps_rule("no new link mentions a question that's been called off", links_avoid_called_off)
   proved require kept_links_avoid_called_off
