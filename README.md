@@ -1,99 +1,78 @@
 # Guess the Next Chapter
 
-A prediction game for the readers of a serial story. Its editor asks a few questions, and marks the combinations of answers that can't happen. Readers back answers with free points. Every answer is priced from the endings that are still possible, so backing one theory moves the related ones. As chapters come out, the editor clears suspects, brings them back, adds new ones and settles questions, and the standings show who saw it coming.
+This is a prediction game for the readers of a serial story. The story's editor asks a few questions, such as who sent the letter and who inherits, and adds *links*, which mark the answers that can't be true together. Readers back answers with free points. Every answer is priced from the endings that are still possible, so backing one theory moves the related ones.
 
-## Starting it
+As chapters come out, the editor settles questions, and the standings show who saw it coming. The editor can also clear a suspect, bring one back, add a new answer, or call a question off and refund its stakes. NOTES.md has the full rules.
+
+## Trying it
+You need Stet, and Node 22.15 or later. Start the server from this folder:
 
     ADMIN_EMAIL=you@example.com ADMIN_PASSWORD=a-long-password stet run --watch
 
-Open http://127.0.0.1:8081, sign in with those, and press "Start from an example". Publish its draft. Editors can't play, so to guess, join as a reader in a private window. `stet run` prints the code that it would mail you. The server also starts with no settings, but then nobody can start a serial.
+Those two settings add the first admin. Without one, nobody can start a serial.
 
-Anyone can join as a reader, unless share/joining.stet says otherwise. Admins make editors on the People screen, and can demote or disable each other. No editor or admin can play, but editors may invite readers, and **a second account can't be detected**. Whoever runs the server can tell who guessed, from its data and its log. `stet test` and `stet run --watch` need Node 22.15 or later.
+1. **Publish the example.** Open http://127.0.0.1:8081, and sign in with that address and password. Press "Start from an example", then "Publish the draft", and then "Publish".
+2. **Join as a reader.** Editors can't play, so open the same address in a private window, and press "Create an account". Join as Ann, with ann@example.com and a password. No mail is sent, so copy the code that it asks for from the server's terminal.
+3. **Read the odds.** Open "The Letter at Harrow End". Ann has 1,000 points, and the four people who may have sent the letter show 32%, 21%, 16% and 31%.
+4. **Make a guess.** Under "Who sent the letter?", press "Guess" beside Edmund, and choose a stake of 100. The slip says that Ann gets back 478 if she's right. It lists five moves in the odds, beginning with "16% → 27%", and ends with "And 2 other answers." Press "Back it", and the senders show 28%, 18%, 27% and 27%.
+5. **Post a chapter.** In the editor's window, type a chapter title, and choose Edmund under "Who sent the letter?". Press "Post the chapter", read what will follow from it, and press "Post it".
+6. **See who was right.** Ann now has 1,478 points, which includes the 100 that each chapter gives every reader. "He survived" shows 100%, since the dead don't write letters. Under "Standings", she leads with +378.
 
-A question can't be given two answers that differ only in case or spacing, but **answers can still look alike in other ways,** as with a Cyrillic "о" for a Latin "o", an invisible character, or two names for one person. A published answer can't be removed, so read a draft with care.
+To run a serial of your own, press "New serial", and draft its questions and links at the "Editor's desk". Close the guessing there before each chapter comes out, or its first readers can bet on what they know. Admins make other editors on the People screen, and can demote or disable each other. Anyone can join as a reader, unless you change that in share/joining.stet.
 
-An answer that's brought back is priced as if it had never been cleared. **After busy play on its rivals it can return near nothing, and pay its first backer very well.** After eight stakes of 500 on the other two answers of three, for instance, the first 10 points on it pay 1,512.
+## Limits that you should know
+- **A published question, answer or link can't be reworded or removed,** so read a draft with care. Two answers that differ only in case or spacing are refused, but answers can still look alike in other ways, as with a Cyrillic "о" for a Latin "o", an invisible character, or two names for one person.
+- **A second account can't be detected.** An editor could play with one, and a reader could throw away its points to improve their own odds. So the standings are only as honest as the people who play.
+- **Whoever runs the server can tell who guessed,** from its data and its log. That matters if they're also the editor.
+- **The odds can move a reader's way for free,** which can give them a sure profit if they then back the other side. That happens when someone else guesses, when links are published or lifted, and when answers are cleared, brought back or added. Say that a reader stakes 100 on the first of two answers, and the editor then publishes a six-answer question, five of whose answers are impossible with the second. Another 30 on the second brings back 187 or 228 for the 130 staked.
+- **A refunded guess can still move the odds.** If the story never answers a question, its stakes come back, but the moves that they made stay. A reader who expects that can use it on purpose.
+- **An answer that's brought back can pay its first backer very well.** It's priced as if it had never been cleared, so after busy play on its rivals it returns near nothing. After eight stakes of 500 on the other two answers of three, the first 10 points on it pay 1,512.
+- **A question's percentages may add up to 99 or 101,** though that's rare. Say that three suspects are even, and each requires the 33% answer to a question that shows 33% and 67%. Whichever got 34% would look likelier than what it requires, so they show 33% each.
 
-## Finding your way
-- NOTES.md has the rules, including the two reasons for calling a question off, clearing an answer, and a new answer's head start.
-- share/ is the game itself, which the page and the server both run. Read plot, endings, strands, odds, bets, rounding and figures, in that order. The prices come from a logarithmic market maker, which weighs each strand of linked questions by itself. The percentages on the screens come from figures.stet, and nothing is priced from them. strand_proofs.stet is only a proof.
-- src/ is the server. state.stet has what it saves, rules.stet what no change may do, and access.stet who may see what. privacy.stet is only a proof.
+## What's proved, and what's only tested
+`stet prove` shows that a rule holds for every input, while `stet test` only tries some. The proofs take the code of the store, of signing in and of the page's runtime on trust. They say nothing of a call that panics or never ends. They cover the changes that this version makes, and not what an earlier one saved.
+
+### The brief's rules
+The four rules in SPEC.md are all proved.
+1. **An answer is never shown as likelier than another that it logically requires.** That holds for its exact price and for its rounded percentage, by the links and clearings that still stand. It's about one moment, so it doesn't compare two old guesses, or earlier points on two charts.
+2. **A guess is refused if its price has changed since the reader looked.**
+3. **A guess is refused if its question is settled.** So is one on a question that's been called off, or one that comes after guessing has closed.
+4. **The editor can never play.** No editor's or admin's account can guess, and nor can one that used to edit that serial.
+
+These proofs stop short of the screen. It's only tested that the page draws each percentage beside the right answer, and sends back the price that it showed.
+
+### What else is proved
+- **The odds.** Only an impossible answer shows 0%, and only a certain one 100%. Every percentage is less than a point from its price. Calling a question off as never answered moves no price, and clearing an answer and bringing it straight back restores every price. Each chart ends at today's prices, unless its question was called off with its links lifted.
+- **Guesses.** A guess costs just its stake, nobody spends points that they don't have, and no guess is ever changed or removed.
+- **Points and standings.** A reader's points are their free ones, less their stakes, plus the payouts of their right guesses and any refunds. The standings rank readers by what they've won on settled guesses.
+- **Chapters.** A chapter settles, calls off, clears and brings back just what the editor chose, and always leaves a possible ending. Its warning lists exactly the links and clearings that it lifts, and the other answers that it makes possible again. For questions that stay open, it also lists exactly the other answers that it rules out or makes certain. The chapter is refused unless it comes with that warning.
+- **Publishing.** It adds just the draft that the editor saw, and is refused unless it comes with the list of the percentages that it changes. It never rules out an answer that was possible, or adds a link to a question that's been called off. It adds no answer that counts as the same as another, though which answers count as the same is only tested.
+- **Editing.** Only a serial's editors can change it, though an admin who hasn't played it can become one. No published question, answer, link or chapter is reworded or removed, unless the serial is deleted before anyone has guessed, and a settlement is final. Guessing only opens again when an editor asks for that, or posts a chapter.
+- **Secrets.** A draft makes no difference to what the eight queries about serials tell anyone but its editors. "Your guesses" is sent only the reader's own.
+
+### What's checked on every change
+These three rules aren't proved, but the server refuses any change that would break one.
+- A payout is the most that its stake can buy at its price.
+- A new answer opens within a tenth of a percentage point of an even share.
+- No two questions in a serial have the same id. Several of the proofs above rest on that.
+
+### What's only tested
+- **How far a guess, a clearing or a new answer moves the odds** is only tested. Generated games are played on the server, beside a separate model of the prices, payouts, points and standings.
+- **That percentages add up to 100** wherever they can is tested against a model that tries every rounding.
+- **That a lone reader can't make a sure profit** is tested through guesses, settlements and new unlinked questions. The limits above say where that stops.
+- **That no reply gives away who made an unsettled guess,** or an unpublished serial, is only tested. So is keeping a draft out of the replies to changes.
+- **Everything else** is only tested too. That includes what each screen shows and sends, accounts and roles, drafting and its limits, readers acting at once, crashes, the largest serials, and data that an earlier version saved.
+
+`stet prove --list-claims` prints every claim just as it's proved, including those that this leaves out.
+
+## Finding your way in the code
+- share/ is the game itself, which the page and the server both run.
+  - Read plot, endings, strands, odds and bets, in that order, for how an answer is priced and a guess is paid.
+  - percentage turns one price into the figure that readers see. figures does that for a whole plot, and rounding chooses which to round the other way.
+  - publishing says what a draft may add. settling and clearing say what a chapter does, and warning what its editor is shown first.
+  - odds_proofs and strand_proofs have only proofs.
+- src/ is the server. state.stet has what it saves, rules.stet what no change may do, and access.stet who may see what. The tests' shared helpers are in helpers.tests, and example.tests plays the six steps above.
 - site/src/ is the page, with a file for each screen. It uses Stet's dialogs, toasts, avatars and data tables. It leaves out widgets/tabs, since a serial's sections are links with their own addresses, and the combobox and menus, since a question has at most six answers to choose from.
-
-## What's proved
-`stet prove` shows these for every input. Here an answer's *price* is its chance, to a millionth, and its *figure* is the whole percentage that readers see.
-
-The proofs share these limits:
-- How far a guess moves the prices, and what it pays, aren't proved. The next two sections cover those.
-- That the page shows these figures and warnings, and sends back the price, draft or warning that was on the screen, is only tested.
-- They take the code of the store, of signing in and of the page's runtime on trust, and say nothing of a call that panics or never ends. A rule about changes covers those that this build makes, and not rows that were saved before it.
-
-**The odds**
-- The endings that are priced are exactly those that fit the settled questions, have no cleared answer and break no link. Each gives an answer to any question that the story never answers.
-- An answer's price, bar and figure are never above those of an answer that it requires, however the figures are rounded to add up. Nor is the favorite ending's price or figure above its answers'. "Requires" goes by the links and clearings that haven't been lifted, even through a question that the story never answers. This is about one moment, so it doesn't cover the "Chance then" of two guesses, or earlier points on two charts.
-- A figure is less than one point from its price, and "Chance then" is within half a point. Only an impossible answer is priced at nothing or shown as 0%, and only an inevitable one as certain or 100%. That the figures add up to 100 is only tested.
-- Calling a question off as never answered leaves every price just as if it had stayed open. A figure may still be rounded the other way.
-- A cleared answer is priced at nothing. Clearing answers in one chapter and bringing them back in the next, with nothing between, restores every price exactly.
-- Every chart in Trends ends at today's prices, however long its history, unless its question was called off with its links lifted. A line rounds its price by itself, so it may end a point away from the figure for "now".
-
-**Guessing and editing**
-- A guess is accepted exactly when all of these hold. It's then saved as it was asked for, and costs just its stake.
-  - It comes from a reader who has never edited the serial.
-  - It backs an answer to an open question, before guessing closes, at the price that the answer has now.
-  - It stakes at least 10 points, which the reader has, and would win something.
-- A chapter is accepted exactly when all of these hold. It then settles, clears and brings back just what the editor chose, and opens the guessing again.
-  - It comes from one of the serial's editors, who has seen all the earlier chapters, and something has been published.
-  - It only clears answers that aren't cleared, and only brings back ones that are. Each belongs to an open question, and is named once.
-  - It only settles or calls off open questions, each once, and only settles a question on one of its own answers.
-  - It leaves some ending possible, and does just what the editor's warning says.
-- The warning before a chapter lists exactly the links and clearings that it would lift, and the other answers that it would make possible again. For questions that stay open, it also lists exactly the other answers that it would rule out or make certain.
-- The warning before publishing lists exactly the published answers whose figures would change, with the old and the new.
-- Publishing adds just the draft that the editor saw, and only if every answer in it could be right and the warning still holds. A new answer has to differ from the others of an open question that has room for it.
-- Closing the guessing saves the time that was asked for.
-- The page asks before it posts a chapter, publishes a draft or deletes a serial.
-- No mutation, including any that's added later, can:
-  - take a guess from an editor, in someone else's name, on a question that isn't open, or after guessing has closed;
-  - take a guess at any but the going price, for more points than the reader has, or with nothing to win;
-  - change or remove a guess, or delete a serial that has one;
-  - change what's promised on an answer, except by a guess's payout;
-  - change a serial or its draft for anyone but its editors, except that an admin who hasn't played it can make themselves one;
-  - open or close the guessing, except by an editor's asking (`closing.set`) or by a chapter (`chapters.post`);
-  - add to an existing serial a link that mentions a question that's been called off, for either reason;
-  - add to an existing serial an answer that's a *twin* of another to the same question, though it's only tested that twins are just the answers that differ only in case or spacing;
-  - reword or remove a published question, answer, link or chapter, short of deleting a serial that nobody has played;
-  - change a new answer's head start, alter a question that's no longer open, or leave no ending possible;
-  - rule out an answer without a chapter, or slip a question, an answer or a link in with one;
-  - settle a question, or clear or bring back an answer, without a chapter that names it.
-- Those rules rely on adding up a reader's points, gathering what's promised, looking up who edits or has played a serial, and finding the answers that a draft rules out. Each of those is proved too.
-
-**Points and standings**
-- A reader has 1,000 points and 100 for each chapter, less their stakes, plus what has come back. A right guess returns its payout, one that's called off for either reason its stake, and any other nothing. A chapter never lowers a reader's points.
-- A chapter that closes no question gives each reader just 100 points, and publishing changes nobody's points. Neither changes a guess or anyone's winnings. For publishing, that rests on drafted questions being open, which is only tested.
-- The standings list each reader who has a settled guess, once, with the winnings and counts of just those guesses. The most winnings come first, and a place is one more than the number of readers ahead.
-
-**Secrets**
-- Only a serial's editors can read its draft, and any admin who hasn't played it can become one. For everyone else, a draft makes no difference to any reply or refusal from the eight queries in src/privacy.stet. A new query has to be added there.
-- A serial with no published question is refused to all but its editors and the admins. That every route makes this check (`access.serial`) is only tested.
-- "Your guesses" is sent all of a reader's own guesses, and nobody else's. That no other reply gives away who made an open guess is only tested.
-
-## What's checked at run time
-The store refuses a change that breaks any of these, but none is proved. The proofs above that a guess or a chapter is accepted stop short of them.
-- A payout is the most that its stake can buy at its price. The check works back from the payout to the stake, and shares no code with `bets.payout`.
-- A new answer opens within a tenth of a percentage point of its even share, and no other answer is given a head start. The check goes by the prices, and not by how the head start was found. That a fair draft always passes it is only tested, with up to a thousand trillion points promised on an answer.
-- No two questions in a serial have the same id. The proofs about charts, about what's cleared or added, and about when a guess or a chapter is accepted, rest on that.
-
-## What's only tested
-- The weights of the endings, head starts included, and so how far a guess or a clearing moves a price, and that weighing each strand by itself gives the same prices as weighing whole endings. src/model.tests plays generated games on the server, beside a model of the prices, payouts, points, standings and winners that shares no code with it.
-- That a question's figures add up to 100, and which of them move. **They don't add up if every way of moving them would show an answer above one that it requires,** and NOTES.md has an example. share/figures.tests compares them with a model that tries every rounding.
-- That a reader who plays alone can't make a sure profit, through any guesses, settlements and new unlinked questions. **That stops when links are published, an answer is brought back, a linked question is called off, or someone else guesses.** Each can move the odds a reader's way for free, and they can then back the other side. A clearing or a new answer moves the odds for free too, and isn't covered. A question that's never answered moves no price, but its guesses are refunded while the moves that they made stay. Stake 100 on the first of two answers, for instance. The editor publishes a six-answer question, five of whose answers are impossible with the second, and 30 on the second then brings back 187 or 228 for the 130 staked. share/bets.tests has a case of each.
-- Who is named as a question's winners, the order of readers who are level, and the shelf.
-- Which links the board shows, its count of endings, and which ending is the favorite, which it calls the likeliest. Which answer it marks as new, which chapter it names beside a cleared one, and where a new answer's line begins in Trends.
-- That a serial or a draft that was saved with twin answers still opens, and that the serial plays as before. src/earlier_data.tests opens data that an earlier build saved.
-- Drafting, the limits on a serial's size, including which unanswered questions count toward them, and that any fair request other than a guess or a chapter succeeds.
-- That no mutation's reply gives away a draft, and that no reply gives away an unpublished serial, or who made a guess that's open, cleared or called off.
-- Accounts, and who may give out roles.
-- That each screen draws the right figure beside the right answer, and so that the board, the slip and Trends agree. That each fits a phone. That the slip shows the terms of any stake that it sends, and stops a press if the price has moved since it opened.
-- Readers acting at once, stale screens, lost replies, crashes and restarts. test/largest.mjs tries the largest serials on the built server.
 
 ## Putting it online
 Stet's pages are experimental.

@@ -36,7 +36,7 @@ test "editors can't give a role, or change their equals or an admin" with scenar
   })
 }
 
-// This is an open question in NOTES.md.
+// README.md gives this as a limit.
 test "an editor can invite a second address of their own, and play from it" with scenarios {
   play(() => {
     ((eve, id), since) = (published_serial(), checkpoint())
