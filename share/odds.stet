@@ -9,7 +9,7 @@
 part odds_proofs
 
 import ./endings { Ending, can_be_right, is_possible }
-import ./plot { PublishedNewAnswer, Pick, Plot, Question }
+import ./plot { Pick, Plot, PublishedNewAnswer, Question }
 import ./strands { Group, Strand, all_end, can_end, strands_of }
 
 // An answer's odds double for each 500 points that are promised to its backers.

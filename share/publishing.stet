@@ -3,7 +3,7 @@ import ./endings { Ending, can_be_right, is_possible }
 import ./figures { Figures }
 import ./odds { Odds, Promised }
 import ./plot {
-  Answer, Answers, PublishedNewAnswer, Link, Pick, Plot, Question, has_twins, max_answers,
+  Answer, Answers, Link, Pick, Plot, PublishedNewAnswer, Question, has_twins, max_answers,
 }
 import ./strands { can_end, possible_answers, questions_in_play }
 
@@ -265,7 +265,8 @@ spec fn avoid_called_off(plot: Plot, links: [Link]) -> Bool {
 }
 
 // No new link may mention a question that's been called off, for either reason. One may have been
-// drafted while its question was still open.
+// drafted while its question was still open. If there are several, one that's never answered is
+// named first.
 fn called_off_problem(plot: Plot, links: [Link]) -> Text? {
   claim (result is none) == avoid_called_off(plot, links)
 

@@ -1,7 +1,7 @@
 // These tests break each rule in `State.rules` on purpose. The mutations never do, so nothing else
 // would notice if a rule were weakened or removed.
 
-import ../share/plot { Answer, PublishedNewAnswer, Link, Outcome, pick, plot_of }
+import ../share/plot { Answer, Link, Outcome, PublishedNewAnswer, pick, plot_of }
 
 const closing = Moment.epoch() + 1h
 
